@@ -1,0 +1,46 @@
+# Notes
+
+## Open questions
+
+- **Should a decline reach its bidder at once?** Here it doesn't. If declines came straight back, silence would tell a bidder that a correction was on its way. So every reply waits until the estimator publishes.
+- **May an addendum explain itself?** Here it has only figures, since any wording could give away a bidder or the estimator's measurements. She can explain in her private reply.
+- **Who counts as a bidder?** Anyone who joins with a confirmed email address. For a closed list, set `anyone_may_join` to false in share/joining.stet.
+- **Can an addendum add an item or reword one?** Not here. It only corrects quantities, and can take one down to zero.
+- **Is there ever a second job?** A server holds one tender. Another job needs another data folder.
+
+## Rules that always hold
+
+Who may see and do what:
+
+- **Anyone**, signed in or not, may read the bill and its addenda once the bill has been issued.
+- **A bidder** may also raise queries, read their own, and withdraw one that hasn't been answered.
+- **An estimator** prepares and issues the bill, keeps the measurements, reads and decides every query, and publishes. She can't raise a query.
+- **An admin** is an estimator who also gives out roles.
+
+The rules:
+
+1. Each published quantity is the original plus its addenda, and is never below zero.
+2. Once the bill is issued, its items and their original quantities never change.
+3. Addenda are numbered 1, 2, 3 with no gaps, and one that's published never changes.
+4. Only an estimator changes the tender, the bill, the measurements, the decisions or the addenda.
+5. Only an estimator ever sees the estimator's measurements.
+6. A bidder sees only their own queries, and can't tell whether anyone else has asked.
+7. Nobody learns of a correction early. Until the estimator publishes, nothing that she adopts or decides changes what a bidder sees or may do.
+8. An addendum never reveals who asked, or whether anyone did.
+9. Every query shows its working, and nobody can alter that working once it's sent.
+10. Nobody raises or withdraws a query in another's name, or raises one after queries have closed. The sample job's made-up bidders are the one exception.
+11. A query is never declined without a reason, and an answer that's been sent never changes.
+12. The differences on the review screen add up to exactly the gap between the bidder's total and the estimator's.
+
+## Other rules that a user would notice
+
+- Dimensions are in metres, to the millimetre, and under 1,000 m, which catches one that's typed in millimetres. A count is from 1 to 9,999.
+- A row has as many dimensions as its unit: none for nr, one for m, any two for m² and three for m³.
+- Each row is rounded to two places, with halves going up, and a total is the sum of the rounded rows.
+- A set of measurements has at most 300 rows, and its deductions can't come to more than the rest.
+- An item's quantity comes from the estimator's measurements, so the bill can't be issued until every item has some.
+- A query measures the whole item. A bidder has at most one waiting on each item, and revises it by withdrawing it and sending another.
+- The estimator may move the closing time either way. Reviewing, withdrawing and publishing go on after it.
+- Adopting a row changes the estimator's measurements, and not the query. It stays adopted if the query is then declined or withdrawn, until she undoes it.
+- A query can only be accepted if the quantity will differ from the one that it challenged. If she undoes that difference, the query is open again.
+- Publishing sends every correction and every decided reply together. With replies but no corrections, the replies go out and no addendum number is used.

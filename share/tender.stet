@@ -1,0 +1,26 @@
+// What people type about the tender and its bill. A form shows the message after each `where`.
+import ./measure { Quantity, Unit }
+
+// A quantity as the bill gives it.
+pub type Billed = Quantity where it >= 0
+
+// An item's reference is its key and part of its address, so it has only one spelling.
+pub type Reference = Text
+  where is_reference(it), "Use up to 12 capitals, digits, dots or dashes, such as F10.2."
+
+fn is_reference(text: Str) -> Bool {
+  1 <= text.size <= 12
+    and text[0] is 'A'..='Z' | '0'..='9'
+    and text.bytes.all(byte => byte is 'A'..='Z' | '0'..='9' | '.' | '-')
+}
+
+expect ["F10.2", "3", "E-20"].all(text => is_reference(text))
+expect not ["", "..", "f10", "F 10", "F/10", "1234567890123"].any(text => is_reference(text))
+
+pub type Title = Text
+  where not it.is_blank() and it.char_count() <= 100, "Enter up to 100 characters."
+
+pub type Description = Text
+  where not it.is_blank() and it.char_count() <= 500, "Describe it in up to 500 characters."
+
+pub data ItemDetails { section: Title, description: Description, unit: Unit }

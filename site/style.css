@@ -14,3 +14,7 @@
 .sign-in-again > .row { order: -1 }
 .sign-in-again::backdrop { background: var(--background) }
 fieldset[name=code] { display: contents }
+
+.reference { font-weight: 600; font-variant-numeric: tabular-nums; white-space: nowrap }
+.measured { font-variant-numeric: tabular-nums; white-space: nowrap }
+.unit { display: inline-block; min-width: 1.4em; text-align: start; font-weight: 400; color: var(--muted-foreground) }

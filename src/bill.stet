@@ -1,7 +1,11 @@
 // The bill of quantities, which anyone may read.
 import fields
+import extra/text_order
+import server/backend { User }
 import ../share/measure { Quantity, Unit }
-import ./state { Item, State }
+import ../share/inputs { TenderDetails }
+import ./access
+import ./state { Item, State, Tender }
 
 pub data BillItem {
   key reference: Text,
@@ -25,6 +29,12 @@ pub fn describe(reference: Str, item: Item) -> BillItem {
   }
 }
 
-export query items(db: State) -> List<BillItem> by anyone {
-  db.items.all().map(row => describe(row.key(), row.value()))
+pub data Bill { details: TenderDetails, issued_at: Moment?, items: List<BillItem> }
+
+// Returns none if there's no bill that this person may read.
+export query whole(user: User?, db: State) -> Bill? by anyone {
+  Tender { details, issued_at } = try access.tender(db, user)
+  var items = access.items(db, user).map(((reference, item)) => describe(reference, item))
+  text_order.sort_by(edit items, item => item.reference)
+  Bill { details, issued_at, items }
 }

@@ -1,24 +1,31 @@
-// What the server saves, and the rules that it follows. Rows are held in memory, and each change is
+// What the server saves. Rows are held in memory, and each change is
 // synced to a log on disk before the reply is sent.
+part rules
+
 import server/members
-import server/saved_state
+import server/saved_state { Tx }
 import server/store
-import ../share/tender { Billed, ItemDetails }
+import ../share/inputs { Billed, ItemDetails, TenderDetails }
 import ./roles { Role }
 
 // A form shows the message that follows each `where`.
 pub type UserName = Text
   where not it.is_blank() and it.char_count() <= 100, "Enter a name of up to 100 characters."
 
+pub data Tender { details: TenderDetails, issued_at: Moment? = none }
+
 // `quantity` is the one that's published now.
 pub data Item { details: ItemDetails, original: Billed = 0, quantity: Billed = 0 }
 
 pub type State {
   pub names: store.Table<Text, UserName> = store.Table(),  // by user id
-  pub items: store.Table<Text, Item> = store.Table(),      // by reference
+  pub tender: Tender? = none,
+  pub items: store.Table<Text, Item> = store.Table(),  // by reference
 }
 
 pub State is store.Tables
+
+pub fn State.is_issued(self) -> Bool { @tender?.issued_at is not none }
 
 pub const database = saved_state.Database<State>.new()
 
@@ -37,16 +44,8 @@ pub State is saved_state.Stored {
   keeps_jobs = true
   staff_role = Role.estimator.rank()  // The lowest rank for an export that takes `Staff`.
 
-  // This runs after every change, whichever mutation, job or sign-up made it. If a rule is broken,
-  // nothing is saved.
-  fn rules(before: State, after: State, edit tx: saved_state.Tx) {
-    // A new table won't compile until it's listed here.
-    State { names, items: _ } = after
-
-    only_own_name = names.all_changes(before.names, (member_id, _, _) => member_id == tx.user_id)
-    tx.guard_rule(
-      "only an estimator can set someone else's name",
-      only_own_name or tx.role >= Role.estimator.rank(),
-    )
+  fn rules(before: State, after: State, edit tx: Tx) {
+    check_roles(before, after, edit tx)
+    check_issued_bill(before, after, edit tx)
   }
 }

@@ -1,17 +1,42 @@
-// These tests break each rule in `State.rules` on purpose. The mutations never do, so nothing else
-// would notice if a rule were weakened or removed. The same works for a rule that you add.
+// These tests break each rule on purpose. The mutations never do, so nothing else would notice if a
+// rule were weakened or removed.
 
-// Returns whether the rules let `user_id` make this edit.
-fn is_allowed(user_id: Str, role: Int = 0, make_edit: fn(edit State)) -> Bool {
-  before = State {}
-  var after = copy before, tx = saved_state.fake_tx(user_id, Moment.epoch(), role)
+const walls = ItemDetails { section: "Masonry", description: "Walls", unit: :m2 }
+
+// The bill has been issued with 100 m² of walls, and queries close in an hour.
+fn issued() -> State {
+  details = TenderDetails { title: "School", client: "Council", queries_close: Moment.epoch() + 1h }
+  var db = State { tender: Tender { details, issued_at: Moment.epoch() } }
+  db.items.insert("F1", Item { details: walls, original: 100, quantity: 100 })
+  db
+}
+
+// Returns whether the rules let `user_id` make this edit. Only Eve is an estimator.
+fn is_allowed(user_id: Str, make_edit: fn(edit State), before: State = issued()) -> Bool {
+  role: Role = if user_id == "eve" { :estimator } else { :bidder }
+  var after = copy before, tx = saved_state.fake_tx(user_id, Moment.epoch(), role.rank())
   make_edit(edit after)
   saved_state.run_rules(before, after, edit tx)
-  tx.broken_rule is none  // It's an Error, whose text() is the rule's message, or else its name.
+  tx.broken_rule is none
 }
 
 test "only an estimator can set someone else's name" {
-  expect is_allowed("ann", current => current.names.put("ann", "Ann"))
-  expect not is_allowed("bo", current => current.names.put("ann", "Ann"))
-  expect is_allowed("bo", Role.estimator.rank(), current => current.names.put("ann", "Ann"))
+  expect is_allowed(each("ash", "eve"), db => db.names.put("ash", "Ash"))
+  expect not is_allowed("birch", db => db.names.put("ash", "Ash"))
+}
+
+test "only an estimator runs the tender" {
+  user_id = each("eve", "ash")
+  may = user_id == "eve"
+  expect may == is_allowed(user_id, db => { db.tender = issued().tender }, before: State {})
+  expect may
+    == is_allowed(user_id, db => db.items.put("F2", Item { details: walls }), before: State {})
+}
+
+test "an issued bill keeps its items and their originals" {
+  reworded = Item { details: ItemDetails { ..walls, unit: :m3 }, original: 100, quantity: 100 }
+  expect not is_allowed("eve", db => db.items.put("F1", reworded))
+  expect not is_allowed("eve", db => db.items.put(each("F1", "F2"), Item { details: walls }))
+  expect not is_allowed("eve", db => db.items.remove("F1"))
+  expect not is_allowed("eve", db => { db.tender = none })
 }

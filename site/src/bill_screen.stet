@@ -1,15 +1,35 @@
 // The first screen is the bill of quantities.
 import icons { Icon }
+import locale
 import extra/data_table
-import ../../src/bill { BillItem }
-import ./figures { amount }
+import ../../src/account
+import ../../src/bill { Bill, BillItem }
+import ./figures { Measured, amount }
 import ./layout { Shell }
+import ./tender_forms { AddItemDialog, EditTenderDialog, StartTenderForm }
 
 view BillScreen() at "/" in Shell {
-  live items = await Server.bill.items()
+  live viewer = await Server.account.viewer()
+  live found = await Server.bill.whole()
+  live is_estimator = @viewer?.is_estimator == true
 
   <main class="flow">
-    if @items.is_empty() { <NoTender/> } else { <BillTable items={@items}/> }
+    if @found is some(tender) {
+      <title>{tender.details.title}</title>
+      <header>
+        <hgroup>
+          <h1>{tender.details.title}</h1>
+          <p>"Bill of quantities for {tender.details.client}"</p>
+        </hgroup>
+        if @is_estimator { <EstimatorButtons tender={tender}/> }
+      </header>
+      <Summary tender={tender}/>
+      <BillTable items={tender.items}/>
+    } else if @is_estimator {
+      <Welcome/>
+    } else {
+      <NoTender/>
+    }
   </main>
 }
 
@@ -21,22 +41,77 @@ view NoTender() {
   </div>
 }
 
+view Welcome() {
+  <header>
+    <hgroup>
+      <h1>"Put a job out to tender"</h1>
+      <p>"Nobody else sees the bill until you issue it, and nobody ever sees your measurements."</p>
+    </hgroup>
+  </header>
+  <div class="columns"><StartTenderForm/></div>
+}
+
+type OpenDialog = details | new_item
+
+view EstimatorButtons(tender: Bill) {
+  var open: OpenDialog? = none
+
+  <button class="ghost" on.click={@open = :details}>"Edit details"</button>
+  if tender.issued_at is none {
+    <button on.click={@open = :new_item}><Icon name={icons.plus}/>"Add an item"</button>
+  }
+  if @open is some(which) {
+    match which {
+      :details => <EditTenderDialog details={tender.details} on.close={@open = none}/>
+      :new_item => <AddItemDialog
+        section={tender.items.last()?.section else ""}
+        on.close={@open = none}
+      />
+    }
+  }
+}
+
+view Summary(tender: Bill) {
+  live closes = tender.details.queries_close
+
+  <dl class="stats">
+    <div>
+      <dt>"Issued"</dt>
+      <dd>
+        if tender.issued_at is some(at) { "{locale.moment_date(at)}" } else { "Not yet" }
+      </dd>
+      <dd>{tender.items.size.with_noun("item", "items")}</dd>
+    </div>
+    <div>
+      <dt>"Deadline for queries"</dt>
+      <dd>{locale.moment_date(@closes)}</dd>
+      <dd>"at {locale.moment_time(@closes)}"</dd>
+    </div>
+  </dl>
+}
+
 view BillTable(items: List<BillItem>) {
   live columns = [
-    data_table.column("reference", "Ref"),
-    data_table.column("description", "Description", cell_class: "wrap"),
-    data_table.column("quantity", "Quantity"),
-    data_table.column("unit", "Unit"),
+    data_table.column("reference", "Ref", width: 100, cell_class: "card-top"),
+    data_table.column("section", "Work section", hidden: true),
+    data_table.column("description", "Description", sortable: false, cell_class: "wrap"),
+    data_table.column("quantity", "Quantity", sortable: false, width: 150),
   ]
-  live table = data_table.table(items, item => item.reference, @columns)
+  live table = data_table.table(items, item => item.reference, @columns, is_paged: false)
 
-  <data_table.Table table={@table} label="Bill of quantities">
+  <div class="row"><data_table.Search table={@table} label="Search the bill"/></div>
+  <data_table.GroupedTable
+    table={@table}
+    label="Bill of quantities"
+    group_by="section"
+    empty="The bill has no items yet."
+  >
     view cell(item, field) {
       match field {
-        "quantity" => "{amount(item.quantity)}"
-        "unit" => "{item.unit.symbol}"
+        "reference" => <span class="reference">{item.reference}</span>
+        "quantity" => <Measured figure={amount(item.quantity)} unit={item.unit}/>
         else => "{@table.cell_text(item, field)}"
       }
     }
-  </data_table.Table>
+  </data_table.GroupedTable>
 }

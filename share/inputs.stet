@@ -24,3 +24,5 @@ pub type Description = Text
   where not it.is_blank() and it.char_count() <= 500, "Describe it in up to 500 characters."
 
 pub data ItemDetails { section: Title, description: Description, unit: Unit }
+
+pub data TenderDetails { title: Title, client: Title, queries_close: Moment }

@@ -1,0 +1,71 @@
+// The estimator's forms for the tender's details and for a draft's items.
+import editing { Draft }
+import widgets/dialog
+import ../../share/inputs { TenderDetails }
+import ../../share/measure { Unit }
+import ../../src/preparing
+import ./layout { Field }
+
+pub view StartTenderForm() {
+  var draft = Draft<TenderDetails>.blank()
+
+  <form class="card" edits={edit @draft} key={1} on.submit={await Server.preparing.start(form)}>
+    <h2>"Your own job"</h2>
+    <TenderFields details={edit @draft}/>
+    <footer><button class="primary">"Start the tender"</button></footer>
+  </form>
+}
+
+pub view EditTenderDialog(details: TenderDetails, on.close) {
+  var draft = Draft.of(details)
+
+  <dialog.Dialog aria-label="Tender details" on.close={on.close()}>
+    <form
+      edits={edit @draft}
+      key={1}
+      on.submit={
+        await Server.preparing.edit_tender(form)
+        on.close()
+      }
+    >
+      <h2>"Tender details"</h2>
+      <TenderFields details={edit @draft}/>
+      <footer>
+        <button type="button" on.click={on.close()}>"Cancel"</button>
+        <button class="primary">"Save"</button>
+      </footer>
+    </form>
+  </dialog.Dialog>
+}
+
+view TenderFields(edit details: Draft<TenderDetails>) {
+  <Field label="Job" value={edit @details.title} required/>
+  <Field label="Client" value={edit @details.client} required/>
+  <Field label="Queries close" type="datetime-local" value={edit @details.queries_close} required/>
+}
+
+// `section` is the one to suggest.
+pub view AddItemDialog(section: Str, on.close) {
+  <dialog.Dialog aria-label="New item" on.close={on.close()}>
+    <form
+      on.submit={
+        await Server.preparing.add_item(form)
+        on.close()
+      }
+    >
+      <h2>"New item"</h2>
+      <Field label="Reference" name="reference" placeholder="F10.1" required autofocus/>
+      <Field label="Section" name="section" value={section} required/>
+      <label>"What's measured" <textarea name="description" required></textarea></label>
+      <label>"Measured in" <select name="unit" value="m2"><UnitOptions/></select></label>
+      <footer>
+        <button type="button" on.click={on.close()}>"Cancel"</button>
+        <button class="primary">"Add"</button>
+      </footer>
+    </form>
+  </dialog.Dialog>
+}
+
+view UnitOptions() {
+  for unit in Unit.all { <option value={unit.name}>{unit.symbol}</option> }
+}

@@ -1,5 +1,5 @@
 // What people type about the tender and its bill. A form shows the message after each `where`.
-import ./measure { Quantity, Unit }
+import ./measure { Quantity, Row, Unit }
 
 // A quantity as the bill gives it.
 pub type Billed = Quantity where it >= 0
@@ -26,3 +26,6 @@ pub type Description = Text
 pub data ItemDetails { section: Title, description: Description, unit: Unit }
 
 pub data TenderDetails { title: Title, client: Title, queries_close: Moment }
+
+// A row in a form. Its id stays with it as other rows come and go.
+pub data Entry { key id: Int, row: Row }

@@ -2,8 +2,10 @@
 // test the user themselves. A function that takes `Staff` can only be called for an estimator.
 import calls
 import server/backend { Staff, User }
+import server/private_rows { Private }
 import ./roles { Role }
 import ./state { Item, State, Tender }
+import ./takeoff { Takeoff }
 
 pub fn is_estimator(user: User) -> Bool { user.role >= Role.estimator.rank() }
 
@@ -22,6 +24,8 @@ pub fn items(db: State, user: User?) -> List<(Text, Item)> {
   if may_read_bill(db, user) { db.items.all().to_list() } else { [] }
 }
 
+pub fn items_to_manage(db: State, _: Staff) -> List<(Text, Item)> { db.items.all().to_list() }
+
 const no_such_item = "The bill has no such item."
 
 pub fn item_to_manage(db: State, _: Staff, reference: Str) -> Item {
@@ -39,4 +43,16 @@ pub fn draft_tender(db: State, staff: Staff) -> Tender {
   }
 
   tender_to_manage(db, staff)
+}
+
+// ## Private rows
+
+// An estimator may read every private row.
+pub fn open_as_estimator<T: Copy>(_: Staff, stored: Private<T>) -> T {
+  copy (stored.read(private_rows.read_as(stored.owner)) else panic("that's its owner's reader"))
+}
+
+pub fn measurements(db: State, staff: Staff, reference: Str) -> Takeoff {
+  stored = db.takeoffs.get(reference) else return Takeoff {}
+  open_as_estimator(staff, stored)
 }

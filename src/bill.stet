@@ -29,12 +29,17 @@ pub fn describe(reference: Str, item: Item) -> BillItem {
   }
 }
 
+// F2 comes before F10.
+pub fn in_order(items: [(Text, Item)]) -> List<BillItem> {
+  var described = items.map(((reference, item)) => describe(reference, item))
+  text_order.sort_by(edit described, item => item.reference)
+  described
+}
+
 pub data Bill { details: TenderDetails, issued_at: Moment?, items: List<BillItem> }
 
 // Returns none if there's no bill that this person may read.
 export query whole(user: User?, db: State) -> Bill? by anyone {
   Tender { details, issued_at } = try access.tender(db, user)
-  var items = access.items(db, user).map(((reference, item)) => describe(reference, item))
-  text_order.sort_by(edit items, item => item.reference)
-  Bill { details, issued_at, items }
+  Bill { details, issued_at, items: in_order(access.items(db, user)) }
 }

@@ -1,7 +1,8 @@
-// The estimator sets up the tender, and drafts its bill.
+// The estimator sets up the tender, drafts its bill and issues it.
 import calls { Edit, Seen }
-import server/backend { Staff }
+import server/backend { Staff, Tx }
 import ../share/inputs { ItemDetails, Reference, TenderDetails }
+import ../share/measure
 import ./access
 import ./bill { BillItem }
 import ./state { Item, State, Tender }
@@ -49,4 +50,31 @@ export mutation remove_item(staff: Staff, edit db: State, seen: Seen<BillItem>) 
   reference = seen.value.reference
   seen.check_unchanged(bill.describe(reference, access.item_to_manage(db, staff, reference)))
   db.items.remove(reference)
+  db.takeoffs.remove(reference)
+}
+
+// Makes the bill public, and fixes its original quantities for good.
+export mutation issue(staff: Staff, edit db: State, edit tx: Tx, seen: Seen<List<BillItem>>) {
+  draft = access.draft_tender(db, staff)
+  items = bill.in_order(access.items_to_manage(db, staff))
+  seen.check_unchanged(items)
+  if items.is_empty() { fail calls.invalid("Add an item before you issue the bill.") }
+  for item in items { check_measured(db, staff, item) }
+  if draft.details.queries_close <= tx.now {
+    fail calls.invalid("The deadline for queries has already passed. Choose a later one first.")
+  }
+
+  db.tender = Tender { ..draft, issued_at: tx.now }
+}
+
+// An item's unit may have been changed since it was measured.
+fn check_measured(db: State, staff: Staff, item: BillItem) {
+  rows = access.measurements(db, staff, item.reference).working_rows()
+  if rows.is_empty() {
+    fail calls.invalid("{item.reference} has no measurements yet.")
+  }
+
+  if measure.problem(rows, item.unit) is some(reason) {
+    fail calls.invalid("{item.reference}: {reason}")
+  }
 }

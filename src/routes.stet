@@ -4,6 +4,7 @@ import server/http
 import ./account
 import ./account_mail
 import ./bill
+import ./measuring
 import ./people
 import ./preparing
 import ./reset
@@ -20,6 +21,7 @@ pub fn config() -> http.Config {
 pub fn add(edit router: backend.Router) {
   account.add_routes(edit router)
   bill.add_routes(edit router)
+  measuring.add_routes(edit router)
   people.add_routes(edit router)
   preparing.add_routes(edit router)
   reset.add_routes(edit router)

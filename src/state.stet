@@ -3,10 +3,12 @@
 part rules
 
 import server/members
+import server/private_rows { Private }
 import server/saved_state { Tx }
 import server/store
 import ../share/inputs { Billed, ItemDetails, TenderDetails }
 import ./roles { Role }
+import ./takeoff { Takeoff }
 
 // A form shows the message that follows each `where`.
 pub type UserName = Text
@@ -17,10 +19,14 @@ pub data Tender { details: TenderDetails, issued_at: Moment? = none }
 // `quantity` is the one that's published now.
 pub data Item { details: ItemDetails, original: Billed = 0, quantity: Billed = 0 }
 
+// The owner of the private rows that only estimators may read.
+pub const office = "office"
+
 pub type State {
   pub names: store.Table<Text, UserName> = store.Table(),  // by user id
   pub tender: Tender? = none,
-  pub items: store.Table<Text, Item> = store.Table(),  // by reference
+  pub items: store.Table<Text, Item> = store.Table(),                 // by reference
+  pub takeoffs: store.Table<Text, Private<Takeoff>> = store.Table(),  // by reference
 }
 
 pub State is store.Tables
@@ -44,8 +50,22 @@ pub State is saved_state.Stored {
   keeps_jobs = true
   staff_role = Role.estimator.rank()  // The lowest rank for an export that takes `Staff`.
 
+  // These run after every change, and one that breaks a rule saves nothing. Each `proved require`
+  // also has `stet prove` show that no mutation ever would.
   fn rules(before: State, after: State, edit tx: Tx) {
-    check_roles(before, after, edit tx)
-    check_issued_bill(before, after, edit tx)
+    is_estimator = tx.role >= Role.estimator.rank()
+
+    only_own_name = after.names.all_changes(before.names, (id, _, _) => id == tx.user_id)
+    tx.guard_rule("only an estimator can set someone else's name", only_own_name or is_estimator)
+
+    is_entitled = is_estimator or leaves_tender_alone(before, after)
+    kept_roles = tx.keeps_rule("only an estimator runs the tender", is_entitled)
+    proved require kept_roles
+
+    kept_originals = tx.keeps_rule(
+      "an issued bill keeps its items and their originals",
+      keeps_originals(before, after),
+    )
+    proved require kept_originals
   }
 }

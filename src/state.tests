@@ -28,6 +28,7 @@ test "only an estimator can set someone else's name" {
 test "only an estimator runs the tender" {
   user_id = each("eve", "ash")
   may = user_id == "eve"
+  expect may == is_allowed(user_id, db => db.takeoffs.put("F1", Private(office, Takeoff {})))
   expect may == is_allowed(user_id, db => { db.tender = issued().tender }, before: State {})
   expect may
     == is_allowed(user_id, db => db.items.put("F2", Item { details: walls }), before: State {})

@@ -49,6 +49,7 @@ pub view AddItemDialog(section: Str, on.close) {
   <dialog.Dialog aria-label="New item" on.close={on.close()}>
     <form
       on.submit={
+        // allow(unchecked-edit): This only adds an item, and the section is a suggestion.
         await Server.preparing.add_item(form)
         on.close()
       }

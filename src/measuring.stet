@@ -1,0 +1,47 @@
+// The estimator reads and edits her own measurements.
+import calls { Edit }
+import server/backend { Staff }
+import server/private_rows { Private }
+import ../share/inputs { Billed, Entry }
+import ../share/measure
+import ./access
+import ./state { Item, State, office }
+import ./takeoff { Takeoff }
+
+export query entries(staff: Staff, db: State, reference: Text) -> List<Entry> {
+  _ = access.item_to_manage(db, staff, reference)
+  access.measurements(db, staff, reference).entries()
+}
+
+export mutation save(
+  staff: Staff,
+  edit db: State,
+  reference: Text,
+  change: Edit<List<Entry>>,
+) -> List<Entry> {
+  saved = access.measurements(db, staff, reference)
+  typed = change.over(saved.entries())
+  if Set.of(typed.map(entry => entry.id)).size < typed.size {
+    fail calls.invalid("Two of those rows have the same id. Reload the page and try again.")
+  }
+
+  store_takeoff(edit db, staff, reference, saved.edited(typed))
+  typed
+}
+
+// Every change to her working rows is saved by this. A draft's quantity follows them at once, but
+// an issued one waits for an addendum.
+pub fn store_takeoff(edit db: State, staff: Staff, reference: Str, measured: Takeoff) {
+  item = access.item_to_manage(db, staff, reference)
+  if measure.problem(measured.working_rows(), item.details.unit) is some(reason) {
+    fail calls.invalid(reason)
+  }
+
+  if db.is_issued() {
+    db.takeoffs.put(reference, Private(office, measured))
+  } else {
+    total = Billed.of(measured.working_total()) else panic("a negative total was refused above")
+    db.takeoffs.put(reference, Private(office, measured.settled()))
+    db.items.put(reference, Item { ..item, original: total, quantity: total })
+  }
+}

@@ -1,0 +1,114 @@
+import server/scenarios { TestClient, anonymous, wait }
+import ../share/inputs { ItemDetails }
+import ../share/measure { Quantity, Row, opening, wall }
+import ./account { joined }
+import ./bill
+import ./main { play }
+import ./preparing { brickwork, drafted }
+import ./takeoff { entries_of }
+
+with scenarios
+
+// These come to 100 m². The south wall is there twice, and window W2 isn't deducted.
+pub fn her_rows() -> List<Row> {
+  [
+    wall("North wall", 14, 3), wall("South wall", 10, 3), wall("South wall", 10, 3),
+    opening("Window W1", 2, 1),
+  ]
+}
+
+pub fn remeasure(eve: TestClient, reference: Str, rows: [Row]) {
+  saved = eve.send(Server.measuring.entries(reference))
+  _ = eve.send(Server.measuring.save(reference, Edit.of(saved, entries_of(rows))))
+}
+
+fn issue(eve: TestClient) {
+  shown = eve.send(Server.bill.whole()) else panic("she can read her draft")
+  eve.send(Server.preparing.issue(calls.Seen.of(shown.items)))
+}
+
+// Issues a bill in which F1 is 100 m² and F2 is 20 m². Returns its estimator.
+pub fn issued() -> TestClient {
+  eve = drafted()
+  eve.send(Server.preparing.add_item("F2", ItemDetails { ..brickwork, description: "Blockwork" }))
+  remeasure(eve, "F1", her_rows())
+  remeasure(eve, "F2", [wall("Partition", 8, 2.5)])
+  issue(eve)
+  eve
+}
+
+pub fn quantities(reader: TestClient) -> List<Quantity> {
+  reader.send(Server.bill.whole())?.items.map(item => item.quantity) else []
+}
+
+test "a draft follows her measurements, but an issued bill doesn't" {
+  play(() => {
+    eve = issued()
+    expect quantities(anonymous()) == [100, 20]
+    remeasure(eve, "F2", [wall("Partition", 9, 2.5)])
+    expect quantities(anonymous()) == [100, 20]
+  })
+}
+
+test "a bill isn't issued while an item lacks suitable measurements, or after its deadline" {
+  play(() => {
+    eve = drafted()
+    expect issue(eve) fails e and e.message == "F1 has no measurements yet."
+    remeasure(eve, "F1", her_rows())
+    by_volume = ItemDetails { ..brickwork, unit: :m3 }
+    _ = eve.send(Server.preparing.edit_item("F1", Edit.of(brickwork, by_volume)))
+    expect issue(eve) fails e and e.message.starts_with("F1: Row 1 (North wall) needs a length")
+    _ = eve.send(Server.preparing.edit_item("F1", Edit.of(by_volume, brickwork)))
+    wait(169h)
+    expect issue(eve) fails e and e.message.contains("has already passed")
+  })
+}
+
+test "an issued bill's items can't be added to, reworded or removed" {
+  play(() => {
+    eve = issued()
+    refusal = "The bill has been issued, so only an addendum can change it."
+    seen =
+      calls.Seen.of(bill.describe("F1", Item { details: brickwork, original: 100, quantity: 100 }))
+    expect eve.send(Server.preparing.add_item("F3", brickwork)) fails e and e.message == refusal
+    expect eve.send(Server.preparing.edit_item("F1", Edit.of(brickwork, brickwork))) fails e
+      and e.message == refusal
+    expect eve.send(Server.preparing.remove_item(seen)) fails e and e.message == refusal
+    expect issue(eve) fails e and e.message == refusal
+  })
+}
+
+test "a removed item takes its measurements with it" {
+  play(() => {
+    eve = drafted()
+    remeasure(eve, "F1", her_rows())
+    seen = bill.describe("F1", Item { details: brickwork, original: 100, quantity: 100 })
+    eve.send(Server.preparing.remove_item(calls.Seen.of(seen)))
+    eve.send(Server.preparing.add_item("F1", brickwork))
+    expect eve.send(Server.measuring.entries("F1")).is_empty()
+  })
+}
+
+test "measurements are refused if they're negative, repeat an id or overwrite newer ones" {
+  play(() => {
+    eve = issued()
+    expect remeasure(eve, "F2", [opening("Door", 1, 2)]) fails e
+      and e.message.contains("deductions")
+    saved = eve.send(Server.measuring.entries("F2"))
+    expect eve.send(Server.measuring.save("F2", Edit.of(saved, saved + saved))) fails e
+      and e.message.contains("same id")
+    remeasure(eve, "F2", [wall("Partition", 9, 2.5)])
+    expect eve.send(Server.measuring.save("F2", Edit.of(saved, []))) fails e
+      and e.code == "changed_elsewhere"
+  })
+}
+
+test "nobody else can read or edit her measurements" {
+  play(() => {
+    (_, ash) = (issued(), joined("ash"))
+    clearing = Server.measuring.save("F1", Edit.of(entries_of(her_rows()), []))
+    expect ash.send(Server.measuring.entries("F1")) fails e and e.kind is :forbidden
+    expect ash.send(clearing) fails e and e.kind is :forbidden
+    expect anonymous().send(Server.measuring.entries("F1")) fails e and e.kind is :signed_out
+  })
+}

@@ -3,7 +3,14 @@
 /* Blueprint blue, and a tighter spacing than usual, for people who read tables all day. */
 @palette { color: #1d4f91; gray: cool }
 
-:root { --radius: 6px; --spacing: 3.75px }
+:root {
+  --radius: 6px;
+  --spacing: 3.75px;
+
+  /* These mark a quantity that goes up or down. Neither is good or bad, so they aren't green and red. */
+  --more: light-dark(#0b6b7a, #5fcbdc);
+  --less: light-dark(#a8480b, #f5a867);
+}
 
 .account-link { max-width: 22vw; overflow: hidden; text-overflow: ellipsis; white-space: nowrap }
 
@@ -18,3 +25,4 @@ fieldset[name=code] { display: contents }
 .reference { font-weight: 600; font-variant-numeric: tabular-nums; white-space: nowrap }
 .measured { font-variant-numeric: tabular-nums; white-space: nowrap }
 .unit { display: inline-block; min-width: 1.4em; text-align: start; font-weight: 400; color: var(--muted-foreground) }
+.full-width { max-width: none }

@@ -28,6 +28,11 @@ pub fn items_to_manage(db: State, _: Staff) -> List<(Text, Item)> { db.items.all
 
 const no_such_item = "The bill has no such item."
 
+pub fn item(db: State, user: User?, reference: Str) -> Item {
+  if may_read_bill(db, user) and db.items.get(reference) is some(found) { return found }
+  fail calls.not_found(no_such_item)
+}
+
 pub fn item_to_manage(db: State, _: Staff, reference: Str) -> Item {
   db.items.get(reference) else fail calls.not_found(no_such_item)
 }

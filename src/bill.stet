@@ -3,14 +3,14 @@ import fields
 import extra/text_order
 import server/backend { User }
 import ../share/measure { Quantity, Unit }
-import ../share/inputs { TenderDetails }
+import ../share/inputs { Description, TenderDetails, Title }
 import ./access
 import ./state { Item, State, Tender }
 
 pub data BillItem {
   key reference: Text,
-  section: Text,
-  description: Text,
+  section: Title,
+  description: Description,
   unit: Unit,
   original: Quantity,
   quantity: Quantity,
@@ -42,4 +42,13 @@ pub data Bill { details: TenderDetails, issued_at: Moment?, items: List<BillItem
 export query whole(user: User?, db: State) -> Bill? by anyone {
   Tender { details, issued_at } = try access.tender(db, user)
   Bill { details, issued_at, items: in_order(access.items(db, user)) }
+}
+
+pub data ItemHistory { item: BillItem, is_issued: Bool }
+
+export query history(user: User?, db: State, reference: Text) -> ItemHistory by anyone {
+  ItemHistory {
+    item: describe(reference, access.item(db, user, reference)),
+    is_issued: db.is_issued(),
+  }
 }

@@ -1,3 +1,4 @@
+import test_tabs { BrowserTab, css, open_tab }
 import server/scenarios { TestClient, anonymous, wait }
 import ../share/inputs { ItemDetails }
 import ../share/measure { Quantity, Row, opening, wall }
@@ -110,5 +111,61 @@ test "nobody else can read or edit her measurements" {
     expect ash.send(Server.measuring.entries("F1")) fails e and e.kind is :forbidden
     expect ash.send(clearing) fails e and e.kind is :forbidden
     expect anonymous().send(Server.measuring.entries("F1")) fails e and e.kind is :signed_out
+  })
+}
+
+// ## Through the page
+
+pub fn type_row(tab: BrowserTab, number: Int, location: Str, length: Str, depth: Str) {
+  tab.type("Drawing {number}", "A-101")
+  tab.type("Location {number}", location)
+  tab.type("Length {number}", length)
+  tab.type("Depth {number}", depth)
+}
+
+test "she measures an item and issues the bill, which a visitor then sees" with test_tabs {
+  play(() => {
+    (tab, visitor) = (drafted().open_tab("/items/F1"), open_tab("/", browser: "visitor"))
+    tab.click("Add a row")
+    type_row(tab, 1, "Long walls", "250.5", "3")
+    tab.type("Count 1", "2")
+    tab.press_in("Depth 1", "enter")
+    expect tab.is_focused("Location 2") and tab.value("Drawing 2") == "A-101"
+    type_row(tab, 2, "Door", "0.9", "2.1")
+    tab.click("Deduct 2")
+    expect tab.texts(css(".row-quantity")) == ["1,503.00", "−1.89"]
+    expect tab.texts(css("output")) == ["Total 1,501.11 m²"]
+
+    tab.click("Save measurements")
+    tab.click("Bill")
+    tab.click("Issue the bill")
+    tab.click("Issue")
+    wait(3s)
+    expect visitor.texts(css("td .measured")) == ["1,501.11 m²"]
+  })
+}
+
+test "a mistake in a row is explained, and what was typed stays" with test_tabs {
+  play(() => {
+    tab = issued().open_tab("/items/F2")
+    tab.type("Length 1", "2400")
+    tab.click("Save measurements")
+    expect tab.is_visible("Enter metres, such as 2.4.") and tab.value("Length 1") == "2400"
+    tab.type("Length 1", "")
+    tab.click("Save measurements")
+    expect tab.is_visible("Row 1 (Partition) needs two dimensions, as this item is in m².")
+  })
+}
+
+test "she rewords a draft's item, and then removes it" with test_tabs {
+  play(() => {
+    tab = drafted().open_tab("/items/F1")
+    tab.click("Edit item")
+    tab.type("What's measured", "Stonework")
+    tab.click("Save")
+    expect tab.is_visible("Stonework")
+    tab.click("Remove item")
+    tab.click("Remove")
+    expect tab.address() == "/" and tab.is_visible("The bill has no items yet.")
   })
 }

@@ -4,6 +4,7 @@ import site
 import ./layout { Shell }
 import ./account_screen
 import ./bill_screen
+import ./item_screen
 import ./people_screen
 import ./reset_screens
 import ./sign_in { SignInForm }

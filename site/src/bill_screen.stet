@@ -1,12 +1,15 @@
 // The first screen is the bill of quantities.
+import calls
 import icons { Icon }
 import locale
 import extra/data_table
+import widgets/dialog
 import ../../src/account
 import ../../src/bill { Bill, BillItem }
 import ./figures { Measured, amount }
 import ./layout { Shell }
 import ./tender_forms { AddItemDialog, EditTenderDialog, StartTenderForm }
+import ../../src/preparing
 
 view BillScreen() at "/" in Shell {
   live viewer = await Server.account.viewer()
@@ -54,11 +57,20 @@ view Welcome() {
 type OpenDialog = details | new_item
 
 view EstimatorButtons(tender: Bill) {
+  live decision = calls.deciding_on(tender.items)
   var open: OpenDialog? = none
+
+  fn issue() {
+    detail = "Anyone will be able to read it, and only an addendum can then change a quantity."
+    if await dialog.confirm("Issue the bill?", detail: detail, accept: "Issue") {
+      await Server.preparing.issue(@decision.seen)
+    }
+  }
 
   <button class="ghost" on.click={@open = :details}>"Edit details"</button>
   if tender.issued_at is none {
     <button on.click={@open = :new_item}><Icon name={icons.plus}/>"Add an item"</button>
+    <button class="primary" on.click={await issue()}>"Issue the bill"</button>
   }
   if @open is some(which) {
     match which {
@@ -108,7 +120,9 @@ view BillTable(items: List<BillItem>) {
   >
     view cell(item, field) {
       match field {
-        "reference" => <span class="reference">{item.reference}</span>
+        "reference" => <a class="reference row-link" href="/items/{item.reference}">
+          {item.reference}
+        </a>
         "quantity" => <Measured figure={amount(item.quantity)} unit={item.unit}/>
         else => "{@table.cell_text(item, field)}"
       }

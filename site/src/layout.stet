@@ -1,4 +1,5 @@
 // What the screens share.
+import drafts
 import icons { Icon }
 import router
 import widgets/dialog
@@ -14,6 +15,7 @@ view Layout(children: view()) {
   // An invisible screen keeps its typing and its scroll position.
   <div class.signed-out={Server.session_ended}>
     children()
+    <drafts.UnsavedDrafts/>
     <dialog.ConfirmDialog/>
     <toasts.ToastList/>
   </div>
@@ -32,7 +34,7 @@ pub view Shell(children: view()) in Layout {
     <header>
       <a class="brand" href="/"><Icon name={icons.ruler}/>"Quantity Queries"</a>
       <nav>
-        <NavLink section="" href="/"><Icon name={icons.table_2}/>"Bill"</NavLink>
+        <NavLink section="items" href="/"><Icon name={icons.table_2}/>"Bill"</NavLink>
         if @viewer?.is_estimator == true {
           <NavLink section="people" href="/people"><Icon name={icons.users}/>"People"</NavLink>
         }
@@ -52,7 +54,7 @@ pub view Shell(children: view()) in Layout {
 
 // `section` is the first segment of the addresses that belong to the link.
 view NavLink(section: Str, children: view(), ...a) {
-  live is_current = (router.segments().first() else "") == section
+  live is_current = (router.segments().first() else "items") == section
 
   <a aria-current={if @is_current { "page" }} ...>
     children()

@@ -1,8 +1,9 @@
 // The estimator's forms for the tender's details and for a draft's items.
 import editing { Draft }
 import widgets/dialog
-import ../../share/inputs { TenderDetails }
+import ../../share/inputs { ItemDetails, TenderDetails }
 import ../../share/measure { Unit }
+import ../../src/bill { BillItem }
 import ../../src/preparing
 import ./layout { Field }
 
@@ -62,6 +63,33 @@ pub view AddItemDialog(section: Str, on.close) {
       <footer>
         <button type="button" on.click={on.close()}>"Cancel"</button>
         <button class="primary">"Add"</button>
+      </footer>
+    </form>
+  </dialog.Dialog>
+}
+
+pub view EditItemDialog(item: BillItem, on.close) {
+  var draft =
+    Draft.of(ItemDetails { section: item.section, description: item.description, unit: item.unit })
+
+  <dialog.Dialog aria-label="Edit {item.reference}" on.close={on.close()}>
+    <form
+      edits={edit @draft}
+      key={item.reference}
+      on.submit={
+        await Server.preparing.edit_item(item.reference, form)
+        on.close()
+      }
+    >
+      <h2>"Edit {item.reference}"</h2>
+      <Field label="Section" value={edit @draft.section} required/>
+      <label>
+        "What's measured" <textarea value={edit @draft.description} required></textarea>
+      </label>
+      <label>"Measured in" <select value={edit @draft.unit}><UnitOptions/></select></label>
+      <footer>
+        <button type="button" on.click={on.close()}>"Cancel"</button>
+        <button class="primary">"Save"</button>
       </footer>
     </form>
   </dialog.Dialog>

@@ -1,0 +1,56 @@
+// One item of the bill.
+import calls
+import router
+import widgets/dialog
+import ../../src/account
+import ../../src/bill { BillItem }
+import ./figures { Measured, amount }
+import ./layout { Shell }
+import ./measurements_form { Measurements }
+import ./tender_forms { EditItemDialog }
+import ../../src/preparing
+
+view ItemScreen(reference: Text) at "/items/{reference}" in Shell {
+  live viewer = await Server.account.viewer()
+  live history = await Server.bill.history(reference)
+  live item = @history.item
+
+  <title>"Item {reference}"</title>
+  <main class="flow">
+    <header>
+      <hgroup>
+        <h1>"{reference} · {@item.section}"</h1>
+        <p>{@item.description}</p>
+      </hgroup>
+      if not @history.is_issued { <DraftButtons item={@item}/> }
+    </header>
+    <dl class="stats">
+      <div>
+        <dt>"Quantity now"</dt>
+        <dd><Measured figure={amount(@item.quantity)} unit={@item.unit}/></dd>
+      </div>
+    </dl>
+    if @viewer?.is_estimator == true {
+      <Measurements item={@item} is_issued={@history.is_issued}/>
+    }
+  </main>
+}
+
+view DraftButtons(item: BillItem) {
+  live decision = calls.deciding_on(item)
+  var is_editing = false
+
+  fn remove() {
+    question = "Remove {item.reference} and its measurements?"
+    if await dialog.confirm(question, accept: "Remove", is_destructive: true) {
+      await Server.preparing.remove_item(@decision.seen)
+      router.replace("/")
+    }
+  }
+
+  <button class="ghost" on.click={await remove()}>"Remove item"</button>
+  <button on.click={@is_editing = true}>"Edit item"</button>
+  if @is_editing {
+    <EditItemDialog item={item} on.close={@is_editing = false}/>
+  }
+}

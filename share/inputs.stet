@@ -29,3 +29,8 @@ pub data TenderDetails { title: Title, client: Title, queries_close: Moment }
 
 // A row in a form. Its id stays with it as other rows come and go.
 pub data Entry { key id: Int, row: Row }
+
+pub type Note = Text where it.char_count() <= 1_000, "Keep it to 1,000 characters."
+
+// What a bidder sends to challenge a quantity.
+pub data Working { entries: List<Entry> = [], note: Note = "" }

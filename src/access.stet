@@ -4,7 +4,7 @@ import calls
 import server/backend { Staff, User }
 import server/private_rows { Private }
 import ./roles { Role }
-import ./state { Item, State, Tender }
+import ./state { Item, Query, State, Tender }
 import ./takeoff { Takeoff }
 
 pub fn is_estimator(user: User) -> Bool { user.role >= Role.estimator.rank() }
@@ -33,6 +33,13 @@ pub fn item(db: State, user: User?, reference: Str) -> Item {
   fail calls.not_found(no_such_item)
 }
 
+pub fn item_to_query(db: State, user: User, reference: Str, now: Moment) -> Item {
+  if is_estimator(user) { fail calls.forbidden("Only a bidder can raise a query.") }
+  found = item(db, user, reference)
+  if not db.takes_queries(now) { fail calls.invalid("The deadline for queries has passed.") }
+  found
+}
+
 pub fn item_to_manage(db: State, _: Staff, reference: Str) -> Item {
   db.items.get(reference) else fail calls.not_found(no_such_item)
 }
@@ -52,9 +59,31 @@ pub fn draft_tender(db: State, staff: Staff) -> Tender {
 
 // ## Private rows
 
+const no_such_query = "There's no such query."
+
 // An estimator may read every private row.
 pub fn open_as_estimator<T: Copy>(_: Staff, stored: Private<T>) -> T {
   copy (stored.read(private_rows.read_as(stored.owner)) else panic("that's its owner's reader"))
+}
+
+// Returns none if the row is someone else's.
+pub fn open_own<T>(user: User, stored: Private<T>) -> read T? {
+  from stored
+
+  claim if result is not none { stored.owner == user.id }
+
+  stored.read(private_rows.read_as(user.id))
+}
+
+// Each comes with its number.
+pub fn own_queries(db: State, user: User) -> List<(Int, Query)> {
+  rows = db.queries.all().under(user.id).to_list()
+  rows.filter_map(((key, stored)) => (key.1, try open_own(user, stored)))
+}
+
+pub fn own_query(db: State, user: User, number: Int) -> Query {
+  stored = db.queries.get((user.id, number)) else fail calls.not_found(no_such_query)
+  copy (open_own(user, stored) else fail calls.not_found(no_such_query))
 }
 
 pub fn measurements(db: State, staff: Staff, reference: Str) -> Takeoff {

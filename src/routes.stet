@@ -7,6 +7,7 @@ import ./bill
 import ./measuring
 import ./people
 import ./preparing
+import ./queries
 import ./reset
 import ./state { database }
 
@@ -24,6 +25,7 @@ pub fn add(edit router: backend.Router) {
   measuring.add_routes(edit router)
   people.add_routes(edit router)
   preparing.add_routes(edit router)
+  queries.add_routes(edit router)
   reset.add_routes(edit router)
   backend.add_sign_out(edit router, database)
   router.background(() => account_mail.send_codes(database))

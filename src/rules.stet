@@ -10,7 +10,7 @@ fn is_unchanged<K: store.SavedKey, V: Copy + Owned + Equal, By: store.Indexes<K,
 
 fn leaves_tender_alone(before: State, after: State) -> Bool {
   // A new table won't compile until it's listed here.
-  State { names: _, tender, items, takeoffs } = after
+  State { names: _, tender, items, takeoffs, queries: _ } = after
 
   tender == before.tender
     and is_unchanged(before.items, items)
@@ -24,5 +24,27 @@ fn keeps_originals(before: State, after: State) -> Bool {
   after.items.all_changes(before.items, (_, old_item, new_item) => {
     (some(was), some(now)) = (old_item, new_item) else return false
     was.details == now.details and was.original == now.original
+  })
+}
+
+fn raises_fairly(before: State, after: State, tx: Tx) -> Bool {
+  after.queries.all_changes(before.queries, (key, old_row, new_row) => {
+    (none, some(raised)) = (old_row, new_row) else return true
+    raised.owner == key.0 and raised.owner == tx.user_id and before.takes_queries(tx.now)
+  })
+}
+
+fn keeps_queries(before: State, after: State, tx: Tx) -> Bool {
+  after.queries.all_changes(before.queries, (key, old_row, new_row) => {
+    if old_row is none { return true }
+    reader = private_rows.read_as(key.0)
+    was = old_row?.read(reader) else return false
+    now = new_row?.read(reader) else return false
+    may_close = match now.status {
+      :waiting => false
+      :withdrawn => key.0 == tx.user_id
+    }
+
+    was.status is :waiting and may_close and Query { ..now, status: :waiting } == was
   })
 }

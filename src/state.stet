@@ -6,7 +6,8 @@ import server/members
 import server/private_rows { Private }
 import server/saved_state { Tx }
 import server/store
-import ../share/inputs { Billed, ItemDetails, TenderDetails }
+import ../share/inputs { Billed, ItemDetails, Note, TenderDetails }
+import ../share/measure { Row }
 import ./roles { Role }
 import ./takeoff { Takeoff }
 
@@ -19,6 +20,30 @@ pub data Tender { details: TenderDetails, issued_at: Moment? = none }
 // `quantity` is the one that's published now.
 pub data Item { details: ItemDetails, original: Billed = 0, quantity: Billed = 0 }
 
+pub type Rows = List<Row> where it.size >= 1
+pub type Status = waiting | withdrawn
+
+// `challenged` is the quantity that the bill had when the query was sent.
+pub data Query {
+  reference: Text,
+  challenged: Billed,
+  rows: Rows,
+  note: Note,
+  sent_at: Moment,
+  status: Status = :waiting,
+}
+
+// The bidder's id, and their own number for the query.
+pub type QueryKey = (Text, Int)
+
+pub data QueryIndexes { item: store.Index<Text> }
+
+pub QueryIndexes is store.Indexes<QueryKey, Private<Query>> {
+  fn add_keys(edit self, _key: QueryKey, stored: Private<Query>) {
+    @item.add(stored.read_for_index(@item).reference)
+  }
+}
+
 // The owner of the private rows that only estimators may read.
 pub const office = "office"
 
@@ -27,11 +52,16 @@ pub type State {
   pub tender: Tender? = none,
   pub items: store.Table<Text, Item> = store.Table(),                 // by reference
   pub takeoffs: store.Table<Text, Private<Takeoff>> = store.Table(),  // by reference
+  pub queries: store.Table<QueryKey, Private<Query>, store.InMemory, QueryIndexes> = store.Table(),
 }
 
 pub State is store.Tables
 
 pub fn State.is_issued(self) -> Bool { @tender?.issued_at is not none }
+
+pub fn State.takes_queries(self, now: Moment) -> Bool {
+  @is_issued() and @tender is some(tender) and now < tender.details.queries_close
+}
 
 pub const database = saved_state.Database<State>.new()
 
@@ -67,5 +97,17 @@ pub State is saved_state.Stored {
       keeps_originals(before, after),
     )
     proved require kept_originals
+
+    kept_raising = tx.keeps_rule(
+      "a query is raised in time, in its bidder's own name",
+      raises_fairly(before, after, tx),
+    )
+    proved require kept_raising
+
+    kept_queries = tx.keeps_rule(
+      "a query keeps its working, and is closed only once",
+      keeps_queries(before, after, tx),
+    )
+    proved require kept_queries
   }
 }

@@ -1,13 +1,21 @@
 // These tests break each rule on purpose. The mutations never do, so nothing else would notice if a
 // rule were weakened or removed.
+import ../share/measure { Dimension, wall }
 
 const walls = ItemDetails { section: "Masonry", description: "Walls", unit: :m2 }
 
-// The bill has been issued with 100 m² of walls, and queries close in an hour.
+fn put_query(edit db: State, number: Int, status: Status = :waiting, length: Dimension = 30) {
+  rows: Rows = [wall("North", length, 3)]
+  sent = Query { reference: "F1", challenged: 100, rows, note: "", sent_at: Moment.epoch(), status }
+  db.queries.put(("ash", number), Private("ash", sent))
+}
+
+// The bill has been issued with 100 m² of walls, and queries close in an hour. Ash has sent one.
 fn issued() -> State {
   details = TenderDetails { title: "School", client: "Council", queries_close: Moment.epoch() + 1h }
   var db = State { tender: Tender { details, issued_at: Moment.epoch() } }
   db.items.insert("F1", Item { details: walls, original: 100, quantity: 100 })
+  put_query(edit db, 1)
   db
 }
 
@@ -40,4 +48,27 @@ test "an issued bill keeps its items and their originals" {
   expect not is_allowed("eve", db => db.items.put(each("F1", "F2"), Item { details: walls }))
   expect not is_allowed("eve", db => db.items.remove("F1"))
   expect not is_allowed("eve", db => { db.tender = none })
+}
+
+test "a query is raised in time, in its bidder's own name" {
+  expect is_allowed("ash", db => put_query(edit db, 2))
+  expect not is_allowed(each("birch", "eve"), db => put_query(edit db, 2))
+
+  var closed = issued()
+  if edit closed.tender is some(tender) { tender.details.queries_close = Moment.epoch() }
+  expect not is_allowed("ash", db => put_query(edit db, 2), before: closed)
+}
+
+test "a query keeps its working, and is closed only once" {
+  expect is_allowed("ash", db => put_query(edit db, 1, :withdrawn))
+  expect not is_allowed(each("birch", "eve"), db => put_query(edit db, 1, :withdrawn))
+  expect not is_allowed(
+    "ash",
+    db => put_query(edit db, 1, each(Status.waiting, Status.withdrawn), length: 31),
+  )
+  expect not is_allowed("ash", db => db.queries.remove(("ash", 1)))
+
+  var withdrawn = issued()
+  put_query(edit withdrawn, 1, :withdrawn)
+  expect not is_allowed("ash", db => put_query(edit db, 1), before: withdrawn)
 }

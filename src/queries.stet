@@ -1,0 +1,69 @@
+// A bidder's own queries. Nothing here reads the estimator's measurements or her decisions, so no
+// answer or refusal can give away a correction early.
+import calls
+import server/backend { Tx, User }
+import server/private_rows { Private }
+import ../share/inputs { Working }
+import ../share/measure { Quantity, Row }
+import ./access
+import ./bill { BillItem }
+import ./state { Item, Query, Rows, State, Status }
+
+pub data OwnQuery {
+  key number: Int,
+  item: BillItem,
+  challenged: Quantity,
+  rows: List<Row>,
+  note: Text,
+  sent_at: Moment,
+  status: Status,
+}
+
+// The newest comes first.
+export query mine(user: User, db: State) -> List<OwnQuery> {
+  access.own_queries(db, user).reversed().map(((number, saved)) => OwnQuery {
+    number,
+    item: bill.describe(saved.reference, access.item(db, user, saved.reference)),
+    challenged: saved.challenged,
+    rows: saved.rows,
+    note: saved.note,
+    sent_at: saved.sent_at,
+    status: saved.status,
+  })
+}
+
+// Each bidder's queries have their own numbers, which say nothing about anyone else's.
+export mutation raise(user: User, edit db: State, edit tx: Tx, reference: Text, working: Working) {
+  item = access.item_to_query(db, user, reference, tx.now)
+  earlier = access.own_queries(db, user)
+  if earlier.any(((_, it)) => it.reference == reference and it.status is :waiting) {
+    fail calls.invalid("You already have a query waiting on this item. Withdraw that one first.")
+  }
+
+  raised = Query {
+    reference,
+    challenged: item.quantity,
+    rows: checked_rows(working, item),
+    note: working.note,
+    sent_at: tx.now,
+  }
+
+  db.queries.insert((tx.user_id, earlier.size + 1), Private(tx.user_id, raised))
+}
+
+fn checked_rows(working: Working, item: Item) -> Rows {
+  rows = Rows.of(working.entries.map(entry => entry.row))
+    else fail calls.invalid("Show your working, with at least one row.")
+  if measure.problem(rows, item.details.unit) is some(reason) { fail calls.invalid(reason) }
+  if measure.total(rows) == item.quantity {
+    fail calls.invalid("Your rows come to the quantity in the bill, so there's nothing to correct.")
+  }
+
+  rows
+}
+
+export mutation withdraw(user: User, edit db: State, edit tx: Tx, number: Int) {
+  saved = access.own_query(db, user, number)
+  if saved.status is not :waiting { fail calls.invalid("That query is no longer waiting.") }
+  db.queries.put((tx.user_id, number), Private(tx.user_id, Query { ..saved, status: :withdrawn }))
+}

@@ -1,0 +1,113 @@
+import tasks
+import server/scenarios { TestClient, anonymous, kill, start, wait }
+import ../share/measure { opening, wall }
+import ./account { joined }
+import ./main { play }
+import ./measuring { issued }
+import ./preparing { drafted }
+import ./takeoff { entries_of }
+
+with scenarios
+
+// These come to 68.50 m². Against hers, the north wall is longer, the south wall is there once, and
+// window W2 is deducted.
+pub fn their_rows() -> List<Row> {
+  [
+    wall("N wall", 14.5, 3), wall("S wall", 10, 3), opening("W1", 2, 1),
+    opening("Window W2", 2, 1.5),
+  ]
+}
+
+pub fn raising(reference: Str, rows: [Row]) -> calls.ExportCall<()> {
+  Server.queries.raise(reference, Working { entries: entries_of(rows) })
+}
+
+// Returns a new bidder who has queried F1.
+pub fn querying(name: Str, rows: List<Row> = their_rows()) -> TestClient {
+  bidder = joined(name)
+  bidder.send(raising("F1", rows))
+  bidder
+}
+
+pub fn statuses(bidder: TestClient) -> List<Status> {
+  bidder.send(Server.queries.mine()).map(own => own.status)
+}
+
+test "each bidder sees and withdraws only their own queries, numbered from 1" {
+  play(() => {
+    (_, ash, birch) = (issued(), querying("ash"), joined("birch"))
+    expect statuses(birch).is_empty()
+    expect birch.send(Server.queries.withdraw(1)) fails e and e.kind is :not_found
+    birch.send(raising("F2", their_rows()))
+    expect birch.send(Server.queries.mine()).map(own => "{own.number} {own.item.reference}")
+      == ["1 F2"]
+    birch.send(Server.queries.withdraw(1))
+    expect statuses(ash) == [:waiting] and statuses(birch) == [:withdrawn]
+  })
+}
+
+test "a query needs working that suits the item and differs from the bill" {
+  play(() => {
+    (_, ash) = (issued(), joined("ash"))
+    expect ash.send(raising("F1", [])) fails e and e.message.starts_with("Show your working")
+    expect ash.send(raising("F1", [Row { drawing: "A-1", location: "All", count: 90 }])) fails e
+      and e.message.contains("needs two dimensions")
+    expect ash.send(raising("F1", [opening("W1", 2, 1)])) fails e
+      and e.message.contains("deductions")
+    expect ash.send(raising("F1", [wall("All", 50, 2)])) fails e
+      and e.message.contains("nothing to correct")
+    expect ash.send(raising("F9", their_rows())) fails e and e.kind is :not_found
+  })
+}
+
+test "neither a visitor nor an estimator can raise a query" {
+  play(() => {
+    expect issued().send(raising("F1", their_rows())) fails e and e.kind is :forbidden
+    expect anonymous().send(raising("F1", their_rows())) fails e and e.kind is :signed_out
+  })
+}
+
+test "a draft's items can't be read or queried" {
+  play(() => {
+    (_, ash) = (drafted(), joined("ash"))
+    expect ash.send(Server.bill.history("F1")) fails e and e.kind is :not_found
+    expect ash.send(raising("F1", their_rows())) fails e and e.kind is :not_found
+  })
+}
+
+test "once queries have closed, one can be withdrawn but not raised" {
+  play(() => {
+    (_, ash) = (issued(), joined("ash"))
+    wait(167h)
+    ash.send(raising("F1", their_rows()))
+    wait(1h)
+    expect ash.send(raising("F2", their_rows())) fails e
+      and e.message == "The deadline for queries has passed."
+    ash.send(Server.queries.withdraw(1))
+  })
+}
+
+test "of several queries that a bidder sends at once on an item, one is kept" {
+  play(() => {
+    simulate(only: [], () => {
+      (_, ash) = (issued(), joined("ash"))
+      replies = tasks.map_index(3, _ => ash.post_call(raising("F1", their_rows())))
+      expect replies.count(reply => reply.status() == 200) == 1
+      ash.send(Server.queries.withdraw(1))
+      ash.send(raising("F1", their_rows()))
+      expect statuses(ash) == [:waiting, :withdrawn]
+    })
+  })
+}
+
+test "a query is saved once, even if it's sent again after the server is killed" {
+  play(() => {
+    (_, ash) = (issued(), joined("ash"))
+    same_call = ash.with_header("idempotency-key", "k1")
+    same_call.send(raising("F1", their_rows()))
+    kill()
+    start([])
+    same_call.send(raising("F1", their_rows()))
+    expect statuses(ash) == [:waiting]
+  })
+}

@@ -1,7 +1,7 @@
 // The bill of quantities, which anyone may read.
 import fields
 import extra/text_order
-import server/backend { User }
+import server/backend { Now, User }
 import ../share/measure { Quantity, Unit }
 import ../share/inputs { Description, TenderDetails, Title }
 import ./access
@@ -52,3 +52,6 @@ export query history(user: User?, db: State, reference: Text) -> ItemHistory by 
     is_issued: db.is_issued(),
   }
 }
+
+// This is apart from the rest because a page asks a query that takes `now` every few seconds.
+export query takes_queries(now: Now, db: State) -> Bool by anyone { db.takes_queries(now) }

@@ -1,9 +1,10 @@
 import tasks
+import test_tabs { css }
 import server/scenarios { TestClient, anonymous, kill, start, wait }
 import ../share/measure { opening, wall }
 import ./account { joined }
 import ./main { play }
-import ./measuring { issued }
+import ./measuring { issued, type_row }
 import ./preparing { drafted }
 import ./takeoff { entries_of }
 
@@ -109,5 +110,70 @@ test "a query is saved once, even if it's sent again after the server is killed"
     start([])
     same_call.send(raising("F1", their_rows()))
     expect statuses(ash) == [:waiting]
+  })
+}
+
+// ## Through the page
+
+test "a bidder picks an item and sends their working once, whatever the network does"
+    with test_tabs {
+  play(() => {
+    (_, ash) = (issued(), joined("ash"))
+    tab = ash.open_tab("/")
+    tab.click("F2")
+    type_row(tab, 1, "Partition", "9", "2.5")
+    tab.click("Add a row")
+    type_row(tab, 2, "Door", "0.926", "2")
+    tab.click("Deduct 2")
+    expect tab.is_visible("That's 0.65 m² more than the bill.")
+
+    tab.set_network(each(:ok, :lost_reply(1)))
+    tab.click("Send the query")
+    wait(45s)
+    expect statuses(ash) == [:waiting] and not tab.is_visible("Send the query")
+    expect tab.texts(css(".claimed"))
+      == ["You measured 20.65 m², which was 0.65 m² more than the bill."]
+    tab.click(css("summary"))
+    expect tab.texts(css("td")) == [
+      "Partition",
+      "A-101",
+      "1 × 9.00 × 2.50",
+      "22.50",
+      "Door",
+      "A-101",
+      "Deduct 1 × 0.926 × 2.00",
+      "−1.85",
+    ]
+  })
+}
+
+test "a bidder withdraws a query, and revises it from the same rows" with test_tabs {
+  play(() => {
+    (_, tab) = (issued(), querying("ash").open_tab("/items/F1"))
+    tab.click("Withdraw query 1")
+    tab.click("Withdraw")
+    tab.click("Remove row 4")
+    tab.click("Send the query")
+    tab.click("My queries")
+    expect tab.texts(css("article .badge")) == ["Waiting", "Withdrawn"]
+    expect tab.texts(css(".claimed")) == [
+      "You measured 71.50 m², which was 28.50 m² less than the bill.",
+      "You measured 68.50 m², which was 31.50 m² less than the bill.",
+    ]
+  })
+}
+
+test "half-typed working survives a reload, and the form goes at the deadline" with test_tabs {
+  play(() => {
+    (_, ash) = (issued(), joined("ash"))
+    wait(167h + 59m)
+    tab = ash.open_tab("/items/F2")
+    type_row(tab, 1, "Partition", "9", "2.5")
+    wait(5s)
+    tab.reload()
+    expect tab.value("Location 1") == "Partition"
+    wait(1m)
+    expect tab.is_visible("The deadline for queries has passed.")
+      and not tab.is_visible("Send the query")
   })
 }

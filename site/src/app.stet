@@ -6,6 +6,7 @@ import ./account_screen
 import ./bill_screen
 import ./item_screen
 import ./people_screen
+import ./queries_screen
 import ./reset_screens
 import ./sign_in { SignInForm }
 

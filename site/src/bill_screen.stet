@@ -14,6 +14,7 @@ import ../../src/preparing
 view BillScreen() at "/" in Shell {
   live viewer = await Server.account.viewer()
   live found = await Server.bill.whole()
+  live takes_queries = await Server.bill.takes_queries()
   live is_estimator = @viewer?.is_estimator == true
 
   <main class="flow">
@@ -26,7 +27,7 @@ view BillScreen() at "/" in Shell {
         </hgroup>
         if @is_estimator { <EstimatorButtons tender={tender}/> }
       </header>
-      <Summary tender={tender}/>
+      <Summary tender={tender} takes_queries={@takes_queries}/>
       <BillTable items={tender.items}/>
     } else if @is_estimator {
       <Welcome/>
@@ -83,8 +84,9 @@ view EstimatorButtons(tender: Bill) {
   }
 }
 
-view Summary(tender: Bill) {
+view Summary(tender: Bill, takes_queries: Bool) {
   live closes = tender.details.queries_close
+  live has_closed = tender.issued_at is not none and not takes_queries
 
   <dl class="stats">
     <div>
@@ -95,7 +97,9 @@ view Summary(tender: Bill) {
       <dd>{tender.items.size.with_noun("item", "items")}</dd>
     </div>
     <div>
-      <dt>"Deadline for queries"</dt>
+      <dt>
+        if @has_closed { "Queries closed on" } else { "Queries close on" }
+      </dt>
       <dd>{locale.moment_date(@closes)}</dd>
       <dd>"at {locale.moment_time(@closes)}"</dd>
     </div>

@@ -7,12 +7,15 @@ import ../../src/bill { BillItem }
 import ./figures { Measured, amount }
 import ./layout { Shell }
 import ./measurements_form { Measurements }
+import ./query_form { ItemQueries }
+import ./sign_in { SignInForm }
 import ./tender_forms { EditItemDialog }
 import ../../src/preparing
 
 view ItemScreen(reference: Text) at "/items/{reference}" in Shell {
   live viewer = await Server.account.viewer()
   live history = await Server.bill.history(reference)
+  live takes_queries = await Server.bill.takes_queries()
   live item = @history.item
 
   <title>"Item {reference}"</title>
@@ -32,6 +35,14 @@ view ItemScreen(reference: Text) at "/items/{reference}" in Shell {
     </dl>
     if @viewer?.is_estimator == true {
       <Measurements item={@item} is_issued={@history.is_issued}/>
+    } else if @viewer is not none {
+      <ItemQueries item={@item} takes_queries={@takes_queries}/>
+    } else if @takes_queries {
+      <section>
+        <h2>"Does this quantity look wrong?"</h2>
+        <p class="muted">"Sign in to send the estimator your own measurements."</p>
+        <SignInForm/>
+      </section>
     }
   </main>
 }

@@ -2,6 +2,7 @@
 import drafts
 import icons { Icon }
 import router
+import extra/data_table
 import widgets/dialog
 import widgets/toasts
 import ../../src/account
@@ -37,6 +38,10 @@ pub view Shell(children: view()) in Layout {
         <NavLink section="items" href="/"><Icon name={icons.table_2}/>"Bill"</NavLink>
         if @viewer?.is_estimator == true {
           <NavLink section="people" href="/people"><Icon name={icons.users}/>"People"</NavLink>
+        } else if @viewer is not none {
+          <NavLink section="queries" href="/queries">
+            <Icon name={icons.message_square}/>"My queries"
+          </NavLink>
         }
       </nav>
       <div class="row">
@@ -67,3 +72,6 @@ pub view Narrow(children: view()) in Shell { <main class="flow narrow">children(
 // An input and its label. If what's typed is refused, Stet puts the reason after the label, inside
 // the div.
 pub view Field(label: Str, ...input) {<div><label>{label} <input .../></label></div>}
+
+// Given this, a table draws all of an item's rows, in the order that they come.
+pub const one_page = data_table.Query { page_size: 1_000 }

@@ -1,0 +1,73 @@
+// A query, as the bidder who sent it sees it.
+import fields
+import locale
+import extra/data_table
+import widgets/dialog
+import ../../share/measure { Row, Unit }
+import ../../src/queries { OwnQuery }
+import ./figures { against_bill, amount, with_unit, working }
+import ./layout { one_page }
+
+pub view QueryCard(own: OwnQuery) {
+  live item = own.item
+  live total = measure.total(own.rows)
+
+  fn withdraw() {
+    detail = "While queries are open, you can send a revised one from the item's screen."
+    if await dialog.confirm("Withdraw query {own.number}?", detail: detail, accept: "Withdraw") {
+      await Server.queries.withdraw(own.number)
+    }
+  }
+
+  <article class="card stack">
+    <div class="row">
+      <h3><a href="/items/{@item.reference}">"{@item.reference} · {@item.section}"</a></h3>
+      <small class="muted">"Query {own.number}, sent {locale.date_time(own.sent_at)}"</small>
+      match own.status {
+        :waiting => <span class="badge warning end">"Waiting"</span>
+        :withdrawn => <span class="badge end">"Withdrawn"</span>
+      }
+      if own.status is :waiting {
+        <button class="small" aria-label="Withdraw query {own.number}" on.click={await withdraw()}>
+          "Withdraw"
+        </button>
+      }
+    </div>
+    <p class="muted">{@item.description}</p>
+    <p class="claimed">
+      "You measured " <strong>{with_unit(@total, @item.unit)}</strong>
+      ", which was {against_bill(@total - own.challenged, @item.unit)}."
+    </p>
+    <details>
+      <summary>"Your working"</summary>
+      if not own.note.is_blank() { <blockquote class="typed">{own.note}</blockquote> }
+      <WorkingTable rows={own.rows} unit={@item.unit}/>
+    </details>
+  </article>
+}
+
+data ShownRow { position: Int, drawing: Text, location: Text, working: Text, quantity: Text }
+ShownRow is fields.Fields
+
+fn ShownRow.new(position: Int, row: Row) -> ShownRow {
+  ShownRow {
+    position,
+    drawing: row.drawing,
+    location: row.location,
+    working: working(row),
+    quantity: amount(row.quantity()),
+  }
+}
+
+view WorkingTable(rows: List<Row>, unit: Unit) {
+  live shown = List.filled_by(rows.size, position => ShownRow(position, rows[position]))
+  live columns = [
+    data_table.column("location", "Location", sortable: false, cell_class: "wrap"),
+    data_table.column("drawing", "Drawing", sortable: false),
+    data_table.column("working", "Working", sortable: false),
+    data_table.column("quantity", unit.symbol, sortable: false, numeric: true),
+  ]
+  live table = data_table.table(@shown, row => "{row.position}", @columns, one_page)
+
+  <data_table.Table table={@table} label="Your working"/>
+}

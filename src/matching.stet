@@ -1,0 +1,86 @@
+// Guesses which of a bidder's rows measure the same thing as which of the estimator's. A poor guess
+// gives a poor explanation, but never a wrong sum, which comparison.stet proves.
+import ../share/measure { Dimension, Row }
+import ./places { Place }
+
+// A row, read once so that it can be compared with many.
+pub type Features {
+  place: Place,
+  drawing: Place,
+  sizes: List<Dimension>,
+  count: Int,
+  is_deduction: Bool,
+}
+
+pub fn Features.new(row: Row) -> Features {
+  Features {
+    place: Place(row.location),
+    drawing: Place(row.drawing),
+    sizes: row.dimensions().sorted(),  // People differ on which column a height goes in.
+    count: row.count,
+    is_deduction: row.is_deduction,
+  }
+}
+
+// Returns none if the rows seem to be different things, and otherwise more for a likelier pair.
+fn likeness(a: Features, b: Features) -> Int? {
+  if a.place.contradicts(b.place) { return none }
+
+  overlap = a.place.overlap(b.place)
+  same_size = a.sizes == b.sizes and not a.sizes.is_empty()
+  same_drawing = a.drawing == b.drawing
+
+  // An opening is often named after its wall, so it takes more to pair a deduction with an
+  // addition.
+  if a.is_deduction != b.is_deduction {
+    return if same_size and overlap > 50 { 0 } else { none }
+  }
+
+  is_named_alike = overlap >= 75 or (overlap > 0 and a.place.elaborates(b.place))
+  is_sized_alike = same_size and (overlap > 0 or same_drawing)
+  if not is_named_alike and not is_sized_alike { return none }
+
+  overlap + points(same_size, 30) + points(same_drawing, 10) + points(a.count == b.count, 5)
+}
+
+fn points(is_earned: Bool, worth: Int) -> Int {
+  if is_earned { worth } else { 0 }
+}
+
+// Whether two rows are the same measurement of the same place.
+pub fn Features.repeats(self, other: Features) -> Bool {
+  (@count, @is_deduction) == (other.count, other.is_deduction)
+    and @sizes == other.sizes
+    and @place.overlap(other.place) > 0
+    and @place.elaborates(other.place)
+}
+
+// For each of `ours`, returns the position of its partner in `theirs`. The likeliest pairs are made
+// first, and a tie goes to the earlier row.
+pub fn partners(ours: [Row], theirs: [Row]) -> List<Int?> {
+  var chosen: List<Int?> = List.filled(ours.size, none), taken = Set<Int>()
+  for pairing in pairings(ours, theirs).sorted_by(it => -it.score) {
+    if chosen[pairing.ours] is none and not taken.has(pairing.theirs) {
+      chosen[pairing.ours] = pairing.theirs
+      taken.add(pairing.theirs)
+    }
+  }
+
+  chosen
+}
+
+data Pairing { ours: Int, theirs: Int, score: Int }
+
+fn pairings(ours: [Row], theirs: [Row]) -> List<Pairing> {
+  their_features = theirs.map(row => Features(row))
+  var found = List<Pairing>()
+  for our_position, row in ours {
+    features = Features(row)
+    for their_position, other in their_features {
+      score = likeness(features, other) else continue
+      found.push(Pairing { ours: our_position, theirs: their_position, score })
+    }
+  }
+
+  found
+}

@@ -1,0 +1,50 @@
+import ../share/measure { Location, opening, wall }
+
+fn are_paired(ours: Row, theirs: Row) -> Bool { partners([ours], [theirs]) == [some(0)] }
+
+// The sizes differ, so only the names can pair these.
+fn names_match(ours: Location, theirs: Location) -> Bool {
+  are_paired(wall(ours, 10, 3), wall(theirs, 11, 3))
+}
+
+test "a place is recognised however it's abbreviated" {
+  expect names_match("North wall window 4", "W04, N elevation")
+  expect names_match("Door D2", "d-2")
+  expect names_match("Café – west wall", "CAFE W wall")
+  expect names_match("Corridor", "Corridor to the hall")
+}
+
+test "places that only share a common word aren't paired" {
+  expect not names_match("Hall wall", "Store wall")
+  expect not names_match("Hall north wall", "Store north wall")
+  expect not names_match("D1", "W1")
+  expect not names_match("?", "Hall")
+}
+
+test "a different number, compass point or grid letter keeps even equal rows apart" {
+  expect not are_paired(opening("Window W3", 2, 1), opening("Window W4", 2, 1))
+  expect not are_paired(wall("North wall", 10, 3), wall("South wall", 10, 3))
+  expect not are_paired(wall("Grid line A", 10, 3), wall("Grid line B", 10, 3))
+}
+
+test "equal sizes on one drawing pair rows that are named differently, in any columns" {
+  turned = Row { drawing: "a101", location: "Playground side", length: 3, width: 10 }
+  expect are_paired(wall("North wall", 10, 3), turned)
+  expect not are_paired(wall("North wall", 10, 3), Row { ..turned, drawing: "A-102" })
+}
+
+test "counted items have no sizes to go by" {
+  hall = Row { drawing: "A-1", location: "Hall" }
+  expect not are_paired(hall, Row { ..hall, location: "Store" })
+}
+
+test "an opening isn't paired with its wall, but is with itself added by mistake" {
+  expect not are_paired(wall("North wall", 10, 3), opening("North wall", 2, 1))
+  expect are_paired(wall("Window W1", 2, 1), opening("W1", 2, 1))
+}
+
+test "the likeliest partner wins whatever the order, and no row has two" {
+  ours = [wall("North wall parapet", 10, 1), wall("North wall", 10, 3), wall("North wall", 10, 3)]
+  expect partners(ours, [wall("N wall", 10, 3)]) == [none, some(0), none]
+  expect partners(ours, []) == [none, none, none] and partners([], ours).is_empty()
+}

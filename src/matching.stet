@@ -56,7 +56,7 @@ pub fn Features.repeats(self, other: Features) -> Bool {
 }
 
 // For each of `ours`, returns the position of its partner in `theirs`. The likeliest pairs are made
-// first, and a tie goes to the earlier row.
+// first, and a tie goes to the earlier of `ours`.
 pub fn partners(ours: [Row], theirs: [Row]) -> List<Int?> {
   var chosen: List<Int?> = List.filled(ours.size, none), taken = Set<Int>()
   for pairing in pairings(ours, theirs).sorted_by(it => -it.score) {
@@ -73,11 +73,19 @@ data Pairing { ours: Int, theirs: Int, score: Int }
 
 fn pairings(ours: [Row], theirs: [Row]) -> List<Pairing> {
   their_features = theirs.map(row => Features(row))
+
+  // Ties go by this order, in which equal rows are together. So when one of them is adopted, the
+  // others keep the partners that they had between them.
+  their_order = List.filled_by(theirs.size, position => position).sorted_by(position => {
+    row = theirs[position]
+    (row.quantity(), row.location[..], row.drawing[..])
+  })
+
   var found = List<Pairing>()
   for our_position, row in ours {
     features = Features(row)
-    for their_position, other in their_features {
-      score = likeness(features, other) else continue
+    for their_position in their_order {
+      score = likeness(features, their_features[their_position]) else continue
       found.push(Pairing { ours: our_position, theirs: their_position, score })
     }
   }

@@ -48,3 +48,9 @@ test "the likeliest partner wins whatever the order, and no row has two" {
   expect partners(ours, [wall("N wall", 10, 3)]) == [none, some(0), none]
   expect partners(ours, []) == [none, none, none] and partners([], ours).is_empty()
 }
+
+// Otherwise the same row could be adopted again and again.
+test "every row is paired with a copy of itself" (row: Row) {
+  wordless = Row { drawing: "?", location: "?" }
+  expect are_paired(row, row) and are_paired(wordless, wordless)
+}

@@ -79,5 +79,5 @@ pub fn Place.elaborates(self, other: Place) -> Bool { are_nested(@words, other.w
 // The percentage of their words that the two share.
 pub fn Place.overlap(self, other: Place) -> Int {
   shared = @words.count(word => other.words.has(word))
-  if shared == 0 { 0 } else { 200 * shared / (@words.size + other.words.size) }
+  if @words == other.words { 100 } else { 200 * shared / (@words.size + other.words.size) }
 }

@@ -5,6 +5,15 @@ import ../share/measure { Quantity, Row, quantity_of }
 // `published` is the row behind the quantity in the bill, and `working` is that row as she has it
 // now. A row that she has added has no `published`, and one that she has removed has no `working`.
 pub data Line { id: Int, published: Row? = none, working: Row? = none }
+  where published is not none or working is not none
+
+// The row that this line is known by. That's the published one unless she has renamed it, since
+// pairs would reshuffle under her if adopting a size could change what a line matches.
+pub fn Line.identity(self) -> Row {
+  published = @published else return copy (@working else never)
+  working = @working else return published
+  if (working.drawing, working.location) == (published.drawing, published.location) { published } else { working }
+}
 
 pub data Takeoff { lines: List<Line> = [] }
 
@@ -32,6 +41,23 @@ pub fn Takeoff.edited(self, entries: [Entry]) -> Takeoff {
     .map(line => Line { ..line, working: none })
 
   Takeoff { lines: kept + removed }
+}
+
+pub fn Takeoff.with_new_row(self, row: Row) -> Takeoff {
+  ids = Set.of(@lines.map(line => line.id))
+  var id = 0
+  while ids.has(id) { id += 1 }
+  Takeoff { lines: @lines + [Line { id, working: row }] }
+}
+
+// Sets or removes one line's working row.
+pub fn Takeoff.with_working_row(self, id: Int, working: Row?) -> Takeoff {
+  lines = @lines.filter_map(line => {
+    if line.id != id { return some(copy line) }
+    if line.published is none and working is none { none } else { some(Line { ..line, working }) }
+  })
+
+  Takeoff { lines }
 }
 
 // Returns this take-off as it is once its working rows are behind the bill.

@@ -1,0 +1,148 @@
+// Sets a bidder's rows against the estimator's, and ranks what explains the gap between them.
+import ../share/measure { Quantity, Row, quantity_of }
+import ./matching { Features }
+import ./takeoff { Line, Takeoff }
+
+// One of her lines and the bidder's row for the same thing. Either may be missing. `position` is
+// where the bidder's row is in their query.
+pub data Pair { line: Line?, theirs: Row?, position: Int? }
+
+fn Pair.published(self) -> Row? { (try @line).published }
+fn Pair.working(self) -> Row? { (try @line).working }
+
+// How much adopting the bidder's side would add to her total.
+pub fn Pair.gap(self) -> Quantity { quantity_of(@theirs) - quantity_of(@working()) }
+
+// A pair is `adopted` if it only agrees because of a change that she hasn't published.
+pub type Standing = differs | adopted | agrees
+
+pub fn Pair.standing(self) -> Standing {
+  if @gap() != 0 { return :differs }
+  if quantity_of(@published()) == quantity_of(@theirs) { :agrees } else { :adopted }
+}
+
+// Her side of the comparison. An adopted pair still shows what she had, and so keeps its rank.
+pub fn Pair.ours(self) -> Row? {
+  if @standing() is :adopted { @published() } else { @working() }
+}
+
+pub fn Pair.effect(self) -> Quantity { quantity_of(@theirs) - quantity_of(@ours()) }
+
+// This stays the same when the pair is adopted or undone.
+pub fn Pair.id(self) -> Text {
+  if @position is some(position) {
+    "theirs-{position.zero_pad(3)}"
+  } else {
+    "ours-{@line?.id else 0}"
+  }
+}
+
+// The largest effect comes first.
+pub fn ranked(measured: Takeoff, theirs: [Row]) -> List<Pair> {
+  // However the rows are matched, the differences add up to exactly the gap.
+  claim result.sum(pair => pair.gap()) == measure.total(theirs) - measured.working_total()
+
+  // A tie goes to the earlier line, so those that she has removed go last.
+  lines = measured.lines.sorted_by(line => line.working is none)
+  ours = lines.map(line => line.identity())
+  pairs = pair_up(lines, theirs, matching.partners(ours, theirs))
+  pairs.sorted_by(pair => (-pair.effect().abs(), pair.id()))
+}
+
+// This doesn't trust `partners`. A row is taken out of `unpaired` as it's used, so it can't be used
+// twice or left out.
+fn pair_up(lines: [Line], theirs: [Row], partners: [Int?]) -> List<Pair> {
+  claim result.sum(pair => pair.gap())
+    == measure.total(theirs) - lines.sum(line => quantity_of(line.working))
+
+  var unpaired: List<Row?> = theirs.map(row => some(copy row)), pairs = List<Pair>()
+  for index, line in lines {
+    invariant pairs.sum(pair => pair.gap()) + unpaired.sum(row => quantity_of(row))
+      == measure.total(theirs) - lines[..index].sum(done => quantity_of(done.working))
+
+    position = partners.get(index) else none
+    partner = if position is some(at) { unpaired[at].take() } else { none }
+    pairs.push(Pair { line, theirs: partner, position })
+  }
+
+  spec paired_gap = pairs.sum(pair => pair.gap())
+  for position, row in unpaired {
+    invariant pairs.sum(pair => pair.gap())
+      == paired_gap + unpaired[..position].sum(done => quantity_of(done))
+
+    if row is not none { pairs.push(Pair { line: none, theirs: row, position }) }
+  }
+
+  pairs
+}
+
+// Says why a pair differs, given all of the query's pairs.
+pub fn explain(pair: Pair, pairs: [Pair]) -> Text {
+  match (pair.ours(), pair.theirs) {
+    (some(ours), some(theirs)) => explain_mismatch(ours, theirs)
+    (some(ours), none) => if is_repeat(ours, pairs, other => other.ours()) {
+      "You counted this twice"
+    } else {
+      "They never {verb_for(ours)} this"
+    }
+    (none, some(theirs)) => if is_repeat(theirs, pairs, other => other.theirs) {
+      "They counted this twice"
+    } else {
+      "You never {verb_for(theirs)} this"
+    }
+    (none, none) => "Agrees"
+  }
+}
+
+fn verb_for(row: Row) -> Text {
+  if row.is_deduction { "deducted" } else { "measured" }
+}
+
+// Whether a row with no partner repeats one on its own side that has a partner.
+fn is_repeat(row: Row, pairs: [Pair], same_side: fn(Pair) -> Row?) -> Bool {
+  pairs.any(pair => {
+    other = same_side(pair) else return false
+    other.quantity() == row.quantity()
+      and pair.theirs is not none
+      and pair.ours() is not none
+      and Features(row).repeats(Features(other))
+  })
+}
+
+fn explain_mismatch(ours: Row, theirs: Row) -> Text {
+  if ours.quantity() == theirs.quantity() { return "Agrees" }
+  if ours.is_deduction and not theirs.is_deduction { return "You deduct this, and they add it" }
+  if theirs.is_deduction and not ours.is_deduction { return "You add this, and they deduct it" }
+  if ours.dimensions().sorted() == theirs.dimensions().sorted() {
+    return "You count {ours.count}, and they count {theirs.count}"
+  }
+
+  Text(
+    differing(
+      ours.count != theirs.count,
+      ours.length != theirs.length,
+      ours.width != theirs.width,
+      ours.depth != theirs.depth,
+    )
+  )
+}
+
+table differing(count: Bool, length: Bool, width: Bool, depth: Bool) -> Str {
+  true  | _     | _     | _     => "The counts and sizes differ"
+  false | true  | false | false => "The lengths differ"
+  false | false | true  | false => "The widths differ"
+  false | false | false | true  => "The depths differ"
+  _     | _     | _     | _     => "The sizes differ"
+}
+
+// Returns her take-off with the bidder's side of `pair` in it. A row that she already has keeps her
+// own name for it, so that it matches other bidders' rows as it did before.
+pub fn adopt(measured: Takeoff, pair: Pair) -> Takeoff {
+  line = pair.line else return measured.with_new_row(pair.theirs else return measured)
+  named = line.identity()
+  measured.with_working_row(line.id, pair.theirs.map(row => Row {
+    ..row,
+    drawing: named.drawing,
+    location: named.location,
+  }))
+}

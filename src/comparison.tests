@@ -1,0 +1,105 @@
+import ../share/measure { Dimension, Location, opening, wall }
+import ./takeoff { takeoff_of }
+
+fn report(measured: Takeoff, theirs: [Row]) -> List<Text> {
+  pairs = ranked(measured, theirs)
+  pairs.map(pair => "{pair.effect()} {explain(pair, pairs)} ({pair.standing().name})")
+}
+
+test "differences are ranked by size, whichever way they go" {
+  ours = [
+    wall("North", 14, 3), wall("South", 10, 3), wall("South", 10, 3), opening("W1", 2, 1),
+    wall("Porch", 2, 2),
+  ]
+  theirs = [opening("W2", 2, 1.5), wall("N", 14.5, 3), wall("S", 10, 3), wall("Gable", 5, 2)]
+  expect report(takeoff_of(ours), theirs) == [
+    "-30.00 You counted this twice (differs)",
+    "10.00 You never measured this (differs)",
+    "-4.00 They never measured this (differs)",
+    "-3.00 You never deducted this (differs)",
+    "2.00 They never deducted this (differs)",
+    "1.50 The lengths differ (differs)",
+    "0.00 Agrees (agrees)",
+  ]
+}
+
+test "a repeat is told from another wall of the same size" {
+  north = wall("North", 10, 3)
+  expect report(takeoff_of([north]), [north, north])[0] == "30.00 They counted this twice (differs)"
+  expect report(takeoff_of([north]), [north, wall("South", 10, 3)])[0]
+    == "30.00 You never measured this (differs)"
+}
+
+test "a mismatch names what differs" {
+  ours = wall("North", 10, 3)
+  expect explain_mismatch(ours, wall("North", 5, 3, count: 2)) == "Agrees"
+  expect explain_mismatch(ours, wall("North", 3, 10, count: 2)) == "You count 1, and they count 2"
+  expect explain_mismatch(ours, wall("North", 10, 4)) == "The depths differ"
+  expect explain_mismatch(ours, wall("North", 11, 4)) == "The sizes differ"
+  expect explain_mismatch(ours, wall("North", 11, 3, count: 2)) == "The counts and sizes differ"
+  expect explain_mismatch(Row { ..ours, width: 1 }, Row { ..ours, width: 2 }) == "The widths differ"
+  expect explain_mismatch(ours, opening("North", 10, 3)) == "You add this, and they deduct it"
+  expect explain_mismatch(opening("North", 10, 3), ours) == "You deduct this, and they add it"
+}
+
+test "a row that's adopted from one bidder counts as adopted for another who found it too" {
+  before = takeoff_of([wall("North", 10, 3)])
+  after = adopt(before, ranked(before, [wall("North", 10, 3), opening("Window W2", 2, 1.5)])[0])
+  expect after.working_total() == 27 and after.published_total() == 30
+  expect report(after, [opening("W2", 1.5, 2), wall("N", 10, 3)])
+    == ["-3.00 You never deducted this (adopted)", "0.00 Agrees (agrees)"]
+}
+
+test "adopting one size doesn't pull another of the bidder's rows onto that line" {
+  before = takeoff_of([wall("North wall", 1, 3), wall("North wall", 1, 3)])
+  theirs = [wall("North wall", 2.5, 3), wall("Wall", 2.5, 3, count: 2)]
+  expect report(adopt(before, ranked(before, theirs)[0]), theirs)
+    == ["12.00 The counts and sizes differ (adopted)", "4.50 The lengths differ (differs)"]
+}
+
+test "adopting a row that the bidder has twice doesn't unsettle the other pairs" {
+  theirs = [wall("South", 2.5, 3), wall("South", 1, 3), wall("South", 2.5, 3)]
+  expect adopt_each(takeoff_of([wall("South", 10, 3)]), theirs).working_total() == 18
+}
+
+// Adopts the largest difference, at most once for each pair.
+fn adopt_each(take measured: Takeoff, theirs: [Row]) -> Takeoff {
+  for _ in 0..ranked(measured, theirs).size {
+    pairs = ranked(measured, theirs)
+    measured = adopt(measured, pairs.first_where(pair => pair.standing() is :differs) else break)
+  }
+
+  measured
+}
+
+// Few names and sizes make ties, repeats and near misses common.
+fn drawn_rows(seeds: [u8]) -> List<Row> {
+  places: List<Location> = ["North wall", "N wall", "South wall", "Wall", "W1", "Window 1"]
+  lengths: List<Dimension> = [1, 2.5, 10]
+  seeds[..min(seeds.size, 12)].map(seed => Row {
+    ..wall(places[seed % 6], lengths[seed / 6 % 3], 3, count: 1 + Int(seed) / 18 % 2),
+    is_deduction: seed > 180,
+  })
+}
+
+test "adopting a pair moves her total by its gap, and by nothing else" (
+  ours: List<u8>,
+  theirs: List<u8>,
+) {
+  measured = takeoff_of(drawn_rows(ours))
+  for pair in ranked(measured, drawn_rows(theirs)) {
+    after = adopt(measured, pair)
+    expect after.working_total() == measured.working_total() + pair.gap()
+    expect after.published_total() == measured.published_total()
+  }
+}
+
+test "adopting each difference in turn ends at the bidder's total" (
+  ours: List<u8>,
+  theirs: List<u8>,
+) {
+  rows = drawn_rows(theirs)
+  measured = adopt_each(takeoff_of(drawn_rows(ours)), rows)
+  expect measured.working_total() == measure.total(rows)
+  expect ranked(measured, rows).all(pair => pair.standing() is not :differs)
+}

@@ -4,7 +4,7 @@ import calls
 import server/backend { Staff, User }
 import server/private_rows { Private }
 import ./roles { Role }
-import ./state { Item, Query, State, Tender }
+import ./state { Item, Query, QueryKey, State, Tender }
 import ./takeoff { Takeoff }
 
 pub fn is_estimator(user: User) -> Bool { user.role >= Role.estimator.rank() }
@@ -89,4 +89,13 @@ pub fn own_query(db: State, user: User, number: Int) -> Query {
 pub fn measurements(db: State, staff: Staff, reference: Str) -> Takeoff {
   stored = db.takeoffs.get(reference) else return Takeoff {}
   open_as_estimator(staff, stored)
+}
+
+pub fn query_to_review(db: State, staff: Staff, key: QueryKey) -> Query {
+  open_as_estimator(staff, db.queries.get(key) else fail calls.not_found(no_such_query))
+}
+
+pub fn queries_on(db: State, staff: Staff, reference: Str) -> List<(QueryKey, Query)> {
+  rows = db.queries.all_with_key(it => it.item, reference)
+  rows.map(row => (row.key(), open_as_estimator(staff, row.value())))
 }

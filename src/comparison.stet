@@ -37,6 +37,18 @@ pub fn Pair.id(self) -> Text {
   }
 }
 
+// Whether two bidders' pairs would make the same change to her take-off.
+pub fn Pair.says_same_as(self, other: Pair) -> Bool {
+  if @line?.id != other.line?.id or quantity_of(@theirs) != quantity_of(other.theirs) {
+    return false
+  }
+
+  if @line is not none { return true }
+  @theirs is some(row)
+    and other.theirs is some(other_row)
+    and Features(row).repeats(Features(other_row))
+}
+
 // The largest effect comes first.
 pub fn ranked(measured: Takeoff, theirs: [Row]) -> List<Pair> {
   // However the rows are matched, the differences add up to exactly the gap.

@@ -4,11 +4,13 @@ import server/http
 import ./account
 import ./account_mail
 import ./bill
+import ./deciding
 import ./measuring
 import ./people
 import ./preparing
 import ./queries
 import ./reset
+import ./review
 import ./state { database }
 
 // To keep one user from filling the server, add `calls_per_tenant` (`stet doc OVERLOAD`).
@@ -22,11 +24,13 @@ pub fn config() -> http.Config {
 pub fn add(edit router: backend.Router) {
   account.add_routes(edit router)
   bill.add_routes(edit router)
+  deciding.add_routes(edit router)
   measuring.add_routes(edit router)
   people.add_routes(edit router)
   preparing.add_routes(edit router)
   queries.add_routes(edit router)
   reset.add_routes(edit router)
+  review.add_routes(edit router)
   backend.add_sign_out(edit router, database)
   router.background(() => account_mail.send_codes(database))
   router.background(() => account_mail.send_links(database))

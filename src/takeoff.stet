@@ -12,7 +12,11 @@ pub data Line { id: Int, published: Row? = none, working: Row? = none }
 pub fn Line.identity(self) -> Row {
   published = @published else return copy (@working else never)
   working = @working else return published
-  if (working.drawing, working.location) == (published.drawing, published.location) { published } else { working }
+  if (working.drawing, working.location) == (published.drawing, published.location) {
+    published
+  } else {
+    working
+  }
 }
 
 pub data Takeoff { lines: List<Line> = [] }

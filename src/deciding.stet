@@ -1,0 +1,36 @@
+// What the estimator does about a query. None of it reaches a bidder until she publishes.
+import calls { Seen }
+import server/backend { Staff }
+import ./access
+import ./comparison { Pair }
+import ./measuring
+import ./review { QueryId }
+import ./state { Query, State }
+import ./takeoff { Line }
+
+fn waiting_query(db: State, staff: Staff, id: QueryId) -> Query {
+  sent = access.query_to_review(db, staff, id.to_key())
+  match sent.status {
+    :waiting => sent
+    :withdrawn => fail calls.invalid("The bidder has withdrawn that query.")
+  }
+}
+
+const row_changed = "That row has changed since you saw it. Have another look."
+
+// `seen` comes from the browser, so it only picks out one of the pairs that are there now.
+export mutation adopt(staff: Staff, edit db: State, id: QueryId, seen: Seen<Pair>) {
+  sent = waiting_query(db, staff, id)
+  measured = access.measurements(db, staff, sent.reference)
+  pair = comparison.ranked(measured, sent.rows).first_where(it => it == seen.value)
+    else fail calls.invalid(row_changed)
+  measuring.store_takeoff(edit db, staff, sent.reference, comparison.adopt(measured, pair))
+}
+
+// Puts a row back as it was published.
+export mutation undo(staff: Staff, edit db: State, reference: Text, seen: Seen<Line>) {
+  measured = access.measurements(db, staff, reference)
+  line = measured.lines.first_where(it => it == seen.value) else fail calls.invalid(row_changed)
+  restored = measured.with_working_row(line.id, line.published)
+  measuring.store_takeoff(edit db, staff, reference, restored)
+}

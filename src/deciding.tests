@@ -1,0 +1,57 @@
+import tasks
+import server/scenarios { TestClient }
+import ./main { play }
+import ./measuring { issued, quantities }
+import ./queries { querying }
+import ./review { review_of }
+
+with scenarios
+
+// The call that adopts one finding from a bidder's query, as it's ranked now.
+pub fn adopting(eve: TestClient, bidder: Str, rank: Int) -> calls.ExportCall<()> {
+  shown = review_of(eve, bidder)
+  Server.deciding.adopt(shown.summary.id, Seen.of(shown.findings[rank].pair))
+}
+
+fn undoing(eve: TestClient, bidder: Str, rank: Int) -> calls.ExportCall<()> {
+  shown = review_of(eve, bidder)
+  line = shown.findings[rank].pair.line else panic("she has no such row")
+  Server.deciding.undo(shown.item.reference, Seen.of(line))
+}
+
+test "rows are adopted and undone one at a time, and the bill stays as it was" {
+  play(() => {
+    (eve, ash) = (issued(), querying("ash"))
+    eve.send(adopting(eve, "ash", 1))
+    expect review_of(eve, "ash").working_total == 97
+    eve.send(adopting(eve, "ash", 0))
+    eve.send(adopting(eve, "ash", 2))
+    expect review_of(eve, "ash").working_total == 68.5 and quantities(ash) == [100, 20]
+    eve.send(undoing(eve, "ash", 0))
+    expect review_of(eve, "ash").working_total == 98.5
+    for rank in [1, 2] { eve.send(undoing(eve, "ash", rank)) }
+    expect review_of(eve, "ash").working_total == 100
+  })
+}
+
+test "a window that two bidders found is deducted once, even if both are adopted at once" {
+  play(() => {
+    simulate(only: [], () => {
+      (eve, _, _) = (issued(), querying("ash"), querying("birch"))
+      both = [adopting(eve, "ash", 1), adopting(eve, "birch", 1)]
+      replies = tasks.map_index(2, index => eve.post_call(both[index]))
+      expect replies.count(reply => reply.contains(row_changed)) == 1
+      expect review_of(eve, "ash").working_total == 97
+    })
+  })
+}
+
+test "a row can't be adopted by a bidder, or from a query that's been withdrawn" {
+  play(() => {
+    (eve, ash) = (issued(), querying("ash"))
+    adoption = adopting(eve, "ash", 0)
+    expect ash.send(adoption) fails e and e.kind is :forbidden
+    ash.send(Server.queries.withdraw(1))
+    expect eve.send(adoption) fails e and e.message == "The bidder has withdrawn that query."
+  })
+}

@@ -1,0 +1,104 @@
+// What the estimator sees as she reviews queries.
+import server/backend { Staff }
+import ../share/measure { Quantity, Row }
+import ./access
+import ./account
+import ./bill { BillItem }
+import ./comparison { Pair, Standing }
+import ./state { Query, QueryKey, State, Status }
+
+pub data QueryId { bidder_id: Text, number: Int }
+
+pub fn QueryId.to_key(self) -> QueryKey { (@bidder_id, @number) }
+
+// `gap` is how far the bidder's total is from the quantity that they challenged.
+pub data Summary {
+  id: QueryId,
+  bidder: Text,
+  total: Quantity,
+  gap: Quantity,
+  sent_at: Moment,
+  status: Status,
+}
+
+fn summarize(db: State, key: QueryKey, sent: Query) -> Summary {
+  total = measure.total(sent.rows)
+  Summary {
+    id: QueryId { bidder_id: key.0, number: key.1 },
+    bidder: account.name_of(db, key.0),
+    total,
+    gap: total - sent.challenged,
+    sent_at: sent.sent_at,
+    status: sent.status,
+  }
+}
+
+pub data QueriedItem { item: BillItem, queries: List<Summary> }
+
+// Items come in the bill's order, each with its oldest query first.
+export query queue(staff: Staff, db: State) -> List<QueriedItem> {
+  bill.in_order(access.items_to_manage(db, staff)).filter_map(item => {
+    on_item = access.queries_on(db, staff, item.reference)
+    if on_item.is_empty() { return none }
+    summaries = on_item.map(((key, sent)) => summarize(db, key, sent))
+    some(QueriedItem { item, queries: summaries.sorted_by(it => it.sent_at) })
+  })
+}
+
+// `seconded_by` names the other bidders whose waiting queries have the same difference.
+pub data Finding {
+  key id: Text,
+  pair: Pair,
+  ours: Row?,
+  explanation: Text,
+  effect: Quantity,
+  standing: Standing,
+  seconded_by: List<Text>,
+}
+
+pub data Review {
+  summary: Summary,
+  item: BillItem,
+  note: Text,
+  working_total: Quantity,
+  findings: List<Finding>,
+}
+
+export query one(staff: Staff, db: State, id: QueryId) -> Review {
+  sent = access.query_to_review(db, staff, id.to_key())
+  measured = access.measurements(db, staff, sent.reference)
+  pairs = comparison.ranked(measured, sent.rows)
+  rivals = access.queries_on(db, staff, sent.reference)
+    .filter(((key, other)) => key.0 != id.bidder_id and other.status is :waiting)
+    .map(((key, other)) => Rival {
+      name: account.name_of(db, key.0),
+      pairs: comparison.ranked(measured, other.rows),
+    })
+
+  Review {
+    summary: summarize(db, id.to_key(), sent),
+    item: bill.describe(sent.reference, access.item_to_manage(db, staff, sent.reference)),
+    note: sent.note,
+    working_total: measured.working_total(),
+    findings: pairs.map(pair => Finding(pair, pairs, rivals)),
+  }
+}
+
+// Another bidder who has queried the same item.
+data Rival { name: Text, pairs: List<Pair> }
+
+fn Finding.new(pair: Pair, pairs: [Pair], rivals: [Rival]) -> Finding {
+  standing = pair.standing()
+  seconders = rivals.filter(
+    rival => standing is not :agrees and rival.pairs.any(other => other.says_same_as(pair))
+  )
+  Finding {
+    id: pair.id(),
+    pair,
+    ours: pair.ours(),
+    explanation: comparison.explain(pair, pairs),
+    effect: pair.effect(),
+    standing,
+    seconded_by: seconders.map(rival => rival.name),
+  }
+}

@@ -4,7 +4,7 @@ import calls
 import server/backend { Staff, User }
 import server/private_rows { Private }
 import ./roles { Role }
-import ./state { Item, Query, QueryKey, State, Tender }
+import ./state { Decision, Item, Query, QueryKey, State, Tender }
 import ./takeoff { Takeoff }
 
 pub fn is_estimator(user: User) -> Bool { user.role >= Role.estimator.rank() }
@@ -98,4 +98,8 @@ pub fn query_to_review(db: State, staff: Staff, key: QueryKey) -> Query {
 pub fn queries_on(db: State, staff: Staff, reference: Str) -> List<(QueryKey, Query)> {
   rows = db.queries.all_with_key(it => it.item, reference)
   rows.map(row => (row.key(), open_as_estimator(staff, row.value())))
+}
+
+pub fn unsent_decision(db: State, staff: Staff, key: QueryKey) -> Decision? {
+  open_as_estimator(staff, try db.decisions.get(key))
 }

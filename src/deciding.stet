@@ -1,11 +1,13 @@
 // What the estimator does about a query. None of it reaches a bidder until she publishes.
 import calls { Seen }
 import server/backend { Staff }
+import server/private_rows { Private }
+import ../share/inputs { Note }
 import ./access
 import ./comparison { Pair }
 import ./measuring
 import ./review { QueryId }
-import ./state { Query, State }
+import ./state { Decision, Query, State, Verdict, office }
 import ./takeoff { Line }
 
 fn waiting_query(db: State, staff: Staff, id: QueryId) -> Query {
@@ -33,4 +35,26 @@ export mutation undo(staff: Staff, edit db: State, reference: Text, seen: Seen<L
   line = measured.lines.first_where(it => it == seen.value) else fail calls.invalid(row_changed)
   restored = measured.with_working_row(line.id, line.published)
   measuring.store_takeoff(edit db, staff, reference, restored)
+}
+
+export mutation decide(staff: Staff, edit db: State, id: QueryId, verdict: Verdict, note: Note) {
+  sent = waiting_query(db, staff, id)
+  if db.decisions.has(id.to_key()) { fail calls.invalid("That query has already been decided.") }
+  if verdict is :declined and note.is_blank() {
+    fail calls.invalid("Give the bidder a reason.", field: "note")
+  }
+
+  is_corrected = access.measurements(db, staff, sent.reference).working_total() != sent.challenged
+  if verdict is :accepted and not is_corrected {
+    fail calls.invalid("The quantity hasn't changed. Adopt a row first, or decline the query.")
+  }
+
+  db.decisions.insert(id.to_key(), Private(office, Decision { verdict, note }))
+}
+
+// allow(mass-assignment): The decision from the browser is only compared, and is never saved.
+export mutation reopen(staff: Staff, edit db: State, id: QueryId, seen: Seen<Decision?>) {
+  _ = waiting_query(db, staff, id)
+  seen.check_unchanged(access.unsent_decision(db, staff, id.to_key()))
+  db.decisions.remove(id.to_key())
 }

@@ -19,6 +19,10 @@ fn undoing(eve: TestClient, bidder: Str, rank: Int) -> calls.ExportCall<()> {
   Server.deciding.undo(shown.item.reference, Seen.of(line))
 }
 
+pub fn decide_on(eve: TestClient, bidder: Str, verdict: Verdict, note: Note = "") {
+  eve.send(Server.deciding.decide(review_of(eve, bidder).summary.id, verdict, note))
+}
+
 test "rows are adopted and undone one at a time, and the bill stays as it was" {
   play(() => {
     (eve, ash) = (issued(), querying("ash"))
@@ -53,5 +57,42 @@ test "a row can't be adopted by a bidder, or from a query that's been withdrawn"
     expect ash.send(adoption) fails e and e.kind is :forbidden
     ash.send(Server.queries.withdraw(1))
     expect eve.send(adoption) fails e and e.message == "The bidder has withdrawn that query."
+  })
+}
+
+test "a decline needs a reason, and an acceptance needs a correction" {
+  play(() => {
+    (eve, _) = (issued(), querying("ash"))
+    expect decide_on(eve, "ash", :declined, note: " ") fails e
+      and e.message == "Give the bidder a reason."
+    expect decide_on(eve, "ash", :accepted) fails e and e.message.contains("Adopt a row first")
+  })
+}
+
+test "a decision isn't overwritten, but can be reopened by someone who has seen it" {
+  play(() => {
+    (eve, _) = (issued(), querying("ash"))
+    decide_on(eve, "ash", :declined, note: "See A-101.")
+    expect decide_on(eve, "ash", :declined, note: "No.") fails e
+      and e.message.contains("already been decided")
+    summary = review_of(eve, "ash").summary
+    expect eve.send(Server.deciding.reopen(summary.id, Seen.of(none))) fails e
+      and e.code == "changed_elsewhere"
+    eve.send(Server.deciding.reopen(summary.id, Seen.of(summary.unsent)))
+    expect review_of(eve, "ash").summary.unsent is none
+  })
+}
+
+test "undoing a whole correction reopens its acceptances, and leaves the declines" {
+  play(() => {
+    (eve, _, _) = (issued(), querying("ash"), querying("birch"))
+    for rank in [0, 1] { eve.send(adopting(eve, "ash", rank)) }
+    decide_on(eve, "ash", :accepted)
+    decide_on(eve, "birch", :declined, note: "See A-101.")
+    eve.send(undoing(eve, "ash", 0))
+    expect review_of(eve, "ash").summary.unsent?.verdict == :accepted
+    eve.send(undoing(eve, "ash", 1))
+    expect review_of(eve, "ash").summary.unsent is none
+    expect review_of(eve, "birch").summary.unsent?.verdict == :declined
   })
 }

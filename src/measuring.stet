@@ -3,7 +3,7 @@ import calls { Edit }
 import server/backend { Staff }
 import server/private_rows { Private }
 import ../share/inputs { Billed, Entry }
-import ../share/measure
+import ../share/measure { Quantity }
 import ./access
 import ./state { Item, State, office }
 import ./takeoff { Takeoff }
@@ -39,9 +39,18 @@ pub fn store_takeoff(edit db: State, staff: Staff, reference: Str, measured: Tak
 
   if db.is_issued() {
     db.takeoffs.put(reference, Private(office, measured))
+    reopen_empty_acceptances(edit db, staff, reference, measured.working_total())
   } else {
     total = Billed.of(measured.working_total()) else panic("a negative total was refused above")
     db.takeoffs.put(reference, Private(office, measured.settled()))
     db.items.put(reference, Item { ..item, original: total, quantity: total })
+  }
+}
+
+// A bidder mustn't be told that their query was accepted if its correction has been undone.
+fn reopen_empty_acceptances(edit db: State, staff: Staff, reference: Str, total: Quantity) {
+  for (key, sent) in access.queries_on(db, staff, reference) {
+    is_accepted = access.unsent_decision(db, staff, key)?.verdict == :accepted
+    if is_accepted and sent.challenged == total { db.decisions.remove(key) }
   }
 }

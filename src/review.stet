@@ -5,7 +5,7 @@ import ./access
 import ./account
 import ./bill { BillItem }
 import ./comparison { Pair, Standing }
-import ./state { Query, QueryKey, State, Status }
+import ./state { Decision, Query, QueryKey, State, Status }
 
 pub data QueryId { bidder_id: Text, number: Int }
 
@@ -19,9 +19,10 @@ pub data Summary {
   gap: Quantity,
   sent_at: Moment,
   status: Status,
+  unsent: Decision?,
 }
 
-fn summarize(db: State, key: QueryKey, sent: Query) -> Summary {
+fn summarize(db: State, staff: Staff, key: QueryKey, sent: Query) -> Summary {
   total = measure.total(sent.rows)
   Summary {
     id: QueryId { bidder_id: key.0, number: key.1 },
@@ -30,6 +31,7 @@ fn summarize(db: State, key: QueryKey, sent: Query) -> Summary {
     gap: total - sent.challenged,
     sent_at: sent.sent_at,
     status: sent.status,
+    unsent: if sent.status is :waiting { access.unsent_decision(db, staff, key) } else { none },
   }
 }
 
@@ -40,7 +42,7 @@ export query queue(staff: Staff, db: State) -> List<QueriedItem> {
   bill.in_order(access.items_to_manage(db, staff)).filter_map(item => {
     on_item = access.queries_on(db, staff, item.reference)
     if on_item.is_empty() { return none }
-    summaries = on_item.map(((key, sent)) => summarize(db, key, sent))
+    summaries = on_item.map(((key, sent)) => summarize(db, staff, key, sent))
     some(QueriedItem { item, queries: summaries.sorted_by(it => it.sent_at) })
   })
 }
@@ -76,7 +78,7 @@ export query one(staff: Staff, db: State, id: QueryId) -> Review {
     })
 
   Review {
-    summary: summarize(db, id.to_key(), sent),
+    summary: summarize(db, staff, id.to_key(), sent),
     item: bill.describe(sent.reference, access.item_to_manage(db, staff, sent.reference)),
     note: sent.note,
     working_total: measured.working_total(),

@@ -10,11 +10,12 @@ fn is_unchanged<K: store.SavedKey, V: Copy + Owned + Equal, By: store.Indexes<K,
 
 fn leaves_tender_alone(before: State, after: State) -> Bool {
   // A new table won't compile until it's listed here.
-  State { names: _, tender, items, takeoffs, queries: _ } = after
+  State { names: _, tender, items, takeoffs, queries: _, decisions } = after
 
   tender == before.tender
     and is_unchanged(before.items, items)
     and is_unchanged(before.takeoffs, takeoffs)
+    and is_unchanged(before.decisions, decisions)
 }
 
 fn keeps_originals(before: State, after: State) -> Bool {

@@ -2,6 +2,7 @@
 // synced to a log on disk before the reply is sent.
 part rules
 
+import json { Json }
 import server/members
 import server/private_rows { Private }
 import server/saved_state { Tx }
@@ -19,6 +20,13 @@ pub data Tender { details: TenderDetails, issued_at: Moment? = none }
 
 // `quantity` is the one that's published now.
 pub data Item { details: ItemDetails, original: Billed = 0, quantity: Billed = 0 }
+
+pub type Verdict = accepted | declined
+
+// A decline always has a reason.
+pub data Decision { verdict: Verdict, note: Note } where verdict is :accepted or not note.is_blank()
+
+pub Decision is Json  // The whole of it is shown to the estimator, and in the end to its bidder.
 
 pub type Rows = List<Row> where it.size >= 1
 pub type Status = waiting | withdrawn
@@ -53,6 +61,9 @@ pub type State {
   pub items: store.Table<Text, Item> = store.Table(),                 // by reference
   pub takeoffs: store.Table<Text, Private<Takeoff>> = store.Table(),  // by reference
   pub queries: store.Table<QueryKey, Private<Query>, store.InMemory, QueryIndexes> = store.Table(),
+
+  // A decision waits here, apart from its query, until the estimator publishes.
+  pub decisions: store.Table<QueryKey, Private<Decision>> = store.Table(),
 }
 
 pub State is store.Tables

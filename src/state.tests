@@ -3,6 +3,7 @@
 import ../share/measure { Dimension, wall }
 
 const walls = ItemDetails { section: "Masonry", description: "Walls", unit: :m2 }
+const acceptance = Decision { verdict: :accepted, note: "" }
 
 fn put_query(edit db: State, number: Int, status: Status = :waiting, length: Dimension = 30) {
   rows: Rows = [wall("North", length, 3)]
@@ -36,6 +37,7 @@ test "only an estimator can set someone else's name" {
 test "only an estimator runs the tender" {
   user_id = each("eve", "ash")
   may = user_id == "eve"
+  expect may == is_allowed(user_id, db => db.decisions.put(("ash", 1), Private(office, acceptance)))
   expect may == is_allowed(user_id, db => db.takeoffs.put("F1", Private(office, Takeoff {})))
   expect may == is_allowed(user_id, db => { db.tender = issued().tender }, before: State {})
   expect may

@@ -57,6 +57,13 @@ pub fn draft_tender(db: State, staff: Staff) -> Tender {
   tender_to_manage(db, staff)
 }
 
+pub fn draft_item(db: State, staff: Staff, reference: Str) -> Item {
+  _ = draft_tender(db, staff)
+  found = item_to_manage(db, staff, reference)
+  if found.quantity != found.original { panic("a draft has no addenda") }
+  found
+}
+
 // ## Private rows
 
 const no_such_query = "There's no such query."
@@ -92,7 +99,9 @@ pub fn measurements(db: State, staff: Staff, reference: Str) -> Takeoff {
 }
 
 pub fn query_to_review(db: State, staff: Staff, key: QueryKey) -> Query {
-  open_as_estimator(staff, db.queries.get(key) else fail calls.not_found(no_such_query))
+  stored = db.queries.get(key) else fail calls.not_found(no_such_query)
+  if stored.owner != key.0 { panic("a query is saved under its bidder's id") }
+  open_as_estimator(staff, stored)
 }
 
 pub fn queries_on(db: State, staff: Staff, reference: Str) -> List<(QueryKey, Query)> {

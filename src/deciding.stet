@@ -15,6 +15,7 @@ fn waiting_query(db: State, staff: Staff, id: QueryId) -> Query {
   match sent.status {
     :waiting => sent
     :withdrawn => fail calls.invalid("The bidder has withdrawn that query.")
+    :answered(_) => fail calls.invalid("That query has already been answered.")
   }
 }
 

@@ -41,9 +41,10 @@ pub fn store_takeoff(edit db: State, staff: Staff, reference: Str, measured: Tak
     db.takeoffs.put(reference, Private(office, measured))
     reopen_empty_acceptances(edit db, staff, reference, measured.working_total())
   } else {
+    draft = access.draft_item(db, staff, reference)
     total = Billed.of(measured.working_total()) else panic("a negative total was refused above")
     db.takeoffs.put(reference, Private(office, measured.settled()))
-    db.items.put(reference, Item { ..item, original: total, quantity: total })
+    db.items.put(reference, Item { ..draft, original: total, quantity: total })
   }
 }
 

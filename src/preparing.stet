@@ -38,17 +38,15 @@ export mutation edit_item(
   reference: Text,
   change: Edit<ItemDetails>,
 ) -> ItemDetails {
-  _ = access.draft_tender(db, staff)
-  item = access.item_to_manage(db, staff, reference)
+  item = access.draft_item(db, staff, reference)
   details = change.over(item.details)
   db.items.put(reference, Item { ..item, details })
   details
 }
 
 export mutation remove_item(staff: Staff, edit db: State, seen: Seen<BillItem>) {
-  _ = access.draft_tender(db, staff)
   reference = seen.value.reference
-  seen.check_unchanged(bill.describe(reference, access.item_to_manage(db, staff, reference)))
+  seen.check_unchanged(bill.describe(reference, access.draft_item(db, staff, reference)))
   db.items.remove(reference)
   db.takeoffs.remove(reference)
 }

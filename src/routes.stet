@@ -8,6 +8,7 @@ import ./deciding
 import ./measuring
 import ./people
 import ./preparing
+import ./publishing
 import ./queries
 import ./reset
 import ./review
@@ -28,6 +29,7 @@ pub fn add(edit router: backend.Router) {
   measuring.add_routes(edit router)
   people.add_routes(edit router)
   preparing.add_routes(edit router)
+  publishing.add_routes(edit router)
   queries.add_routes(edit router)
   reset.add_routes(edit router)
   review.add_routes(edit router)

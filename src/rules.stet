@@ -1,4 +1,4 @@
-// What each rule in `State.rules` means.
+// What each rule in `State.rules` and `State.invariants` means.
 part of state
 
 fn is_unchanged<K: store.SavedKey, V: Copy + Owned + Equal, By: store.Indexes<K, V>>(
@@ -8,12 +8,18 @@ fn is_unchanged<K: store.SavedKey, V: Copy + Owned + Equal, By: store.Indexes<K,
   after.all_changes(before, (_, _, _) => false)
 }
 
+fn contents<T: Copy>(stored: Private<T>) -> T {
+  copy (stored.read(private_rows.read_as(stored.owner)) else panic("that's its owner's reader"))
+}
+
 fn leaves_tender_alone(before: State, after: State) -> Bool {
   // A new table won't compile until it's listed here.
-  State { names: _, tender, items, takeoffs, queries: _, decisions } = after
+  State { names: _, tender, items, addenda, corrections, takeoffs, queries: _, decisions } = after
 
   tender == before.tender
     and is_unchanged(before.items, items)
+    and is_unchanged(before.addenda, addenda)
+    and is_unchanged(before.corrections, corrections)
     and is_unchanged(before.takeoffs, takeoffs)
     and is_unchanged(before.decisions, decisions)
 }
@@ -35,17 +41,55 @@ fn raises_fairly(before: State, after: State, tx: Tx) -> Bool {
   })
 }
 
-fn keeps_queries(before: State, after: State, tx: Tx) -> Bool {
-  after.queries.all_changes(before.queries, (key, old_row, new_row) => {
-    if old_row is none { return true }
-    reader = private_rows.read_as(key.0)
-    was = old_row?.read(reader) else return false
-    now = new_row?.read(reader) else return false
-    may_close = match now.status {
-      :waiting => false
-      :withdrawn => key.0 == tx.user_id
-    }
-
-    was.status is :waiting and may_close and Query { ..now, status: :waiting } == was
+fn keeps_queries(before: State, after: State) -> Bool {
+  after.queries.all_changes(before.queries, (_, old_row, new_row) => {
+    was = old_row else return true
+    now = new_row else return false
+    now.owner == was.owner and Query { ..contents(now), status: :waiting } == contents(was)
   })
+}
+
+fn closes_fairly(before: State, after: State, tx: Tx) -> Bool {
+  after.queries.all_changes(before.queries, (_, _, new_row) => {
+    stored = new_row else return true
+    match contents(stored).status {
+      :waiting => true
+      :withdrawn => tx.user_id == stored.owner
+      :answered(_) => tx.role >= Role.estimator.rank()
+    }
+  })
+}
+
+fn keeps_addenda(before: State, after: State) -> Bool {
+  next = before.addenda.size() + 1
+  only_adds_next = after.addenda.all_changes(before.addenda, (number, old_row, _) => {
+    old_row is none and number == next
+  })
+
+  only_fills_next = after.corrections.all_changes(before.corrections, (key, old_row, new_row) => {
+    (none, some(added)) = (old_row, new_row) else return false
+    key.0 == added.reference and key.1 == next and after.addenda.has(next)
+  })
+
+  only_adds_next and only_fills_next
+}
+
+fn holds_replies_back(before: State, after: State) -> Bool {
+  after.queries.all_changes(before.queries, (_, _, new_row) => {
+    sent = contents(new_row else return true)
+    if sent.status is not :answered(_) { return true }
+    measured = contents(after.takeoffs.get(sent.reference) else return false)
+    after.items.get(sent.reference) is some(item) and item.quantity == measured.working_total()
+  })
+}
+
+fn quantities_add_up(before: State, after: State) -> Bool {
+  after.corrections.totals_match(
+    before.corrections,
+    key: correction => correction.reference,
+    amount: correction => correction.after.units - correction.before.units,
+    totals: after.items,
+    totals_before: before.items,
+    total: item => item.quantity.units - item.original.units,
+  )
 }

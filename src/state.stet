@@ -28,8 +28,11 @@ pub data Decision { verdict: Verdict, note: Note } where verdict is :accepted or
 
 pub Decision is Json  // The whole of it is shown to the estimator, and in the end to its bidder.
 
+// `addendum` is the one that made an accepted query's correction.
+pub data Answer { decision: Decision, addendum: Int?, sent_at: Moment }
+
 pub type Rows = List<Row> where it.size >= 1
-pub type Status = waiting | withdrawn
+pub type Status = waiting | withdrawn | answered(Answer)
 
 // `challenged` is the quantity that the bill had when the query was sent.
 pub data Query {
@@ -52,14 +55,21 @@ pub QueryIndexes is store.Indexes<QueryKey, Private<Query>> {
   }
 }
 
+// These two are public. They have no room for a name or for any wording, so they can't tell who
+// asked.
+pub data Addendum { published_at: Moment }
+pub data Correction { reference: Text, before: Billed, after: Billed }
+
 // The owner of the private rows that only estimators may read.
 pub const office = "office"
 
 pub type State {
   pub names: store.Table<Text, UserName> = store.Table(),  // by user id
   pub tender: Tender? = none,
-  pub items: store.Table<Text, Item> = store.Table(),                 // by reference
-  pub takeoffs: store.Table<Text, Private<Takeoff>> = store.Table(),  // by reference
+  pub items: store.Table<Text, Item> = store.Table(),                     // by reference
+  pub addenda: store.Table<Int, Addendum> = store.Table(),                // by number
+  pub corrections: store.Table<(Text, Int), Correction> = store.Table(),  // by item and addendum
+  pub takeoffs: store.Table<Text, Private<Takeoff>> = store.Table(),      // by reference
   pub queries: store.Table<QueryKey, Private<Query>, store.InMemory, QueryIndexes> = store.Table(),
 
   // A decision waits here, apart from its query, until the estimator publishes.
@@ -117,8 +127,31 @@ pub State is saved_state.Stored {
 
     kept_queries = tx.keeps_rule(
       "a query keeps its working, and is closed only once",
-      keeps_queries(before, after, tx),
+      keeps_queries(before, after),
     )
     proved require kept_queries
+
+    kept_closing = tx.keeps_rule(
+      "only its bidder withdraws a query, and only an estimator answers it",
+      closes_fairly(before, after, tx),
+    )
+    proved require kept_closing
+
+    kept_addenda =
+      tx.keeps_rule("addenda are numbered in turn, and never change", keeps_addenda(before, after))
+    proved require kept_addenda
+
+    tx.guard_rule(
+      "no reply goes out ahead of its item's correction",
+      holds_replies_back(before, after),
+    )
+  }
+
+  fn invariants(before: State, after: State, edit checks: saved_state.Checks) {
+    kept_sums = checks.keeps_rule(
+      "each published quantity is the original plus its addenda",
+      quantities_add_up(before, after),
+    )
+    proved require kept_sums
   }
 }

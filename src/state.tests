@@ -1,6 +1,7 @@
 // These tests break each rule on purpose. The mutations never do, so nothing else would notice if a
 // rule were weakened or removed.
 import ../share/measure { Dimension, wall }
+import ./takeoff { takeoff_of }
 
 const walls = ItemDetails { section: "Masonry", description: "Walls", unit: :m2 }
 const acceptance = Decision { verdict: :accepted, note: "" }
@@ -11,12 +12,17 @@ fn put_query(edit db: State, number: Int, status: Status = :waiting, length: Dim
   db.queries.put(("ash", number), Private("ash", sent))
 }
 
+fn measure_wall(edit db: State, length: Dimension) {
+  db.takeoffs.put("F1", Private(office, takeoff_of([wall("North", length, 2)])))
+}
+
 // The bill has been issued with 100 m² of walls, and queries close in an hour. Ash has sent one.
 fn issued() -> State {
   details = TenderDetails { title: "School", client: "Council", queries_close: Moment.epoch() + 1h }
   var db = State { tender: Tender { details, issued_at: Moment.epoch() } }
   db.items.insert("F1", Item { details: walls, original: 100, quantity: 100 })
   put_query(edit db, 1)
+  measure_wall(edit db, 50)
   db
 }
 
@@ -73,4 +79,40 @@ test "a query keeps its working, and is closed only once" {
   var withdrawn = issued()
   put_query(edit withdrawn, 1, :withdrawn)
   expect not is_allowed("ash", db => put_query(edit db, 1), before: withdrawn)
+}
+
+// Records a correction from 100 m² to `corrected`, and puts `billed` in the bill.
+fn correct(edit db: State, number: Int, corrected: Billed, billed: Billed) {
+  db.addenda.put(number, Addendum { published_at: Moment.epoch() })
+  db.corrections.put(("F1", number), Correction { reference: "F1", before: 100, after: corrected })
+  db.items.put("F1", Item { details: walls, original: 100, quantity: billed })
+}
+
+test "each published quantity is the original plus its addenda" {
+  expect is_allowed("eve", db => correct(edit db, 1, 90, 90))
+  expect not is_allowed("ash", db => correct(edit db, 1, 90, 90))
+  expect not is_allowed("eve", db => correct(edit db, 1, 90, 100))
+  expect not is_allowed("eve", db => correct(edit db, 1, 90, 90.01))
+
+  unexplained = Item { details: walls, original: 100, quantity: 90 }
+  expect not is_allowed("eve", db => db.items.put("F1", unexplained))
+}
+
+test "addenda are numbered in turn, and never change" {
+  var corrected = issued()
+  correct(edit corrected, 1, 90, 90)
+  expect not is_allowed("eve", db => correct(edit db, 2, 90, 90))
+  expect not is_allowed("eve", db => correct(edit db, 1, 80, 80), before: corrected)
+  expect not is_allowed("eve", db => db.addenda.remove(1), before: corrected)
+}
+
+test "only an estimator replies, and not ahead of the item's correction" {
+  answered =
+    Status.answered(Answer { decision: acceptance, addendum: none, sent_at: Moment.epoch() })
+  expect is_allowed("eve", db => put_query(edit db, 1, answered))
+  expect not is_allowed("ash", db => put_query(edit db, 1, answered))
+
+  var unpublished = issued()
+  measure_wall(edit unpublished, 45)
+  expect not is_allowed("eve", db => put_query(edit db, 1, answered), before: unpublished)
 }

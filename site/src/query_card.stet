@@ -5,6 +5,7 @@ import extra/data_table
 import widgets/dialog
 import ../../share/measure { Row, Unit }
 import ../../src/queries { OwnQuery }
+import ../../src/state { Answer, Verdict }
 import ./figures { against_bill, amount, with_unit, working }
 import ./layout { one_page }
 
@@ -26,6 +27,9 @@ pub view QueryCard(own: OwnQuery) {
       match own.status {
         :waiting => <span class="badge warning end">"Waiting"</span>
         :withdrawn => <span class="badge end">"Withdrawn"</span>
+        :answered(answer) => <span class="end">
+          <VerdictBadge verdict={answer.decision.verdict}/>
+        </span>
       }
       if own.status is :waiting {
         <button class="small" aria-label="Withdraw query {own.number}" on.click={await withdraw()}>
@@ -38,12 +42,28 @@ pub view QueryCard(own: OwnQuery) {
       "You measured " <strong>{with_unit(@total, @item.unit)}</strong>
       ", which was {against_bill(@total - own.challenged, @item.unit)}."
     </p>
+    if own.status is :answered(answer) { <Reply answer={answer}/> }
     <details>
       <summary>"Your working"</summary>
       if not own.note.is_blank() { <blockquote class="typed">{own.note}</blockquote> }
       <WorkingTable rows={own.rows} unit={@item.unit}/>
     </details>
   </article>
+}
+
+pub view VerdictBadge(verdict: Verdict) {
+  match verdict {
+    :accepted => <span class="badge success">"Accepted"</span>
+    :declined => <span class="badge danger">"Declined"</span>
+  }
+}
+
+view Reply(answer: Answer) {
+  <div class="reply">
+    <small class="muted">"The estimator replied on {locale.date_time(answer.sent_at)}"</small>
+    if answer.addendum is some(number) { <p>"The quantity was corrected in Addendum {number}."</p> }
+    if not answer.decision.note.is_blank() { <p class="typed">{answer.decision.note}</p> }
+  </div>
 }
 
 data ShownRow { position: Int, drawing: Text, location: Text, working: Text, quantity: Text }

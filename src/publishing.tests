@@ -1,0 +1,106 @@
+import tasks
+import server/scenarios { TestClient, anonymous }
+import ../share/measure { wall }
+import ./deciding { adopting, decide_on }
+import ./main { play }
+import ./measuring { issued, quantities, remeasure }
+import ./people { invited }
+import ./queries { querying, statuses }
+import ./review { review_of }
+
+with scenarios
+
+// The call that publishes what's pending now.
+pub fn publication(eve: TestClient) -> calls.ExportCall<()> {
+  Server.publishing.publish(Seen.of(eve.send(Server.publishing.pending())))
+}
+
+fn answer_to(bidder: TestClient) -> Answer? {
+  if statuses(bidder)[0] is :answered(answer) { answer } else { none }
+}
+
+test "a correction reaches everyone together, with the replies that were decided" {
+  play(() => {
+    (eve, ash, birch, cedar) = (issued(), querying("ash"), querying("birch"), querying("cedar"))
+    eve.send(adopting(eve, "ash", 0))
+    decide_on(eve, "ash", :accepted)
+    decide_on(eve, "birch", :declined, note: "See A-101.")
+    expect statuses(ash) == [:waiting] and statuses(birch) == [:waiting]
+    expect quantities(ash) == [100, 20]
+
+    eve.send(publication(eve))
+    for reader in [copy ash, copy birch, anonymous()] { expect quantities(reader) == [70, 20] }
+    expect answer_to(ash) is some(accepted) and accepted.addendum == 1
+    expect answer_to(birch) is some(declined)
+      and declined.addendum is none
+      and declined.decision.note == "See A-101."
+    expect statuses(cedar) == [:waiting]
+    expect review_of(eve, "cedar").findings.map(it => it.effect) == [-3, 1.5, 0, 0]
+  })
+}
+
+test "replies alone use no addendum number, and an answer is final" {
+  play(() => {
+    (eve, ash) = (issued(), querying("ash"))
+    decide_on(eve, "ash", :declined, note: "See A-101.")
+    eve.send(publication(eve))
+    expect answer_to(ash) is not none and eve.send(Server.publishing.pending()).number == 1
+    expect eve.send(publication(eve)) fails e and e.message == "There's nothing to publish."
+    expect ash.send(Server.queries.withdraw(1)) fails e and e.message.contains("no longer waiting")
+    expect decide_on(eve, "ash", :accepted) fails e and e.message.contains("already been answered")
+  })
+}
+
+test "a query that's withdrawn after its acceptance gets no reply, but the correction stands" {
+  play(() => {
+    (eve, ash) = (issued(), querying("ash"))
+    eve.send(adopting(eve, "ash", 0))
+    decide_on(eve, "ash", :accepted)
+    ash.send(Server.queries.withdraw(1))
+    eve.send(publication(eve))
+    expect statuses(ash) == [:withdrawn] and quantities(ash) == [70, 20]
+  })
+}
+
+test "only an estimator publishes, and only what she has seen" {
+  play(() => {
+    (eve, ash) = (issued(), querying("ash"))
+    eve.send(adopting(eve, "ash", 0))
+    as_seen = publication(eve)
+    expect ash.send(as_seen) fails e and e.kind is :forbidden
+    expect ash.send(Server.publishing.pending()) fails e and e.kind is :forbidden
+    remeasure(eve, "F2", [wall("Partition", 80, 2.5)])
+    expect eve.send(as_seen) fails e and e.code == "changed_elsewhere"
+    expect quantities(ash) == [100, 20]
+  })
+}
+
+test "two estimators who publish at once make one addendum" {
+  play(() => {
+    simulate(only: [], () => {
+      estimators = [issued(), invited("fay", :estimator).0]
+      remeasure(estimators[0], "F2", [wall("Partition", 9, 2.5)])
+      as_seen = publication(estimators[0])
+      replies = tasks.map_index(2, index => estimators[index].post_call(as_seen))
+      expect replies.count(reply => reply.status() == 200) == 1
+      expect estimators[1].send(Server.publishing.pending()).number == 2
+      expect quantities(anonymous()) == [100, 22.5]
+    })
+  })
+}
+
+test "an addendum goes out whole and once, even if the server crashes or its disk fails" {
+  set_time_limit(5m)
+  play(() => {
+    (eve, ash) = (issued(), querying("ash"))
+    eve.send(adopting(eve, "ash", 0))
+    decide_on(eve, "ash", :accepted)
+    remeasure(eve, "F2", [wall("Partition", 9, 2.5)])
+    (same_call, as_seen) = (eve.with_header("idempotency-key", "first"), publication(eve))
+    _ = simulate(() => same_call.post_call(as_seen))
+    same_call.send(as_seen)
+    expect quantities(ash) == [70, 22.5] and answer_to(ash) is not none
+    expect eve.send(Server.publishing.pending())
+      == Pending { number: 2, corrections: [], replies: [] }
+  })
+}

@@ -26,3 +26,10 @@ fieldset[name=code] { display: contents }
 .measured { font-variant-numeric: tabular-nums; white-space: nowrap }
 .unit { display: inline-block; min-width: 1.4em; text-align: start; font-weight: 400; color: var(--muted-foreground) }
 .full-width { max-width: none }
+.more { color: var(--more) }
+.less { color: var(--less) }
+.ledger { display: flex; flex-wrap: wrap }
+.ledger > div { flex: 0 1 auto; min-width: 9rem }
+
+/* This is for text that a person typed, whose line breaks matter. */
+.typed { white-space: pre-line; overflow-wrap: anywhere }

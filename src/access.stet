@@ -4,7 +4,7 @@ import calls
 import server/backend { Staff, User }
 import server/private_rows { Private }
 import ./roles { Role }
-import ./state { Decision, Item, Query, QueryKey, State, Tender }
+import ./state { Addendum, Correction, Decision, Item, Query, QueryKey, State, Tender }
 import ./takeoff { Takeoff }
 
 pub fn is_estimator(user: User) -> Bool { user.role >= Role.estimator.rank() }
@@ -62,6 +62,16 @@ pub fn draft_item(db: State, staff: Staff, reference: Str) -> Item {
   found = item_to_manage(db, staff, reference)
   if found.quantity != found.original { panic("a draft has no addenda") }
   found
+}
+
+// ## Addenda
+// These only exist once they're public.
+
+pub fn addenda(db: State) -> List<(Int, Addendum)> { db.addenda.all().to_list() }
+
+// Each comes with its addendum's number.
+pub fn corrections_of(db: State, reference: Str) -> List<(Int, Correction)> {
+  db.corrections.all().under(reference).to_list().map(((key, correction)) => (key.1, correction))
 }
 
 // ## Private rows

@@ -44,11 +44,16 @@ export query whole(user: User?, db: State) -> Bill? by anyone {
   Bill { details, issued_at, items: in_order(access.items(db, user)) }
 }
 
-pub data ItemHistory { item: BillItem, is_issued: Bool }
+pub data Adjustment { key addendum: Int, change: Quantity }
+pub data ItemHistory { item: BillItem, adjustments: List<Adjustment>, is_issued: Bool }
 
 export query history(user: User?, db: State, reference: Text) -> ItemHistory by anyone {
   ItemHistory {
     item: describe(reference, access.item(db, user, reference)),
+    adjustments: access.corrections_of(db, reference).map(((addendum, correction)) => Adjustment {
+      addendum,
+      change: correction.after - correction.before,
+    }),
     is_issued: db.is_issued(),
   }
 }

@@ -3,6 +3,7 @@ import server/backend
 import server/http
 import ./account
 import ./account_mail
+import ./addenda
 import ./bill
 import ./deciding
 import ./measuring
@@ -24,6 +25,7 @@ pub fn config() -> http.Config {
 // A file's add_routes serves its queries and mutations.
 pub fn add(edit router: backend.Router) {
   account.add_routes(edit router)
+  addenda.add_routes(edit router)
   bill.add_routes(edit router)
   deciding.add_routes(edit router)
   measuring.add_routes(edit router)

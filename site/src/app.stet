@@ -3,6 +3,7 @@ import calls { CallError }
 import site
 import ./layout { Shell }
 import ./account_screen
+import ./addenda_screen
 import ./bill_screen
 import ./item_screen
 import ./people_screen

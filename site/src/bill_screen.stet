@@ -5,6 +5,7 @@ import locale
 import extra/data_table
 import widgets/dialog
 import ../../src/account
+import ../../src/addenda { Published }
 import ../../src/bill { Bill, BillItem }
 import ./figures { Measured, amount }
 import ./layout { Shell }
@@ -14,6 +15,7 @@ import ../../src/preparing
 view BillScreen() at "/" in Shell {
   live viewer = await Server.account.viewer()
   live found = await Server.bill.whole()
+  live published = await Server.addenda.list()
   live takes_queries = await Server.bill.takes_queries()
   live is_estimator = @viewer?.is_estimator == true
 
@@ -27,8 +29,9 @@ view BillScreen() at "/" in Shell {
         </hgroup>
         if @is_estimator { <EstimatorButtons tender={tender}/> }
       </header>
-      <Summary tender={tender} takes_queries={@takes_queries}/>
-      <BillTable items={tender.items}/>
+      <Summary tender={tender} latest={@published.first()} takes_queries={@takes_queries}/>
+      purpose = if @is_estimator { "see your measurements" } else { "query its quantity" }
+      <BillTable items={tender.items} hint="Open an item to {purpose}."/>
     } else if @is_estimator {
       <Welcome/>
     } else {
@@ -84,7 +87,7 @@ view EstimatorButtons(tender: Bill) {
   }
 }
 
-view Summary(tender: Bill, takes_queries: Bool) {
+view Summary(tender: Bill, latest: Published?, takes_queries: Bool) {
   live closes = tender.details.queries_close
   live has_closed = tender.issued_at is not none and not takes_queries
 
@@ -103,19 +106,31 @@ view Summary(tender: Bill, takes_queries: Bool) {
       <dd>{locale.moment_date(@closes)}</dd>
       <dd>"at {locale.moment_time(@closes)}"</dd>
     </div>
+    <div>
+      <dt>"Latest addendum"</dt>
+      if latest is some(addendum) {
+        <dd>"No. {addendum.number}"</dd>
+        <dd><a href="/addenda">"Published {locale.moment_date(addendum.published_at)}"</a></dd>
+      } else {
+        <dd>"None"</dd>
+      }
+    </div>
   </dl>
 }
 
-view BillTable(items: List<BillItem>) {
+view BillTable(items: List<BillItem>, hint: Str) {
   live columns = [
     data_table.column("reference", "Ref", width: 100, cell_class: "card-top"),
     data_table.column("section", "Work section", hidden: true),
     data_table.column("description", "Description", sortable: false, cell_class: "wrap"),
+    data_table.column("original", "Corrected", sortable: false, width: 170),
     data_table.column("quantity", "Quantity", sortable: false, width: 150),
   ]
   live table = data_table.table(items, item => item.reference, @columns, is_paged: false)
 
-  <div class="row"><data_table.Search table={@table} label="Search the bill"/></div>
+  <div class="row">
+    <data_table.Search table={@table} label="Search the bill"/><p class="muted end">{hint}</p>
+  </div>
   <data_table.GroupedTable
     table={@table}
     label="Bill of quantities"
@@ -127,6 +142,9 @@ view BillTable(items: List<BillItem>) {
         "reference" => <a class="reference row-link" href="/items/{item.reference}">
           {item.reference}
         </a>
+        "original" => if item.quantity != item.original {
+          <span class="badge warning">"Issued as {amount(item.original)}"</span>
+        }
         "quantity" => <Measured figure={amount(item.quantity)} unit={item.unit}/>
         else => "{@table.cell_text(item, field)}"
       }

@@ -7,6 +7,10 @@ pub fn amount(quantity: Quantity) -> Text {
   if quantity < 0 { "−{digits}" } else { digits }
 }
 
+pub fn signed(change: Quantity) -> Text {
+  if change > 0 { "+{amount(change)}" } else { amount(change) }
+}
+
 pub fn with_unit(quantity: Quantity, unit: Unit) -> Text { "{amount(quantity)} {unit.symbol}" }
 
 pub fn against_bill(gap: Quantity, unit: Unit) -> Text {
@@ -33,4 +37,8 @@ pub fn working(row: Row) -> Text {
 // Every unit takes the same width, so that a column's figures line up.
 pub view Measured(figure: Str, unit: Unit) {
   <span class="measured">"{figure} " <span class="unit">{unit.symbol}</span></span>
+}
+
+pub view Change(by: Quantity, unit: Unit) {
+  <span class.more={by > 0} class.less={by < 0}><Measured figure={signed(by)} unit={unit}/></span>
 }

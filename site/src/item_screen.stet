@@ -4,7 +4,7 @@ import router
 import widgets/dialog
 import ../../src/account
 import ../../src/bill { BillItem }
-import ./figures { Measured, amount }
+import ./figures { Change, Measured, amount }
 import ./layout { Shell }
 import ./measurements_form { Measurements }
 import ./query_form { ItemQueries }
@@ -27,7 +27,19 @@ view ItemScreen(reference: Text) at "/items/{reference}" in Shell {
       </hgroup>
       if not @history.is_issued { <DraftButtons item={@item}/> }
     </header>
-    <dl class="stats">
+    <dl class="stats ledger">
+      if not @history.adjustments.is_empty() {
+        <div>
+          <dt>"As issued"</dt>
+          <dd><Measured figure={amount(@item.original)} unit={@item.unit}/></dd>
+        </div>
+      }
+      for step in @history.adjustments {
+        <div>
+          <dt><a href="/addenda#addendum-{step.addendum}">"Addendum {step.addendum}"</a></dt>
+          <dd><Change by={step.change} unit={@item.unit}/></dd>
+        </div>
+      }
       <div>
         <dt>"Quantity now"</dt>
         <dd><Measured figure={amount(@item.quantity)} unit={@item.unit}/></dd>

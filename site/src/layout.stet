@@ -36,6 +36,7 @@ pub view Shell(children: view()) in Layout {
       <a class="brand" href="/"><Icon name={icons.ruler}/>"Quantity Queries"</a>
       <nav>
         <NavLink section="items" href="/"><Icon name={icons.table_2}/>"Bill"</NavLink>
+        <NavLink section="addenda" href="/addenda"><Icon name={icons.file_text}/>"Addenda"</NavLink>
         if @viewer?.is_estimator == true {
           <NavLink section="people" href="/people"><Icon name={icons.users}/>"People"</NavLink>
         } else if @viewer is not none {

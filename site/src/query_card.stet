@@ -61,7 +61,12 @@ pub view VerdictBadge(verdict: Verdict) {
 view Reply(answer: Answer) {
   <div class="reply">
     <small class="muted">"The estimator replied on {locale.date_time(answer.sent_at)}"</small>
-    if answer.addendum is some(number) { <p>"The quantity was corrected in Addendum {number}."</p> }
+    if answer.addendum is some(number) {
+      <p>
+        "The quantity was corrected in "
+        <a href="/addenda#addendum-{number}">"Addendum {number}"</a> "."
+      </p>
+    }
     if not answer.decision.note.is_blank() { <p class="typed">{answer.decision.note}</p> }
   </div>
 }

@@ -1,8 +1,11 @@
 // The sheet of rows that a bidder and the estimator both fill in.
 import editing { Draft }
 import icons { Icon }
+import extra/data_table/clipboard_text
+import widgets/toasts
 import ../../share/inputs { Entry }
 import ../../share/measure { Quantity, Row, Unit }
+import ../../share/spreadsheet
 import ./figures { Measured, amount }
 
 // Returns none until the row has been filled in properly.
@@ -13,6 +16,13 @@ fn quantity_so_far(row: Draft<Row>, unit: Unit) -> Quantity? {
 
 pub fn total_so_far(entries: Draft<List<Entry>>, unit: Unit) -> Quantity {
   entries.sum(entry => quantity_so_far(entry.row, unit) else 0)
+}
+
+// A new row's drawing and count are filled in for it, so those don't tell.
+fn is_begun(row: Draft<Row>) -> Bool {
+  [row.location.text(), row.length.text(), row.width.text(), row.depth.text()].any(
+    text => not text.is_blank()
+  )
 }
 
 // Ids are random, so that rows which two estimators add at once aren't taken for the same one.
@@ -32,7 +42,21 @@ pub view RowEditor(edit entries: Draft<List<Entry>>, unit: Unit) {
     Window.focus(if has_drawing { "location-{index + 1}" } else { "drawing-{index + 1}" })
   }
 
-  <div class="sheet-rows" tabindex="-1">
+  // Several cells become new rows. One cell goes into its field as usual.
+  fn paste(event: TextEvent) {
+    if not event.text.has('\t') { return }
+
+    event.prevent_default()
+    rows = spreadsheet.read_rows(clipboard_text.read(event.text)) catch problem {
+      toasts.show("Nothing was pasted. {problem.reason}", kind: :error, duration: 15s)
+      return
+    }
+
+    @entries.retain(entry => is_begun(entry.row))
+    for row in rows { @entries.push(Draft.of(Entry { id: new_id(), row })) }
+  }
+
+  <div class="sheet-rows" tabindex="-1" on.paste={paste(event)}>
     <div class="sheet-row headings" aria-hidden="true">
       <span></span>
       <span>"Drawing"</span>
@@ -64,7 +88,7 @@ pub view RowEditor(edit entries: Draft<List<Entry>>, unit: Unit) {
         <Icon name={icons.plus}/>"Add a row"
       </button>
       <small class="muted">
-        "Each row needs {unit.needs}. Work in metres, with a height as depth."
+        "Each row needs {unit.needs}. Use metres, with a height as depth, or paste rows from a spreadsheet."
       </small>
       <output class="end" aria-label="Total">
         "Total " <Measured figure={amount(total_so_far(@entries, unit))} unit={unit}/>

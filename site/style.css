@@ -33,3 +33,5 @@ fieldset[name=code] { display: contents }
 
 /* This is for text that a person typed, whose line breaks matter. */
 .typed { white-space: pre-line; overflow-wrap: anywhere }
+.wide-dialog { width: 48rem }
+.pasted { min-height: 10rem; max-height: 50vh; white-space: pre }

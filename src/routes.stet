@@ -6,6 +6,7 @@ import ./account_mail
 import ./addenda
 import ./bill
 import ./deciding
+import ./importing
 import ./measuring
 import ./people
 import ./preparing
@@ -28,6 +29,7 @@ pub fn add(edit router: backend.Router) {
   addenda.add_routes(edit router)
   bill.add_routes(edit router)
   deciding.add_routes(edit router)
+  importing.add_routes(edit router)
   measuring.add_routes(edit router)
   people.add_routes(edit router)
   preparing.add_routes(edit router)

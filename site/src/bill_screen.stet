@@ -2,14 +2,13 @@
 import calls
 import icons { Icon }
 import locale
-import extra/data_table
 import widgets/dialog
 import ../../src/account
 import ../../src/addenda { Published }
-import ../../src/bill { Bill, BillItem }
-import ./figures { Measured, amount }
+import ../../src/bill { Bill }
+import ./bill_table { BillTable }
 import ./layout { Shell }
-import ./tender_forms { AddItemDialog, EditTenderDialog, StartTenderForm }
+import ./tender_forms { AddItemDialog, EditTenderDialog, PasteItemsDialog, StartTenderForm }
 import ../../src/preparing
 
 view BillScreen() at "/" in Shell {
@@ -58,7 +57,7 @@ view Welcome() {
   <div class="columns"><StartTenderForm/></div>
 }
 
-type OpenDialog = details | new_item
+type OpenDialog = details | new_item | pasting
 
 view EstimatorButtons(tender: Bill) {
   live decision = calls.deciding_on(tender.items)
@@ -73,12 +72,14 @@ view EstimatorButtons(tender: Bill) {
 
   <button class="ghost" on.click={@open = :details}>"Edit details"</button>
   if tender.issued_at is none {
+    <button class="ghost" on.click={@open = :pasting}>"Paste items"</button>
     <button on.click={@open = :new_item}><Icon name={icons.plus}/>"Add an item"</button>
     <button class="primary" on.click={await issue()}>"Issue the bill"</button>
   }
   if @open is some(which) {
     match which {
       :details => <EditTenderDialog details={tender.details} on.close={@open = none}/>
+      :pasting => <PasteItemsDialog on.close={@open = none}/>
       :new_item => <AddItemDialog
         section={tender.items.last()?.section else ""}
         on.close={@open = none}
@@ -116,38 +117,4 @@ view Summary(tender: Bill, latest: Published?, takes_queries: Bool) {
       }
     </div>
   </dl>
-}
-
-view BillTable(items: List<BillItem>, hint: Str) {
-  live columns = [
-    data_table.column("reference", "Ref", width: 100, cell_class: "card-top"),
-    data_table.column("section", "Work section", hidden: true),
-    data_table.column("description", "Description", sortable: false, cell_class: "wrap"),
-    data_table.column("original", "Corrected", sortable: false, width: 170),
-    data_table.column("quantity", "Quantity", sortable: false, width: 150),
-  ]
-  live table = data_table.table(items, item => item.reference, @columns, is_paged: false)
-
-  <div class="row">
-    <data_table.Search table={@table} label="Search the bill"/><p class="muted end">{hint}</p>
-  </div>
-  <data_table.GroupedTable
-    table={@table}
-    label="Bill of quantities"
-    group_by="section"
-    empty="The bill has no items yet."
-  >
-    view cell(item, field) {
-      match field {
-        "reference" => <a class="reference row-link" href="/items/{item.reference}">
-          {item.reference}
-        </a>
-        "original" => if item.quantity != item.original {
-          <span class="badge warning">"Issued as {amount(item.original)}"</span>
-        }
-        "quantity" => <Measured figure={amount(item.quantity)} unit={item.unit}/>
-        else => "{@table.cell_text(item, field)}"
-      }
-    }
-  </data_table.GroupedTable>
 }

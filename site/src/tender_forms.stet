@@ -4,6 +4,7 @@ import widgets/dialog
 import ../../share/inputs { ItemDetails, TenderDetails }
 import ../../share/measure { Unit }
 import ../../src/bill { BillItem }
+import ../../src/importing
 import ../../src/preparing
 import ./layout { Field }
 
@@ -63,6 +64,33 @@ pub view AddItemDialog(section: Str, on.close) {
       <footer>
         <button type="button" on.click={on.close()}>"Cancel"</button>
         <button class="primary">"Add"</button>
+      </footer>
+    </form>
+  </dialog.Dialog>
+}
+
+pub view PasteItemsDialog(on.close) {
+  <dialog.Dialog aria-label="Paste items" class="wide-dialog" on.close={on.close()}>
+    <form
+      class="full-width"
+      on.submit={
+        await Server.importing.add_items(form)
+        on.close()
+      }
+    >
+      <h2>"Paste items"</h2>
+      <p class="muted">
+        "Use a line for each measurement, with the columns Ref, Section, Description, Unit, Drawing, "
+        "Location, Count, Length, Width, Depth and Deduct. Leave the first four blank to go on with "
+        "the item above."
+      </p>
+      <label>
+        "Your spreadsheet's cells"
+        <textarea name="text" class="pasted" required autofocus></textarea>
+      </label>
+      <footer>
+        <button type="button" on.click={on.close()}>"Cancel"</button>
+        <button class="primary">"Add them"</button>
       </footer>
     </form>
   </dialog.Dialog>

@@ -52,7 +52,7 @@ fn set_up_users(name: Str) -> Customer {
     staff: [copy admin, copy clerk],  // They may see every user's data.
     staff_only: [
       "/_calls/people/*", "/_calls/preparing/*", "/_calls/measuring/*", "/_calls/review/*",
-      "/_calls/importing/*", "/_calls/deciding/*", "/_calls/publishing/*",
+      "/_calls/importing/*", "/_calls/sample/*", "/_calls/deciding/*", "/_calls/publishing/*",
     ],
     refused: [(signed_out, "/_calls/account/my_name"), (clerk, only_for_admins)],
     leavers: [(leaver, admin.new_call(Server.people.set_disabled(leaver_id, true)))],

@@ -14,6 +14,7 @@ import ./publishing
 import ./queries
 import ./reset
 import ./review
+import ./sample
 import ./state { database }
 
 // To keep one user from filling the server, add `calls_per_tenant` (`stet doc OVERLOAD`).
@@ -37,6 +38,7 @@ pub fn add(edit router: backend.Router) {
   queries.add_routes(edit router)
   reset.add_routes(edit router)
   review.add_routes(edit router)
+  sample.add_routes(edit router)
   backend.add_sign_out(edit router, database)
   router.background(() => account_mail.send_codes(database))
   router.background(() => account_mail.send_links(database))

@@ -35,9 +35,13 @@ fn keeps_originals(before: State, after: State) -> Bool {
 }
 
 fn raises_fairly(before: State, after: State, tx: Tx) -> Bool {
+  // The sample job's queries come in the change that starts its tender.
+  is_sample = before.tender is none and tx.role >= Role.estimator.rank()
+
   after.queries.all_changes(before.queries, (key, old_row, new_row) => {
     (none, some(raised)) = (old_row, new_row) else return true
-    raised.owner == key.0 and raised.owner == tx.user_id and before.takes_queries(tx.now)
+    is_own = raised.owner == tx.user_id and before.takes_queries(tx.now)
+    raised.owner == key.0 and (is_own or is_sample)
   })
 }
 

@@ -10,6 +10,7 @@ import ./bill_table { BillTable }
 import ./layout { Shell }
 import ./tender_forms { AddItemDialog, EditTenderDialog, PasteItemsDialog, StartTenderForm }
 import ../../src/preparing
+import ../../src/sample
 
 view BillScreen() at "/" in Shell {
   live viewer = await Server.account.viewer()
@@ -48,13 +49,29 @@ view NoTender() {
 }
 
 view Welcome() {
+  fn load_sample() {
+    detail = "It's issued at once and can't be removed, so only load it on a server that's for trying things out."
+    if await dialog.confirm("Load the sample job?", detail: detail, accept: "Load it") {
+      await Server.sample.load()
+    }
+  }
+
   <header>
     <hgroup>
       <h1>"Put a job out to tender"</h1>
       <p>"Nobody else sees the bill until you issue it, and nobody ever sees your measurements."</p>
     </hgroup>
   </header>
-  <div class="columns"><StartTenderForm/></div>
+  <div class="columns">
+    <StartTenderForm/>
+    <div class="card stack">
+      <h2>"Or try a sample"</h2>
+      <p class="muted">
+        "A school extension, with twelve measured items, a first addendum and five queries to review."
+      </p>
+      <div><button on.click={await load_sample()}>"Load the sample job"</button></div>
+    </div>
+  </div>
 }
 
 type OpenDialog = details | new_item | pasting

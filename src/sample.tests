@@ -1,0 +1,37 @@
+import test_tabs { css }
+import server/scenarios { TestClient, anonymous }
+import ./account { joined, signed_in }
+import ./main { play }
+import ./preparing { drafted }
+import ./review { review_of }
+import ./bill
+
+with scenarios
+
+test "the sample job has a first addendum, and queries that are worth reviewing" with test_tabs {
+  play(() => {
+    eve = signed_in("admin")
+    tab = eve.open_tab("/")
+    tab.click("Load the sample job")
+    tab.click("Load it")
+    expect tab.texts(css("h1")) == ["Alder Lane Primary School extension"]
+
+    flooring = anonymous().send(Server.bill.history("M50.1")).item
+    expect flooring.original == 208.07 and flooring.quantity == 222.47
+    found = review_of(eve, "Hartley & Webb").findings.map(it => "{it.effect} {it.explanation}")
+    expect found[..4] == [
+      "-31.68 You counted this twice",
+      "-7.56 You never deducted this",
+      "3.60 The depths differ",
+      "0.00 Agrees",
+    ]
+  })
+}
+
+test "the sample can't be loaded by a bidder, or over a real job" {
+  play(() => {
+    expect joined("ash").send(Server.sample.load()) fails e and e.kind is :forbidden
+    expect drafted().send(Server.sample.load()) fails e
+      and e.message.contains("already been started")
+  })
+}

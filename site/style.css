@@ -6,6 +6,7 @@
 :root {
   --radius: 6px;
   --spacing: 3.75px;
+  --selected: color-mix(in oklab, var(--primary) 13%, var(--background));
 
   /* These mark a quantity that goes up or down. Neither is good or bad, so they aren't green and red. */
   --more: light-dark(#0b6b7a, #5fcbdc);

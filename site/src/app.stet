@@ -9,6 +9,7 @@ import ./item_screen
 import ./people_screen
 import ./queries_screen
 import ./reset_screens
+import ./review_screen
 import ./sign_in { SignInForm }
 
 const config = site.Config {}

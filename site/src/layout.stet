@@ -38,6 +38,7 @@ pub view Shell(children: view()) in Layout {
         <NavLink section="items" href="/"><Icon name={icons.table_2}/>"Bill"</NavLink>
         <NavLink section="addenda" href="/addenda"><Icon name={icons.file_text}/>"Addenda"</NavLink>
         if @viewer?.is_estimator == true {
+          <NavLink section="review" href="/review"><Icon name={icons.scale}/>"Review"</NavLink>
           <NavLink section="people" href="/people"><Icon name={icons.users}/>"People"</NavLink>
         } else if @viewer is not none {
           <NavLink section="queries" href="/queries">

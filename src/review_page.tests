@@ -2,6 +2,7 @@
 import test_tabs { BrowserTab, css, role }
 import server/scenarios { wait }
 import ../share/measure { wall }
+import ./deciding { decide_on }
 import ./main { play }
 import ./measuring { issued }
 import ./queries { querying, raising }
@@ -65,5 +66,48 @@ test "a new query opens by itself, and loses its buttons when it's withdrawn" {
     ash.send(Server.queries.withdraw(1))
     wait(3s)
     expect not tab.is_visible("Adopt South wall") and tab.is_visible("0 to decide")
+  })
+}
+
+fn press(tab: BrowserTab, keys: Str) {
+  for key in keys.words() { tab.press(key) }
+}
+
+test "she works through the queue from the keyboard" {
+  play(() => {
+    (eve, _, _) = (issued(), querying("ash"), querying("birch", rows: birchs_rows()))
+    tab = eve.open_tab("/review")
+    press(tab, "a a j a down a k u")
+    expect totals(tab) == "100.00 | 71.50 | 68.50 | −3.00"
+    press(tab, "y")
+    expect tab.is_visible("The next addendum will correct the quantity to 71.50 m².")
+    press(tab, "enter")
+    expect totals(tab) == "100.00 | 71.50 | 69.00 | −2.50"
+
+    wait(1s)
+    press(tab, "d enter")
+    expect tab.is_visible("Give the bidder a reason.")
+    wait(1s)
+    tab.type(css("dialog input"), "W2 is larger.")
+    press(tab, "enter")
+    expect tab.is_visible("There's nothing to decide")
+    expect tab.texts(css(".queue .badge")) == ["Accepted", "Declined"]
+  })
+}
+
+test "the keys also go between queries, reopen one, and list themselves" {
+  play(() => {
+    (eve, _, _, _) = (issued(), querying("ash"), querying("birch"), querying("cedar"))
+    decide_on(eve, "ash", :declined, note: "See A-101.")
+    (tab, current) = (eve.open_tab("/review"), css("#current-query .bidder"))
+    expect tab.texts(current) == ["birch"] and tab.is_visible("2 to decide")
+    press(tab, "p r")
+    expect tab.texts(current) == ["ash"] and tab.is_visible("3 to decide")
+    press(tab, "n n ?")
+    expect tab.is_visible("Put your published row back")
+    press(tab, "escape")
+    expect tab.texts(current) == ["cedar"]
+    press(tab, "e")
+    expect tab.address() == "/items/F1"
   })
 }

@@ -2,12 +2,16 @@
 import calls { Seen }
 import icons { Icon }
 import router
+import widgets/shortcuts
 import widgets/tabs
 import ../../src/deciding
-import ../../src/review { Finding, QueryId }
+import ../../src/review { Finding, QueryId, Summary }
+import ../../src/state { Verdict }
+import ./decision_bar { DecisionBar, DecisionDialog }
 import ./findings_table { FindingsTable }
 import ./layout { Shell }
 import ./review_heading { BidderTabs, ItemHeading, Totals }
+import ./review_keys { Shortcut, ShortcutsDialog, commands, following }
 import ./review_queue { Queue, address_of, is_undecided, is_waiting, waiting_in }
 
 view ReviewStart() at "/review" in Shell {
@@ -35,9 +39,18 @@ view ReviewStart() at "/review" in Shell {
   </main>
 }
 
+fn open(wanted: Summary?) {
+  if wanted is some(summary) { router.push(address_of(summary.id)) }
+}
+
 view ReviewScreen(bidder_id: Text, number: Int) at "/review/{bidder_id}/{number}" in Shell {
   live queue = await Server.review.queue()
   live shown = await Server.review.one(QueryId { bidder_id, number })
+  live waiting = waiting_in(@queue)
+  live unsent = calls.deciding_on(@shown.summary.unsent)
+  var proposed: Verdict? = none
+  var shows_help = false
+  var listener = shortcuts.Listener()
 
   // The cursor stays with its finding, even if the ranks change.
   var cursor: Text? = none
@@ -62,8 +75,44 @@ view ReviewScreen(bidder_id: Text, number: Int) at "/review/{bidder_id}/{number}
     await Server.deciding.undo(@shown.item.reference, Seen.of(finding.pair.line else return))
   }
 
+  action reopen() {
+    skip if running
+
+    await Server.deciding.reopen(@shown.summary.id, @unsent.seen)
+  }
+
+  fn open_next_undecided() {
+    next = following(@waiting, @shown.summary.id).first_where(summary => is_undecided(summary))
+    if next is none { router.push("/review") } else { open(next) }
+  }
+
+  fn perform(shortcut: Shortcut) {
+    summary = @shown.summary
+    finding = if is_waiting(summary) { @shown.findings.get(@rank) } else { none }
+    match shortcut {
+      :next_row => move_to(@rank + 1)
+      :previous_row => move_to(@rank - 1)
+      :adopt => if finding is some(it) and it.standing is :differs { adopt(it) }
+      :undo => if finding is some(it) and it.standing is :adopted { undo(it) }
+      :accept => if is_undecided(summary) { @proposed = :accepted }
+      :decline => if is_undecided(summary) { @proposed = :declined }
+      :reopen => if summary.unsent is not none { reopen() }
+      :next_query => open(following(@waiting, summary.id).first())
+      :previous_query => open(following(@waiting, summary.id).last())
+      :edit_rows => router.push("/items/{@shown.item.reference}")
+      :help => @shows_help = true
+    }
+  }
+
   <title>"Review {@shown.item.reference}"</title>
-  <main class="split review">
+  <main
+    class="split review"
+    tabindex="-1"
+    autofocus
+    on.keydown={if @listener.press(event, commands) is some(shortcut) { perform(shortcut) }}
+    on.keydown.down.prevent={perform(:next_row)}
+    on.keydown.up.prevent={perform(:previous_row)}
+  >
     <Queue queue={@queue} current={@shown.summary}/>
     <article>
       <ItemHeading item={@shown.item}/>
@@ -80,6 +129,21 @@ view ReviewScreen(bidder_id: Text, number: Int) at "/review/{bidder_id}/{number}
           on.undo={undo(value)}
         />
       </tabs.Panel>
+      <DecisionBar
+        summary={@shown.summary}
+        on.decide={@proposed = value}
+        on.reopen={reopen()}
+        on.help={@shows_help = true}
+      />
     </article>
+    if @proposed is some(verdict) {
+      <DecisionDialog
+        shown={@shown}
+        verdict={verdict}
+        on.close={@proposed = none}
+        on.saved={open_next_undecided()}
+      />
+    }
+    if @shows_help { <ShortcutsDialog on.close={@shows_help = false}/> }
   </main>
 }

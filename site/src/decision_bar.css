@@ -1,0 +1,12 @@
+.decision-bar {
+  position: sticky;
+  bottom: 0;
+  z-index: 2;
+  padding-block: 0.6rem;
+  border-top: 1px solid var(--border);
+  background: var(--background);
+}
+
+.decision-bar > p { flex: 1 }
+.key-hints { gap: 0.25rem; padding-inline: 0; font-weight: 400; color: var(--muted-foreground) }
+.key-hints > span { margin-inline-end: 0.6rem }

@@ -13,6 +13,9 @@
   --less: light-dark(#a8480b, #f5a867);
 }
 
+.top-bar { background: #10294b; color: var(--foreground); --muted-foreground: #b9c8de }
+.top-bar nav a:is([aria-current], :hover) { background: rgb(255 255 255 / 0.13) }
+.top-bar nav .badge { background: #f5c869; color: #10294b; font-weight: 600 }
 .account-link { max-width: 22vw; overflow: hidden; text-overflow: ellipsis; white-space: nowrap }
 
 .sign-in { width: 100%; max-width: 24rem; margin-inline: auto }
@@ -36,3 +39,4 @@ fieldset[name=code] { display: contents }
 .typed { white-space: pre-line; overflow-wrap: anywhere }
 .wide-dialog { width: 48rem }
 .pasted { min-height: 10rem; max-height: 50vh; white-space: pre }
+.against-bill { margin-inline-end: auto; align-self: center; font-weight: 600 }

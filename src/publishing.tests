@@ -1,5 +1,6 @@
 import tasks
-import server/scenarios { TestClient, anonymous }
+import test_tabs { css }
+import server/scenarios { TestClient, anonymous, wait }
 import ../share/measure { wall }
 import ./deciding { adopting, decide_on }
 import ./main { play }
@@ -102,5 +103,32 @@ test "an addendum goes out whole and once, even if the server crashes or its dis
     expect quantities(ash) == [70, 22.5] and answer_to(ash) is not none
     expect eve.send(Server.publishing.pending())
       == Pending { number: 2, corrections: [], replies: [] }
+  })
+}
+
+// ## Through the page
+
+test "she checks the addendum and publishes it, and only then does the bidder's page change"
+    with test_tabs {
+  play(() => {
+    (eve, ash, _) = (issued(), querying("ash"), querying("birch"))
+    for rank in 0..3 { eve.send(adopting(eve, "ash", rank)) }
+    decide_on(eve, "ash", :accepted, note: "Well spotted.")
+    (desk, bidder) = (eve.open_tab("/publish"), ash.open_tab("/queries"))
+    expect desk.texts(css(".changed-rows .measured")) == ["+1.50 m²", "−30.00 m²", "−3.00 m²"]
+    desk.click("Undo North wall")
+    expect desk.texts(css("td .measured")) == ["100.00 m²", "−33.00 m²", "67.00 m²"]
+    expect desk.texts(css(".replies a")) == ["F1 · ash"] and desk.is_visible("1 query to decide")
+    expect desk.texts(css("nav .badge")) == ["1", "2"]
+    expect bidder.texts(css("article .badge")) == ["Waiting"]
+
+    desk.click("Publish Addendum 1")
+    desk.set_network(:lost_reply(1))
+    desk.click("Send now")
+    wait(45s)
+    expect quantities(ash) == [67, 20] and desk.has_text(css(".empty"), "nothing to publish")
+    expect bidder.texts(css("article .badge")) == ["Accepted"]
+    expect bidder.texts(css(".reply p"))
+      == ["The quantity was corrected in Addendum 1.", "Well spotted."]
   })
 }

@@ -7,6 +7,7 @@ import ./addenda_screen
 import ./bill_screen
 import ./item_screen
 import ./people_screen
+import ./publish_screen
 import ./queries_screen
 import ./reset_screens
 import ./review_screen

@@ -6,6 +6,9 @@ import extra/data_table
 import widgets/dialog
 import widgets/toasts
 import ../../src/account
+import ../../src/publishing
+import ../../src/review
+import ./review_queue { undecided_in }
 import ./sign_in { SignInAgain }
 
 // Goes around every screen.
@@ -32,14 +35,13 @@ pub view Shell(children: view()) in Layout {
   task live { await Server.follow_changes() }
 
   <div class="shell">
-    <header>
+    <header class="dark top-bar">
       <a class="brand" href="/"><Icon name={icons.ruler}/>"Quantity Queries"</a>
       <nav>
         <NavLink section="items" href="/"><Icon name={icons.table_2}/>"Bill"</NavLink>
         <NavLink section="addenda" href="/addenda"><Icon name={icons.file_text}/>"Addenda"</NavLink>
         if @viewer?.is_estimator == true {
-          <NavLink section="review" href="/review"><Icon name={icons.scale}/>"Review"</NavLink>
-          <NavLink section="people" href="/people"><Icon name={icons.users}/>"People"</NavLink>
+          <EstimatorLinks/>
         } else if @viewer is not none {
           <NavLink section="queries" href="/queries">
             <Icon name={icons.message_square}/>"My queries"
@@ -57,6 +59,25 @@ pub view Shell(children: view()) in Layout {
     </header>
     children()
   </div>
+}
+
+view EstimatorLinks() {
+  live queue = Server.review.queue()
+  live pending = Server.publishing.pending()
+  live undecided = if @queue is some(items) { undecided_in(items).size } else { 0 }
+  live unsent = if @pending is some(it) { it.corrections.size + it.replies.size } else { 0 }
+
+  <NavLink section="review" href="/review">
+    <Icon name={icons.scale}/>"Review" <Tally count={@undecided}/>
+  </NavLink>
+  <NavLink section="publish" href="/publish">
+    <Icon name={icons.send}/>"Publish" <Tally count={@unsent}/>
+  </NavLink>
+  <NavLink section="people" href="/people"><Icon name={icons.users}/>"People"</NavLink>
+}
+
+view Tally(count: Int) {
+  if count > 0 { <span class="badge">"{count}"</span> }
 }
 
 // `section` is the first segment of the addresses that belong to the link.

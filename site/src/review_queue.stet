@@ -14,12 +14,15 @@ pub fn waiting_in(queue: [QueriedItem]) -> List<Summary> {
   queue.flat_map(queried => queried.queries.filter(summary => is_waiting(summary)))
 }
 
+pub fn undecided_in(queue: [QueriedItem]) -> List<Summary> {
+  waiting_in(queue).filter(summary => is_undecided(summary))
+}
+
 pub view Queue(queue: List<QueriedItem>, current: Summary? = none) {
-  live waiting = waiting_in(queue)
-  live closed_count = queue.sum(queried => queried.queries.size) - @waiting.size
+  live closed_count = queue.sum(queried => queried.queries.size) - waiting_in(queue).size
 
   <section class="queue" aria-label="Queries">
-    <h2>"{@waiting.count(summary => is_undecided(summary))} to decide"</h2>
+    <h2>"{undecided_in(queue).size} to decide"</h2>
     <Groups queue={queue} shows_waiting={true} current={current?.id}/>
     if @closed_count > 0 {
       <details open={current is some(shown) and not is_waiting(shown)}>

@@ -12,11 +12,11 @@ import ./findings_table { FindingsTable }
 import ./layout { Shell }
 import ./review_heading { BidderTabs, ItemHeading, Totals }
 import ./review_keys { Shortcut, ShortcutsDialog, commands, following }
-import ./review_queue { Queue, address_of, is_undecided, is_waiting, waiting_in }
+import ./review_queue { Queue, address_of, is_undecided, is_waiting, undecided_in, waiting_in }
 
 view ReviewStart() at "/review" in Shell {
   live queue = await Server.review.queue()
-  live first = waiting_in(@queue).first_where(summary => is_undecided(summary))?.id
+  live first = undecided_in(@queue).first()?.id
 
   task open_first {
     restart on @first
@@ -33,6 +33,7 @@ view ReviewStart() at "/review" in Shell {
           <Icon name={icons.check_check}/>
           <h1>"There's nothing to decide"</h1>
           <p>"A new query will open here as soon as it's sent."</p>
+          <a class="button" href="/publish">"See what's ready to publish"</a>
         </div>
       }
     </article>

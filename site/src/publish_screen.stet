@@ -1,0 +1,144 @@
+// The estimator checks what has accumulated, and publishes it.
+import calls
+import icons { Icon }
+import widgets/dialog
+import widgets/toasts
+import ../../share/measure { Row, quantity_of }
+import ../../src/addenda { CorrectedItem }
+import ../../src/bill { BillItem }
+import ../../src/deciding
+import ../../src/publishing { Pending, PendingCorrection, PendingReply }
+import ../../src/review { QueryId }
+import ../../src/takeoff { Line }
+import ./addenda_screen { CorrectionsTable }
+import ./figures { Change, working }
+import ./layout { Shell }
+import ./query_card { VerdictBadge }
+import ./review_queue { address_of, undecided_in }
+
+view PublishScreen() at "/publish" in Shell {
+  live pending = await Server.publishing.pending()
+  live queue = await Server.review.queue()
+  live undecided = undecided_in(@queue).size
+  live is_empty = @pending.corrections.is_empty() and @pending.replies.is_empty()
+
+  <title>"Publish"</title>
+  <main class="flow">
+    <header>
+      <hgroup>
+        <h1>"Publish"</h1>
+        <p>
+          "Corrections and replies wait here, where no bidder can see them, and go out together."
+        </p>
+      </hgroup>
+      if not @is_empty { <PublishButton pending={@pending}/> }
+    </header>
+    if @undecided > 0 {
+      <p class="alert warning">
+        <span>
+          "You still have "
+          <a href="/review">"{@undecided.with_noun("query", "queries")} to decide"</a>
+          ", now or for a later addendum."
+        </span>
+      </p>
+    }
+    if @is_empty {
+      <div class="empty">
+        <Icon name={icons.send}/>
+        <p>"There's nothing to publish until you adopt a row or decide a query."</p>
+      </div>
+    }
+    if not @pending.corrections.is_empty() {
+      <section>
+        <h2>"Addendum {@pending.number}, as everyone will see it"</h2>
+        <CorrectionsTable
+          number={@pending.number}
+          items={@pending.corrections.map(it => as_published(it))}
+        />
+      </section>
+    }
+    <div class="columns">
+      if not @pending.corrections.is_empty() { <ChangedRows corrections={@pending.corrections}/> }
+      if not @pending.replies.is_empty() { <Replies replies={@pending.replies}/> }
+    </div>
+  </main>
+}
+
+fn as_published(correction: PendingCorrection) -> CorrectedItem {
+  BillItem { reference, description, unit, quantity, .. } = correction.item
+  CorrectedItem { reference, description, unit, before: quantity, after: correction.corrected }
+}
+
+view PublishButton(pending: Pending) {
+  live decision = calls.deciding_on(pending)
+  live label: Text = if pending.corrections.is_empty() {
+    "Send the replies"
+  } else {
+    "Publish Addendum {pending.number}"
+  }
+
+  fn publish() {
+    corrections = pending.corrections.size.with_noun("correction", "corrections")
+    replies = pending.replies.size.with_noun("reply", "replies")
+    detail: Text = "This sends {corrections} and {replies}, and can't be taken back."
+    if await dialog.confirm("{@label}?", detail: detail, accept: "Send now") {
+      await Server.publishing.publish(@decision.seen)
+      toasts.show("You've sent {corrections} and {replies}.", kind: :success)
+    }
+  }
+
+  <button class="primary" on.click={await publish()}>{@label}</button>
+}
+
+view ChangedRows(corrections: List<PendingCorrection>) {
+  <section>
+    <h2>"The rows behind it, which stay private"</h2>
+    <ul class="list changed-rows" tabindex="-1">
+      for correction in corrections key correction.item.reference {
+        for line in correction.changes key line.id {
+          <ChangedRow item={correction.item} line={line}/>
+        }
+      }
+    </ul>
+  </section>
+}
+
+view ChangedRow(item: BillItem, line: Line) {
+  live decision = calls.deciding_on(line)
+  live place = line.working?.location else line.published?.location else ""
+
+  <li>
+    <div>
+      "{item.reference} · {@place}"
+      <small>"{written(line.published)} → {written(line.working)}"</small>
+    </div>
+    <Change by={quantity_of(line.working) - quantity_of(line.published)} unit={item.unit}/>
+    <button
+      class="small ghost"
+      aria-label="Undo {@place}"
+      on.click={await Server.deciding.undo(item.reference, @decision.seen)}
+    >
+      "Undo"
+    </button>
+  </li>
+}
+
+fn written(row: Row?) -> Text { row.map(it => working(it)) else "No row" }
+
+view Replies(replies: List<PendingReply>) {
+  <section>
+    <h2>"Replies, each to its own bidder"</h2>
+    <ul class="list replies">
+      for reply in replies key "{reply.bidder_id} {reply.number}" {
+        id = QueryId { bidder_id: reply.bidder_id, number: reply.number }
+        <li>
+          <div>
+            <a href={address_of(id)}>"{reply.reference} · {reply.bidder}"</a>
+            <small class="typed">{reply.decision.note}</small>
+          </div>
+          <VerdictBadge verdict={reply.decision.verdict}/>
+        </li>
+      }
+    </ul>
+  </section>
+}

@@ -6,16 +6,18 @@
 :root {
   --radius: 6px;
   --spacing: 3.75px;
-  --selected: color-mix(in oklab, var(--primary) 13%, var(--background));
+  --navy: #10294b;
+  --selected: light-dark(#dfeafa, #1c3150);
 
   /* These mark a quantity that goes up or down. Neither is good or bad, so they aren't green and red. */
   --more: light-dark(#0b6b7a, #5fcbdc);
   --less: light-dark(#a8480b, #f5a867);
 }
 
-.top-bar { background: #10294b; color: var(--foreground); --muted-foreground: #b9c8de }
+.top-bar, .top-bar nav { background: var(--navy) }
+.top-bar { color: var(--foreground); --muted-foreground: #b9c8de }
 .top-bar nav a:is([aria-current], :hover) { background: rgb(255 255 255 / 0.13) }
-.top-bar nav .badge { background: #f5c869; color: #10294b; font-weight: 600 }
+.top-bar nav .badge { background: #f5c869; color: var(--navy); font-weight: 600 }
 .account-link { max-width: 22vw; overflow: hidden; text-overflow: ellipsis; white-space: nowrap }
 
 .sign-in { width: 100%; max-width: 24rem; margin-inline: auto }
@@ -32,8 +34,9 @@ fieldset[name=code] { display: contents }
 .full-width { max-width: none }
 .more { color: var(--more) }
 .less { color: var(--less) }
+.stats dd:first-of-type { font-size: 1.4rem }
 .ledger { display: flex; flex-wrap: wrap }
-.ledger > div { flex: 0 1 auto; min-width: 9rem }
+.ledger > div { flex: 0 1 auto; min-width: 6rem }
 
 /* This is for text that a person typed, whose line breaks matter. */
 .typed { white-space: pre-line; overflow-wrap: anywhere }

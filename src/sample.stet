@@ -52,7 +52,7 @@ fn read_queries(db: State, first_sent: Moment) -> List<SampleQuery> {
     }
 
     item = db.items.get(cells[1]) else panic("the sample's bill has that item")
-    sent_at = first_sent + 21h * samples.size
+    sent_at = first_sent + 25h * samples.size
     sent = Query {
       reference: cells[1],
       challenged: item.quantity,

@@ -59,7 +59,7 @@ view Welcome() {
   <header>
     <hgroup>
       <h1>"Put a job out to tender"</h1>
-      <p>"Nobody else sees the bill until you issue it, and nobody ever sees your measurements."</p>
+      <p>"Bidders don't see the bill until you issue it, and never see your measurements."</p>
     </hgroup>
   </header>
   <div class="columns">

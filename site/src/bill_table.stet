@@ -23,7 +23,7 @@ pub view BillTable(items: List<BillItem>, hint: Str) {
   live rows = under_headings(items)
   live columns = [
     data_table.column("item.reference", "Ref", sortable: false, width: 100, cell_class: "card-top"),
-    data_table.column("heading", "Section", hidden: true),
+    data_table.column("heading", "Section", sortable: false, hidden: true),
     data_table.column(
       "item.description",
       "Description",
@@ -44,7 +44,7 @@ pub view BillTable(items: List<BillItem>, hint: Str) {
 
   <div class="row">
     <data_table.Search table={@table} label="Search the bill"/>
-    <p class="muted end">{hint}</p>
+    <p class="muted">{hint}</p>
   </div>
   <data_table.GroupedTable
     table={@table}

@@ -10,3 +10,8 @@
 .decision-bar > p { flex: 1 }
 .key-hints { gap: 0.25rem; padding-inline: 0; font-weight: 400; color: var(--muted-foreground) }
 .key-hints > span { margin-inline-end: 0.6rem }
+
+@media (width <= 56rem) {
+  .decision-bar { position: static }
+  .decision-bar :global(kbd), .key-hints { display: none }
+}

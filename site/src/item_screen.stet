@@ -51,9 +51,15 @@ view ItemScreen(reference: Text) at "/items/{reference}" in Shell {
       <ItemQueries item={@item} takes_queries={@takes_queries}/>
     } else if @takes_queries {
       <section>
-        <h2>"Does this quantity look wrong?"</h2>
-        <p class="muted">"Sign in to send the estimator your own measurements."</p>
-        <SignInForm/>
+        <div class="columns">
+          <hgroup>
+            <h2>"Does this quantity look wrong?"</h2>
+            <p>
+              "Sign in to send the estimator your own measurements. If she corrects it, everyone hears at once, and nobody is told who asked."
+            </p>
+          </hgroup>
+          <div><SignInForm/></div>
+        </div>
       </section>
     }
   </main>

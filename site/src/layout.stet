@@ -53,7 +53,7 @@ pub view Shell(children: view()) in Layout {
           <a class="account-link" href="/account">{viewer.name}</a>
           <button class="ghost small" on.click={Server.sign_out("/")}>"Sign out"</button>
         } else {
-          <a class="button small" href="/sign-in">"Sign in or join"</a>
+          <a class="button small primary" href="/sign-in">"Sign in or join"</a>
         }
       </div>
     </header>

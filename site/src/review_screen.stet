@@ -25,9 +25,9 @@ view ReviewStart() at "/review" in Shell {
   }
 
   <title>"Review"</title>
-  <main class="split review">
+  <main class="review">
     <Queue queue={@queue}/>
-    <article>
+    <div class="workspace">
       if @first is none {
         <div class="empty">
           <Icon name={icons.check_check}/>
@@ -36,7 +36,7 @@ view ReviewStart() at "/review" in Shell {
           <a class="button" href="/publish">"See what's ready to publish"</a>
         </div>
       }
-    </article>
+    </div>
   </main>
 }
 
@@ -107,7 +107,7 @@ view ReviewScreen(bidder_id: Text, number: Int) at "/review/{bidder_id}/{number}
 
   <title>"Review {@shown.item.reference}"</title>
   <main
-    class="split review"
+    class="review"
     tabindex="-1"
     autofocus
     on.keydown={if @listener.press(event, commands) is some(shortcut) { perform(shortcut) }}
@@ -115,7 +115,7 @@ view ReviewScreen(bidder_id: Text, number: Int) at "/review/{bidder_id}/{number}
     on.keydown.up.prevent={perform(:previous_row)}
   >
     <Queue queue={@queue} current={@shown.summary}/>
-    <article>
+    <div class="workspace">
       <ItemHeading item={@shown.item}/>
       <BidderTabs queue={@queue} shown={@shown}/>
       <tabs.Panel id="bidders" class="stack comparison">
@@ -136,7 +136,7 @@ view ReviewScreen(bidder_id: Text, number: Int) at "/review/{bidder_id}/{number}
         on.reopen={reopen()}
         on.help={@shows_help = true}
       />
-    </article>
+    </div>
     if @proposed is some(verdict) {
       <DecisionDialog
         shown={@shown}

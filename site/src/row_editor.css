@@ -17,7 +17,7 @@
 .row-fields > div { min-width: 0 }
 .row-fields > div > input { width: 100%; min-height: 2rem; height: 2rem }
 .row-number, .row-quantity { line-height: 2rem }
-.row-number { font-size: 0.8rem; color: var(--muted-foreground) }
+.row-number, .cell-label { font-size: 0.8rem; color: var(--muted-foreground) }
 .number { text-align: end }
 .deduct { display: flex; gap: 0.4rem; align-items: center; justify-content: center; height: 2rem }
 .deduction .row-quantity { color: var(--less) }
@@ -25,7 +25,7 @@
 output { font-weight: 600 }
 
 @media (width > 56rem) {
-  .deduct span { display: none }
+  .deduct span, .cell-label { display: none }
   input::placeholder { color: transparent }
 }
 

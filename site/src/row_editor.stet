@@ -132,12 +132,7 @@ view RowFields(edit row: Draft<Row>, number: Int, unit: Unit, on.enter) {
 
 view NumberCell(label: Str, number: Int, ...input) {
   <div>
-    <input
-      class="number"
-      inputmode="decimal"
-      aria-label="{label} {number}"
-      placeholder={label}
-      ...
-    />
+    <small class="cell-label" aria-hidden="true">{label}</small>
+    <input class="number" inputmode="decimal" aria-label="{label} {number}" .../>
   </div>
 }

@@ -14,6 +14,7 @@ test "each route keeps users apart" with scenarios {
     :shared("/_calls/account/join"),
     :shared("/_calls/reset/*"),
     :shared("/_calls/bill/*"),
+    :shared("/bill.csv"),
     :shared("/_calls/addenda/list"),
   ])
 }

@@ -6,6 +6,7 @@ import ./account_mail
 import ./addenda
 import ./bill
 import ./deciding
+import ./download
 import ./importing
 import ./measuring
 import ./people
@@ -30,6 +31,7 @@ pub fn add(edit router: backend.Router) {
   addenda.add_routes(edit router)
   bill.add_routes(edit router)
   deciding.add_routes(edit router)
+  download.add_route(edit router)
   importing.add_routes(edit router)
   measuring.add_routes(edit router)
   people.add_routes(edit router)

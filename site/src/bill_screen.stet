@@ -28,6 +28,11 @@ view BillScreen() at "/" in Shell {
           <p>"Bill of quantities for {tender.details.client}"</p>
         </hgroup>
         if @is_estimator { <EstimatorButtons tender={tender}/> }
+        if tender.issued_at is not none {
+          <a class="button" href="/bill.csv" rel="external">
+            <Icon name={icons.download}/>"Download CSV"
+          </a>
+        }
       </header>
       <Summary tender={tender} latest={@published.first()} takes_queries={@takes_queries}/>
       purpose = if @is_estimator { "see your measurements" } else { "query its quantity" }

@@ -44,3 +44,4 @@ The rules:
 - Adopting a row changes the estimator's measurements, and not the query. It stays adopted if the query is then declined or withdrawn, until she undoes it.
 - A query can only be accepted if the quantity will differ from the one that it challenged. If she undoes that difference, the query is open again.
 - Publishing sends every correction and every decided reply together. With replies but no corrections, the replies go out and no addendum number is used.
+- Every bidder who isn't disabled is mailed the same link to each new addendum. Replies aren't mailed.

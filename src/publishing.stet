@@ -6,6 +6,7 @@ import server/private_rows { Private }
 import ../share/inputs { Billed }
 import ./access
 import ./account
+import ./addendum_mail
 import ./bill { BillItem }
 import ./state { Addendum, Answer, Correction, Decision, Item, Query, QueryKey, State, office }
 import ./takeoff { Line }
@@ -65,6 +66,10 @@ export mutation publish(staff: Staff, edit db: State, edit tx: Tx, seen: Seen<Pe
   }
 
   release(edit db, staff, current, tx.now)
+  if not current.corrections.is_empty() {
+    title = access.tender_to_manage(db, staff).details.title
+    addendum_mail.announce(edit tx, title, current.number)
+  }
 }
 
 pub fn release(edit db: State, staff: Staff, going_out: Pending, now: Moment) {

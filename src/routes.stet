@@ -4,6 +4,7 @@ import server/http
 import ./account
 import ./account_mail
 import ./addenda
+import ./addendum_mail
 import ./bill
 import ./deciding
 import ./download
@@ -44,6 +45,7 @@ pub fn add(edit router: backend.Router) {
   backend.add_sign_out(edit router, database)
   router.background(() => account_mail.send_codes(database))
   router.background(() => account_mail.send_links(database))
+  router.background(() => addendum_mail.send_all())
 }
 
 // Says who sent each request.

@@ -1,0 +1,29 @@
+import server/scenarios { checkpoint, last_as_reply, wait }
+import ./account { joined }
+import ./deciding { adopting, decide_on }
+import ./main { play }
+import ./measuring { issued }
+import ./people { invited }
+import ./publishing { publication }
+import ./queries { querying }
+
+test "each bidder gets the same mail about an addendum, and none before it" with scenarios {
+  play(() => {
+    (eve, _, _, (_, leaver_id)) = (issued(), querying("ash"), joined("birch"), invited("cedar"))
+    eve.send(Server.people.set_disabled(leaver_id, true))
+    since = checkpoint()
+    eve.send(adopting(eve, "ash", 0))
+    decide_on(eve, "ash", :accepted)
+    wait(1m)
+    expect since.outgoing_calls("MAIL ash@example.com").is_empty()
+
+    eve.send(publication(eve))
+    wait(1m)
+    received = ["ash", "birch", "cedar", "admin"].map(
+      name => since.outgoing_calls("MAIL {name}@example.com")
+    )
+    expect received.map(mails => mails.size) == [1, 1, 0, 0]
+    expect last_as_reply(received[0]).body == last_as_reply(received[1]).body
+    expect last_as_reply(received[0]).body.starts_with("Addendum 1: School")
+  })
+}

@@ -1,16 +1,18 @@
 import server/access_test { Customer }
-import server/scenarios { anonymous }
-import server/two_worlds
+import server/scenarios
+import ../share/inputs { Working }
 import ./account { joined, signed_in }
 import ./main { play }
+import ./measuring { issued }
 import ./people { invited }
+import ./queries { their_rows }
+import ./takeoff { entries_of }
 
-// This fails if a user can see or change what's another's, or use what's only for staff. It finds
-// each export by itself, so keep it when you replace the example. If the app is meant to share
-// something, list that here.
-test "each route keeps users apart" with scenarios {
+// This fails if a bidder can see or change what's another's, or use what's only for estimators. It
+// finds each export by itself. It lets a `:shared` route send anything, so privacy.tests has more.
+test "each route keeps bidders apart" with scenarios {
   set_time_limit(5m)
-  access_test.run(play, set_up_users, [
+  access_test.run(play_once_issued, set_up_users, [
     :shared("/_calls/account/join"),
     :shared("/_calls/reset/*"),
     :shared("/_calls/bill/*"),
@@ -19,43 +21,44 @@ test "each route keeps users apart" with scenarios {
   ])
 }
 
-// The test above lets a `:shared` route send anything. This one plays a scene twice, changing only
-// a secret, and fails if any route then sends an outsider something different. Copy it for each
-// thing that your app hides, such as a private title or a bid.
-test "only staff can tell what a member's email address is" with scenarios {
-  set_time_limit(5m)
-  two_worlds.run(play, worlds => {
-    (admin, (bo, _)) = (signed_in("admin"), invited("bo"))
-    _ = worlds.secretly_either(
-      owner: admin,
-      outsiders: [bo, anonymous()],
-      () => admin.post_call(Server.people.invite("Ann", "ann@example.com", :bidder)),
-      () => admin.post_call(Server.people.invite("Ann", "amy@example.com", :bidder)),
-    )
+fn play_once_issued(scene: fn()) {
+  play(() => {
+    _ = issued()
+    scene()
   })
 }
 
-// List what a lower role may use after `except`, so that a route that's added later is refused too.
+const only_for_estimators: List<Text> = [
+  "/_calls/deciding/*",
+  "/_calls/importing/*",
+  "/_calls/measuring/*",
+  "/_calls/people/*",
+  "/_calls/preparing/*",
+  "/_calls/publishing/*",
+  "/_calls/review/*",
+  "/_calls/sample/*",
+]
+
+// What a lower role may use comes after `except`, so that a route that's added later is refused
+// too.
 const only_for_admins = """
   /_calls/people/* except /_calls/people/list /_calls/people/invite /_calls/people/withdraw
   /_calls/people/set_disabled
   """
 
-// This is called for each of two users, on one server. If the test can't make an export work, it
-// prints a line to add here, and a release waits for that.
+// This is called for each of two bidders, on one server.
 fn set_up_users(name: Str) -> Customer {
-  (user, signed_out, admin) = (joined(name), joined("old-{name}"), signed_in("admin"))
+  (bidder, signed_out, admin) = (joined(name), joined("old-{name}"), signed_in("admin"))
   expect signed_out.post("/_calls/sign_out", "").status() == 204
   ((clerk, _), (leaver, leaver_id)) =
     (invited("clerk-{name}", :estimator), invited("left-{name}", :estimator))
+  working = Working { entries: entries_of(their_rows()), note: "From {name}" }
+  bidder.send(Server.queries.raise("F1", working))
   Customer {
-    people: [user],
-    staff: [copy admin, copy clerk],  // They may see every user's data.
-    staff_only: [
-      "/_calls/people/*", "/_calls/preparing/*", "/_calls/measuring/*", "/_calls/review/*",
-      "/_calls/importing/*", "/_calls/sample/*", "/_calls/deciding/*", "/_calls/publishing/*",
-    ],
-    refused: [(signed_out, "/_calls/account/my_name"), (clerk, only_for_admins)],
+    people: [bidder],
+    staff: [copy admin, copy clerk],  // They may see every bidder's queries.
+    staff_only: only_for_estimators,
+    refused: [(signed_out, "/_calls/account/my_name /_calls/queries/*"), (clerk, only_for_admins)],
     leavers: [(leaver, admin.new_call(Server.people.set_disabled(leaver_id, true)))],
   }
 }

@@ -1,12 +1,14 @@
 // The review screen, as the estimator uses it.
 import test_tabs { BrowserTab, css, role }
 import server/scenarios { wait }
-import ../share/measure { wall }
+import ../share/measure { Row, wall }
+import ./account { joined, signed_in }
 import ./deciding { decide_on }
 import ./main { play }
 import ./measuring { issued }
 import ./queries { querying, raising }
 import ./review { birchs_rows }
+import ./sample
 
 with scenarios, test_tabs
 
@@ -109,5 +111,18 @@ test "the keys also go between queries, reopen one, and list themselves" {
     expect tab.texts(current) == ["cedar"]
     press(tab, "e")
     expect tab.address() == "/items/F1"
+  })
+}
+
+test "the largest query that a bidder can send is shown exactly" {
+  set_time_limit(2m)
+  play(() => {
+    huge = Row { ..wall("All", 999.999, 999.999, count: 9_999), width: 999.997 }
+    eve = signed_in("admin")
+    eve.send(Server.sample.load())
+    joined("ash").send(raising("D20.2", List.filled(299, huge) + [Row { ..huge, count: 1 }]))
+    tab = eve.open_tab("/review")
+    expect tab.texts(css("dd"))[2] == "2,989,687,051,510,927.02 m³"
+    expect tab.count(css(".cause")) == 305
   })
 }

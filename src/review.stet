@@ -11,11 +11,13 @@ pub data QueryId { bidder_id: Text, number: Int }
 
 pub fn QueryId.to_key(self) -> QueryKey { (@bidder_id, @number) }
 
-// `gap` is how far the bidder's total is from the quantity that they challenged.
+// `gap` is how far the bidder's total is from the bill now, which an addendum may have moved since
+// they `challenged` it.
 pub data Summary {
   id: QueryId,
   bidder: Text,
   total: Quantity,
+  challenged: Quantity,
   gap: Quantity,
   sent_at: Moment,
   status: Status,
@@ -28,7 +30,8 @@ fn summarize(db: State, staff: Staff, key: QueryKey, sent: Query) -> Summary {
     id: QueryId { bidder_id: key.0, number: key.1 },
     bidder: account.name_of(db, key.0),
     total,
-    gap: total - sent.challenged,
+    challenged: sent.challenged,
+    gap: total - access.item_to_manage(db, staff, sent.reference).quantity,
     sent_at: sent.sent_at,
     status: sent.status,
     unsent: if sent.status is :waiting { access.unsent_decision(db, staff, key) } else { none },

@@ -3,9 +3,10 @@ import test_tabs { BrowserTab, css, role }
 import server/scenarios { wait }
 import ../share/measure { Row, wall }
 import ./account { joined, signed_in }
-import ./deciding { decide_on }
+import ./deciding { adopting, decide_on }
 import ./main { play }
 import ./measuring { issued }
+import ./publishing { publication }
 import ./queries { querying, raising }
 import ./review { birchs_rows }
 import ./sample
@@ -68,6 +69,18 @@ test "a new query opens by itself, and loses its buttons when it's withdrawn" {
     ash.send(Server.queries.withdraw(1))
     wait(3s)
     expect not tab.is_visible("Adopt South wall") and tab.is_visible("0 to decide")
+  })
+}
+
+test "a query that waits through an addendum is set against the corrected bill" {
+  play(() => {
+    (eve, _) = (issued(), querying("ash"))
+    eve.send(adopting(eve, "ash", 0))
+    eve.send(publication(eve))
+    tab = eve.open_tab("/review")
+    expect tab.texts(css(".queue .measured")) == ["−1.50 m²"]
+    expect totals(tab) == "70.00 | 70.00 | 68.50 | −1.50"
+    expect tab.has_text(css(".comparison"), "when the bill had 100.00 m²")
   })
 }
 

@@ -5,7 +5,7 @@ import widgets/tabs
 import ../../share/measure { Quantity, Unit }
 import ../../src/bill { BillItem }
 import ../../src/review { QueriedItem, Review }
-import ./figures { Change, Measured, amount }
+import ./figures { Change, Measured, amount, with_unit }
 import ./review_queue { address_of, is_waiting }
 
 pub view ItemHeading(item: BillItem) {
@@ -45,7 +45,12 @@ pub view Totals(shown: Review) {
   </dl>
   <p class="typed">
     if not shown.note.is_blank() { "“{shown.note}” " }
-    <small class="muted">"Sent {locale.date_time(shown.summary.sent_at)}"</small>
+    <small class="muted">
+      "Sent {locale.date_time(shown.summary.sent_at)}"
+      if shown.summary.challenged != shown.item.quantity {
+        ", when the bill had {with_unit(shown.summary.challenged, @unit)}"
+      }
+    </small>
   </p>
 }
 

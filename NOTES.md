@@ -39,7 +39,7 @@ The rules:
 - Each row is rounded to two places, with halves going up, and a total is the sum of the rounded rows.
 - A set of measurements has at most 300 rows, and its deductions can't come to more than the rest.
 - An item's quantity comes from the estimator's measurements, so the bill can't be issued until every item has some.
-- A query measures the whole item, and is refused if it comes to the bill's own quantity. A bidder has at most one waiting on each item, and revises it by withdrawing it and sending another.
+- A query measures the whole item, and is refused if it comes to the bill's own quantity. A bidder has at most one waiting on each item, and revises it by withdrawing it and sending another, up to 20 in all.
 - The estimator may move the closing time either way. Reviewing, withdrawing and publishing go on after it.
 - Adopting a row changes the estimator's measurements, and not the query. It stays adopted if the query is then declined or withdrawn, until she undoes it.
 - A query can only be accepted if the quantity will differ from the one that it challenged. If she undoes that difference, the query is open again.

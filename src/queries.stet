@@ -36,10 +36,7 @@ export query mine(user: User, db: State) -> List<OwnQuery> {
 export mutation raise(user: User, edit db: State, edit tx: Tx, reference: Text, working: Working) {
   item = access.item_to_query(db, user, reference, tx.now)
   earlier = access.own_queries(db, user)
-  if earlier.any(((_, it)) => it.reference == reference and it.status is :waiting) {
-    fail calls.invalid("You already have a query waiting on this item. Withdraw that one first.")
-  }
-
+  check_room(earlier.map(((_, sent)) => sent).filter(sent => sent.reference == reference))
   raised = Query {
     reference,
     challenged: item.quantity,
@@ -49,6 +46,19 @@ export mutation raise(user: User, edit db: State, edit tx: Tx, reference: Text, 
   }
 
   db.queries.insert((tx.user_id, earlier.size + 1), Private(tx.user_id, raised))
+}
+
+// Anyone can join, so without this one bidder could bury the estimator in withdrawn queries.
+const max_queries_on_item = 20
+
+fn check_room(on_item: [Query]) {
+  if on_item.any(sent => sent.status is :waiting) {
+    fail calls.invalid("You already have a query waiting on this item. Withdraw that one first.")
+  }
+
+  if on_item.size >= max_queries_on_item {
+    fail calls.invalid("You can't query one item more than {max_queries_on_item} times.")
+  }
 }
 
 fn checked_rows(working: Working, item: Item) -> Rows {

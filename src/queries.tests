@@ -101,6 +101,19 @@ test "of several queries that a bidder sends at once on an item, one is kept" {
   })
 }
 
+test "a bidder can query one item only twenty times" {
+  play(() => {
+    (_, ash) = (issued(), joined("ash"))
+    for number in 1..=20 {
+      ash.send(raising("F1", their_rows()))
+      ash.send(Server.queries.withdraw(number))
+    }
+
+    expect ash.send(raising("F1", their_rows())) fails e and e.message.contains("20 times")
+    ash.send(raising("F2", their_rows()))
+  })
+}
+
 test "a query is saved once, even if it's sent again after the server is killed" {
   play(() => {
     (_, ash) = (issued(), joined("ash"))

@@ -30,7 +30,7 @@ The rules:
 9. Every query shows its working, and nobody can alter that working once it's sent.
 10. Nobody raises or withdraws a query in another's name, or raises one after queries have closed. The sample job's made-up bidders are the one exception.
 11. A query is never declined without a reason, and an answer that's been sent never changes.
-12. The differences on the review screen add up to exactly the gap between the bidder's total and the estimator's.
+12. The differences that are left on the review screen add up to exactly the gap between the bidder's total and the estimator's.
 
 ## Other rules that a user would notice
 
@@ -41,7 +41,8 @@ The rules:
 - An item's quantity comes from the estimator's measurements, so the bill can't be issued until every item has some.
 - A query measures the whole item, and is refused if it comes to the bill's own quantity. A bidder has at most one waiting on each item, and revises it by withdrawing it and sending another, up to 20 in all.
 - The estimator may move the closing time either way. Reviewing, withdrawing and publishing go on after it.
-- Adopting a row changes the estimator's measurements, and not the query. It stays adopted if the query is then declined or withdrawn, until she undoes it.
+- Adopting a row changes the estimator's measurements, and not the query. It stays adopted if the query is then declined or withdrawn, until she undoes it, which puts the row back as it was last published.
 - A query can only be accepted if the quantity will differ from the one that it challenged. If she undoes that difference, the query is open again.
+- The estimator can also correct a quantity by editing her own rows, with no query.
 - Publishing sends every correction and every decided reply together. With replies but no corrections, the replies go out and no addendum number is used.
 - Every bidder who isn't disabled is mailed the same link to each new addendum. Replies aren't mailed.

@@ -21,7 +21,7 @@ Run `stet prove`, and `stet test --scripts`. Some of the page's tests need Chrom
 - An issued bill keeps its items and their original quantities.
 - Addenda are numbered in turn, and a published one never changes.
 - Only an estimator changes the tender, the bill, the measurements, the decisions or the addenda.
-- A query is raised before the deadline and in its bidder's own name, unless it comes with the sample job.
+- A query is raised before the deadline and in its bidder's own name, unless an estimator adds it as she starts the tender, which only the sample job does.
 - A query's working never changes. Only its bidder can withdraw it, only an estimator can answer it, and either is final.
 
 **Also proved:**

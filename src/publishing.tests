@@ -6,7 +6,7 @@ import ./deciding { adopting, decide_on }
 import ./main { play }
 import ./measuring { issued, quantities, remeasure }
 import ./people { invited }
-import ./queries { querying, statuses }
+import ./queries { querying, raising, statuses }
 import ./review { review_of }
 
 with scenarios
@@ -130,5 +130,26 @@ test "she checks the addendum and publishes it, and only then does the bidder's 
     expect bidder.texts(css("article .badge")) == ["Accepted"]
     expect bidder.texts(css(".reply p"))
       == ["The quantity was corrected in Addendum 1.", "Well spotted."]
+  })
+}
+
+test "a second round on an item starts from the corrected quantity" with test_tabs {
+  play(() => {
+    (eve, ash) = (issued(), querying("ash"))
+    eve.send(adopting(eve, "ash", 0))
+    eve.send(publication(eve))
+    eve.send(adopting(eve, "ash", 0))
+    decide_on(eve, "ash", :accepted)
+    expect eve.open_tab("/publish").texts(css("td .measured"))
+      == ["70.00 m²", "−3.00 m²", "67.00 m²"]
+    eve.send(publication(eve))
+
+    // A query that's waiting on another item doesn't get in the way.
+    ash.send(raising("F2", [wall("Partition", 9, 2.5)]))
+    tab = ash.open_tab("/items/F1")
+    expect tab.texts(css(".reply p")) == ["The quantity was corrected in Addendum 2."]
+    expect tab.texts(css(".claimed"))
+      == ["You measured 68.50 m², which was 31.50 m² less than the bill."]
+    expect tab.is_visible("That's 1.50 m² more than the bill.")
   })
 }

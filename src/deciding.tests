@@ -40,9 +40,9 @@ test "rows are adopted and undone one at a time, and the bill stays as it was" {
 
 test "a window that two bidders found is deducted once, even if both are adopted at once" {
   play(() => {
+    (eve, _, _) = (issued(), querying("ash"), querying("birch"))
+    both = [adopting(eve, "ash", 1), adopting(eve, "birch", 1)]
     simulate(only: [], () => {
-      (eve, _, _) = (issued(), querying("ash"), querying("birch"))
-      both = [adopting(eve, "ash", 1), adopting(eve, "birch", 1)]
       replies = tasks.map_index(2, index => eve.post_call(both[index]))
       expect replies.count(reply => reply.contains(row_changed)) == 1
       expect review_of(eve, "ash").working_total == 97

@@ -78,10 +78,10 @@ test "only an estimator publishes, and only what she has seen" {
 
 test "two estimators who publish at once make one addendum" {
   play(() => {
+    estimators = [issued(), invited("fay", :estimator).0]
+    remeasure(estimators[0], "F2", [wall("Partition", 9, 2.5)])
+    as_seen = publication(estimators[0])
     simulate(only: [], () => {
-      estimators = [issued(), invited("fay", :estimator).0]
-      remeasure(estimators[0], "F2", [wall("Partition", 9, 2.5)])
-      as_seen = publication(estimators[0])
       replies = tasks.map_index(2, index => estimators[index].post_call(as_seen))
       expect replies.count(reply => reply.status() == 200) == 1
       expect estimators[1].send(Server.publishing.pending()).number == 2

@@ -90,8 +90,8 @@ test "once queries have closed, one can be withdrawn but not raised" {
 
 test "of several queries that a bidder sends at once on an item, one is kept" {
   play(() => {
+    (_, ash) = (issued(), joined("ash"))
     simulate(only: [], () => {
-      (_, ash) = (issued(), joined("ash"))
       replies = tasks.map_index(3, _ => ash.post_call(raising("F1", their_rows())))
       expect replies.count(reply => reply.status() == 200) == 1
       ash.send(Server.queries.withdraw(1))

@@ -27,7 +27,7 @@ Run `stet prove`, and `stet test --scripts`. Some of the page's tests need Chrom
 **Also proved:**
 - The estimator's measurements and unsent decisions make no difference to what anyone gets when they read the bill, an item, the addenda or their own queries. Nor do the saved queries and names, to the first three (src/privacy.stet).
 - A row's quantity is the product of its count and dimensions, to the nearest hundredth.
-- However rows are matched, their differences add up to the gap between the bidder's total and the estimator's. That the screen shows those figures is only tested.
+- However rows are matched, the differences that haven't been adopted add up to the gap between the bidder's total and the estimator's. That the screen shows those figures is only tested.
 
 **Checked on every save, but not proved:** no reply goes out while a correction to its item is unpublished, no quantity is negative, a query has at least one row, and a decline has a reason.
 

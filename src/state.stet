@@ -1,5 +1,5 @@
-// What the server saves. Rows are held in memory, and each change is
-// synced to a log on disk before the reply is sent.
+// What the server saves. Rows are held in memory, and each change is synced to a log on disk before
+// the reply is sent.
 part rules
 
 import json { Json }

@@ -30,6 +30,49 @@ test "a repeat is told from another wall of the same size" {
     == "30.00 You never measured this (differs)"
 }
 
+// A wall of 60 m², less 3 m² for a window at each of these locations.
+pub fn wall_with_windows(locations: [Location]) -> List<Row> {
+  rows = [wall("North wall", 20, 3)] + locations.map(location => opening(location, 2, 1.5))
+  rows.map(row => Row { ..row, drawing: "A-201" })
+}
+
+// The differences when only she has the second window, and then when only the bidder does.
+fn reports_of_second(first: Location, second: Location) -> List<Text> {
+  (one, both) = (wall_with_windows([first]), wall_with_windows([first, second]))
+  (report(takeoff_of(both), one) + report(takeoff_of(one), both)).filter(
+    line => line != "0.00 Agrees (agrees)"
+  )
+}
+
+test "a window of the same size in another place isn't a double count" {
+  (first, second) = each(
+    ("Classroom 1 window W1", "Classroom 2 window W1"),
+    ("Classroom 1 window W2", "Classroom 2 window W1"),
+    ("Room 1.1 window", "Room 1.2 window"),
+    ("Room 1.2 window", "Room 2.1 window"),
+    ("Hall window", "Hall store window"),
+    ("North window", "North east window"),
+    ("North east window", "North north east window"),
+    ("Head's office window", "Head office south window"),
+    ("Level 1 window", "Level 1½ window"),
+  )
+
+  expect reports_of_second(first, second)
+    == ["3.00 They never deducted this (differs)", "-3.00 You never deducted this (differs)"]
+}
+
+test "the same window under another spelling is a double count" {
+  (first, second) = each(
+    ("Classroom 1 window W1", "W01, class 1"),
+    ("East wall window", "Window to E elevation"),
+    ("Door D2", "D02 door"),
+    ("Head’s office window", "Heads office window"),
+  )
+
+  expect reports_of_second(first, second)
+    == ["3.00 You counted this twice (differs)", "-3.00 They counted this twice (differs)"]
+}
+
 test "a mismatch names what differs" {
   ours = wall("North", 10, 3)
   expect explain_mismatch(ours, wall("North", 5, 3, count: 2)) == "Agrees"

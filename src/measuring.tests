@@ -23,7 +23,7 @@ pub fn remeasure(eve: TestClient, reference: Str, rows: [Row]) {
   _ = eve.send(Server.measuring.save(reference, Edit.of(saved, entries_of(rows))))
 }
 
-fn issue(eve: TestClient) {
+pub fn issue(eve: TestClient) {
   shown = eve.send(Server.bill.whole()) else panic("she can read her draft")
   eve.send(Server.preparing.issue(calls.Seen.of(shown.items)))
 }

@@ -1,7 +1,10 @@
 import server/scenarios { TestClient }
-import ../share/measure { opening, wall }
+import ../share/measure { Location, opening, wall }
+import ./comparison { wall_with_windows }
+import ./deciding { adopting }
 import ./main { play }
-import ./measuring { issued }
+import ./measuring { issue, issued, remeasure }
+import ./preparing { drafted }
 import ./queries { querying, raising }
 
 with scenarios
@@ -40,6 +43,45 @@ test "a difference is seconded only by a waiting query that has the same one" {
     expect found == ["-30.00 birch cedar", "-3.00 cedar", "1.50 cedar", "0.00 ", "0.00 "]
     birch.send(Server.queries.withdraw(1))
     expect review_of(eve, "ash").findings[0].seconded_by == ["cedar"]
+  })
+}
+
+// She has only the wall, and Ash and Birch each deduct a window from it. Returns the estimator.
+pub fn two_windows_found(ashs: Location, birchs: Location) -> TestClient {
+  eve = drafted()
+  remeasure(eve, "F1", wall_with_windows([]))
+  issue(eve)
+  _ = querying("ash", rows: wall_with_windows([ashs]))
+  _ = querying("birch", rows: wall_with_windows([birchs]))
+  eve
+}
+
+// Each difference, with the bidders who also found it in brackets.
+pub fn differences(shown: Review) -> List<Text> {
+  shown.findings
+    .filter(it => it.standing is not :agrees)
+    .map(it => "{it.effect} {it.explanation} [{it.seconded_by.join(", ")}]")
+}
+
+test "bidders who find different windows don't second each other, even once one is adopted" {
+  play(() => {
+    eve = two_windows_found("Classroom 1 window W1", "Classroom 2 window W1")
+    expect differences(review_of(eve, "ash")) == ["-3.00 You never deducted this []"]
+    expect differences(review_of(eve, "birch")) == ["-3.00 You never deducted this []"]
+    eve.send(adopting(eve, "ash", 0))
+    expect differences(review_of(eve, "ash")) == ["-3.00 You never deducted this []"]
+    expect differences(review_of(eve, "birch")) == ["-3.00 You never deducted this []"]
+  })
+}
+
+test "bidders who find the same window second each other, before and after it's adopted" {
+  play(() => {
+    eve = two_windows_found("Window W4", "W04")
+    expect differences(review_of(eve, "ash")) == ["-3.00 You never deducted this [birch]"]
+    expect differences(review_of(eve, "birch")) == ["-3.00 You never deducted this [ash]"]
+    eve.send(adopting(eve, "ash", 0))
+    expect differences(review_of(eve, "ash")) == ["-3.00 You never deducted this [birch]"]
+    expect differences(review_of(eve, "birch")) == ["-3.00 You never deducted this [ash]"]
   })
 }
 

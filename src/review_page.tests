@@ -3,12 +3,13 @@ import test_tabs { BrowserTab, css, role }
 import server/scenarios { wait }
 import ../share/measure { Row, wall }
 import ./account { joined, signed_in }
+import ./comparison { wall_with_windows }
 import ./deciding { adopting, decide_on }
 import ./main { play }
-import ./measuring { issued }
+import ./measuring { issued, remeasure }
 import ./publishing { publication }
 import ./queries { querying, raising }
-import ./review { birchs_rows }
+import ./review { birchs_rows, two_windows_found }
 import ./sample
 
 with scenarios, test_tabs
@@ -56,6 +57,21 @@ test "an adopted row keeps its place, shows for the other bidder too, and can be
     tab.click("birch · 69.00")
     tab.click("Undo South wall")
     expect totals(tab) == "100.00 | 101.50 | 69.00 | −32.50"
+  })
+}
+
+test "the window in the next classroom isn't shown as a double count, or as found by another" {
+  play(() => {
+    eve = two_windows_found("Classroom 1 window W1", "Classroom 2 window W1")
+    tab = eve.open_tab("/review")
+    expect tab.texts(css(".cause")) == ["You never deducted this", "Agrees"]
+    expect tab.count(css(".seconded")) == 0
+
+    remeasure(eve, "F1", wall_with_windows(["Classroom 1 window W1", "Classroom 2 window W1"]))
+    tab.reload()
+    expect tab.texts(css(".cause")) == ["They never deducted this", "Agrees", "Agrees"]
+    expect tab.texts(css(".effect")) == ["+3.00 m²"]
+    expect totals(tab) == "60.00 | 54.00 | 57.00 | +3.00"
   })
 }
 

@@ -3,7 +3,7 @@ import server/scenarios { TestClient, anonymous }
 import ./account { joined, signed_in }
 import ./main { play }
 import ./preparing { drafted }
-import ./review { review_of }
+import ./review { differences, review_of }
 import ./bill
 
 with scenarios
@@ -25,6 +25,25 @@ test "the sample job has a first addendum, and queries that are worth reviewing"
       "3.60 The depths differ",
       "0.00 Agrees",
     ]
+  })
+}
+
+test "the sample's double counts are found, and its brickwork queries second each other" {
+  play(() => {
+    eve = signed_in("admin")
+    eve.send(Server.sample.load())
+    expect differences(review_of(eve, "Hartley & Webb"))[..2] == [
+      "-31.68 You counted this twice [Marlow Construction]",
+      "-7.56 You never deducted this [Marlow Construction]",
+    ]
+    expect differences(review_of(eve, "Marlow Construction"))[..2] == [
+      "-31.68 You counted this twice [Hartley & Webb]",
+      "-7.56 You never deducted this [Hartley & Webb]",
+    ]
+
+    roofing = eve.send(Server.review.queue()).filter(it => it.item.reference == "J42.1")[0]
+    expect differences(eve.send(Server.review.one(roofing.queries[0].id)))[0]
+      == "18.00 They counted this twice []"
   })
 }
 

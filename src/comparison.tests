@@ -1,4 +1,6 @@
+import random
 import ../share/measure { Dimension, Location, opening, wall }
+import ./places { alike_places, written }
 import ./takeoff { takeoff_of }
 
 fn report(measured: Takeoff, theirs: [Row]) -> List<Text> {
@@ -71,6 +73,20 @@ test "the same window under another spelling is a double count" {
 
   expect reports_of_second(first, second)
     == ["3.00 You counted this twice (differs)", "-3.00 They counted this twice (differs)"]
+}
+
+test "a second window is a double count just when it's in the same place" (seed: u32) {
+  var rng = random.new(seed)
+  places = alike_places(edit rng)
+  for place in places {
+    reports = reports_of_second(written(edit rng, places[0]), written(edit rng, place))
+    expect reports
+      == if place == places[0] {
+        ["3.00 You counted this twice (differs)", "-3.00 They counted this twice (differs)"]
+      } else {
+        ["3.00 They never deducted this (differs)", "-3.00 You never deducted this (differs)"]
+      }
+  }
 }
 
 test "a mismatch names what differs" {

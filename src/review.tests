@@ -1,11 +1,14 @@
+import random
 import server/scenarios { TestClient }
 import ../share/measure { Location, opening, wall }
 import ./comparison { wall_with_windows }
 import ./deciding { adopting }
 import ./main { play }
 import ./measuring { issue, issued, remeasure }
+import ./places { MadeUp, alike_places, written }
 import ./preparing { drafted }
 import ./queries { querying, raising }
+import ./takeoff { Takeoff, takeoff_of }
 
 with scenarios
 
@@ -83,6 +86,63 @@ test "bidders who find the same window second each other, before and after it's 
     expect differences(review_of(eve, "ash")) == ["-3.00 You never deducted this [birch]"]
     expect differences(review_of(eve, "birch")) == ["-3.00 You never deducted this [ash]"]
   })
+}
+
+fn findings_of(measured: Takeoff, theirs: [Row], rivals_rows: [Row]) -> List<Finding> {
+  pairs = comparison.ranked(measured, theirs)
+  rival = Rival { name: "birch", pairs: comparison.ranked(measured, rivals_rows) }
+  pairs.map(pair => Finding(pair, pairs, [rival]))
+}
+
+test "a missing window is also found by another just when it's in the same place" (seed: u32) {
+  var rng = random.new(seed)
+  places = alike_places(edit rng)
+  measured = takeoff_of(wall_with_windows([]))
+  ashs = wall_with_windows([written(edit rng, places[0])])
+  for place in places {
+    found = findings_of(measured, ashs, wall_with_windows([written(edit rng, place)]))[0]
+    expect found.seconded_by.is_empty() == (place != places[0])
+  }
+}
+
+test "whatever she adopts or removes, the review never takes two places for one" (seed: u32) {
+  var rng = random.new(seed), meanings = Map<Text, MadeUp>()
+  places = alike_places(edit rng)
+  sides = List.filled_by(3, _ => List.filled_by(rng.between(1, 4), _ => {
+    place = places[rng.below(places.size)]
+    location = written(edit rng, place)
+    meanings[location] = place
+    opening(location, 2, 1.5)
+  }))
+
+  (ashs, birchs) = (sides[1], sides[2])
+  var measured = takeoff_of(sides[0])
+  for _ in 0..6 {
+    findings = findings_of(measured, ashs, birchs)
+    hers = findings.filter_map(it => it.ours)
+    for finding in findings {
+      row = finding.ours else finding.pair.theirs else continue
+      place = meanings[row.location]
+      if finding.explanation.contains("twice") {
+        side = if finding.ours is none { ashs } else { hers }
+        expect side.count(other => meanings[other.location] == place) >= 2
+      }
+
+      if finding.ours is none and not finding.seconded_by.is_empty() {
+        expect birchs.any(other => meanings[other.location] == place)
+      }
+    }
+
+    expect findings.filter(it => it.standing is :differs).sum(it => it.effect)
+      == measure.total(ashs) - measured.working_total()
+
+    pair = rng.choice(comparison.ranked(measured, sides[rng.between(1, 2)])) else never
+    measured = if rng.chance(0.3) and pair.line is some(line) {
+      measured.with_working_row(line.id, none)
+    } else {
+      comparison.adopt(measured, pair)
+    }
+  }
 }
 
 test "a bidder can't read the review, even of their own query" {

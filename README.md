@@ -12,6 +12,18 @@ On the review screen, J and K move, A adopts a row, U undoes that, Y accepts the
 
 Admins give out roles, and can demote or disable each other. Estimators can invite and disable bidders.
 
+## When two rows name the same place
+
+The review says "counted this twice", or "Also found by" on a row that the estimator doesn't have, only if the two rows name the same place. They do when their locations have the same words and numbers, and neither has any more than the other.
+
+- Case, accents, punctuation, leading zeros and the drawing make no difference.
+- Nor do the small words (the, to, of, in, at, on, and, ddt, deduct, opening) or the short forms: N, S, E and W; W4 and D2 for a window and a door; win; class; elev or elevation for wall; and the plurals of wall, window, door and classroom. "Window W4" is the same as "W4".
+- Nor does the order of the words, but numbers stay, in their order, with the word that they follow.
+
+So "Classroom 1 window W1" is "W01, class 1", but "Room 1.2" isn't "Room 2.1", and "Hall window" isn't "Hall store window".
+
+**Names can't always settle it.** One place under two names, such as "East wall" and "East gable wall", or "WC" and "W.C.", is taken for two, and gets "never measured" or "never deducted". Two places whose names differ only in what's ignored are taken for one, such as "Block A room B" and "Block B room A", or "Level -1" and "Level 1". Which rows are set side by side is a looser guess, so read both names before you adopt a row.
+
 ## What's proved and what's tested
 
 Run `stet prove`, and `stet test --scripts`. Some of the page's tests need Chromium. The proofs trust Stet's store and its sign-in.
@@ -34,6 +46,7 @@ Run `stet prove`, and `stet test --scripts`. Some of the page's tests need Chrom
 **Only tested:**
 - That a bidder can't see another's queries or use the estimator's calls, and that no write, download or mail gives away a secret.
 - That publishing uses the estimator's totals, and doesn't depend on who asked.
+- That "counted this twice", and "Also found by" on a missing row, are only said of the same place. Tests draw places, and write each in many ways.
 - Which rows are matched, how they're ranked and explained, and what adopting one does. Matching is a guess, so the screen always shows both rows' names.
 - Everything on the page, and races, lost replies, crashes and restarts.
 

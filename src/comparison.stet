@@ -1,6 +1,7 @@
 // Sets a bidder's rows against the estimator's, and ranks what explains the gap between them.
-import ../share/measure { Quantity, Row, quantity_of }
-import ./matching { Features }
+import ../share/measure { Dimension, Quantity, Row, quantity_of }
+import ./matching
+import ./places { PlaceName }
 import ./takeoff { Line, Takeoff }
 
 // One of her lines and the bidder's row for the same thing. Either may be missing. `position` is
@@ -37,16 +38,28 @@ pub fn Pair.id(self) -> Text {
   }
 }
 
-// Whether two bidders' pairs would make the same change to her take-off.
-pub fn Pair.says_same_as(self, other: Pair) -> Bool {
-  if @line?.id != other.line?.id or quantity_of(@theirs) != quantity_of(other.theirs) {
-    return false
-  }
+// Two rows are the same measurement of the same place if these are equal.
+pub type Measurement { count: Int, is_deduction: Bool, sizes: List<Dimension>, place: PlaceName }
 
-  if @line is not none { return true }
-  @theirs is some(row)
-    and other.theirs is some(other_row)
-    and Features(row).repeats(Features(other_row))
+fn Measurement.new(row: Row) -> Measurement {
+  Measurement {
+    count: row.count,
+    is_deduction: row.is_deduction,
+    sizes: row.dimensions().sorted(),
+    place: PlaceName(row.location),
+  }
+}
+
+// What a pair would do to her take-off. Two bidders have found the same thing if these are equal.
+pub type Proposal = add(Measurement) | change(line_id: Int, quantity: Quantity, place: PlaceName?)
+
+pub fn Pair.proposal(self) -> Proposal {
+  line = @line else return :add(Measurement(@theirs else panic("a pair has a line or a row")))
+
+  // A row that she has adopted or removed has a line, but is still shown as one that she's missing.
+  // Pairing it with that line was only a guess, so its own place has to count.
+  missing = if @ours() is none { @theirs } else { none }
+  :change(line.id, quantity_of(@theirs), missing.map(row => PlaceName(row.location)))
 }
 
 // The largest effect comes first.
@@ -112,12 +125,13 @@ fn verb_for(row: Row) -> Text {
 
 // Whether a row with no partner repeats one on its own side that has a partner.
 fn is_repeat(row: Row, pairs: [Pair], same_side: fn(Pair) -> Row?) -> Bool {
+  measurement = Measurement(row)
   pairs.any(pair => {
     other = same_side(pair) else return false
     other.quantity() == row.quantity()
       and pair.theirs is not none
       and pair.ours() is not none
-      and Features(row).repeats(Features(other))
+      and Measurement(other) == measurement
   })
 }
 

@@ -4,7 +4,7 @@ import ../share/measure { Dimension, Row }
 import ./places { Place }
 
 // A row, read once so that it can be compared with many.
-pub type Features {
+type Features {
   place: Place,
   drawing: Place,
   sizes: List<Dimension>,
@@ -12,7 +12,7 @@ pub type Features {
   is_deduction: Bool,
 }
 
-pub fn Features.new(row: Row) -> Features {
+fn Features.new(row: Row) -> Features {
   Features {
     place: Place(row.location),
     drawing: Place(row.drawing),
@@ -45,14 +45,6 @@ fn likeness(a: Features, b: Features) -> Int? {
 
 fn points(is_earned: Bool, worth: Int) -> Int {
   if is_earned { worth } else { 0 }
-}
-
-// Whether two rows are the same measurement of the same place.
-pub fn Features.repeats(self, other: Features) -> Bool {
-  (@count, @is_deduction) == (other.count, other.is_deduction)
-    and @sizes == other.sizes
-    and @place.overlap(other.place) > 0
-    and @place.elaborates(other.place)
 }
 
 // For each of `ours`, returns the position of its partner in `theirs`. The likeliest pairs are made

@@ -1,7 +1,37 @@
 // Reads a location as people write it, so that "W04, N elevation" is "North wall window 4".
 import text_search
 
-// The numbers, compass points and grid letters are among `words` too.
+// A location without all that makes no difference. Two locations name the same place only if these
+// are equal. Whatever tells the estimator that two rows are one has to go by this.
+pub type PlaceName { parts: List<Part> }
+
+// A word and the numbers that follow it. Numbers that start a location have an empty word.
+data Part { word: Text, numbers: List<Text> = [] }
+
+pub fn PlaceName.new(location: Str) -> PlaceName {
+  var parts = List<Part>()
+  for word in take read_words(location) {
+    if is_number(word) {
+      if parts.is_empty() { parts.push(Part { word: "" }) }
+      parts[parts.size - 1].numbers.push(word)
+    } else {
+      parts.push(Part { word })
+    }
+  }
+
+  // "Window W4" only says what its W stands for, so it has no more words than "W4".
+  for opening in ["window", "door"] {
+    if parts.any(it => it.word == opening and not it.numbers.is_empty()) {
+      parts.retain(it => it.word != opening or not it.numbers.is_empty())
+    }
+  }
+
+  parts.sort_by(it => (it.word[..], it.numbers[..]))
+  PlaceName { parts }
+}
+
+// A looser reading, for guessing which rows to set side by side. The numbers, compass points and
+// grid letters are among `words` too.
 pub type Place {
   words: List<Text>,
   numbers: List<Text>,
@@ -10,35 +40,50 @@ pub type Place {
 }
 
 pub fn Place.new(location: Str) -> Place {
-  pieces = split_up(location)
   var words = List<Text>()
-  for index, piece in pieces {
-    is_numbered = pieces.get(index + 1) is some(next) and next.to_int() is not none
-    word = if piece.to_int() is some(number) {
-      "{number}"
-    } else {
-      Text(spelled_out(piece, is_numbered) else piece)
-    }
-
-    if not is_filler(word) and not words.has(word) { words.push(word) }
+  for word in take read_words(location) {
+    if not words.has(word) { words.push(word) }
   }
 
   Place {
-    numbers: words.filter(word => word.to_int() is not none),
+    numbers: words.filter(word => is_number(word)),
     compass_points: words.filter(word => word is "north" | "south" | "east" | "west"),
-    grid_letters: words.filter(word => word.size == 1 and word.to_int() is none),
+    grid_letters: words.filter(word => word.size == 1 and not is_number(word)),
     words,
   }
 }
 
+// Spells out short forms, and drops small words and leading zeros.
+fn read_words(location: Str) -> List<Text> {
+  pieces = split_up(location)
+  var words = List<Text>()
+  for index, piece in pieces {
+    is_numbered = pieces.get(index + 1) is some(next) and is_number(next)
+    word = if is_number(piece) {
+      start = piece.bytes.find_where(digit => digit != '0') else (piece.size - 1)
+      piece[start..]
+    } else {
+      spelled_out(piece, is_numbered) else piece
+    }
+
+    if not is_filler(word) { words.push(word) }
+  }
+
+  words
+}
+
+fn is_number(word: Str) -> Bool { word.bytes.all(byte => byte.is_digit()) }
+
 // Splits at punctuation, and where letters meet digits.
 fn split_up(location: Str) -> List<Text> {
+  // On its own, the s of "Head's office" would be read as south.
+  folded = text_search.fold(location).replace("'s", "s").replace("’s", "s")
   var spaced = "", was_digit = false
-  for character in text_search.fold(location).chars {
+  for character in folded.chars {
     if character.is_digit() != was_digit { spaced.push(' ') }
     was_digit = character.is_digit()
-    is_letter =
-      character is 'a'..='z' or (character > '\u{bf}' and character is not '\u{2000}'..='\u{206f}')
+    is_letter = character is 'a'..='z' | '¼'..='¾'
+      or (character > '\u{bf}' and character is not '\u{2000}'..='\u{206f}')
     spaced.push_char(if was_digit or is_letter { character } else { ' ' })
   }
 

@@ -4,7 +4,7 @@ import ../share/measure { Quantity, Row }
 import ./access
 import ./account
 import ./bill { BillItem }
-import ./comparison { Pair, Standing }
+import ./comparison { Pair, Proposal, Standing }
 import ./state { Decision, Query, QueryKey, State, Status }
 
 pub data QueryId { bidder_id: Text, number: Int }
@@ -75,10 +75,9 @@ export query one(staff: Staff, db: State, id: QueryId) -> Review {
   pairs = comparison.ranked(measured, sent.rows)
   rivals = access.queries_on(db, staff, sent.reference)
     .filter(((key, other)) => key.0 != id.bidder_id and other.status is :waiting)
-    .map(((key, other)) => Rival {
-      name: account.name_of(db, key.0),
-      pairs: comparison.ranked(measured, other.rows),
-    })
+    .map(
+      ((key, other)) => Rival(account.name_of(db, key.0), comparison.ranked(measured, other.rows))
+    )
 
   Review {
     summary: summarize(db, staff, id.to_key(), sent),
@@ -90,13 +89,15 @@ export query one(staff: Staff, db: State, id: QueryId) -> Review {
 }
 
 // Another bidder who has queried the same item.
-data Rival { name: Text, pairs: List<Pair> }
+data Rival { name: Text, proposals: Set<Proposal> }
+
+fn Rival.new(name: Str, pairs: [Pair]) -> Rival {
+  Rival { name, proposals: Set.of(pairs.map(pair => pair.proposal())) }
+}
 
 fn Finding.new(pair: Pair, pairs: [Pair], rivals: [Rival]) -> Finding {
-  standing = pair.standing()
-  seconders = rivals.filter(
-    rival => standing is not :agrees and rival.pairs.any(other => other.says_same_as(pair))
-  )
+  (standing, proposal) = (pair.standing(), pair.proposal())
+  seconders = rivals.filter(rival => standing is not :agrees and rival.proposals.has(proposal))
   Finding {
     id: pair.id(),
     pair,

@@ -90,7 +90,7 @@ test "bidders who find the same window second each other, before and after it's 
 
 fn findings_of(measured: Takeoff, theirs: [Row], rivals_rows: [Row]) -> List<Finding> {
   pairs = comparison.ranked(measured, theirs)
-  rival = Rival { name: "birch", pairs: comparison.ranked(measured, rivals_rows) }
+  rival = Rival("birch", comparison.ranked(measured, rivals_rows))
   pairs.map(pair => Finding(pair, pairs, [rival]))
 }
 

@@ -68,10 +68,11 @@ test "the window in the next classroom isn't shown as a double count, or as foun
     expect tab.count(css(".seconded")) == 0
 
     remeasure(eve, "F1", wall_with_windows(["Classroom 1 window W1", "Classroom 2 window W1"]))
+    eve.send(publication(eve))
     tab.reload()
     expect tab.texts(css(".cause")) == ["They never deducted this", "Agrees", "Agrees"]
     expect tab.texts(css(".effect")) == ["+3.00 m²"]
-    expect totals(tab) == "60.00 | 54.00 | 57.00 | +3.00"
+    expect totals(tab) == "54.00 | 54.00 | 57.00 | +3.00"
   })
 }
 

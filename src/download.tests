@@ -1,10 +1,12 @@
 import server/scenarios { anonymous }
+import ../share/inputs { ItemDetails, TenderDetails, Title }
 import ./account { signed_in }
 import ./addenda { publish_twice }
 import ./main { play }
 import ./measuring { her_rows, issue, issued, remeasure }
-import ./preparing { drafted }
+import ./preparing { brickwork, drafted }
 import ./sample
+import ./state { Item, Tender }
 import ./importing
 
 with scenarios
@@ -58,4 +60,35 @@ test "a draft's items aren't in the download" {
     _ = drafted()
     expect downloaded().size == 1
   })
+}
+
+// The cells in the download's row for a bill of just this item.
+fn cells_of(reference: Str, details: ItemDetails) -> List<Text> {
+  job = TenderDetails { title: "School", client: "Council", queries_close: Moment.epoch() }
+  var db = State { tender: Tender { details: job, issued_at: Moment.epoch() } }
+  db.items.insert(reference, Item { details })
+  var sheet = public_sheet(db)
+  csv.rows(sheet.take_text(), ',')[1]
+}
+
+test "every reference that begins with a letter comes down exactly as it is" {
+  characters: List<Text> = ["", "E", "F", "0", "1", ".", "-"]
+  endings = characters.flat_map(a => characters.flat_map(b => characters.map(c => a + b + c)))
+  for letter in "ABCDEFGHIJKLMNOPQRSTUVWXYZ".chars {
+    for ending in endings {
+      expect cells_of("{letter}{ending}", brickwork)[0] == "{letter}{ending}"
+    }
+  }
+
+  for word in ["TRUE", "FALSE", "NAN", "MAR12", "E12345678901"] {
+    expect cells_of(word, brickwork)[0] == word
+  }
+}
+
+test "whatever its reference, an item's wording comes down whole and can't run" (text: Title) {
+  reference = each("E10.1", "F1", "3.10")
+  wording = Title.of(each("", "=", "@", "+A", "-A") + text) else return
+  cells = cells_of(reference, ItemDetails { section: wording, description: wording, unit: :m })
+  expect cells[1..3].all(cell => csv.unescape_formula(cell) == wording)
+  expect cells.all(cell => not ["=", "@", "+A", "-A"].any(start => cell.starts_with(start)))
 }

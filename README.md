@@ -24,6 +24,10 @@ So "Classroom 1 window W1" is "W01, class 1", but "Room 1.2" isn't "Room 2.1", a
 
 **Names can't always settle it.** One place under two names, such as "East wall" and "East gable wall", or "WC" and "W.C.", is taken for two, and gets "never measured" or "never deducted". Two places whose names differ only in what's ignored are taken for one, such as "Block A room B" and "Block B room A", or "Level -1" and "Level 1". Which rows are set side by side is a looser guess, so read both names before you adopt a row.
 
+## The download
+
+Anyone can download the bill as a CSV file. A reference that begins with a letter comes down exactly as the bill shows it. One that begins with a digit may have an apostrophe in front, as in '3.10, which stops a spreadsheet from turning it into 3.1 or a date. Wording that would run as a formula or pass for a number has one too.
+
 ## What's proved and what's tested
 
 Run `stet prove`, and `stet test --scripts`. Some of the page's tests need Chromium. The proofs trust Stet's store and its sign-in.
@@ -48,6 +52,7 @@ Run `stet prove`, and `stet test --scripts`. Some of the page's tests need Chrom
 - That publishing uses the estimator's totals, and doesn't depend on who asked.
 - That "counted this twice", and "Also found by" on a missing row, are only said of the same place. Tests draw places, and write each in many ways.
 - Which rows are matched, how they're ranked and explained, and what adopting one does. Matching is a guess, so the screen always shows both rows' names.
+- That the download keeps references as they are, and marks formulas.
 - Everything on the page, and races, lost replies, crashes and restarts.
 
 Nothing checks what the estimator writes in a private reply, or hides how long the server takes to answer.

@@ -15,14 +15,13 @@ pub fn add_route(edit router: backend.Router) {
 }
 
 pub fn public_sheet(db: State) -> csv.Writer {
-  var sheet =
-    csv.Writer.for_people(',', [:words, :words, :words, :words, :general, :general, :words])
+  var sheet = csv.Writer.for_people(',')
   sheet.write_row([
     "Ref", "Section", "Description", "Unit", "Quantity", "As issued", "Corrected by",
   ])
   for item in bill.in_order(access.items(db, none)) {
     addenda = access.corrections_of(db, item.reference).map(((number, _)) => "Addendum {number}")
-    sheet.write_row([
+    cells: List<Text> = [
       item.reference,
       item.section,
       item.description,
@@ -30,8 +29,18 @@ pub fn public_sheet(db: State) -> csv.Writer {
       "{item.quantity}",
       "{item.original}",
       addenda.join(", "),
-    ])
+    ]
+
+    // Only this way of writing a row lets its formats differ from the other rows'.
+    sheet.write_row_with_nulls(cells, [], kinds: formats_for(item.reference))
   }
 
   sheet
+}
+
+// :words puts a ' before whatever could pass for a number, which keeps 3.10 from becoming 3.1, but
+// would mark E10.1 too. :general only marks a formula, and a reference can't be one.
+fn formats_for(reference: Str) -> List<csv.ColumnFormat> {
+  reference_format: csv.ColumnFormat = if reference[0].is_digit() { :words } else { :general }
+  [reference_format, :words, :words, :words, :general, :general, :words]
 }

@@ -2,11 +2,7 @@
 
 ## Open questions
 
-- **Should a decline reach its bidder at once?** Here it doesn't. If declines came straight back, silence would tell a bidder that a correction was on its way. So every reply waits until the estimator publishes.
-- **May an addendum explain itself?** Here it has only figures, since any wording could give away a bidder or the estimator's measurements. She can explain in her private reply.
-- **Who counts as a bidder?** Anyone who joins with a confirmed email address. For a closed list, set `anyone_may_join` to false in share/joining.stet.
-- **Can an addendum add an item or reword one?** Not here. It only corrects quantities, and can take one down to zero.
-- **Is there ever a second job?** A server holds one tender. Another job needs another data folder.
+- **Should only rows that name the same place be set side by side?** Here that stays a guess. So once she adopts one bidder's "Classroom 1 window W1", another's "Classroom 2 window W1" of the same size is set against it and shows as adopted, and she has to add that window to her rows herself. A strict rule would stop that, but would also part "East wall" from "East gable wall".
 
 ## Rules that always hold
 
@@ -36,6 +32,8 @@ The rules:
 
 ## Other rules that a user would notice
 
+- A server holds one tender. Another job needs another data folder.
+- Anyone with a confirmed email address may join as a bidder.
 - Dimensions are in metres, to the millimetre, and under 1,000 m, which catches one that's typed in millimetres. A count is from 1 to 9,999.
 - A row has as many dimensions as its unit: none for nr, one for m, any two for m² and three for m³.
 - Each row is rounded to two places, with halves going up, and a total is the sum of the rounded rows.
@@ -46,5 +44,8 @@ The rules:
 - Adopting a row changes the estimator's measurements, and not the query. It stays adopted if the query is then declined or withdrawn, until she undoes it, which puts the row back as it was last published.
 - A query can only be accepted if the quantity will differ from the one that it challenged. If she undoes that difference, the query is open again.
 - The estimator can also correct a quantity by editing her own rows, with no query.
+- Every reply waits until the estimator publishes, even a decline, since otherwise silence would tell a bidder that a correction was on its way.
+- An addendum has only figures, since wording could give away a bidder or the estimator's measurements. She can explain in her private reply.
+- An addendum doesn't add or reword items. It only corrects quantities, and can take one down to zero.
 - Publishing sends every correction and every decided reply together. With replies but no corrections, the replies go out and no addendum number is used.
 - Every bidder who isn't disabled is mailed the same link to each new addendum. Replies aren't mailed.

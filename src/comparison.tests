@@ -75,6 +75,14 @@ test "the same window under another spelling is a double count" {
     == ["3.00 You counted this twice (differs)", "-3.00 They counted this twice (differs)"]
 }
 
+test "a row in the same place is only a double count if it's measured the same way" {
+  north = wall("North", 10, 3)
+  expect report(takeoff_of([north]), [north, wall("N", 3, 10)])[0]
+    == "30.00 They counted this twice (differs)"
+  expect report(takeoff_of([north]), [north, wall("N", 15, 2)])[0]
+    == "30.00 You never measured this (differs)"
+}
+
 test "a second window is a double count just when it's in the same place" (seed: u32) {
   var rng = random.new(seed)
   places = alike_places(edit rng)

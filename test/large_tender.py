@@ -4,6 +4,7 @@
 It has 2,000 items, and ten bidders query one of them with as many rows as they may. Those rows have
 long names that are all alike, which is the most work that matching can be given.
 """
+import csv
 import json
 import os
 import re
@@ -49,7 +50,7 @@ def issue_bill():
     details = {"title": "School", "client": "Council", "queries_close": "2999-01-01T12:00:00Z"}
     estimator.call("preparing/start", details=details)
     lines = [f"F1,Masonry,Brickwork,m2,A-1,{PLACE},1,10,,3"] * ROWS
-    lines += [f"G{item},Roof,Deck,m2,A-2,Bay {bay},1,4,5" for item in range(1999) for bay in range(5)]
+    lines += [f"E{item},Roof,Deck,m2,A-2,Bay {bay},1,4,5" for item in range(1999) for bay in range(5)]
     estimator.call("importing/add_items", text="\n".join(lines))
     estimator.call("preparing/issue", seen=estimator.call("bill/whole")["items"])
     return estimator
@@ -74,7 +75,10 @@ def review_and_publish(estimator):
     estimator.call("deciding/adopt", id=query_id, seen=findings[0]["pair"])
     estimator.call("publishing/publish", seen=estimator.call("publishing/pending"))
     items = Person().call("bill/whole")["items"]
-    assert len(items) == 2000 and items[0]["quantity"] == 9003
+    assert len(items) == 2000 and items[-1]["quantity"] == 9003
+    with urllib.request.urlopen(f"{URL}/bill.csv", timeout=60) as reply:
+        lines = list(csv.reader(reply.read().decode("utf-8-sig").splitlines()))
+    assert [cells[0] for cells in lines[1:]] == [item["reference"] for item in items]
 
 
 settings = {"ADMIN_EMAIL": "eve@example.com", "ADMIN_PASSWORD": PASSWORD, "SMTP": "log"}

@@ -31,6 +31,8 @@ pub fn describe(reference: Str, item: Item) -> BillItem {
 
 // F2 comes before F10.
 pub fn in_order(items: [(Text, Item)]) -> List<BillItem> {
+  claim is_permutation(result, items.map(((reference, item)) => describe(reference, item)))
+
   var described = items.map(((reference, item)) => describe(reference, item))
   text_order.sort_by(edit described, item => item.reference)
   described

@@ -5,22 +5,30 @@ import server/http { Anyone, NoLimit, Request }
 import server/sheets
 import server/verbs { Verbs }
 import ./access
-import ./bill
-import ./state { State, database }
+import ./bill { BillItem }
+import ./state { Correction, State, database }
 
 pub fn add_route(edit router: backend.Router) {
   router.read("GET /bill.csv", (_: Anyone<NoLimit>, request: Request) => {
-    database.read(request, db => sheets.download("bill.csv", public_sheet(db)))
+    database.read(request, db => response(db))
   })
 }
 
-pub fn public_sheet(db: State) -> csv.Writer {
+// privacy.stet proves that this gives away no secret, so the route mustn't add to it.
+pub fn response(db: State) -> http.Response { sheets.download("bill.csv", public_sheet(db)) }
+
+fn public_sheet(db: State) -> csv.Writer {
+  items = bill.in_order(access.items(db, none))
+  sheet_of(items.map(item => (item, access.corrections_of(db, item.reference))))
+}
+
+fn sheet_of(items: [(BillItem, List<(Int, Correction)>)]) -> csv.Writer {
   var sheet = csv.Writer.for_people(',')
   sheet.write_row([
     "Ref", "Section", "Description", "Unit", "Quantity", "As issued", "Corrected by",
   ])
-  for item in bill.in_order(access.items(db, none)) {
-    addenda = access.corrections_of(db, item.reference).map(((number, _)) => "Addendum {number}")
+  for (item, corrections) in items {
+    addenda = corrections.map(((number, _)) => "Addendum {number}")
     cells: List<Text> = [
       item.reference,
       item.section,

@@ -92,10 +92,13 @@ pub fn open_own<T>(user: User, stored: Private<T>) -> read T? {
   stored.read(private_rows.read_as(user.id))
 }
 
+pub fn own_rows(db: State, user: User) -> List<(QueryKey, Private<Query>)> {
+  db.queries.all().under(user.id).to_list()
+}
+
 // Each comes with its number.
 pub fn own_queries(db: State, user: User) -> List<(Int, Query)> {
-  rows = db.queries.all().under(user.id).to_list()
-  rows.filter_map(((key, stored)) => (key.1, try open_own(user, stored)))
+  own_rows(db, user).filter_map(((key, stored)) => (key.1, try open_own(user, stored)))
 }
 
 pub fn own_query(db: State, user: User, number: Int) -> Query {

@@ -1,6 +1,8 @@
-// Proves that what the estimator hasn't published makes no difference to what anyone else reads.
-// Nothing calls this code.
-import server/backend { Now, User }
+// Proves that other bidders' queries, and what the estimator hasn't published, make no difference
+// to what anyone else reads or may do. Nothing calls this code.
+import server/backend { Now, Tx, User }
+import ../share/inputs { Working }
+import ./access
 import ./addenda
 import ./bill
 import ./download
@@ -88,11 +90,93 @@ pub fn draft_tells_nothing(db: State, other: State, user: User?, reference: Text
   proof_only(identical(bills.0, bills.1) and identical(one, two) and identical(sheets.0, sheets.1))
 }
 
-pub fn own_queries_tell_nothing_early(db: State, other: State, user: User) -> ProofOnly<Bool>
-    fails nothing {
-  claim result
+// ## A bidder's own queries
+// Each of these supposes only that the bidder's own queries are the same in both states.
 
+pub fn own_queries_tell_nothing(db: State, other: State, user: User) -> ProofOnly<Bool>
+    fails nothing {
+  claim if have_same_queries(db, other, user) { result }
+
+  changed = with_secrets_of(db, other)
+  proof own_queries_agree(db, changed, user)
   one = outcome(() => queries.mine(user, db))
-  two = outcome(() => queries.mine(user, with_work_of(db, other)))
+  two = outcome(() => queries.mine(user, changed))
   proof_only(identical(one, two))
+}
+
+// A write gets the same answer, and leaves two states that the bidder still can't tell apart. So
+// no series of calls tells them any more than one does.
+pub fn raising_tells_nothing(
+  edit db: State,
+  edit other: State,
+  user: User,
+  edit tx: Tx,
+  reference: Text,
+  working: Working,
+) -> ProofOnly<Bool> fails nothing {
+  claim if have_same_queries(old db, old other, user) { result }
+
+  other = with_secrets_of(db, other)
+  proof own_queries_agree(db, other, user)
+  one = outcome(() => queries.raise(user, edit db, edit tx, reference, working))
+  two = outcome(() => queries.raise(user, edit other, edit tx, reference, working))
+  proof_only(identical(one, two) and look_alike(db, other, user) and identical(tx, old tx))
+}
+
+pub fn withdrawing_tells_nothing(
+  edit db: State,
+  edit other: State,
+  user: User,
+  edit tx: Tx,
+  number: Int,
+) -> ProofOnly<Bool> fails nothing {
+  claim if have_same_queries(old db, old other, user) { result }
+
+  other = with_secrets_of(db, other)
+  one = outcome(() => queries.withdraw(user, edit db, edit tx, number))
+  two = outcome(() => queries.withdraw(user, edit other, edit tx, number))
+  proof_only(identical(one, two) and look_alike(db, other, user) and identical(tx, old tx))
+}
+
+spec fn have_same_queries(db: State, other: State, user: User) -> Bool {
+  every number: Int {
+    identical(db.queries.row((user.id, number)), other.queries.row((user.id, number)))
+  }
+}
+
+spec fn look_alike(db: State, other: State, user: User) -> Bool {
+  identical(other, with_secrets_of(db, other)) and have_same_queries(db, other, user)
+}
+
+// Two walks that are in order and have the same rows are the same list.
+proof fn own_queries_agree(db: State, other: State, user: User) {
+  claim if have_same_queries(db, other, user) {
+    identical(access.own_queries(db, user), access.own_queries(other, user))
+  }
+
+  if have_same_queries(db, other, user) {
+    a = access.own_rows(db, user)
+    b = access.own_rows(other, user)
+    prove every (key, stored) in a {
+      key.0 == user.id and identical(db.queries.row(key), some(stored))
+    }
+
+    prove every (key, stored) in b {
+      key.0 == user.id and identical(other.queries.row(key), some(stored))
+    }
+
+    prove every (key, stored) in a { identical(other.queries.row(key), some(stored)) }
+    prove every (key, stored) in b { identical(db.queries.row(key), some(stored)) }
+    prove every x in a {
+      any y in b { identical(x, y) }
+    }
+
+    prove every x in b {
+      any y in a { identical(x, y) }
+    }
+
+    prove a.strictly_sorted((x, y) => x.0 < y.0)
+    prove b.strictly_sorted((x, y) => x.0 < y.0)
+    same_members_sorted(a, b, (x, y) => x.0 < y.0)
+  }
 }

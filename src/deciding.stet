@@ -23,6 +23,8 @@ const row_changed = "That row has changed since you saw it. Have another look."
 
 // `seen` comes from the browser, so it only picks out one of the pairs that are there now.
 export mutation adopt(staff: Staff, edit db: State, id: QueryId, seen: Seen<Pair>) {
+  claim if (old db).is_issued() { db.differs_only_privately(old db) }
+
   sent = waiting_query(db, staff, id)
   measured = access.measurements(db, staff, sent.reference)
   pair = comparison.ranked(measured, sent.rows).first_where(it => it == seen.value)
@@ -32,6 +34,8 @@ export mutation adopt(staff: Staff, edit db: State, id: QueryId, seen: Seen<Pair
 
 // Puts a row back as it was published.
 export mutation undo(staff: Staff, edit db: State, reference: Text, seen: Seen<Line>) {
+  claim if (old db).is_issued() { db.differs_only_privately(old db) }
+
   measured = access.measurements(db, staff, reference)
   line = measured.lines.first_where(it => it == seen.value) else fail calls.invalid(row_changed)
   restored = measured.with_working_row(line.id, line.published)
@@ -39,6 +43,8 @@ export mutation undo(staff: Staff, edit db: State, reference: Text, seen: Seen<L
 }
 
 export mutation decide(staff: Staff, edit db: State, id: QueryId, verdict: Verdict, note: Note) {
+  claim db.differs_only_privately(old db)
+
   sent = waiting_query(db, staff, id)
   if db.decisions.has(id.to_key()) { fail calls.invalid("That query has already been decided.") }
   if verdict is :declined and note.is_blank() {
@@ -55,6 +61,8 @@ export mutation decide(staff: Staff, edit db: State, id: QueryId, verdict: Verdi
 
 // allow(mass-assignment): The decision from the browser is only compared, and is never saved.
 export mutation reopen(staff: Staff, edit db: State, id: QueryId, seen: Seen<Decision?>) {
+  claim db.differs_only_privately(old db)
+
   _ = waiting_query(db, staff, id)
   seen.check_unchanged(access.unsent_decision(db, staff, id.to_key()))
   db.decisions.remove(id.to_key())

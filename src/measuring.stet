@@ -19,6 +19,8 @@ export mutation save(
   reference: Text,
   change: Edit<List<Entry>>,
 ) -> List<Entry> {
+  claim if (old db).is_issued() { db.differs_only_privately(old db) }
+
   saved = access.measurements(db, staff, reference)
   typed = change.over(saved.entries())
   if Set.of(typed.map(entry => entry.id)).size < typed.size {

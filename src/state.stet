@@ -84,6 +84,12 @@ pub fn State.takes_queries(self, now: Moment) -> Bool {
   @is_issued() and @tender is some(tender) and now < tender.details.queries_close
 }
 
+// Whether the two are the same in all but the estimator's measurements and unsent decisions, which
+// privacy.stet proves that nobody else can notice.
+pub spec fn State.differs_only_privately(self, other: State) -> Bool {
+  identical(self, State { ..other, takeoffs: @takeoffs, decisions: @decisions })
+}
+
 pub const database = saved_state.Database<State>.new()
 
 // Users sign in with an email address that they've shown is theirs. Their session is in a cookie.

@@ -11,6 +11,10 @@ pub data Pair { line: Line?, theirs: Row?, position: Int? }
 fn Pair.published(self) -> Row? { (try @line).published }
 fn Pair.working(self) -> Row? { (try @line).working }
 
+pub fn Pair.is_from(self, lines: [Line]) -> Bool {
+  if @line is some(line) { lines.has(line) } else { true }
+}
+
 // How much adopting the bidder's side would add to her total.
 pub fn Pair.gap(self) -> Quantity { quantity_of(@theirs) - quantity_of(@working()) }
 
@@ -66,12 +70,26 @@ pub fn Pair.proposal(self) -> Proposal {
 pub fn ranked(measured: Takeoff, theirs: [Row]) -> List<Pair> {
   // However the rows are matched, the differences add up to exactly the gap.
   claim result.sum(pair => pair.gap()) == measure.total(theirs) - measured.working_total()
+  claim has_just(result, measured.lines, theirs)
+  claim every pair in result { pair.is_from(measured.lines) }
 
   // A tie goes to the earlier line, so those that she has removed go last.
   lines = measured.lines.sorted_by(line => line.working is none)
   ours = lines.map(line => line.identity())
   pairs = pair_up(lines, theirs, matching.partners(ours, theirs))
+  prove pairs.sum(pair => pair.gap()) == measure.total(theirs) - measured.working_total()
+  prove has_just(pairs, measured.lines, theirs)
   pairs.sorted_by(pair => (-pair.effect().abs(), pair.id()))
+}
+
+// Whether the pairs have each of her lines and each of the bidder's rows once, and no others.
+pub spec fn has_just(pairs: [Pair], lines: [Line], theirs: [Row]) -> Bool {
+  (every line: Line {
+    pairs.count(pair => pair.line == line) == lines.count(it => it == line)
+  })
+    and every row: Row {
+      pairs.count(pair => pair.theirs == row) == theirs.count(it => it == row)
+    }
 }
 
 // This doesn't trust `partners`. A row is taken out of `unpaired` as it's used, so it can't be used
@@ -79,21 +97,39 @@ pub fn ranked(measured: Takeoff, theirs: [Row]) -> List<Pair> {
 fn pair_up(lines: [Line], theirs: [Row], partners: [Int?]) -> List<Pair> {
   claim result.sum(pair => pair.gap())
     == measure.total(theirs) - lines.sum(line => quantity_of(line.working))
+  claim has_just(result, lines, theirs)
+  claim every pair in result { pair.is_from(lines) }
 
   var unpaired: List<Row?> = theirs.map(row => some(copy row)), pairs = List<Pair>()
   for index, line in lines {
     invariant pairs.sum(pair => pair.gap()) + unpaired.sum(row => quantity_of(row))
       == measure.total(theirs) - lines[..index].sum(done => quantity_of(done.working))
+    invariant every ours: Line {
+      pairs.count(pair => pair.line == ours) == lines[..index].count(it => it == ours)
+    }
+
+    invariant every row: Row {
+      pairs.count(pair => pair.theirs == row) + unpaired.count(it => it == row)
+        == theirs.count(it => it == row)
+    }
 
     position = partners.get(index) else none
     partner = if position is some(at) { unpaired[at].take() } else { none }
     pairs.push(Pair { line, theirs: partner, position })
   }
 
-  spec paired_gap = pairs.sum(pair => pair.gap())
+  spec paired = pairs
   for position, row in unpaired {
     invariant pairs.sum(pair => pair.gap())
-      == paired_gap + unpaired[..position].sum(done => quantity_of(done))
+      == paired.sum(pair => pair.gap()) + unpaired[..position].sum(done => quantity_of(done))
+    invariant every ours: Line {
+      pairs.count(pair => pair.line == ours) == lines.count(it => it == ours)
+    }
+
+    invariant every left: Row {
+      pairs.count(pair => pair.theirs == left)
+        == paired.count(pair => pair.theirs == left) + unpaired[..position].count(it => it == left)
+    }
 
     if row is not none { pairs.push(Pair { line: none, theirs: row, position }) }
   }
@@ -164,9 +200,20 @@ table differing(count: Bool, length: Bool, width: Bool, depth: Bool) -> Str {
 // Returns her take-off with the bidder's side of `pair` in it. A row that she already has keeps her
 // own name for it, so that it matches other bidders' rows as it did before.
 pub fn adopt(measured: Takeoff, pair: Pair) -> Takeoff {
+  require pair.is_from(measured.lines)
+  claim result.working_total() == measured.working_total() + pair.gap()
+  claim result.published_total() == measured.published_total()
+
+  // The line that it changes or adds remembers what was published, which is what undoing needs.
+  claim every line in result.lines {
+    measured.lines.has(line)
+      or (line.published == pair.line?.published
+        and quantity_of(line.working) == quantity_of(pair.theirs))
+  }
+
   line = pair.line else return measured.with_new_row(pair.theirs else return measured)
   named = line.identity()
-  measured.with_working_row(line.id, pair.theirs.map(row => Row {
+  measured.with_working_row(line, pair.theirs.map(row => Row {
     ..row,
     drawing: named.drawing,
     location: named.location,

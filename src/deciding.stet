@@ -38,7 +38,7 @@ export mutation undo(staff: Staff, edit db: State, reference: Text, seen: Seen<L
 
   measured = access.measurements(db, staff, reference)
   line = measured.lines.first_where(it => it == seen.value) else fail calls.invalid(row_changed)
-  restored = measured.with_working_row(line.id, line.published)
+  restored = measured.with_working_row(line, line.published)
   measuring.store_takeoff(edit db, staff, reference, restored)
 }
 

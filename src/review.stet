@@ -1,6 +1,6 @@
 // What the estimator sees as she reviews queries.
 import server/backend { Staff }
-import ../share/measure { Quantity, Row }
+import ../share/measure { Quantity, Row, quantity_of }
 import ./access
 import ./account
 import ./bill { BillItem }
@@ -61,6 +61,21 @@ pub data Finding {
   seconded_by: List<Text>,
 }
 
+spec fn Finding.effect_left(self) -> Quantity {
+  if @standing is :differs { @effect } else { 0 }
+}
+
+// Its effect is the difference between the two rows that are on the screen.
+spec fn Finding.is_as_shown(self) -> Bool {
+  @effect == quantity_of(@pair.theirs) - quantity_of(@ours) and match @standing {
+    :differs => @effect != 0 and @ours == @pair.line?.working
+    :adopted => @effect != 0
+      and @ours == @pair.line?.published
+      and quantity_of(@pair.line?.working) == quantity_of(@pair.theirs)
+    :agrees => @effect == 0
+  }
+}
+
 pub data Review {
   summary: Summary,
   item: BillItem,
@@ -70,6 +85,23 @@ pub data Review {
 }
 
 export query one(staff: Staff, db: State, id: QueryId) -> Review {
+  // The screen is sent the saved rows, each of them once, and their totals.
+  spec saved = access.query_to_review(db, staff, id.to_key())
+  spec hers = access.measurements(db, staff, saved.reference)
+  claim if succeeds {
+    comparison.has_just(result.findings.map(finding => finding.pair), hers.lines, saved.rows)
+      and result.summary.total == measure.total(saved.rows)
+      and result.working_total == hers.working_total()
+      and result.item.quantity == db.items.row(saved.reference)?.quantity
+  }
+
+  // The differences that are left add up to the gap between those totals.
+  claim if succeeds {
+    result.findings.all(finding => finding.is_as_shown())
+      and result.findings.sum(finding => finding.effect_left())
+        == result.summary.total - result.working_total
+  }
+
   sent = access.query_to_review(db, staff, id.to_key())
   measured = access.measurements(db, staff, sent.reference)
   pairs = comparison.ranked(measured, sent.rows)
@@ -96,6 +128,8 @@ fn Rival.new(name: Str, pairs: [Pair]) -> Rival {
 }
 
 fn Finding.new(pair: Pair, pairs: [Pair], rivals: [Rival]) -> Finding {
+  claim result.pair == pair and result.effect_left() == pair.gap() and result.is_as_shown()
+
   (standing, proposal) = (pair.standing(), pair.proposal())
   seconders = rivals.filter(rival => standing is not :agrees and rival.proposals.has(proposal))
   Finding {

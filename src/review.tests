@@ -138,7 +138,7 @@ test "whatever she adopts or removes, the review never takes two places for one"
 
     pair = rng.choice(comparison.ranked(measured, sides[rng.between(1, 2)])) else never
     measured = if rng.chance(0.3) and pair.line is some(line) {
-      measured.with_working_row(line.id, none)
+      measured.with_working_row(line, none)
     } else {
       comparison.adopt(measured, pair)
     }

@@ -32,34 +32,59 @@ pub fn Takeoff.entries(self) -> List<Entry> {
 
 // Returns this take-off with `entries` as its working rows.
 pub fn Takeoff.edited(self, entries: [Entry]) -> Takeoff {
-  published = Map.of(@lines, line => (line.id, line.published))
-  kept_ids = Set.of(entries.map(entry => entry.id))
-  kept = entries.map(entry => Line {
-    id: entry.id,
-    published: published.get(entry.id) else none,
-    working: entry.row,
-  })
+  claim result.published_total() == @published_total()
+  claim result.working_total() == entries.sum(entry => entry.row.quantity())
 
-  removed = @lines
-    .filter(line => line.published is not none and not kept_ids.has(line.id))
-    .map(line => Line { ..line, working: none })
+  // A line is taken out of `left_out` as it's used, so no published row is lost or repeated.
+  var left_out = copy @lines, lines = List<Line>()
+  for index, entry in entries {
+    invariant published_in(lines) + published_in(left_out) == @published_total()
+    invariant working_in(lines) == entries[..index].sum(done => done.row.quantity())
 
-  Takeoff { lines: kept + removed }
+    position = left_out.find_where(line => line.id == entry.id)
+    published = if position is some(at) { left_out.remove(at).published } else { none }
+    lines.push(Line { id: entry.id, published, working: entry.row })
+  }
+
+  spec kept = lines
+  for index, line in left_out {
+    invariant published_in(lines) == published_in(kept) + published_in(left_out[..index])
+    invariant working_in(lines) == working_in(kept)
+
+    if line.published is not none { lines.push(Line { ..line, working: none }) }
+  }
+
+  Takeoff { lines }
 }
 
+spec fn published_in(lines: [Line]) -> Quantity { lines.sum(line => quantity_of(line.published)) }
+spec fn working_in(lines: [Line]) -> Quantity { lines.sum(line => quantity_of(line.working)) }
+
 pub fn Takeoff.with_new_row(self, row: Row) -> Takeoff {
+  claim result.published_total() == @published_total()
+  claim result.working_total() == @working_total() + row.quantity()
+
   ids = Set.of(@lines.map(line => line.id))
   var id = 0
   while ids.has(id) { id += 1 }
   Takeoff { lines: @lines + [Line { id, working: row }] }
 }
 
-// Sets or removes one line's working row.
-pub fn Takeoff.with_working_row(self, id: Int, working: Row?) -> Takeoff {
-  lines = @lines.filter_map(line => {
-    if line.id != id { return some(copy line) }
-    if line.published is none and working is none { none } else { some(Line { ..line, working }) }
-  })
+// Sets or removes the working row of one of its lines.
+pub fn Takeoff.with_working_row(self, line: Line, working: Row?) -> Takeoff {
+  require @lines.has(line)
+  claim result.published_total() == @published_total()
+  claim result.working_total()
+    == @working_total() - quantity_of(line.working) + quantity_of(working)
+  claim every other in result.lines { @lines.has(other) or other == Line { ..line, working } }
+
+  at = @lines.find(line) else never
+  var lines = copy @lines
+  if line.published is none and working is none {
+    lines.remove(at)
+  } else {
+    lines[at] = Line { ..line, working }
+  }
 
   Takeoff { lines }
 }

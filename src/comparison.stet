@@ -2,7 +2,7 @@
 import ../share/measure { Dimension, Quantity, Row, quantity_of }
 import ./matching
 import ./places { PlaceName }
-import ./takeoff { Line, Takeoff }
+import ./takeoff { Line, Takeoff, published_in, working_in }
 
 // One of her lines and the bidder's row for the same thing. Either may be missing. `position` is
 // where the bidder's row is in their query.
@@ -201,8 +201,8 @@ table differing(count: Bool, length: Bool, width: Bool, depth: Bool) -> Str {
 // own name for it, so that it matches other bidders' rows as it did before.
 pub fn adopt(measured: Takeoff, pair: Pair) -> Takeoff {
   require pair.is_from(measured.lines)
-  claim result.working_total() == measured.working_total() + pair.gap()
-  claim result.published_total() == measured.published_total()
+  claim working_in(result.lines) == working_in(measured.lines) + pair.gap()
+  claim published_in(result.lines) == published_in(measured.lines)
 
   // The line that it changes or adds remembers what was published, which is what undoing needs.
   claim every line in result.lines {

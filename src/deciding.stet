@@ -3,12 +3,13 @@ import calls { Seen }
 import server/backend { Staff }
 import server/private_rows { Private }
 import ../share/inputs { Note }
+import ../share/measure { Quantity, quantity_of }
 import ./access
 import ./comparison { Pair }
 import ./measuring
 import ./review { QueryId }
 import ./state { Decision, Query, State, Verdict, office }
-import ./takeoff { Line }
+import ./takeoff { Line, working_in }
 
 fn waiting_query(db: State, staff: Staff, id: QueryId) -> Query {
   sent = access.query_to_review(db, staff, id.to_key())
@@ -19,11 +20,20 @@ fn waiting_query(db: State, staff: Staff, id: QueryId) -> Query {
   }
 }
 
+pub spec fn her_total(db: State, staff: Staff, reference: Str) -> Quantity {
+  working_in(access.measurements(db, staff, reference).lines)
+}
+
 const row_changed = "That row has changed since you saw it. Have another look."
 
 // `seen` comes from the browser, so it only picks out one of the pairs that are there now.
 export mutation adopt(staff: Staff, edit db: State, id: QueryId, seen: Seen<Pair>) {
   claim if (old db).is_issued() { db.differs_only_privately(old db) }
+  claim identical(db.queries, old db.queries)
+  claim if succeeds {
+    reference = access.query_to_review(db, staff, id.to_key()).reference
+    her_total(db, staff, reference) == her_total(old db, staff, reference) + seen.value.gap()
+  }
 
   sent = waiting_query(db, staff, id)
   measured = access.measurements(db, staff, sent.reference)
@@ -35,6 +45,13 @@ export mutation adopt(staff: Staff, edit db: State, id: QueryId, seen: Seen<Pair
 // Puts a row back as it was published.
 export mutation undo(staff: Staff, edit db: State, reference: Text, seen: Seen<Line>) {
   claim if (old db).is_issued() { db.differs_only_privately(old db) }
+  claim identical(db.queries, old db.queries)
+  claim if succeeds {
+    her_total(db, staff, reference)
+      == her_total(old db, staff, reference)
+        - quantity_of(seen.value.working)
+        + quantity_of(seen.value.published)
+  }
 
   measured = access.measurements(db, staff, reference)
   line = measured.lines.first_where(it => it == seen.value) else fail calls.invalid(row_changed)

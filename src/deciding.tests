@@ -1,7 +1,8 @@
 import tasks
 import server/scenarios { TestClient }
+import ../share/measure { wall }
 import ./main { play }
-import ./measuring { issued, quantities }
+import ./measuring { her_rows, issued, quantities, remeasure }
 import ./queries { querying }
 import ./review { review_of }
 
@@ -34,6 +35,18 @@ test "rows are adopted and undone one at a time, and the bill stays as it was" {
     eve.send(undoing(eve, "ash", 0))
     expect review_of(eve, "ash").working_total == 98.5
     for rank in [1, 2] { eve.send(undoing(eve, "ash", rank)) }
+    expect review_of(eve, "ash").working_total == 100
+  })
+}
+
+test "undoing a row that she had already edited goes back to the published one" {
+  play(() => {
+    (eve, _) = (issued(), querying("ash"))
+    remeasure(eve, "F1", [wall("North wall", 15, 3)] + her_rows()[1..])
+    expect review_of(eve, "ash").working_total == 103
+    eve.send(adopting(eve, "ash", 2))
+    expect review_of(eve, "ash").working_total == 101.5
+    eve.send(undoing(eve, "ash", 2))
     expect review_of(eve, "ash").working_total == 100
   })
 }

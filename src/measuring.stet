@@ -6,7 +6,7 @@ import ../share/inputs { Billed, Entry }
 import ../share/measure { Quantity }
 import ./access
 import ./state { Item, State, office }
-import ./takeoff { Takeoff }
+import ./takeoff { Takeoff, working_in }
 
 export query entries(staff: Staff, db: State, reference: Text) -> List<Entry> {
   _ = access.item_to_manage(db, staff, reference)
@@ -34,6 +34,16 @@ export mutation save(
 // Every change to her working rows is saved by this. A draft's quantity follows them at once, but
 // an issued one waits for an addendum.
 pub fn store_takeoff(edit db: State, staff: Staff, reference: Str, measured: Takeoff) {
+  claim if succeeds {
+    working_in(access.measurements(db, staff, reference).lines) == working_in(measured.lines)
+  }
+
+  claim if succeeds and (old db).is_issued() {
+    identical(access.measurements(db, staff, reference), measured)
+  }
+
+  claim identical(db.queries, old db.queries)
+
   item = access.item_to_manage(db, staff, reference)
   if measure.problem(measured.working_rows(), item.details.unit) is some(reason) {
     fail calls.invalid(reason)

@@ -6,6 +6,7 @@ import ./account
 import ./bill { BillItem }
 import ./comparison { Pair, Proposal, Standing }
 import ./state { Decision, Query, QueryKey, State, Status }
+import ./takeoff { working_in }
 
 pub data QueryId { bidder_id: Text, number: Int }
 
@@ -66,7 +67,7 @@ spec fn Finding.effect_left(self) -> Quantity {
 }
 
 // Its effect is the difference between the two rows that are on the screen.
-spec fn Finding.is_as_shown(self) -> Bool {
+pub spec fn Finding.is_as_shown(self) -> Bool {
   @effect == quantity_of(@pair.theirs) - quantity_of(@ours) and match @standing {
     :differs => @effect != 0 and @ours == @pair.line?.working
     :adopted => @effect != 0
@@ -91,7 +92,8 @@ export query one(staff: Staff, db: State, id: QueryId) -> Review {
   claim if succeeds {
     comparison.has_just(result.findings.map(finding => finding.pair), hers.lines, saved.rows)
       and result.summary.total == measure.total(saved.rows)
-      and result.working_total == hers.working_total()
+      and result.working_total == working_in(hers.lines)
+      and result.item.reference == saved.reference
       and result.item.quantity == db.items.row(saved.reference)?.quantity
   }
 

@@ -24,6 +24,13 @@ pub data Takeoff { lines: List<Line> = [] }
 pub fn Takeoff.published_total(self) -> Quantity { @lines.sum(line => quantity_of(line.published)) }
 pub fn Takeoff.working_total(self) -> Quantity { @lines.sum(line => quantity_of(line.working)) }
 
+// Claims use these in place of the two above, since a spec function's sum can't overflow.
+pub spec fn published_in(lines: [Line]) -> Quantity {
+  lines.sum(line => quantity_of(line.published))
+}
+
+pub spec fn working_in(lines: [Line]) -> Quantity { lines.sum(line => quantity_of(line.working)) }
+
 pub fn Takeoff.working_rows(self) -> List<Row> { @lines.filter_map(line => line.working) }
 
 pub fn Takeoff.entries(self) -> List<Entry> {
@@ -32,13 +39,13 @@ pub fn Takeoff.entries(self) -> List<Entry> {
 
 // Returns this take-off with `entries` as its working rows.
 pub fn Takeoff.edited(self, entries: [Entry]) -> Takeoff {
-  claim result.published_total() == @published_total()
-  claim result.working_total() == entries.sum(entry => entry.row.quantity())
+  claim published_in(result.lines) == published_in(@lines)
+  claim working_in(result.lines) == entries.sum(entry => entry.row.quantity())
 
   // A line is taken out of `left_out` as it's used, so no published row is lost or repeated.
   var left_out = copy @lines, lines = List<Line>()
   for index, entry in entries {
-    invariant published_in(lines) + published_in(left_out) == @published_total()
+    invariant published_in(lines) + published_in(left_out) == published_in(@lines)
     invariant working_in(lines) == entries[..index].sum(done => done.row.quantity())
 
     position = left_out.find_where(line => line.id == entry.id)
@@ -57,12 +64,9 @@ pub fn Takeoff.edited(self, entries: [Entry]) -> Takeoff {
   Takeoff { lines }
 }
 
-spec fn published_in(lines: [Line]) -> Quantity { lines.sum(line => quantity_of(line.published)) }
-spec fn working_in(lines: [Line]) -> Quantity { lines.sum(line => quantity_of(line.working)) }
-
 pub fn Takeoff.with_new_row(self, row: Row) -> Takeoff {
-  claim result.published_total() == @published_total()
-  claim result.working_total() == @working_total() + row.quantity()
+  claim published_in(result.lines) == published_in(@lines)
+  claim working_in(result.lines) == working_in(@lines) + row.quantity()
 
   ids = Set.of(@lines.map(line => line.id))
   var id = 0
@@ -73,9 +77,9 @@ pub fn Takeoff.with_new_row(self, row: Row) -> Takeoff {
 // Sets or removes the working row of one of its lines.
 pub fn Takeoff.with_working_row(self, line: Line, working: Row?) -> Takeoff {
   require @lines.has(line)
-  claim result.published_total() == @published_total()
-  claim result.working_total()
-    == @working_total() - quantity_of(line.working) + quantity_of(working)
+  claim published_in(result.lines) == published_in(@lines)
+  claim working_in(result.lines)
+    == working_in(@lines) - quantity_of(line.working) + quantity_of(working)
   claim every other in result.lines { @lines.has(other) or other == Line { ..line, working } }
 
   at = @lines.find(line) else never
@@ -91,7 +95,8 @@ pub fn Takeoff.with_working_row(self, line: Line, working: Row?) -> Takeoff {
 
 // Returns this take-off as it is once its working rows are behind the bill.
 pub fn Takeoff.settled(self) -> Takeoff {
-  claim result.published_total() == @working_total()
+  claim published_in(result.lines) == working_in(@lines)
+  claim working_in(result.lines) == working_in(@lines)
   claim every line in result.lines { line.published == line.working }
 
   var lines = List<Line>()

@@ -1,0 +1,59 @@
+// Proves that the review's Adopt and Undo do to her total just what the screen showed. These make
+// the calls that the page does. Nothing calls this code.
+import calls { Seen }
+import server/backend { Staff }
+import ../share/measure { quantity_of }
+import ./access
+import ./deciding
+import ./review { QueryId }
+import ./state { State }
+import ./takeoff { Line }
+
+pub fn adopting_adds_the_effect(staff: Staff, edit db: State, id: QueryId, rank: Int) -> Bool {
+  claim if succeeds { result }
+
+  shown = review.one(staff, db, id)
+  finding = shown.findings.get(rank) else return true
+  if finding.standing is not :differs { return true }
+
+  deciding.adopt(staff, edit db, id, Seen.of(finding.pair))
+  review.one(staff, db, id).working_total == shown.working_total + finding.effect
+}
+
+pub fn undoing_takes_off_the_effect(staff: Staff, edit db: State, id: QueryId, rank: Int) -> Bool {
+  claim if succeeds { result }
+
+  shown = review.one(staff, db, id)
+  finding = shown.findings.get(rank) else return true
+  if finding.standing is not :adopted { return true }
+
+  line = finding.pair.line else return false
+  deciding.undo(staff, edit db, shown.item.reference, Seen.of(line))
+  review.one(staff, db, id).working_total == shown.working_total - finding.effect
+}
+
+// Undoing puts a row back as it was published, so this is about one that she hadn't already edited.
+pub fn undoing_restores_the_total(
+  staff: Staff,
+  edit db: State,
+  id: QueryId,
+  rank: Int,
+  changed: Line,
+) -> Bool {
+  claim if succeeds { result }
+
+  shown = review.one(staff, db, id)
+  pair = shown.findings.get(rank)?.pair else return true
+  if not db.is_issued() or pair.line?.published != pair.line?.working { return true }
+
+  // `undo` refuses a line that she doesn't have, so this leaves the one that adopting made.
+  if access.measurements(db, staff, shown.item.reference).lines.has(changed) { return true }
+
+  deciding.adopt(staff, edit db, id, Seen.of(pair))
+
+  deciding.undo(staff, edit db, shown.item.reference, Seen.of(changed))
+
+  prove changed.published == pair.line?.published
+    and quantity_of(changed.working) == quantity_of(pair.theirs)
+  review.one(staff, db, id).working_total == shown.working_total
+}

@@ -3,13 +3,13 @@ import calls { Seen }
 import server/backend { Staff }
 import server/private_rows { Private }
 import ../share/inputs { Note }
-import ../share/measure { Quantity, quantity_of }
+import ../share/measure { quantity_of }
 import ./access
 import ./comparison { Pair }
-import ./measuring
+import ./measuring { her_total }
 import ./review { QueryId }
 import ./state { Decision, Query, State, Verdict, office }
-import ./takeoff { Line, working_in }
+import ./takeoff { Line }
 
 fn waiting_query(db: State, staff: Staff, id: QueryId) -> Query {
   sent = access.query_to_review(db, staff, id.to_key())
@@ -18,10 +18,6 @@ fn waiting_query(db: State, staff: Staff, id: QueryId) -> Query {
     :withdrawn => fail calls.invalid("The bidder has withdrawn that query.")
     :answered(_) => fail calls.invalid("That query has already been answered.")
   }
-}
-
-pub spec fn her_total(db: State, staff: Staff, reference: Str) -> Quantity {
-  working_in(access.measurements(db, staff, reference).lines)
 }
 
 const row_changed = "That row has changed since you saw it. Have another look."

@@ -12,10 +12,28 @@ import ./takeoff { Line, Takeoff }
 
 // Adds every item in `text` to the draft, or none of them.
 export mutation add_items(staff: Staff, edit db: State, text: Text) {
+  claim identical(db, State {
+    ..old db,
+    items: db.items,
+    takeoffs: db.takeoffs,
+    decisions: db.decisions,
+  })
+
+  claim if succeeds { only_adds_drafts(old db, db) }
+
   _ = access.draft_tender(db, staff)
   items = read_items(text) catch problem { fail calls.invalid(problem.reason) }
   if items.is_empty() { fail calls.invalid("There are no items in that.") }
   for item in items { add_item(edit db, staff, item) }
+}
+
+pub spec fn only_adds_drafts(before: State, after: State) -> Bool {
+  after.items.has_same_origin(before.items) and every reference: Text {
+    identical(after.items.row(reference), before.items.row(reference))
+      or (before.items.row(reference) is none
+        and after.items.row(reference) is some(added)
+        and added.quantity == added.original)
+  }
 }
 
 data Imported { reference: Reference, details: ItemDetails, rows: List<Row> = [] }

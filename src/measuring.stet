@@ -31,18 +31,29 @@ export mutation save(
   typed
 }
 
+pub spec fn her_total(db: State, staff: Staff, reference: Str) -> Quantity {
+  working_in(access.measurements(db, staff, reference).lines)
+}
+
 // Every change to her working rows is saved by this. A draft's quantity follows them at once, but
 // an issued one waits for an addendum.
 pub fn store_takeoff(edit db: State, staff: Staff, reference: Str, measured: Takeoff) {
   claim if succeeds {
-    working_in(access.measurements(db, staff, reference).lines) == working_in(measured.lines)
+    her_total(db, staff, reference) == working_in(measured.lines)
   }
 
   claim if succeeds and (old db).is_issued() {
     identical(access.measurements(db, staff, reference), measured)
   }
 
-  claim identical(db.queries, old db.queries)
+  claim identical(db, State {
+    ..old db,
+    items: db.items,
+    takeoffs: db.takeoffs,
+    decisions: db.decisions,
+  })
+
+  claim if (old db).is_issued() { identical(db.items, old db.items) }
 
   item = access.item_to_manage(db, staff, reference)
   if measure.problem(measured.working_rows(), item.details.unit) is some(reason) {

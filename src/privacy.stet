@@ -1,11 +1,14 @@
 // Proves that other bidders' queries, and what the estimator hasn't published, make no difference
 // to what anyone else reads or may do. Nothing calls this code.
-import server/backend { Now, Tx, User }
+import calls { Seen }
+import server/backend { Now, Staff, Tx, User }
 import ../share/inputs { Working }
 import ./access
 import ./addenda
 import ./bill
 import ./download
+import ./measuring { her_total }
+import ./publishing { Pending }
 import ./queries
 import ./roles { Role }
 import ./state { State }
@@ -90,6 +93,33 @@ pub fn draft_tells_nothing(db: State, other: State, user: User?, reference: Text
   proof_only(identical(bills.0, bills.1) and identical(one, two) and identical(sheets.0, sheets.1))
 }
 
+// If her totals are the same, publishing saves the same addendum and the same bill, whoever asked,
+// whatever she decided and whichever rows are behind those totals.
+pub fn publishing_tells_nothing(
+  edit db: State,
+  edit other: State,
+  staff: Staff,
+  edit tx: Tx,
+  seen: Seen<Pending>,
+  other_seen: Seen<Pending>,
+) -> ProofOnly<Bool> {
+  spec has_same_totals = every reference: Text {
+    her_total(old db, staff, reference) == her_total(old other, staff, reference)
+  }
+
+  claim if succeeds and has_same_totals { result }
+
+  other = with_secrets_of(db, other)
+  publishing.publish(staff, edit db, edit tx, seen)
+  publishing.publish(staff, edit other, edit tx, other_seen)
+  proof_only(
+    db.tender == other.tender
+      and (every number: Int { db.addenda.row(number) == other.addenda.row(number) })
+      and (every key: (Text, Int) { db.corrections.row(key) == other.corrections.row(key) })
+      and every reference: Text { db.items.row(reference) == other.items.row(reference) }
+  )
+}
+
 // ## A bidder's own queries
 // Each of these supposes only that the bidder's own queries are the same in both states.
 
@@ -155,28 +185,12 @@ proof fn own_queries_agree(db: State, other: State, user: User) {
   }
 
   if have_same_queries(db, other, user) {
-    a = access.own_rows(db, user)
-    b = access.own_rows(other, user)
-    prove every (key, stored) in a {
-      key.0 == user.id and identical(db.queries.row(key), some(stored))
-    }
-
-    prove every (key, stored) in b {
-      key.0 == user.id and identical(other.queries.row(key), some(stored))
-    }
-
-    prove every (key, stored) in a { identical(other.queries.row(key), some(stored)) }
-    prove every (key, stored) in b { identical(db.queries.row(key), some(stored)) }
-    prove every x in a {
-      any y in b { identical(x, y) }
-    }
-
-    prove every x in b {
-      any y in a { identical(x, y) }
-    }
-
-    prove a.strictly_sorted((x, y) => x.0 < y.0)
-    prove b.strictly_sorted((x, y) => x.0 < y.0)
-    same_members_sorted(a, b, (x, y) => x.0 < y.0)
+    one = access.own_rows(db, user)
+    two = access.own_rows(other, user)
+    prove every (key, row) in one { key.0 == user.id and identical(db.queries.row(key), some(row)) }
+    prove every (key, row) in two { key.0 == user.id and identical(other.queries.row(key), some(row)) }
+    prove every row in one { any same in two { identical(row, same) } }
+    prove every row in two { any same in one { identical(row, same) } }
+    same_members_sorted(one, two, (a, b) => a.0 < b.0)
   }
 }

@@ -20,18 +20,40 @@ const queries_csv: Str = embed "sample_job/queries.csv"
 const day = 24h
 
 export mutation load(staff: Staff, edit db: State, edit tx: Tx) {
+  prepare(edit db, staff, tx.now)
+  publishing.release(edit db, staff, publishing.pending(staff, db), tx.now - day * 5)
+}
+
+// Issues the bill, adds the queries and accepts the first.
+fn prepare(edit db: State, staff: Staff, now: Moment) {
+  // The proofs of the rules go by these, since there are too many edits here to follow.
+  claim if succeeds { old db.tender is none and db.is_issued() }
+  claim identical(db.addenda, old db.addenda) and identical(db.corrections, old db.corrections)
+  claim if succeeds { importing.only_adds_drafts(old db, db) }
+  claim if succeeds { only_adds_waiting(staff, old db, db) }
+
   details = TenderDetails {
     title: "Alder Lane Primary School extension",
     client: "Wendle Borough Council",
-    queries_close: noon_on(tx.now + day * 14),
+    queries_close: noon_on(now + day * 14),
   }
 
   preparing.start(staff, edit db, details)
   importing.add_items(staff, edit db, bill_csv)
-  db.tender = Tender { details, issued_at: tx.now - day * 7 }
+  db.tender = Tender { details, issued_at: now - day * 7 }
 
-  ids = add_queries(edit db, staff, read_queries(db, tx.now - day * 6))
-  accept_and_publish(edit db, staff, ids[0], tx.now - day * 5)
+  ids = add_queries(edit db, staff, read_queries(db, now - day * 6))
+  accept(edit db, staff, ids[0])
+}
+
+spec fn only_adds_waiting(staff: Staff, before: State, after: State) -> Bool {
+  after.queries.has_same_origin(before.queries) and every key: QueryKey {
+    identical(after.queries.row(key), before.queries.row(key))
+      or (before.queries.row(key) is none
+        and after.queries.row(key) is some(added)
+        and added.owner == key.0
+        and access.open_as_estimator(staff, added).status is :waiting)
+  }
 }
 
 fn noon_on(moment: Moment) -> Moment {
@@ -69,17 +91,11 @@ fn read_queries(db: State, first_sent: Moment) -> List<SampleQuery> {
 
 // The bidders have no accounts, so nobody can sign in as one.
 fn add_queries(edit db: State, staff: Staff, samples: [SampleQuery]) -> List<QueryId> {
+  claim only_adds_waiting(staff, old db, db)
+
   var ids = List<QueryId>()
-  spec earlier = db.queries
   for sample in samples {
-    // The proofs of the rules about queries need to know that this only adds waiting ones.
-    invariant every key: QueryKey {
-      identical(db.queries.row(key), earlier.row(key))
-        or (earlier.row(key) is none
-          and db.queries.row(key) is some(added)
-          and added.owner == key.0
-          and access.open_as_estimator(staff, added).status is :waiting)
-    }
+    invariant only_adds_waiting(staff, old db, db)
 
     bidder_id: Text = "sample-{sample.bidder.cut(' ').0.lower_ascii()}"
     id = QueryId { bidder_id, number: db.queries.count_under(bidder_id) + 1 }
@@ -91,11 +107,10 @@ fn add_queries(edit db: State, staff: Staff, samples: [SampleQuery]) -> List<Que
   ids
 }
 
-fn accept_and_publish(edit db: State, staff: Staff, id: QueryId, at: Moment) {
+fn accept(edit db: State, staff: Staff, id: QueryId) {
   sent = access.query_to_review(db, staff, id.to_key())
   measured = access.measurements(db, staff, sent.reference)
   largest = comparison.ranked(measured, sent.rows)[0]
   deciding.adopt(staff, edit db, id, calls.Seen.of(largest))
   deciding.decide(staff, edit db, id, :accepted, "Thank you. The link had been left out.")
-  publishing.release(edit db, staff, publishing.pending(staff, db), at)
 }

@@ -26,6 +26,7 @@ const row_changed = "That row has changed since you saw it. Have another look."
 export mutation adopt(staff: Staff, edit db: State, id: QueryId, seen: Seen<Pair>) {
   claim if (old db).is_issued() { db.differs_only_privately(old db) }
   claim identical(db.queries, old db.queries)
+  claim if succeeds { state.stays_backed(old db, db) }
   claim if succeeds {
     reference = access.query_to_review(db, staff, id.to_key()).reference
     her_total(db, staff, reference) == her_total(old db, staff, reference) + seen.value.gap()
@@ -42,6 +43,7 @@ export mutation adopt(staff: Staff, edit db: State, id: QueryId, seen: Seen<Pair
 export mutation undo(staff: Staff, edit db: State, reference: Text, seen: Seen<Line>) {
   claim if (old db).is_issued() { db.differs_only_privately(old db) }
   claim identical(db.queries, old db.queries)
+  claim if succeeds { state.stays_backed(old db, db) }
   claim if succeeds {
     her_total(db, staff, reference)
       == her_total(old db, staff, reference)

@@ -19,12 +19,16 @@ export mutation add_items(staff: Staff, edit db: State, text: Text) {
     decisions: db.decisions,
   })
 
-  claim if succeeds { only_adds_drafts(old db, db) }
+  claim if succeeds { only_adds_drafts(old db, db) and state.stays_backed(old db, db) }
 
   _ = access.draft_tender(db, staff)
   items = read_items(text) catch problem { fail calls.invalid(problem.reason) }
   if items.is_empty() { fail calls.invalid("There are no items in that.") }
-  for item in items { add_item(edit db, staff, item) }
+  for item in items {
+    invariant not db.is_issued() and state.stays_backed(old db, db)
+
+    add_item(edit db, staff, item)
+  }
 }
 
 pub spec fn only_adds_drafts(before: State, after: State) -> Bool {
@@ -39,6 +43,8 @@ pub spec fn only_adds_drafts(before: State, after: State) -> Bool {
 data Imported { reference: Reference, details: ItemDetails, rows: List<Row> = [] }
 
 fn add_item(edit db: State, staff: Staff, item: Imported) {
+  proved require not db.is_issued()
+
   Imported { reference, details, rows } = item
   if db.items.has(reference) { fail calls.invalid("Two items can't both be {reference}.") }
   if measure.problem(rows, details.unit) is some(reason) {

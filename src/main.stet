@@ -23,6 +23,7 @@ import ./state { database }
 claim never uses private_rows.read_as except [
   access.open_as_estimator,
   access.open_own,
+  state.State.invariants,
   state.State.rules,
 ]
 

@@ -6,7 +6,7 @@ import ../share/inputs { Billed, Entry }
 import ../share/measure { Quantity }
 import ./access
 import ./state { Item, State, office }
-import ./takeoff { Takeoff, working_in }
+import ./takeoff { Takeoff, published_in, working_in }
 
 export query entries(staff: Staff, db: State, reference: Text) -> List<Entry> {
   _ = access.item_to_manage(db, staff, reference)
@@ -19,6 +19,7 @@ export mutation save(
   reference: Text,
   change: Edit<List<Entry>>,
 ) -> List<Entry> {
+  claim if succeeds { state.stays_backed(old db, db) }
   claim if (old db).is_issued() { db.differs_only_privately(old db) }
 
   saved = access.measurements(db, staff, reference)
@@ -38,6 +39,9 @@ pub spec fn her_total(db: State, staff: Staff, reference: Str) -> Quantity {
 // Every change to her working rows is saved by this. A draft's quantity follows them at once, but
 // an issued one waits for an addendum.
 pub fn store_takeoff(edit db: State, staff: Staff, reference: Str, measured: Takeoff) {
+  // Only an addendum changes what's behind an issued quantity.
+  proved require if db.is_issued() { published_in(measured.lines) == published_in(access.measurements(db, staff, reference).lines) }
+  claim if succeeds { state.stays_backed(old db, db) }
   claim if succeeds {
     her_total(db, staff, reference) == working_in(measured.lines)
   }

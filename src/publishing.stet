@@ -11,7 +11,7 @@ import ./addendum_mail
 import ./bill { BillItem }
 import ./measuring { her_total }
 import ./state { Addendum, Answer, Correction, Decision, Item, Query, QueryKey, State, office }
-import ./takeoff { Line }
+import ./takeoff { Line, published_in }
 
 // `changes` are the rows behind the correction, which stay private.
 pub data PendingCorrection { item: BillItem, corrected: Billed, changes: List<Line> }
@@ -119,8 +119,15 @@ fn add_addendum(edit db: State, corrections: [PendingCorrection], now: Moment) {
 
 fn settle_takeoffs(edit db: State, staff: Staff) {
   claim identical(db, State { ..old db, takeoffs: db.takeoffs })
+  claim db.takeoffs.has_same_origin(old db.takeoffs)
+  claim every reference: Text { is_settled(old db, db, staff, reference) }
 
-  for reference in db.takeoffs.all().keys() {
+  references = db.takeoffs.all().keys()
+  for index, reference in references {
+    invariant db.takeoffs.has_same_origin(old db.takeoffs)
+    invariant every other: Text { her_total(db, staff, other) == her_total(old db, staff, other) and (db.takeoffs.row(other) is none) == ((old db).takeoffs.row(other) is none) }
+    invariant every done in references[..index] { is_settled(old db, db, staff, done) }
+
     measured = access.measurements(db, staff, reference)
     settled = measured.settled()
     if settled != measured { db.takeoffs.put(reference, Private(office, settled)) }
@@ -211,6 +218,13 @@ spec fn is_left_alone(before: State, after: State, reference: Text) -> Bool {
   key = (reference, before.addenda.size() + 1)
   identical(after.items.row(reference), before.items.row(reference))
     and identical(after.corrections.row(key), before.corrections.row(key))
+}
+
+spec fn is_settled(before: State, after: State, staff: Staff, reference: Str) -> Bool {
+  total = her_total(before, staff, reference)
+  (after.takeoffs.row(reference) is none) == (before.takeoffs.row(reference) is none)
+    and her_total(after, staff, reference) == total
+    and published_in(access.measurements(after, staff, reference).lines) == total
 }
 
 spec fn only_answers(staff: Staff, before: State, after: State) -> Bool {

@@ -78,6 +78,17 @@ fn keeps_addenda(before: State, after: State) -> Bool {
   only_adds_next and only_fills_next
 }
 
+fn shows_true_figures(before: State, after: State) -> Bool {
+  after.corrections.all_changes(before.corrections, (_, _, new_row) => {
+    shown = new_row else return true
+    item = after.items.get(shown.reference) else return false
+
+    // The sample job's items come in the same change as its addendum.
+    replaced = before.items.get(shown.reference)?.quantity else item.original
+    shown.before == replaced and shown.after == item.quantity and shown.before != shown.after
+  })
+}
+
 fn holds_replies_back(before: State, after: State) -> Bool {
   after.queries.all_changes(before.queries, (_, _, new_row) => {
     sent = contents(new_row else return true)
@@ -96,4 +107,37 @@ fn quantities_add_up(before: State, after: State) -> Bool {
     totals_before: before.items,
     total: item => item.quantity.units - item.original.units,
   )
+}
+
+// A start tests every row, since an empty State passes. So a change only has to keep what was true.
+fn follows_measurements(before: State, after: State) -> Bool {
+  after.items.all_changes(before.items, (reference, _, _) => {
+    is_measured(after, reference) or not is_measured(before, reference)
+  })
+    and after.takeoffs.all_changes(before.takeoffs, (reference, _, _) => {
+      is_measured(after, reference) or not is_measured(before, reference)
+    })
+}
+
+fn is_measured(db: State, reference: Str) -> Bool {
+  claim result == is_backed(db, reference)
+
+  quantity = db.items.get(reference)?.quantity
+  stored = db.takeoffs.get(reference) else return (quantity else 0) == 0
+  quantity == contents(stored).published_total()
+}
+
+// What `is_measured` finds, for claims to use.
+pub spec fn is_backed(db: State, reference: Str) -> Bool {
+  quantity = db.items.row(reference)?.quantity
+  stored = db.takeoffs.row(reference) else return (quantity else 0) == 0
+  quantity is some(billed) and billed == published_in(contents(stored).lines)
+}
+
+pub spec fn stays_backed(before: State, after: State) -> Bool {
+  after.items.has_same_origin(before.items)
+    and after.takeoffs.has_same_origin(before.takeoffs)
+    and every reference: Text {
+      is_backed(after, reference) or not is_backed(before, reference)
+    }
 }

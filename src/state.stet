@@ -10,7 +10,7 @@ import server/store
 import ../share/inputs { Billed, ItemDetails, Note, TenderDetails }
 import ../share/measure { Row }
 import ./roles { Role }
-import ./takeoff { Takeoff }
+import ./takeoff { Takeoff, published_in }
 
 // A form shows the message that follows each `where`.
 pub type UserName = Text
@@ -147,6 +147,12 @@ pub State is saved_state.Stored {
       tx.keeps_rule("addenda are numbered in turn, and never change", keeps_addenda(before, after))
     proved require kept_addenda
 
+    kept_figures = tx.keeps_rule(
+      "a correction shows the quantity that it replaced, and the new one",
+      shows_true_figures(before, after),
+    )
+    proved require kept_figures
+
     tx.guard_rule(
       "no reply goes out ahead of its item's correction",
       holds_replies_back(before, after),
@@ -159,5 +165,11 @@ pub State is saved_state.Stored {
       quantities_add_up(before, after),
     )
     proved require kept_sums
+
+    kept_measured = checks.keeps_rule(
+      "each quantity in the bill is the total of her published rows",
+      follows_measurements(before, after),
+    )
+    proved require kept_measured
   }
 }

@@ -1,7 +1,7 @@
 // These tests break each rule on purpose. The mutations never do, so nothing else would notice if a
 // rule were weakened or removed.
-import ../share/measure { Dimension, wall }
-import ./takeoff { takeoff_of }
+import ../share/measure { Dimension, Metres, wall }
+import ./takeoff { entries_of, takeoff_of }
 
 const walls = ItemDetails { section: "Masonry", description: "Walls", unit: :m2 }
 const acceptance = Decision { verdict: :accepted, note: "" }
@@ -12,8 +12,15 @@ fn put_query(edit db: State, number: Int, status: Status = :waiting, length: Dim
   db.queries.put(("ash", number), Private("ash", sent))
 }
 
+// Makes this wall, which is 2 m high, the published row behind F1.
 fn measure_wall(edit db: State, length: Dimension) {
   db.takeoffs.put("F1", Private(office, takeoff_of([wall("North", length, 2)])))
+}
+
+// Edits her working row, and leaves the published one at 100 m².
+fn remeasure_wall(edit db: State, length: Dimension) {
+  edited = takeoff_of([wall("North", 50, 2)]).edited(entries_of([wall("North", length, 2)]))
+  db.takeoffs.put("F1", Private(office, edited))
 }
 
 // The bill has been issued with 100 m² of walls, and queries close in an hour. Ash has sent one.
@@ -26,13 +33,17 @@ fn issued() -> State {
   db
 }
 
-// Returns whether the rules let `user_id` make this edit. Only Eve is an estimator.
-fn is_allowed(user_id: Str, make_edit: fn(edit State), before: State = issued()) -> Bool {
+// Returns the first rule that `user_id` would break by this edit. Only Eve is an estimator.
+fn broken_rule(user_id: Str, make_edit: fn(edit State), before: State = issued()) -> Text? {
   role: Role = if user_id == "eve" { :estimator } else { :bidder }
   var after = copy before, tx = saved_state.fake_tx(user_id, Moment.epoch(), role.rank())
   make_edit(edit after)
   saved_state.run_rules(before, after, edit tx)
-  tx.broken_rule is none
+  tx.broken_rule.map(broken => "{broken.text()}")
+}
+
+fn is_allowed(user_id: Str, make_edit: fn(edit State), before: State = issued()) -> Bool {
+  broken_rule(user_id, make_edit, before: before) is none
 }
 
 test "only an estimator can set someone else's name" {
@@ -44,7 +55,7 @@ test "only an estimator runs the tender" {
   user_id = each("eve", "ash")
   may = user_id == "eve"
   expect may == is_allowed(user_id, db => db.decisions.put(("ash", 1), Private(office, acceptance)))
-  expect may == is_allowed(user_id, db => db.takeoffs.put("F1", Private(office, Takeoff {})))
+  expect may == is_allowed(user_id, db => remeasure_wall(edit db, 45))
   expect may == is_allowed(user_id, db => { db.tender = issued().tender }, before: State {})
   expect may
     == is_allowed(user_id, db => db.items.put("F2", Item { details: walls }), before: State {})
@@ -52,10 +63,11 @@ test "only an estimator runs the tender" {
 
 test "an issued bill keeps its items and their originals" {
   reworded = Item { details: ItemDetails { ..walls, unit: :m3 }, original: 100, quantity: 100 }
-  expect not is_allowed("eve", db => db.items.put("F1", reworded))
-  expect not is_allowed("eve", db => db.items.put(each("F1", "F2"), Item { details: walls }))
-  expect not is_allowed("eve", db => db.items.remove("F1"))
-  expect not is_allowed("eve", db => { db.tender = none })
+  rule = "an issued bill keeps its items and their originals"
+  expect broken_rule("eve", db => db.items.put("F1", reworded)) == rule
+  expect broken_rule("eve", db => db.items.put(each("F1", "F2"), Item { details: walls })) == rule
+  expect broken_rule("eve", db => db.items.remove("F1")) == rule
+  expect broken_rule("eve", db => { db.tender = none }) == rule
 }
 
 test "a query is raised in time, in its bidder's own name" {
@@ -81,11 +93,16 @@ test "a query keeps its working, and is closed only once" {
   expect not is_allowed("ash", db => put_query(edit db, 1), before: withdrawn)
 }
 
-// Records a correction from 100 m² to `corrected`, and puts `billed` in the bill.
-fn correct(edit db: State, number: Int, corrected: Billed, billed: Billed) {
+// Records a correction from `was` to `corrected`, and makes the bill and her rows come to `billed`.
+fn correct(edit db: State, number: Int, corrected: Billed, billed: Billed, was: Billed = 100) {
   db.addenda.put(number, Addendum { published_at: Moment.epoch() })
-  db.corrections.put(("F1", number), Correction { reference: "F1", before: 100, after: corrected })
+  db.corrections.put(("F1", number), Correction { reference: "F1", before: was, after: corrected })
+  set_quantity(edit db, billed)
+}
+
+fn set_quantity(edit db: State, billed: Billed) {
   db.items.put("F1", Item { details: walls, original: 100, quantity: billed })
+  measure_wall(edit db, Dimension.of(Metres.units(billed.units * 5)) else panic("it's too long"))
 }
 
 test "each published quantity is the original plus its addenda" {
@@ -93,17 +110,48 @@ test "each published quantity is the original plus its addenda" {
   expect not is_allowed("ash", db => correct(edit db, 1, 90, 90))
   expect not is_allowed("eve", db => correct(edit db, 1, 90, 100))
   expect not is_allowed("eve", db => correct(edit db, 1, 90, 90.01))
+  expect broken_rule("eve", db => set_quantity(edit db, 90))
+    == "each published quantity is the original plus its addenda"
+}
 
-  unexplained = Item { details: walls, original: 100, quantity: 90 }
-  expect not is_allowed("eve", db => db.items.put("F1", unexplained))
+test "a correction shows the quantity that it replaced, and the new one" {
+  rule = "a correction shows the quantity that it replaced, and the new one"
+
+  // Both of these have the right difference, so they pass the rule about sums.
+  expect broken_rule("eve", db => correct(edit db, 1, 100, 90, was: 110)) == rule
+  expect broken_rule("eve", db => correct(edit db, 1, 100, 100)) == rule
+
+  var corrected = issued()
+  correct(edit corrected, 1, 90, 90)
+  expect is_allowed("eve", db => correct(edit db, 2, 80, 80, was: 90), before: corrected)
+  expect broken_rule("eve", db => correct(edit db, 2, 80, 80), before: corrected) == rule
+  expect broken_rule("eve", db => correct(edit db, 2, 90, 80), before: corrected) == rule
+}
+
+test "each quantity in the bill is the total of her published rows" {
+  rule = "each quantity in the bill is the total of her published rows"
+  expect broken_rule("eve", db => measure_wall(edit db, 45)) == rule
+  expect broken_rule("eve", db => db.takeoffs.remove("F1")) == rule
+  expect broken_rule("eve", db => {
+    correct(edit db, 1, 90, 90)
+    measure_wall(edit db, 50)
+  }) == rule
+
+  // A draft follows the rule too.
+  var draft = issued()
+  draft.tender = none
+  unmeasured = Item { details: walls, original: 20, quantity: 20 }
+  expect broken_rule("eve", db => db.items.put(each("F1", "F2"), unmeasured), before: draft) == rule
+  expect broken_rule("eve", db => db.items.remove("F1"), before: draft) == rule
 }
 
 test "addenda are numbered in turn, and never change" {
+  rule = "addenda are numbered in turn, and never change"
   var corrected = issued()
   correct(edit corrected, 1, 90, 90)
-  expect not is_allowed("eve", db => correct(edit db, 2, 90, 90))
-  expect not is_allowed("eve", db => correct(edit db, 1, 80, 80), before: corrected)
-  expect not is_allowed("eve", db => db.addenda.remove(1), before: corrected)
+  expect broken_rule("eve", db => correct(edit db, 2, 90, 90)) == rule
+  expect broken_rule("eve", db => correct(edit db, 1, 80, 80), before: corrected) == rule
+  expect broken_rule("eve", db => db.addenda.remove(1), before: corrected) == rule
 }
 
 test "only an estimator replies, and not ahead of the item's correction" {
@@ -113,6 +161,6 @@ test "only an estimator replies, and not ahead of the item's correction" {
   expect not is_allowed("ash", db => put_query(edit db, 1, answered))
 
   var unpublished = issued()
-  measure_wall(edit unpublished, 45)
+  remeasure_wall(edit unpublished, 45)
   expect not is_allowed("eve", db => put_query(edit db, 1, answered), before: unpublished)
 }

@@ -125,7 +125,11 @@ fn settle_takeoffs(edit db: State, staff: Staff) {
   references = db.takeoffs.all().keys()
   for index, reference in references {
     invariant db.takeoffs.has_same_origin(old db.takeoffs)
-    invariant every other: Text { her_total(db, staff, other) == her_total(old db, staff, other) and (db.takeoffs.row(other) is none) == ((old db).takeoffs.row(other) is none) }
+    invariant every other: Text {
+      her_total(db, staff, other) == her_total(old db, staff, other)
+        and (db.takeoffs.row(other) is none) == ((old db).takeoffs.row(other) is none)
+    }
+
     invariant every done in references[..index] { is_settled(old db, db, staff, done) }
 
     measured = access.measurements(db, staff, reference)

@@ -89,13 +89,29 @@ fn shows_true_figures(before: State, after: State) -> Bool {
   })
 }
 
-fn holds_replies_back(before: State, after: State) -> Bool {
-  after.queries.all_changes(before.queries, (_, _, new_row) => {
-    sent = contents(new_row else return true)
-    if sent.status is not :answered(_) { return true }
-    measured = contents(after.takeoffs.get(sent.reference) else return false)
-    after.items.get(sent.reference) is some(item) and item.quantity == measured.working_total()
+// If any reply or correction went out by itself, it would tell that others were on their way.
+fn publishes_together(before: State, after: State) -> Bool {
+  sends_no_reply = after.queries.all_changes(before.queries, (_, _, new_row) => {
+    contents(new_row else return true).status is not :answered(_)
   })
+
+  if sends_no_reply and is_unchanged(before.addenda, after.addenda) { return true }
+  after.decisions.size() == 0 and has_no_corrections_left(after)
+}
+
+fn has_no_corrections_left(db: State) -> Bool {
+  claim result == every reference: Text { is_up_to_date(db, reference) }
+
+  db.items.all().to_list().all(((reference, item)) => {
+    stored = db.takeoffs.get(reference) else return item.quantity == 0
+    item.quantity == contents(stored).working_total()
+  })
+}
+
+spec fn is_up_to_date(db: State, reference: Str) -> Bool {
+  item = db.items.row(reference) else return true
+  stored = db.takeoffs.row(reference) else return item.quantity == 0
+  item.quantity == working_in(contents(stored).lines)
 }
 
 fn quantities_add_up(before: State, after: State) -> Bool {

@@ -10,7 +10,7 @@ import server/store
 import ../share/inputs { Billed, ItemDetails, Note, TenderDetails }
 import ../share/measure { Row }
 import ./roles { Role }
-import ./takeoff { Takeoff, published_in }
+import ./takeoff { Takeoff, published_in, working_in }
 
 // A form shows the message that follows each `where`.
 pub type UserName = Text
@@ -153,10 +153,11 @@ pub State is saved_state.Stored {
     )
     proved require kept_figures
 
-    tx.guard_rule(
-      "no reply goes out ahead of its item's correction",
-      holds_replies_back(before, after),
+    kept_together = tx.keeps_rule(
+      "every correction and reply goes out together",
+      publishes_together(before, after),
     )
+    proved require kept_together
   }
 
   fn invariants(before: State, after: State, edit checks: saved_state.Checks) {

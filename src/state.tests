@@ -134,7 +134,7 @@ test "each quantity in the bill is the total of her published rows" {
   expect broken_rule("eve", db => db.takeoffs.remove("F1")) == rule
   expect broken_rule("eve", db => {
     correct(edit db, 1, 90, 90)
-    measure_wall(edit db, 50)
+    remeasure_wall(edit db, 45)
   }) == rule
 
   // A draft follows the rule too.
@@ -163,4 +163,22 @@ test "only an estimator replies, and not ahead of the item's correction" {
   var unpublished = issued()
   remeasure_wall(edit unpublished, 45)
   expect not is_allowed("eve", db => put_query(edit db, 1, answered), before: unpublished)
+}
+
+test "nothing is published while a correction or a decision is left behind" {
+  rule = "every correction and reply goes out together"
+  answered =
+    Status.answered(Answer { decision: acceptance, addendum: none, sent_at: Moment.epoch() })
+  var before = issued()
+  if each(true, false) {
+    before.items.put("F2", Item { details: walls })
+    before.takeoffs.put("F2", Private(office, Takeoff {}.with_new_row(wall("Porch", 2, 2))))
+  } else {
+    put_query(edit before, 2)
+    before.decisions.put(("ash", 2), Private(office, acceptance))
+  }
+
+  expect broken_rule("eve", db => put_query(edit db, 1, answered), before: before) == rule
+  expect broken_rule("eve", db => correct(edit db, 1, 90, 90), before: before) == rule
+  expect is_allowed("ash", db => put_query(edit db, 1, :withdrawn), before: before)
 }

@@ -1,5 +1,7 @@
 // The estimator publishes her corrections as an addendum, and sends her replies with it. That's one
 // transaction, so nobody hears of any part before anyone else.
+part publishing_specs
+
 import calls { Seen }
 import server/backend { Staff, Tx }
 import server/private_rows { Private }
@@ -29,12 +31,13 @@ pub data Pending { number: Int, corrections: List<PendingCorrection>, replies: L
 
 export query pending(staff: Staff, db: State) -> Pending {
   claim if succeeds { are_due(db, staff, result.corrections) }
+  claim if succeeds { are_decided(db, staff, result.replies) }
 
   items = bill.in_order(access.items_to_manage(db, staff))
   Pending {
     number: db.addenda.size() + 1,
     corrections: items.filter_map(item => pending_correction(db, staff, item)),
-    replies: db.decisions.all().keys().filter_map(key => pending_reply(db, staff, key)),
+    replies: pending_replies(db, staff),
   }
 }
 
@@ -52,8 +55,32 @@ fn pending_correction(db: State, staff: Staff, item: BillItem) -> PendingCorrect
   PendingCorrection { item, corrected, changes }
 }
 
+fn pending_replies(db: State, staff: Staff) -> List<PendingReply> {
+  claim if succeeds { are_decided(db, staff, result) }
+
+  keys = db.decisions.all().keys()
+  prove every key: QueryKey { reply_due(db, staff, key) is none or keys.has(key) }
+  var replies = List<PendingReply>()
+  for index, key in keys {
+    invariant every it in replies {
+      reply_due(db, staff, (it.bidder_id, it.number)) == it.decision
+    }
+
+    invariant every done in keys[..index] {
+      reply_due(db, staff, done) is none or any it in replies { (it.bidder_id, it.number) == done }
+    }
+
+    if pending_reply(db, staff, key) is some(reply) { replies.push(reply) }
+  }
+
+  replies
+}
+
 // Returns none if the bidder has withdrawn the query since it was decided.
 fn pending_reply(db: State, staff: Staff, key: QueryKey) -> PendingReply? {
+  claim if succeeds { result?.decision == reply_due(db, staff, key) }
+  claim if succeeds and result is some(reply) { (reply.bidder_id, reply.number) == key }
+
   sent = access.query_to_review(db, staff, key)
   if sent.status is not :waiting { return none }
 
@@ -69,6 +96,7 @@ fn pending_reply(db: State, staff: Staff, key: QueryKey) -> PendingReply? {
 // allow(mass-assignment): What comes from the browser is only compared, and is never saved.
 export mutation publish(staff: Staff, edit db: State, edit tx: Tx, seen: Seen<Pending>) {
   claim if succeeds { has_published(old db, db, staff, tx.now) }
+  claim if succeeds { has_replied(old db, db, staff) }
 
   current = pending(staff, db)
   seen.check_unchanged(current)
@@ -141,9 +169,11 @@ fn settle_takeoffs(edit db: State, staff: Staff) {
 fn send_replies(edit db: State, staff: Staff, replies: [PendingReply], now: Moment) {
   claim identical(db, State { ..old db, queries: db.queries })
   claim only_answers(staff, old db, db)
+  claim if succeeds { has_sent(old db, db, staff, replies) }
 
-  for reply in replies {
+  for index, reply in replies {
     invariant only_answers(staff, old db, db)
+    invariant has_sent(old db, db, staff, replies[..index])
 
     send_reply(edit db, staff, reply, now)
   }
@@ -162,86 +192,4 @@ fn send_reply(edit db: State, staff: Staff, reply: PendingReply, now: Moment) {
 
 fn latest_addendum(db: State, reference: Str) -> Int? {
   db.corrections.all().under(reference).keys().map(key => key.1).max()
-}
-
-// ## What the claims above mean
-
-spec fn is_due(db: State, staff: Staff, reference: Str) -> Bool {
-  db.items.row(reference) is some(item) and item.quantity != her_total(db, staff, reference)
-}
-
-// Whether these take just the items that differ from her totals to those totals.
-pub spec fn are_due(db: State, staff: Staff, corrections: [PendingCorrection]) -> Bool {
-  (every it in corrections {
-    is_due(db, staff, it.item.reference) and it.corrected == her_total(db, staff, it.item.reference)
-  })
-    and every reference: Text {
-      if is_due(db, staff, reference) {
-        any it in corrections { it.item.reference == reference }
-      }
-    }
-}
-
-// Whether `after` has the addendum that her totals call for, and no other change to what's public.
-// Nothing here looks at a query, a decision or a name.
-pub spec fn has_published(before: State, after: State, staff: Staff, now: Moment) -> Bool {
-  next = before.addenda.size() + 1
-  is_needed = any reference: Text { is_due(before, staff, reference) }
-  identical(after.tender, before.tender)
-    and (every number: Int {
-      if number == next and is_needed {
-        after.addenda.row(number) == Addendum { published_at: now }
-      } else {
-        after.addenda.row(number) == before.addenda.row(number)
-      }
-    })
-    and (every reference: Text {
-      if is_due(before, staff, reference) {
-        is_corrected(before, after, reference, her_total(before, staff, reference))
-      } else {
-        is_left_alone(before, after, reference)
-      }
-    })
-    and every key: (Text, Int) {
-      key.1 == next or after.corrections.row(key) == before.corrections.row(key)
-    }
-}
-
-spec fn is_corrected(before: State, after: State, reference: Text, total: Quantity) -> Bool {
-  key = (reference, before.addenda.size() + 1)
-  before.items.row(reference) is some(was)
-    and after.items.row(reference) is some(item)
-    and item == Item { ..was, quantity: item.quantity }
-    and item.quantity == total
-    and before.corrections.row(key) is none
-    and after.corrections.row(key)
-      == Correction { reference, before: was.quantity, after: item.quantity }
-}
-
-spec fn is_left_alone(before: State, after: State, reference: Text) -> Bool {
-  key = (reference, before.addenda.size() + 1)
-  identical(after.items.row(reference), before.items.row(reference))
-    and identical(after.corrections.row(key), before.corrections.row(key))
-}
-
-spec fn is_settled(before: State, after: State, staff: Staff, reference: Str) -> Bool {
-  total = her_total(before, staff, reference)
-  (after.takeoffs.row(reference) is none) == (before.takeoffs.row(reference) is none)
-    and her_total(after, staff, reference) == total
-    and published_in(access.measurements(after, staff, reference).lines) == total
-}
-
-spec fn only_answers(staff: Staff, before: State, after: State) -> Bool {
-  after.queries.has_same_origin(before.queries) and every key: QueryKey {
-    identical(after.queries.row(key), before.queries.row(key))
-      or gains_answer(staff, before.queries.row(key), after.queries.row(key))
-  }
-}
-
-spec fn gains_answer(staff: Staff, old_row: Private<Query>?, new_row: Private<Query>?) -> Bool {
-  (some(was), some(now)) = (old_row, new_row) else return false
-  answered = access.open_as_estimator(staff, now)
-  now.owner == was.owner
-    and answered.status is :answered(_)
-    and Query { ..answered, status: :waiting } == access.open_as_estimator(staff, was)
 }

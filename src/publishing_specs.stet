@@ -1,0 +1,124 @@
+// What the claims in publishing.stet mean. None of this runs.
+part of publishing
+
+spec fn is_due(db: State, staff: Staff, reference: Str) -> Bool {
+  db.items.row(reference) is some(item) and item.quantity != her_total(db, staff, reference)
+}
+
+// Whether these take just the items that differ from her totals to those totals.
+pub spec fn are_due(db: State, staff: Staff, corrections: [PendingCorrection]) -> Bool {
+  (every it in corrections {
+    is_due(db, staff, it.item.reference) and it.corrected == her_total(db, staff, it.item.reference)
+  })
+    and every reference: Text {
+      if is_due(db, staff, reference) {
+        any it in corrections { it.item.reference == reference }
+      }
+    }
+}
+
+// Whether `after` has the addendum that her totals call for, and no other change to what's public.
+// Nothing here looks at a query, a decision or a name.
+pub spec fn has_published(before: State, after: State, staff: Staff, now: Moment) -> Bool {
+  next = before.addenda.size() + 1
+  is_needed = any reference: Text { is_due(before, staff, reference) }
+  identical(after.tender, before.tender)
+    and (every number: Int {
+      if number == next and is_needed {
+        after.addenda.row(number) == Addendum { published_at: now }
+      } else {
+        after.addenda.row(number) == before.addenda.row(number)
+      }
+    })
+    and (every reference: Text {
+      if is_due(before, staff, reference) {
+        is_corrected(before, after, reference, her_total(before, staff, reference))
+      } else {
+        is_left_alone(before, after, reference)
+      }
+    })
+    and every key: (Text, Int) {
+      key.1 == next or after.corrections.row(key) == before.corrections.row(key)
+    }
+}
+
+spec fn is_corrected(before: State, after: State, reference: Text, total: Quantity) -> Bool {
+  key = (reference, before.addenda.size() + 1)
+  before.items.row(reference) is some(was)
+    and after.items.row(reference) is some(item)
+    and item == Item { ..was, quantity: item.quantity }
+    and item.quantity == total
+    and before.corrections.row(key) is none
+    and after.corrections.row(key)
+      == Correction { reference, before: was.quantity, after: item.quantity }
+}
+
+spec fn is_left_alone(before: State, after: State, reference: Text) -> Bool {
+  key = (reference, before.addenda.size() + 1)
+  identical(after.items.row(reference), before.items.row(reference))
+    and identical(after.corrections.row(key), before.corrections.row(key))
+}
+
+spec fn is_settled(before: State, after: State, staff: Staff, reference: Str) -> Bool {
+  total = her_total(before, staff, reference)
+  (after.takeoffs.row(reference) is none) == (before.takeoffs.row(reference) is none)
+    and her_total(after, staff, reference) == total
+    and published_in(access.measurements(after, staff, reference).lines) == total
+}
+
+// The decision that she has made about a query, if that's still waiting.
+spec fn reply_due(db: State, staff: Staff, key: QueryKey) -> Decision? {
+  if access.open_as_estimator(staff, try db.queries.row(key)).status is not :waiting { return none }
+  access.open_as_estimator(staff, try db.decisions.row(key))
+}
+
+spec fn reply_sent(db: State, staff: Staff, key: QueryKey) -> Decision? {
+  :answered(answer) =
+    access.open_as_estimator(staff, try db.queries.row(key)).status else return none
+  answer.decision
+}
+
+pub spec fn are_decided(db: State, staff: Staff, replies: [PendingReply]) -> Bool {
+  (every it in replies {
+    reply_due(db, staff, (it.bidder_id, it.number)) == it.decision
+  })
+    and every key: QueryKey {
+      reply_due(db, staff, key) is none or any it in replies { (it.bidder_id, it.number) == key }
+    }
+}
+
+// Whether each query that she had decided got that decision, and no other query was touched.
+pub spec fn has_replied(before: State, after: State, staff: Staff) -> Bool {
+  every key: QueryKey {
+    if reply_due(before, staff, key) is some(decision) {
+      reply_sent(after, staff, key) == decision
+    } else {
+      identical(after.queries.row(key), before.queries.row(key))
+    }
+  }
+}
+
+spec fn has_sent(before: State, after: State, staff: Staff, replies: [PendingReply]) -> Bool {
+  (every it in replies {
+    reply_sent(after, staff, (it.bidder_id, it.number)) == it.decision
+  })
+    and every key: QueryKey {
+      identical(after.queries.row(key), before.queries.row(key))
+        or any it in replies { (it.bidder_id, it.number) == key }
+    }
+}
+
+spec fn only_answers(staff: Staff, before: State, after: State) -> Bool {
+  after.queries.has_same_origin(before.queries) and every key: QueryKey {
+    identical(after.queries.row(key), before.queries.row(key))
+      or gains_answer(staff, before.queries.row(key), after.queries.row(key))
+  }
+}
+
+spec fn gains_answer(staff: Staff, old_row: Private<Query>?, new_row: Private<Query>?) -> Bool {
+  (some(was), some(now)) = (old_row, new_row) else return false
+  answered = access.open_as_estimator(staff, now)
+  now.owner == was.owner
+    and answered.status is :answered(_)
+    and Query { ..answered, status: :waiting } == access.open_as_estimator(staff, was)
+}

@@ -1,7 +1,6 @@
-import tasks
 import server/scenarios { TestClient }
 import ../share/measure { wall }
-import ./main { play }
+import ./main { play, racing }
 import ./measuring { her_rows, issued, quantities, remeasure }
 import ./queries { querying }
 import ./review { review_of }
@@ -55,11 +54,9 @@ test "a window that two bidders found is deducted once, even if both are adopted
   play(() => {
     (eve, _, _) = (issued(), querying("ash"), querying("birch"))
     both = [adopting(eve, "ash", 1), adopting(eve, "birch", 1)]
-    simulate(only: [], () => {
-      replies = tasks.map_index(2, index => eve.post_call(both[index]))
-      expect replies.count(reply => reply.contains(row_changed)) == 1
-      expect review_of(eve, "ash").working_total == 97
-    })
+    replies = racing(2, index => eve.post_call(both[index]))
+    expect replies.count(reply => reply.contains(row_changed)) == 1
+    expect review_of(eve, "ash").working_total == 97
   })
 }
 

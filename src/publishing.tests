@@ -1,9 +1,8 @@
-import tasks
 import test_tabs { css }
 import server/scenarios { TestClient, anonymous, wait }
 import ../share/measure { wall }
 import ./deciding { adopting, decide_on }
-import ./main { play }
+import ./main { play, racing }
 import ./measuring { issued, quantities, remeasure }
 import ./people { invited }
 import ./queries { querying, raising, statuses }
@@ -81,12 +80,10 @@ test "two estimators who publish at once make one addendum" {
     estimators = [issued(), invited("fay", :estimator).0]
     remeasure(estimators[0], "F2", [wall("Partition", 9, 2.5)])
     as_seen = publication(estimators[0])
-    simulate(only: [], () => {
-      replies = tasks.map_index(2, index => estimators[index].post_call(as_seen))
-      expect replies.count(reply => reply.status() == 200) == 1
-      expect estimators[1].send(Server.publishing.pending()).number == 2
-      expect quantities(anonymous()) == [100, 22.5]
-    })
+    replies = racing(2, index => estimators[index].post_call(as_seen))
+    expect replies.count(reply => reply.status() == 200) == 1
+    expect estimators[1].send(Server.publishing.pending()).number == 2
+    expect quantities(anonymous()) == [100, 22.5]
   })
 }
 

@@ -1,9 +1,8 @@
-import tasks
 import test_tabs { css }
 import server/scenarios { TestClient, anonymous, kill, start, wait }
 import ../share/measure { opening, wall }
 import ./account { joined }
-import ./main { play }
+import ./main { play, racing }
 import ./measuring { issued, type_row }
 import ./preparing { drafted }
 import ./takeoff { entries_of }
@@ -91,13 +90,11 @@ test "once queries have closed, one can be withdrawn but not raised" {
 test "of several queries that a bidder sends at once on an item, one is kept" {
   play(() => {
     (_, ash) = (issued(), joined("ash"))
-    simulate(only: [], () => {
-      replies = tasks.map_index(3, _ => ash.post_call(raising("F1", their_rows())))
-      expect replies.count(reply => reply.status() == 200) == 1
-      ash.send(Server.queries.withdraw(1))
-      ash.send(raising("F1", their_rows()))
-      expect statuses(ash) == [:waiting, :withdrawn]
-    })
+    replies = racing(3, _ => ash.post_call(raising("F1", their_rows())))
+    expect replies.count(reply => reply.status() == 200) == 1
+    ash.send(Server.queries.withdraw(1))
+    ash.send(raising("F1", their_rows()))
+    expect statuses(ash) == [:waiting, :withdrawn]
   })
 }
 

@@ -5,7 +5,7 @@ import ./main { play }
 import ./measuring { issued }
 import ./people { invited }
 import ./publishing { publication }
-import ./queries { querying }
+import ./queries { querying, statuses }
 
 test "each bidder gets the same mail about an addendum, and none before it" with scenarios {
   play(() => {
@@ -25,5 +25,16 @@ test "each bidder gets the same mail about an addendum, and none before it" with
     expect received.map(mails => mails.size) == [1, 1, 0, 0]
     expect last_as_reply(received[0]).body == last_as_reply(received[1]).body
     expect last_as_reply(received[0]).body.starts_with("Addendum 1: School")
+  })
+}
+
+test "replies that go out with no addendum are mailed to nobody" with scenarios {
+  play(() => {
+    (eve, ash, _) = (issued(), querying("ash"), joined("birch"))
+    decide_on(eve, "ash", :declined, note: "See A-101.")
+    since = checkpoint()
+    eve.send(publication(eve))
+    wait(1m)
+    expect statuses(ash)[0] is :answered(_) and since.outgoing_calls("MAIL").is_empty()
   })
 }

@@ -66,6 +66,15 @@ pub fn Pair.proposal(self) -> Proposal {
   :change(line.id, quantity_of(@theirs), missing.map(row => PlaceName(row.location)))
 }
 
+// Another bidder only has the same proposal for a row that she's missing if theirs names its place.
+pub fn seconding_needs_same_place(pair: Pair, other: Pair) -> Bool {
+  claim result
+
+  missing = pair.theirs else return true
+  if pair.ours() is not none or other.proposal() != pair.proposal() { return true }
+  other.theirs is some(row) and PlaceName(row.location) == PlaceName(missing.location)
+}
+
 // The largest effect comes first.
 pub fn ranked(measured: Takeoff, theirs: [Row]) -> List<Pair> {
   // However the rows are matched, the differences add up to exactly the gap.
@@ -137,6 +146,23 @@ fn pair_up(lines: [Line], theirs: [Row], partners: [Int?]) -> List<Pair> {
 
 // Says why a pair differs, given all of the query's pairs.
 pub fn explain(pair: Pair, pairs: [Pair]) -> Text {
+  // A double count always has another row on the same side that names the same place.
+  claim if result == "You counted this twice" {
+    pair.ours() is some(row) and any other in pairs {
+      other != pair
+        and other.ours() is some(twin)
+        and PlaceName(twin.location) == PlaceName(row.location)
+    }
+  }
+
+  claim if result == "They counted this twice" {
+    pair.theirs is some(row) and any other in pairs {
+      other != pair
+        and other.theirs is some(twin)
+        and PlaceName(twin.location) == PlaceName(row.location)
+    }
+  }
+
   match (pair.ours(), pair.theirs) {
     (some(ours), some(theirs)) => explain_mismatch(ours, theirs)
     (some(ours), none) => if is_repeat(ours, pairs, other => other.ours()) {

@@ -19,7 +19,9 @@ export mutation add_items(staff: Staff, edit db: State, text: Text) {
     decisions: db.decisions,
   })
 
-  claim if succeeds { only_adds_drafts(old db, db) and state.stays_backed(old db, db) }
+  claim if succeeds {
+    only_adds_drafts(old db, db) and state.stays_backed(old db, db)
+  }
 
   _ = access.draft_tender(db, staff)
   items = read_items(text) catch problem { fail calls.invalid(problem.reason) }

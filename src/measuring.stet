@@ -40,7 +40,10 @@ pub spec fn her_total(db: State, staff: Staff, reference: Str) -> Quantity {
 // an issued one waits for an addendum.
 pub fn store_takeoff(edit db: State, staff: Staff, reference: Str, measured: Takeoff) {
   // Only an addendum changes what's behind an issued quantity.
-  proved require if db.is_issued() { published_in(measured.lines) == published_in(access.measurements(db, staff, reference).lines) }
+  proved require if db.is_issued() {
+    published_in(measured.lines) == published_in(access.measurements(db, staff, reference).lines)
+  }
+
   claim if succeeds { state.stays_backed(old db, db) }
   claim if succeeds {
     her_total(db, staff, reference) == working_in(measured.lines)

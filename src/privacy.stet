@@ -187,10 +187,22 @@ proof fn own_queries_agree(db: State, other: State, user: User) {
   if have_same_queries(db, other, user) {
     one = access.own_rows(db, user)
     two = access.own_rows(other, user)
-    prove every (key, row) in one { key.0 == user.id and identical(db.queries.row(key), some(row)) }
-    prove every (key, row) in two { key.0 == user.id and identical(other.queries.row(key), some(row)) }
-    prove every row in one { any same in two { identical(row, same) } }
-    prove every row in two { any same in one { identical(row, same) } }
+    prove every (key, row) in one {
+      key.0 == user.id and identical(db.queries.row(key), some(row))
+    }
+
+    prove every (key, row) in two {
+      key.0 == user.id and identical(other.queries.row(key), some(row))
+    }
+
+    prove every row in one {
+      any same in two { identical(row, same) }
+    }
+
+    prove every row in two {
+      any same in one { identical(row, same) }
+    }
+
     same_members_sorted(one, two, (a, b) => a.0 < b.0)
   }
 }

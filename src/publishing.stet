@@ -98,6 +98,15 @@ export mutation publish(staff: Staff, edit db: State, edit tx: Tx, seen: Seen<Pe
   claim if succeeds { has_published(old db, db, staff, tx.now) }
   claim if succeeds { has_replied(old db, db, staff) }
 
+  // Mail goes out just when there's an addendum, and is only told what's public.
+  claim if succeeds {
+    (addendum_mail.announce called) == (db.addenda.size() > old db.addenda.size())
+  }
+
+  claim before addendum_mail.announce(_, job_title, number) {
+    job_title == (old db).tender?.details.title and number == old db.addenda.size() + 1
+  }
+
   current = pending(staff, db)
   seen.check_unchanged(current)
   if current.corrections.is_empty() and current.replies.is_empty() {

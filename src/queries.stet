@@ -34,6 +34,18 @@ export query mine(user: User, db: State) -> List<OwnQuery> {
 
 // Each bidder's queries have their own numbers, which say nothing about anyone else's.
 export mutation raise(user: User, edit db: State, edit tx: Tx, reference: Text, working: Working) {
+  // What's saved is the working that was sent, against the quantity that the bill has now.
+  claim if succeeds {
+    db.queries.row((tx.user_id, access.own_queries(old db, user).size + 1)) is some(stored)
+      and stored == Private(tx.user_id, Query {
+        reference,
+        challenged: access.item(old db, user, reference).quantity,
+        rows: working.entries.map(entry => entry.row),
+        note: working.note,
+        sent_at: tx.now,
+      })
+  }
+
   item = access.item_to_query(db, user, reference, tx.now)
   earlier = access.own_queries(db, user)
   check_room(earlier.map(((_, sent)) => sent).filter(sent => sent.reference == reference))

@@ -50,9 +50,7 @@ pub fn undoing_restores_the_total(
   if access.measurements(db, staff, shown.item.reference).lines.has(changed) { return true }
 
   deciding.adopt(staff, edit db, id, Seen.of(pair))
-
   deciding.undo(staff, edit db, shown.item.reference, Seen.of(changed))
-
   prove changed.published == pair.line?.published
     and quantity_of(changed.working) == quantity_of(pair.theirs)
   review.one(staff, db, id).working_total == shown.working_total

@@ -86,6 +86,10 @@ pub fn ranked(measured: Takeoff, theirs: [Row]) -> List<Pair> {
   lines = measured.lines.sorted_by(line => line.working is none)
   ours = lines.map(line => line.identity())
   pairs = pair_up(lines, theirs, matching.partners(ours, theirs))
+
+  // These are quicker to prove before the sort than after it.
+  prove pairs.sum(pair => pair.gap()) == measure.total(theirs) - measured.working_total()
+  prove has_just(pairs, measured.lines, theirs)
   pairs.sorted_by(pair => (-pair.effect().abs(), pair.id()))
 }
 

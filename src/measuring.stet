@@ -69,17 +69,23 @@ pub fn store_takeoff(edit db: State, staff: Staff, reference: Str, measured: Tak
 
   if db.is_issued() {
     db.takeoffs.put(reference, Private(office, measured))
+    prove state.is_backed(db, reference) == state.is_backed(old db, reference)
+    prove state.stays_backed(old db, db)
     reopen_empty_acceptances(edit db, staff, reference, measured.working_total())
   } else {
     draft = access.draft_item(db, staff, reference)
     total = Billed.of(measured.working_total()) else panic("a negative total was refused above")
     db.takeoffs.put(reference, Private(office, measured.settled()))
     db.items.put(reference, Item { ..draft, original: total, quantity: total })
+    prove state.is_backed(db, reference)
+    prove state.stays_backed(old db, db)
   }
 }
 
 // A bidder mustn't be told that their query was accepted if its correction has been undone.
 fn reopen_empty_acceptances(edit db: State, staff: Staff, reference: Str, total: Quantity) {
+  claim identical(db, State { ..old db, decisions: db.decisions })
+
   for (key, sent) in access.queries_on(db, staff, reference) {
     is_accepted = access.unsent_decision(db, staff, key)?.verdict == :accepted
     if is_accepted and sent.challenged == total { db.decisions.remove(key) }

@@ -110,8 +110,8 @@ pub fn publishing_tells_nothing(
   claim if succeeds and has_same_totals { result }
 
   other = with_secrets_of(db, other)
-  publishing.publish(staff, edit db, edit tx, seen)
-  publishing.publish(staff, edit other, edit tx, other_seen)
+  publishing.publish_as_claimed(staff, edit db, edit tx, seen)
+  publishing.publish_as_claimed(staff, edit other, edit tx, other_seen)
   proof_only(
     db.tender == other.tender
       and (every number: Int { db.addenda.row(number) == other.addenda.row(number) })

@@ -95,18 +95,6 @@ fn pending_reply(db: State, staff: Staff, key: QueryKey) -> PendingReply? {
 
 // allow(mass-assignment): What comes from the browser is only compared, and is never saved.
 export mutation publish(staff: Staff, edit db: State, edit tx: Tx, seen: Seen<Pending>) {
-  claim if succeeds { has_published(old db, db, staff, tx.now) }
-  claim if succeeds { has_replied(old db, db, staff) }
-
-  // Mail goes out just when there's an addendum, and is only told what's public.
-  claim if succeeds {
-    (addendum_mail.announce called) == (db.addenda.size() > old db.addenda.size())
-  }
-
-  claim before addendum_mail.announce(_, job_title, number) {
-    job_title == (old db).tender?.details.title and number == old db.addenda.size() + 1
-  }
-
   current = pending(staff, db)
   seen.check_unchanged(current)
   if current.corrections.is_empty() and current.replies.is_empty() {
@@ -120,8 +108,8 @@ export mutation publish(staff: Staff, edit db: State, edit tx: Tx, seen: Seen<Pe
   }
 }
 
-// This and `add_addendum` have no claims, since the proof that quantities add up has to follow
-// their edits one by one, and a claim would hide those.
+// This, `publish` and `add_addendum` have no claims, since the proofs of the rules have to follow
+// their edits one by one, and a claim would hide those. `publish_as_claimed` has them instead.
 pub fn release(edit db: State, staff: Staff, going_out: Pending, now: Moment) {
   if not going_out.corrections.is_empty() { add_addendum(edit db, going_out.corrections, now) }
   settle_takeoffs(edit db, staff)

@@ -1,5 +1,21 @@
-// What the claims in publishing.stet mean. None of this runs.
+// What publishing is proved to do. None of this runs.
 part of publishing
+
+pub fn publish_as_claimed(staff: Staff, edit db: State, edit tx: Tx, seen: Seen<Pending>) {
+  claim if succeeds { has_published(old db, db, staff, tx.now) }
+  claim if succeeds { has_replied(old db, db, staff) }
+
+  // Mail goes out just when there's an addendum, and is only told what's public.
+  claim if succeeds {
+    (addendum_mail.announce called) == (db.addenda.size() > old db.addenda.size())
+  }
+
+  claim before addendum_mail.announce(_, job_title, number) {
+    job_title == (old db).tender?.details.title and number == old db.addenda.size() + 1
+  }
+
+  publish(staff, edit db, edit tx, seen)
+}
 
 spec fn is_due(db: State, staff: Staff, reference: Str) -> Bool {
   db.items.row(reference) is some(item) and item.quantity != her_total(db, staff, reference)

@@ -29,6 +29,8 @@ The rules:
 12. The differences that are left on the review screen add up to exactly the gap between the bidder's total and the estimator's.
 13. The review never says that something was counted twice, or that another bidder found the same missing row, unless the two rows name the same place. README.md says when they do. A row that's shown as missing on her side counts as missing even once she has adopted it.
 14. A reference that begins with a letter is the same in the download as in the bill, and no cell of the download runs as a formula.
+15. Each quantity in the bill is the total of the estimator's published rows, and a correction shows the quantity that it replaced and the new one.
+16. Adopting a row moves the estimator's total by just the effect shown.
 
 ## Other rules that a user would notice
 

@@ -30,30 +30,44 @@ Anyone can download the bill as a CSV file. A reference that begins with a lette
 
 ## What's proved and what's tested
 
-Run `stet prove`, and `stet test --scripts`. Some of the page's tests need Chromium. The proofs trust Stet's store and its sign-in.
+Run `stet prove`, and `stet test --scripts`. Some of the page's tests need Chromium. The proofs trust Stet's store and its sign-in, and end at what the server's queries and mutations return and save. They say what a call does if it goes through. That a valid one does go through is only tested.
 
-**Proved for every mutation,** and checked again as each one is saved (src/rules.stet):
+**Proved for every mutation,** and checked again as each one is saved (src/rules.stet). The first two are also checked on the saved data when a release that changes them starts.
 - Each published quantity is the original plus its addenda.
+- Each quantity in the bill is the total of the estimator's published rows.
+- A new correction's "before" is the quantity that it replaces, and its "after" is the bill's new one.
 - An issued bill keeps its items and their original quantities.
 - Addenda are numbered in turn, and a published one never changes.
+- No addendum or reply goes out while a correction or a decision is left waiting.
 - Only an estimator changes the tender, the bill, the measurements, the decisions or the addenda.
 - A query is raised before the deadline and in its bidder's own name, unless an estimator adds it as she starts the tender, which only the sample job does.
 - A query's working never changes. Only its bidder can withdraw it, only an estimator can answer it, and either is final.
 
-**Also proved:**
-- The estimator's measurements and unsent decisions make no difference to what anyone gets when they read the bill, an item, the addenda or their own queries. Nor do the saved queries and names, to the first three (src/privacy.stet).
-- A row's quantity is the product of its count and dimensions, to the nearest hundredth.
-- However rows are matched, the differences that haven't been adopted add up to the gap between the bidder's total and the estimator's. That the screen shows those figures is only tested.
+**Proved about secrets** (src/privacy.stet). The secrets are the estimator's measurements and unsent decisions, other bidders' queries, and people's names. A refusal counts as an answer, but a panic doesn't.
+- No secret makes any difference to the bill, an item, the addenda, the download, whether queries are open, or a bidder's list of their own queries.
+- Nor does one make any difference to the answer when a bidder raises or withdraws a query, or to what that saves.
+- Once the bill is issued, adopting, undoing, deciding, reopening and editing her rows change only secrets (src/deciding.stet and measuring.stet).
+- Until it's issued, the bill, an item and the download are the same for any draft, to all but an estimator.
+- Given her totals and the time, publishing saves the same addendum and the same bill, whoever asked and whatever she decided.
 
-**Checked on every save, but not proved:** no reply goes out while a correction to its item is unpublished, no quantity is negative, a query has at least one row, and a decline has a reason.
+**Proved about the figures:**
+- A row's quantity is the product of its count and dimensions, to the nearest hundredth.
+- A query is saved with the rows and the note that were sent, and the quantity that the bill then had.
+- However rows are matched, the review is sent each of her rows and each of the bidder's just once, with their totals. Each effect is the difference between the two rows beside it, and those that haven't been adopted add up to the gap between the totals (src/review.stet).
+- Adopting a row moves her total by just the effect shown, and undoing an adopted one moves it back by the effect that's shown then. So undoing restores her total, unless the row already had an unpublished edit, which goes too (src/adoption.stet).
+- Publishing corrects just the items that differ from her totals, to those totals. Each waiting query that she has decided gets that decision, and no other is touched. Mail is started just when there's an addendum, from its number and the job's title (src/publishing_specs.stet).
+- "Counted this twice" needs another row on that side whose location is read as the same place, and so does a match with another bidder's missing row (src/comparison.stet).
+
+**Checked on every save, but not proved:** no quantity is negative, a query has at least one row, a decline has a reason, and only an estimator sets someone else's name.
 
 **Only tested:**
-- That a bidder can't see another's queries or use the estimator's calls, and that no write, download or mail gives away a secret.
-- That publishing uses the estimator's totals, and doesn't depend on who asked.
-- That "counted this twice", and "Also found by" on a missing row, are only said of the same place. Tests draw places, and write each in many ways.
-- Which rows are matched, how they're ranked and explained, and what adopting one does. Matching is a guess, so the screen always shows both rows' names.
-- That the download keeps references as they are, and marks formulas.
-- Everything on the page, and races, lost replies, crashes and restarts.
+- That a bidder can't use the estimator's queries, and that accounts and the refusals of her mutations give away no secret. src/privacy.tests compares every route in two worlds, so it also covers one that has no proof yet.
+- Who is mailed and what the mail says, and which addendum an accepted query's reply names.
+- That locations are read as described above, and whose names follow "Also found by". Tests draw places, and write each in many ways.
+- Which rows are matched, and how they're ranked and otherwise explained. Matching is a guess, so the screen always shows both rows' names.
+- That the download has the bill's figures, keeps references as they are, and marks formulas.
+- Everything on the page, including that it shows the figures that it's sent.
+- Races, lost replies, crashes and restarts. Each race is tried in 200 orders or more by `stet test --thorough`, and src/races.tests checks mixed calls against a plain model.
 
 Nothing checks what the estimator writes in a private reply, or hides how long the server takes to answer.
 

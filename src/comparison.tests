@@ -63,6 +63,21 @@ test "a window of the same size in another place isn't a double count" {
     == ["3.00 They never deducted this (differs)", "-3.00 You never deducted this (differs)"]
 }
 
+test "her window doesn't agree with the one in the next classroom" {
+  hers = takeoff_of(wall_with_windows(["Classroom 1 window W1"]))
+  expect report(hers, wall_with_windows(["Classroom 2 window W1"])) == [
+    "3.00 They never deducted this (differs)",
+    "-3.00 You never deducted this (differs)",
+    "0.00 Agrees (agrees)",
+  ]
+}
+
+test "a row that she's missing isn't adopted under the name of one that she has removed" {
+  hers = takeoff_of(wall_with_windows(["Hall window"]))
+  theirs = wall_with_windows(["Store window"])
+  expect adopt_each(hers.with_working_row(hers.lines[1], none), theirs).working_rows() == theirs
+}
+
 test "the same window under another spelling is a double count" {
   (first, second) = each(
     ("Classroom 1 window W1", "W01, class 1"),

@@ -77,6 +77,20 @@ test "bidders who find different windows don't second each other, even once one 
   })
 }
 
+test "once she has adopted one bidder's window, she can still adopt another's" {
+  play(() => {
+    (ashs, birchs) =
+      each(("Classroom 1 window W1", "Classroom 2 window W1"), ("Hall window", "Store window"))
+    eve = two_windows_found(ashs, birchs)
+    eve.send(adopting(eve, "ash", 0))
+    missing = review_of(eve, "birch").findings.find_where(it => it.effect == -3) else never
+    expect review_of(eve, "birch").findings[missing].standing is :differs
+    eve.send(adopting(eve, "birch", missing))
+    expect eve.send(Server.measuring.entries("F1")).map(entry => entry.row)
+      == wall_with_windows([ashs, birchs])
+  })
+}
+
 test "bidders who find the same window second each other, before and after it's adopted" {
   play(() => {
     eve = two_windows_found("Window W4", "W04")

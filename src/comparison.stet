@@ -33,6 +33,13 @@ pub fn Pair.ours(self) -> Row? {
 
 pub fn Pair.effect(self) -> Quantity { quantity_of(@theirs) - quantity_of(@ours()) }
 
+// A row that's shown as missing on her side only has a line of hers if that names the same place.
+// Otherwise it could show as adopted when it wasn't, or be adopted under another place's name.
+pub spec fn Pair.is_missing_by_name(self) -> Bool {
+  (none, some(line), some(row)) = (@ours(), @line, @theirs) else return true
+  PlaceName(line.identity().location) == PlaceName(row.location)
+}
+
 // This stays the same when the pair is adopted or undone.
 pub fn Pair.id(self) -> Text {
   if @position is some(position) {
@@ -81,6 +88,7 @@ pub fn ranked(measured: Takeoff, theirs: [Row]) -> List<Pair> {
   claim result.sum(pair => pair.gap()) == measure.total(theirs) - measured.working_total()
   claim has_just(result, measured.lines, theirs)
   claim every pair in result { pair.is_from(measured.lines) }
+  claim every pair in result { pair.is_missing_by_name() }
 
   // A tie goes to the earlier line, so those that she has removed go last.
   lines = measured.lines.sorted_by(line => line.working is none)

@@ -1,4 +1,6 @@
+import random
 import ../share/measure { Location, opening, wall }
+import ./places { MadeUp, written }
 
 fn are_paired(ours: Row, theirs: Row) -> Bool { partners([ours], [theirs]) == [some(0)] }
 
@@ -25,6 +27,20 @@ test "a different number, compass point or grid letter keeps even equal rows apa
   expect not are_paired(opening("Window W3", 2, 1), opening("Window W4", 2, 1))
   expect not are_paired(wall("North wall", 10, 3), wall("South wall", 10, 3))
   expect not are_paired(wall("Grid line A", 10, 3), wall("Grid line B", 10, 3))
+}
+
+test "numbered windows in numbered rooms are paired just when the numbers are the same" (
+  seed: u32,
+) {
+  var rng = random.new(seed)
+  depth = rng.between(1, 2)
+  places: List<MadeUp> = List.filled_by(2, _ => [
+    ("classroom", List.filled_by(depth, _ => rng.between(1, 2))),
+    ("window", [rng.between(1, 2)]),
+  ])
+
+  rows = places.map(place => opening(written(edit rng, place), 2, 1))
+  expect are_paired(rows[0], rows[1]) == (places[0] == places[1])
 }
 
 test "equal sizes on one drawing pair rows that are named differently, in any columns" {

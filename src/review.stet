@@ -104,6 +104,8 @@ export query one(staff: Staff, db: State, id: QueryId) -> Review {
         == result.summary.total - result.working_total
   }
 
+  claim if succeeds { result.findings.all(finding => finding.pair.is_missing_by_name()) }
+
   sent = access.query_to_review(db, staff, id.to_key())
   measured = access.measurements(db, staff, sent.reference)
   pairs = comparison.ranked(measured, sent.rows)

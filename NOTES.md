@@ -2,7 +2,7 @@
 
 ## Open questions
 
-- **Should only rows that name the same place be set side by side?** Here that stays a guess. So once she adopts one bidder's "Classroom 1 window W1", another's "Classroom 2 window W1" of the same size is set against it and shows as adopted, and she has to add that window to her rows herself. A strict rule would stop that, but would also part "East wall" from "East gable wall".
+- **Should every pair of rows have to name the same place?** Today that's only so for a row that she has added or removed since she last published, which shows "East wall" and "East gable wall" from two bidders as two rows, so she mustn't adopt both. Her published rows are still paired by a guess, so "Hall window" agrees with a bidder's "Store window" of the same size on the same drawing. A strict rule would stop that, but would part many rows that are one.
 
 ## Rules that always hold
 
@@ -31,6 +31,7 @@ The rules:
 14. A reference that begins with a letter is the same in the download as in the bill, and no cell of the download runs as a formula.
 15. Each quantity in the bill is the total of the estimator's published rows, and a correction shows the quantity that it replaced and the new one.
 16. Adopting a row moves the estimator's total by just the effect shown.
+17. A row that she was missing only shows as adopted if she now has one that names the same place.
 
 ## Other rules that a user would notice
 

@@ -22,7 +22,7 @@ The review says "counted this twice", or "Also found by" on a row that the estim
 
 So "Classroom 1 window W1" is "W01, class 1", but "Room 1.2" isn't "Room 2.1", and "Hall window" isn't "Hall store window".
 
-**Names can't always settle it.** One place under two names, such as "East wall" and "East gable wall", or "WC" and "W.C.", is taken for two, and gets "never measured" or "never deducted". Two places whose names differ only in what's ignored are taken for one, such as "Block A room B" and "Block B room A", or "Level -1" and "Level 1". Which rows are set side by side is a looser guess, so read both names before you adopt a row.
+**Names can't always settle it.** One place under two names, such as "East wall" and "East gable wall", or "WC" and "W.C.", is taken for two, and gets "never measured" or "never deducted". Two places whose names differ only in what's ignored are taken for one, such as "Block A room B" and "Block B room A", or "Level -1" and "Level 1". Which rows are set side by side is a looser guess, so read both names before you adopt a row. But a row that she has added or removed since she last published is only set beside one that names the same place.
 
 ## The download
 
@@ -57,6 +57,7 @@ Run `stet prove`, and `stet test --scripts`. Some of the page's tests need Chrom
 - Adopting a row moves her total by just the effect shown, and undoing an adopted one moves it back by the effect that's shown then. So undoing restores her total, unless the row already had an unpublished edit, which goes too (src/adoption.stet).
 - Publishing corrects just the items that differ from her totals, to those totals. Each waiting query that she has decided gets that decision, and no other is touched. Mail is started just when there's an addendum, from its number and the job's title (src/publishing_specs.stet).
 - "Counted this twice" needs another row on that side whose location is read as the same place, and so does a match with another bidder's missing row (src/comparison.stet).
+- A row that's shown as missing on her side is only tied to a row that she has added or removed if their locations are read as the same place (src/review.stet).
 
 **Checked on every save, but not proved:** no quantity is negative, a query has at least one row, a decline has a reason, and only an estimator sets someone else's name.
 

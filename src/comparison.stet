@@ -68,7 +68,6 @@ pub fn Pair.proposal(self) -> Proposal {
   line = @line else return :add(Measurement(@theirs else panic("a pair has a line or a row")))
 
   // A row that she has adopted or removed has a line, but is still shown as one that she's missing.
-  // Pairing it with that line was only a guess, so its own place has to count.
   missing = if @ours() is none { @theirs } else { none }
   :change(line.id, quantity_of(@theirs), missing.map(row => PlaceName(row.location)))
 }
@@ -92,8 +91,7 @@ pub fn ranked(measured: Takeoff, theirs: [Row]) -> List<Pair> {
 
   // A tie goes to the earlier line, so those that she has removed go last.
   lines = measured.lines.sorted_by(line => line.working is none)
-  ours = lines.map(line => line.identity())
-  pairs = pair_up(lines, theirs, matching.partners(ours, theirs))
+  pairs = pair_up(lines, theirs, matching.partners(lines, theirs))
 
   // These are quicker to prove before the sort than after it.
   prove pairs.sum(pair => pair.gap()) == measure.total(theirs) - measured.working_total()
@@ -118,6 +116,7 @@ fn pair_up(lines: [Line], theirs: [Row], partners: [Int?]) -> List<Pair> {
     == measure.total(theirs) - lines.sum(line => quantity_of(line.working))
   claim has_just(result, lines, theirs)
   claim every pair in result { pair.is_from(lines) }
+  claim every pair in result { pair.is_missing_by_name() }
 
   var unpaired: List<Row?> = theirs.map(row => some(copy row)), pairs = List<Pair>()
   for index, line in lines {
@@ -132,7 +131,8 @@ fn pair_up(lines: [Line], theirs: [Row], partners: [Int?]) -> List<Pair> {
         == theirs.count(it => it == row)
     }
 
-    position = partners.get(index) else none
+    guess = partners.get(index) else none
+    position = if guess is some(at) and may_pair(line, unpaired[at]) { guess } else { none }
     partner = if position is some(at) { unpaired[at].take() } else { none }
     pairs.push(Pair { line, theirs: partner, position })
   }
@@ -154,6 +154,12 @@ fn pair_up(lines: [Line], theirs: [Row], partners: [Int?]) -> List<Pair> {
   }
 
   pairs
+}
+
+// A guess won't do for a row that she has added or removed since she last published.
+fn may_pair(line: Line, theirs: Row?) -> Bool {
+  row = theirs else return false
+  not line.is_added_or_removed() or PlaceName(line.identity().location) == PlaceName(row.location)
 }
 
 // Says why a pair differs, given all of the query's pairs.

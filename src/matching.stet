@@ -2,6 +2,7 @@
 // gives a poor explanation, but never a wrong sum, which comparison.stet proves.
 import ../share/measure { Dimension, Row }
 import ./places { Place }
+import ./takeoff { Line }
 
 // A row, read once so that it can be compared with many.
 type Features {
@@ -49,7 +50,7 @@ fn points(is_earned: Bool, worth: Int) -> Int {
 
 // For each of `ours`, returns the position of its partner in `theirs`. The likeliest pairs are made
 // first, and a tie goes to the earlier of `ours`.
-pub fn partners(ours: [Row], theirs: [Row]) -> List<Int?> {
+pub fn partners(ours: [Line], theirs: [Row]) -> List<Int?> {
   var chosen: List<Int?> = List.filled(ours.size, none), taken = Set<Int>()
   for pairing in pairings(ours, theirs).sorted_by(it => -it.score) {
     if chosen[pairing.ours] is none and not taken.has(pairing.theirs) {
@@ -63,7 +64,7 @@ pub fn partners(ours: [Row], theirs: [Row]) -> List<Int?> {
 
 data Pairing { ours: Int, theirs: Int, score: Int }
 
-fn pairings(ours: [Row], theirs: [Row]) -> List<Pairing> {
+fn pairings(ours: [Line], theirs: [Row]) -> List<Pairing> {
   their_features = theirs.map(row => Features(row))
 
   // Ties go by this order, in which equal rows are together. So when one of them is adopted, the
@@ -74,10 +75,15 @@ fn pairings(ours: [Row], theirs: [Row]) -> List<Pairing> {
   })
 
   var found = List<Pairing>()
-  for our_position, row in ours {
-    features = Features(row)
+  for our_position, line in ours {
+    features = Features(line.identity())
     for their_position in their_order {
-      score = likeness(features, their_features[their_position]) else continue
+      candidate = their_features[their_position]
+
+      // comparison.stet would part these, and the row may have a partner that it can keep.
+      if line.is_added_or_removed() and features.place.name != candidate.place.name { continue }
+
+      score = likeness(features, candidate) else continue
       found.push(Pairing { ours: our_position, theirs: their_position, score })
     }
   }

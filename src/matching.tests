@@ -1,8 +1,11 @@
 import random
 import ../share/measure { Location, opening, wall }
 import ./places { MadeUp, written }
+import ./takeoff { takeoff_of }
 
-fn are_paired(ours: Row, theirs: Row) -> Bool { partners([ours], [theirs]) == [some(0)] }
+fn are_paired(ours: Row, theirs: Row) -> Bool {
+  partners(takeoff_of([ours]).lines, [theirs]) == [some(0)]
+}
 
 // The sizes differ, so only the names can pair these.
 fn names_match(ours: Location, theirs: Location) -> Bool {
@@ -43,6 +46,17 @@ test "numbered windows in numbered rooms are paired just when the numbers are th
   expect are_paired(rows[0], rows[1]) == (places[0] == places[1])
 }
 
+test "a name that only adds numbers is still paired" {
+  expect are_paired(opening("W1", 2, 1), opening("Window W1 2000 x 1000", 2, 1))
+  expect are_paired(opening("Window W1", 2, 1), opening("Classroom 2 window W1", 2, 1))
+  expect are_paired(opening("W1", 2, 1), opening("W1 and W2", 2, 1))
+}
+
+test "a row that she has just added doesn't take a partner by a guess" {
+  ours = takeoff_of([wall("East wall", 11, 3)]).with_new_row(wall("East gable", 10, 3))
+  expect partners(ours.lines, [wall("East gable wall", 10, 3)]) == [some(0), none]
+}
+
 test "equal sizes on one drawing pair rows that are named differently, in any columns" {
   turned = Row { drawing: "a101", location: "Playground side", length: 3, width: 10 }
   expect are_paired(wall("North wall", 10, 3), turned)
@@ -60,9 +74,10 @@ test "an opening isn't paired with its wall, but is with itself added by mistake
 }
 
 test "the likeliest partner wins whatever the order, and no row has two" {
-  ours = [wall("North wall parapet", 10, 1), wall("North wall", 10, 3), wall("North wall", 10, 3)]
+  rows = [wall("North wall parapet", 10, 1), wall("North wall", 10, 3), wall("North wall", 10, 3)]
+  ours = takeoff_of(rows).lines
   expect partners(ours, [wall("N wall", 10, 3)]) == [none, some(0), none]
-  expect partners(ours, []) == [none, none, none] and partners([], ours).is_empty()
+  expect partners(ours, []) == [none, none, none] and partners([], rows).is_empty()
 }
 
 // Otherwise the same row could be adopted again and again.

@@ -30,9 +30,27 @@ pub fn PlaceName.new(location: Str) -> PlaceName {
   PlaceName { parts }
 }
 
+// Room 1 may be room 1.2, but room 2.1 isn't.
+fn Part.may_be(self, other: Part) -> Bool {
+  shared = min(@numbers.size, other.numbers.size)
+  @word == other.word and @numbers[..shared] == other.numbers[..shared]
+}
+
+fn PlaceName.may_have(self, part: Part) -> Bool { @parts.any(it => it.may_be(part)) }
+
+// Whether the two give some word different numbers, as two classrooms do.
+fn PlaceName.is_numbered_apart(self, other: PlaceName) -> Bool {
+  @parts.any(ours => {
+    not ours.numbers.is_empty()
+      and not other.may_have(ours)
+      and other.parts.any(theirs => theirs.word == ours.word and not @may_have(theirs))
+  })
+}
+
 // A looser reading, for guessing which rows to set side by side. The numbers, compass points and
 // grid letters are among `words` too.
 pub type Place {
+  pub readonly name: PlaceName,
   words: List<Text>,
   numbers: List<Text>,
   compass_points: List<Text>,
@@ -46,6 +64,7 @@ pub fn Place.new(location: Str) -> Place {
   }
 
   Place {
+    name: PlaceName(location),
     numbers: words.filter(word => is_number(word)),
     compass_points: words.filter(word => word is "north" | "south" | "east" | "west"),
     grid_letters: words.filter(word => word.size == 1 and not is_number(word)),
@@ -116,6 +135,7 @@ pub fn Place.contradicts(self, other: Place) -> Bool {
   not (are_nested(@numbers, other.numbers)
     and are_nested(@compass_points, other.compass_points)
     and are_nested(@grid_letters, other.grid_letters))
+    or @name.is_numbered_apart(other.name)
 }
 
 // Whether one only adds words to the other.

@@ -104,7 +104,9 @@ export query one(staff: Staff, db: State, id: QueryId) -> Review {
         == result.summary.total - result.working_total
   }
 
-  claim if succeeds { result.findings.all(finding => finding.pair.is_missing_by_name()) }
+  claim if succeeds {
+    result.findings.all(finding => finding.pair.is_missing_by_name())
+  }
 
   sent = access.query_to_review(db, staff, id.to_key())
   measured = access.measurements(db, staff, sent.reference)

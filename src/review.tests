@@ -73,7 +73,8 @@ test "bidders who find different windows don't second each other, even once one 
     expect differences(review_of(eve, "birch")) == ["-3.00 You never deducted this []"]
     eve.send(adopting(eve, "ash", 0))
     expect differences(review_of(eve, "ash")) == ["-3.00 You never deducted this []"]
-    expect differences(review_of(eve, "birch")) == ["-3.00 You never deducted this []"]
+    expect differences(review_of(eve, "birch"))
+      == ["3.00 They never deducted this []", "-3.00 You never deducted this []"]
   })
 }
 

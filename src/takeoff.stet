@@ -19,6 +19,8 @@ pub fn Line.identity(self) -> Row {
   }
 }
 
+pub fn Line.is_added_or_removed(self) -> Bool { @published is none or @working is none }
+
 pub data Takeoff { lines: List<Line> = [] }
 
 pub fn Takeoff.published_total(self) -> Quantity { @lines.sum(line => quantity_of(line.published)) }

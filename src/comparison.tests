@@ -63,6 +63,12 @@ test "a window of the same size in another place isn't a double count" {
     == ["3.00 They never deducted this (differs)", "-3.00 You never deducted this (differs)"]
 }
 
+test "she isn't told that they never deducted a window that they name as she does" {
+  hers = takeoff_of([opening("Hall window", 2, 1.5), opening("Hall store window", 1, 1)])
+  expect report(hers, [opening("Hall window", 1, 1)])
+    == ["2.00 The sizes differ (differs)", "1.00 They never deducted this (differs)"]
+}
+
 test "her window doesn't agree with the one in the next classroom" {
   hers = takeoff_of(wall_with_windows(["Classroom 1 window W1"]))
   expect report(hers, wall_with_windows(["Classroom 2 window W1"])) == [

@@ -1,6 +1,6 @@
 import random
 import ../share/measure { Location, opening, wall }
-import ./places { MadeUp, written }
+import ./places { MadeUp, alike_places, written }
 import ./takeoff { takeoff_of }
 
 fn are_paired(ours: Row, theirs: Row) -> Bool {
@@ -78,6 +78,29 @@ test "the likeliest partner wins whatever the order, and no row has two" {
   ours = takeoff_of(rows).lines
   expect partners(ours, [wall("N wall", 10, 3)]) == [none, some(0), none]
   expect partners(ours, []) == [none, none, none] and partners([], rows).is_empty()
+}
+
+test "as many rows as can be are paired with one in the same place, whatever their sizes" (
+  seed: u32,
+) {
+  var rng = random.new(seed)
+  places = alike_places(edit rng)
+  sides = List.filled_by(2, _ => List.filled_by(rng.between(1, 4), _ => places[rng.below(3)]))
+  rows = sides.map(side => side.map(place => {
+    opening(written(edit rng, place), if rng.chance(0.5) { 1 } else { 2 }, 1)
+  }))
+
+  chosen = partners(takeoff_of(rows[0]).lines, rows[1])
+  for place in places {
+    var paired = 0
+    for ours, partner in chosen {
+      if partner is some(theirs) and sides[0][ours] == place and sides[1][theirs] == place {
+        paired += 1
+      }
+    }
+
+    expect paired == min(sides[0].count(it => it == place), sides[1].count(it => it == place))
+  }
 }
 
 // Otherwise the same row could be adopted again and again.

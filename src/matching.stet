@@ -41,7 +41,12 @@ fn likeness(a: Features, b: Features) -> Int? {
   is_sized_alike = same_size and (overlap > 0 or same_drawing)
   if not is_named_alike and not is_sized_alike { return none }
 
-  overlap + points(same_size, 30) + points(same_drawing, 10) + points(a.count == b.count, 5)
+  // Naming the same place outweighs all the rest together.
+  points(a.place.name == b.place.name, 200)
+    + overlap
+    + points(same_size, 30)
+    + points(same_drawing, 10)
+    + points(a.count == b.count, 5)
 }
 
 fn points(is_earned: Bool, worth: Int) -> Int {

@@ -1,7 +1,7 @@
 import random
 import ../share/measure { Dimension, Location, opening, wall }
 import ./places { alike_places, written }
-import ./takeoff { takeoff_of }
+import ./takeoff { entries_of, takeoff_of }
 
 fn report(measured: Takeoff, theirs: [Row]) -> List<Text> {
   pairs = ranked(measured, theirs)
@@ -102,6 +102,19 @@ test "a row in the same place is only a double count if it's measured the same w
     == "30.00 They counted this twice (differs)"
   expect report(takeoff_of([north]), [north, wall("N", 15, 2)])[0]
     == "30.00 You never measured this (differs)"
+}
+
+test "a window that they have twice is a double count once she has adopted it" {
+  theirs = wall_with_windows(["W4", "Window W4"])
+  hers = takeoff_of(wall_with_windows([]))
+  expect report(adopt(hers, ranked(hers, theirs)[0]), theirs)[..2]
+    == ["-3.00 You never deducted this (adopted)", "-3.00 They counted this twice (differs)"]
+}
+
+test "a wall that she had twice is no longer a double count once she has renamed one" {
+  (south, porch) = (wall("South wall", 10, 3), wall("Porch", 4, 3))
+  hers = takeoff_of([south, south]).edited(entries_of([south, porch]))
+  expect report(hers, [porch])[0] == "-30.00 They never measured this (differs)"
 }
 
 test "a second window is a double count just when it's in the same place" (seed: u32) {

@@ -164,12 +164,15 @@ fn may_pair(line: Line, theirs: Row?) -> Bool {
 
 // Says why a pair differs, given all of the query's pairs.
 pub fn explain(pair: Pair, pairs: [Pair]) -> Text {
-  // A double count always has another row on the same side that names the same place.
+  // A double count always has another row on the same side that names the same place. If it's hers,
+  // she still has that row.
   claim if result == "You counted this twice" {
     pair.ours() is some(row) and any other in pairs {
       other != pair
         and other.ours() is some(twin)
         and PlaceName(twin.location) == PlaceName(row.location)
+        and other.working() is some(kept)
+        and PlaceName(kept.location) == PlaceName(row.location)
     }
   }
 

@@ -143,6 +143,11 @@ test "whatever she adopts or removes, the review never takes two places for one"
         expect side.count(other => meanings[other.location] == place) >= 2
       }
 
+      // The windows are all one size, so to have one in that place is to have deducted this one.
+      if finding.explanation.starts_with("You never") and finding.standing is :differs {
+        expect not measured.working_rows().any(other => meanings[other.location] == place)
+      }
+
       if finding.ours is none and not finding.seconded_by.is_empty() {
         expect birchs.any(other => meanings[other.location] == place)
       }

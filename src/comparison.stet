@@ -186,12 +186,12 @@ pub fn explain(pair: Pair, pairs: [Pair]) -> Text {
 
   match (pair.ours(), pair.theirs) {
     (some(ours), some(theirs)) => explain_mismatch(ours, theirs)
-    (some(ours), none) => if is_repeat(ours, pairs, other => other.ours()) {
+    (some(ours), none) => if is_repeat(ours, pair, pairs, other => other.ours_still_in_place()) {
       "You counted this twice"
     } else {
       "They never {verb_for(ours)} this"
     }
-    (none, some(theirs)) => if is_repeat(theirs, pairs, other => other.theirs) {
+    (none, some(theirs)) => if is_repeat(theirs, pair, pairs, other => other.theirs) {
       "They counted this twice"
     } else {
       "You never {verb_for(theirs)} this"
@@ -204,16 +204,23 @@ fn verb_for(row: Row) -> Text {
   if row.is_deduction { "deducted" } else { "measured" }
 }
 
-// Whether a row with no partner repeats one on its own side that has a partner.
-fn is_repeat(row: Row, pairs: [Pair], same_side: fn(Pair) -> Row?) -> Bool {
+// Whether the row of the `lone` pair repeats one on its own side that both of them have now.
+fn is_repeat(row: Row, lone: Pair, pairs: [Pair], same_side: fn(Pair) -> Row?) -> Bool {
   measurement = Measurement(row)
   pairs.any(pair => {
     other = same_side(pair) else return false
     other.quantity() == row.quantity()
       and pair.theirs is not none
-      and pair.ours() is not none
+      and pair.working() is not none
+      and pair != lone
       and Measurement(other) == measurement
   })
+}
+
+// An adopted pair shows her published row, which she may have turned into another place since.
+fn Pair.ours_still_in_place(self) -> Row? {
+  (shown, kept) = (try @ours(), try @working())
+  if shown == kept or PlaceName(shown.location) == PlaceName(kept.location) { shown } else { none }
 }
 
 fn explain_mismatch(ours: Row, theirs: Row) -> Text {

@@ -6,7 +6,7 @@ import ./account { joined, signed_in }
 import ./comparison { wall_with_windows }
 import ./deciding { adopting, decide_on }
 import ./main { play }
-import ./measuring { issued, remeasure }
+import ./measuring { her_rows, issued, remeasure }
 import ./publishing { publication }
 import ./queries { querying, raising }
 import ./review { birchs_rows, two_windows_found }
@@ -124,6 +124,17 @@ test "she works through the queue from the keyboard" {
     press(tab, "enter")
     expect tab.is_visible("There's nothing to decide")
     expect tab.texts(css(".queue .badge")) == ["Accepted", "Declined"]
+  })
+}
+
+test "one key doesn't delete a row that she has typed and not yet published" {
+  play(() => {
+    (eve, _) = (issued(), querying("ash"))
+    remeasure(eve, "F1", her_rows() + [wall("Porch", 20, 2)])
+    tab = eve.open_tab("/review")
+    press(tab, "a")
+    expect totals(tab) == "100.00 | 140.00 | 68.50 | −71.50"
+    expect tab.has_text(css("dialog"), "1 × 20.00 × 2.00")
   })
 }
 

@@ -1,6 +1,6 @@
 // The review screen, as the estimator uses it.
 import test_tabs { BrowserTab, css, role }
-import server/scenarios { wait }
+import server/scenarios { TestClient, wait }
 import ../share/measure { Row, wall }
 import ./account { joined, signed_in }
 import ./comparison { wall_with_windows }
@@ -135,6 +135,44 @@ test "one key doesn't delete a row that she has typed and not yet published" {
     press(tab, "a")
     expect totals(tab) == "100.00 | 140.00 | 68.50 | −71.50"
     expect tab.has_text(css("dialog"), "1 × 20.00 × 2.00")
+  })
+}
+
+type Unpublished = typed | resized | removed | adopted_from_another
+
+// Leaves her with one such change. Returns the place of the row in Ash's review that would undo it.
+fn make_change(eve: TestClient, change: Unpublished) -> Text {
+  match change {
+    :typed => remeasure(eve, "F1", her_rows() + [wall("Porch", 20, 2)])
+    :resized => remeasure(eve, "F1", [wall("North wall", 15, 3)] + her_rows()[1..])
+    :removed => remeasure(eve, "F1", her_rows()[..3])
+    :adopted_from_another => {
+      _ = querying("birch", rows: [wall("North wall", 16, 3)] + her_rows()[1..])
+      eve.send(adopting(eve, "birch", 0))
+    }
+  }
+
+  match change {
+    :typed => "Porch"
+    :removed => "W1"
+    else => "N wall"
+  }
+}
+
+test "no unpublished change is adopted over until she agrees" {
+  play(() => {
+    (eve, _) = (issued(), querying("ash"))
+    button: Text = "Adopt {make_change(eve, each(Unpublished.all))}"
+    (before, tab) = (eve.send(Server.measuring.entries("F1")), eve.open_tab("/review"))
+    tab.click(button)
+    expect eve.send(Server.measuring.entries("F1")) == before
+    tab.click("Keep mine")
+    expect eve.send(Server.measuring.entries("F1")) == before
+
+    wait(1s)
+    tab.click(button)
+    tab.click("Adopt theirs")
+    expect eve.send(Server.measuring.entries("F1")) != before and not tab.is_visible(button)
   })
 }
 

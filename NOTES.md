@@ -44,7 +44,7 @@ The rules:
 - An item's quantity comes from the estimator's measurements, so the bill can't be issued until every item has some.
 - A query measures the whole item, and is refused if it comes to the bill's own quantity. A bidder has at most one waiting on each item, and revises it by withdrawing it and sending another, up to 20 in all.
 - The estimator may move the closing time either way. Reviewing, withdrawing and publishing go on after it.
-- Adopting a row changes the estimator's measurements, and not the query. It stays adopted if the query is then declined or withdrawn, until she undoes it, which puts the row back as it was last published.
+- Adopting a row changes the estimator's measurements, and not the query. It stays adopted if the query is then declined or withdrawn, until she undoes it, which puts the row back as it was last published. So she's asked before adopting replaces a change that she hasn't published.
 - A query can only be accepted if the quantity will differ from the one that it challenged. If she undoes that difference, the query is open again.
 - The estimator can also correct a quantity by editing her own rows, with no query.
 - Every reply waits until the estimator publishes, even a decline, since otherwise silence would tell a bidder that a correction was on its way.

@@ -54,7 +54,7 @@ Run `stet prove`, and `stet test --scripts`. Some of the page's tests need Chrom
 - A row's quantity is the product of its count and dimensions, to the nearest hundredth.
 - A query is saved with the rows and the note that were sent, and the quantity that the bill then had.
 - However rows are matched, the review is sent each of her rows and each of the bidder's just once, with their totals. Each effect is the difference between the two rows beside it, and those that haven't been adopted add up to the gap between the totals (src/review.stet).
-- Adopting a row moves her total by just the effect shown, and undoing an adopted one moves it back by the effect that's shown then. So undoing restores her total, unless the row already had an unpublished edit, which goes too (src/adoption.stet).
+- Adopting a row moves her total by just the effect shown, and undoing an adopted one moves it back by the effect that's shown then. Undoing restores her total, unless the review marked the row as having an unpublished change (src/adoption.stet). That the page then asks before adopting is only tested.
 - Publishing corrects just the items that differ from her totals, to those totals. Each waiting query that she has decided gets that decision, and no other is touched. Mail is started just when there's an addendum, from its number and the job's title (src/publishing_specs.stet).
 - "Counted this twice" needs another row on that side whose location is read as the same place, and if it's hers, she still has it. A match with another bidder's missing row needs the same place too (src/comparison.stet).
 - A row that's shown as missing on her side is only tied to a row that she has added or removed if their locations are read as the same place (src/review.stet).

@@ -5,7 +5,7 @@ import server/backend { Staff }
 import ../share/measure { quantity_of }
 import ./access
 import ./deciding
-import ./review { QueryId }
+import ./review { Finding, QueryId }
 import ./state { State }
 import ./takeoff { Line }
 
@@ -32,7 +32,7 @@ pub fn undoing_takes_off_the_effect(staff: Staff, edit db: State, id: QueryId, r
   review.one(staff, db, id).working_total == shown.working_total - finding.effect
 }
 
-// Undoing puts a row back as it was published, so this is about one that she hadn't already edited.
+// Undoing puts a row back as it was published. If that wouldn't restore it, the page asks her first.
 pub fn undoing_restores_the_total(
   staff: Staff,
   edit db: State,
@@ -43,8 +43,8 @@ pub fn undoing_restores_the_total(
   claim if succeeds { result }
 
   shown = review.one(staff, db, id)
-  pair = shown.findings.get(rank)?.pair else return true
-  if not db.is_issued() or pair.line?.published != pair.line?.working { return true }
+  Finding { pair, has_changed, .. } = shown.findings.get(rank) else return true
+  if not db.is_issued() or has_changed { return true }
 
   // `undo` refuses a line that she doesn't have, so this leaves the one that adopting made.
   if access.measurements(db, staff, shown.item.reference).lines.has(changed) { return true }

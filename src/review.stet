@@ -51,7 +51,8 @@ export query queue(staff: Staff, db: State) -> List<QueriedItem> {
   })
 }
 
-// `seconded_by` names the other bidders whose waiting queries have the same difference.
+// `seconded_by` names the other bidders whose waiting queries have the same difference. If she
+// `has_changed` her row since it was published, adopting would replace that change for good.
 pub data Finding {
   key id: Text,
   pair: Pair,
@@ -60,6 +61,7 @@ pub data Finding {
   effect: Quantity,
   standing: Standing,
   seconded_by: List<Text>,
+  has_changed: Bool,
 }
 
 spec fn Finding.effect_left(self) -> Quantity {
@@ -75,6 +77,10 @@ pub spec fn Finding.is_as_shown(self) -> Bool {
       and quantity_of(@pair.line?.working) == quantity_of(@pair.theirs)
     :agrees => @effect == 0
   }
+}
+
+pub spec fn Finding.warns_of_change(self) -> Bool {
+  @has_changed == (@pair.line?.published != @pair.line?.working)
 }
 
 pub data Review {
@@ -105,7 +111,7 @@ export query one(staff: Staff, db: State, id: QueryId) -> Review {
   }
 
   claim if succeeds {
-    result.findings.all(finding => finding.pair.is_missing_by_name())
+    result.findings.all(finding => finding.pair.is_missing_by_name() and finding.warns_of_change())
   }
 
   sent = access.query_to_review(db, staff, id.to_key())
@@ -135,6 +141,7 @@ fn Rival.new(name: Str, pairs: [Pair]) -> Rival {
 
 fn Finding.new(pair: Pair, pairs: [Pair], rivals: [Rival]) -> Finding {
   claim result.pair == pair and result.effect_left() == pair.gap() and result.is_as_shown()
+  claim result.warns_of_change()
 
   (standing, proposal) = (pair.standing(), pair.proposal())
   seconders = rivals.filter(rival => standing is not :agrees and rival.proposals.has(proposal))
@@ -146,5 +153,6 @@ fn Finding.new(pair: Pair, pairs: [Pair], rivals: [Rival]) -> Finding {
     effect: pair.effect(),
     standing,
     seconded_by: seconders.map(rival => rival.name),
+    has_changed: pair.line?.published != pair.line?.working,
   }
 }

@@ -135,6 +135,8 @@ test "one key doesn't delete a row that she has typed and not yet published" {
     press(tab, "a")
     expect totals(tab) == "100.00 | 140.00 | 68.50 | −71.50"
     expect tab.has_text(css("dialog"), "1 × 20.00 × 2.00")
+    press(tab, "escape")
+    expect totals(tab) == "100.00 | 140.00 | 68.50 | −71.50"
   })
 }
 

@@ -2,12 +2,14 @@
 import calls { Seen }
 import icons { Icon }
 import router
+import widgets/dialog
 import widgets/shortcuts
 import widgets/tabs
 import ../../src/deciding
 import ../../src/review { Finding, QueryId, Summary }
 import ../../src/state { Verdict }
 import ./decision_bar { DecisionBar, DecisionDialog }
+import ./figures { working }
 import ./findings_table { FindingsTable }
 import ./layout { Shell }
 import ./review_heading { BidderTabs, ItemHeading, Totals }
@@ -44,6 +46,21 @@ fn open(wanted: Summary?) {
   if wanted is some(summary) { router.push(address_of(summary.id)) }
 }
 
+fn confirm_replacing(finding: Finding) -> Bool {
+  change: Text = if finding.ours is some(row) {
+    "You have {row.location} as {working(row)}, which you haven't published."
+  } else {
+    "You've removed this row since you last published."
+  }
+
+  await dialog.confirm(
+    "Replace your change?",
+    detail: "{change} Undo won't bring that back.",
+    accept: "Adopt theirs",
+    decline: "Keep mine",
+  )
+}
+
 view ReviewScreen(bidder_id: Text, number: Int) at "/review/{bidder_id}/{number}" in Shell {
   live queue = await Server.review.queue()
   live shown = await Server.review.one(QueryId { bidder_id, number })
@@ -65,14 +82,16 @@ view ReviewScreen(bidder_id: Text, number: Int) at "/review/{bidder_id}/{number}
   action adopt(finding: Finding) {
     skip if running for finding
 
-    // allow(unchecked-edit): This is private and can be undone, and she confirms it as she publishes.
+    if finding.has_changed and not await confirm_replacing(finding) { return }
+
+    // allow(unchecked-edit): This is private, and she confirms the outcome as she publishes.
     await Server.deciding.adopt(@shown.summary.id, Seen.of(finding.pair))
   }
 
   action undo(finding: Finding) {
     skip if running for finding
 
-    // allow(unchecked-edit): As above, she confirms the outcome as she publishes.
+    // allow(unchecked-edit): As above.
     await Server.deciding.undo(@shown.item.reference, Seen.of(finding.pair.line else return))
   }
 

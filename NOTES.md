@@ -43,6 +43,7 @@ The rules:
 - A set of measurements has at most 300 rows, and its deductions can't come to more than the rest.
 - An item's quantity comes from the estimator's measurements, so the bill can't be issued until every item has some.
 - A query measures the whole item, and is refused if it comes to the bill's own quantity. A bidder has at most one waiting on each item, and revises it by withdrawing it and sending another, up to 20 in all.
+- "Also found by" only looks at the first 30 other bidders to have joined who have a query waiting on the item.
 - The estimator may move the closing time either way. Reviewing, withdrawing and publishing go on after it.
 - Adopting a row changes the estimator's measurements, and not the query. It stays adopted if the query is then declined or withdrawn, until she undoes it, which puts the row back as it was last published. So she's asked before adopting replaces a change that she hasn't published.
 - A query can only be accepted if the quantity will differ from the one that it challenged. If she undoes that difference, the query is open again.

@@ -68,6 +68,7 @@ Run `stet prove`, and `stet test --scripts`. Some of the page's tests need Chrom
 - Which rows are matched, and how they're ranked and otherwise explained. Matching is a guess, so the screen always shows both rows' names.
 - That the download has the bill's figures, keeps references as they are, and marks formulas.
 - Everything on the page, including that it shows the figures that it's sent.
+- That she can still review and publish when junk queries flood an item (test/flooded_item.py).
 - Races, lost replies, crashes and restarts. `stet test --thorough` tries each of three races in about 180 orders, and src/races.tests checks mixed calls against a plain model.
 
 Nothing checks what the estimator writes in a private reply, or hides how long the server takes to answer.

@@ -117,9 +117,10 @@ pub fn query_to_review(db: State, staff: Staff, key: QueryKey) -> Query {
   open_as_estimator(staff, stored)
 }
 
-pub fn queries_on(db: State, staff: Staff, reference: Str) -> List<(QueryKey, Query)> {
-  rows = db.queries.all_with_key(it => it.item, reference)
-  rows.map(row => (row.key(), open_as_estimator(staff, row.value())))
+// Anyone can join and add to these, so all their rows may not fit in one request's memory. Read
+// them one at a time. They're in the order that their bidders joined.
+pub fn queries_on(db: State, _: Staff, reference: Str) -> List<QueryKey> {
+  db.queries.all_with_key(it => it.item, reference).keys()
 }
 
 pub fn unsent_decision(db: State, staff: Staff, key: QueryKey) -> Decision? {

@@ -86,8 +86,8 @@ pub fn store_takeoff(edit db: State, staff: Staff, reference: Str, measured: Tak
 fn reopen_empty_acceptances(edit db: State, staff: Staff, reference: Str, total: Quantity) {
   claim identical(db, State { ..old db, decisions: db.decisions })
 
-  for (key, sent) in access.queries_on(db, staff, reference) {
-    is_accepted = access.unsent_decision(db, staff, key)?.verdict == :accepted
-    if is_accepted and sent.challenged == total { db.decisions.remove(key) }
+  for key in access.queries_on(db, staff, reference) {
+    if access.unsent_decision(db, staff, key)?.verdict != :accepted { continue }
+    if access.query_to_review(db, staff, key).challenged == total { db.decisions.remove(key) }
   }
 }

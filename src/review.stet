@@ -46,7 +46,8 @@ export query queue(staff: Staff, db: State) -> List<QueriedItem> {
   bill.in_order(access.items_to_manage(db, staff)).filter_map(item => {
     on_item = access.queries_on(db, staff, item.reference)
     if on_item.is_empty() { return none }
-    summaries = on_item.map(((key, sent)) => summarize(db, staff, key, sent))
+    summaries =
+      on_item.map(key => summarize(db, staff, key, access.query_to_review(db, staff, key)))
     some(QueriedItem { item, queries: summaries.sorted_by(it => it.sent_at) })
   })
 }
@@ -117,12 +118,7 @@ export query one(staff: Staff, db: State, id: QueryId) -> Review {
   sent = access.query_to_review(db, staff, id.to_key())
   measured = access.measurements(db, staff, sent.reference)
   pairs = comparison.ranked(measured, sent.rows)
-  rivals = access.queries_on(db, staff, sent.reference)
-    .filter(((key, other)) => key.0 != id.bidder_id and other.status is :waiting)
-    .map(
-      ((key, other)) => Rival(account.name_of(db, key.0), comparison.ranked(measured, other.rows))
-    )
-
+  rivals = rivals_of(db, staff, id, sent.reference)
   Review {
     summary: summarize(db, staff, id.to_key(), sent),
     item: bill.describe(sent.reference, access.item_to_manage(db, staff, sent.reference)),
@@ -134,6 +130,22 @@ export query one(staff: Staff, db: State, id: QueryId) -> Review {
 
 // Another bidder who has queried the same item.
 data Rival { name: Text, proposals: Set<Proposal> }
+
+// Matching a rival's rows is slow, and anyone can join, so without this junk could stop a review.
+const max_rivals = 30
+
+fn rivals_of(db: State, staff: Staff, id: QueryId, reference: Str) -> List<Rival> {
+  measured = access.measurements(db, staff, reference)
+  var rivals = List<Rival>()
+  for key in access.queries_on(db, staff, reference) {
+    if rivals.size == max_rivals { break }
+    other = access.query_to_review(db, staff, key)
+    if key.0 == id.bidder_id or other.status is not :waiting { continue }
+    rivals.push(Rival(account.name_of(db, key.0), comparison.ranked(measured, other.rows)))
+  }
+
+  rivals
+}
 
 fn Rival.new(name: Str, pairs: [Pair]) -> Rival {
   Rival { name, proposals: Set.of(pairs.map(pair => pair.proposal())) }

@@ -117,6 +117,15 @@ test "a wall that she had twice is no longer a double count once she has renamed
   expect report(hers, [porch])[0] == "-30.00 They never measured this (differs)"
 }
 
+test "once she has removed a double count, a bidder who cites its drawing agrees with her" {
+  on_plan = wall("East wall", 10, 3)
+  on_elevation = Row { ..on_plan, drawing: "A-203" }
+  hers = takeoff_of([on_plan, on_elevation])
+  corrected = adopt(hers, ranked(hers, [on_plan])[0])
+  expect report(corrected, [on_elevation])
+    == ["-30.00 You counted this twice (adopted)", "0.00 Agrees (agrees)"]
+}
+
 test "a second window is a double count just when it's in the same place" (seed: u32) {
   var rng = random.new(seed)
   places = alike_places(edit rng)

@@ -127,7 +127,7 @@ test "whatever she adopts or removes, the review never takes two places for one"
     place = places[rng.below(places.size)]
     location = written(edit rng, place)
     meanings[location] = place
-    opening(location, 2, 1.5)
+    Row { ..opening(location, 2, 1.5), drawing: if rng.chance(0.5) { "A-101" } else { "A-201" } }
   }))
 
   (ashs, birchs) = (sides[1], sides[2])

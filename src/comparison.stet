@@ -89,9 +89,7 @@ pub fn ranked(measured: Takeoff, theirs: [Row]) -> List<Pair> {
   claim every pair in result { pair.is_from(measured.lines) }
   claim every pair in result { pair.is_missing_by_name() }
 
-  // A tie goes to the earlier line, so those that she has removed go last.
-  lines = measured.lines.sorted_by(line => line.working is none)
-  pairs = pair_up(lines, theirs, matching.partners(lines, theirs))
+  pairs = pair_up(measured.lines, theirs, matching.partners(measured.lines, theirs))
 
   // These are quicker to prove before the sort than after it.
   prove pairs.sum(pair => pair.gap()) == measure.total(theirs) - measured.working_total()

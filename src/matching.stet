@@ -88,7 +88,8 @@ fn pairings(ours: [Line], theirs: [Row]) -> List<Pairing> {
       // comparison.stet would part these, and the row may have a partner that it can keep.
       if line.is_added_or_removed() and features.place.name != candidate.place.name { continue }
 
-      score = likeness(features, candidate) else continue
+      // A row that she has removed loses to one that she has kept, unless its size fits better.
+      score = (likeness(features, candidate) else continue) - points(line.working is none, 20)
       found.push(Pairing { ours: our_position, theirs: their_position, score })
     }
   }

@@ -3,6 +3,10 @@
 ## Open questions
 
 - **Should every pair of rows have to name the same place?** Today that's only so for a row that she has added or removed since she last published, which shows "East wall" and "East gable wall" from two bidders as two rows, so she mustn't adopt both. Her published rows are still paired by a guess, so "Hall window" agrees with a bidder's "Store window" of the same size on the same drawing. A strict rule would stop that, but would part many rows that are one.
+- **Should a drawing, a minus sign or a letter's position tell two places apart?** They don't, as the owner ruled. So "North wall" on the ground and first floor plans, "Level -1" and "Level 1", or "Block A room B" and "Block B room A" get "You counted this twice" if their sizes match and a bidder has only one. Adopting that removes a real row. Going by the drawing would miss a wall that's measured on both plan and elevation.
+- **Should accepting a query need one of its own rows to be adopted?** It goes by the item's total. So if she undoes one bidder's row and keeps another's, the first is still told "Accepted", though the quantity may have gone the other way. And if two bidders' corrections cancel, neither can be accepted, and an acceptance that she had made is reopened and loses its note.
+- **Should the review show a bidder's email address?** It shows only the company name that they typed, which anyone can copy, so two bidders can look the same there. Refusing a name that's taken would tell who is bidding.
+- **Should there be a limit on all that one bidder sends, or a way to delete junk?** There's only a limit for each item, and queries are kept for good. A dozen accounts can fill a server that has 512 MB, which then refuses large queries, and she has to decline each junk query by itself.
 
 ## Rules that always hold
 

@@ -64,8 +64,9 @@ Run `stet prove`, and `stet test --scripts`. Some of the page's tests need Chrom
 **Only tested:**
 - That a bidder can't use the estimator's queries, and that accounts and the refusals of her mutations give away no secret. src/privacy.tests compares every route in two worlds, so it also covers one that has no proof yet.
 - Who is mailed and what the mail says, and which addendum an accepted query's reply names.
-- That locations are read as described above, and whose names follow "Also found by". Tests draw places, and write each in many ways.
-- Which rows are matched, and how they're ranked and otherwise explained. Matching is a guess, so the screen always shows both rows' names.
+- That locations are read as described above, that the review is sent the explanation that's proved, and whose names follow "Also found by". Tests draw places, and write each in many ways.
+- Which rows are matched, and how they're ranked and otherwise explained, including that a real double count is called one. Matching is a guess, so the screen always shows both rows' names.
+- That the bill, an item, the addenda and a bidder's list are sent the figures that were saved. The proofs about secrets would pass if they were sent nothing.
 - That the download has the bill's figures, keeps references as they are, and marks formulas.
 - Everything on the page, including that it shows the figures that it's sent.
 - That she can still review and publish when junk queries flood an item (test/flooded_item.py).

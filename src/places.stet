@@ -133,8 +133,8 @@ fn are_nested(a: [Text], b: [Text]) -> Bool { is_within(a, b) or is_within(b, a)
 // However alike the rest is, window 3 isn't window 4, and the north wall isn't the south.
 pub fn Place.contradicts(self, other: Place) -> Bool {
   not (are_nested(@numbers, other.numbers)
-    and are_nested(@compass_points, other.compass_points)
-    and are_nested(@grid_letters, other.grid_letters))
+      and are_nested(@compass_points, other.compass_points)
+      and are_nested(@grid_letters, other.grid_letters))
     or @name.is_numbered_apart(other.name)
 }
 

@@ -19,6 +19,19 @@ fn undoing(eve: TestClient, bidder: Str, rank: Int) -> calls.ExportCall<()> {
   Server.deciding.undo(shown.item.reference, Seen.of(line))
 }
 
+fn rank_of(eve: TestClient, bidder: Str, location: Str) -> Int {
+  review_of(eve, bidder).findings.find_where(it => it.pair.theirs?.location == location)
+    else panic("they have no such row")
+}
+
+pub fn adopting_at(eve: TestClient, bidder: Str, location: Str) -> calls.ExportCall<()> {
+  adopting(eve, bidder, rank_of(eve, bidder, location))
+}
+
+pub fn undoing_at(eve: TestClient, bidder: Str, location: Str) -> calls.ExportCall<()> {
+  undoing(eve, bidder, rank_of(eve, bidder, location))
+}
+
 pub fn decide_on(eve: TestClient, bidder: Str, verdict: Verdict, note: Note = "") {
   eve.send(Server.deciding.decide(review_of(eve, bidder).summary.id, verdict, note))
 }

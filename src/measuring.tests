@@ -28,11 +28,11 @@ pub fn issue(eve: TestClient) {
   eve.send(Server.preparing.issue(calls.Seen.of(shown.items)))
 }
 
-// Issues a bill in which F1 is 100 m² and F2 is 20 m². Returns its estimator.
-pub fn issued() -> TestClient {
+// Issues a bill in which F1 has these rows, and F2 is 20 m². Returns its estimator.
+pub fn issued(rows: List<Row> = her_rows()) -> TestClient {
   eve = drafted()
   eve.send(Server.preparing.add_item("F2", ItemDetails { ..brickwork, description: "Blockwork" }))
-  remeasure(eve, "F1", her_rows())
+  remeasure(eve, "F1", rows)
   remeasure(eve, "F2", [wall("Partition", 8, 2.5)])
   issue(eve)
   eve

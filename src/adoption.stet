@@ -1,11 +1,12 @@
-// Proves that the review's Adopt and Undo do to her total just what the screen showed. These make
-// the calls that the page does. Nothing calls this code.
+// Proves that the review's Adopt, Undo and Accept do just what the screen showed. These make the
+// calls that the page does. Nothing calls this code.
 import calls { Seen }
 import server/backend { Staff }
+import ../share/inputs { Note }
 import ../share/measure { quantity_of }
 import ./access
 import ./deciding
-import ./review { Finding, QueryId }
+import ./review { Finding, QueryId, Summary }
 import ./state { State }
 import ./takeoff { Line }
 
@@ -54,4 +55,19 @@ pub fn undoing_restores_the_total(
   prove changed.published == pair.line?.published
     and quantity_of(changed.working) == quantity_of(pair.theirs)
   review.one(staff, db, id).working_total == shown.working_total
+}
+
+// Accept goes through just when the screen shows an adopted row, or her total gone the bidder's way.
+pub fn accepting_follows_the_screen(staff: Staff, edit db: State, id: QueryId, note: Note) -> Bool {
+  claim if succeeds { result }
+
+  shown = review.one(staff, db, id)
+  Summary { status, unsent, challenged, total, .. } = shown.summary
+  if status is not :waiting or unsent is not none { return true }
+
+  is_deserved = shown.findings.any(finding => finding.standing is :adopted)
+    or (challenged < total and challenged < shown.working_total)
+    or (challenged > total and challenged > shown.working_total)
+  deciding.decide(staff, edit db, id, :accepted, note) catch _ { return not is_deserved }
+  is_deserved
 }

@@ -64,6 +64,18 @@ fn closes_fairly(before: State, after: State, tx: Tx) -> Bool {
   })
 }
 
+// This goes by her rows as they were before, since no row shows as Adopted once it's published.
+fn accepts_with_grounds(before: State, after: State) -> Bool {
+  after.queries.all_changes(before.queries, (_, old_row, new_row) => {
+    // The sample job's first query is answered in the change that adds it.
+    (some(_), some(stored)) = (old_row, new_row) else return true
+    sent = contents(stored)
+    :answered(answer) = sent.status else return true
+    measured = before.takeoffs.get(sent.reference).map(it => contents(it)) else Takeoff {}
+    answer.decision.verdict is :declined or accepting.has_grounds(sent, measured)
+  })
+}
+
 fn keeps_addenda(before: State, after: State) -> Bool {
   next = before.addenda.size() + 1
   only_adds_next = after.addenda.all_changes(before.addenda, (number, old_row, _) => {

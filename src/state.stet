@@ -9,6 +9,7 @@ import server/saved_state { Tx }
 import server/store
 import ../share/inputs { Billed, ItemDetails, Note, TenderDetails }
 import ../share/measure { Row }
+import ./accepting
 import ./roles { Role }
 import ./takeoff { Takeoff, published_in, working_in }
 
@@ -142,6 +143,11 @@ pub State is saved_state.Stored {
       closes_fairly(before, after, tx),
     )
     proved require kept_closing
+
+    tx.guard_rule(
+      "a bidder is only told Accepted with grounds",
+      accepts_with_grounds(before, after),
+    )
 
     kept_addenda =
       tx.keeps_rule("addenda are numbered in turn, and never change", keeps_addenda(before, after))

@@ -5,6 +5,7 @@ import ./takeoff { entries_of, takeoff_of }
 
 const walls = ItemDetails { section: "Masonry", description: "Walls", unit: :m2 }
 const acceptance = Decision { verdict: :accepted, note: "" }
+const decline = Decision { verdict: :declined, note: "See A-101." }
 
 fn put_query(edit db: State, number: Int, status: Status = :waiting, length: Dimension = 30) {
   rows: Rows = [wall("North", length, 3)]
@@ -154,9 +155,25 @@ test "addenda are numbered in turn, and never change" {
   expect broken_rule("eve", db => db.addenda.remove(1), before: corrected) == rule
 }
 
+fn answered_with(decision: Decision) -> Status {
+  :answered(Answer { decision, addendum: none, sent_at: Moment.epoch() })
+}
+
+test "a bidder is only told Accepted with grounds" {
+  rule = "a bidder is only told Accepted with grounds"
+  accepted = answered_with(acceptance)
+  expect broken_rule("eve", db => put_query(edit db, 1, accepted)) == rule
+
+  // Ash asked for 90 m², and the bill had 100 m².
+  var lowered = issued(), raised = issued()
+  correct(edit lowered, 1, 95, 95)
+  correct(edit raised, 1, 105, 105)
+  expect is_allowed("eve", db => put_query(edit db, 1, accepted), before: lowered)
+  expect broken_rule("eve", db => put_query(edit db, 1, accepted), before: raised) == rule
+}
+
 test "only an estimator replies, and not ahead of the item's correction" {
-  answered =
-    Status.answered(Answer { decision: acceptance, addendum: none, sent_at: Moment.epoch() })
+  answered = answered_with(decline)
   expect is_allowed("eve", db => put_query(edit db, 1, answered))
   expect not is_allowed("ash", db => put_query(edit db, 1, answered))
 
@@ -167,8 +184,7 @@ test "only an estimator replies, and not ahead of the item's correction" {
 
 test "nothing is published while a correction or a decision is left behind" {
   rule = "every correction and reply goes out together"
-  answered =
-    Status.answered(Answer { decision: acceptance, addendum: none, sent_at: Moment.epoch() })
+  answered = answered_with(decline)
   var before = issued()
   if each(true, false) {
     before.items.put("F2", Item { details: walls })

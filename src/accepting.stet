@@ -1,0 +1,20 @@
+// When a query may be accepted.
+import ../share/measure
+import ./comparison
+import ./state { Query }
+import ./takeoff { Takeoff }
+
+// Whether one of the query's differences shows as Adopted in its review.
+fn is_partly_adopted(sent: Query, measured: Takeoff) -> Bool {
+  comparison.ranked(measured, sent.rows).any(pair => pair.standing() is :adopted)
+}
+
+fn has_moved_their_way(sent: Query, measured: Takeoff) -> Bool {
+  (asked, hers) = (measure.total(sent.rows), measured.working_total())
+  (asked > sent.challenged and hers > sent.challenged)
+    or (asked < sent.challenged and hers < sent.challenged)
+}
+
+pub fn has_grounds(sent: Query, measured: Takeoff) -> Bool {
+  has_moved_their_way(sent, measured) or is_partly_adopted(sent, measured)
+}

@@ -4,7 +4,6 @@
 
 - **Should every pair of rows have to name the same place?** Today that's only so for a row that she has added or removed since she last published, which shows "East wall" and "East gable wall" from two bidders as two rows, so she mustn't adopt both. Her published rows are still paired by a guess, so "Hall window" agrees with a bidder's "Store window" of the same size on the same drawing. A strict rule would stop that, but would part many rows that are one.
 - **Should a drawing, a minus sign or a letter's position tell two places apart?** They don't, as the owner ruled. So "North wall" on the ground and first floor plans, "Level -1" and "Level 1", or "Block A room B" and "Block B room A" get "You counted this twice" if their sizes match and a bidder has only one. Adopting that removes a real row. Going by the drawing would miss a wall that's measured on both plan and elevation.
-- **Should accepting a query need one of its own rows to be adopted?** It goes by the item's total. So if she undoes one bidder's row and keeps another's, the first is still told "Accepted", though the quantity may have gone the other way. And if two bidders' corrections cancel, neither can be accepted, and an acceptance that she had made is reopened and loses its note.
 - **Should the review show a bidder's email address?** It shows only the company name that they typed, which anyone can copy, so two bidders can look the same there. Refusing a name that's taken would tell who is bidding.
 - **Should there be a limit on all that one bidder sends, or a way to delete junk?** There's only a limit for each item, and queries are kept for good. A dozen accounts can fill a server that has 512 MB, which then refuses large queries, and she has to decline each junk query by itself.
 
@@ -36,6 +35,7 @@ The rules:
 15. Each quantity in the bill is the total of the estimator's published rows, and a correction shows the quantity that it replaced and the new one.
 16. Adopting a row moves the estimator's total by just the effect shown.
 17. A row that she was missing only shows as adopted if she now has one that names the same place.
+18. No bidder is told "Accepted" unless she had adopted one of their differences, or the quantity has moved their way.
 
 ## Other rules that a user would notice
 
@@ -50,7 +50,9 @@ The rules:
 - "Also found by" only looks at the first 30 other bidders to have joined who have a query waiting on the item.
 - The estimator may move the closing time either way. Reviewing, withdrawing and publishing go on after it.
 - Adopting a row changes the estimator's measurements, and not the query. It stays adopted if the query is then declined or withdrawn, until she undoes it, which puts the row back as it was last published. So she's asked before adopting replaces a change that she hasn't published.
-- A query can only be accepted if the quantity will differ from the one that it challenged. If she undoes that difference, the query is open again.
+- A query may be accepted just when one of its differences shows as Adopted, or her total has moved from the quantity that it challenged in the direction that it asked for, whether by her own remeasuring or an earlier addendum.
+- An unsent acceptance is reopened when a change to her rows leaves neither so, or takes away the last of its Adopted differences. Any other stands, with its note.
+- If an earlier release saved an unsent acceptance for which neither is so, publishing is refused, with that query's bidder and item, until she reopens it.
 - The estimator can also correct a quantity by editing her own rows, with no query.
 - Every reply waits until the estimator publishes, even a decline, since otherwise silence would tell a bidder that a correction was on its way.
 - An addendum has only figures, since wording could give away a bidder or the estimator's measurements. She can explain in her private reply.

@@ -18,3 +18,13 @@ fn has_moved_their_way(sent: Query, measured: Takeoff) -> Bool {
 pub fn has_grounds(sent: Query, measured: Takeoff) -> Bool {
   has_moved_their_way(sent, measured) or is_partly_adopted(sent, measured)
 }
+
+pub const no_grounds =
+  "None of their differences is adopted, and your total hasn't moved their way."
+
+// Whether an unsent acceptance outlasts a change to her rows. If she has taken back all that she
+// adopted, she has to think again, even though her total may still be the bidder's way.
+pub fn outlasts(sent: Query, before: Takeoff, after: Takeoff) -> Bool {
+  is_partly_adopted(sent, after)
+    or (has_moved_their_way(sent, after) and not is_partly_adopted(sent, before))
+}

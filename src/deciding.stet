@@ -4,6 +4,7 @@ import server/backend { Staff }
 import server/private_rows { Private }
 import ../share/inputs { Note }
 import ../share/measure { quantity_of }
+import ./accepting
 import ./access
 import ./comparison { Pair }
 import ./measuring { her_total }
@@ -66,9 +67,9 @@ export mutation decide(staff: Staff, edit db: State, id: QueryId, verdict: Verdi
     fail calls.invalid("Give the bidder a reason.", field: "note")
   }
 
-  is_corrected = access.measurements(db, staff, sent.reference).working_total() != sent.challenged
-  if verdict is :accepted and not is_corrected {
-    fail calls.invalid("The quantity hasn't changed. Adopt a row first, or decline the query.")
+  measured = access.measurements(db, staff, sent.reference)
+  if verdict is :accepted and not accepting.has_grounds(sent, measured) {
+    fail calls.invalid("{accepting.no_grounds} Adopt a row first, or decline the query.")
   }
 
   db.decisions.insert(id.to_key(), Private(office, Decision { verdict, note }))

@@ -4,6 +4,7 @@ import server/backend { Staff }
 import server/private_rows { Private }
 import ../share/inputs { Billed, Entry }
 import ../share/measure { Quantity }
+import ./accepting
 import ./access
 import ./state { Item, State, office }
 import ./takeoff { Takeoff, published_in, working_in }
@@ -68,10 +69,11 @@ pub fn store_takeoff(edit db: State, staff: Staff, reference: Str, measured: Tak
   }
 
   if db.is_issued() {
+    before = access.measurements(db, staff, reference)
     db.takeoffs.put(reference, Private(office, measured))
     prove state.is_backed(db, reference) == state.is_backed(old db, reference)
     prove state.stays_backed(old db, db)
-    reopen_empty_acceptances(edit db, staff, reference, measured.working_total())
+    reopen_lapsed(edit db, staff, reference, before, measured)
   } else {
     draft = access.draft_item(db, staff, reference)
     total = Billed.of(measured.working_total()) else panic("a negative total was refused above")
@@ -83,11 +85,12 @@ pub fn store_takeoff(edit db: State, staff: Staff, reference: Str, measured: Tak
 }
 
 // A bidder mustn't be told that their query was accepted if its correction has been undone.
-fn reopen_empty_acceptances(edit db: State, staff: Staff, reference: Str, total: Quantity) {
+fn reopen_lapsed(edit db: State, staff: Staff, reference: Str, before: Takeoff, after: Takeoff) {
   claim identical(db, State { ..old db, decisions: db.decisions })
 
   for key in access.queries_on(db, staff, reference) {
     if access.unsent_decision(db, staff, key)?.verdict != :accepted { continue }
-    if access.query_to_review(db, staff, key).challenged == total { db.decisions.remove(key) }
+    sent = access.query_to_review(db, staff, key)
+    if not accepting.outlasts(sent, before, after) { db.decisions.remove(key) }
   }
 }

@@ -7,6 +7,7 @@ import server/backend { Staff, Tx }
 import server/private_rows { Private }
 import ../share/inputs { Billed }
 import ../share/measure { Quantity }
+import ./accepting
 import ./access
 import ./account
 import ./addendum_mail
@@ -101,10 +102,25 @@ export mutation publish(staff: Staff, edit db: State, edit tx: Tx, seen: Seen<Pe
     fail calls.invalid("There's nothing to publish.")
   }
 
+  check_grounds(db, staff, current.replies)
   release(edit db, staff, current, tx.now)
   if not current.corrections.is_empty() {
     title = access.tender_to_manage(db, staff).details.title
     addendum_mail.announce(edit tx, title, current.number)
+  }
+}
+
+// An acceptance is reopened as it loses its grounds, but an earlier release may have saved one that
+// never had any.
+fn check_grounds(db: State, staff: Staff, replies: [PendingReply]) {
+  for reply in replies {
+    if reply.decision.verdict is :declined { continue }
+    sent = access.query_to_review(db, staff, (reply.bidder_id, reply.number))
+    if not accepting.has_grounds(sent, access.measurements(db, staff, sent.reference)) {
+      fail calls.invalid(
+        "Reopen the query from {reply.bidder} on {reply.reference} first. {accepting.no_grounds}"
+      )
+    }
   }
 }
 

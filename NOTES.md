@@ -53,6 +53,7 @@ The rules:
 - A query may be accepted just when one of its differences shows as Adopted, or her total has moved from the quantity that it challenged in the direction that it asked for, whether by her own remeasuring or an earlier addendum.
 - An unsent acceptance is reopened when a change to her rows leaves neither so, or takes away the last of its Adopted differences. Any other stands, with its note.
 - If an earlier release saved an unsent acceptance for which neither is so, publishing is refused, with that query's bidder and item, until she reopens it.
+- An accepted reply names the latest addendum to have corrected the item since the query was sent. If there's none, it says that the quantity in the bill was left as it was.
 - The estimator can also correct a quantity by editing her own rows, with no query.
 - Every reply waits until the estimator publishes, even a decline, since otherwise silence would tell a bidder that a correction was on its way.
 - An addendum has only figures, since wording could give away a bidder or the estimator's measurements. She can explain in her private reply.

@@ -198,11 +198,17 @@ fn send_reply(edit db: State, staff: Staff, reply: PendingReply, now: Moment) {
   if sent.status is not :waiting { panic("only a waiting query has a pending reply") }
 
   is_accepted = reply.decision.verdict is :accepted
-  addendum = if is_accepted { latest_addendum(db, sent.reference) } else { none }
+  addendum = if is_accepted { latest_addendum_since(db, sent) } else { none }
   answer = Answer { decision: reply.decision, addendum, sent_at: now }
   db.queries.put(key, Private(key.0, Query { ..sent, status: :answered(answer) }))
 }
 
-fn latest_addendum(db: State, reference: Str) -> Int? {
-  db.corrections.all().under(reference).keys().map(key => key.1).max()
+// Returns none if no addendum has corrected the query's item since it was sent.
+fn latest_addendum_since(db: State, sent: Query) -> Int? {
+  (number, correction) = try access.corrections_of(db, sent.reference).max_by(it => it.0)
+  addendum = db.addenda.get(number) else panic("a correction is saved with its addendum")
+
+  // Two changes can be saved at the same time, so that only decides if the figures can't.
+  is_since = correction.after != sent.challenged or addendum.published_at > sent.sent_at
+  if is_since { number } else { none }
 }

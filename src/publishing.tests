@@ -1,7 +1,8 @@
 import test_tabs { css }
-import server/scenarios { TestClient, anonymous, wait }
+import server/scenarios { TestClient, anonymous, move_clock, wait }
 import ../share/measure { wall }
-import ./deciding { adopting, decide_on }
+import ./accepting { two_walls }
+import ./deciding { adopting, adopting_at, decide_on }
 import ./main { play, racing }
 import ./measuring { issued, quantities, remeasure }
 import ./people { invited }
@@ -39,12 +40,13 @@ test "a correction reaches everyone together, with the replies that were decided
   })
 }
 
-test "replies alone use no addendum number, and an answer is final" {
+test "replies alone use no addendum number, and an answer is final" with test_tabs {
   play(() => {
     (eve, ash) = (issued(), querying("ash"))
     decide_on(eve, "ash", :declined, note: "See A-101.")
     eve.send(publication(eve))
     expect answer_to(ash) is not none and eve.send(Server.publishing.pending()).number == 1
+    expect ash.open_tab("/queries").texts(css(".reply p")) == ["See A-101."]
     expect eve.send(publication(eve)) fails e and e.message == "There's nothing to publish."
     expect ash.send(Server.queries.withdraw(1)) fails e and e.message.contains("no longer waiting")
     expect decide_on(eve, "ash", :accepted) fails e and e.message.contains("already been answered")
@@ -59,6 +61,32 @@ test "a query that's withdrawn after its acceptance gets no reply, but the corre
     ash.send(Server.queries.withdraw(1))
     eve.send(publication(eve))
     expect statuses(ash) == [:withdrawn] and quantities(ash) == [70, 20]
+  })
+}
+
+test "a query that an earlier addendum settled is accepted, and its reply names that one" {
+  play(() => {
+    (eve, rows) = (issued(rows: two_walls()), two_walls(north: 12))
+    (_, birch) = (querying("ash", rows: rows), querying("birch", rows: rows))
+    move_clock(each(0s, -10m))
+    eve.send(adopting_at(eve, "ash", "North wall"))
+    decide_on(eve, "ash", :accepted)
+    eve.send(publication(eve))
+    decide_on(eve, "birch", :accepted)
+    eve.send(publication(eve))
+    expect answer_to(birch)?.addendum == 1 and eve.send(Server.publishing.pending()).number == 2
+  })
+}
+
+test "a reply names the item's latest addendum, even one that put the quantity back" {
+  play(() => {
+    (eve, ash) = (issued(rows: two_walls()), querying("ash", rows: two_walls(north: 11)))
+    remeasure(eve, "F1", two_walls(south: 9))
+    eve.send(publication(eve))
+    remeasure(eve, "F1", two_walls(north: 11, south: 9))
+    decide_on(eve, "ash", :accepted)
+    eve.send(publication(eve))
+    expect quantities(ash) == [60, 20] and answer_to(ash)?.addendum == 2
   })
 }
 
@@ -148,5 +176,33 @@ test "a second round on an item starts from the corrected quantity" with test_ta
     expect tab.texts(css(".claimed"))
       == ["You measured 68.50 m², which was 31.50 m² less than the bill."]
     expect tab.is_visible("That's 1.50 m² more than the bill.")
+  })
+}
+
+test "bidders whose corrections cancel read that the quantity was left as it was" with test_tabs {
+  play(() => {
+    has_earlier_addendum = each(false, true)
+    eve = issued(rows: two_walls(north: if has_earlier_addendum { 8 } else { 10 }))
+    if has_earlier_addendum {
+      remeasure(eve, "F1", two_walls())
+      eve.send(publication(eve))
+    }
+
+    ash = querying("ash", rows: two_walls(north: 11))
+    birch = querying("birch", rows: two_walls(south: 9))
+    eve.send(adopting_at(eve, "ash", "North wall"))
+    decide_on(eve, "ash", :accepted, note: "Well spotted")
+    eve.send(adopting_at(eve, "birch", "South wall"))
+    decide_on(eve, "birch", :accepted)
+    next = eve.send(Server.publishing.pending()).number
+    eve.send(publication(eve))
+    expect eve.send(Server.publishing.pending()).number == next and quantities(ash) == [60, 20]
+
+    (ashs, birchs) = (ash.open_tab("/queries"), birch.open_tab("/queries"))
+    expect ashs.texts(css("article .badge")) + birchs.texts(css("article .badge"))
+      == ["Accepted", "Accepted"]
+    unchanged = "The quantity in the bill was left as it was."
+    expect ashs.texts(css(".reply p")) == [unchanged, "Well spotted"]
+    expect birchs.texts(css(".reply p")) == [unchanged]
   })
 }

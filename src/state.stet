@@ -29,7 +29,7 @@ pub data Decision { verdict: Verdict, note: Note } where verdict is :accepted or
 
 pub Decision is Json  // The whole of it is shown to the estimator, and in the end to its bidder.
 
-// `addendum` is the one that made an accepted query's correction.
+// An accepted query's `addendum` is the latest to have corrected its item since it was sent, if any.
 pub data Answer { decision: Decision, addendum: Int?, sent_at: Moment }
 
 pub type Rows = List<Row> where it.size >= 1

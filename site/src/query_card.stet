@@ -66,6 +66,8 @@ view Reply(answer: Answer) {
         "The quantity was corrected in "
         <a href="/addenda#addendum-{number}">"Addendum {number}"</a> "."
       </p>
+    } else if answer.decision.verdict is :accepted {
+      <p>"The quantity in the bill was left as it was."</p>
     }
     if not answer.decision.note.is_blank() { <p class="typed">{answer.decision.note}</p> }
   </div>

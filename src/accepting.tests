@@ -12,12 +12,11 @@ import ./state { Decision }
 
 with scenarios
 
+pub fn on_a201(row: Row) -> Row { Row { ..row, drawing: "A-201" } }
+
 // Both are 3 m high, so these come to 60 m² unless a length is given.
 pub fn two_walls(north: Dimension = 10, south: Dimension = 10) -> List<Row> {
-  [wall("North wall", north, 3), wall("South wall", south, 3)].map(row => Row {
-    ..row,
-    drawing: "A-201",
-  })
+  [on_a201(wall("North wall", north, 3)), on_a201(wall("South wall", south, 3))]
 }
 
 // The decision that she has made about the bidder's query, and not yet sent.

@@ -33,6 +33,12 @@ pub fn Pair.ours(self) -> Row? {
 
 pub fn Pair.effect(self) -> Quantity { quantity_of(@theirs) - quantity_of(@ours()) }
 
+// Whether its rows agree in quantity, but are only side by side on a guess.
+pub fn Pair.is_named_apart(self) -> Bool {
+  (some(ours), some(theirs)) = (@ours(), @theirs) else return false
+  ours.quantity() == theirs.quantity() and PlaceName(ours.location) != PlaceName(theirs.location)
+}
+
 // A row that's shown as missing on her side only has a line of hers if that names the same place.
 // Otherwise it could show as adopted when it wasn't, or be adopted under another place's name.
 pub spec fn Pair.is_missing_by_name(self) -> Bool {
@@ -81,7 +87,7 @@ pub fn seconding_needs_same_place(pair: Pair, other: Pair) -> Bool {
   other.theirs is some(row) and PlaceName(row.location) == PlaceName(missing.location)
 }
 
-// The largest effect comes first.
+// The largest effect comes first. Of the pairs that have none, those that are named apart do.
 pub fn ranked(measured: Takeoff, theirs: [Row]) -> List<Pair> {
   // However the rows are matched, the differences add up to exactly the gap.
   claim result.sum(pair => pair.gap()) == measure.total(theirs) - measured.working_total()
@@ -94,7 +100,7 @@ pub fn ranked(measured: Takeoff, theirs: [Row]) -> List<Pair> {
   // These are quicker to prove before the sort than after it.
   prove pairs.sum(pair => pair.gap()) == measure.total(theirs) - measured.working_total()
   prove has_just(pairs, measured.lines, theirs)
-  pairs.sorted_by(pair => (-pair.effect().abs(), pair.id()))
+  pairs.sorted_by(pair => (-pair.effect().abs(), not pair.is_named_apart(), pair.id()))
 }
 
 // Whether the pairs have each of her lines and each of the bidder's rows once, and no others.
@@ -181,6 +187,16 @@ pub fn explain(pair: Pair, pairs: [Pair]) -> Text {
         and PlaceName(twin.location) == PlaceName(row.location)
     }
   }
+
+  // Two rows only agree if they have the same quantity and name the same place.
+  claim if (pair.ours(), pair.theirs) is (some(ours), some(theirs)) {
+    is_same_place = PlaceName(ours.location) == PlaceName(theirs.location)
+    is_same_quantity = ours.quantity() == theirs.quantity()
+    (result == "Agrees") == (is_same_quantity and is_same_place)
+      and (result == "Same quantity, different name") == (is_same_quantity and not is_same_place)
+  }
+
+  if pair.is_named_apart() { return "Same quantity, different name" }
 
   match (pair.ours(), pair.theirs) {
     (some(ours), some(theirs)) => explain_mismatch(ours, theirs)

@@ -78,6 +78,17 @@ test "her window doesn't agree with the one in the next classroom" {
   ]
 }
 
+test "rows of the same size agree just when they name the same place" (seed: u32) {
+  var rng = random.new(seed)
+  places = alike_places(edit rng)
+  hers = takeoff_of(wall_with_windows([written(edit rng, places[0])]))
+  for place in places {
+    lines = report(hers, wall_with_windows([written(edit rng, place)]))
+    expect lines.count(line => line.contains("Agrees")) == if place == places[0] { 2 } else { 1 }
+    expect lines.last() == "0.00 Agrees (agrees)"
+  }
+}
+
 test "a row that she's missing isn't adopted under the name of one that she has removed" {
   hers = takeoff_of(wall_with_windows(["Hall window"]))
   theirs = wall_with_windows(["Store window"])

@@ -61,6 +61,7 @@ pub data Finding {
   explanation: Text,
   effect: Quantity,
   standing: Standing,
+  is_named_apart: Bool,
   seconded_by: List<Text>,
   has_changed: Bool,
 }
@@ -164,6 +165,7 @@ fn Finding.new(pair: Pair, pairs: [Pair], rivals: [Rival]) -> Finding {
     explanation: comparison.explain(pair, pairs),
     effect: pair.effect(),
     standing,
+    is_named_apart: pair.is_named_apart(),
     seconded_by: seconders.map(rival => rival.name),
     has_changed: pair.line?.published != pair.line?.working,
   }

@@ -1,7 +1,8 @@
 // The review screen, as the estimator uses it.
 import test_tabs { BrowserTab, css, role }
 import server/scenarios { TestClient, wait }
-import ../share/measure { Row, wall }
+import ../share/measure { Row, opening, wall }
+import ./accepting { on_a201, two_walls }
 import ./account { joined, signed_in }
 import ./comparison { wall_with_windows }
 import ./deciding { adopting, decide_on }
@@ -73,6 +74,21 @@ test "the window in the next classroom isn't shown as a double count, or as foun
     expect tab.texts(css(".cause")) == ["They never deducted this", "Agrees", "Agrees"]
     expect tab.texts(css(".effect")) == ["+3.00 m²"]
     expect totals(tab) == "54.00 | 54.00 | 57.00 | +3.00"
+  })
+}
+
+test "windows that only agree in size come between the differences and the rows that agree" {
+  play(() => {
+    eve = issued(rows: two_walls() + [on_a201(opening("Hall window", 2, 1.5))])
+    ashs = [wall("North wall", 12, 3), wall("S elevation", 10, 3), opening("Store window", 2, 1.5)]
+    _ = querying("ash", rows: ashs.map(row => on_a201(row)))
+    tab = eve.open_tab("/review")
+    expect tab.texts(css(".cause"))
+      == ["The lengths differ", "Same quantity, different name", "Agrees"]
+    expect tab.texts(css(".effect")) == ["+6.00 m²"] and tab.count(css("td button")) == 1
+    expect tab.texts(css("#finding-1 small")) == ["Hall window · A-201", "Store window · A-201"]
+    press(tab, "j a")
+    expect totals(tab) == "57.00 | 57.00 | 63.00 | +6.00"
   })
 }
 

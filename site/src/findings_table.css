@@ -7,6 +7,7 @@ small { display: block; font-size: 0.75rem; font-weight: 400; color: var(--muted
 .findings :global(td) { padding-block: 0.3rem }
 tr { scroll-margin-block: 5rem }
 .standing-agrees :is(.cause, .sum) { font-weight: 400; color: var(--muted-foreground) }
+.standing-guessed small { color: inherit }
 
 .track { position: relative; min-width: 6rem; height: 5px; margin-top: 3px; border-radius: 2px; background: rgb(128 128 128 / 0.22) }
 .bar { position: absolute; inset-block: 0; left: 50%; background: var(--more) }

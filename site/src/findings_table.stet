@@ -40,7 +40,7 @@ pub view FindingsTable(
         index={index}
         row={row}
         id="finding-{index}"
-        class="standing-{finding.standing.name}"
+        class="standing-{if finding.is_named_apart { "guessed" } else { finding.standing.name }}"
         aria-current={if index == current { "true" }}
         on.pointerdown={on.select(finding.id)}
         on.focusin={on.select(finding.id)}

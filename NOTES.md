@@ -2,7 +2,6 @@
 
 ## Open questions
 
-- **Should a drawing, a minus sign or a letter's position tell two places apart?** They don't, as the owner ruled. So "North wall" on the ground and first floor plans, "Level -1" and "Level 1", or "Block A room B" and "Block B room A" get "You counted this twice" if their sizes match and a bidder has only one. Adopting that removes a real row. Going by the drawing would miss a wall that's measured on both plan and elevation.
 - **Should the review show a bidder's email address?** It shows only the company name that they typed, which anyone can copy, so two bidders can look the same there. Refusing a name that's taken would tell who is bidding.
 - **Should there be a limit on all that one bidder sends, or a way to delete junk?** There's only a limit for each item, and queries are kept for good. A dozen accounts can fill a server that has 512 MB, which then refuses large queries, and she has to decline each junk query by itself.
 
@@ -47,6 +46,7 @@ The rules:
 - An item's quantity comes from the estimator's measurements, so the bill can't be issued until every item has some.
 - A query measures the whole item, and is refused if it comes to the bill's own quantity. A bidder has at most one waiting on each item, and revises it by withdrawing it and sending another, up to 20 in all.
 - Pairing is a guess. Two rows that agree in quantity but don't name the same place say "Same quantity, different name". They come after the differences and before the rows that agree, and have nothing to adopt.
+- A row that's "counted twice" shows the location and drawing of the row that it repeats.
 - "Also found by" only looks at the first 30 other bidders to have joined who have a query waiting on the item.
 - The estimator may move the closing time either way. Reviewing, withdrawing and publishing go on after it.
 - Adopting a row changes the estimator's measurements, and not the query. It stays adopted if the query is then declined or withdrawn, until she undoes it, which puts the row back as it was last published. So she's asked before adopting replaces a change that she hasn't published.

@@ -22,7 +22,9 @@ The review says "counted this twice", or "Also found by" on a row that the estim
 
 So "Classroom 1 window W1" is "W01, class 1", but "Room 1.2" isn't "Room 2.1", and "Hall window" isn't "Hall store window".
 
-**Names can't always settle it.** One place under two names, such as "East wall" and "East gable wall", or "WC" and "W.C.", is taken for two, and gets "never measured" or "never deducted". Two places whose names differ only in what's ignored are taken for one, such as "Block A room B" and "Block B room A", or "Level -1" and "Level 1". Rows that name the same place are set side by side first. The rest are paired by a looser guess, so read both names before you adopt a row. But a row that she has added or removed since she last published is only set beside one that names the same place.
+**Names can't always settle it.** One place under two names, such as "East wall" and "East gable wall", or "WC" and "W.C.", is taken for two, and gets "never measured" or "never deducted". Two places whose names differ only in what's ignored are taken for one, such as "Block A room B" and "Block B room A", or "Level -1" and "Level 1". So is "North wall" on two floors' plans, since the drawing is ignored: check the row that a double count is shown to repeat before you remove it.
+
+Rows that name the same place are set side by side first. The rest are paired by a looser guess, so read both names before you adopt a row. If such a pair agrees in quantity, it says "Same quantity, different name". But a row that she has added or removed since she last published is only set beside one that names the same place.
 
 ## The download
 

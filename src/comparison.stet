@@ -166,25 +166,26 @@ fn may_pair(line: Line, theirs: Row?) -> Bool {
   not line.is_added_or_removed() or PlaceName(line.identity().location) == PlaceName(row.location)
 }
 
+// A double count has the row that it `repeats`.
+pub data Explanation { text: Text, repeats: Row? = none }
+
 // Says why a pair differs, given all of the query's pairs.
-pub fn explain(pair: Pair, pairs: [Pair]) -> Text {
-  // A double count always has another row on the same side that names the same place. If it's hers,
-  // she still has that row.
-  claim if result == "You counted this twice" {
-    pair.ours() is some(row) and any other in pairs {
+pub fn explain(pair: Pair, pairs: [Pair]) -> Explanation {
+  // A double count always comes with another row on the same side that names the same place. If
+  // it's hers, she still has that row.
+  claim if result.text == "You counted this twice" {
+    pair.ours() is some(row) and result.repeats is some(twin) and any other in pairs {
       other != pair
-        and other.ours() is some(twin)
+        and other.ours() == twin
         and PlaceName(twin.location) == PlaceName(row.location)
         and other.working() is some(kept)
         and PlaceName(kept.location) == PlaceName(row.location)
     }
   }
 
-  claim if result == "They counted this twice" {
-    pair.theirs is some(row) and any other in pairs {
-      other != pair
-        and other.theirs is some(twin)
-        and PlaceName(twin.location) == PlaceName(row.location)
+  claim if result.text == "They counted this twice" {
+    pair.theirs is some(row) and result.repeats is some(twin) and any other in pairs {
+      other != pair and other.theirs == twin and PlaceName(twin.location) == PlaceName(row.location)
     }
   }
 
@@ -192,25 +193,24 @@ pub fn explain(pair: Pair, pairs: [Pair]) -> Text {
   claim if (pair.ours(), pair.theirs) is (some(ours), some(theirs)) {
     is_same_place = PlaceName(ours.location) == PlaceName(theirs.location)
     is_same_quantity = ours.quantity() == theirs.quantity()
-    (result == "Agrees") == (is_same_quantity and is_same_place)
-      and (result == "Same quantity, different name") == (is_same_quantity and not is_same_place)
+    (result.text == "Agrees") == (is_same_quantity and is_same_place)
+      and (result.text == "Same quantity, different name")
+        == (is_same_quantity and not is_same_place)
   }
 
-  if pair.is_named_apart() { return "Same quantity, different name" }
+  if pair.is_named_apart() { return Explanation { text: "Same quantity, different name" } }
 
   match (pair.ours(), pair.theirs) {
-    (some(ours), some(theirs)) => explain_mismatch(ours, theirs)
-    (some(ours), none) => if is_repeat(ours, pair, pairs, other => other.ours_still_in_place()) {
-      "You counted this twice"
-    } else {
-      "They never {verb_for(ours)} this"
+    (some(ours), some(theirs)) => Explanation { text: explain_mismatch(ours, theirs) }
+    (some(ours), none) => match repeated_row(ours, pair, pairs, it => it.ours_still_in_place()) {
+      some(twin) => Explanation { text: "You counted this twice", repeats: twin }
+      none => Explanation { text: "They never {verb_for(ours)} this" }
     }
-    (none, some(theirs)) => if is_repeat(theirs, pair, pairs, other => other.theirs) {
-      "They counted this twice"
-    } else {
-      "You never {verb_for(theirs)} this"
+    (none, some(theirs)) => match repeated_row(theirs, pair, pairs, it => it.theirs) {
+      some(twin) => Explanation { text: "They counted this twice", repeats: twin }
+      none => Explanation { text: "You never {verb_for(theirs)} this" }
     }
-    (none, none) => "Agrees"
+    (none, none) => Explanation { text: "Agrees" }
   }
 }
 
@@ -218,10 +218,10 @@ fn verb_for(row: Row) -> Text {
   if row.is_deduction { "deducted" } else { "measured" }
 }
 
-// Whether the row of the `lone` pair repeats one on its own side that both of them have now.
-fn is_repeat(row: Row, lone: Pair, pairs: [Pair], same_side: fn(Pair) -> Row?) -> Bool {
+// Finds a row that the `lone` pair's repeats. It's on the same side, and both of them have it now.
+fn repeated_row(row: Row, lone: Pair, pairs: [Pair], same_side: fn(Pair) -> Row?) -> Row? {
   measurement = Measurement(row)
-  pairs.any(pair => {
+  found = try pairs.first_where(pair => {
     other = same_side(pair) else return false
     other.quantity() == row.quantity()
       and pair.theirs is not none
@@ -229,6 +229,8 @@ fn is_repeat(row: Row, lone: Pair, pairs: [Pair], same_side: fn(Pair) -> Row?) -
       and pair != lone
       and Measurement(other) == measurement
   })
+
+  same_side(found)
 }
 
 // An adopted pair shows her published row, which she may have turned into another place since.

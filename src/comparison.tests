@@ -5,7 +5,7 @@ import ./takeoff { entries_of, takeoff_of }
 
 fn report(measured: Takeoff, theirs: [Row]) -> List<Text> {
   pairs = ranked(measured, theirs)
-  pairs.map(pair => "{pair.effect()} {explain(pair, pairs)} ({pair.standing().name})")
+  pairs.map(pair => "{pair.effect()} {explain(pair, pairs).text} ({pair.standing().name})")
 }
 
 test "differences are ranked by size, whichever way they go" {

@@ -52,13 +52,15 @@ export query queue(staff: Staff, db: State) -> List<QueriedItem> {
   })
 }
 
-// `seconded_by` names the other bidders whose waiting queries have the same difference. If she
-// `has_changed` her row since it was published, adopting would replace that change for good.
+// A double count has the row that it `repeats`. `seconded_by` names the other bidders whose waiting
+// queries have the same difference. If she `has_changed` her row since it was published, adopting
+// would replace that change for good.
 pub data Finding {
   key id: Text,
   pair: Pair,
   ours: Row?,
   explanation: Text,
+  repeats: Row?,
   effect: Quantity,
   standing: Standing,
   is_named_apart: Bool,
@@ -157,12 +159,14 @@ fn Finding.new(pair: Pair, pairs: [Pair], rivals: [Rival]) -> Finding {
   claim result.warns_of_change()
 
   (standing, proposal) = (pair.standing(), pair.proposal())
+  explained = comparison.explain(pair, pairs)
   seconders = rivals.filter(rival => standing is not :agrees and rival.proposals.has(proposal))
   Finding {
     id: pair.id(),
     pair,
     ours: pair.ours(),
-    explanation: comparison.explain(pair, pairs),
+    explanation: explained.text,
+    repeats: explained.repeats,
     effect: pair.effect(),
     standing,
     is_named_apart: pair.is_named_apart(),

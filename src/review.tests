@@ -138,8 +138,10 @@ test "whatever she adopts or removes, the review never takes two places for one"
     for finding in findings {
       row = finding.ours else finding.pair.theirs else continue
       place = meanings[row.location]
-      if finding.explanation.contains("twice") {
+      expect (finding.repeats is not none) == finding.explanation.contains("twice")
+      if finding.repeats is some(twin) {
         side = if finding.ours is none { ashs } else { hers }
+        expect side.has(twin) and meanings[twin.location] == place
         expect side.count(other => meanings[other.location] == place) >= 2
       }
 

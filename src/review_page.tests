@@ -92,6 +92,27 @@ test "windows that only agree in size come between the differences and the rows 
   })
 }
 
+test "a double count shows the location and drawing of the row that it repeats" {
+  play(() => {
+    ground_floor = wall("North wall", 10, 3)
+    first_floor = Row { ..ground_floor, drawing: "A-102" }
+    eve = issued(rows: [ground_floor, first_floor])
+    _ = querying("ash", rows: [ground_floor])
+    tab = eve.open_tab("/review")
+    expect tab.texts(css(".cause"))[0] == "You counted this twice"
+    expect tab.texts(css(".effect")) == ["−30.00 m²"]
+    expect tab.texts(css("#finding-0 small"))
+      == ["Repeats North wall · A-101", "North wall · A-102"]
+
+    partition = wall("Partition", 8, 2.5)
+    joined("birch").send(raising("F2", [partition, Row { ..partition, drawing: "A-300" }]))
+    wait(3s)
+    press(tab, "n")
+    expect tab.texts(css(".cause"))[0] == "They counted this twice"
+    expect tab.texts(css("#finding-0 small")) == ["Repeats Partition · A-101", "Partition · A-300"]
+  })
+}
+
 test "a new query opens by itself, and loses its buttons when it's withdrawn" {
   play(() => {
     tab = issued().open_tab("/review")

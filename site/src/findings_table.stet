@@ -67,6 +67,9 @@ view Cause(finding: Finding) {
   <div>
     <span class="cause">{finding.explanation}</span>
     if finding.standing is :adopted { " " <span class="badge success">"Adopted"</span> }
+    if finding.repeats is some(row) {
+      <small class="repeats">"Repeats {row.location} · {row.drawing}"</small>
+    }
     if not finding.seconded_by.is_empty() {
       <small class="seconded">"Also found by {locale.list(finding.seconded_by)}"</small>
     }

@@ -2,7 +2,6 @@
 
 ## Open questions
 
-- **Should the review show a bidder's email address?** It shows only the company name that they typed, which anyone can copy, so two bidders can look the same there. Refusing a name that's taken would tell who is bidding.
 - **Should there be a limit on all that one bidder sends, or a way to delete junk?** There's only a limit for each item, and queries are kept for good. A dozen accounts can fill a server that has 512 MB, which then refuses large queries, and she has to decline each junk query by itself.
 
 ## Rules that always hold
@@ -34,11 +33,13 @@ The rules:
 16. Adopting a row moves the estimator's total by just the effect shown.
 17. A row that she was missing only shows as adopted if she now has one that names the same place.
 18. No bidder is told "Accepted" unless she had adopted one of their differences, or the quantity has moved their way.
+19. No bidder ever learns another's name or email address.
 
 ## Other rules that a user would notice
 
 - A server holds one tender. Another job needs another data folder.
 - Anyone with a confirmed email address may join as a bidder.
+- Names needn't be unique, so estimators see a bidder's email address on the open query in the review, and beside each reply on the publish screen. The sample's bidders have none.
 - Dimensions are in metres, to the millimetre, and under 1,000 m, which catches one that's typed in millimetres. A count is from 1 to 9,999.
 - A row has as many dimensions as its unit: none for nr, one for m, any two for m² and three for m³.
 - Each row is rounded to two places, with halves going up, and a total is the sum of the rounded rows.

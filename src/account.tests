@@ -8,15 +8,16 @@ import ./people { invited }
 
 // `Server.FILE.NAME(…)` makes the call that the page would. A client's `send` sends it and returns
 // the result, or fails as it would on the page. `post_call` returns the whole reply.
-pub fn joined(name: Str) -> TestClient {
+pub fn joined(name: Str, company: UserName? = none) -> TestClient {
   if not anyone_may_join { return invited(name).0 }
   since = checkpoint()
-  _ = post_join(name, none)
-  as_user(name).with_login(post_join(name, mailed_code(name, since)))
+  _ = post_join(name, none, company: company)
+  as_user(name).with_login(post_join(name, mailed_code(name, since), company: company))
 }
 
-fn post_join(name: Str, code: Text?) -> Reply {
-  anonymous().post_call(Server.account.join(name, "{name}@example.com", "a-password", code))
+fn post_join(name: Str, code: Text?, company: UserName? = none) -> Reply {
+  typed_name: UserName = company else name
+  anonymous().post_call(Server.account.join(typed_name, "{name}@example.com", "a-password", code))
 }
 
 // Returns the code in the newest mail to them, which starts with that or with a link that ends in

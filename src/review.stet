@@ -5,7 +5,7 @@ import ./access
 import ./account
 import ./bill { BillItem }
 import ./comparison { Pair, Proposal, Standing }
-import ./state { Decision, Query, QueryKey, State, Status }
+import ./state { Decision, Query, QueryKey, State, Status, database }
 import ./takeoff { working_in }
 
 pub data QueryId { bidder_id: Text, number: Int }
@@ -50,6 +50,13 @@ export query queue(staff: Staff, db: State) -> List<QueriedItem> {
       on_item.map(key => summarize(db, staff, key, access.query_to_review(db, staff, key)))
     some(QueriedItem { item, queries: summaries.sorted_by(it => it.sent_at) })
   })
+}
+
+// By bidder id. The sample's bidders have none. This is apart from the rest because a query that
+// reads accounts can't take `db`, and a page asks such a query every few seconds.
+export query emails(_: Staff, bidder_ids: List<Text>) -> Map<Text, Text> {
+  accounts = database.members()
+  Map.of(bidder_ids.filter_map(id => accounts.get(id)), member => (member.id, member.name))
 }
 
 // A double count has the row that it `repeats`. `seconded_by` names the other bidders whose waiting

@@ -138,6 +138,49 @@ test "a query that waits through an addendum is set against the corrected bill" 
   })
 }
 
+// Both call themselves Ash Ltd and ask for the same, from ash@example.com and other@example.com.
+fn two_ashes() -> List<TestClient> {
+  ["ash", "other"].map(name => {
+    bidder = joined(name, company: "Ash Ltd")
+    bidder.send(raising("F1", two_walls(north: 12)))
+    bidder
+  })
+}
+
+test "bidders with one name are told apart by their addresses, which only estimators see" {
+  play(() => {
+    (eve, bidders) = (issued(rows: two_walls()), two_ashes())
+    tab = eve.open_tab("/review")
+    expect tab.texts(css(".sender")) == ["Ash Ltd · ash@example.com"]
+    press(tab, "n")
+    expect tab.texts(css(".sender")) == ["Ash Ltd · other@example.com"]
+
+    ids = eve.send(Server.review.queue())[0].queries.map(it => it.id)
+    for id in ids {
+      eve.send(Server.deciding.decide(id, :declined, "See A-201."))
+    }
+
+    tab.visit("/publish")
+    expect tab.texts(css(".replies a")) == ["F1 · Ash Ltd", "F1 · Ash Ltd"]
+    expect tab.texts(css(".replies .email")) == ["ash@example.com", "other@example.com"]
+
+    asking = Server.review.emails(ids.map(id => id.bidder_id))
+    expect bidders[0].send(asking) fails e and e.kind is :forbidden
+  })
+}
+
+test "the sample's bidders have no address" {
+  play(() => {
+    eve = signed_in("admin")
+    eve.send(Server.sample.load())
+    tab = eve.open_tab("/review")
+    expect tab.texts(css(".sender")) == ["Okafor Building"]
+    decide_on(eve, "Okafor Building", :declined, note: "See S-100.")
+    tab.visit("/publish")
+    expect tab.texts(css(".replies small")) == ["See S-100."]
+  })
+}
+
 fn press(tab: BrowserTab, keys: Str) {
   for key in keys.words() { tab.press(key) }
 }

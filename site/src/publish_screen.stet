@@ -126,6 +126,8 @@ view ChangedRow(item: BillItem, line: Line) {
 fn written(row: Row?) -> Text { row.map(it => working(it)) else "No row" }
 
 view Replies(replies: List<PendingReply>) {
+  live emails = Server.review.emails(replies.map(reply => reply.bidder_id))
+
   <section>
     <h2>"Replies, each to its own bidder"</h2>
     <ul class="list replies">
@@ -134,6 +136,9 @@ view Replies(replies: List<PendingReply>) {
         <li>
           <div>
             <a href={address_of(id)}>"{reply.reference} · {reply.bidder}"</a>
+            if @emails?.get(reply.bidder_id) is some(email) {
+              <small class="typed email">{email}</small>
+            }
             <small class="typed">{reply.decision.note}</small>
           </div>
           <VerdictBadge verdict={reply.decision.verdict}/>

@@ -31,7 +31,7 @@ pub view BidderTabs(queue: List<QueriedItem>, shown: Review) {
   </tabs.Tabs>
 }
 
-pub view Totals(shown: Review) {
+pub view Totals(shown: Review, email: Text?) {
   live unit = shown.item.unit
 
   <dl class="stats">
@@ -43,6 +43,10 @@ pub view Totals(shown: Review) {
       <dd><Change by={shown.summary.total - shown.working_total} unit={@unit}/></dd>
     </div>
   </dl>
+  <p class="typed sender">
+    <strong><bdi>{shown.summary.bidder}</bdi></strong>
+    if email is some(address) { " · " <bdi>{address}</bdi> }
+  </p>
   <p class="typed">
     if not shown.note.is_blank() { "“{shown.note}” " }
     <small class="muted">

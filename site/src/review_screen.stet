@@ -64,6 +64,7 @@ fn confirm_replacing(finding: Finding) -> Bool {
 view ReviewScreen(bidder_id: Text, number: Int) at "/review/{bidder_id}/{number}" in Shell {
   live queue = await Server.review.queue()
   live shown = await Server.review.one(QueryId { bidder_id, number })
+  live emails = await Server.review.emails([bidder_id])
   live waiting = waiting_in(@queue)
   live unsent = calls.deciding_on(@shown.summary.unsent)
   var proposed: Verdict? = none
@@ -138,7 +139,7 @@ view ReviewScreen(bidder_id: Text, number: Int) at "/review/{bidder_id}/{number}
       <ItemHeading item={@shown.item}/>
       <BidderTabs queue={@queue} shown={@shown}/>
       <tabs.Panel id="bidders" class="stack comparison">
-        <Totals shown={@shown}/>
+        <Totals shown={@shown} email={@emails.get(bidder_id)}/>
         <FindingsTable
           findings={@shown.findings}
           unit={@shown.item.unit}

@@ -46,6 +46,7 @@ The rules:
 - A set of measurements has at most 300 rows, and its deductions can't come to more than the rest.
 - An item's quantity comes from the estimator's measurements, so the bill can't be issued until every item has some.
 - A query measures the whole item, and is refused if it comes to the bill's own quantity. A bidder has at most one waiting on each item, and revises it by withdrawing it and sending another, up to 20 in all.
+- All the queries that one bidder has ever sent, withdrawn and answered ones included, may have 10,000 rows in all. One that would pass that is refused, and those already saved stay. Nothing is ever deleted.
 - Pairing is a guess. Two rows that agree in quantity but don't name the same place say "Same quantity, different name". They come after the differences and before the rows that agree, and have nothing to adopt.
 - A row that's "counted twice" shows the location and drawing of the row that it repeats.
 - "Also found by" only looks at the first 30 other bidders to have joined who have a query waiting on the item.

@@ -12,6 +12,8 @@ On the review screen, J and K move, A adopts a row, U undoes that, Y accepts the
 
 Admins give out roles, and can demote or disable each other. Estimators can invite and disable bidders.
 
+One bidder's queries may have 10,000 rows in all. But anyone can join and nothing is ever deleted, so someone with many addresses can still fill a server.
+
 ## When two rows name the same place
 
 The review says "counted this twice", or "Also found by" on a row that the estimator doesn't have, only if the two rows name the same place. They do when their locations have the same words and numbers, and neither has any more than the other.

@@ -7,7 +7,7 @@ import ../share/inputs { Working }
 import ../share/measure { Quantity, Row }
 import ./access
 import ./bill { BillItem }
-import ./state { Item, Query, Rows, State, Status }
+import ./state { Item, Query, Rows, State, Status, max_rows_from_bidder }
 
 pub data OwnQuery {
   key number: Int,
@@ -46,6 +46,12 @@ export mutation raise(user: User, edit db: State, edit tx: Tx, reference: Text, 
       })
   }
 
+  // Withdrawn and answered queries count towards the limit too.
+  claim if succeeds {
+    access.own_queries(old db, user).sum(((_, sent)) => sent.rows.size) + working.entries.size
+      <= 10_000
+  }
+
   item = access.item_to_query(db, user, reference, tx.now)
   earlier = access.own_queries(db, user)
   check_room(earlier.map(((_, sent)) => sent).filter(sent => sent.reference == reference))
@@ -57,6 +63,7 @@ export mutation raise(user: User, edit db: State, edit tx: Tx, reference: Text, 
     sent_at: tx.now,
   }
 
+  check_rows_left(earlier.sum(((_, sent)) => sent.rows.size), raised.rows.size)
   db.queries.insert((tx.user_id, earlier.size + 1), Private(tx.user_id, raised))
 }
 
@@ -71,6 +78,15 @@ fn check_room(on_item: [Query]) {
   if on_item.size >= max_queries_on_item {
     fail calls.invalid("You can't query one item more than {max_queries_on_item} times.")
   }
+}
+
+fn check_rows_left(used: Int, wanted: Int) {
+  if wanted <= max_rows_from_bidder - used { return }
+  fail calls.invalid(
+    "All your queries together can have at most {max_rows_from_bidder.with_commas()} rows, "
+      + "including withdrawn and answered ones. You've used {used.with_commas()}, "
+      + "and this one has {wanted}."
+  )
 }
 
 fn checked_rows(working: Working, item: Item) -> Rows {

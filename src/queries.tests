@@ -5,7 +5,10 @@ import ./account { joined }
 import ./main { play, racing }
 import ./measuring { issued, type_row }
 import ./preparing { drafted }
+import ./publishing { publication }
 import ./takeoff { entries_of }
+import ./review
+import ./deciding
 
 with scenarios
 
@@ -108,6 +111,34 @@ test "a bidder can query one item only twenty times" {
 
     expect ash.send(raising("F1", their_rows())) fails e and e.message.contains("20 times")
     ash.send(raising("F2", their_rows()))
+  })
+}
+
+fn piers(count: Int) -> List<Row> { List.filled(count, wall("Pier", 1, 3)) }
+
+test "all of a bidder's queries may have 10,000 rows between them" with test_tabs {
+  set_time_limit(5m)
+  play(() => {
+    (eve, ash) = (issued(), joined("ash"))
+    for number in 1..=33 {
+      ash.send(raising(if number % 2 == 0 { "F1" } else { "F2" }, piers(300)))
+      ash.send(Server.queries.withdraw(number))
+    }
+
+    expect ash.send(raising("F1", piers(101))) fails e and e.message.contains("10,000 rows")
+    ash.send(raising("F1", piers(100)))
+    expect ash.send(raising("F2", piers(1))) fails e and e.message.contains("10,000 rows")
+    _ = querying("birch")
+
+    // An answer gives no rows back, and the form keeps what was typed.
+    id = eve.send(Server.review.queue())[0].queries.first_where(it => it.status is :waiting)?.id
+    eve.send(Server.deciding.decide(id else never, :declined, "See A-101."))
+    eve.send(publication(eve))
+    tab = ash.open_tab("/items/F1")
+    tab.type("Location 1", "Porch")
+    tab.click("Send the query")
+    expect tab.has_text(css("form"), "at most 10,000 rows") and tab.value("Location 1") == "Porch"
+    expect statuses(ash).size == 34
   })
 }
 

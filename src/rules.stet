@@ -45,6 +45,19 @@ fn raises_fairly(before: State, after: State, tx: Tx) -> Bool {
   })
 }
 
+// A bidder may already be over the limit, with queries from before there was one.
+fn stays_within_rows(before: State, after: State) -> Bool {
+  after.queries.all_changes(before.queries, (key, old_row, _) => {
+    if old_row is not none { return true }
+    sent = after.queries.all().under(key.0).values()
+    sent.sum(stored => row_count(stored)) <= max_rows_from_bidder
+  })
+}
+
+fn row_count(stored: Private<Query>) -> Int {
+  stored.read(private_rows.read_as(stored.owner))?.rows.size else panic("that's its owner's reader")
+}
+
 fn keeps_queries(before: State, after: State) -> Bool {
   after.queries.all_changes(before.queries, (_, old_row, new_row) => {
     was = old_row else return true

@@ -29,7 +29,8 @@ pub data Decision { verdict: Verdict, note: Note } where verdict is :accepted or
 
 pub Decision is Json  // The whole of it is shown to the estimator, and in the end to its bidder.
 
-// An accepted query's `addendum` is the latest to have corrected its item since it was sent, if any.
+// An accepted query's `addendum` is the latest to have corrected its item since it was sent, if
+// any.
 pub data Answer { decision: Decision, addendum: Int?, sent_at: Moment }
 
 pub type Rows = List<Row> where it.size >= 1
@@ -47,6 +48,9 @@ pub data Query {
 
 // The bidder's id, and their own number for the query.
 pub type QueryKey = (Text, Int)
+
+// Anyone can join and nothing is deleted, so all of one bidder's queries may only have this many.
+pub const max_rows_from_bidder = 10_000
 
 pub data QueryIndexes { item: store.Index<Text> }
 
@@ -131,6 +135,11 @@ pub State is saved_state.Stored {
       raises_fairly(before, after, tx),
     )
     proved require kept_raising
+
+    tx.guard_rule(
+      "a new query keeps its bidder within their rows",
+      stays_within_rows(before, after),
+    )
 
     kept_queries = tx.keeps_rule(
       "a query keeps its working, and is closed only once",

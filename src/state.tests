@@ -80,6 +80,16 @@ test "a query is raised in time, in its bidder's own name" {
   expect not is_allowed("ash", db => put_query(edit db, 2), before: closed)
 }
 
+test "a new query keeps its bidder within their rows, but older ones stay" {
+  (rows, is_room) = each((9_998, true), (9_999, false), (12_000, false))
+  var before = issued()
+  first = contents(before.queries.get(("ash", 1)) else never)
+  long = Query { ..first, rows: Rows.of(List.filled(rows, first.rows[0])) else never }
+  before.queries.put(("ash", 2), Private("ash", Query { ..long, status: :withdrawn }))
+  expect is_allowed("ash", db => put_query(edit db, 3), before: before) == is_room
+  expect is_allowed("ash", db => put_query(edit db, 1, :withdrawn), before: before)
+}
+
 test "a query keeps its working, and is closed only once" {
   expect is_allowed("ash", db => put_query(edit db, 1, :withdrawn))
   expect not is_allowed(each("birch", "eve"), db => put_query(edit db, 1, :withdrawn))

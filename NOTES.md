@@ -49,7 +49,7 @@ The rules:
 - All the queries that one bidder has ever sent, withdrawn and answered ones included, may have 10,000 rows in all. One that would pass that is refused, and those already saved stay. Nothing is ever deleted.
 - Pairing is a guess. Two rows that agree in quantity but don't name the same place say "Same quantity, different name". They come after the differences and before the rows that agree, and have nothing to adopt.
 - A row that's "counted twice" shows the location and drawing of the row that it repeats.
-- "Also found by" only looks at the first 30 other bidders to have joined who have a query waiting on the item.
+- "Also found by" only looks at the first 30 other bidders to have joined who have a query waiting on the item. A bidder who is disabled is neither named nor counted, even if she has decided their query.
 - The estimator may move the closing time either way. Reviewing, withdrawing and publishing go on after it.
 - Adopting a row changes the estimator's measurements, and not the query. It stays adopted if the query is then declined or withdrawn, until she undoes it, which puts the row back as it was last published. So she's asked before adopting replaces a change that she hasn't published.
 - A query may be accepted just when one of its differences shows as Adopted, or her total has moved from the quantity that it challenged in the direction that it asked for, whether by her own remeasuring or an earlier addendum.

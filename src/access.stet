@@ -123,6 +123,8 @@ pub fn queries_on(db: State, _: Staff, reference: Str) -> List<QueryKey> {
   db.queries.all_with_key(it => it.item, reference).keys()
 }
 
+pub fn is_disabled(db: State, _: Staff, bidder_id: Str) -> Bool { db.disabled.has(bidder_id) }
+
 pub fn unsent_decision(db: State, staff: Staff, key: QueryKey) -> Decision? {
   open_as_estimator(staff, try db.decisions.get(key))
 }

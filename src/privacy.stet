@@ -32,6 +32,7 @@ fn with_work_of(db: State, other: State) -> State {
 fn with_secrets_of(db: State, other: State) -> State {
   var changed = with_work_of(db, other)
   changed.names = copy other.names
+  changed.disabled = copy other.disabled
   changed.queries = copy other.queries
   changed
 }

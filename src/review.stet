@@ -17,6 +17,7 @@ pub fn QueryId.to_key(self) -> QueryKey { (@bidder_id, @number) }
 pub data Summary {
   id: QueryId,
   bidder: Text,
+  is_bidder_disabled: Bool,
   total: Quantity,
   challenged: Quantity,
   gap: Quantity,
@@ -30,6 +31,7 @@ fn summarize(db: State, staff: Staff, key: QueryKey, sent: Query) -> Summary {
   Summary {
     id: QueryId { bidder_id: key.0, number: key.1 },
     bidder: account.name_of(db, key.0),
+    is_bidder_disabled: access.is_disabled(db, staff, key.0),
     total,
     challenged: sent.challenged,
     gap: total - access.item_to_manage(db, staff, sent.reference).quantity,
@@ -138,7 +140,7 @@ export query one(staff: Staff, db: State, id: QueryId) -> Review {
   }
 }
 
-// Another bidder who has queried the same item.
+// Another bidder who has queried the same item, and isn't disabled.
 data Rival { name: Text, proposals: Set<Proposal> }
 
 // Matching a rival's rows is slow, and anyone can join, so without this junk could stop a review.
@@ -149,8 +151,9 @@ fn rivals_of(db: State, staff: Staff, id: QueryId, reference: Str) -> List<Rival
   var rivals = List<Rival>()
   for key in access.queries_on(db, staff, reference) {
     if rivals.size == max_rivals { break }
+    if key.0 == id.bidder_id or access.is_disabled(db, staff, key.0) { continue }
     other = access.query_to_review(db, staff, key)
-    if key.0 == id.bidder_id or other.status is not :waiting { continue }
+    if other.status is not :waiting { continue }
     rivals.push(Rival(account.name_of(db, key.0), comparison.ranked(measured, other.rows)))
   }
 

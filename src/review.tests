@@ -1,10 +1,11 @@
 import random
-import server/scenarios { TestClient }
+import server/scenarios { TestClient, kill, start }
 import ../share/measure { Location, opening, wall }
 import ./comparison { wall_with_windows }
-import ./deciding { adopting }
+import ./deciding { adopting, decide_on }
 import ./main { play }
 import ./measuring { issue, issued, remeasure }
+import ./people { id_of }
 import ./places { MadeUp, alike_places, written }
 import ./preparing { drafted }
 import ./queries { querying, raising }
@@ -46,6 +47,36 @@ test "a difference is seconded only by a waiting query that has the same one" {
     expect found == ["-30.00 birch cedar", "-3.00 cedar", "1.50 cedar", "0.00 ", "0.00 "]
     birch.send(Server.queries.withdraw(1))
     expect review_of(eve, "ash").findings[0].seconded_by == ["cedar"]
+  })
+}
+
+pub fn set_disabled(eve: TestClient, name: Str, is_disabled: Bool) {
+  eve.send(Server.people.set_disabled(id_of(eve, name), is_disabled))
+}
+
+test "a disabled bidder seconds nothing, and leaves their place among the thirty to another" {
+  set_time_limit(2m)
+  play(() => {
+    (eve, names) = (issued(), List.filled_by(31, number => "rival{number}"))
+    for name in ["ash"] + names { _ = querying(name) }
+    expect review_of(eve, "ash").findings[0].seconded_by == names[..30]
+    if each(false, true) { decide_on(eve, "rival0", :declined, note: "That's junk.") }
+    set_disabled(eve, "rival0", true)
+    expect review_of(eve, "ash").findings[0].seconded_by == names[1..]
+    set_disabled(eve, "rival0", false)
+    expect review_of(eve, "ash").findings[0].seconded_by == names[..30]
+  })
+}
+
+test "a bidder stays disabled through a restart, and the row that she adopted from them stays" {
+  play(() => {
+    (eve, _) = (issued(), querying("ash"))
+    eve.send(adopting(eve, "ash", 0))
+    set_disabled(eve, "ash", true)
+    kill()
+    start([])
+    shown = review_of(eve, "ash")
+    expect shown.summary.is_bidder_disabled and shown.working_total == 70
   })
 }
 

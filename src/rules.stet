@@ -14,7 +14,17 @@ fn contents<T: Copy>(stored: Private<T>) -> T {
 
 fn leaves_tender_alone(before: State, after: State) -> Bool {
   // A new table won't compile until it's listed here.
-  State { names: _, tender, items, addenda, corrections, takeoffs, queries: _, decisions } = after
+  State {
+    names: _,
+    tender,
+    items,
+    addenda,
+    corrections,
+    takeoffs,
+    queries: _,
+    decisions,
+    disabled: _,
+  } = after
 
   tender == before.tender
     and is_unchanged(before.items, items)

@@ -79,6 +79,10 @@ pub type State {
 
   // A decision waits here, apart from its query, until the estimator publishes.
   pub decisions: store.Table<QueryKey, Private<Decision>> = store.Table(),
+
+  // The ids of the accounts that are disabled. The review needs these, and a query that takes the
+  // State can't read accounts.
+  pub disabled: store.Table<Text, ()> = store.Table(),
 }
 
 pub State is store.Tables
@@ -119,6 +123,12 @@ pub State is saved_state.Stored {
 
     only_own_name = after.names.all_changes(before.names, (id, _, _) => id == tx.user_id)
     tx.guard_rule("only an estimator can set someone else's name", only_own_name or is_estimator)
+
+    follows_accounts = after.disabled.all_changes(before.disabled, (id, _, listed) => {
+      (listed is not none) == (tx.members.get(id)?.disabled == true)
+    })
+
+    tx.guard_rule("who is listed as disabled follows their account", follows_accounts)
 
     is_entitled = is_estimator or leaves_tender_alone(before, after)
     kept_roles = tx.keeps_rule("only an estimator runs the tender", is_entitled)

@@ -52,6 +52,11 @@ test "only an estimator can set someone else's name" {
   expect not is_allowed("birch", db => db.names.put("ash", "Ash"))
 }
 
+test "nobody is listed as disabled unless their account is" {
+  expect broken_rule(each("birch", "eve"), db => db.disabled.put("ash", ()))
+    == "who is listed as disabled follows their account"
+}
+
 test "only an estimator runs the tender" {
   user_id = each("eve", "ash")
   may = user_id == "eve"

@@ -2,7 +2,8 @@
 
 ## Open questions
 
-- **Should there be a limit on all that one bidder sends, or a way to delete junk?** There's only a limit for each item, and queries are kept for good. A dozen accounts can fill a server that has 512 MB, which then refuses large queries, and she has to decline each junk query by itself.
+- **Should a query stay acceptable once its adopted row has been published?** A row only shows as Adopted until she next publishes. So if two bidders' corrections cancel and she publishes having accepted only one, the other's row now "Agrees", her total hasn't moved, and she can only decline them. That's the rule as the owner gave it.
+- **Should "Also found by" name a disabled bidder whose query she has already decided?** It doesn't. The owner's rule is about undecided queries, but otherwise declining junk would give it back its place among the 30 until she published.
 
 ## Rules that always hold
 
@@ -50,6 +51,7 @@ The rules:
 - Pairing is a guess. Two rows that agree in quantity but don't name the same place say "Same quantity, different name". They come after the differences and before the rows that agree, and have nothing to adopt.
 - A row that's "counted twice" shows the location and drawing of the row that it repeats.
 - "Also found by" only looks at the first 30 other bidders to have joined who have a query waiting on the item. A bidder who is disabled is neither named nor counted, even if she has decided their query.
+- While a bidder is disabled, their undecided waiting queries go with the answered and withdrawn ones in the queue, marked "Disabled bidder", and don't count as ones to decide. She can still open and decide them. Enabling the bidder brings them back, and rows that she has adopted stay.
 - The estimator may move the closing time either way. Reviewing, withdrawing and publishing go on after it.
 - Adopting a row changes the estimator's measurements, and not the query. It stays adopted if the query is then declined or withdrawn, until she undoes it, which puts the row back as it was last published. So she's asked before adopting replaces a change that she hasn't published.
 - A query may be accepted just when one of its differences shows as Adopted, or her total has moved from the quantity that it challenged in the direction that it asked for, whether by her own remeasuring or an earlier addendum.

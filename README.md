@@ -10,7 +10,7 @@ That needs Node 22.15 or later. Open http://127.0.0.1:8081 and sign in. Then loa
 
 On the review screen, J and K move, A adopts a row, U undoes that, Y accepts the query, D declines it, and ? lists the rest.
 
-Admins give out roles, and can demote or disable each other. Estimators can invite and disable bidders.
+Admins give out roles, and can demote or disable each other. Estimators can invite and disable bidders. Disabling one sets their undecided queries aside, until they're enabled again.
 
 One bidder's queries may have 10,000 rows in all. But anyone can join and nothing is ever deleted, so someone with many addresses can still fill a server.
 

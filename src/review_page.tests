@@ -1,6 +1,6 @@
 // The review screen, as the estimator uses it.
 import test_tabs { BrowserTab, css, role }
-import server/scenarios { TestClient, wait }
+import server/scenarios { TestClient, becomes_true, wait }
 import ../share/measure { Row, opening, wall }
 import ./accepting { on_a201, two_walls }
 import ./account { joined, signed_in }
@@ -10,7 +10,7 @@ import ./main { play }
 import ./measuring { her_rows, issued, remeasure }
 import ./publishing { publication }
 import ./queries { querying, raising }
-import ./review { birchs_rows, two_windows_found }
+import ./review { birchs_rows, review_of, set_disabled, two_windows_found }
 import ./sample
 
 with scenarios, test_tabs
@@ -166,6 +166,47 @@ test "bidders with one name are told apart by their addresses, which only estima
 
     asking = Server.review.emails(ids.map(id => id.bidder_id))
     expect bidders[0].send(asking) fails e and e.kind is :forbidden
+  })
+}
+
+test "a disabled bidder's query is set aside, and comes back when they're enabled" {
+  play(() => {
+    (eve, _) = (issued(rows: two_walls()), two_ashes())
+    tab = eve.open_tab("/review")
+    set_disabled(eve, "other", true)
+    expect becomes_true(3s, () => tab.is_visible("1 to decide"))
+    expect tab.count(css(".seconded")) == 0 and tab.count(role(:tab)) == 1
+    expect tab.texts(css("nav .badge")) == ["1"]
+    expect eve.open_tab("/publish").is_visible("1 query to decide")
+    press(tab, "n")
+    expect tab.texts(css(".sender")) == ["Ash Ltd · ash@example.com"]
+    tab.click("1 answered, withdrawn or set aside")
+    expect tab.texts(css("details a")) == ["Ash Ltd Disabled bidder"]
+
+    set_disabled(eve, "other", false)
+    expect becomes_true(3s, () => tab.is_visible("2 to decide"))
+    expect tab.count(css("details")) == 0
+    for email in ["ash@example.com", "other@example.com"] {
+      expect tab.texts(css(".sender")) == ["Ash Ltd · {email}"]
+      expect tab.texts(css(".seconded")) == ["Also found by Ash Ltd"]
+      press(tab, "n")
+    }
+  })
+}
+
+test "she can still open a disabled bidder's query, adopt from it and decide it" {
+  play(() => {
+    (eve, _) = (issued(), querying("ash"))
+    set_disabled(eve, "ash", true)
+    tab = eve.open_tab("/review")
+    expect tab.is_visible("There's nothing to decide")
+    tab.click("1 answered, withdrawn or set aside")
+    tab.click(css("details a"))
+    expect tab.texts(css(".sender")) == ["ash · ash@example.com Disabled bidder"]
+    press(tab, "a y enter")
+    expect tab.texts(css(".queue .badge")) == ["Accepted"] and tab.count(css("details")) == 0
+    eve.send(publication(eve))
+    expect review_of(eve, "ash").summary.status is :answered(_)
   })
 }
 

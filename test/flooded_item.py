@@ -31,6 +31,9 @@ def review_and_publish(eve):
     eve.call("deciding/decide", id=query_id, verdict="accepted", note="")
 
     junk_id = queries[-1]["id"]
+    eve.call("people/set_disabled", id=junk_id["bidder_id"], is_disabled=True)
+    assert eve.call("review/queue")[0]["queries"][-1]["is_bidder_disabled"]
+    assert len(eve.call("review/emails", bidder_ids=[query["id"]["bidder_id"] for query in queries])) == 190
     assert len(eve.call("review/one", id=junk_id)["findings"]) == 301
     eve.call("deciding/decide", id=junk_id, verdict="declined", note="That isn't a measurement.")
     eve.call("publishing/publish", seen=eve.call("publishing/pending"))

@@ -8,7 +8,7 @@ import widgets/toasts
 import ../../src/account
 import ../../src/publishing
 import ../../src/review
-import ./review_queue { undecided_in }
+import ./review_queue { to_decide_in }
 import ./sign_in { SignInAgain }
 
 // Goes around every screen.
@@ -64,7 +64,7 @@ pub view Shell(children: view()) in Layout {
 view EstimatorLinks() {
   live queue = Server.review.queue()
   live pending = Server.publishing.pending()
-  live undecided = if @queue is some(items) { undecided_in(items).size } else { 0 }
+  live undecided = if @queue is some(items) { to_decide_in(items).size } else { 0 }
   live unsent = if @pending is some(it) { it.corrections.size + it.replies.size } else { 0 }
 
   <NavLink section="review" href="/review">

@@ -14,12 +14,12 @@ import ./addenda_screen { CorrectionsTable }
 import ./figures { Change, working }
 import ./layout { Shell }
 import ./query_card { VerdictBadge }
-import ./review_queue { address_of, undecided_in }
+import ./review_queue { address_of, to_decide_in }
 
 view PublishScreen() at "/publish" in Shell {
   live pending = await Server.publishing.pending()
   live queue = await Server.review.queue()
-  live undecided = undecided_in(@queue).size
+  live undecided = to_decide_in(@queue).size
   live is_empty = @pending.corrections.is_empty() and @pending.replies.is_empty()
 
   <title>"Publish"</title>

@@ -6,7 +6,7 @@ import ../../share/measure { Quantity, Unit }
 import ../../src/bill { BillItem }
 import ../../src/review { QueriedItem, Review }
 import ./figures { Change, Measured, amount, with_unit }
-import ./review_queue { address_of, is_waiting }
+import ./review_queue { DisabledBadge, address_of, is_active }
 
 pub view ItemHeading(item: BillItem) {
   <div class="row">
@@ -15,10 +15,10 @@ pub view ItemHeading(item: BillItem) {
   </div>
 }
 
-// There's a tab for each waiting query on this item.
+// There's a tab for each waiting query on this item that isn't set aside.
 pub view BidderTabs(queue: List<QueriedItem>, shown: Review) {
   live on_item = queue.first_where(it => it.item.reference == shown.item.reference)?.queries else []
-  live listed = @on_item.filter(summary => is_waiting(summary) or summary.id == shown.summary.id)
+  live listed = @on_item.filter(summary => is_active(summary) or summary.id == shown.summary.id)
 
   <tabs.Tabs
     id="bidders"
@@ -46,6 +46,7 @@ pub view Totals(shown: Review, email: Text?) {
   <p class="typed sender">
     <strong><bdi>{shown.summary.bidder}</bdi></strong>
     if email is some(address) { " · " <bdi>{address}</bdi> }
+    if shown.summary.is_bidder_disabled { " " <DisabledBadge/> }
   </p>
   <p class="typed">
     if not shown.note.is_blank() { "“{shown.note}” " }

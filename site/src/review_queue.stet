@@ -9,34 +9,46 @@ pub fn address_of(id: QueryId) -> Href { "/review/{id.bidder_id}/{id.number}" }
 pub fn is_waiting(summary: Summary) -> Bool { summary.status is :waiting }
 pub fn is_undecided(summary: Summary) -> Bool { is_waiting(summary) and summary.unsent is none }
 
+// While its bidder is disabled, an undecided query goes with the answered and withdrawn ones.
+fn is_set_aside(summary: Summary) -> Bool { is_undecided(summary) and summary.is_bidder_disabled }
+
+pub fn is_active(summary: Summary) -> Bool { is_waiting(summary) and not is_set_aside(summary) }
+
 // These are in the order that they're listed.
-pub fn waiting_in(queue: [QueriedItem]) -> List<Summary> {
-  queue.flat_map(queried => queried.queries.filter(summary => is_waiting(summary)))
+pub fn active_in(queue: [QueriedItem]) -> List<Summary> {
+  queue.flat_map(queried => queried.queries.filter(summary => is_active(summary)))
 }
 
-pub fn undecided_in(queue: [QueriedItem]) -> List<Summary> {
-  waiting_in(queue).filter(summary => is_undecided(summary))
+pub fn to_decide_in(queue: [QueriedItem]) -> List<Summary> {
+  active_in(queue).filter(summary => is_undecided(summary))
 }
 
 pub view Queue(queue: List<QueriedItem>, current: Summary? = none) {
-  live closed_count = queue.sum(queried => queried.queries.size) - waiting_in(queue).size
+  live inactive_count = queue.sum(queried => queried.queries.size) - active_in(queue).size
+  live has_set_aside = queue.any(queried => queried.queries.any(summary => is_set_aside(summary)))
 
   <section class="queue" aria-label="Queries">
-    <h2>"{undecided_in(queue).size} to decide"</h2>
-    <Groups queue={queue} shows_waiting={true} current={current?.id}/>
-    if @closed_count > 0 {
-      <details open={current is some(shown) and not is_waiting(shown)}>
-        <summary>"{@closed_count} answered or withdrawn"</summary>
-        <Groups queue={queue} shows_waiting={false} current={current?.id}/>
+    <h2>"{to_decide_in(queue).size} to decide"</h2>
+    <Groups queue={queue} shows_active={true} current={current?.id}/>
+    if @inactive_count > 0 {
+      <details open={current is some(shown) and not is_active(shown)}>
+        <summary>
+          if @has_set_aside {
+            "{@inactive_count} answered, withdrawn or set aside"
+          } else {
+            "{@inactive_count} answered or withdrawn"
+          }
+        </summary>
+        <Groups queue={queue} shows_active={false} current={current?.id}/>
       </details>
     }
   </section>
 }
 
-view Groups(queue: List<QueriedItem>, shows_waiting: Bool, current: QueryId?) {
+view Groups(queue: List<QueriedItem>, shows_active: Bool, current: QueryId?) {
   for queried in queue key queried.item.reference {
     item = queried.item
-    listed = queried.queries.filter(summary => is_waiting(summary) == shows_waiting)
+    listed = queried.queries.filter(summary => is_active(summary) == shows_active)
     if listed.is_empty() { continue }
 
     <h3><span class="reference">{item.reference}</span> " {item.description}"</h3>
@@ -60,13 +72,17 @@ view QueueLink(summary: Summary, unit: Unit, is_current: Bool) {
   >
     <span class="bidder">{summary.bidder}</span>
     " "
-    if is_undecided(summary) {
+    if is_set_aside(summary) {
+      <DisabledBadge/>
+    } else if is_undecided(summary) {
       <Change by={summary.gap} unit={unit}/>
     } else {
       <Outcome summary={summary}/>
     }
   </a>
 }
+
+pub view DisabledBadge() { <span class="badge">"Disabled bidder"</span> }
 
 view Outcome(summary: Summary) {
   match summary.status {

@@ -14,11 +14,11 @@ import ./findings_table { FindingsTable }
 import ./layout { Shell }
 import ./review_heading { BidderTabs, ItemHeading, Totals }
 import ./review_keys { Shortcut, ShortcutsDialog, commands, following }
-import ./review_queue { Queue, address_of, is_undecided, is_waiting, undecided_in, waiting_in }
+import ./review_queue { Queue, active_in, address_of, is_undecided, is_waiting, to_decide_in }
 
 view ReviewStart() at "/review" in Shell {
   live queue = await Server.review.queue()
-  live first = undecided_in(@queue).first()?.id
+  live first = to_decide_in(@queue).first()?.id
 
   task open_first {
     restart on @first
@@ -65,7 +65,7 @@ view ReviewScreen(bidder_id: Text, number: Int) at "/review/{bidder_id}/{number}
   live queue = await Server.review.queue()
   live shown = await Server.review.one(QueryId { bidder_id, number })
   live emails = await Server.review.emails([bidder_id])
-  live waiting = waiting_in(@queue)
+  live active = active_in(@queue)
   live unsent = calls.deciding_on(@shown.summary.unsent)
   var proposed: Verdict? = none
   var shows_help = false
@@ -103,7 +103,7 @@ view ReviewScreen(bidder_id: Text, number: Int) at "/review/{bidder_id}/{number}
   }
 
   fn open_next_undecided() {
-    next = following(@waiting, @shown.summary.id).first_where(summary => is_undecided(summary))
+    next = following(@active, @shown.summary.id).first_where(summary => is_undecided(summary))
     if next is none { router.push("/review") } else { open(next) }
   }
 
@@ -118,8 +118,8 @@ view ReviewScreen(bidder_id: Text, number: Int) at "/review/{bidder_id}/{number}
       :accept => if is_undecided(summary) { @proposed = :accepted }
       :decline => if is_undecided(summary) { @proposed = :declined }
       :reopen => if summary.unsent is not none { reopen() }
-      :next_query => open(following(@waiting, summary.id).first())
-      :previous_query => open(following(@waiting, summary.id).last())
+      :next_query => open(following(@active, summary.id).first())
+      :previous_query => open(following(@active, summary.id).last())
       :edit_rows => router.push("/items/{@shown.item.reference}")
       :help => @shows_help = true
     }

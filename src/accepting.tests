@@ -1,7 +1,6 @@
 import random
 import server/scenarios { TestClient }
 import ../share/measure { Dimension, Quantity, Row, wall }
-import ./account { joined }
 import ./deciding { adopting_at, decide_on, undoing_at }
 import ./main { play }
 import ./measuring { issued, quantities, remeasure }

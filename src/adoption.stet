@@ -57,7 +57,8 @@ pub fn undoing_restores_the_total(
   review.one(staff, db, id).working_total == shown.working_total
 }
 
-// Accept goes through just when the screen shows an adopted row, or her total gone the bidder's way.
+// Accept goes through just when the screen shows an adopted row, or her total gone the bidder's
+// way.
 pub fn accepting_follows_the_screen(staff: Staff, edit db: State, id: QueryId, note: Note) -> Bool {
   claim if succeeds { result }
 

@@ -113,6 +113,12 @@ export mutation publish(staff: Staff, edit db: State, edit tx: Tx, seen: Seen<Pe
 // An acceptance is reopened as it loses its grounds, but an earlier release may have saved one that
 // never had any.
 fn check_grounds(db: State, staff: Staff, replies: [PendingReply]) {
+  claim if succeeds {
+    every it in replies {
+      it.decision.verdict is :declined or is_deserved(db, staff, (it.bidder_id, it.number))
+    }
+  }
+
   for reply in replies {
     if reply.decision.verdict is :declined { continue }
     sent = access.query_to_review(db, staff, (reply.bidder_id, reply.number))

@@ -5,6 +5,13 @@ pub fn publish_as_claimed(staff: Staff, edit db: State, edit tx: Tx, seen: Seen<
   claim if succeeds { has_published(old db, db, staff, tx.now) }
   claim if succeeds { has_replied(old db, db, staff) }
 
+  // Nobody is told Accepted without grounds, whatever decisions were saved.
+  claim if succeeds {
+    every key: QueryKey {
+      reply_due(old db, staff, key)?.verdict != :accepted or is_deserved(old db, staff, key)
+    }
+  }
+
   // Mail goes out just when there's an addendum, and is only told what's public.
   claim if succeeds {
     (addendum_mail.announce called) == (db.addenda.size() > old db.addenda.size())
@@ -86,6 +93,12 @@ spec fn is_settled(before: State, after: State, staff: Staff, reference: Str) ->
 spec fn reply_due(db: State, staff: Staff, key: QueryKey) -> Decision? {
   if access.open_as_estimator(staff, try db.queries.row(key)).status is not :waiting { return none }
   access.open_as_estimator(staff, try db.decisions.row(key))
+}
+
+pub spec fn is_deserved(db: State, staff: Staff, key: QueryKey) -> Bool {
+  stored = db.queries.row(key) else return false
+  sent = access.open_as_estimator(staff, stored)
+  accepting.has_grounds(sent, access.measurements(db, staff, sent.reference))
 }
 
 spec fn reply_sent(db: State, staff: Staff, key: QueryKey) -> Decision? {

@@ -6,7 +6,7 @@ import ./takeoff { Takeoff }
 
 // Whether one of the query's differences shows as Adopted in its review.
 fn is_partly_adopted(sent: Query, measured: Takeoff) -> Bool {
-  comparison.ranked(measured, sent.rows).any(pair => pair.standing() is :adopted)
+  comparison.has_adopted(comparison.unranked(measured, sent.rows))
 }
 
 fn has_moved_their_way(sent: Query, measured: Takeoff) -> Bool {

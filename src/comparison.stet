@@ -94,14 +94,22 @@ pub fn ranked(measured: Takeoff, theirs: [Row]) -> List<Pair> {
   claim has_just(result, measured.lines, theirs)
   claim every pair in result { pair.is_from(measured.lines) }
   claim every pair in result { pair.is_missing_by_name() }
+  claim has_adopted(result) == has_adopted(unranked(measured, theirs))
 
-  pairs = pair_up(measured.lines, theirs, matching.partners(measured.lines, theirs))
+  pairs = unranked(measured, theirs)
 
   // These are quicker to prove before the sort than after it.
   prove pairs.sum(pair => pair.gap()) == measure.total(theirs) - measured.working_total()
   prove has_just(pairs, measured.lines, theirs)
   pairs.sorted_by(pair => (-pair.effect().abs(), not pair.is_named_apart(), pair.id()))
 }
+
+// Ranking reads each row's name again, so this is quicker where the order doesn't matter.
+pub fn unranked(measured: Takeoff, theirs: [Row]) -> List<Pair> {
+  pair_up(measured.lines, theirs, matching.partners(measured.lines, theirs))
+}
+
+pub fn has_adopted(pairs: [Pair]) -> Bool { pairs.any(pair => pair.standing() is :adopted) }
 
 // Whether the pairs have each of her lines and each of the bidder's rows once, and no others.
 pub spec fn has_just(pairs: [Pair], lines: [Line], theirs: [Row]) -> Bool {

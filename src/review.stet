@@ -127,6 +127,11 @@ export query one(staff: Staff, db: State, id: QueryId) -> Review {
     result.findings.all(finding => finding.pair.is_missing_by_name() and finding.warns_of_change())
   }
 
+  claim if succeeds {
+    result.findings.any(finding => finding.standing is :adopted)
+      == comparison.has_adopted(comparison.unranked(hers, saved.rows))
+  }
+
   sent = access.query_to_review(db, staff, id.to_key())
   measured = access.measurements(db, staff, sent.reference)
   pairs = comparison.ranked(measured, sent.rows)
@@ -154,7 +159,7 @@ fn rivals_of(db: State, staff: Staff, id: QueryId, reference: Str) -> List<Rival
     if key.0 == id.bidder_id or access.is_disabled(db, staff, key.0) { continue }
     other = access.query_to_review(db, staff, key)
     if other.status is not :waiting { continue }
-    rivals.push(Rival(account.name_of(db, key.0), comparison.ranked(measured, other.rows)))
+    rivals.push(Rival(account.name_of(db, key.0), comparison.unranked(measured, other.rows)))
   }
 
   rivals
@@ -166,7 +171,7 @@ fn Rival.new(name: Str, pairs: [Pair]) -> Rival {
 
 fn Finding.new(pair: Pair, pairs: [Pair], rivals: [Rival]) -> Finding {
   claim result.pair == pair and result.effect_left() == pair.gap() and result.is_as_shown()
-  claim result.warns_of_change()
+  claim result.warns_of_change() and result.standing == pair.standing()
 
   (standing, proposal) = (pair.standing(), pair.proposal())
   explained = comparison.explain(pair, pairs)

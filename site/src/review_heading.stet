@@ -43,7 +43,7 @@ pub view Totals(shown: Review, email: Text?) {
       <dd><Change by={shown.summary.total - shown.working_total} unit={@unit}/></dd>
     </div>
   </dl>
-  <p class="typed sender">
+  <p class="sender">
     <strong><bdi>{shown.summary.bidder}</bdi></strong>
     if email is some(address) { " · " <bdi>{address}</bdi> }
     if shown.summary.is_bidder_disabled { " " <DisabledBadge/> }

@@ -25,6 +25,15 @@ def review_and_publish(estimator):
     assert [finding["effect"] for finding in findings] == [3] * ROWS
     assert len(findings[0]["seconded_by"]) == 9
     estimator.call("deciding/adopt", id=query_id, seen=findings[0]["pair"])
+
+    # A change to her rows matches them again with each query that she has accepted.
+    for query in estimator.call("review/queue")[0]["queries"]:
+        estimator.call("deciding/decide", id=query["id"], verdict="accepted", note="")
+    estimator.call("deciding/adopt", id=query_id, seen=findings[1]["pair"])
+    line = findings[1]["pair"]["line"]
+    estimator.call("deciding/undo", reference="F1", seen=line | {"working": findings[1]["pair"]["theirs"]})
+    assert len(estimator.call("publishing/pending")["replies"]) == 10
+
     estimator.call("publishing/publish", seen=estimator.call("publishing/pending"))
     items = Person().call("bill/whole")["items"]
     assert len(items) == 2000 and items[-1]["quantity"] == 9003

@@ -47,7 +47,7 @@ Run `stet prove`, and `stet test --scripts`. Some of the page's tests need Chrom
 - A query is raised before the deadline and in its bidder's own name, unless an estimator adds it as she starts the tender, which only the sample job does.
 - A query's working never changes. Only its bidder can withdraw it, only an estimator can answer it, and either is final.
 
-**Proved about secrets** (src/privacy.stet). The secrets are the estimator's measurements and unsent decisions, other bidders' queries, and people's names. A refusal counts as an answer, but a panic doesn't.
+**Proved about secrets** (src/privacy.stet). The secrets are the estimator's measurements and unsent decisions, other bidders' queries, people's names, and who is disabled. A refusal counts as an answer, but a panic doesn't.
 - No secret makes any difference to the bill, an item, the addenda, the download, whether queries are open, or a bidder's list of their own queries.
 - Nor does one make any difference to the answer when a bidder raises or withdraws a query, or to what that saves.
 - Once the bill is issued, adopting, undoing, deciding, reopening and editing her rows change only secrets (src/deciding.stet and measuring.stet).
@@ -56,32 +56,36 @@ Run `stet prove`, and `stet test --scripts`. Some of the page's tests need Chrom
 
 **Proved about the figures:**
 - A row's quantity is the product of its count and dimensions, to the nearest hundredth.
-- A query is saved with the rows and the note that were sent, and the quantity that the bill then had.
+- A query is saved with the rows and the note that were sent, and the quantity that the bill then had. It's only saved if its bidder's queries then have at most 10,000 rows in all (src/queries.stet).
 - However rows are matched, the review is sent each of her rows and each of the bidder's just once, with their totals. Each effect is the difference between the two rows beside it, and those that haven't been adopted add up to the gap between the totals (src/review.stet).
 - Adopting a row moves her total by just the effect shown, and undoing an adopted one moves it back by the effect that's shown then. Undoing restores her total, unless the review marked the row as having an unpublished change (src/adoption.stet). That the page then asks before adopting is only tested.
+- Accepting an undecided query goes through just when its review shows a row as Adopted, or her total has moved from the challenged quantity in the bidder's direction (src/adoption.stet). Publishing sends no acceptance for which neither is so, since it checks each one first. When one is reopened is only tested, against a plain model (src/accepting.tests).
 - Publishing corrects just the items that differ from her totals, to those totals. Each waiting query that she has decided gets that decision, and no other is touched. Mail is started just when there's an addendum, from its number and the job's title (src/publishing_specs.stet).
-- "Counted this twice" needs another row on that side whose location is read as the same place, and if it's hers, she still has it. A match with another bidder's missing row needs the same place too (src/comparison.stet).
+- Two rows of the same quantity get "Agrees" if their locations are read as the same place, and otherwise "Same quantity, different name".
+- "Counted this twice" comes with another row on that side whose location is read as the same place, and if it's hers, she still has it. A match with another bidder's missing row needs the same place too (src/comparison.stet).
 - A row that's shown as missing on her side is only tied to a row that she has added or removed if their locations are read as the same place (src/review.stet).
 
-**Checked on every save, but not proved:** no quantity is negative, a query has at least one row, a decline has a reason, and only an estimator sets someone else's name.
+**Checked on every save, but not proved:** no quantity is negative, a query has at least one row, a decline has a reason, only an estimator sets someone else's name, and a change to the list of disabled accounts matches the account. The limit on a bidder's rows and the grounds for an "Accepted" are checked this way too, for any mutation that's added later.
 
 **Only tested:**
-- That a bidder can't use the estimator's queries, and that accounts and the refusals of her mutations give away no secret. src/privacy.tests compares every route in two worlds, so it also covers one that has no proof yet.
+- That a bidder can't use the estimator's queries, and that accounts and the refusals of her mutations give away no secret and no email address. src/privacy.tests compares every route in two worlds, so it also covers one that has no proof yet.
 - Who is mailed and what the mail says, and which addendum an accepted query's reply names.
-- That locations are read as described above, that the review is sent the explanation that's proved, and whose names follow "Also found by". Tests draw places, and write each in many ways.
+- That locations are read as described above, that the review is sent the explanation and the repeated row that are proved, and whose names follow "Also found by". Tests draw places, and write each in many ways.
 - Which rows are matched, and how they're ranked and otherwise explained, including that a real double count is called one. Matching is a guess, so the screen always shows both rows' names.
 - That the bill, an item, the addenda and a bidder's list are sent the figures that were saved. The proofs about secrets would pass if they were sent nothing.
 - That the download has the bill's figures, keeps references as they are, and marks formulas.
-- Everything on the page, including that it shows the figures that it's sent.
+- Everything on the page, including that it shows the figures that it's sent, whose address it shows, and which queries it sets aside.
 - That she can still review and publish when junk queries flood an item (test/flooded_item.py).
 - Races, lost replies, crashes and restarts. `stet test --thorough` tries each of three races in about 180 orders, and src/races.tests checks mixed calls against a plain model.
+
+Two things were only tried by hand, on an earlier release's data: that a start finds the accounts that it disabled, and the message that refuses to publish an acceptance that it saved without grounds.
 
 Nothing checks what the estimator writes in a private reply, or hides how long the server takes to answer.
 
 ## Finding your way
 
 - src/state.stet has the saved data, and src/access.stet says who may see it.
-- src/places.stet, matching.stet and comparison.stet explain a gap. Most other files in src/ export what a screen calls.
+- src/places.stet, matching.stet and comparison.stet explain a gap, and src/accepting.stet says when a query may be accepted. Most other files in src/ export what a screen calls.
 - share/ has the arithmetic that the page and the server both use, and site/ is the page.
 
 The page uses Stet's look, data table, dialogs, toasts, tabs and shortcuts. It leaves out these parts:

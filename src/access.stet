@@ -49,7 +49,7 @@ pub fn tender_to_manage(db: State, _: Staff) -> Tender {
 }
 
 // Returns the tender if its bill can still be edited.
-pub fn draft_tender(db: State, staff: Staff) -> Tender {
+pub fn unissued_tender(db: State, staff: Staff) -> Tender {
   if db.is_issued() {
     fail calls.invalid("The bill has been issued, so only an addendum can change it.")
   }
@@ -57,8 +57,8 @@ pub fn draft_tender(db: State, staff: Staff) -> Tender {
   tender_to_manage(db, staff)
 }
 
-pub fn draft_item(db: State, staff: Staff, reference: Str) -> Item {
-  _ = draft_tender(db, staff)
+pub fn unissued_item(db: State, staff: Staff, reference: Str) -> Item {
+  _ = unissued_tender(db, staff)
   found = item_to_manage(db, staff, reference)
   if found.quantity != found.original { panic("a draft has no addenda") }
   found

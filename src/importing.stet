@@ -23,7 +23,7 @@ export mutation add_items(staff: Staff, edit db: State, text: Text) {
     only_adds_drafts(old db, db) and state.stays_backed(old db, db)
   }
 
-  _ = access.draft_tender(db, staff)
+  _ = access.unissued_tender(db, staff)
   items = read_items(text) catch problem { fail calls.invalid(problem.reason) }
   if items.is_empty() { fail calls.invalid("There are no items in that.") }
   for item in items {

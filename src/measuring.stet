@@ -75,7 +75,7 @@ pub fn store_takeoff(edit db: State, staff: Staff, reference: Str, measured: Tak
     prove state.stays_backed(old db, db)
     reopen_lapsed(edit db, staff, reference, before, measured)
   } else {
-    draft = access.draft_item(db, staff, reference)
+    draft = access.unissued_item(db, staff, reference)
     total = Billed.of(measured.working_total()) else panic("a negative total was refused above")
     db.takeoffs.put(reference, Private(office, measured.settled()))
     db.items.put(reference, Item { ..draft, original: total, quantity: total })

@@ -24,7 +24,7 @@ export mutation edit_tender(
 }
 
 export mutation add_item(staff: Staff, edit db: State, reference: Reference, details: ItemDetails) {
-  _ = access.draft_tender(db, staff)
+  _ = access.unissued_tender(db, staff)
   if db.items.has(reference) {
     fail calls.invalid("Another item has that reference.", field: "reference")
   }
@@ -38,7 +38,7 @@ export mutation edit_item(
   reference: Text,
   change: Edit<ItemDetails>,
 ) -> ItemDetails {
-  item = access.draft_item(db, staff, reference)
+  item = access.unissued_item(db, staff, reference)
   details = change.over(item.details)
   db.items.put(reference, Item { ..item, details })
   details
@@ -46,14 +46,14 @@ export mutation edit_item(
 
 export mutation remove_item(staff: Staff, edit db: State, seen: Seen<BillItem>) {
   reference = seen.value.reference
-  seen.check_unchanged(bill.describe(reference, access.draft_item(db, staff, reference)))
+  seen.check_unchanged(bill.describe(reference, access.unissued_item(db, staff, reference)))
   db.items.remove(reference)
   db.takeoffs.remove(reference)
 }
 
 // Makes the bill public, and fixes its original quantities for good.
 export mutation issue(staff: Staff, edit db: State, edit tx: Tx, seen: Seen<List<BillItem>>) {
-  draft = access.draft_tender(db, staff)
+  draft = access.unissued_tender(db, staff)
   items = bill.in_order(access.items_to_manage(db, staff))
   seen.check_unchanged(items)
   if items.is_empty() { fail calls.invalid("Add an item before you issue the bill.") }

@@ -3,6 +3,7 @@
 import calls
 import server/backend { Staff, User }
 import server/private_rows { Private }
+import ../share/inputs { ItemDetails }
 import ./roles { Role }
 import ./state { Addendum, Correction, Decision, Item, Query, QueryKey, State, Tender }
 import ./takeoff { Takeoff }
@@ -24,7 +25,15 @@ pub fn items(db: State, user: User?) -> List<(Text, Item)> {
   if may_read_bill(db, user) { db.items.all().to_list() } else { [] }
 }
 
-pub fn items_to_manage(db: State, _: Staff) -> List<(Text, Item)> { db.items.all().to_list() }
+// She measures a draft and reviews against it as she would an item whose quantity is zero, so this
+// and `item_to_manage` include the drafts.
+pub fn items_to_manage(db: State, staff: Staff) -> List<(Text, Item)> {
+  drafts = db.drafts.all().to_list().map(((reference, stored)) => {
+    (reference, Item { details: open_as_estimator(staff, stored).details })
+  })
+
+  db.items.all().to_list() + drafts
+}
 
 const no_such_item = "The bill has no such item."
 
@@ -40,8 +49,23 @@ pub fn item_to_query(db: State, user: User, reference: Str, now: Moment) -> Item
   found
 }
 
-pub fn item_to_manage(db: State, _: Staff, reference: Str) -> Item {
-  db.items.get(reference) else fail calls.not_found(no_such_item)
+pub fn item_to_manage(db: State, staff: Staff, reference: Str) -> Item {
+  db.items.get(reference) else Item { details: draft(db, staff, reference) }
+}
+
+pub fn is_draft(db: State, _: Staff, reference: Str) -> Bool { db.drafts.has(reference) }
+
+// Returns the wording of a new item that she hasn't published.
+pub fn draft(db: State, staff: Staff, reference: Str) -> ItemDetails {
+  if db.items.has(reference) {
+    fail calls.invalid("{reference} is in the bill, so only an addendum can change it.")
+  }
+
+  open_as_estimator(staff, db.drafts.get(reference) else fail calls.not_found(no_such_item)).details
+}
+
+pub fn is_reference_taken(db: State, _: Staff, reference: Str) -> Bool {
+  db.items.has(reference) or db.drafts.has(reference)
 }
 
 pub fn tender_to_manage(db: State, _: Staff) -> Tender {
@@ -59,8 +83,8 @@ pub fn unissued_tender(db: State, staff: Staff) -> Tender {
 
 pub fn unissued_item(db: State, staff: Staff, reference: Str) -> Item {
   _ = unissued_tender(db, staff)
-  found = item_to_manage(db, staff, reference)
-  if found.quantity != found.original { panic("a draft has no addenda") }
+  found = db.items.get(reference) else fail calls.not_found(no_such_item)
+  if found.quantity != found.original { panic("an unissued bill has no addenda") }
   found
 }
 

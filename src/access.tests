@@ -30,6 +30,7 @@ fn play_once_issued(scene: fn()) {
 
 const only_for_estimators: List<Text> = [
   "/_calls/deciding/*",
+  "/_calls/drafting/*",
   "/_calls/importing/*",
   "/_calls/measuring/*",
   "/_calls/people/*",

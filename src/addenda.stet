@@ -7,10 +7,12 @@ import ./state { State }
 
 pub data CorrectedItem {
   key reference: Text,
+  section: Text,
   description: Text,
   unit: Unit,
   before: Quantity,
   after: Quantity,
+  is_new: Bool,
 }
 
 pub CorrectedItem is fields.Fields
@@ -24,10 +26,12 @@ export query list(db: State) -> List<Published> by anyone {
     for (number, correction) in access.corrections_of(db, item.reference) {
       by_addendum.get_or_insert(number, []).push(CorrectedItem {
         reference: item.reference,
+        section: item.section,
         description: item.description,
         unit: item.unit,
         before: correction.before,
         after: correction.after,
+        is_new: item.added_by == number,
       })
     }
   }

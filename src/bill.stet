@@ -14,6 +14,7 @@ pub data BillItem {
   unit: Unit,
   original: Quantity,
   quantity: Quantity,
+  added_by: Int?,
 }
 
 pub BillItem is fields.Fields
@@ -26,6 +27,7 @@ pub fn describe(reference: Str, item: Item) -> BillItem {
     unit: item.details.unit,
     original: item.original,
     quantity: item.quantity,
+    added_by: item.added_by,
   }
 }
 

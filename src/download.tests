@@ -11,7 +11,7 @@ import ./importing
 
 with scenarios
 
-fn downloaded() -> List<Text> {
+pub fn downloaded() -> List<Text> {
   csv.rows(anonymous().get("/bill.csv").body, ',').map(cells => cells.join("|"))
 }
 

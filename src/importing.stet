@@ -48,7 +48,10 @@ fn add_item(edit db: State, staff: Staff, item: Imported) {
   proved require not db.is_issued()
 
   Imported { reference, details, rows } = item
-  if db.items.has(reference) { fail calls.invalid("Two items can't both be {reference}.") }
+  if access.is_reference_taken(db, staff, reference) {
+    fail calls.invalid("Two items can't both be {reference}.")
+  }
+
   if measure.problem(rows, details.unit) is some(reason) {
     fail calls.invalid("{reference}: {reason}")
   }

@@ -37,8 +37,8 @@ pub spec fn her_total(db: State, staff: Staff, reference: Str) -> Quantity {
   working_in(access.measurements(db, staff, reference).lines)
 }
 
-// Every change to her working rows is saved by this. A draft's quantity follows them at once, but
-// an issued one waits for an addendum.
+// Every change to her working rows is saved by this. An unissued bill follows them at once, but an
+// issued one waits for an addendum.
 pub fn store_takeoff(edit db: State, staff: Staff, reference: Str, measured: Takeoff) {
   // Only an addendum changes what's behind an issued quantity.
   proved require if db.is_issued() {

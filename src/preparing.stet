@@ -25,7 +25,7 @@ export mutation edit_tender(
 
 export mutation add_item(staff: Staff, edit db: State, reference: Reference, details: ItemDetails) {
   _ = access.unissued_tender(db, staff)
-  if db.items.has(reference) {
+  if access.is_reference_taken(db, staff, reference) {
     fail calls.invalid("Another item has that reference.", field: "reference")
   }
 

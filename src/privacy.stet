@@ -20,11 +20,12 @@ fn outcome<T, E>(ask: fn() -> T fails E) -> Outcome<T, E> {
   :replied(ask() catch refusal { return :refused(refusal) })
 }
 
-// Swaps in any other measurements and unsent decisions.
+// Swaps in any other measurements, drafts and unsent decisions.
 fn with_work_of(db: State, other: State) -> State {
   var changed = copy db
   changed.takeoffs = copy other.takeoffs
   changed.decisions = copy other.decisions
+  changed.drafts = copy other.drafts
   changed
 }
 
@@ -77,7 +78,7 @@ pub fn deadline_tells_nothing(db: State, other: State, now: Now) -> ProofOnly<Bo
   proof_only(identical(one, two))
 }
 
-// To an outsider, any two drafts look the same.
+// To an outsider, any two unissued bills look the same.
 pub fn draft_tells_nothing(db: State, other: State, user: User?, reference: Text) -> ProofOnly<Bool>
     fails nothing {
   claim result
@@ -94,8 +95,9 @@ pub fn draft_tells_nothing(db: State, other: State, user: User?, reference: Text
   proof_only(identical(bills.0, bills.1) and identical(one, two) and identical(sheets.0, sheets.1))
 }
 
-// If her totals are the same, publishing saves the same addendum and the same bill, whoever asked,
-// whatever she decided and whichever rows are behind those totals.
+// If her totals and the wording of her drafts are the same, publishing saves the same addendum and
+// the same bill, whoever asked or reported, whatever she decided and whichever rows are behind
+// those totals.
 pub fn publishing_tells_nothing(
   edit db: State,
   edit other: State,
@@ -108,7 +110,11 @@ pub fn publishing_tells_nothing(
     her_total(old db, staff, reference) == her_total(old other, staff, reference)
   }
 
-  claim if succeeds and has_same_totals { result }
+  spec has_same_drafts = every reference: Text {
+    identical((old db).drafts.row(reference), (old other).drafts.row(reference))
+  }
+
+  claim if succeeds and has_same_totals and has_same_drafts { result }
 
   other = with_secrets_of(db, other)
   publishing.publish_as_claimed(staff, edit db, edit tx, seen)

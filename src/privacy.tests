@@ -8,6 +8,7 @@ import ../share/measure { wall }
 import ./account { joined, mailed_code, signed_in }
 import ./bill
 import ./deciding { adopting, decide_on }
+import ./drafting { NewItem }
 import ./importing
 import ./main { play }
 import ./measuring { her_rows, issued, remeasure }
@@ -27,7 +28,8 @@ with scenarios
 // the scenes, so a refusal that depended on it would differ. `asked` is a query to guess about.
 fn probe(outsiders: [TestClient], asked: QueryId = QueryId { bidder_id: "nobody", number: 1 }) {
   details = TenderDetails { title: "School", client: "Council", queries_close: Moment.epoch() }
-  drafts = ["F1", "F2"].map(reference => bill.describe(reference, Item { details: brickwork }))
+  drafts =
+    ["F1", "F2", "F3"].map(reference => bill.describe(reference, Item { details: brickwork }))
   adopted = Line { id: 2, published: her_rows()[2], working: none }
   declined = Decision { verdict: :declined, note: "See A-101." }
   nothing = Pending { number: 1, corrections: [], replies: [] }
@@ -36,13 +38,16 @@ fn probe(outsiders: [TestClient], asked: QueryId = QueryId { bidder_id: "nobody"
     refusals = [
       outsider.post_call(Server.deciding.undo("F1", Seen.of(adopted))),
       outsider.post_call(Server.deciding.reopen(asked, Seen.of(declined))),
+      outsider.post_call(Server.drafting.add("F3", brickwork)),
+      outsider.post_call(Server.drafting.reword("F3", Edit.of(brickwork, brickwork))),
+      outsider.post_call(Server.drafting.discard(Seen.of(NewItem { item: drafts[2], total: 0 }))),
       outsider.post_call(Server.importing.add_items("F2,Masonry,Brickwork,m2")),
       outsider.post_call(Server.measuring.save("F1", Edit.of(rows, rows))),
       outsider.post_call(Server.preparing.edit_tender(Edit.of(details, details))),
       outsider.post_call(Server.preparing.add_item("F2", brickwork)),
       outsider.post_call(Server.preparing.edit_item("F2", Edit.of(brickwork, brickwork))),
       outsider.post_call(Server.preparing.remove_item(Seen.of(drafts[1]))),
-      outsider.post_call(Server.preparing.issue(Seen.of(drafts))),
+      outsider.post_call(Server.preparing.issue(Seen.of(drafts[..2]))),
       outsider.post_call(Server.publishing.publish(Seen.of(nothing))),
       outsider.post_call(Server.sample.load()),
     ]

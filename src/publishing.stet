@@ -16,8 +16,9 @@ import ./measuring { her_total }
 import ./state { Addendum, Answer, Correction, Decision, Item, Query, QueryKey, State, office }
 import ./takeoff { Line, published_in }
 
-// `changes` are the rows behind the correction, which stay private.
-pub data PendingCorrection { item: BillItem, corrected: Billed, changes: List<Line> }
+// `changes` are the rows behind the correction, which stay private. A draft `is_new`, and goes out
+// as a correction from zero.
+pub data PendingCorrection { item: BillItem, corrected: Billed, changes: List<Line>, is_new: Bool }
 
 pub data PendingReply {
   bidder_id: Text,
@@ -43,17 +44,20 @@ export query pending(staff: Staff, db: State) -> Pending {
 }
 
 fn pending_correction(db: State, staff: Staff, item: BillItem) -> PendingCorrection? {
-  claim (result is none) == (item.quantity == her_total(db, staff, item.reference))
+  claim (result is none)
+    == (item.quantity == her_total(db, staff, item.reference)
+      and db.drafts.row(item.reference) is none)
   claim if result is some(it) {
     it.item == item and it.corrected == her_total(db, staff, item.reference)
   }
 
   measured = access.measurements(db, staff, item.reference)
   corrected = Billed.of(measured.working_total()) else panic("a negative total is never saved")
-  if corrected == item.quantity { return none }
+  is_new = access.is_draft(db, staff, item.reference)
+  if corrected == item.quantity and not is_new { return none }
 
   changes = measured.lines.filter(line => line.published != line.working)
-  PendingCorrection { item, corrected, changes }
+  PendingCorrection { item, corrected, changes, is_new }
 }
 
 fn pending_replies(db: State, staff: Staff) -> List<PendingReply> {
@@ -133,19 +137,23 @@ fn check_grounds(db: State, staff: Staff, replies: [PendingReply]) {
 // This, `publish` and `add_addendum` have no claims, since the proofs of the rules have to follow
 // their edits one by one, and a claim would hide those. `publish_as_claimed` has them instead.
 pub fn release(edit db: State, staff: Staff, going_out: Pending, now: Moment) {
-  if not going_out.corrections.is_empty() { add_addendum(edit db, going_out.corrections, now) }
+  if not going_out.corrections.is_empty() {
+    add_addendum(edit db, staff, going_out.corrections, now)
+  }
+
   settle_takeoffs(edit db, staff)
   send_replies(edit db, staff, going_out.replies, now)
   db.decisions.clear()
+  db.drafts.clear()
 }
 
-fn add_addendum(edit db: State, corrections: [PendingCorrection], now: Moment) {
+fn add_addendum(edit db: State, staff: Staff, corrections: [PendingCorrection], now: Moment) {
   spec before = db
   number = db.addenda.size() + 1
   db.addenda.insert(number, Addendum { published_at: now })
   for index, PendingCorrection { item: BillItem { reference, .. }, corrected, .. } in corrections {
     invariant every it in corrections[..index] {
-      is_corrected(before, db, it.item.reference, it.corrected)
+      is_corrected(before, db, staff, it.item.reference, it.corrected)
     }
 
     invariant every other: Text {
@@ -153,7 +161,14 @@ fn add_addendum(edit db: State, corrections: [PendingCorrection], now: Moment) {
         or any it in corrections[..index] { it.item.reference == other }
     }
 
-    item = db.items.get(reference) else panic("an issued bill keeps its items")
+    item = db.items.get(reference)
+      else Item { details: access.draft(db, staff, reference), added_by: number }
+
+    // Only a draft is pending while her total is the same as its quantity.
+    if corrected == item.quantity {
+      fail calls.invalid("{reference} comes to zero. Measure it or discard it first.")
+    }
+
     db.corrections.insert((reference, number), Correction {
       reference,
       before: item.quantity,

@@ -25,10 +25,11 @@ pub fn publish_as_claimed(staff: Staff, edit db: State, edit tx: Tx, seen: Seen<
 }
 
 spec fn is_due(db: State, staff: Staff, reference: Str) -> Bool {
-  db.items.row(reference) is some(item) and item.quantity != her_total(db, staff, reference)
+  db.drafts.row(reference) is not none
+    or (db.items.row(reference) is some(item) and item.quantity != her_total(db, staff, reference))
 }
 
-// Whether these take just the items that differ from her totals to those totals.
+// Whether these take just the drafts, and the items that differ from her totals, to those totals.
 pub spec fn are_due(db: State, staff: Staff, corrections: [PendingCorrection]) -> Bool {
   (every it in corrections {
     is_due(db, staff, it.item.reference) and it.corrected == her_total(db, staff, it.item.reference)
@@ -40,8 +41,8 @@ pub spec fn are_due(db: State, staff: Staff, corrections: [PendingCorrection]) -
     }
 }
 
-// Whether `after` has the addendum that her totals call for, and no other change to what's public.
-// Nothing here looks at a query, a decision or a name.
+// Whether `after` has the addendum that her totals and drafts call for, and no other change to
+// what's public. Nothing here looks at a query, a decision or a name.
 pub spec fn has_published(before: State, after: State, staff: Staff, now: Moment) -> Bool {
   next = before.addenda.size() + 1
   is_needed = any reference: Text { is_due(before, staff, reference) }
@@ -55,7 +56,7 @@ pub spec fn has_published(before: State, after: State, staff: Staff, now: Moment
     })
     and (every reference: Text {
       if is_due(before, staff, reference) {
-        is_corrected(before, after, reference, her_total(before, staff, reference))
+        is_corrected(before, after, staff, reference, her_total(before, staff, reference))
       } else {
         is_left_alone(before, after, reference)
       }
@@ -65,12 +66,26 @@ pub spec fn has_published(before: State, after: State, staff: Staff, now: Moment
     }
 }
 
-spec fn is_corrected(before: State, after: State, reference: Text, total: Quantity) -> Bool {
+// What the next addendum starts from. For a draft, that's her wording and nothing measured.
+spec fn starting_item(db: State, staff: Staff, reference: Text) -> Item? {
+  if db.items.row(reference) is some(item) { return item }
+  details = access.open_as_estimator(staff, try db.drafts.row(reference)).details
+  Item { details, original: 0, quantity: 0, added_by: db.addenda.size() + 1 }
+}
+
+spec fn is_corrected(
+  before: State,
+  after: State,
+  staff: Staff,
+  reference: Text,
+  total: Quantity,
+) -> Bool {
   key = (reference, before.addenda.size() + 1)
-  before.items.row(reference) is some(was)
+  starting_item(before, staff, reference) is some(was)
     and after.items.row(reference) is some(item)
     and item == Item { ..was, quantity: item.quantity }
     and item.quantity == total
+    and item.quantity != was.quantity
     and before.corrections.row(key) is none
     and after.corrections.row(key)
       == Correction { reference, before: was.quantity, after: item.quantity }

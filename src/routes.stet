@@ -8,6 +8,7 @@ import ./addendum_mail
 import ./bill
 import ./deciding
 import ./download
+import ./drafting
 import ./importing
 import ./measuring
 import ./people
@@ -33,6 +34,7 @@ pub fn add(edit router: backend.Router) {
   bill.add_routes(edit router)
   deciding.add_routes(edit router)
   download.add_route(edit router)
+  drafting.add_routes(edit router)
   importing.add_routes(edit router)
   measuring.add_routes(edit router)
   people.add_routes(edit router)

@@ -24,6 +24,7 @@ fn leaves_tender_alone(before: State, after: State) -> Bool {
     queries: _,
     decisions,
     disabled: _,
+    drafts,
   } = after
 
   tender == before.tender
@@ -32,6 +33,7 @@ fn leaves_tender_alone(before: State, after: State) -> Bool {
     and is_unchanged(before.corrections, corrections)
     and is_unchanged(before.takeoffs, takeoffs)
     and is_unchanged(before.decisions, decisions)
+    and is_unchanged(before.drafts, drafts)
 }
 
 fn keeps_originals(before: State, after: State) -> Bool {
@@ -39,9 +41,29 @@ fn keeps_originals(before: State, after: State) -> Bool {
   if not after.is_issued() { return false }
 
   after.items.all_changes(before.items, (_, old_item, new_item) => {
-    (some(was), some(now)) = (old_item, new_item) else return false
-    was.details == now.details and was.original == now.original
+    was = old_item else return true
+    now = new_item else return false
+    Item { ..now, quantity: was.quantity } == was
   })
+}
+
+fn adds_by_addendum(before: State, after: State) -> Bool {
+  if not before.is_issued() { return true }
+
+  next = before.addenda.size() + 1
+  after.items.all_changes(before.items, (reference, old_item, new_item) => {
+    (none, some(added)) = (old_item, new_item) else return true
+    added.original == 0 and added.added_by == next and after.corrections.has((reference, next))
+  })
+}
+
+fn keeps_drafts_apart(before: State, after: State) -> Bool {
+  after.drafts.all_changes(before.drafts, (reference, _, draft) => {
+    draft is none or not after.items.has(reference)
+  })
+    and after.items.all_changes(before.items, (reference, old_item, _) => {
+      old_item is not none or not after.drafts.has(reference)
+    })
 }
 
 fn raises_fairly(before: State, after: State, tx: Tx) -> Bool {
@@ -118,7 +140,7 @@ fn shows_true_figures(before: State, after: State) -> Bool {
     shown = new_row else return true
     item = after.items.get(shown.reference) else return false
 
-    // The sample job's items come in the same change as its addendum.
+    // A new item comes in the same change as its addendum, and so do the sample job's.
     replaced = before.items.get(shown.reference)?.quantity else item.original
     shown.before == replaced and shown.after == item.quantity and shown.before != shown.after
   })
@@ -131,7 +153,7 @@ fn publishes_together(before: State, after: State) -> Bool {
   })
 
   if sends_no_reply and is_unchanged(before.addenda, after.addenda) { return true }
-  after.decisions.size() == 0 and has_no_corrections_left(after)
+  after.decisions.size() == 0 and after.drafts.size() == 0 and has_no_corrections_left(after)
 }
 
 fn has_no_corrections_left(db: State) -> Bool {
@@ -168,6 +190,9 @@ fn follows_measurements(before: State, after: State) -> Bool {
     and after.takeoffs.all_changes(before.takeoffs, (reference, _, _) => {
       is_measured(after, reference) or not is_measured(before, reference)
     })
+    and after.drafts.all_changes(before.drafts, (reference, _, _) => {
+      is_measured(after, reference) or not is_measured(before, reference)
+    })
 }
 
 fn is_measured(db: State, reference: Str) -> Bool {
@@ -175,19 +200,27 @@ fn is_measured(db: State, reference: Str) -> Bool {
 
   quantity = db.items.get(reference)?.quantity
   stored = db.takeoffs.get(reference) else return (quantity else 0) == 0
-  quantity == contents(stored).published_total()
+  published = contents(stored).published_total()
+  if quantity is some(billed) {
+    billed == published
+  } else {
+    db.drafts.has(reference) and published == 0
+  }
 }
 
-// What `is_measured` finds, for claims to use.
+// What `is_measured` finds, for claims to use. A draft may have rows, but none that are published.
 pub spec fn is_backed(db: State, reference: Str) -> Bool {
   quantity = db.items.row(reference)?.quantity
   stored = db.takeoffs.row(reference) else return (quantity else 0) == 0
-  quantity is some(billed) and billed == published_in(contents(stored).lines)
+  published = published_in(contents(stored).lines)
+  billed = quantity else return db.drafts.row(reference) is not none and published == 0
+  billed == published
 }
 
 pub spec fn stays_backed(before: State, after: State) -> Bool {
   after.items.has_same_origin(before.items)
     and after.takeoffs.has_same_origin(before.takeoffs)
+    and after.drafts.has_same_origin(before.drafts)
     and every reference: Text {
       is_backed(after, reference) or not is_backed(before, reference)
     }

@@ -19,8 +19,17 @@ pub type UserName = Text
 
 pub data Tender { details: TenderDetails, issued_at: Moment? = none }
 
-// `quantity` is the one that's published now.
-pub data Item { details: ItemDetails, original: Billed = 0, quantity: Billed = 0 }
+// `quantity` is the one that's published now. A new item was `added_by` the addendum with that
+// number.
+pub data Item {
+  details: ItemDetails,
+  original: Billed = 0,
+  quantity: Billed = 0,
+  added_by: Int? = none,
+}
+
+// A new item that she hasn't published.
+pub data DraftItem { details: ItemDetails }
 
 pub type Verdict = accepted | declined
 
@@ -83,6 +92,9 @@ pub type State {
   // The ids of the accounts that are disabled. The review needs these, and a query that takes the
   // State can't read accounts.
   pub disabled: store.Table<Text, ()> = store.Table(),
+
+  // These are by reference, and their rows are in `takeoffs`.
+  pub drafts: store.Table<Text, Private<DraftItem>> = store.Table(),
 }
 
 pub State is store.Tables
@@ -93,10 +105,10 @@ pub fn State.takes_queries(self, now: Moment) -> Bool {
   @is_issued() and @tender is some(tender) and now < tender.details.queries_close
 }
 
-// Whether the two are the same in all but the estimator's measurements and unsent decisions, which
-// privacy.stet proves that nobody else can notice.
+// Whether the two are the same in all but the estimator's measurements, drafts and unsent
+// decisions, which privacy.stet proves that nobody else can notice.
 pub spec fn State.differs_only_privately(self, other: State) -> Bool {
-  identical(self, State { ..other, takeoffs: @takeoffs, decisions: @decisions })
+  identical(self, State { ..other, takeoffs: @takeoffs, decisions: @decisions, drafts: @drafts })
 }
 
 pub const database = saved_state.Database<State>.new()
@@ -139,6 +151,12 @@ pub State is saved_state.Stored {
       keeps_originals(before, after),
     )
     proved require kept_originals
+
+    kept_adding = tx.keeps_rule(
+      "an item joins the issued bill only by an addendum, from zero",
+      adds_by_addendum(before, after),
+    )
+    proved require kept_adding
 
     kept_raising = tx.keeps_rule(
       "a query is raised in time, in its bidder's own name",
@@ -197,5 +215,9 @@ pub State is saved_state.Stored {
       follows_measurements(before, after),
     )
     proved require kept_measured
+
+    kept_apart =
+      checks.keeps_rule("no draft has an item's reference", keeps_drafts_apart(before, after))
+    proved require kept_apart
   }
 }

@@ -24,6 +24,10 @@ fn remeasure_wall(edit db: State, length: Dimension) {
   db.takeoffs.put("F1", Private(office, edited))
 }
 
+fn put_draft(edit db: State, reference: Str = "F2") {
+  db.drafts.put(reference, Private(office, DraftItem { details: walls }))
+}
+
 // The bill has been issued with 100 m² of walls, and queries close in an hour. Ash has sent one.
 fn issued() -> State {
   details = TenderDetails { title: "School", client: "Council", queries_close: Moment.epoch() + 1h }
@@ -62,6 +66,7 @@ test "only an estimator runs the tender" {
   may = user_id == "eve"
   expect may == is_allowed(user_id, db => db.decisions.put(("ash", 1), Private(office, acceptance)))
   expect may == is_allowed(user_id, db => remeasure_wall(edit db, 45))
+  expect may == is_allowed(user_id, db => put_draft(edit db))
   expect may == is_allowed(user_id, db => { db.tender = issued().tender }, before: State {})
   expect may
     == is_allowed(user_id, db => db.items.put("F2", Item { details: walls }), before: State {})
@@ -71,9 +76,62 @@ test "an issued bill keeps its items and their originals" {
   reworded = Item { details: ItemDetails { ..walls, unit: :m3 }, original: 100, quantity: 100 }
   rule = "an issued bill keeps its items and their originals"
   expect broken_rule("eve", db => db.items.put("F1", reworded)) == rule
-  expect broken_rule("eve", db => db.items.put(each("F1", "F2"), Item { details: walls })) == rule
+  expect broken_rule("eve", db => db.items.put("F1", Item { details: walls })) == rule
+  expect broken_rule("eve", db => db.items.put("F1", Item {
+    ..reworded,
+    details: walls,
+    added_by: 1,
+  })) == rule
+
   expect broken_rule("eve", db => db.items.remove("F1")) == rule
   expect broken_rule("eve", db => { db.tender = none }) == rule
+}
+
+// Adds this item as F2, with 20 m² of rows behind it, and publishes an addendum that corrects it.
+fn add_item(edit db: State, item: Item) {
+  db.addenda.put(1, Addendum { published_at: Moment.epoch() })
+  db.corrections.put(("F2", 1), Correction { reference: "F2", before: item.original, after: 20 })
+  db.items.put("F2", item)
+  db.takeoffs.put("F2", Private(office, takeoff_of([wall("Porch", 10, 2)])))
+}
+
+const porch = Item { details: walls, quantity: 20, added_by: 1 }
+
+test "an item joins the issued bill only by an addendum, from zero" {
+  rule = "an item joins the issued bill only by an addendum, from zero"
+  expect is_allowed("eve", db => add_item(edit db, porch))
+  expect broken_rule("eve", db => add_item(edit db, Item { ..porch, original: 5 })) == rule
+  expect broken_rule("eve", db => add_item(edit db, Item {
+    ..porch,
+    added_by: each(none, some(2)),
+  })) == rule
+
+  expect broken_rule("eve", db => db.items.put("F2", Item {
+    details: walls,
+    added_by: each(none, some(1)),
+  })) == rule
+}
+
+test "a draft has its own reference and no published rows, and takes its rows with it" {
+  expect broken_rule("eve", db => put_draft(edit db, reference: "F1"))
+    == "no draft has an item's reference"
+
+  rule = "each quantity in the bill is the total of her published rows"
+  unpublished = Takeoff {}.with_new_row(wall("Porch", 10, 2))
+  var before = issued()
+  put_draft(edit before)
+  expect broken_rule(
+    "eve",
+    db => db.takeoffs.put("F2", Private(office, unpublished.settled())),
+    before: before,
+  ) == rule
+  expect is_allowed(
+    "eve",
+    db => db.takeoffs.put("F2", Private(office, unpublished)),
+    before: before,
+  )
+  before.takeoffs.put("F2", Private(office, unpublished))
+  expect broken_rule("eve", db => db.drafts.remove("F2"), before: before) == rule
 }
 
 test "a query is raised in time, in its bidder's own name" {
@@ -197,16 +255,22 @@ test "only an estimator replies, and not ahead of the item's correction" {
   expect not is_allowed("eve", db => put_query(edit db, 1, answered), before: unpublished)
 }
 
-test "nothing is published while a correction or a decision is left behind" {
+type Unsent = correction | draft | decision
+
+test "nothing is published while a correction, a draft or a decision is left behind" {
   rule = "every correction and reply goes out together"
   answered = answered_with(decline)
   var before = issued()
-  if each(true, false) {
-    before.items.put("F2", Item { details: walls })
-    before.takeoffs.put("F2", Private(office, Takeoff {}.with_new_row(wall("Porch", 2, 2))))
-  } else {
-    put_query(edit before, 2)
-    before.decisions.put(("ash", 2), Private(office, acceptance))
+  match each(Unsent.all) {
+    :correction => {
+      before.items.put("F2", Item { details: walls })
+      before.takeoffs.put("F2", Private(office, Takeoff {}.with_new_row(wall("Porch", 2, 2))))
+    }
+    :draft => put_draft(edit before)
+    :decision => {
+      put_query(edit before, 2)
+      before.decisions.put(("ash", 2), Private(office, acceptance))
+    }
   }
 
   expect broken_rule("eve", db => put_query(edit db, 1, answered), before: before) == rule

@@ -65,8 +65,17 @@ view PublishScreen() at "/publish" in Shell {
 }
 
 fn as_published(correction: PendingCorrection) -> CorrectedItem {
-  BillItem { reference, description, unit, quantity, .. } = correction.item
-  CorrectedItem { reference, description, unit, before: quantity, after: correction.corrected }
+  PendingCorrection { item, corrected, is_new, .. } = correction
+  BillItem { reference, section, description, unit, quantity, .. } = item
+  CorrectedItem {
+    reference,
+    section,
+    description,
+    unit,
+    before: quantity,
+    after: corrected,
+    is_new,
+  }
 }
 
 view PublishButton(pending: Pending) {

@@ -1,0 +1,76 @@
+// The estimator drafts items that the issued bill left out. Nobody else can tell until she
+// publishes.
+import calls { Edit, Seen }
+import server/backend { Staff }
+import server/private_rows { Private }
+import ../share/inputs { ItemDetails, Reference }
+import ../share/measure { Quantity }
+import ./access
+import ./bill { BillItem }
+import ./state { DraftItem, Item, State, office }
+
+// A draft, or an item that an addendum has added. `total` is what her rows come to now.
+pub data NewItem { item: BillItem, total: Quantity }
+
+fn with_total(db: State, staff: Staff, item: BillItem) -> NewItem {
+  NewItem { item, total: access.measurements(db, staff, item.reference).working_total() }
+}
+
+// These are in order of reference.
+export query new_items(staff: Staff, db: State) -> List<NewItem> {
+  items = access.items_to_manage(db, staff).filter(((reference, item)) => {
+    item.added_by is not none or access.is_draft(db, staff, reference)
+  })
+
+  bill.in_order(items).map(item => with_total(db, staff, item))
+}
+
+export query one(staff: Staff, db: State, reference: Text) -> NewItem {
+  details = access.draft(db, staff, reference)
+  with_total(db, staff, bill.describe(reference, Item { details }))
+}
+
+export mutation add(staff: Staff, edit db: State, reference: Reference, details: ItemDetails) {
+  claim db.differs_only_privately(old db)
+
+  if not db.is_issued() {
+    fail calls.invalid("Until the bill is issued, add items to it directly.")
+  }
+
+  if access.is_reference_taken(db, staff, reference) {
+    fail calls.invalid("Another item or draft has that reference.", field: "reference")
+  }
+
+  db.drafts.insert(reference, Private(office, DraftItem { details }))
+}
+
+export mutation reword(
+  staff: Staff,
+  edit db: State,
+  reference: Text,
+  change: Edit<ItemDetails>,
+) -> ItemDetails {
+  claim db.differs_only_privately(old db)
+
+  saved = access.draft(db, staff, reference)
+  details = change.over(saved)
+  if details.unit != saved.unit and is_in_use(db, staff, reference) {
+    fail calls.invalid("The unit can't change while this draft has rows or reports.", field: "unit")
+  }
+
+  db.drafts.put(reference, Private(office, DraftItem { details }))
+  details
+}
+
+fn is_in_use(db: State, staff: Staff, reference: Str) -> Bool {
+  not access.measurements(db, staff, reference).lines.is_empty()
+}
+
+export mutation discard(staff: Staff, edit db: State, seen: Seen<NewItem>) {
+  claim db.differs_only_privately(old db)
+
+  reference = seen.value.item.reference
+  seen.check_unchanged(one(staff, db, reference))
+  db.drafts.remove(reference)
+  db.takeoffs.remove(reference)
+}

@@ -1,3 +1,4 @@
+import test_tabs { BrowserTab, css, open_tab }
 import server/scenarios { TestClient, anonymous, checkpoint, kill, last_as_reply, start, wait }
 import ../share/measure { Count, Dimension, Location, Row }
 import ./accepting { two_walls }
@@ -165,5 +166,80 @@ test "a published new item keeps its wording, and is corrected like any other, e
 
     expect addenda_lines()
       == ["3: F30.1 0.00 to 10.00", "2: F30.1 27.00 to 0.00", "1: F30.1 new to 27.00"]
+  })
+}
+
+// ## Through the page
+
+// Fills in the form for a new draft.
+pub fn type_trays(tab: BrowserTab) {
+  tab.type("Reference", "F30.1")
+  tab.type("Section", "Masonry")
+  tab.type("What's measured", "Cavity trays")
+}
+
+pub fn type_runs(tab: BrowserTab, rows: [Row]) {
+  for index, row in rows {
+    number = index + 1
+    if not tab.is_visible("Location {number}") { tab.click("Add a row") }
+    tab.type("Drawing {number}", row.drawing)
+    tab.type("Location {number}", row.location)
+    tab.type("Count {number}", "{row.count}")
+    tab.type("Length {number}", "{row.dimensions()[0]}")
+    if row.is_deduction { tab.click("Deduct {number}") }
+  }
+}
+
+test "she drafts an item, measures it and publishes it, and only then does a visitor see it"
+    with test_tabs {
+  play(() => {
+    (tab, visitor) = (issued_without_trays().open_tab("/"), open_tab("/", browser: "visitor"))
+    tab.click("Draft a new item")
+    type_trays(tab)
+    tab.type("Measured in", "m")
+    tab.click("Save the draft")
+    type_runs(tab, tray_rows())
+    tab.click("Save measurements")
+    tab.click("Bill")
+    wait(3s)
+    expect tab.texts(css(".drafts a, .drafts small, .drafts .measured"))
+      == ["F30.1 · Masonry", "Cavity trays", "27.00 m"]
+    expect tab.texts(css("td .reference")) == ["F10.1", "J42.2"]
+    expect not visitor.screen().contains("F30.1") and not visitor.is_visible("Draft a new item")
+
+    tab.visit("/publish")
+    previewed = tab.texts(css("td"))
+    tab.click("Publish Addendum 1")
+    expect tab.has_text(css("dialog"), "This sends 1 new item, 0 corrections and 0 replies")
+    tab.click("Send now")
+    wait(3s)
+    expect visitor.texts(css("td .reference")) == ["F10.1", "F30.1", "J42.2"]
+    expect visitor.texts(css("td .badge")) == ["Added by Addendum 1"]
+    visitor.click("F30.1")
+    expect visitor.is_visible("Added by Addendum 1")
+    expect visitor.texts(css("dd")) == ["0.00 m", "+27.00 m", "27.00 m"]
+    visitor.click("Addenda")
+    expect visitor.texts(css("td")) == previewed
+    expect previewed == ["F30.1", "New item Masonry Cavity trays", "0.00 m", "+27.00 m", "27.00 m"]
+    tab.click("Bill")
+    expect tab.count(css(".drafts")) == 0
+  })
+}
+
+test "the publish screen leads her to a draft with no rows, which she rewords and discards"
+    with test_tabs {
+  play(() => {
+    eve = issued_without_trays()
+    draft_trays(eve)
+    tab = eve.open_tab("/publish")
+    expect tab.has_text(css(".alert"), "F30.1 comes to zero") and tab.is_visible("New item")
+    tab.click(css("td a"))
+    tab.click("Edit draft")
+    tab.type("What's measured", "Stepped trays")
+    tab.click("Save")
+    expect tab.is_visible("Stepped trays")
+    tab.click("Discard draft")
+    tab.click("Discard")
+    expect tab.address() == "/" and eve.send(Server.drafting.new_items()).is_empty()
   })
 }

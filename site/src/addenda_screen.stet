@@ -3,6 +3,7 @@ import icons { Icon }
 import locale
 import extra/data_table
 import ../../src/addenda { CorrectedItem }
+import ./draft_screen { address_of_item }
 import ./figures { Change, Measured, amount }
 import ./layout { Shell }
 
@@ -37,7 +38,8 @@ view AddendaScreen() at "/addenda" in Shell {
   </main>
 }
 
-pub view CorrectionsTable(number: Int, items: List<CorrectedItem>) {
+// Until the addendum `is_published`, its new items are drafts.
+pub view CorrectionsTable(number: Int, items: List<CorrectedItem>, is_published: Bool = true) {
   live columns = [
     data_table.column("reference", "Ref", sortable: false, width: 100, cell_class: "card-top"),
     data_table.column("description", "Description", sortable: false, cell_class: "wrap"),
@@ -50,13 +52,18 @@ pub view CorrectionsTable(number: Int, items: List<CorrectedItem>) {
   <data_table.Table table={@table} label="Corrections in Addendum {number}">
     view cell(item, field) {
       match field {
-        "reference" => <a class="reference row-link" href="/items/{item.reference}">
+        "reference" => <a class="reference row-link" href={address_of_item(item.reference, item.is_new and not is_published)}>
           {item.reference}
         </a>
         "before" => <Measured figure={amount(item.before)} unit={item.unit}/>
         "change" => <Change by={item.after - item.before} unit={item.unit}/>
         "after" => <strong><Measured figure={amount(item.after)} unit={item.unit}/></strong>
-        else => "{item.description}"
+        else => <div>
+          if item.is_new {
+            <div class="new-item"><span class="badge warning">"New item"</span> " {item.section}"</div>
+          }
+          "{item.description}"
+        </div>
       }
     }
   </data_table.Table>

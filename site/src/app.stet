@@ -5,6 +5,7 @@ import ./layout { Shell }
 import ./account_screen
 import ./addenda_screen
 import ./bill_screen
+import ./draft_screen
 import ./item_screen
 import ./people_screen
 import ./publish_screen

@@ -2,13 +2,15 @@
 import calls
 import icons { Icon }
 import locale
+import router
 import widgets/dialog
 import ../../src/account
 import ../../src/addenda { Published }
 import ../../src/bill { Bill }
 import ./bill_table { BillTable }
+import ./draft_screen { DraftList }
 import ./layout { Shell }
-import ./tender_forms { AddItemDialog, EditTenderDialog, PasteItemsDialog, StartTenderForm }
+import ./tender_forms { AddItemDialog, DraftItemDialog, EditTenderDialog, PasteItemsDialog, StartTenderForm }
 import ../../src/preparing
 import ../../src/sample
 
@@ -35,6 +37,7 @@ view BillScreen() at "/" in Shell {
         }
       </header>
       <Summary tender={tender} latest={@published.first()} takes_queries={@takes_queries}/>
+      if @is_estimator { <DraftList/> }
       purpose = if @is_estimator { "see your measurements" } else { "query its quantity" }
       <BillTable items={tender.items} hint="Open an item to {purpose}."/>
     } else if @is_estimator {
@@ -79,7 +82,7 @@ view Welcome() {
   </div>
 }
 
-type OpenDialog = details | new_item | pasting
+type OpenDialog = details | new_item | pasting | drafting
 
 view EstimatorButtons(tender: Bill) {
   live decision = calls.deciding_on(tender.items)
@@ -97,11 +100,14 @@ view EstimatorButtons(tender: Bill) {
     <button class="ghost" on.click={@open = :pasting}>"Paste items"</button>
     <button on.click={@open = :new_item}><Icon name={icons.plus}/>"Add an item"</button>
     <button class="primary" on.click={await issue()}>"Issue the bill"</button>
+  } else {
+    <button on.click={@open = :drafting}><Icon name={icons.plus}/>"Draft a new item"</button>
   }
   if @open is some(which) {
     match which {
       :details => <EditTenderDialog details={tender.details} on.close={@open = none}/>
       :pasting => <PasteItemsDialog on.close={@open = none}/>
+      :drafting => <DraftItemDialog unit={:m2} on.close={@open = none} on.saved={router.push("/drafts/{value}")}/>
       :new_item => <AddItemDialog
         section={tender.items.last()?.section else ""}
         on.close={@open = none}

@@ -31,7 +31,7 @@ pub view BillTable(items: List<BillItem>, hint: Str) {
       cell_class: "wrap",
       also_shows: ["item.section"],
     ),
-    data_table.column("corrected", "Corrected", width: 170, numeric: true, has_data: false),
+    data_table.column("corrected", "Corrected", width: 190, numeric: true, has_data: false),
     data_table.column(
       "item.quantity",
       "Quantity",
@@ -63,8 +63,14 @@ view BillCell(item: BillItem, field: Str) {
     </a>
     "item.description" => "{item.description}"
     "item.quantity" => <strong><Measured figure={amount(item.quantity)} unit={item.unit}/></strong>
-    else => if item.quantity != item.original {
+    else => if item.added_by is some(number) {
+      <AddedBadge addendum={number}/>
+    } else if item.quantity != item.original {
       <span class="badge warning">"Issued as {amount(item.original)}"</span>
     }
   }
+}
+
+pub view AddedBadge(addendum: Int) {
+  <span class="badge warning">"Added by Addendum {addendum}"</span>
 }

@@ -4,6 +4,7 @@ import router
 import widgets/dialog
 import ../../src/account
 import ../../src/bill { BillItem }
+import ./bill_table { AddedBadge }
 import ./figures { Change, Measured, amount }
 import ./layout { Shell }
 import ./measurements_form { Measurements }
@@ -25,6 +26,7 @@ view ItemScreen(reference: Text) at "/items/{reference}" in Shell {
         <h1>"{reference} · {@item.section}"</h1>
         <p>{@item.description}</p>
       </hgroup>
+      if @item.added_by is some(number) { <AddedBadge addendum={number}/> }
       if not @history.is_issued { <DraftButtons item={@item}/> }
     </header>
     <dl class="stats ledger">
@@ -46,7 +48,13 @@ view ItemScreen(reference: Text) at "/items/{reference}" in Shell {
       </div>
     </dl>
     if @viewer?.is_estimator == true {
-      <Measurements item={@item} is_issued={@history.is_issued}/>
+      <Measurements item={@item}>
+        if @history.is_issued {
+          "If you change their total, the correction waits for your next addendum."
+        } else {
+          "Their total is the quantity in the bill."
+        }
+      </Measurements>
     } else if @viewer is not none {
       <ItemQueries item={@item} takes_queries={@takes_queries}/>
     } else if @takes_queries {
@@ -80,6 +88,6 @@ view DraftButtons(item: BillItem) {
   <button class="ghost" on.click={await remove()}>"Remove item"</button>
   <button on.click={@is_editing = true}>"Edit item"</button>
   if @is_editing {
-    <EditItemDialog item={item} on.close={@is_editing = false}/>
+    <EditItemDialog item={item} is_issued={false} on.close={@is_editing = false}/>
   }
 }

@@ -8,20 +8,15 @@ import ../../src/bill { BillItem }
 import ../../src/measuring
 import ./row_editor { RowEditor }
 
-pub view Measurements(item: BillItem, is_issued: Bool) {
+// `children` says what changing them does.
+pub view Measurements(item: BillItem, children: view()) {
   live saved = Server.measuring.entries(item.reference)
 
   <section>
     <header>
       <hgroup>
         <h2>"Your measurements"</h2>
-        <p>
-          if is_issued {
-            "If you change their total, the correction waits for your next addendum."
-          } else {
-            "Their total is the quantity in the bill."
-          }
-        </p>
+        <p>children()</p>
       </hgroup>
       <span class="badge"><Icon name={icons.lock}/>"Private"</span>
     </header>

@@ -42,10 +42,19 @@ view PublishScreen() at "/publish" in Shell {
         </span>
       </p>
     }
+    for draft in @pending.corrections key draft.item.reference {
+      if not draft.is_new or draft.corrected != 0 { continue }
+      <p class="alert danger">
+        <span>
+          <a href="/drafts/{draft.item.reference}">{draft.item.reference}</a>
+          " comes to zero, so you can't publish until you measure it or discard it."
+        </span>
+      </p>
+    }
     if @is_empty {
       <div class="empty">
         <Icon name={icons.send}/>
-        <p>"There's nothing to publish until you adopt a row or decide a query."</p>
+        <p>"There's nothing to publish until you adopt a row, decide a query or draft an item."</p>
       </div>
     }
     if not @pending.corrections.is_empty() {
@@ -54,6 +63,7 @@ view PublishScreen() at "/publish" in Shell {
         <CorrectionsTable
           number={@pending.number}
           items={@pending.corrections.map(it => as_published(it))}
+          is_published={false}
         />
       </section>
     }
@@ -78,6 +88,13 @@ fn as_published(correction: PendingCorrection) -> CorrectedItem {
   }
 }
 
+fn contents_of(pending: Pending) -> Text {
+  added = pending.corrections.count(it => it.is_new)
+  corrections = (pending.corrections.size - added).with_noun("correction", "corrections")
+  rest: Text = "{corrections} and {pending.replies.size.with_noun("reply", "replies")}"
+  if added == 0 { rest } else { "{added.with_noun("new item", "new items")}, {rest}" }
+}
+
 view PublishButton(pending: Pending) {
   live decision = calls.deciding_on(pending)
   live label: Text = if pending.corrections.is_empty() {
@@ -87,12 +104,11 @@ view PublishButton(pending: Pending) {
   }
 
   fn publish() {
-    corrections = pending.corrections.size.with_noun("correction", "corrections")
-    replies = pending.replies.size.with_noun("reply", "replies")
-    detail: Text = "This sends {corrections} and {replies}, and can't be taken back."
+    contents = contents_of(pending)
+    detail: Text = "This sends {contents}, and can't be taken back."
     if await dialog.confirm("{@label}?", detail: detail, accept: "Send now") {
       await Server.publishing.publish(@decision.seen)
-      toasts.show("You've sent {corrections} and {replies}.", kind: :success)
+      toasts.show("You've sent {contents}.", kind: :success)
     }
   }
 

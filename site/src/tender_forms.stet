@@ -1,9 +1,10 @@
-// The estimator's forms for the tender's details and for a draft's items.
+// The estimator's forms for the tender's details and for items that haven't gone out.
 import editing { Draft }
 import widgets/dialog
-import ../../share/inputs { ItemDetails, TenderDetails }
+import ../../share/inputs { ItemDetails, Reference, TenderDetails }
 import ../../share/measure { Unit }
 import ../../src/bill { BillItem }
+import ../../src/drafting
 import ../../src/importing
 import ../../src/preparing
 import ./layout { Field }
@@ -57,16 +58,40 @@ pub view AddItemDialog(section: Str, on.close) {
       }
     >
       <h2>"New item"</h2>
-      <Field label="Reference" name="reference" placeholder="F10.1" required autofocus/>
-      <Field label="Section" name="section" value={section} required/>
-      <label>"What's measured" <textarea name="description" required></textarea></label>
-      <label>"Measured in" <select name="unit" value="m2"><UnitOptions/></select></label>
+      <NewItemFields section={section} unit={:m2}/>
       <footer>
         <button type="button" on.click={on.close()}>"Cancel"</button>
         <button class="primary">"Add"</button>
       </footer>
     </form>
   </dialog.Dialog>
+}
+
+// Its wording will be public, so this takes none to start with. `on.saved` gets the reference.
+pub view DraftItemDialog(unit: Unit, on.close, on.saved: Text) {
+  fn save(reference: Reference, details: ItemDetails) {
+    await Server.drafting.add(reference, details)
+    await on.saved(reference)
+  }
+
+  <dialog.Dialog aria-label="Draft a new item" on.close={on.close()}>
+    <form on.submit={await save(form)}>
+      <h2>"Draft a new item"</h2>
+      <p class="muted">"Only estimators see it until you publish, and then everyone reads your wording."</p>
+      <NewItemFields section="" unit={unit}/>
+      <footer>
+        <button type="button" on.click={on.close()}>"Cancel"</button>
+        <button class="primary">"Save the draft"</button>
+      </footer>
+    </form>
+  </dialog.Dialog>
+}
+
+view NewItemFields(section: Str, unit: Unit) {
+  <Field label="Reference" name="reference" placeholder="F10.1" required autofocus/>
+  <Field label="Section" name="section" value={section} required/>
+  <label>"What's measured" <textarea name="description" required></textarea></label>
+  <label>"Measured in" <select name="unit" value={unit.name}><UnitOptions/></select></label>
 }
 
 pub view PasteItemsDialog(on.close) {
@@ -96,7 +121,8 @@ pub view PasteItemsDialog(on.close) {
   </dialog.Dialog>
 }
 
-pub view EditItemDialog(item: BillItem, on.close) {
+// Once the bill `is_issued`, the item is a draft of a new one.
+pub view EditItemDialog(item: BillItem, is_issued: Bool, on.close) {
   var draft =
     Draft.of(ItemDetails { section: item.section, description: item.description, unit: item.unit })
 
@@ -105,7 +131,12 @@ pub view EditItemDialog(item: BillItem, on.close) {
       edits={edit @draft}
       key={item.reference}
       on.submit={
-        await Server.preparing.edit_item(item.reference, form)
+        if is_issued {
+          await Server.drafting.reword(item.reference, form)
+        } else {
+          await Server.preparing.edit_item(item.reference, form)
+        }
+
         on.close()
       }
     >

@@ -1,0 +1,74 @@
+// The new items that the estimator hasn't published.
+import calls
+import icons { Icon }
+import router
+import widgets/dialog
+import ../../src/drafting
+import ./figures { Measured, amount }
+import ./layout { Shell }
+import ./measurements_form { Measurements }
+import ./tender_forms { EditItemDialog }
+
+pub fn address_of_item(reference: Str, is_draft: Bool) -> Href {
+  if is_draft { "/drafts/{reference}" } else { "/items/{reference}" }
+}
+
+view DraftScreen(reference: Text) at "/drafts/{reference}" in Shell {
+  live draft = await Server.drafting.one(reference)
+  live decision = calls.deciding_on(@draft)
+  var is_editing = false
+
+  fn discard() {
+    question = "Discard {reference} and its measurements?"
+    if await dialog.confirm(question, accept: "Discard", is_destructive: true) {
+      await Server.drafting.discard(@decision.seen)
+      router.replace("/")
+    }
+  }
+
+  <title>"Draft {reference}"</title>
+  <main class="flow">
+    <header>
+      <hgroup>
+        <h1>"{reference} · {@draft.item.section} " <DraftBadge/></h1>
+        <p>{@draft.item.description}</p>
+      </hgroup>
+      <button class="ghost" on.click={await discard()}>"Discard draft"</button>
+      <button on.click={@is_editing = true}>"Edit draft"</button>
+    </header>
+    <Measurements item={@draft.item}>
+      "Your next addendum will add this item to the bill, with their total as its quantity."
+    </Measurements>
+    if @is_editing {
+      <EditItemDialog item={@draft.item} is_issued={true} on.close={@is_editing = false}/>
+    }
+  </main>
+}
+
+pub view DraftBadge() { <span class="badge"><Icon name={icons.lock}/>"Draft"</span> }
+
+pub view DraftList() {
+  live new_items = Server.drafting.new_items()
+
+  unpublished = (@new_items else return).filter(it => it.item.added_by is none)
+  if unpublished.is_empty() { return }
+
+  <section class="card stack" aria-label="Drafts">
+    <hgroup>
+      <h2>"Drafts"</h2>
+      <p>"Only estimators see these. They join the bill when you publish."</p>
+    </hgroup>
+    <ul class="list drafts">
+      for draft in unpublished key draft.item.reference {
+        item = draft.item
+        <li>
+          <div>
+            <a href="/drafts/{item.reference}">"{item.reference} · {item.section}"</a>
+            <small class="typed">{item.description}</small>
+          </div>
+          <Measured figure={amount(draft.total)} unit={item.unit}/>
+        </li>
+      }
+    </ul>
+  </section>
+}

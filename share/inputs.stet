@@ -34,3 +34,9 @@ pub type Note = Text where it.char_count() <= 1_000, "Keep it to 1,000 character
 
 // What a bidder sends to challenge a quantity.
 pub data Working { entries: List<Entry> = [], note: Note = "" }
+
+// A bidder's own words for work that the bill leaves out.
+pub data MissingItem { description: Description, unit: Unit }
+
+// What a bidder sends to report it.
+pub data Report { missing: MissingItem, working: Working }

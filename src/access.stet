@@ -43,10 +43,24 @@ pub fn item(db: State, user: User?, reference: Str) -> Item {
 }
 
 pub fn item_to_query(db: State, user: User, reference: Str, now: Moment) -> Item {
-  if is_estimator(user) { fail calls.forbidden("Only a bidder can raise a query.") }
+  check_is_bidder(user)
   found = item(db, user, reference)
-  if not db.takes_queries(now) { fail calls.invalid("The deadline for queries has passed.") }
+  check_in_time(db, now)
   found
+}
+
+pub fn check_may_report(db: State, user: User, now: Moment) {
+  check_is_bidder(user)
+  if not db.is_issued() { fail calls.not_found("Nothing is out to tender yet.") }
+  check_in_time(db, now)
+}
+
+fn check_is_bidder(user: User) {
+  if is_estimator(user) { fail calls.forbidden("Only a bidder can raise a query.") }
+}
+
+fn check_in_time(db: State, now: Moment) {
+  if not db.takes_queries(now) { fail calls.invalid("The deadline for queries has passed.") }
 }
 
 pub fn item_to_manage(db: State, staff: Staff, reference: Str) -> Item {
@@ -135,6 +149,12 @@ pub fn measurements(db: State, staff: Staff, reference: Str) -> Takeoff {
   open_as_estimator(staff, stored)
 }
 
+// Her rows that a query is set against. A report has none.
+pub fn measurements_for(db: State, staff: Staff, key: QueryKey, sent: Query) -> Takeoff {
+  reference = db.reference_of(key, sent) else return Takeoff {}
+  measurements(db, staff, reference)
+}
+
 pub fn query_to_review(db: State, staff: Staff, key: QueryKey) -> Query {
   stored = db.queries.get(key) else fail calls.not_found(no_such_query)
   if stored.owner != key.0 { panic("a query is saved under its bidder's id") }
@@ -145,6 +165,11 @@ pub fn query_to_review(db: State, staff: Staff, key: QueryKey) -> Query {
 // them one at a time. They're in the order that their bidders joined.
 pub fn queries_on(db: State, _: Staff, reference: Str) -> List<QueryKey> {
   db.queries.all_with_key(it => it.item, reference).keys()
+}
+
+// The oldest comes first. Read these one at a time too.
+pub fn unfiled_reports(db: State, _: Staff) -> List<QueryKey> {
+  db.queries.all_by(it => it.reported_at).keys()
 }
 
 pub fn is_disabled(db: State, _: Staff, bidder_id: Str) -> Bool { db.disabled.has(bidder_id) }

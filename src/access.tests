@@ -6,6 +6,7 @@ import ./main { play }
 import ./measuring { issued }
 import ./people { invited }
 import ./queries { their_rows }
+import ./reports { ashs_trays, reporting }
 import ./takeoff { entries_of }
 
 // This fails if a bidder can see or change what's another's, or use what's only for estimators. It
@@ -55,6 +56,7 @@ fn set_up_users(name: Str) -> Customer {
     (invited("clerk-{name}", :estimator), invited("left-{name}", :estimator))
   working = Working { entries: entries_of(their_rows()), note: "From {name}" }
   bidder.send(Server.queries.raise("F1", working))
+  bidder.send(reporting(ashs_trays(), description: "No trays, says {name}"))
   Customer {
     people: [bidder],
     staff: [copy admin, copy clerk],  // They may see every bidder's queries.

@@ -29,7 +29,8 @@ pub fn undoing_takes_off_the_effect(staff: Staff, edit db: State, id: QueryId, r
   if finding.standing is not :adopted { return true }
 
   line = finding.pair.line else return false
-  deciding.undo(staff, edit db, shown.item.reference, Seen.of(line))
+  item = shown.item else return false
+  deciding.undo(staff, edit db, item.reference, Seen.of(line))
   review.one(staff, db, id).working_total == shown.working_total - finding.effect
 }
 
@@ -47,11 +48,16 @@ pub fn undoing_restores_the_total(
   Finding { pair, has_changed, .. } = shown.findings.get(rank) else return true
   if not db.is_issued() or has_changed { return true }
 
+  item = shown.item else {
+    deciding.adopt(staff, edit db, id, Seen.of(pair))
+    return false  // Nothing can be adopted from a report that isn't filed.
+  }
+
   // `undo` refuses a line that she doesn't have, so this leaves the one that adopting made.
-  if access.measurements(db, staff, shown.item.reference).lines.has(changed) { return true }
+  if access.measurements(db, staff, item.reference).lines.has(changed) { return true }
 
   deciding.adopt(staff, edit db, id, Seen.of(pair))
-  deciding.undo(staff, edit db, shown.item.reference, Seen.of(changed))
+  deciding.undo(staff, edit db, item.reference, Seen.of(changed))
   prove changed.published == pair.line?.published
     and quantity_of(changed.working) == quantity_of(pair.theirs)
   review.one(staff, db, id).working_total == shown.working_total

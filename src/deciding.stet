@@ -21,6 +21,7 @@ fn waiting_query(db: State, staff: Staff, id: QueryId) -> Query {
   }
 }
 
+const unfiled = "File this report under a new item first."
 const row_changed = "That row has changed since you saw it. Have another look."
 
 // `seen` comes from the browser, so it only picks out one of the pairs that are there now.
@@ -29,15 +30,16 @@ export mutation adopt(staff: Staff, edit db: State, id: QueryId, seen: Seen<Pair
   claim identical(db.queries, old db.queries)
   claim if succeeds { state.stays_backed(old db, db) }
   claim if succeeds {
-    reference = access.query_to_review(db, staff, id.to_key()).reference
-    her_total(db, staff, reference) == her_total(old db, staff, reference) + seen.value.gap()
+    db.reference_of(id.to_key(), access.query_to_review(db, staff, id.to_key())) is some(reference)
+      and her_total(db, staff, reference) == her_total(old db, staff, reference) + seen.value.gap()
   }
 
   sent = waiting_query(db, staff, id)
-  measured = access.measurements(db, staff, sent.reference)
+  reference = db.reference_of(id.to_key(), sent) else fail calls.invalid(unfiled)
+  measured = access.measurements(db, staff, reference)
   pair = comparison.ranked(measured, sent.rows).first_where(it => it == seen.value)
     else fail calls.invalid(row_changed)
-  measuring.store_takeoff(edit db, staff, sent.reference, comparison.adopt(measured, pair))
+  measuring.store_takeoff(edit db, staff, reference, comparison.adopt(measured, pair))
 }
 
 // Puts a row back as it was published.
@@ -67,9 +69,11 @@ export mutation decide(staff: Staff, edit db: State, id: QueryId, verdict: Verdi
     fail calls.invalid("Give the bidder a reason.", field: "note")
   }
 
-  measured = access.measurements(db, staff, sent.reference)
-  if verdict is :accepted and not accepting.has_grounds(sent, measured) {
-    fail calls.invalid("{accepting.no_grounds} Adopt a row first, or decline the query.")
+  if verdict is :accepted {
+    reference = db.reference_of(id.to_key(), sent) else fail calls.invalid(unfiled)
+    if not accepting.has_grounds(sent, access.measurements(db, staff, reference)) {
+      fail calls.invalid("{accepting.no_grounds} Adopt a row first, or decline the query.")
+    }
   }
 
   db.decisions.insert(id.to_key(), Private(office, Decision { verdict, note }))

@@ -2,7 +2,7 @@
 // to what anyone else reads or may do. Nothing calls this code.
 import calls { Seen }
 import server/backend { Now, Staff, Tx, User }
-import ../share/inputs { Working }
+import ../share/inputs { Report, Working }
 import ./access
 import ./addenda
 import ./bill
@@ -157,6 +157,22 @@ pub fn raising_tells_nothing(
   proof own_queries_agree(db, other, user)
   one = outcome(() => queries.raise(user, edit db, edit tx, reference, working))
   two = outcome(() => queries.raise(user, edit other, edit tx, reference, working))
+  proof_only(identical(one, two) and look_alike(db, other, user) and identical(tx, old tx))
+}
+
+pub fn reporting_tells_nothing(
+  edit db: State,
+  edit other: State,
+  user: User,
+  edit tx: Tx,
+  typed: Report,
+) -> ProofOnly<Bool> fails nothing {
+  claim if have_same_queries(old db, old other, user) { result }
+
+  other = with_secrets_of(db, other)
+  proof own_queries_agree(db, other, user)
+  one = outcome(() => queries.report(user, edit db, edit tx, typed))
+  two = outcome(() => queries.report(user, edit other, edit tx, typed))
   proof_only(identical(one, two) and look_alike(db, other, user) and identical(tx, old tx))
 }
 

@@ -20,11 +20,12 @@ import ./takeoff { Line, published_in }
 // as a correction from zero.
 pub data PendingCorrection { item: BillItem, corrected: Billed, changes: List<Line>, is_new: Bool }
 
+// A report that she declined without filing it has no `reference`.
 pub data PendingReply {
   bidder_id: Text,
   number: Int,
   bidder: Text,
-  reference: Text,
+  reference: Text?,
   decision: Decision,
 }
 
@@ -93,7 +94,7 @@ fn pending_reply(db: State, staff: Staff, key: QueryKey) -> PendingReply? {
     bidder_id: key.0,
     number: key.1,
     bidder: account.name_of(db, key.0),
-    reference: sent.reference,
+    reference: db.reference_of(key, sent),
     decision: try access.unsent_decision(db, staff, key),
   }
 }
@@ -125,10 +126,12 @@ fn check_grounds(db: State, staff: Staff, replies: [PendingReply]) {
 
   for reply in replies {
     if reply.decision.verdict is :declined { continue }
-    sent = access.query_to_review(db, staff, (reply.bidder_id, reply.number))
-    if not accepting.has_grounds(sent, access.measurements(db, staff, sent.reference)) {
+    key = (reply.bidder_id, reply.number)
+    sent = access.query_to_review(db, staff, key)
+    reference = db.reference_of(key, sent) else panic("only a filed report is accepted")
+    if not accepting.has_grounds(sent, access.measurements(db, staff, reference)) {
       fail calls.invalid(
-        "Reopen the query from {reply.bidder} on {reply.reference} first. {accepting.no_grounds}"
+        "Reopen the query from {reply.bidder} on {reference} first. {accepting.no_grounds}"
       )
     }
   }
@@ -218,15 +221,20 @@ fn send_reply(edit db: State, staff: Staff, reply: PendingReply, now: Moment) {
   sent = access.query_to_review(db, staff, key)
   if sent.status is not :waiting { panic("only a waiting query has a pending reply") }
 
-  is_accepted = reply.decision.verdict is :accepted
-  addendum = if is_accepted { latest_addendum_since(db, sent) } else { none }
+  accepted_on = if reply.decision.verdict is :accepted { reply.reference } else { none }
+  addendum = if accepted_on is some(reference) {
+    latest_addendum_since(db, reference, sent)
+  } else {
+    none
+  }
+
   answer = Answer { decision: reply.decision, addendum, sent_at: now }
   db.queries.put(key, Private(key.0, Query { ..sent, status: :answered(answer) }))
 }
 
 // Returns none if no addendum has corrected the query's item since it was sent.
-fn latest_addendum_since(db: State, sent: Query) -> Int? {
-  (number, correction) = try access.corrections_of(db, sent.reference).max_by(it => it.0)
+fn latest_addendum_since(db: State, reference: Str, sent: Query) -> Int? {
+  (number, correction) = try access.corrections_of(db, reference).max_by(it => it.0)
   addendum = db.addenda.get(number) else panic("a correction is saved with its addendum")
 
   // Two changes can be saved at the same time, so that only decides if the figures can't.

@@ -113,7 +113,8 @@ spec fn reply_due(db: State, staff: Staff, key: QueryKey) -> Decision? {
 pub spec fn is_deserved(db: State, staff: Staff, key: QueryKey) -> Bool {
   stored = db.queries.row(key) else return false
   sent = access.open_as_estimator(staff, stored)
-  accepting.has_grounds(sent, access.measurements(db, staff, sent.reference))
+  reference = db.reference_of(key, sent) else return false
+  accepting.has_grounds(sent, access.measurements(db, staff, reference))
 }
 
 spec fn reply_sent(db: State, staff: Staff, key: QueryKey) -> Decision? {

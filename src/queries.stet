@@ -3,15 +3,18 @@
 import calls
 import server/backend { Tx, User }
 import server/private_rows { Private }
-import ../share/inputs { Working }
-import ../share/measure { Quantity, Row }
+import ../share/inputs { MissingItem, Report, Working }
+import ../share/measure { Quantity, Row, Unit }
 import ./access
 import ./bill { BillItem }
-import ./state { Item, Query, Rows, State, Status, max_rows_from_bidder }
+import ./state { Query, Rows, State, Status, max_reports_from_bidder, max_rows_from_bidder }
 
+// A report has no `item`, wherever she has filed it, and its `description` is the bidder's own.
 pub data OwnQuery {
   key number: Int,
-  item: BillItem,
+  item: BillItem?,
+  description: Text,
+  unit: Unit,
   challenged: Quantity,
   rows: List<Row>,
   note: Text,
@@ -21,15 +24,31 @@ pub data OwnQuery {
 
 // The newest comes first.
 export query mine(user: User, db: State) -> List<OwnQuery> {
-  access.own_queries(db, user).reversed().map(((number, saved)) => OwnQuery {
-    number,
-    item: bill.describe(saved.reference, access.item(db, user, saved.reference)),
-    challenged: saved.challenged,
-    rows: saved.rows,
-    note: saved.note,
-    sent_at: saved.sent_at,
-    status: saved.status,
-  })
+  access.own_queries(db, user)
+    .reversed()
+    .map(((number, saved)) => describe(db, user, number, saved))
+}
+
+fn describe(db: State, user: User, number: Int, saved: Query) -> OwnQuery {
+  Query { subject, challenged, rows, note, sent_at, status } = saved
+  match subject {
+    :item(reference) => {
+      item = bill.describe(reference, access.item(db, user, reference))
+      BillItem { description, unit, .. } = item
+      OwnQuery { number, item, description, unit, challenged, rows, note, sent_at, status }
+    }
+    :missing(MissingItem { description, unit }) => OwnQuery {
+      number,
+      item: none,
+      description,
+      unit,
+      challenged,
+      rows,
+      note,
+      sent_at,
+      status,
+    }
+  }
 }
 
 // Each bidder's queries have their own numbers, which say nothing about anyone else's.
@@ -38,7 +57,7 @@ export mutation raise(user: User, edit db: State, edit tx: Tx, reference: Text, 
   claim if succeeds {
     db.queries.row((tx.user_id, access.own_queries(old db, user).size + 1)) is some(stored)
       and stored == Private(tx.user_id, Query {
-        reference,
+        subject: :item(reference),
         challenged: access.item(old db, user, reference).quantity,
         rows: working.entries.map(entry => entry.row),
         note: working.note,
@@ -54,17 +73,71 @@ export mutation raise(user: User, edit db: State, edit tx: Tx, reference: Text, 
 
   item = access.item_to_query(db, user, reference, tx.now)
   earlier = access.own_queries(db, user)
-  check_room(earlier.map(((_, sent)) => sent).filter(sent => sent.reference == reference))
+  check_room(earlier.map(((_, sent)) => sent).filter(sent => sent.subject == :item(reference)))
+  rows = checked_rows(working, item.details.unit)
+  if measure.total(rows) == item.quantity {
+    fail calls.invalid("Your rows come to the quantity in the bill, so there's nothing to correct.")
+  }
+
   raised = Query {
-    reference,
+    subject: :item(reference),
     challenged: item.quantity,
-    rows: checked_rows(working, item),
+    rows,
     note: working.note,
     sent_at: tx.now,
   }
 
+  add(edit db, tx.user_id, earlier, raised)
+}
+
+export mutation report(user: User, edit db: State, edit tx: Tx, typed: Report) {
+  // What's saved is what was sent, as a challenge to a quantity of zero.
+  spec before = access.own_queries(old db, user)
+  claim if succeeds {
+    db.queries.row((tx.user_id, before.size + 1)) is some(stored)
+      and stored == Private(tx.user_id, Query {
+        subject: :missing(typed.missing),
+        challenged: 0,
+        rows: typed.working.entries.map(entry => entry.row),
+        note: typed.working.note,
+        sent_at: tx.now,
+      })
+  }
+
+  claim if succeeds {
+    typed.working.entries.sum(entry => entry.row.quantity()) > 0
+      and before.count(((_, sent)) => sent.subject is :missing(_)) < 50
+      and before.sum(((_, sent)) => sent.rows.size) + typed.working.entries.size <= 10_000
+  }
+
+  Report { missing, working } = typed
+  access.check_may_report(db, user, tx.now)
+  earlier = access.own_queries(db, user)
+  if earlier.count(((_, sent)) => sent.subject is :missing(_)) >= max_reports_from_bidder {
+    fail calls.invalid(
+      "You can send at most {max_reports_from_bidder} reports, including withdrawn and answered ones."
+    )
+  }
+
+  rows = checked_rows(working, missing.unit)
+  if measure.total(rows) <= 0 {
+    fail calls.invalid("Your rows have to come to more than zero.")
+  }
+
+  reported = Query {
+    subject: :missing(missing),
+    challenged: 0,
+    rows,
+    note: working.note,
+    sent_at: tx.now,
+  }
+
+  add(edit db, tx.user_id, earlier, reported)
+}
+
+fn add(edit db: State, bidder_id: Str, earlier: [(Int, Query)], raised: Query) {
   check_rows_left(earlier.sum(((_, sent)) => sent.rows.size), raised.rows.size)
-  db.queries.insert((tx.user_id, earlier.size + 1), Private(tx.user_id, raised))
+  db.queries.insert((bidder_id, earlier.size + 1), Private(bidder_id, raised))
 }
 
 // Anyone can join, so without this one bidder could bury the estimator in withdrawn queries.
@@ -89,14 +162,10 @@ fn check_rows_left(used: Int, wanted: Int) {
   )
 }
 
-fn checked_rows(working: Working, item: Item) -> Rows {
+fn checked_rows(working: Working, unit: Unit) -> Rows {
   rows = Rows.of(working.entries.map(entry => entry.row))
     else fail calls.invalid("Show your working, with at least one row.")
-  if measure.problem(rows, item.details.unit) is some(reason) { fail calls.invalid(reason) }
-  if measure.total(rows) == item.quantity {
-    fail calls.invalid("Your rows come to the quantity in the bill, so there's nothing to correct.")
-  }
-
+  if measure.problem(rows, unit) is some(reason) { fail calls.invalid(reason) }
   rows
 }
 

@@ -42,7 +42,8 @@ test "each bidder sees and withdraws only their own queries, numbered from 1" {
     expect statuses(birch).is_empty()
     expect birch.send(Server.queries.withdraw(1)) fails e and e.kind is :not_found
     birch.send(raising("F2", their_rows()))
-    expect birch.send(Server.queries.mine()).map(own => "{own.number} {own.item.reference}")
+    expect birch.send(Server.queries.mine())
+        .map(own => "{own.number} {own.item?.reference else ""}")
       == ["1 F2"]
     birch.send(Server.queries.withdraw(1))
     expect statuses(ash) == [:waiting] and statuses(birch) == [:withdrawn]

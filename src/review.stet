@@ -1,6 +1,6 @@
 // What the estimator sees as she reviews queries.
 import server/backend { Staff }
-import ../share/measure { Quantity, Row, quantity_of }
+import ../share/measure { Quantity, Row, Unit, quantity_of }
 import ./access
 import ./account
 import ./bill { BillItem }
@@ -13,11 +13,14 @@ pub data QueryId { bidder_id: Text, number: Int }
 pub fn QueryId.to_key(self) -> QueryKey { (@bidder_id, @number) }
 
 // `gap` is how far the bidder's total is from the bill now, which an addendum may have moved since
-// they `challenged` it.
+// they `challenged` it. A report's `excerpt` is just the start of its description, since the queue
+// has to hold every one, junk included.
 pub data Summary {
   id: QueryId,
   bidder: Text,
   is_bidder_disabled: Bool,
+  excerpt: Text?,
+  unit: Unit,
   total: Quantity,
   challenged: Quantity,
   gap: Quantity,
@@ -26,32 +29,48 @@ pub data Summary {
   unsent: Decision?,
 }
 
-fn summarize(db: State, staff: Staff, key: QueryKey, sent: Query) -> Summary {
+const excerpt_bytes = 100
+
+// `item` is the one that the query is reviewed against, if any.
+fn summarize(db: State, staff: Staff, key: QueryKey, sent: Query, item: BillItem?) -> Summary {
   total = measure.total(sent.rows)
   Summary {
     id: QueryId { bidder_id: key.0, number: key.1 },
     bidder: account.name_of(db, key.0),
     is_bidder_disabled: access.is_disabled(db, staff, key.0),
+    excerpt: sent.missing().map(it => Text(it.description.first_bytes(excerpt_bytes))),
+    unit: item?.unit else sent.missing()?.unit else panic("only a report has no item"),
     total,
     challenged: sent.challenged,
-    gap: total - access.item_to_manage(db, staff, sent.reference).quantity,
+    gap: total - (item?.quantity else 0),
     sent_at: sent.sent_at,
     status: sent.status,
     unsent: if sent.status is :waiting { access.unsent_decision(db, staff, key) } else { none },
   }
 }
 
-pub data QueriedItem { item: BillItem, queries: List<Summary> }
+// The reports that aren't filed go together, with no `item`.
+pub data QueriedItem { item: BillItem?, queries: List<Summary> }
 
-// Items come in the bill's order, each with its oldest query first.
+// Those reports come first, and then the items in the bill's order, each with its oldest query
+// first.
 export query queue(staff: Staff, db: State) -> List<QueriedItem> {
-  bill.in_order(access.items_to_manage(db, staff)).filter_map(item => {
-    on_item = access.queries_on(db, staff, item.reference)
-    if on_item.is_empty() { return none }
-    summaries =
-      on_item.map(key => summarize(db, staff, key, access.query_to_review(db, staff, key)))
-    some(QueriedItem { item, queries: summaries.sorted_by(it => it.sent_at) })
+  var groups = bill.in_order(access.items_to_manage(db, staff)).filter_map(item => {
+    group_of(db, staff, item, access.queries_on(db, staff, item.reference))
   })
+
+  if group_of(db, staff, none, access.unfiled_reports(db, staff)) is some(reports) {
+    groups.insert(0, reports)
+  }
+
+  groups
+}
+
+fn group_of(db: State, staff: Staff, item: BillItem?, keys: [QueryKey]) -> QueriedItem? {
+  if keys.is_empty() { return none }
+  summaries =
+    keys.map(key => summarize(db, staff, key, access.query_to_review(db, staff, key), item))
+  QueriedItem { item, queries: summaries.sorted_by(it => it.sent_at) }
 }
 
 // By bidder id. The sample's bidders have none. This is apart from the rest because a query that
@@ -96,9 +115,12 @@ pub spec fn Finding.warns_of_change(self) -> Bool {
   @has_changed == (@pair.line?.published != @pair.line?.working)
 }
 
+// A report has the bidder's `description`. Until it's filed it has no `item`, and each of its rows
+// is a finding.
 pub data Review {
   summary: Summary,
-  item: BillItem,
+  item: BillItem?,
+  description: Text?,
   note: Text,
   working_total: Quantity,
   findings: List<Finding>,
@@ -107,13 +129,15 @@ pub data Review {
 export query one(staff: Staff, db: State, id: QueryId) -> Review {
   // The screen is sent the saved rows, each of them once, and their totals.
   spec saved = access.query_to_review(db, staff, id.to_key())
-  spec hers = access.measurements(db, staff, saved.reference)
+  spec hers = access.measurements_for(db, staff, id.to_key(), saved)
   claim if succeeds {
     comparison.has_just(result.findings.map(finding => finding.pair), hers.lines, saved.rows)
       and result.summary.total == measure.total(saved.rows)
       and result.working_total == working_in(hers.lines)
-      and result.item.reference == saved.reference
-      and result.item.quantity == db.items.row(saved.reference)?.quantity
+      and result.item?.reference == db.reference_of(id.to_key(), saved)
+      and if result.item is some(item) {
+        item.quantity == (db.items.row(item.reference)?.quantity else 0)
+      }
   }
 
   // The differences that are left add up to the gap between those totals.
@@ -133,12 +157,17 @@ export query one(staff: Staff, db: State, id: QueryId) -> Review {
   }
 
   sent = access.query_to_review(db, staff, id.to_key())
-  measured = access.measurements(db, staff, sent.reference)
+  measured = access.measurements_for(db, staff, id.to_key(), sent)
   pairs = comparison.ranked(measured, sent.rows)
-  rivals = rivals_of(db, staff, id, sent.reference)
+  item = db.reference_of(id.to_key(), sent).map(reference => {
+    bill.describe(reference, access.item_to_manage(db, staff, reference))
+  })
+
+  rivals: List<Rival> = if item is some(it) { rivals_of(db, staff, id, it.reference) } else { [] }
   Review {
-    summary: summarize(db, staff, id.to_key(), sent),
-    item: bill.describe(sent.reference, access.item_to_manage(db, staff, sent.reference)),
+    summary: summarize(db, staff, id.to_key(), sent, item),
+    item,
+    description: sent.missing()?.description,
     note: sent.note,
     working_total: measured.working_total(),
     findings: pairs.map(pair => Finding(pair, pairs, rivals)),

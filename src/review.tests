@@ -31,7 +31,7 @@ test "queries on the same item sit together" {
     ash.send(raising("F2", [wall("Partition", 10, 2.5)]))
     _ = querying("birch", rows: birchs_rows())
     listed = eve.send(Server.review.queue()).map(queried => {
-      "{queried.item.reference}: {queried.queries.map(it => "{it.bidder} {it.gap}").join(", ")}"
+      "{queried.item?.reference else ""}: {queried.queries.map(it => "{it.bidder} {it.gap}").join(", ")}"
     })
 
     expect listed == ["F1: ash -31.50, birch -31.00", "F2: ash 5.00"]

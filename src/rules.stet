@@ -90,6 +90,18 @@ fn row_count(stored: Private<Query>) -> Int {
   stored.read(private_rows.read_as(stored.owner))?.rows.size else panic("that's its owner's reader")
 }
 
+fn stays_within_reports(before: State, after: State) -> Bool {
+  after.queries.all_changes(before.queries, (key, old_row, _) => {
+    if old_row is not none { return true }
+    after.queries.all().under(key.0).values().count(stored => is_report(stored))
+      <= max_reports_from_bidder
+  })
+}
+
+fn is_report(stored: Private<Query>) -> Bool {
+  stored.read(private_rows.read_as(stored.owner))?.subject is some(:missing(_))
+}
+
 fn keeps_queries(before: State, after: State) -> Bool {
   after.queries.all_changes(before.queries, (_, old_row, new_row) => {
     was = old_row else return true
@@ -111,13 +123,17 @@ fn closes_fairly(before: State, after: State, tx: Tx) -> Bool {
 
 // This goes by her rows as they were before, since no row shows as Adopted once it's published.
 fn accepts_with_grounds(before: State, after: State) -> Bool {
-  after.queries.all_changes(before.queries, (_, old_row, new_row) => {
+  after.queries.all_changes(before.queries, (key, old_row, new_row) => {
     // The sample job's first query is answered in the change that adds it.
     (some(_), some(stored)) = (old_row, new_row) else return true
     sent = contents(stored)
     :answered(answer) = sent.status else return true
-    measured = before.takeoffs.get(sent.reference).map(it => contents(it)) else Takeoff {}
-    answer.decision.verdict is :declined or accepting.has_grounds(sent, measured)
+    if answer.decision.verdict is :declined { return true }
+    reference = before.reference_of(key, sent) else return false
+    accepting.has_grounds(
+      sent,
+      before.takeoffs.get(reference).map(it => contents(it)) else Takeoff {},
+    )
   })
 }
 

@@ -77,7 +77,7 @@ fn read_queries(db: State, first_sent: Moment) -> List<SampleQuery> {
     item = db.items.get(cells[1]) else panic("the sample's bill has that item")
     sent_at = first_sent + 25h * samples.size
     sent = Query {
-      reference: cells[1],
+      subject: :item(cells[1]),
       challenged: item.quantity,
       rows: [row],
       note: cells[2],
@@ -110,7 +110,7 @@ fn add_queries(edit db: State, staff: Staff, samples: [SampleQuery]) -> List<Que
 
 fn accept(edit db: State, staff: Staff, id: QueryId) {
   sent = access.query_to_review(db, staff, id.to_key())
-  measured = access.measurements(db, staff, sent.reference)
+  measured = access.measurements_for(db, staff, id.to_key(), sent)
   largest = comparison.ranked(measured, sent.rows)[0]
   deciding.adopt(staff, edit db, id, calls.Seen.of(largest))
   deciding.decide(staff, edit db, id, :accepted, "Thank you. The link had been left out.")

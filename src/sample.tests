@@ -41,7 +41,7 @@ test "the sample's double counts are found, and its brickwork queries second eac
       "-7.56 You never deducted this [Hartley & Webb]",
     ]
 
-    roofing = eve.send(Server.review.queue()).filter(it => it.item.reference == "J42.1")[0]
+    roofing = eve.send(Server.review.queue()).filter(it => it.item?.reference == "J42.1")[0]
     expect differences(eve.send(Server.review.one(roofing.queries[0].id)))[0]
       == "18.00 They counted this twice []"
   })

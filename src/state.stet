@@ -7,7 +7,7 @@ import server/members
 import server/private_rows { Private }
 import server/saved_state { Tx }
 import server/store
-import ../share/inputs { Billed, ItemDetails, Note, TenderDetails }
+import ../share/inputs { Billed, ItemDetails, MissingItem, Note, TenderDetails }
 import ../share/measure { Row }
 import ./accepting
 import ./roles { Role }
@@ -45,8 +45,41 @@ pub data Answer { decision: Decision, addendum: Int?, sent_at: Moment }
 pub type Rows = List<Row> where it.size >= 1
 pub type Status = waiting | withdrawn | answered(Answer)
 
-// `challenged` is the quantity that the bill had when the query was sent.
+// A query about a missing item is called a report.
+pub type Subject = item(reference: Text) | missing(MissingItem)
+
+// `challenged` is the quantity that the bill had when the query was sent, which is zero for a
+// report.
 pub data Query {
+  subject: Subject,
+  challenged: Billed,
+  rows: Rows,
+  note: Note,
+  sent_at: Moment,
+  status: Status = :waiting,
+}
+
+pub fn Query.missing(self) -> MissingItem? {
+  if @subject is :missing(missing) { missing } else { none }
+}
+
+pub Query is store.Row {
+  version = 2
+
+  fn upgrade(take old: QueryV1) -> Query {
+    Query {
+      subject: :item(old.reference),
+      challenged: old.challenged,
+      rows: old.rows,
+      note: old.note,
+      sent_at: old.sent_at,
+      status: old.status,
+    }
+  }
+}
+
+// A query as it was saved before there were reports.
+data QueryV1 {
   reference: Text,
   challenged: Billed,
   rows: Rows,
@@ -55,17 +88,24 @@ pub data Query {
   status: Status = :waiting,
 }
 
+pub QueryV1 is store.Row
+
 // The bidder's id, and their own number for the query.
 pub type QueryKey = (Text, Int)
 
 // Anyone can join and nothing is deleted, so all of one bidder's queries may only have this many.
 pub const max_rows_from_bidder = 10_000
 
-pub data QueryIndexes { item: store.Index<Text> }
+pub const max_reports_from_bidder = 50
+
+pub data QueryIndexes { item: store.Index<Text>, reported_at: store.Index<Moment> }
 
 pub QueryIndexes is store.Indexes<QueryKey, Private<Query>> {
   fn add_keys(edit self, _key: QueryKey, stored: Private<Query>) {
-    @item.add(stored.read_for_index(@item).reference)
+    match stored.read_for_index(@item).subject {
+      :item(reference) => @item.add(reference)
+      :missing(_) => @reported_at.add(stored.read_for_index(@reported_at).sent_at)
+    }
   }
 }
 
@@ -103,6 +143,14 @@ pub fn State.is_issued(self) -> Bool { @tender?.issued_at is not none }
 
 pub fn State.takes_queries(self, now: Moment) -> Bool {
   @is_issued() and @tender is some(tender) and now < tender.details.queries_close
+}
+
+// The reference of the item that a query is reviewed against. A report has none.
+pub fn State.reference_of(self, _key: QueryKey, sent: Query) -> Text? {
+  match sent.subject {
+    :item(reference) => reference
+    :missing(_) => none
+  }
 }
 
 // Whether the two are the same in all but the estimator's measurements, drafts and unsent
@@ -167,6 +215,11 @@ pub State is saved_state.Stored {
     tx.guard_rule(
       "a new query keeps its bidder within their rows",
       stays_within_rows(before, after),
+    )
+
+    tx.guard_rule(
+      "a new query keeps its bidder within their reports",
+      stays_within_reports(before, after),
     )
 
     kept_queries = tx.keeps_rule(

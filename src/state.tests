@@ -9,7 +9,15 @@ const decline = Decision { verdict: :declined, note: "See A-101." }
 
 fn put_query(edit db: State, number: Int, status: Status = :waiting, length: Dimension = 30) {
   rows: Rows = [wall("North", length, 3)]
-  sent = Query { reference: "F1", challenged: 100, rows, note: "", sent_at: Moment.epoch(), status }
+  sent = Query {
+    subject: :item("F1"),
+    challenged: 100,
+    rows,
+    note: "",
+    sent_at: Moment.epoch(),
+    status,
+  }
+
   db.queries.put(("ash", number), Private("ash", sent))
 }
 
@@ -153,6 +161,40 @@ test "a new query keeps its bidder within their rows, but older ones stay" {
   expect is_allowed("ash", db => put_query(edit db, 1, :withdrawn), before: before)
 }
 
+test "a query that was saved before there were reports is about its item" {
+  rows: Rows = [wall("North", 30, 3)]
+  (sent_at, status) = (Moment.epoch() + 1h, answered_with(decline))
+  saved = QueryV1 { reference: "F1", challenged: 100, rows, note: "Low", sent_at, status }
+  expect Query.upgrade(saved)
+    == Query { subject: :item("F1"), challenged: 100, rows, note: "Low", sent_at, status }
+}
+
+const missing_trays = MissingItem { description: "No trays", unit: :m2 }
+
+fn put_report(edit db: State, number: Int, status: Status = :waiting) {
+  rows: Rows = [wall("North", 30, 3)]
+  sent = Query {
+    subject: :missing(missing_trays),
+    challenged: 0,
+    rows,
+    note: "",
+    sent_at: Moment.epoch(),
+    status,
+  }
+
+  db.queries.put(("ash", number), Private("ash", sent))
+}
+
+test "a bidder has at most fifty reports, besides their other queries" {
+  var before = issued()
+  for number in 2..=50 { put_report(edit before, number, :withdrawn) }
+  expect is_allowed("ash", db => put_report(edit db, 51), before: before)
+  put_report(edit before, 51)
+  expect broken_rule("ash", db => put_report(edit db, 52), before: before)
+    == "a new query keeps its bidder within their reports"
+  expect is_allowed("ash", db => put_query(edit db, 52), before: before)
+}
+
 test "a query keeps its working, and is closed only once" {
   expect is_allowed("ash", db => put_query(edit db, 1, :withdrawn))
   expect not is_allowed(each("birch", "eve"), db => put_query(edit db, 1, :withdrawn))
@@ -243,6 +285,9 @@ test "a bidder is only told Accepted with grounds" {
   correct(edit raised, 1, 105, 105)
   expect is_allowed("eve", db => put_query(edit db, 1, accepted), before: lowered)
   expect broken_rule("eve", db => put_query(edit db, 1, accepted), before: raised) == rule
+
+  put_report(edit lowered, 2)
+  expect broken_rule("eve", db => put_report(edit db, 2, accepted), before: lowered) == rule
 }
 
 test "only an estimator replies, and not ahead of the item's correction" {

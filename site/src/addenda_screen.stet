@@ -52,7 +52,10 @@ pub view CorrectionsTable(number: Int, items: List<CorrectedItem>, is_published:
   <data_table.Table table={@table} label="Corrections in Addendum {number}">
     view cell(item, field) {
       match field {
-        "reference" => <a class="reference row-link" href={address_of_item(item.reference, item.is_new and not is_published)}>
+        "reference" => <a
+          class="reference row-link"
+          href={address_of_item(item.reference, item.is_new and not is_published)}
+        >
           {item.reference}
         </a>
         "before" => <Measured figure={amount(item.before)} unit={item.unit}/>
@@ -60,7 +63,9 @@ pub view CorrectionsTable(number: Int, items: List<CorrectedItem>, is_published:
         "after" => <strong><Measured figure={amount(item.after)} unit={item.unit}/></strong>
         else => <div>
           if item.is_new {
-            <div class="new-item"><span class="badge warning">"New item"</span> " {item.section}"</div>
+            <div class="new-item">
+              <span class="badge warning">"New item"</span> " {item.section}"
+            </div>
           }
           "{item.description}"
         </div>

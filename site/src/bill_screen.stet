@@ -10,7 +10,9 @@ import ../../src/bill { Bill }
 import ./bill_table { BillTable }
 import ./draft_screen { DraftList }
 import ./layout { Shell }
-import ./tender_forms { AddItemDialog, DraftItemDialog, EditTenderDialog, PasteItemsDialog, StartTenderForm }
+import ./tender_forms {
+  AddItemDialog, DraftItemDialog, EditTenderDialog, PasteItemsDialog, StartTenderForm,
+}
 import ../../src/preparing
 import ../../src/sample
 
@@ -107,7 +109,11 @@ view EstimatorButtons(tender: Bill) {
     match which {
       :details => <EditTenderDialog details={tender.details} on.close={@open = none}/>
       :pasting => <PasteItemsDialog on.close={@open = none}/>
-      :drafting => <DraftItemDialog unit={:m2} on.close={@open = none} on.saved={router.push("/drafts/{value}")}/>
+      :drafting => <DraftItemDialog
+        unit={:m2}
+        on.close={@open = none}
+        on.saved={router.push("/drafts/{value}")}
+      />
       :new_item => <AddItemDialog
         section={tender.items.last()?.section else ""}
         on.close={@open = none}

@@ -72,8 +72,9 @@ pub view DecisionDialog(shown: Review, verdict: Verdict, on.close, on.saved) {
 }
 
 fn consequence(shown: Review, verdict: Verdict) -> Text {
-  total = with_unit(shown.working_total, shown.item.unit)
-  if shown.working_total == shown.item.quantity { return "The bill stays at {total}." }
+  item = shown.item else return "This report isn't filed under an item."
+  total = with_unit(shown.working_total, item.unit)
+  if shown.working_total == item.quantity { return "The bill stays at {total}." }
 
   match verdict {
     :accepted => "The next addendum will correct the quantity to {total}."

@@ -45,12 +45,15 @@ view DraftScreen(reference: Text) at "/drafts/{reference}" in Shell {
   </main>
 }
 
-pub view DraftBadge() { <span class="badge"><Icon name={icons.lock}/>"Draft"</span> }
+pub view DraftBadge() {
+  <span class="badge"><Icon name={icons.lock}/>"Draft"</span>
+}
 
 pub view DraftList() {
   live new_items = Server.drafting.new_items()
 
   unpublished = (@new_items else return).filter(it => it.item.added_by is none)
+
   if unpublished.is_empty() { return }
 
   <section class="card stack" aria-label="Drafts">

@@ -14,7 +14,7 @@ import ./addenda_screen { CorrectionsTable }
 import ./figures { Change, working }
 import ./layout { Shell }
 import ./query_card { VerdictBadge }
-import ./review_queue { address_of, to_decide_in }
+import ./review_queue { address_of, not_in_bill, to_decide_in }
 
 view PublishScreen() at "/publish" in Shell {
   live pending = await Server.publishing.pending()
@@ -160,7 +160,7 @@ view Replies(replies: List<PendingReply>) {
         id = QueryId { bidder_id: reply.bidder_id, number: reply.number }
         <li>
           <div>
-            <a href={address_of(id)}>"{reply.reference} · {reply.bidder}"</a>
+            <a href={address_of(id)}>"{reply.reference else not_in_bill} · {reply.bidder}"</a>
             if @emails?.get(reply.bidder_id) is some(email) {
               <small class="typed email">{email}</small>
             }

@@ -10,11 +10,11 @@ import ./figures { against_bill, amount, with_unit, working }
 import ./layout { one_page }
 
 pub view QueryCard(own: OwnQuery) {
-  live item = own.item
   live total = measure.total(own.rows)
 
   fn withdraw() {
-    detail = "While queries are open, you can send a revised one from the item's screen."
+    place = if own.item is none { "the bill" } else { "the item's screen" }
+    detail: Text = "While queries are open, you can send a revised one from {place}."
     if await dialog.confirm("Withdraw query {own.number}?", detail: detail, accept: "Withdraw") {
       await Server.queries.withdraw(own.number)
     }
@@ -22,7 +22,13 @@ pub view QueryCard(own: OwnQuery) {
 
   <article class="card stack">
     <div class="row">
-      <h3><a href="/items/{@item.reference}">"{@item.reference} · {@item.section}"</a></h3>
+      <h3>
+        if own.item is some(item) {
+          <a href="/items/{item.reference}">"{item.reference} · {item.section}"</a>
+        } else {
+          "Missing item"
+        }
+      </h3>
       <small class="muted">"Query {own.number}, sent {locale.date_time(own.sent_at)}"</small>
       match own.status {
         :waiting => <span class="badge warning end">"Waiting"</span>
@@ -37,16 +43,19 @@ pub view QueryCard(own: OwnQuery) {
         </button>
       }
     </div>
-    <p class="muted">{@item.description}</p>
+    <p class="muted typed">{own.description}</p>
     <p class="claimed">
-      "You measured " <strong>{with_unit(@total, @item.unit)}</strong>
-      ", which was {against_bill(@total - own.challenged, @item.unit)}."
+      "You measured " <strong>{with_unit(@total, own.unit)}</strong>
+      if own.item is not none {
+        ", which was {against_bill(@total - own.challenged, own.unit)}"
+      }
+      "."
     </p>
     if own.status is :answered(answer) { <Reply answer={answer}/> }
     <details>
       <summary>"Your working"</summary>
       if not own.note.is_blank() { <blockquote class="typed">{own.note}</blockquote> }
-      <WorkingTable rows={own.rows} unit={@item.unit}/>
+      <WorkingTable label="Your working" rows={own.rows} unit={own.unit}/>
     </details>
   </article>
 }
@@ -86,7 +95,9 @@ fn ShownRow.new(position: Int, row: Row) -> ShownRow {
   }
 }
 
-view WorkingTable(rows: List<Row>, unit: Unit) {
+// In the review, the keys move through the rows, and `current` is the position that they've
+// reached.
+pub view WorkingTable(label: Str, rows: List<Row>, unit: Unit, current: Int? = none) {
   live shown = List.filled_by(rows.size, position => ShownRow(position, rows[position]))
   live columns = [
     data_table.column("location", "Location", sortable: false, cell_class: "wrap"),
@@ -96,5 +107,15 @@ view WorkingTable(rows: List<Row>, unit: Unit) {
   ]
   live table = data_table.table(@shown, row => "{row.position}", @columns, one_page)
 
-  <data_table.Table table={@table} label="Your working"/>
+  <data_table.Table table={@table} label={label}>
+    view row(index, row) {
+      <data_table.TableRow
+        table={@table}
+        index={index}
+        row={row}
+        id={if current is not none { "finding-{index}" }}
+        aria-current={if current == index { "true" }}
+      />
+    }
+  </data_table.Table>
 }

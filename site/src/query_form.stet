@@ -15,7 +15,7 @@ pub view ItemQueries(item: BillItem, takes_queries: Bool) {
   live mine = Server.queries.mine()
 
   all_mine = @mine else return
-  own = all_mine.filter(it => it.item.reference == item.reference)
+  own = all_mine.filter(it => it.item?.reference == item.reference)
 
   if not takes_queries {
     <p class="alert">"The deadline for queries has passed."</p>

@@ -6,7 +6,8 @@ import ../../share/measure { Quantity, Unit }
 import ../../src/bill { BillItem }
 import ../../src/review { QueriedItem, Review }
 import ./figures { Change, Measured, amount, with_unit }
-import ./review_queue { DisabledBadge, address_of, is_active }
+import ./query_card { WorkingTable }
+import ./review_queue { DisabledBadge, address_of, is_active, not_in_bill }
 
 pub view ItemHeading(item: BillItem) {
   <div class="row">
@@ -17,7 +18,8 @@ pub view ItemHeading(item: BillItem) {
 
 // There's a tab for each waiting query on this item that isn't set aside.
 pub view BidderTabs(queue: List<QueriedItem>, shown: Review) {
-  live on_item = queue.first_where(it => it.item.reference == shown.item.reference)?.queries else []
+  live on_item =
+    queue.first_where(it => it.item?.reference == shown.item?.reference)?.queries else []
   live listed = @on_item.filter(summary => is_active(summary) or summary.id == shown.summary.id)
 
   <tabs.Tabs
@@ -31,11 +33,11 @@ pub view BidderTabs(queue: List<QueriedItem>, shown: Review) {
   </tabs.Tabs>
 }
 
-pub view Totals(shown: Review, email: Text?) {
-  live unit = shown.item.unit
+pub view Totals(shown: Review, item: BillItem) {
+  live unit = item.unit
 
   <dl class="stats">
-    <Total label="In the bill" quantity={shown.item.quantity} unit={@unit}/>
+    <Total label="In the bill" quantity={item.quantity} unit={@unit}/>
     <Total label="Your total now" quantity={shown.working_total} unit={@unit}/>
     <Total label="Their total" quantity={shown.summary.total} unit={@unit}/>
     <div>
@@ -43,17 +45,38 @@ pub view Totals(shown: Review, email: Text?) {
       <dd><Change by={shown.summary.total - shown.working_total} unit={@unit}/></dd>
     </div>
   </dl>
+}
+
+// There's nothing to set these rows against until she files the report.
+pub view UnfiledReport(shown: Review, email: Text?, current: Int) {
+  live rows =
+    shown.findings.sorted_by(it => it.pair.position else 0).filter_map(it => it.pair.theirs)
+
+  <div class="row"><h1>{not_in_bill}</h1></div>
+  <div class="stack comparison">
+    <dl class="stats">
+      <Total label="Their total" quantity={shown.summary.total} unit={shown.summary.unit}/>
+    </dl>
+    <Sender shown={shown} email={email}/>
+    <WorkingTable label="Their working" rows={@rows} unit={shown.summary.unit} current={current}/>
+  </div>
+}
+
+pub view Sender(shown: Review, email: Text?) {
   <p class="sender">
     <strong><bdi>{shown.summary.bidder}</bdi></strong>
     if email is some(address) { " · " <bdi>{address}</bdi> }
     if shown.summary.is_bidder_disabled { " " <DisabledBadge/> }
   </p>
+  if shown.description is some(description) {
+    <p class="typed reported"><span class="muted">"Reported as missing: "</span> {description}</p>
+  }
   <p class="typed">
     if not shown.note.is_blank() { "“{shown.note}” " }
     <small class="muted">
       "Sent {locale.date_time(shown.summary.sent_at)}"
-      if shown.summary.challenged != shown.item.quantity {
-        ", when the bill had {with_unit(shown.summary.challenged, @unit)}"
+      if shown.description is none and shown.summary.challenged != shown.item?.quantity {
+        ", when the bill had {with_unit(shown.summary.challenged, shown.summary.unit)}"
       }
     </small>
   </p>

@@ -1,8 +1,9 @@
 // The list of queries down the side of the review screen, by item.
-import ../../share/measure { Unit }
 import ../../src/review { QueriedItem, QueryId, Summary }
 import ./figures { Change }
 import ./query_card { VerdictBadge }
+
+pub const not_in_bill = "Not in the bill"
 
 pub fn address_of(id: QueryId) -> Href { "/review/{id.bidder_id}/{id.number}" }
 
@@ -46,19 +47,22 @@ pub view Queue(queue: List<QueriedItem>, current: Summary? = none) {
 }
 
 view Groups(queue: List<QueriedItem>, shows_active: Bool, current: QueryId?) {
-  for queried in queue key queried.item.reference {
-    item = queried.item
+  for queried in queue key queried.item?.reference else "" {
     listed = queried.queries.filter(summary => is_active(summary) == shows_active)
     if listed.is_empty() { continue }
 
-    <h3><span class="reference">{item.reference}</span> " {item.description}"</h3>
+    if queried.item is some(item) {
+      <h3><span class="reference">{item.reference}</span> " {item.description}"</h3>
+    } else {
+      <h3><span class="reference">{not_in_bill}</span></h3>
+    }
     for summary in listed key "{summary.id.bidder_id} {summary.id.number}" {
-      <QueueLink summary={summary} unit={item.unit} is_current={current == summary.id}/>
+      <QueueLink summary={summary} is_current={current == summary.id}/>
     }
   }
 }
 
-view QueueLink(summary: Summary, unit: Unit, is_current: Bool) {
+view QueueLink(summary: Summary, is_current: Bool) {
   task stay_in_view {
     run while is_current
 
@@ -75,10 +79,11 @@ view QueueLink(summary: Summary, unit: Unit, is_current: Bool) {
     if is_set_aside(summary) {
       <DisabledBadge/>
     } else if is_undecided(summary) {
-      <Change by={summary.gap} unit={unit}/>
+      <Change by={summary.gap} unit={summary.unit}/>
     } else {
       <Outcome summary={summary}/>
     }
+    if summary.excerpt is some(excerpt) { " " <small class="excerpt">{excerpt}</small> }
   </a>
 }
 

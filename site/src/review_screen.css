@@ -3,7 +3,7 @@
 .review > :global(.queue) { overflow: auto }
 .workspace { display: flex; flex-direction: column; gap: 0.5rem; padding: 1rem 1.25rem 0 }
 .workspace > :global(*) { flex: none }
-.workspace > .comparison { flex: 1 0 auto; align-content: start; --gap: 0.5rem }
+.workspace > :global(.comparison) { flex: 1 0 auto; align-content: start; --gap: 0.5rem }
 
 @media screen and (width > 56rem) {
   .review {

@@ -12,7 +12,7 @@ import ./decision_bar { DecisionBar, DecisionDialog }
 import ./figures { working }
 import ./findings_table { FindingsTable }
 import ./layout { Shell }
-import ./review_heading { BidderTabs, ItemHeading, Totals }
+import ./review_heading { BidderTabs, ItemHeading, Sender, Totals, UnfiledReport }
 import ./review_keys { Shortcut, ShortcutsDialog, commands, following }
 import ./review_queue { Queue, active_in, address_of, is_undecided, is_waiting, to_decide_in }
 
@@ -92,8 +92,10 @@ view ReviewScreen(bidder_id: Text, number: Int) at "/review/{bidder_id}/{number}
   action undo(finding: Finding) {
     skip if running for finding
 
+    (some(item), some(line)) = (@shown.item, finding.pair.line) else return
+
     // allow(unchecked-edit): As above.
-    await Server.deciding.undo(@shown.item.reference, Seen.of(finding.pair.line else return))
+    await Server.deciding.undo(item.reference, Seen.of(line))
   }
 
   action reopen() {
@@ -109,7 +111,12 @@ view ReviewScreen(bidder_id: Text, number: Int) at "/review/{bidder_id}/{number}
 
   fn perform(shortcut: Shortcut) {
     summary = @shown.summary
-    finding = if is_waiting(summary) { @shown.findings.get(@rank) } else { none }
+    finding = if is_waiting(summary) and @shown.item is not none {
+      @shown.findings.get(@rank)
+    } else {
+      none
+    }
+
     match shortcut {
       :next_row => move_to(@rank + 1)
       :previous_row => move_to(@rank - 1)
@@ -120,12 +127,12 @@ view ReviewScreen(bidder_id: Text, number: Int) at "/review/{bidder_id}/{number}
       :reopen => if summary.unsent is not none { reopen() }
       :next_query => open(following(@active, summary.id).first())
       :previous_query => open(following(@active, summary.id).last())
-      :edit_rows => router.push("/items/{@shown.item.reference}")
+      :edit_rows => if @shown.item is some(item) { router.push("/items/{item.reference}") }
       :help => @shows_help = true
     }
   }
 
-  <title>"Review {@shown.item.reference}"</title>
+  <title>"Review {@shown.item?.reference else "a report"}"</title>
   <main
     class="review"
     tabindex="-1"
@@ -136,20 +143,25 @@ view ReviewScreen(bidder_id: Text, number: Int) at "/review/{bidder_id}/{number}
   >
     <Queue queue={@queue} current={@shown.summary}/>
     <div class="workspace">
-      <ItemHeading item={@shown.item}/>
-      <BidderTabs queue={@queue} shown={@shown}/>
-      <tabs.Panel id="bidders" class="stack comparison">
-        <Totals shown={@shown} email={@emails.get(bidder_id)}/>
-        <FindingsTable
-          findings={@shown.findings}
-          unit={@shown.item.unit}
-          current={@rank}
-          may_adopt={is_waiting(@shown.summary)}
-          on.select={@cursor = value}
-          on.adopt={adopt(value)}
-          on.undo={undo(value)}
-        />
-      </tabs.Panel>
+      if @shown.item is some(item) {
+        <ItemHeading item={item}/>
+        <BidderTabs queue={@queue} shown={@shown}/>
+        <tabs.Panel id="bidders" class="stack comparison">
+          <Totals shown={@shown} item={item}/>
+          <Sender shown={@shown} email={@emails.get(bidder_id)}/>
+          <FindingsTable
+            findings={@shown.findings}
+            unit={item.unit}
+            current={@rank}
+            may_adopt={is_waiting(@shown.summary)}
+            on.select={@cursor = value}
+            on.adopt={adopt(value)}
+            on.undo={undo(value)}
+          />
+        </tabs.Panel>
+      } else {
+        <UnfiledReport shown={@shown} email={@emails.get(bidder_id)} current={@rank}/>
+      }
       <DecisionBar
         summary={@shown.summary}
         on.decide={@proposed = value}

@@ -77,7 +77,9 @@ pub view DraftItemDialog(unit: Unit, on.close, on.saved: Text) {
   <dialog.Dialog aria-label="Draft a new item" on.close={on.close()}>
     <form on.submit={await save(form)}>
       <h2>"Draft a new item"</h2>
-      <p class="muted">"Only estimators see it until you publish, and then everyone reads your wording."</p>
+      <p class="muted">
+        "Only estimators see it until you publish, and then everyone reads your wording."
+      </p>
       <NewItemFields section="" unit={unit}/>
       <footer>
         <button type="button" on.click={on.close()}>"Cancel"</button>

@@ -1,0 +1,140 @@
+// Reports of missing items, until they're filed.
+import calls
+import tasks
+import test_tabs { css }
+import server/scenarios { TestClient, anonymous, becomes_true }
+import ../share/inputs { Description, MissingItem, Report, Working }
+import ../share/measure { Row, Unit, wall }
+import ./accepting { two_walls }
+import ./account { joined }
+import ./deciding { adopting, decide_on }
+import ./drafting { addenda_lines, issued_without_trays, run_of }
+import ./main { play }
+import ./preparing { drafted }
+import ./publishing { publication }
+import ./queries { raising, statuses }
+import ./review { set_disabled }
+import ./takeoff { entries_of }
+
+with scenarios
+
+pub fn reporting(
+  rows: [Row],
+  description: Description = "Trays missing",
+  unit: Unit = :m,
+) -> calls.ExportCall<()> {
+  working = Working { entries: entries_of(rows), note: "See the sections." }
+  Server.queries.report(Report { missing: MissingItem { description, unit }, working })
+}
+
+pub fn ashs_trays() -> List<Row> { [run_of("North wall", 10), run_of("South wall", 10)] }
+pub fn birchs_trays() -> List<Row> { [run_of("North wall", 10), run_of("Link", 3.5, count: 2)] }
+
+// Issues a bill with no cavity trays, which Ash and Birch both report. Returns Eve, Ash and Birch.
+pub fn reported() -> (TestClient, TestClient, TestClient) {
+  (eve, ash, birch) = (issued_without_trays(), joined("ash"), joined("birch"))
+  ash.send(reporting(ashs_trays(), description: "No cavity trays, says Ash Ltd"))
+  birch.send(reporting(birchs_trays()))
+  (eve, ash, birch)
+}
+
+test "reports are numbered with a bidder's other queries, and several can wait" {
+  play(() => {
+    (_, ash, birch) = reported()
+    ash.send(raising("F10.1", two_walls(north: 11)))
+    ash.send(reporting([wall("Plinth", 4, 1)], description: "No plinth", unit: :m2))
+    ash.send(Server.queries.withdraw(1))
+    expect ash.send(Server.queries.mine()).map(it => "{it.number} {it.description} {it.unit.name}")
+      == ["3 No plinth m2", "2 Brickwork m2", "1 No cavity trays, says Ash Ltd m"]
+    expect statuses(ash) == [:waiting, :waiting, :withdrawn] and statuses(birch) == [:waiting]
+  })
+}
+
+test "only a bidder can report, and only once the bill is issued" {
+  play(() => {
+    (eve, ash, sending) = (drafted(), joined("ash"), reporting(ashs_trays()))
+    expect ash.send(sending) fails e and e.kind is :not_found
+    expect eve.send(sending) fails e and e.kind is :forbidden
+    expect anonymous().send(sending) fails e and e.kind is :signed_out
+  })
+}
+
+test "a bidder can send fifty reports in all, even at once, and can then still query an item" {
+  set_time_limit(5m)
+  play(() => {
+    (_, ash, birch) = reported()
+    sending = reporting([run_of("Porch", 2)])
+    for number in 2..=49 {
+      ash.send(sending)
+      ash.send(Server.queries.withdraw(number))
+    }
+
+    expect tasks.map_index(3, _ => ash.post_call(sending).status()).sorted() == [200, 400, 400]
+    ash.send(Server.queries.withdraw(50))
+    expect ash.send(sending) fails e and e.message.contains("at most 50 reports")
+    ash.send(raising("F10.1", two_walls(north: 11)))
+    birch.send(sending)
+  })
+}
+
+test "reports and other queries share a bidder's 10,000 rows" {
+  set_time_limit(5m)
+  play(() => {
+    (_, ash) = (issued_without_trays(), joined("ash"))
+    runs = List.filled(301, run_of("Pier", 1))
+    expect ash.send(reporting(runs)) fails e and e.message.contains("at most 300 rows")
+    expect ash.send(reporting([])) fails e and e.message.starts_with("Show your working")
+    for _ in 0..33 { ash.send(reporting(runs[..300])) }
+    expect ash.send(raising("J42.2", runs[..101])) fails e and e.message.contains("10,000 rows")
+    ash.send(raising("J42.2", runs[..99]))
+    expect ash.send(reporting(runs[..2])) fails e and e.message.contains("10,000 rows")
+    ash.send(reporting(runs[..1]))
+  })
+}
+
+test "a report that isn't filed can be declined, but not adopted from or accepted" with test_tabs {
+  play(() => {
+    (eve, ash, _) = reported()
+    refusal = "File this report under a new item first."
+    expect eve.send(adopting(eve, "ash", 0)) fails e and e.message == refusal
+    expect decide_on(eve, "ash", :accepted) fails e and e.message == refusal
+    decide_on(eve, "ash", :declined, note: "Measured elsewhere")
+    expect eve.open_tab("/publish").texts(css(".replies a")) == ["Not in the bill · ash"]
+    eve.send(publication(eve))
+
+    tab = ash.open_tab("/queries")
+    expect tab.texts(css("article .badge")) == ["Declined"] and addenda_lines().is_empty()
+    expect tab.texts(css("article p"))
+      == ["No cavity trays, says Ash Ltd", "You measured 20.00 m.", "Measured elsewhere"]
+  })
+}
+
+test "reports come first in the queue, as they were sent, unless their bidder is disabled"
+    with test_tabs {
+  play(() => {
+    (eve, ash, birch) = (issued_without_trays(), joined("ash"), joined("birch"))
+    ash.send(raising("F10.1", two_walls(north: 11)))
+    birch.send(reporting(birchs_trays().reversed()))
+    ash.send(reporting(ashs_trays(), description: "No trays"))
+    tab = eve.open_tab("/review")
+    expect tab.texts(css(".queue :is(h2, h3, a)")) == [
+      "3 to decide",
+      "Not in the bill",
+      "birch +17.00 m Trays missing",
+      "ash +20.00 m No trays",
+      "F10.1 Brickwork",
+      "ash +3.00 m²",
+    ]
+    expect tab.texts(css(".reported")) == ["Reported as missing: Trays missing"]
+    expect tab.has_text(css(".comparison"), "“See the sections.”")
+    expect tab.texts(css("td")).chunks(4).map(cells => cells.join(" | "))
+      == ["Link | A-201 | 2 × 3.50 | 7.00", "North wall | A-201 | 1 × 10.00 | 10.00"]
+    tab.press("j")
+    expect tab.has_text(css("tr[aria-current]"), "North wall")
+
+    set_disabled(eve, "birch", true)
+    expect becomes_true(3s, () => tab.is_visible("2 to decide"))
+    expect tab.texts(css("nav .badge")) == ["2"]
+    expect tab.texts(css("details a")) == ["birch Disabled bidder Trays missing"]
+  })
+}

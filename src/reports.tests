@@ -1,14 +1,14 @@
 // Reports of missing items, until they're filed.
 import calls
 import tasks
-import test_tabs { css }
-import server/scenarios { TestClient, anonymous, becomes_true }
+import test_tabs { BrowserTab, css, open_tab }
+import server/scenarios { TestClient, anonymous, becomes_true, wait }
 import ../share/inputs { Description, MissingItem, Report, Working }
 import ../share/measure { Row, Unit, wall }
 import ./accepting { two_walls }
 import ./account { joined }
 import ./deciding { adopting, decide_on }
-import ./drafting { addenda_lines, issued_without_trays, run_of }
+import ./drafting { addenda_lines, issued_without_trays, run_of, type_runs }
 import ./main { play }
 import ./preparing { drafted }
 import ./publishing { publication }
@@ -136,5 +136,85 @@ test "reports come first in the queue, as they were sent, unless their bidder is
     expect becomes_true(3s, () => tab.is_visible("2 to decide"))
     expect tab.texts(css("nav .badge")) == ["2"]
     expect tab.texts(css("details a")) == ["birch Disabled bidder Trays missing"]
+  })
+}
+
+// ## The bidder's form
+
+fn begin_report(bidder: TestClient, rows: [Row]) -> BrowserTab {
+  tab = bidder.open_tab("/")
+  tab.click("Report a missing item")
+  tab.type("What's missing", "Trays missing")
+  tab.type("Measured in", "m")
+  type_runs(tab, rows)
+  tab
+}
+
+test "a bidder reports from the bill once, whatever the network does, and withdraws it"
+    with test_tabs {
+  play(() => {
+    (_, birch) = (issued_without_trays(), joined("birch"))
+    tab = begin_report(birch, birchs_trays())
+    tab.type("Note for the estimator (optional)", "See the sections.")
+    expect tab.texts(css("output")) == ["Total 17.00 m"]
+    tab.set_network(each(:ok, :lost_reply(1)))
+    tab.click("Send the report")
+    wait(45s)
+    expect tab.texts(css("article :is(h3, p, .badge)"))
+      == ["Missing item", "Waiting", "Trays missing", "You measured 17.00 m."]
+    expect birch.send(Server.queries.mine()).map(it => (it.rows, it.note))
+      == [(birchs_trays(), Text("See the sections."))]
+
+    tab.click("Withdraw query 1")
+    tab.click("Withdraw")
+    expect statuses(birch) == [:withdrawn]
+    tab.visit("/report")
+    expect tab.value("What's missing") == "" and tab.value("Location 1") == ""
+  })
+}
+
+table Mistake    | refusal: Str {
+  blank          | "Describe it in up to 500 characters."
+  too_long       | "Describe it in up to 500 characters."
+  two_dimensions | "Row 1 (North wall) needs one dimension, as this item is in m."
+  nothing_left   | "Your rows have to come to more than zero."
+  too_late       | "The deadline for queries has passed."
+}
+
+test "a report that's refused says why, and the form keeps what was typed" with test_tabs {
+  set_time_limit(5m)
+  play(() => {
+    (_, ash, mistake) = (issued_without_trays(), joined("ash"), each(Mistake.all))
+    wait(167h + 59m)
+    north = run_of("North wall", 10)
+    tab = begin_report(ash, [north])
+    match mistake {
+      :blank => tab.type("What's missing", " ")
+      :too_long => tab.type("What's missing", "x".repeat(501))
+      :two_dimensions => tab.type("Depth 1", "3")
+      :nothing_left => type_runs(tab, [north, Row { ..north, is_deduction: true }])
+      :too_late => wait(2m)
+    }
+
+    fields = ["What's missing", "Measured in", "Location 1", "Length 1", "Depth 1"]
+    typed = fields.map(field => tab.value(field))
+    tab.click("Send the report")
+    expect tab.has_text(css("form"), mistake.refusal) and statuses(ash).is_empty()
+    expect fields.map(field => tab.value(field)) == typed and typed[2] == "North wall"
+  })
+}
+
+test "a visitor is asked to sign in first, and the bill offers no report after the deadline"
+    with test_tabs {
+  play(() => {
+    desk = issued_without_trays().open_tab("/")
+    expect not desk.is_visible("Report a missing item")
+    desk.close()
+    tab = open_tab("/", browser: "visitor")
+    tab.click("Report a missing item")
+    expect tab.is_visible("Password") and not tab.is_visible("Send the report")
+    tab.close()
+    wait(169h)
+    expect not open_tab("/", browser: "visitor").is_visible("Report a missing item")
   })
 }

@@ -10,6 +10,7 @@ import ./item_screen
 import ./people_screen
 import ./publish_screen
 import ./queries_screen
+import ./report_screen
 import ./reset_screens
 import ./review_screen
 import ./sign_in { SignInForm }

@@ -31,7 +31,11 @@ view BillScreen() at "/" in Shell {
           <h1>{tender.details.title}</h1>
           <p>"Bill of quantities for {tender.details.client}"</p>
         </hgroup>
-        if @is_estimator { <EstimatorButtons tender={tender}/> }
+        if @is_estimator {
+          <EstimatorButtons tender={tender}/>
+        } else if @takes_queries {
+          <a class="button" href="/report"><Icon name={icons.plus}/>"Report a missing item"</a>
+        }
         if tender.issued_at is not none {
           <a class="button" href="/bill.csv" rel="external">
             <Icon name={icons.download}/>"Download CSV"

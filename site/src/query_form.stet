@@ -31,7 +31,7 @@ pub view ItemQueries(item: BillItem, takes_queries: Bool) {
 }
 
 // A bidder who is revising a query starts from its rows.
-fn start_from(edit working: Draft<Working>, rows: [Row]) {
+pub fn start_from(edit working: Draft<Working>, rows: [Row]) {
   for id, row in rows { working.entries.push(Draft.of(Entry { id, row })) }
   if rows.is_empty() { working.entries.add().id.set(0) }
 }

@@ -75,6 +75,7 @@ pub view DraftItemDialog(unit: Unit, on.close, on.saved: Text) {
   }
 
   <dialog.Dialog aria-label="Draft a new item" on.close={on.close()}>
+    // allow(unchecked-edit): This only adds a draft, and the unit is a suggestion.
     <form on.submit={await save(form)}>
       <h2>"Draft a new item"</h2>
       <p class="muted">
@@ -156,6 +157,6 @@ pub view EditItemDialog(item: BillItem, is_issued: Bool, on.close) {
   </dialog.Dialog>
 }
 
-view UnitOptions() {
+pub view UnitOptions() {
   for unit in Unit.all { <option value={unit.name}>{unit.symbol}</option> }
 }

@@ -1,0 +1,1 @@
+.unit-choice { max-width: 10rem }

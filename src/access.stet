@@ -69,6 +69,11 @@ pub fn item_to_manage(db: State, staff: Staff, reference: Str) -> Item {
 
 pub fn is_draft(db: State, _: Staff, reference: Str) -> Bool { db.drafts.has(reference) }
 
+// Whether it's a draft, or an item that an addendum added.
+pub fn is_new_item(db: State, staff: Staff, reference: Str) -> Bool {
+  is_draft(db, staff, reference) or db.items.get(reference)?.added_by is not none
+}
+
 // Returns the wording of a new item that she hasn't published.
 pub fn draft(db: State, staff: Staff, reference: Str) -> ItemDetails {
   if db.items.has(reference) {
@@ -149,7 +154,7 @@ pub fn measurements(db: State, staff: Staff, reference: Str) -> Takeoff {
   open_as_estimator(staff, stored)
 }
 
-// Her rows that a query is set against. A report has none.
+// Her rows that a query is set against. A report has none until it's filed.
 pub fn measurements_for(db: State, staff: Staff, key: QueryKey, sent: Query) -> Takeoff {
   reference = db.reference_of(key, sent) else return Takeoff {}
   measurements(db, staff, reference)
@@ -162,14 +167,19 @@ pub fn query_to_review(db: State, staff: Staff, key: QueryKey) -> Query {
 }
 
 // Anyone can join and add to these, so all their rows may not fit in one request's memory. Read
-// them one at a time. They're in the order that their bidders joined.
-pub fn queries_on(db: State, _: Staff, reference: Str) -> List<QueryKey> {
-  db.queries.all_with_key(it => it.item, reference).keys()
+// them one at a time. They include filed reports, and are in the order that their bidders joined.
+pub fn queries_on(db: State, staff: Staff, reference: Str) -> List<QueryKey> {
+  raised = db.queries.all_with_key(it => it.item, reference).keys()
+  (raised + reports_under(db, staff, reference)).sorted()
+}
+
+pub fn reports_under(db: State, _: Staff, reference: Str) -> List<QueryKey> {
+  db.filings.all_with_key(it => it.item, reference).keys()
 }
 
 // The oldest comes first. Read these one at a time too.
 pub fn unfiled_reports(db: State, _: Staff) -> List<QueryKey> {
-  db.queries.all_by(it => it.reported_at).keys()
+  db.queries.all_by(it => it.reported_at).keys().filter(key => not db.filings.has(key))
 }
 
 pub fn is_disabled(db: State, _: Staff, bidder_id: Str) -> Bool { db.disabled.has(bidder_id) }

@@ -1,6 +1,7 @@
 import server/access_test { Customer }
 import server/scenarios
 import ../share/inputs { Working }
+import ../share/measure { Row, wall }
 import ./account { joined, signed_in }
 import ./main { play }
 import ./measuring { issued }
@@ -32,6 +33,7 @@ fn play_once_issued(scene: fn()) {
 const only_for_estimators: List<Text> = [
   "/_calls/deciding/*",
   "/_calls/drafting/*",
+  "/_calls/filing/*",
   "/_calls/importing/*",
   "/_calls/measuring/*",
   "/_calls/people/*",
@@ -57,6 +59,8 @@ fn set_up_users(name: Str) -> Customer {
   working = Working { entries: entries_of(their_rows()), note: "From {name}" }
   bidder.send(Server.queries.raise("F1", working))
   bidder.send(reporting(ashs_trays(), description: "No trays, says {name}"))
+  bidder.send(reporting(their_rows(), unit: :m2))
+  bidder.send(reporting([Row { ..wall("Footing", 4, 1), width: 0.6 }], unit: :m3))
   Customer {
     people: [bidder],
     staff: [copy admin, copy clerk],  // They may see every bidder's queries.

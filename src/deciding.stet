@@ -12,7 +12,7 @@ import ./review { QueryId }
 import ./state { Decision, Query, State, Verdict, office }
 import ./takeoff { Line }
 
-fn waiting_query(db: State, staff: Staff, id: QueryId) -> Query {
+pub fn waiting_query(db: State, staff: Staff, id: QueryId) -> Query {
   sent = access.query_to_review(db, staff, id.to_key())
   match sent.status {
     :waiting => sent

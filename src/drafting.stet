@@ -7,6 +7,7 @@ import ../share/inputs { ItemDetails, Reference }
 import ../share/measure { Quantity }
 import ./access
 import ./bill { BillItem }
+import ./filing
 import ./state { DraftItem, Item, State, office }
 
 // A draft, or an item that an addendum has added. `total` is what her rows come to now.
@@ -18,10 +19,8 @@ fn with_total(db: State, staff: Staff, item: BillItem) -> NewItem {
 
 // These are in order of reference.
 export query new_items(staff: Staff, db: State) -> List<NewItem> {
-  items = access.items_to_manage(db, staff).filter(((reference, item)) => {
-    item.added_by is not none or access.is_draft(db, staff, reference)
-  })
-
+  items = access.items_to_manage(db, staff)
+    .filter(((reference, _)) => access.is_new_item(db, staff, reference))
   bill.in_order(items).map(item => with_total(db, staff, item))
 }
 
@@ -64,6 +63,7 @@ export mutation reword(
 
 fn is_in_use(db: State, staff: Staff, reference: Str) -> Bool {
   not access.measurements(db, staff, reference).lines.is_empty()
+    or not access.reports_under(db, staff, reference).is_empty()
 }
 
 export mutation discard(staff: Staff, edit db: State, seen: Seen<NewItem>) {
@@ -71,6 +71,7 @@ export mutation discard(staff: Staff, edit db: State, seen: Seen<NewItem>) {
 
   reference = seen.value.item.reference
   seen.check_unchanged(one(staff, db, reference))
+  for key in access.reports_under(db, staff, reference) { filing.take_out(edit db, staff, key) }
   db.drafts.remove(reference)
   db.takeoffs.remove(reference)
 }

@@ -20,12 +20,13 @@ fn outcome<T, E>(ask: fn() -> T fails E) -> Outcome<T, E> {
   :replied(ask() catch refusal { return :refused(refusal) })
 }
 
-// Swaps in any other measurements, drafts and unsent decisions.
+// Swaps in any other measurements, drafts, filings and unsent decisions.
 fn with_work_of(db: State, other: State) -> State {
   var changed = copy db
   changed.takeoffs = copy other.takeoffs
   changed.decisions = copy other.decisions
   changed.drafts = copy other.drafts
+  changed.filings = copy other.filings
   changed
 }
 

@@ -9,6 +9,7 @@ import ./account { joined, mailed_code, signed_in }
 import ./bill
 import ./deciding { adopting, decide_on }
 import ./drafting { NewItem }
+import ./filing
 import ./importing
 import ./main { play }
 import ./measuring { her_rows, issued, remeasure }
@@ -41,6 +42,8 @@ fn probe(outsiders: [TestClient], asked: QueryId = QueryId { bidder_id: "nobody"
       outsider.post_call(Server.drafting.add("F3", brickwork)),
       outsider.post_call(Server.drafting.reword("F3", Edit.of(brickwork, brickwork))),
       outsider.post_call(Server.drafting.discard(Seen.of(NewItem { item: drafts[2], total: 0 }))),
+      outsider.post_call(Server.filing.file(asked, "F3")),
+      outsider.post_call(Server.filing.unfile(asked)),
       outsider.post_call(Server.importing.add_items("F2,Masonry,Brickwork,m2")),
       outsider.post_call(Server.measuring.save("F1", Edit.of(rows, rows))),
       outsider.post_call(Server.preparing.edit_tender(Edit.of(details, details))),

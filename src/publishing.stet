@@ -221,20 +221,19 @@ fn send_reply(edit db: State, staff: Staff, reply: PendingReply, now: Moment) {
   sent = access.query_to_review(db, staff, key)
   if sent.status is not :waiting { panic("only a waiting query has a pending reply") }
 
-  accepted_on = if reply.decision.verdict is :accepted { reply.reference } else { none }
-  addendum = if accepted_on is some(reference) {
-    latest_addendum_since(db, reference, sent)
-  } else {
-    none
+  var answer = Answer { decision: reply.decision, addendum: none, sent_at: now }
+  if reply.decision.verdict is :accepted and reply.reference is some(reference) {
+    answer.addendum = addendum_to_name(db, reference, sent)
+    if sent.subject is :missing(_) { answer.filed_under = reference }
   }
 
-  answer = Answer { decision: reply.decision, addendum, sent_at: now }
   db.queries.put(key, Private(key.0, Query { ..sent, status: :answered(answer) }))
 }
 
-// Returns none if no addendum has corrected the query's item since it was sent.
-fn latest_addendum_since(db: State, reference: Str, sent: Query) -> Int? {
+// Returns the item's latest addendum. Except for a report, that's none if it came before the query.
+fn addendum_to_name(db: State, reference: Str, sent: Query) -> Int? {
   (number, correction) = try access.corrections_of(db, reference).max_by(it => it.0)
+  if sent.subject is :missing(_) { return number }
   addendum = db.addenda.get(number) else panic("a correction is saved with its addendum")
 
   // Two changes can be saved at the same time, so that only decides if the figures can't.

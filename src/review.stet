@@ -182,20 +182,18 @@ const max_rivals = 30
 
 fn rivals_of(db: State, staff: Staff, id: QueryId, reference: Str) -> List<Rival> {
   measured = access.measurements(db, staff, reference)
-  var rivals = List<Rival>()
+  var rivals = Map<Text, Rival>()  // by id, since a bidder may have reports here as well as a query
   for key in access.queries_on(db, staff, reference) {
-    if rivals.size == max_rivals { break }
+    if rivals.size == max_rivals and not rivals.has(key.0) { break }
     if key.0 == id.bidder_id or access.is_disabled(db, staff, key.0) { continue }
     other = access.query_to_review(db, staff, key)
     if other.status is not :waiting { continue }
-    rivals.push(Rival(account.name_of(db, key.0), comparison.unranked(measured, other.rows)))
+    edit rival =
+      rivals.get_or_insert(key.0, Rival { name: account.name_of(db, key.0), proposals: Set() })
+    for pair in comparison.unranked(measured, other.rows) { rival.proposals.add(pair.proposal()) }
   }
 
-  rivals
-}
-
-fn Rival.new(name: Str, pairs: [Pair]) -> Rival {
-  Rival { name, proposals: Set.of(pairs.map(pair => pair.proposal())) }
+  rivals.values()
 }
 
 fn Finding.new(pair: Pair, pairs: [Pair], rivals: [Rival]) -> Finding {

@@ -136,7 +136,11 @@ test "bidders who find the same window second each other, before and after it's 
 
 fn findings_of(measured: Takeoff, theirs: [Row], rivals_rows: [Row]) -> List<Finding> {
   pairs = comparison.ranked(measured, theirs)
-  rival = Rival("birch", comparison.ranked(measured, rivals_rows))
+  rival = Rival {
+    name: "birch",
+    proposals: Set.of(comparison.ranked(measured, rivals_rows).map(it => it.proposal())),
+  }
+
   pairs.map(pair => Finding(pair, pairs, [rival]))
 }
 

@@ -9,6 +9,7 @@ import ./bill
 import ./deciding
 import ./download
 import ./drafting
+import ./filing
 import ./importing
 import ./measuring
 import ./people
@@ -35,6 +36,7 @@ pub fn add(edit router: backend.Router) {
   deciding.add_routes(edit router)
   download.add_route(edit router)
   drafting.add_routes(edit router)
+  filing.add_routes(edit router)
   importing.add_routes(edit router)
   measuring.add_routes(edit router)
   people.add_routes(edit router)

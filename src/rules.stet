@@ -25,6 +25,7 @@ fn leaves_tender_alone(before: State, after: State) -> Bool {
     decisions,
     disabled: _,
     drafts,
+    filings,
   } = after
 
   tender == before.tender
@@ -34,6 +35,7 @@ fn leaves_tender_alone(before: State, after: State) -> Bool {
     and is_unchanged(before.takeoffs, takeoffs)
     and is_unchanged(before.decisions, decisions)
     and is_unchanged(before.drafts, drafts)
+    and is_unchanged(before.filings, filings)
 }
 
 fn keeps_originals(before: State, after: State) -> Bool {
@@ -66,6 +68,30 @@ fn keeps_drafts_apart(before: State, after: State) -> Bool {
     })
 }
 
+// A published item never changes its unit or leaves, but a draft may.
+fn files_fittingly(before: State, after: State) -> Bool {
+  after.filings.all_changes(before.filings, (key, _, _) => is_filed_fittingly(after, key))
+    and after.drafts.all_changes(before.drafts, (reference, _, _) => {
+      after.filings
+        .all_with_key(it => it.item, reference)
+        .keys()
+        .all(key => is_filed_fittingly(after, key))
+    })
+}
+
+fn is_filed_fittingly(db: State, key: QueryKey) -> Bool {
+  Filing { reference } = db.filings.get(key) else return true
+  :missing(missing) = subject_of(db.queries.get(key) else return false) else return false
+  if db.drafts.get(reference) is some(draft) { return contents(draft).details.unit == missing.unit }
+  db.items.get(reference) is some(item)
+    and item.added_by is not none
+    and item.details.unit == missing.unit
+}
+
+fn subject_of(stored: Private<Query>) -> Subject {
+  stored.read(private_rows.read_as(stored.owner))?.subject else panic("that's its owner's reader")
+}
+
 fn raises_fairly(before: State, after: State, tx: Tx) -> Bool {
   // The sample job's queries come in the change that starts its tender.
   is_sample = before.tender is none and tx.role >= Role.estimator.rank()
@@ -93,13 +119,9 @@ fn row_count(stored: Private<Query>) -> Int {
 fn stays_within_reports(before: State, after: State) -> Bool {
   after.queries.all_changes(before.queries, (key, old_row, _) => {
     if old_row is not none { return true }
-    after.queries.all().under(key.0).values().count(stored => is_report(stored))
+    after.queries.all().under(key.0).values().count(stored => subject_of(stored) is :missing(_))
       <= max_reports_from_bidder
   })
-}
-
-fn is_report(stored: Private<Query>) -> Bool {
-  stored.read(private_rows.read_as(stored.owner))?.subject is some(:missing(_))
 }
 
 fn keeps_queries(before: State, after: State) -> Bool {

@@ -39,8 +39,9 @@ pub data Decision { verdict: Verdict, note: Note } where verdict is :accepted or
 pub Decision is Json  // The whole of it is shown to the estimator, and in the end to its bidder.
 
 // An accepted query's `addendum` is the latest to have corrected its item since it was sent, if
-// any.
-pub data Answer { decision: Decision, addendum: Int?, sent_at: Moment }
+// any. An accepted report has the reference that it was `filed_under`, and the latest addendum to
+// have added or corrected that item.
+pub data Answer { decision: Decision, addendum: Int?, sent_at: Moment, filed_under: Text? = none }
 
 pub type Rows = List<Row> where it.size >= 1
 pub type Status = waiting | withdrawn | answered(Answer)
@@ -109,6 +110,14 @@ pub QueryIndexes is store.Indexes<QueryKey, Private<Query>> {
   }
 }
 
+// The new item that she has filed a report under.
+pub data Filing { reference: Text }
+pub data FilingIndexes { item: store.Index<Text> }
+
+pub FilingIndexes is store.Indexes<QueryKey, Filing> {
+  fn add_keys(edit self, _key: QueryKey, filing: Filing) { @item.add(filing.reference) }
+}
+
 // These two are public. They have no room for a name or for any wording, so they can't tell who
 // asked.
 pub data Addendum { published_at: Moment }
@@ -135,6 +144,9 @@ pub type State {
 
   // These are by reference, and their rows are in `takeoffs`.
   pub drafts: store.Table<Text, Private<DraftItem>> = store.Table(),
+
+  // These are apart from the reports, so that filing one changes nothing that its bidder can read.
+  pub filings: store.Table<QueryKey, Filing, store.InMemory, FilingIndexes> = store.Table(),
 }
 
 pub State is store.Tables
@@ -145,18 +157,24 @@ pub fn State.takes_queries(self, now: Moment) -> Bool {
   @is_issued() and @tender is some(tender) and now < tender.details.queries_close
 }
 
-// The reference of the item that a query is reviewed against. A report has none.
-pub fn State.reference_of(self, _key: QueryKey, sent: Query) -> Text? {
+// The reference of the item that a query is reviewed against. A report has none until it's filed.
+pub fn State.reference_of(self, key: QueryKey, sent: Query) -> Text? {
   match sent.subject {
     :item(reference) => reference
-    :missing(_) => none
+    :missing(_) => @filings.get(key)?.reference
   }
 }
 
-// Whether the two are the same in all but the estimator's measurements, drafts and unsent
+// Whether the two are the same in all but the estimator's measurements, drafts, filings and unsent
 // decisions, which privacy.stet proves that nobody else can notice.
 pub spec fn State.differs_only_privately(self, other: State) -> Bool {
-  identical(self, State { ..other, takeoffs: @takeoffs, decisions: @decisions, drafts: @drafts })
+  identical(self, State {
+    ..other,
+    takeoffs: @takeoffs,
+    decisions: @decisions,
+    drafts: @drafts,
+    filings: @filings,
+  })
 }
 
 pub const database = saved_state.Database<State>.new()
@@ -272,5 +290,10 @@ pub State is saved_state.Stored {
     kept_apart =
       checks.keeps_rule("no draft has an item's reference", keeps_drafts_apart(before, after))
     proved require kept_apart
+
+    checks.guard_rule(
+      "a report is only filed under a new item of its unit",
+      files_fittingly(before, after),
+    )
   }
 }

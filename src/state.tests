@@ -195,6 +195,34 @@ test "a bidder has at most fifty reports, besides their other queries" {
   expect is_allowed("ash", db => put_query(edit db, 52), before: before)
 }
 
+fn file_under(edit db: State, reference: Str, number: Int = 2) {
+  db.filings.put(("ash", number), Filing { reference })
+}
+
+test "only an estimator files a report, and only under a new item of its unit" {
+  rule = "a report is only filed under a new item of its unit"
+  in_metres = Private(office, DraftItem { details: ItemDetails { ..walls, unit: :m } })
+  var before = issued()
+  put_report(edit before, 2)
+  add_item(edit before, porch)
+  put_draft(edit before, reference: "F3")
+  before.drafts.put("F4", in_metres)
+  for reference in ["F2", "F3"] {
+    expect is_allowed("eve", db => file_under(edit db, reference), before: before)
+    expect not is_allowed("ash", db => file_under(edit db, reference), before: before)
+    expect broken_rule("eve", db => file_under(edit db, reference, number: 1), before: before)
+      == rule
+  }
+
+  for reference in ["F1", "F4", "F9"] {
+    expect broken_rule("eve", db => file_under(edit db, reference), before: before) == rule
+  }
+
+  file_under(edit before, "F3")
+  expect broken_rule("eve", db => db.drafts.remove("F3"), before: before) == rule
+  expect broken_rule("eve", db => db.drafts.put("F3", in_metres), before: before) == rule
+}
+
 test "a query keeps its working, and is closed only once" {
   expect is_allowed("ash", db => put_query(edit db, 1, :withdrawn))
   expect not is_allowed(each("birch", "eve"), db => put_query(edit db, 1, :withdrawn))

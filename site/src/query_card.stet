@@ -72,7 +72,11 @@ view Reply(answer: Answer) {
     <small class="muted">"The estimator replied on {locale.date_time(answer.sent_at)}"</small>
     if answer.addendum is some(number) {
       <p>
-        "The quantity was corrected in "
+        if answer.filed_under is some(reference) {
+          "This is now item " <a href="/items/{reference}">{reference}</a> " in the bill. See "
+        } else {
+          "The quantity was corrected in "
+        }
         <a href="/addenda#addendum-{number}">"Addendum {number}"</a> "."
       </p>
     } else if answer.decision.verdict is :accepted {

@@ -1,17 +1,20 @@
-import test_tabs { css }
-import server/scenarios { TestClient, anonymous, kill, start }
+import test_tabs { css, role }
+import server/scenarios { TestClient, anonymous, kill, start, wait }
 import ../share/inputs { ItemDetails }
 import ./accepting { two_walls }
 import ./account { joined }
 import ./deciding { adopting_at, decide_on, undoing_at }
 import ./download { downloaded }
-import ./drafting { addenda_lines, discarding, draft_trays, rewording, run_of, tray_rows, trays }
+import ./drafting {
+  addenda_lines, discarding, draft_trays, rewording, run_of, tray_rows, trays, type_trays,
+}
 import ./main { play }
 import ./measuring { quantities, remeasure }
 import ./publishing { publication }
 import ./queries { raising, statuses }
 import ./reports { ashs_trays, birchs_trays, reported, reporting }
 import ./review { differences, review_of }
+import ./review_page { press, totals }
 
 with scenarios
 
@@ -235,5 +238,70 @@ test "filed reports use up none of their bidder's twenty queries on the item" {
     }
 
     expect ash.send(raising("F30.1", ashs_trays())) fails e and e.message.contains("20 times")
+  })
+}
+
+// ## Through the page
+
+test "she drafts an item from a report, files both, adopts and accepts, all from the keyboard"
+    with test_tabs {
+  play(() => {
+    (eve, _, _) = reported()
+    tab = eve.open_tab("/review")
+    expect tab.texts(css(".queue :is(h2, h3)")) == ["2 to decide", "Not in the bill"]
+    press(tab, "a y")
+    expect tab.has_text(css(".toast"), "File this report") and not tab.is_visible("Accept")
+
+    press(tab, "f enter")
+    fields = ["Reference", "Section", "What's measured", "Measured in"]
+    expect fields.map(field => tab.value(field)) == ["", "", "", "m"]
+      and tab.is_focused("Reference")
+    type_trays(tab)
+    tab.press_in("Section", "enter")
+    expect tab.texts(css("h1")) == ["F30.1 Cavity trays"] and tab.is_visible("Draft")
+    expect tab.texts(css(".reported")) == ["Reported as missing: No cavity trays, says Ash Ltd"]
+
+    press(tab, "n f enter n")
+    expect tab.texts(role(:tab)) == ["ash · 20.00", "birch · 17.00"]
+    expect tab.texts(css(".cause")) == ["You never measured this", "You never measured this"]
+    expect tab.texts(css(".effect")) == ["+10.00 m", "+10.00 m"]
+    expect tab.texts(css("#finding-0 .seconded")) == ["Also found by birch"]
+    press(tab, "a j a y")
+    expect tab.has_text(css("dialog"), "Your draft of F30.1 comes to 20.00 m")
+    press(tab, "enter")
+
+    expect tab.texts(css(".effect")) == ["−10.00 m", "+10.00 m", "+7.00 m"]
+    expect tab.has_text(css("#finding-1"), "Adopted")
+    press(tab, "j j a")
+    expect totals(tab) == "0.00 m | 27.00 m | 17.00 m | −10.00 m"
+    wait(1s)
+    press(tab, "y enter")
+    expect queue_lines(eve) == ["F30.1: ash accepted, birch accepted"]
+  })
+}
+
+test "the keys move a report to another item of its unit, unfile it and decline it" with test_tabs {
+  play(() => {
+    (eve, _, _) = reported()
+    accept_ash(eve, ["ash"])
+    for reference in ["F30.3", "F30.4"] { eve.send(Server.drafting.add(reference, trays)) }
+    eve.send(Server.drafting.add("F30.2", ItemDetails { ..trays, unit: :m2 }))
+    tab = eve.open_tab("/review")
+    press(tab, "n f")
+    expect tab.texts(role(:option))
+      == ["F30.3 Cavity trays Draft", "F30.4 Cavity trays Draft", "Draft a new item…"]
+    press(tab, "down enter")
+    expect queue_lines(eve)[1] == "F30.4: ash undecided"
+
+    wait(1s)
+    press(tab, "f")
+    tab.type("New item", "30.3")
+    press(tab, "enter e")
+    expect tab.address() == "/drafts/F30.3"
+    tab.back()
+    press(tab, "x d")
+    tab.type(css("dialog input"), "Measured elsewhere")
+    press(tab, "enter")
+    expect queue_lines(eve) == ["unfiled: ash declined, birch undecided"]
   })
 }

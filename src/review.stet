@@ -120,6 +120,7 @@ pub spec fn Finding.warns_of_change(self) -> Bool {
 pub data Review {
   summary: Summary,
   item: BillItem?,
+  is_draft: Bool,
   description: Text?,
   note: Text,
   working_total: Quantity,
@@ -167,6 +168,7 @@ export query one(staff: Staff, db: State, id: QueryId) -> Review {
   Review {
     summary: summarize(db, staff, id.to_key(), sent, item),
     item,
+    is_draft: item is some(it) and access.is_draft(db, staff, it.reference),
     description: sent.missing()?.description,
     note: sent.note,
     working_total: measured.working_total(),

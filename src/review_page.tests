@@ -16,7 +16,7 @@ import ./sample
 with scenarios, test_tabs
 
 // The quantity in the bill, her total, the bidder's total and the gap that's left.
-fn totals(tab: BrowserTab) -> Text { tab.texts(css("dd")).join(" | ").replace(" m²", "") }
+pub fn totals(tab: BrowserTab) -> Text { tab.texts(css("dd")).join(" | ").replace(" m²", "") }
 
 test "the first query opens with both sets of rows, and the largest difference on top" {
   play(() => {
@@ -222,7 +222,7 @@ test "the sample's bidders have no address" {
   })
 }
 
-fn press(tab: BrowserTab, keys: Str) {
+pub fn press(tab: BrowserTab, keys: Str) {
   for key in keys.words() { tab.press(key) }
 }
 

@@ -2,14 +2,14 @@
 import widgets/dialog
 import widgets/shortcuts { KeyCaps }
 import ../../src/deciding
-import ../../src/review { Review, Summary }
+import ../../src/review { Review }
 import ../../src/state { Decision, Verdict }
 import ./figures { with_unit }
 import ./query_card { VerdictBadge }
 
-pub view DecisionBar(summary: Summary, on.decide: Verdict, on.reopen, on.help) {
+pub view DecisionBar(shown: Review, on.decide: Verdict, on.reopen, on.file, on.unfile, on.help) {
   <div class="row decision-bar">
-    match (summary.status, summary.unsent) {
+    match (shown.summary.status, shown.summary.unsent) {
       (:withdrawn, _) => <p>"The bidder has withdrawn this query."</p>
       (:answered(answer), _) => <Decided
         decision={answer.decision}
@@ -17,7 +17,8 @@ pub view DecisionBar(summary: Summary, on.decide: Verdict, on.reopen, on.help) {
       />
       (:waiting, some(decision)) => {
         <Decided decision={decision} progress="The reply goes out when you publish."/>
-        <button class="end" aria-label="Reopen" on.click={on.reopen()}>
+        <FilingButtons shown={shown} on.file={on.file()} on.unfile={on.unfile()}/>
+        <button aria-label="Reopen" on.click={on.reopen()}>
           "Reopen" <KeyCaps keys="r"/>
         </button>
       }
@@ -29,15 +30,31 @@ pub view DecisionBar(summary: Summary, on.decide: Verdict, on.reopen, on.help) {
           <KeyCaps keys="n"/><span>"next query"</span>
           <KeyCaps keys="?"/><span>"more"</span>
         </button>
-        <button class="end" aria-label="Decline" on.click={on.decide(:declined)}>
+        <FilingButtons shown={shown} on.file={on.file()} on.unfile={on.unfile()}/>
+        <button aria-label="Decline" on.click={on.decide(:declined)}>
           "Decline" <KeyCaps keys="d"/>
         </button>
-        <button class="primary" aria-label="Accept" on.click={on.decide(:accepted)}>
-          "Accept" <KeyCaps keys="y"/>
-        </button>
+        if shown.item is not none {
+          <button class="primary" aria-label="Accept" on.click={on.decide(:accepted)}>
+            "Accept" <KeyCaps keys="y"/>
+          </button>
+        }
       }
     }
   </div>
+}
+
+view FilingButtons(shown: Review, on.file, on.unfile) {
+  if shown.item is none {
+    <button class="primary" aria-label="File" on.click={on.file()}>
+      "File" <KeyCaps keys="f"/>
+    </button>
+  } else if shown.description is not none {
+    <button class="ghost" aria-label="Move" on.click={on.file()}>"Move" <KeyCaps keys="f"/></button>
+    <button class="ghost" aria-label="Unfile" on.click={on.unfile()}>
+      "Unfile" <KeyCaps keys="x"/>
+    </button>
+  }
 }
 
 view Decided(decision: Decision, progress: Str) {
@@ -74,6 +91,10 @@ pub view DecisionDialog(shown: Review, verdict: Verdict, on.close, on.saved) {
 fn consequence(shown: Review, verdict: Verdict) -> Text {
   item = shown.item else return "This report isn't filed under an item."
   total = with_unit(shown.working_total, item.unit)
+  if shown.is_draft {
+    return "Your draft of {item.reference} comes to {total}, and goes out when you publish."
+  }
+
   if shown.working_total == item.quantity { return "The bill stays at {total}." }
 
   match verdict {

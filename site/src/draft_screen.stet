@@ -20,7 +20,9 @@ view DraftScreen(reference: Text) at "/drafts/{reference}" in Shell {
 
   fn discard() {
     question = "Discard {reference} and its measurements?"
-    if await dialog.confirm(question, accept: "Discard", is_destructive: true) {
+    detail =
+      "Its reports go back under “Not in the bill”, and any that you've accepted are reopened."
+    if await dialog.confirm(question, detail: detail, accept: "Discard", is_destructive: true) {
       await Server.drafting.discard(@decision.seen)
       router.replace("/")
     }

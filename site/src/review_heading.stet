@@ -5,14 +5,16 @@ import widgets/tabs
 import ../../share/measure { Quantity, Unit }
 import ../../src/bill { BillItem }
 import ../../src/review { QueriedItem, Review }
+import ./draft_screen { DraftBadge, address_of_item }
 import ./figures { Change, Measured, amount, with_unit }
 import ./query_card { WorkingTable }
 import ./review_queue { DisabledBadge, address_of, is_active, not_in_bill }
 
-pub view ItemHeading(item: BillItem) {
+pub view ItemHeading(item: BillItem, is_draft: Bool) {
   <div class="row">
     <h1>"{item.reference} " <span>{item.description}</span></h1>
-    <a class="end" href="/items/{item.reference}">"Edit your rows"</a>
+    if is_draft { <DraftBadge/> }
+    <a class="end" href={address_of_item(item.reference, is_draft)}>"Edit your rows"</a>
   </div>
 }
 

@@ -11,6 +11,8 @@ pub table Shortcut | keys: Keys | label: Str {
   accept           | "y"        | "Accept the query"
   decline          | "d"        | "Decline the query"
   reopen           | "r"        | "Reopen the query"
+  file             | "f"        | "File the report under a new item, or move it"
+  unfile           | "x"        | "Unfile the report"
   next_query       | "n"        | "Next query"
   previous_query   | "p"        | "Previous query"
   edit_rows        | "e"        | "Edit your rows"

@@ -5,11 +5,15 @@ import router
 import widgets/dialog
 import widgets/shortcuts
 import widgets/tabs
+import widgets/toasts
 import ../../src/deciding
+import ../../src/filing
 import ../../src/review { Finding, QueryId, Summary }
 import ../../src/state { Verdict }
 import ./decision_bar { DecisionBar, DecisionDialog }
+import ./draft_screen { address_of_item }
 import ./figures { working }
+import ./filing_dialog { FilingDialog }
 import ./findings_table { FindingsTable }
 import ./layout { Shell }
 import ./review_heading { BidderTabs, ItemHeading, Sender, Totals, UnfiledReport }
@@ -68,6 +72,7 @@ view ReviewScreen(bidder_id: Text, number: Int) at "/review/{bidder_id}/{number}
   live active = active_in(@queue)
   live unsent = calls.deciding_on(@shown.summary.unsent)
   var proposed: Verdict? = none
+  var is_filing = false
   var shows_help = false
   var listener = shortcuts.Listener()
 
@@ -104,6 +109,20 @@ view ReviewScreen(bidder_id: Text, number: Int) at "/review/{bidder_id}/{number}
     await Server.deciding.reopen(@shown.summary.id, @unsent.seen)
   }
 
+  action file(reference: Text) {
+    queue if running
+
+    @is_filing = false
+    @cursor = none
+    await Server.filing.file(@shown.summary.id, reference)
+  }
+
+  action unfile() {
+    skip if running
+
+    await Server.filing.unfile(@shown.summary.id)
+  }
+
   fn open_next_undecided() {
     next = following(@active, @shown.summary.id).first_where(summary => is_undecided(summary))
     if next is none { router.push("/review") } else { open(next) }
@@ -117,17 +136,24 @@ view ReviewScreen(bidder_id: Text, number: Int) at "/review/{bidder_id}/{number}
       none
     }
 
+    may_file = is_waiting(summary) and @shown.description is not none
     match shortcut {
       :next_row => move_to(@rank + 1)
       :previous_row => move_to(@rank - 1)
       :adopt => if finding is some(it) and it.standing is :differs { adopt(it) }
       :undo => if finding is some(it) and it.standing is :adopted { undo(it) }
+      :accept if is_undecided(summary) and @shown.item is none =>
+        toasts.show("File this report under a new item first.")
       :accept => if is_undecided(summary) { @proposed = :accepted }
       :decline => if is_undecided(summary) { @proposed = :declined }
       :reopen => if summary.unsent is not none { reopen() }
+      :file => if may_file { @is_filing = true }
+      :unfile => if may_file and @shown.item is not none { unfile() }
       :next_query => open(following(@active, summary.id).first())
       :previous_query => open(following(@active, summary.id).last())
-      :edit_rows => if @shown.item is some(item) { router.push("/items/{item.reference}") }
+      :edit_rows => if @shown.item is some(item) {
+        router.push(address_of_item(item.reference, @shown.is_draft))
+      }
       :help => @shows_help = true
     }
   }
@@ -144,7 +170,7 @@ view ReviewScreen(bidder_id: Text, number: Int) at "/review/{bidder_id}/{number}
     <Queue queue={@queue} current={@shown.summary}/>
     <div class="workspace">
       if @shown.item is some(item) {
-        <ItemHeading item={item}/>
+        <ItemHeading item={item} is_draft={@shown.is_draft}/>
         <BidderTabs queue={@queue} shown={@shown}/>
         <tabs.Panel id="bidders" class="stack comparison">
           <Totals shown={@shown} item={item}/>
@@ -163,9 +189,11 @@ view ReviewScreen(bidder_id: Text, number: Int) at "/review/{bidder_id}/{number}
         <UnfiledReport shown={@shown} email={@emails.get(bidder_id)} current={@rank}/>
       }
       <DecisionBar
-        summary={@shown.summary}
+        shown={@shown}
         on.decide={@proposed = value}
         on.reopen={reopen()}
+        on.file={@is_filing = true}
+        on.unfile={unfile()}
         on.help={@shows_help = true}
       />
     </div>
@@ -176,6 +204,9 @@ view ReviewScreen(bidder_id: Text, number: Int) at "/review/{bidder_id}/{number}
         on.close={@proposed = none}
         on.saved={open_next_undecided()}
       />
+    }
+    if @is_filing {
+      <FilingDialog shown={@shown} on.close={@is_filing = false} on.choose={file(value)}/>
     }
     if @shows_help { <ShortcutsDialog on.close={@shows_help = false}/> }
   </main>

@@ -324,6 +324,7 @@ test "the largest query that a bidder can send is shown exactly" {
     eve.send(Server.sample.load())
     joined("ash").send(raising("D20.2", List.filled(299, huge) + [Row { ..huge, count: 1 }]))
     tab = eve.open_tab("/review")
+    press(tab, "n")  // past the sample's report
     expect tab.texts(css("dd"))[2] == "2,989,687,051,510,927.02 m³"
     expect tab.count(css(".cause")) == 305
   })

@@ -3,7 +3,8 @@ import calls
 import csv
 import server/backend { Staff, Tx }
 import server/private_rows { Private }
-import ../share/inputs { TenderDetails }
+import ../share/inputs { MissingItem, TenderDetails }
+import ../share/measure { Row }
 import ../share/spreadsheet
 import ./access
 import ./comparison
@@ -43,7 +44,7 @@ fn prepare(edit db: State, staff: Staff, now: Moment) {
   importing.add_items(staff, edit db, bill_csv)
   db.tender = Tender { details, issued_at: now - day * 7 }
 
-  ids = add_queries(edit db, staff, read_queries(db, now - day * 6))
+  ids = add_queries(edit db, staff, read_queries(db, now - day * 6) + [missing_trays(now - 5h)])
   accept(edit db, staff, ids[0])
 }
 
@@ -88,6 +89,25 @@ fn read_queries(db: State, first_sent: Moment) -> List<SampleQuery> {
   }
 
   samples
+}
+
+fn missing_trays(sent_at: Moment) -> SampleQuery {
+  sent = Query {
+    subject: :missing(MissingItem {
+      description: "Cavity trays over the windows and the link roof",
+      unit: :m,
+    }),
+    challenged: 0,
+    rows: [
+      Row { drawing: "A-201", location: "Over W1", count: 6, length: 2.7 },
+      Row { drawing: "A-201", location: "Over W2", count: 4, length: 1.5 },
+      Row { drawing: "A-203", location: "Link roof abutments", count: 2, length: 3 },
+    ],
+    note: "They're on the wall sections, but we can't find an item for them.",
+    sent_at,
+  }
+
+  SampleQuery { bidder: "Okafor Building", sent }
 }
 
 // The bidders have no accounts, so nobody can sign in as one.

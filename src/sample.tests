@@ -5,6 +5,7 @@ import ./main { play }
 import ./preparing { drafted }
 import ./review { differences, review_of }
 import ./bill
+import ./drafting
 
 with scenarios
 
@@ -44,6 +45,16 @@ test "the sample's double counts are found, and its brickwork queries second eac
     roofing = eve.send(Server.review.queue()).filter(it => it.item?.reference == "J42.1")[0]
     expect differences(eve.send(Server.review.one(roofing.queries[0].id)))[0]
       == "18.00 They counted this twice []"
+  })
+}
+
+test "the sample has one waiting report, and no draft" {
+  play(() => {
+    eve = signed_in("admin")
+    eve.send(Server.sample.load())
+    unfiled = eve.send(Server.review.queue())[0]
+    expect unfiled.item is none and eve.send(Server.drafting.new_items()).is_empty()
+    expect unfiled.queries is [report] and report.status is :waiting and report.total == 28.2
   })
 }
 

@@ -81,7 +81,7 @@ view Welcome() {
     <div class="card stack">
       <h2>"Or try a sample"</h2>
       <p class="muted">
-        "A school extension, with twelve measured items, a first addendum and five queries to review."
+        "A school extension, with twelve measured items, a first addendum, five queries to review and a report of a missing item."
       </p>
       <div><button on.click={await load_sample()}>"Load the sample job"</button></div>
     </div>

@@ -1,8 +1,9 @@
 import server/access_test { Customer }
 import server/scenarios
-import ../share/inputs { Working }
-import ../share/measure { Row, wall }
+import ../share/inputs { ItemDetails, Reference, Working }
+import ../share/measure { Row, Unit, wall }
 import ./account { joined, signed_in }
+import ./drafting { trays }
 import ./main { play }
 import ./measuring { issued }
 import ./people { invited }
@@ -61,6 +62,11 @@ fn set_up_users(name: Str) -> Customer {
   bidder.send(reporting(ashs_trays(), description: "No trays, says {name}"))
   bidder.send(reporting(their_rows(), unit: :m2))
   bidder.send(reporting([Row { ..wall("Footing", 4, 1), width: 0.6 }], unit: :m3))
+  for unit in Unit.all {
+    reference = Reference.of("{name}-{unit.name}".upper_ascii()) else panic("their names are short")
+    admin.send(Server.drafting.add(reference, ItemDetails { ..trays, unit }))
+  }
+
   Customer {
     people: [bidder],
     staff: [copy admin, copy clerk],  // They may see every bidder's queries.

@@ -1,15 +1,16 @@
 // Each of these plays a scene twice, changing only a secret, and fails if any route then sends an
 // outsider something different.
 import calls { Edit, Seen }
-import server/scenarios { TestClient, anonymous, checkpoint }
+import server/scenarios { TestClient, anonymous, checkpoint, last_as_reply, wait }
 import server/two_worlds
 import ../share/inputs { TenderDetails }
 import ../share/measure { wall }
 import ./account { joined, mailed_code, signed_in }
+import ./addenda
 import ./bill
-import ./deciding { adopting, decide_on }
-import ./drafting { NewItem }
-import ./filing
+import ./deciding { adopting, adopting_at, decide_on }
+import ./drafting { NewItem, discarding, draft_trays, issued_without_trays, tray_rows, trays }
+import ./filing { file_under }
 import ./importing
 import ./main { play }
 import ./measuring { her_rows, issued, remeasure }
@@ -17,6 +18,7 @@ import ./people { invited }
 import ./preparing { brickwork, drafted }
 import ./publishing { Pending, publication }
 import ./queries { querying, raising, their_rows }
+import ./reports { ashs_trays, birchs_trays, reported, reporting }
 import ./reset
 import ./review { QueryId, review_of }
 import ./sample
@@ -30,7 +32,7 @@ with scenarios
 fn probe(outsiders: [TestClient], asked: QueryId = QueryId { bidder_id: "nobody", number: 1 }) {
   details = TenderDetails { title: "School", client: "Council", queries_close: Moment.epoch() }
   drafts =
-    ["F1", "F2", "F3"].map(reference => bill.describe(reference, Item { details: brickwork }))
+    ["F1", "F2", "F30.1"].map(reference => bill.describe(reference, Item { details: brickwork }))
   adopted = Line { id: 2, published: her_rows()[2], working: none }
   declined = Decision { verdict: :declined, note: "See A-101." }
   nothing = Pending { number: 1, corrections: [], replies: [] }
@@ -39,10 +41,10 @@ fn probe(outsiders: [TestClient], asked: QueryId = QueryId { bidder_id: "nobody"
     refusals = [
       outsider.post_call(Server.deciding.undo("F1", Seen.of(adopted))),
       outsider.post_call(Server.deciding.reopen(asked, Seen.of(declined))),
-      outsider.post_call(Server.drafting.add("F3", brickwork)),
-      outsider.post_call(Server.drafting.reword("F3", Edit.of(brickwork, brickwork))),
+      outsider.post_call(Server.drafting.add("F30.1", brickwork)),
+      outsider.post_call(Server.drafting.reword("F30.1", Edit.of(brickwork, brickwork))),
       outsider.post_call(Server.drafting.discard(Seen.of(NewItem { item: drafts[2], total: 0 }))),
-      outsider.post_call(Server.filing.file(asked, "F3")),
+      outsider.post_call(Server.filing.file(asked, "F30.1")),
       outsider.post_call(Server.filing.unfile(asked)),
       outsider.post_call(Server.importing.add_items("F2,Masonry,Brickwork,m2")),
       outsider.post_call(Server.measuring.save("F1", Edit.of(rows, rows))),
@@ -131,6 +133,77 @@ test "nobody else can tell what's in a draft" {
   })
 }
 
+// This ends their session, so it can't be part of `probe`.
+fn change_password(bidder: TestClient) {
+  bidder.send(Server.account.change_password("a-password", "a-password"))
+}
+
+// Takes her from both reports to both acceptances, and calls `after_step` after each of her calls.
+fn work_through_reports(eve: TestClient, after_step: fn()) {
+  draft_trays(eve)
+  after_step()
+  for bidder in ["ash", "birch"] {
+    file_under(eve, bidder)
+    after_step()
+  }
+
+  for (bidder, place) in [("ash", "North wall"), ("ash", "South wall"), ("birch", "Link")] {
+    eve.send(adopting_at(eve, bidder, place))
+    after_step()
+  }
+
+  for bidder in ["ash", "birch"] {
+    decide_on(eve, bidder, :accepted)
+    after_step()
+  }
+}
+
+test "nobody can tell that she has drafted, filed or discarded, even those who reported" {
+  set_time_limit(5m)
+  two_worlds.run(play, worlds => {
+    (eve, ash, birch) = reported()
+    ashs_report = review_of(eve, "ash").summary.id
+    _ = worlds.secretly(owner: eve, outsiders: [ash, birch, anonymous()], () => {
+      work_through_reports(eve, () => {})
+      eve.send(Server.drafting.add("F30.2", trays))
+      file_under(eve, "birch", reference: "F30.2")
+      eve.send(discarding(eve, "F30.2"))
+      eve.post_call(Server.drafting.one("F30.1"))
+    })
+
+    probe([ash, birch, anonymous()], asked: ashs_report)
+    expect ash.send(raising("F30.1", ashs_trays())) fails _
+    ash.send(reporting(ashs_trays()))
+    ash.send(Server.queries.withdraw(1))
+    for bidder in [ash, birch] { change_password(bidder) }
+  })
+}
+
+test "a new item doesn't tell whether anyone reported it" {
+  set_time_limit(5m)
+  two_worlds.run(play, worlds => {
+    (eve, ash, birch, cedar) =
+      (issued_without_trays(), joined("ash"), joined("birch"), joined("cedar"))
+    _ = worlds.secretly_either(
+      owner: eve,
+      outsiders: [cedar, anonymous()],
+      () => {
+        ash.send(reporting(ashs_trays(), description: "No cavity trays, says Ash Ltd"))
+        birch.send(reporting(birchs_trays()))
+        work_through_reports(eve, () => {})
+        eve.post_call(Server.publishing.pending())
+      },
+      () => {
+        draft_trays(eve, rows: tray_rows())
+        eve.post_call(Server.publishing.pending())
+      },
+    )
+    probe([cedar, anonymous()])
+    eve.send(publication(eve))
+    change_password(cedar)
+  })
+}
+
 test "only estimators can tell what a bidder's email address is" {
   set_time_limit(5m)
   two_worlds.run(play, worlds => {
@@ -142,5 +215,63 @@ test "only estimators can tell what a bidder's email address is" {
       () => admin.post_call(Server.people.invite("Ash", "elm@example.com", :bidder)),
     )
     probe([birch, anonymous()])
+  })
+}
+
+// ## In one world
+
+// The bill, the download, the addenda and their own queries, as this person is sent them.
+pub fn all_seen_by(reader: TestClient) -> List<Text> {
+  [
+    reader.post_call(Server.bill.whole()),
+    reader.get("/bill.csv"),
+    reader.post_call(Server.addenda.list()),
+    reader.post_call(Server.queries.mine()),
+  ].map(reply => reply.body)
+}
+
+fn answers_about(reader: TestClient, reference: Str) -> List<Text> {
+  [
+    reader.post_call(Server.bill.history(reference)),
+    reader.post_call(Server.drafting.one(reference)),
+    reader.post_call(raising(reference, ashs_trays())),
+  ].map(reply => "{reply.status()} {reply.body}")
+}
+
+test "at each step before she publishes, nothing changes, and a draft is like an unknown item" {
+  play(() => {
+    (eve, ash, birch) = reported()
+    readers = [ash, birch, anonymous()]
+    at_first = readers.map(reader => all_seen_by(reader))
+    work_through_reports(eve, () => {
+      expect readers.map(reader => all_seen_by(reader)) == at_first
+      for reader in readers {
+        expect answers_about(reader, "F30.1") == answers_about(reader, "F99.9")
+      }
+    })
+  })
+}
+
+test "the mail about a new item is the same, whether or not anyone reported it" {
+  play(() => {
+    (eve, ash, birch) = (issued_without_trays(), joined("ash"), joined("birch"))
+    if each(true, false) {
+      ash.send(reporting(ashs_trays()))
+      birch.send(reporting(birchs_trays()))
+      work_through_reports(eve, () => {})
+    } else {
+      draft_trays(eve, rows: tray_rows())
+    }
+
+    since = checkpoint()
+    eve.send(publication(eve))
+    wait(1m)
+    expect since.outgoing_calls("MAIL").size == 2
+    expect last_as_reply(since.outgoing_calls("MAIL ash@example.com")).body.lines() == [
+      "Addendum 1: School",
+      "",
+      "The bill of quantities has been corrected. The changes are here:",
+      "https://app.example/addenda",
+    ]
   })
 }

@@ -1,0 +1,194 @@
+// Drafting, filing and publishing in any order, against a plain model of the rules.
+import random
+import server/scenarios { TestClient }
+import ../share/inputs { Reference }
+import ./account { joined }
+import ./deciding
+import ./drafting {
+  addenda_lines, discarding, draft_trays, issued_without_trays, run_of, tray_rows, trays,
+}
+import ./filing
+import ./main { play, racing }
+import ./measuring { remeasure }
+import ./privacy { all_seen_by }
+import ./publishing { publication }
+import ./reports { ashs_trays, reported, reporting }
+import ./review { QueryId, review_of }
+import ./state { Verdict }
+
+with scenarios
+
+// Her only row is a porch, which nobody reports. So a report has grounds just if its item has that.
+data NewItem { is_measured: Bool = false, added_by: Int? = none }
+data Asked { filed: Text? = none, decision: Verdict? = none, status: Text = "waiting" }
+
+type Step =
+  | draft(Reference)
+  | measure(Reference, is_measured: Bool)
+  | discard(Reference)
+  | file(Int, Reference?)
+  | decide(Int, Verdict)
+  | publish
+
+data Model { items: Map<Text, NewItem> = Map(), reports: List<Asked>, addenda: Int = 0 }
+
+fn Model.is_draft(self, reference: Str) -> Bool {
+  @items.get(reference) is some(item) and item.added_by is none
+}
+
+fn Asked.reopen_acceptance(edit self) {
+  if @decision == :accepted { @decision = none }
+}
+
+// Returns whether the step goes through.
+fn Model.take_step(edit self, step: Step) -> Bool {
+  match step {
+    :draft(reference) if not @items.has(reference) => @items[reference] = NewItem {}
+    :measure(reference, is_measured) => {
+      @items[reference] = NewItem { is_measured }
+      for edit asked in @reports {
+        if asked.filed == reference and not is_measured { asked.reopen_acceptance() }
+      }
+    }
+    :discard(reference) => {
+      _ = @items.swap_remove(reference)
+      for edit asked in @reports {
+        if asked.filed != reference { continue }
+        asked.filed = none
+        asked.reopen_acceptance()
+      }
+    }
+    :file(index, wanted) if @reports[index].status == "waiting" => {
+      if wanted is some(reference) and not @items.has(reference) { return false }
+      if @reports[index].filed != wanted { @reports[index].reopen_acceptance() }
+      @reports[index].filed = wanted
+    }
+    :decide(index, verdict) => {
+      Asked { filed, decision, status } = @reports[index]
+      has_grounds = filed is some(reference) and @items.get(reference)?.is_measured == true
+      if status != "waiting" or decision is not none { return false }
+      if verdict is :accepted and not has_grounds { return false }
+      @reports[index].decision = verdict
+    }
+    :publish => return @publish()
+    else => return false
+  }
+
+  true
+}
+
+fn Model.publish(edit self) -> Bool {
+  drafts = @items.keys().filter(reference => @is_draft(reference))
+  if @items.any((_, item) => not item.is_measured) { return false }
+  if drafts.is_empty() and @reports.all(asked => asked.decision is none) { return false }
+
+  if not drafts.is_empty() { @addenda += 1 }
+  for reference in drafts {
+    @items[reference] = NewItem { is_measured: true, added_by: @addenda }
+  }
+
+  for edit asked in @reports {
+    verdict = asked.decision.take() else continue
+    named = if verdict is :accepted { asked.filed } else { none }
+    asked.status = reply_line(verdict, named, @items.get(named else "")?.added_by)
+  }
+
+  true
+}
+
+fn reply_line(verdict: Verdict, reference: Text?, addendum: Int?) -> Text {
+  "{verdict.name} {reference else "-"} {addendum else 0}"
+}
+
+fn drawn_step(edit rng: random.Rng, model: Model) -> Step {
+  references: List<Reference> = ["F30.1", "F30.2", "F30.3"]
+  (reference, index) = (references[rng.below(3)], rng.below(model.reports.size))
+  match rng.below(12) {
+    0..=2 if model.is_draft(reference) => :measure(reference, rng.chance(0.8))
+    3 if model.is_draft(reference) => :discard(reference)
+    0..=3 => :draft(reference)
+    4..=6 => :file(index, reference)
+    7 => :file(index, none)
+    8..=9 => :decide(index, if rng.chance(0.8) { :accepted } else { :declined })
+    else => :publish
+  }
+}
+
+fn send_step(eve: TestClient, ids: [QueryId], step: Step) {
+  match step {
+    :draft(reference) => eve.send(Server.drafting.add(reference, trays))
+    :measure(reference, is_measured) =>
+      remeasure(eve, reference, List.filled(if is_measured { 1 } else { 0 }, run_of("Porch", 2)))
+    :discard(reference) => eve.send(discarding(eve, reference))
+    :file(index, some(reference)) => eve.send(Server.filing.file(ids[index], reference))
+    :file(index, none) => eve.send(Server.filing.unfile(ids[index]))
+    :decide(index, verdict) => eve.send(Server.deciding.decide(ids[index], verdict, "Thanks"))
+    :publish => eve.send(publication(eve))
+  }
+}
+
+fn goes_through(eve: TestClient, ids: [QueryId], step: Step) -> Bool {
+  send_step(eve, ids, step) catch refusal {
+    expect refusal.kind is :invalid | :not_found
+    return false
+  }
+
+  true
+}
+
+fn as_saved(eve: TestClient, id: QueryId) -> Asked {
+  shown = eve.send(Server.review.one(id))
+  status: Text = if shown.summary.status is :answered(answer) {
+    reply_line(answer.decision.verdict, answer.filed_under, answer.addendum)
+  } else {
+    "waiting"
+  }
+
+  Asked { filed: shown.item?.reference, decision: shown.summary.unsent?.verdict, status }
+}
+
+test "whatever she does, reports go where the rules say, and only publishing shows" (seed: u32) {
+  set_time_limit(5m)
+  var rng = random.new(seed)
+  play(() => {
+    (eve, ash) = (issued_without_trays(), joined("ash"))
+    for _ in 0..3 { ash.send(reporting(ashs_trays())) }
+    ids = eve.send(Server.review.queue())[0].queries.map(it => it.id)
+    var model = Model { reports: List.filled(3, Asked {}) }
+    for _ in 0..40 {
+      (step, seen_before) = (drawn_step(edit rng, model), all_seen_by(ash))
+      is_allowed = model.take_step(step)
+      expect goes_through(eve, ids, step) == is_allowed
+      expect ids.map(id => as_saved(eve, id)) == model.reports
+      expect (all_seen_by(ash) != seen_before) == (is_allowed and step is :publish)
+    }
+
+    added =
+      model.items.keys().filter_map(it => "{try model.items.get(it)?.added_by}: {it} new to 2.00")
+    expect addenda_lines().sorted() == added.sorted()
+  })
+}
+
+test "a report that's filed as its draft is discarded ends up unfiled" {
+  play(() => {
+    (eve, _, _) = reported()
+    draft_trays(eve)
+    both = [Server.filing.file(review_of(eve, "ash").summary.id, "F30.1"), discarding(eve, "F30.1")]
+    replies = racing(2, index => eve.post_call(both[index]))
+    expect replies[0].status() is 200 | 404 and replies[1].status() == 200
+    expect review_of(eve, "ash").item is none
+  })
+}
+
+test "a draft that's discarded as it's published either goes out whole or not at all" {
+  play(() => {
+    eve = issued_without_trays()
+    draft_trays(eve, rows: tray_rows())
+    both = [publication(eve), discarding(eve, "F30.1")]
+    worked = racing(2, index => eve.post_call(both[index])).map(reply => reply.status() == 200)
+    expect worked[0] != worked[1]
+    expect addenda_lines().size == if worked[0] { 1 } else { 0 }
+    expect eve.send(Server.drafting.new_items()).map(it => it.total).sum()
+      == if worked[0] { 27 } else { 0 }
+  })
+}

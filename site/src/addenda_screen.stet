@@ -63,7 +63,7 @@ pub view CorrectionsTable(number: Int, items: List<CorrectedItem>, is_published:
         "after" => <strong><Measured figure={amount(item.after)} unit={item.unit}/></strong>
         else => <div>
           if item.is_new {
-            <div class="new-item">
+            <div>
               <span class="badge warning">"New item"</span> " {item.section}"
             </div>
           }

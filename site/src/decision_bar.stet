@@ -25,8 +25,10 @@ pub view DecisionBar(shown: Review, on.decide: Verdict, on.reopen, on.file, on.u
       (:waiting, none) => {
         <button class="ghost wide-only key-hints" aria-label="All shortcuts" on.click={on.help()}>
           <KeyCaps keys="j"/><KeyCaps keys="k"/><span>"move"</span>
-          <KeyCaps keys="a"/><span>"adopt"</span>
-          <KeyCaps keys="u"/><span>"undo"</span>
+          if shown.item is not none {
+            <KeyCaps keys="a"/><span>"adopt"</span>
+            <KeyCaps keys="u"/><span>"undo"</span>
+          }
           <KeyCaps keys="n"/><span>"next query"</span>
           <KeyCaps keys="?"/><span>"more"</span>
         </button>

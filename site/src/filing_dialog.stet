@@ -53,7 +53,7 @@ pub view FilingDialog(shown: Review, on.close, on.choose: Text) {
       >
         view row(choice) { <ChoiceLabel choice={choice}/> }
       </combobox.Combobox>
-      <footer><button on.click={on.close()}>"Cancel"</button></footer>
+      <div class="row"><button class="end" on.click={on.close()}>"Cancel"</button></div>
     </div>
   </dialog.Dialog>
 }

@@ -28,7 +28,7 @@ view PublishScreen() at "/publish" in Shell {
       <hgroup>
         <h1>"Publish"</h1>
         <p>
-          "Corrections and replies wait here, where no bidder can see them, and go out together."
+          "Corrections, drafts and replies wait here, where no bidder can see them, and go out together."
         </p>
       </hgroup>
       if not @is_empty { <PublishButton pending={@pending}/> }

@@ -3,8 +3,8 @@ article > *, .reply > p { margin-block: 0 }
 details { border: 0 }
 .reply { display: grid; gap: 0.2rem; padding: 0.6rem 0.8rem; border-radius: var(--radius); background: var(--muted) }
 
-tr { scroll-margin-block: 5rem }
+.working-row { scroll-margin-block: 5rem }
 
 @media (width > 40rem) {
-  tr[aria-current] { --row-background: var(--selected) }
+  .working-row[aria-current] { --row-background: var(--selected) }
 }

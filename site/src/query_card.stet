@@ -118,6 +118,7 @@ pub view WorkingTable(label: Str, rows: List<Row>, unit: Unit, current: Int? = n
         index={index}
         row={row}
         id={if current is not none { "finding-{index}" }}
+        class="working-row"
         aria-current={if current == index { "true" }}
       />
     }

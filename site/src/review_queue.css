@@ -13,12 +13,12 @@ a {
   align-items: center;
   min-height: 2rem;
   margin: 0;
-  padding-inline: 0.5rem;
+  padding: 0.25rem 0.5rem;
   border-radius: var(--radius);
   color: inherit;
   text-decoration: none;
 }
 
-.excerpt { grid-column: 1 / -1; padding-bottom: 0.25rem; font-weight: 400; color: var(--muted-foreground) }
+.excerpt { grid-column: 1 / -1; font-weight: 400; color: var(--muted-foreground) }
 a:hover { background: var(--muted) }
 a[aria-current] { background: var(--selected); font-weight: 600 }

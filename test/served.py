@@ -70,6 +70,14 @@ def joined(name):
     return bidder
 
 
+def entries_of(rows):
+    return [{"id": number, "row": row} for number, row in enumerate(rows)]
+
+
 def send_query(bidder, reference, rows):
-    entries = [{"id": number, "row": row} for number, row in enumerate(rows)]
-    bidder.call("queries/raise", reference=reference, working={"entries": entries})
+    bidder.call("queries/raise", reference=reference, working={"entries": entries_of(rows)})
+
+
+def send_report(bidder, description, rows):
+    missing = {"description": description, "unit": "m2"}
+    bidder.call("queries/report", typed={"missing": missing, "working": {"entries": entries_of(rows)}})

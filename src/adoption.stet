@@ -64,7 +64,7 @@ pub fn undoing_restores_the_total(
 }
 
 // Accept goes through just when the screen shows an adopted row, or her total gone the bidder's
-// way.
+// way. A report also has to be filed.
 pub fn accepting_follows_the_screen(staff: Staff, edit db: State, id: QueryId, note: Note) -> Bool {
   claim if succeeds { result }
 
@@ -72,9 +72,10 @@ pub fn accepting_follows_the_screen(staff: Staff, edit db: State, id: QueryId, n
   Summary { status, unsent, challenged, total, .. } = shown.summary
   if status is not :waiting or unsent is not none { return true }
 
-  is_deserved = shown.findings.any(finding => finding.standing is :adopted)
+  has_grounds = shown.findings.any(finding => finding.standing is :adopted)
     or (challenged < total and challenged < shown.working_total)
     or (challenged > total and challenged > shown.working_total)
+  is_deserved = has_grounds and shown.item is not none
   deciding.decide(staff, edit db, id, :accepted, note) catch _ { return not is_deserved }
   is_deserved
 }

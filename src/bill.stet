@@ -35,9 +35,14 @@ pub fn describe(reference: Str, item: Item) -> BillItem {
 pub fn in_order(items: [(Text, Item)]) -> List<BillItem> {
   claim is_permutation(result, items.map(((reference, item)) => describe(reference, item)))
 
-  var described = items.map(((reference, item)) => describe(reference, item))
-  text_order.sort_by(edit described, item => item.reference)
-  described
+  by_reference(items.map(((reference, item)) => describe(reference, item)))
+}
+
+fn by_reference(take items: List<BillItem>) -> List<BillItem> {
+  claim is_permutation(result, old items)
+
+  text_order.sort_by(edit items, item => item.reference)
+  items
 }
 
 pub data Bill { details: TenderDetails, issued_at: Moment?, items: List<BillItem> }

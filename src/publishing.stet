@@ -36,12 +36,43 @@ export query pending(staff: Staff, db: State) -> Pending {
   claim if succeeds { are_due(db, staff, result.corrections) }
   claim if succeeds { are_decided(db, staff, result.replies) }
 
-  items = bill.in_order(access.items_to_manage(db, staff))
+  items = items_and_drafts(db, staff)
   Pending {
     number: db.addenda.size() + 1,
     corrections: items.filter_map(item => pending_correction(db, staff, item)),
     replies: pending_replies(db, staff),
   }
+}
+
+fn items_and_drafts(db: State, staff: Staff) -> List<BillItem> {
+  claim every it in result {
+    db.drafts.row(it.reference) is not none or db.items.row(it.reference)?.quantity == it.quantity
+  }
+
+  claim every reference: Text {
+    if db.items.row(reference) is not none or db.drafts.row(reference) is not none {
+      any it in result { it.reference == reference }
+    }
+  }
+
+  managed = access.items_to_manage(db, staff)
+  prove every (reference, item) in managed {
+    db.drafts.row(reference) is not none or db.items.row(reference) == item
+  }
+
+  prove every reference: Text {
+    if db.items.row(reference) is some(item) { managed.has((reference, item)) }
+  }
+
+  prove every reference: Text {
+    if db.drafts.row(reference) is not none {
+      any it in managed { it.0 == reference }
+    }
+  }
+
+  items = bill.in_order(managed)
+  prove every (reference, item) in managed { items.has(bill.describe(reference, item)) }
+  items
 }
 
 fn pending_correction(db: State, staff: Staff, item: BillItem) -> PendingCorrection? {

@@ -1,6 +1,6 @@
 # Tender Quantity Queries
 
-A web app, written in Stet, for one job that's out to tender. Anyone can read the bill of quantities. A bidder challenges a quantity by sending their own measurements. The estimator sees those beside hers, with what explains the gap ranked first, adopts rows or declines, and publishes her corrections to everyone as a numbered addendum. NOTES.md has the rules and the open questions.
+A web app, written in Stet, for one job that's out to tender. Anyone can read the bill of quantities. A bidder challenges a quantity, or reports an item that's missing, by sending their own measurements. The estimator sees those beside hers, with what explains the gap ranked first, adopts rows or declines, and publishes her corrections and new items to everyone as a numbered addendum. NOTES.md has the rules and the open questions.
 
 ## Starting it
 
@@ -10,9 +10,13 @@ That needs Node 22.15 or later. Open http://127.0.0.1:8081 and sign in. Then loa
 
 On the review screen, J and K move, A adopts a row, U undoes that, Y accepts the query, D declines it, and ? lists the rest.
 
+A report of a missing item comes first there, under "Not in the bill". F files it under a new item, which you can draft on the spot, or moves it to another, and X unfiles it. You can also draft an item from the bill, where your drafts are listed until you publish them.
+
 Admins give out roles, and can demote or disable each other. Estimators can invite and disable bidders. Disabling one sets their undecided queries aside, until they're enabled again.
 
-One bidder's queries may have 10,000 rows in all. But anyone can join and nothing is ever deleted, so someone with many addresses can still fill a server.
+One bidder's queries may have 10,000 rows in all, and 50 of those queries may be reports. But anyone can join and nothing is ever deleted, so someone with many addresses can still fill a server.
+
+Publishing sends back the rows that you checked, and a request may be 2 MB. So one addendum holds about 13,000 new or changed rows with ordinary names.
 
 ## When two rows name the same place
 
@@ -36,59 +40,64 @@ Anyone can download the bill as a CSV file. A reference that begins with a lette
 
 Run `stet prove`, and `stet test --scripts`. Some of the page's tests need Chromium. The proofs trust Stet's store and its sign-in, and end at what the server's queries and mutations return and save. They say what a call does if it goes through. That a valid one does go through is only tested.
 
-**Proved for every mutation,** and checked again as each one is saved (src/rules.stet). The first two are also checked on the saved data when a release that changes them starts.
+**Proved for every mutation,** and checked again as each one is saved (src/rules.stet). The first three are also checked on the saved data when a release that changes them starts.
 - Each published quantity is the original plus its addenda.
 - Each quantity in the bill is the total of the estimator's published rows.
+- No draft has the reference of an item in the bill.
 - A new correction's "before" is the quantity that it replaces, and its "after" is the bill's new one.
-- An issued bill keeps its items and their original quantities.
+- An issued bill keeps its items, their wording and their original quantities.
+- An item only joins the issued bill in the next addendum, with an original quantity of zero, and is marked with that addendum's number.
 - Addenda are numbered in turn, and a published one never changes.
-- No addendum or reply goes out while a correction or a decision is left waiting.
-- Only an estimator changes the tender, the bill, the measurements, the decisions or the addenda.
-- A query is raised before the deadline and in its bidder's own name, unless an estimator adds it as she starts the tender, which only the sample job does.
+- No addendum or reply goes out while a correction, a draft or a decision is left waiting.
+- Only an estimator changes the tender, the bill, the measurements, the drafts, where reports are filed, the decisions or the addenda.
+- A query, which includes a report, is raised before the deadline and in its bidder's own name, unless an estimator adds it as she starts the tender, which only the sample job does.
 - A query's working never changes. Only its bidder can withdraw it, only an estimator can answer it, and either is final.
 
-**Proved about secrets** (src/privacy.stet). The secrets are the estimator's measurements and unsent decisions, other bidders' queries, people's names, and who is disabled. A refusal counts as an answer, but a panic doesn't.
+**Proved about secrets** (src/privacy.stet). The secrets are the estimator's measurements, drafts and unsent decisions, where she has filed reports, other bidders' queries and reports, people's names, and who is disabled. A refusal counts as an answer, but a panic doesn't.
 - No secret makes any difference to the bill, an item, the addenda, the download, whether queries are open, or a bidder's list of their own queries.
-- Nor does one make any difference to the answer when a bidder raises or withdraws a query, or to what that saves.
-- Once the bill is issued, adopting, undoing, deciding, reopening and editing her rows change only secrets (src/deciding.stet and measuring.stet).
-- Until it's issued, the bill, an item and the download are the same for any draft, to all but an estimator.
-- Given her totals and the time, publishing saves the same addendum and the same bill, whoever asked and whatever she decided.
+- Nor does one make any difference to the answer when a bidder raises a query, sends a report or withdraws either, or to what that saves.
+- Once the bill is issued, adopting, undoing, deciding, reopening and editing her rows change only secrets (src/deciding.stet and measuring.stet). So do drafting, rewording, discarding, filing and unfiling, and the last two leave her rows alone (src/drafting.stet and filing.stet).
+- Until it's issued, the bill, an item and the download are the same whatever she has put in it, to all but an estimator.
+- Given her totals, her drafts' wording and the time, publishing saves the same addendum and the same bill, whoever asked or reported, and whatever she decided.
 
 **Proved about the figures:**
 - A row's quantity is the product of its count and dimensions, to the nearest hundredth.
 - A query is saved with the rows and the note that were sent, and the quantity that the bill then had. It's only saved if its bidder's queries then have at most 10,000 rows in all (src/queries.stet).
+- So is a report, with its description and unit, and against a quantity of zero. It's only saved if its rows come to more than zero, and its bidder had sent fewer than 50.
 - However rows are matched, the review is sent each of her rows and each of the bidder's just once, with their totals. Each effect is the difference between the two rows beside it, and those that haven't been adopted add up to the gap between the totals (src/review.stet).
 - Adopting a row moves her total by just the effect shown, and undoing an adopted one moves it back by the effect that's shown then. Undoing restores her total, unless the review marked the row as having an unpublished change (src/adoption.stet). That the page then asks before adopting is only tested.
-- Accepting an undecided query goes through just when its review shows a row as Adopted, or her total has moved from the challenged quantity in the bidder's direction (src/adoption.stet). Publishing sends no acceptance for which neither is so, since it checks each one first. When one is reopened is only tested, against a plain model (src/accepting.tests).
-- Publishing corrects just the items that differ from her totals, to those totals. Each waiting query that she has decided gets that decision, and no other is touched. Mail is started just when there's an addendum, from its number and the job's title (src/publishing_specs.stet).
+- Accepting an undecided query goes through just when its review shows a row as Adopted, or her total has moved from the challenged quantity in the bidder's direction, and a report also has to be filed (src/adoption.stet). Publishing sends no acceptance for which neither is so, since it checks each one first. When one is reopened is only tested, against a plain model (src/accepting.tests and filing_model.tests).
+- Publishing corrects just the items that differ from her totals, to those totals. It adds every draft, with her wording and at her total, and doesn't go through if one comes to zero. Each waiting query that she has decided gets that decision, and no other is touched. Mail is started just when there's an addendum, from its number and the job's title (src/publishing_specs.stet).
 - Two rows of the same quantity get "Agrees" if their locations are read as the same place, and otherwise "Same quantity, different name".
 - "Counted this twice" comes with another row on that side whose location is read as the same place, and if it's hers, she still has it. A match with another bidder's missing row needs the same place too (src/comparison.stet).
 - A row that's shown as missing on her side is only tied to a row that she has added or removed if their locations are read as the same place (src/review.stet).
 
-**Checked on every save, but not proved:** no quantity is negative, a query has at least one row, a decline has a reason, only an estimator sets someone else's name, and a change to the list of disabled accounts matches the account. The limit on a bidder's rows and the grounds for an "Accepted" are checked this way too, for any mutation that's added later.
+**Checked on every save, but not proved:** no quantity is negative, a query has at least one row, a decline has a reason, only an estimator sets someone else's name, a change to the list of disabled accounts matches the account, and a report is only filed under a new item of its own unit. The limits on a bidder's rows and reports, and the grounds for an "Accepted" are checked this way too, for any mutation that's added later.
 
 **Only tested:**
 - That a bidder can't use the estimator's queries, and that accounts and the refusals of her mutations give away no secret and no email address. src/privacy.tests compares every route in two worlds, so it also covers one that has no proof yet.
-- Who is mailed and what the mail says, and which addendum an accepted query's reply names.
+- Who is mailed and what the mail says, and which addendum and item an accepted reply names.
+- Which reports are in the queue under which item, what moving, unfiling and discarding do to a decision, and when a draft's unit may change.
+- That the form for a draft starts with none of a bidder's words. Nothing stops her from typing them.
 - That locations are read as described above, that the review is sent the explanation and the repeated row that are proved, and whose names follow "Also found by". Tests draw places, and write each in many ways.
 - Which rows are matched, and how they're ranked and otherwise explained, including that a real double count is called one. Matching is a guess, so the screen always shows both rows' names.
-- That the bill, an item, the addenda and a bidder's list are sent the figures that were saved. The proofs about secrets would pass if they were sent nothing.
+- That the bill, an item, the addenda and a bidder's list are sent the figures that were saved, and mark the new items. The proofs about secrets would pass if they were sent nothing.
 - That the download has the bill's figures, keeps references as they are, and marks formulas.
 - Everything on the page, including that it shows the figures that it's sent, whose address it shows, and which queries it sets aside.
-- That she can still review and publish when junk queries flood an item (test/flooded_item.py).
-- Races, lost replies, crashes and restarts. `stet test --thorough` tries each of three races in about 180 orders, and src/races.tests checks mixed calls against a plain model.
+- That she can still review and publish when junk floods an item or the queue (test/flooded_item.py and flooded_reports.py).
+- Races, lost replies, crashes and restarts. `stet test --thorough` tries each of six races in about 180 orders, and src/races.tests checks mixed calls against a plain model.
 
-Two things were only tried by hand, on an earlier release's data: that a start finds the accounts that it disabled, and the message that refuses to publish an acceptance that it saved without grounds.
+Three things were only tried by hand, on an earlier release's data: that its queries are read as they were saved, that a start finds the accounts that it disabled, and the message that refuses to publish an acceptance that it saved without grounds.
 
 Nothing checks what the estimator writes in a private reply, or hides how long the server takes to answer.
 
 ## Finding your way
 
 - src/state.stet has the saved data, and src/access.stet says who may see it.
-- src/places.stet, matching.stet and comparison.stet explain a gap, and src/accepting.stet says when a query may be accepted. Most other files in src/ export what a screen calls.
+- src/places.stet, matching.stet and comparison.stet explain a gap, and src/accepting.stet says when a query may be accepted. src/drafting.stet has the new items, and src/filing.stet puts reports under them. Most other files in src/ export what a screen calls.
 - share/ has the arithmetic that the page and the server both use, and site/ is the page.
 
-The page uses Stet's look, data table, dialogs, toasts, tabs and shortcuts. It leaves out these parts:
+The page uses Stet's look, data table, dialogs, toasts, tabs, shortcuts and combobox. It leaves out these parts:
 - The data table's `grid`, for typing rows. It edits rows that are already valid, and a paste can't add any. A form can hold a half-typed row, and keeps it through a reload.
 - extra/panes and the look's `split`, for the review screen. The queue needs no resizing, and has to go above the comparison on a phone, and `split` is too narrow for two sets of rows.
 - extra/diff_view, which compares lines of text in order, where these rows are matched by meaning and ranked by size.

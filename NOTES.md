@@ -2,7 +2,7 @@
 
 ## Open questions
 
-- **Should a withdrawn report still fix its draft's unit?** It does. A draft's unit can't change while it has reports, and only a waiting one can be unfiled. So if the bidder withdraws a filed report, she has to discard the draft and type it again to change its unit.
+- **Should an acceptance wait while its report's draft is kept back?** It does, with its note, and goes out with the addendum that adds the item. The ticket doesn't say, but sending it sooner would tell that bidder of the item before the others, against rules 5 and 7. So they see "Waiting" for as long as the draft is kept back. A decline names no item, and goes out when she next publishes.
 
 ## Rules that always hold
 
@@ -10,7 +10,7 @@ Who may see and do what:
 
 - **Anyone**, signed in or not, may read the bill and its addenda once the bill has been issued.
 - **A bidder** may also raise queries, read their own, and withdraw one that hasn't been answered. A report of a missing item is a query, so every rule about queries covers it.
-- **An estimator** prepares and issues the bill, keeps the measurements, drafts new items, reads, files and decides every query, and publishes. She can't raise a query.
+- **An estimator** prepares and issues the bill, keeps the measurements, drafts new items, keeps them back, reads, files and decides every query, and publishes. She can't raise a query.
 - **An admin** is an estimator who also gives out roles.
 
 The rules:
@@ -18,10 +18,10 @@ The rules:
 1. Each published quantity is the original plus its addenda, and is never below zero.
 2. An item joins the issued bill only by a numbered addendum, starts from zero, and never leaves. No item's wording or original quantity changes once it's in the issued bill.
 3. Addenda are numbered 1, 2, 3 with no gaps, and one that's published never changes.
-4. Only an estimator changes the tender, the bill, the measurements, the drafts, where reports are filed, the decisions or the addenda.
+4. Only an estimator changes the tender, the bill, the measurements, the drafts, which of those are kept back, where reports are filed, the decisions or the addenda.
 5. Only an estimator ever sees the estimator's measurements or drafts. To anyone else, a draft's reference is like any unknown one.
 6. A bidder sees only their own queries, and can't tell whether anyone else has asked.
-7. Nobody learns of a correction early. Until the estimator publishes, nothing that she adopts, decides, drafts, files or discards changes what a bidder sees or may do.
+7. Nobody learns of a correction early. Until the estimator publishes, nothing that she adopts, decides, drafts, files, keeps back, includes or discards changes what a bidder sees or may do. Nor does publishing tell anyone of a draft that's kept back.
 8. An addendum never reveals who asked, or whether anyone did. Nothing public shows a bidder's words, or whether anyone reported a new item.
 9. Every query shows its working, and nobody can alter that working once it's sent.
 10. Nobody raises or withdraws a query in another's name, or raises one after queries have closed. The sample job's made-up bidders are the one exception.
@@ -36,6 +36,8 @@ The rules:
 19. No bidder ever learns another's name or email address.
 20. No two items or drafts have the same reference.
 21. A report is only ever filed under a new item of its own unit, whether that's a draft or has been published.
+22. A draft never joins the bill while it's kept back.
+23. Publishing without a draft leaves its wording and her rows as they were, and its reports filed under it.
 
 ## Other rules that a user would notice
 
@@ -56,7 +58,7 @@ The rules:
 - While a bidder is disabled, their undecided waiting queries go with the answered and withdrawn ones in the queue, marked "Disabled bidder", and don't count as ones to decide. She can still open and decide them. Enabling the bidder brings them back, and rows that she has adopted stay.
 - The estimator may move the closing time either way. Reviewing, withdrawing and publishing go on after it.
 - Adopting a row changes the estimator's measurements, and not the query. It stays adopted if the query is then declined or withdrawn, until she undoes it, which puts the row back as it was last published. So she's asked before adopting replaces a change that she hasn't published.
-- A query may be accepted just when one of its differences shows as Adopted, or her total has moved from the quantity that it challenged in the direction that it asked for, whether by her own remeasuring or an earlier addendum. A row only shows as Adopted until she next publishes, so if two corrections cancel and she publishes having accepted only one, the other can only be declined.
+- A query may be accepted just when one of its differences shows as Adopted, or her total has moved from the quantity that it challenged in the direction that it asked for, whether by her own remeasuring or an earlier addendum. A row only shows as Adopted until she next publishes, unless its draft is kept back. So if two corrections cancel and she publishes having accepted only one, the other can only be declined.
 - An unsent acceptance is reopened when a change to her rows leaves neither so, or takes away the last of its Adopted differences. Any other stands, with its note.
 - If an earlier release saved an unsent acceptance for which neither is so, publishing is refused, with that query's bidder and item, until she reopens it.
 - An accepted reply names the latest addendum to have corrected the item since the query was sent. If there's none, it says that the quantity in the bill was left as it was.
@@ -64,12 +66,14 @@ The rules:
 - The estimator can also correct a quantity by editing her own rows, with no query.
 - Every reply waits until the estimator publishes, even a decline, since otherwise silence would tell a bidder that a correction was on its way.
 - Once the bill is issued, she can draft a new item, with or without a report. She types its wording herself: a form that's opened from a report starts with only its unit.
-- Until she publishes, she can reword or discard a draft. Its reference can't change, and nor can its unit while it has rows or reports. Discarding it removes its rows.
+- Until a draft is published, she can reword or discard it. Its reference can't change, and nor can its unit while it has rows or reports, even withdrawn or declined ones. Discarding it removes its rows.
+- A new draft is included. On the publish screen she can keep it back, and it then stays out of every addendum until an estimator includes it, however she changes it meanwhile. It's marked "Kept back" there, in her list of drafts and on its own screen.
+- A draft that's kept back doesn't count in the number beside "Publish", and nor do the acceptances that wait with it. If there's nothing else, there's nothing to publish.
 - Reports that aren't filed come first in the queue, under "Not in the bill", and count as queries to decide. She can decline one there, but can't adopt from it or accept it.
 - A filed report sits with its item's other queries, and is reviewed as one that challenged 0.00. In the queue, drafts go among the bill's items, in order of reference.
 - While a report is waiting, she can move it or unfile it, which leaves her rows alone. Discarding a draft unfiles its reports. Each of these reopens an unsent acceptance, and leaves a decline standing.
 - An addendum gives no explanation, since that could give away a bidder or the estimator's measurements. She can explain in her private reply.
 - An addendum corrects quantities, and can take one down to zero. It also adds items, each marked "New item" with its section and wording, but never rewords one.
 - A new item is marked "Added by Addendum N" in the bill for good, and its original quantity is 0.00. Like any other item it goes in order of reference, which on the bill's screen is within its section.
-- Publishing sends every correction, every draft and every decided reply together. It's refused, naming the draft, while one comes to zero. With only replies, those go out and no addendum number is used.
+- Publishing sends every correction, every included draft and every decided reply together, apart from the acceptances that wait with a draft. It's refused, naming the draft, while an included one comes to zero. With only replies, those go out and no addendum number is used.
 - Every bidder who isn't disabled is mailed the same link to each new addendum. Replies aren't mailed.

@@ -3,9 +3,8 @@
 import calls
 import server/backend { Staff, User }
 import server/private_rows { Private }
-import ../share/inputs { ItemDetails }
 import ./roles { Role }
-import ./state { Addendum, Correction, Decision, Item, Query, QueryKey, State, Tender }
+import ./state { Addendum, Correction, Decision, DraftItem, Item, Query, QueryKey, State, Tender }
 import ./takeoff { Takeoff }
 
 pub fn is_estimator(user: User) -> Bool { user.role >= Role.estimator.rank() }
@@ -64,23 +63,26 @@ fn check_in_time(db: State, now: Moment) {
 }
 
 pub fn item_to_manage(db: State, staff: Staff, reference: Str) -> Item {
-  db.items.get(reference) else Item { details: draft(db, staff, reference) }
+  db.items.get(reference) else Item { details: draft(db, staff, reference).details }
 }
 
 pub fn is_draft(db: State, _: Staff, reference: Str) -> Bool { db.drafts.has(reference) }
+
+pub fn is_kept_back(db: State, staff: Staff, reference: Str) -> Bool {
+  db.drafts.get(reference) is some(stored) and open_as_estimator(staff, stored).is_kept_back
+}
 
 // Whether it's a draft, or an item that an addendum added.
 pub fn is_new_item(db: State, staff: Staff, reference: Str) -> Bool {
   is_draft(db, staff, reference) or db.items.get(reference)?.added_by is not none
 }
 
-// Returns the wording of a new item that she hasn't published.
-pub fn draft(db: State, staff: Staff, reference: Str) -> ItemDetails {
+pub fn draft(db: State, staff: Staff, reference: Str) -> DraftItem {
   if db.items.has(reference) {
     fail calls.invalid("{reference} is in the bill, so only an addendum can change it.")
   }
 
-  open_as_estimator(staff, db.drafts.get(reference) else fail calls.not_found(no_such_item)).details
+  open_as_estimator(staff, db.drafts.get(reference) else fail calls.not_found(no_such_item))
 }
 
 pub fn is_reference_taken(db: State, _: Staff, reference: Str) -> Bool {

@@ -11,10 +11,14 @@ import ./filing
 import ./state { DraftItem, Item, State, office }
 
 // A draft, or an item that an addendum has added. `total` is what her rows come to now.
-pub data NewItem { item: BillItem, total: Quantity }
+pub data NewItem { item: BillItem, total: Quantity, is_kept_back: Bool }
 
 fn with_total(db: State, staff: Staff, item: BillItem) -> NewItem {
-  NewItem { item, total: access.measurements(db, staff, item.reference).working_total() }
+  NewItem {
+    item,
+    total: access.measurements(db, staff, item.reference).working_total(),
+    is_kept_back: access.is_kept_back(db, staff, item.reference),
+  }
 }
 
 // These are in order of reference.
@@ -25,7 +29,7 @@ export query new_items(staff: Staff, db: State) -> List<NewItem> {
 }
 
 export query one(staff: Staff, db: State, reference: Text) -> NewItem {
-  details = access.draft(db, staff, reference)
+  details = access.draft(db, staff, reference).details
   with_total(db, staff, bill.describe(reference, Item { details }))
 }
 
@@ -52,18 +56,26 @@ export mutation reword(
   claim db.differs_only_privately(old db)
 
   saved = access.draft(db, staff, reference)
-  details = change.over(saved)
-  if details.unit != saved.unit and is_in_use(db, staff, reference) {
+  details = change.over(saved.details)
+  if details.unit != saved.details.unit and is_in_use(db, staff, reference) {
     fail calls.invalid("The unit can't change while this draft has rows or reports.", field: "unit")
   }
 
-  db.drafts.put(reference, Private(office, DraftItem { details }))
+  db.drafts.put(reference, Private(office, DraftItem { ..saved, details }))
   details
 }
 
 fn is_in_use(db: State, staff: Staff, reference: Str) -> Bool {
   not access.measurements(db, staff, reference).lines.is_empty()
     or not access.reports_under(db, staff, reference).is_empty()
+}
+
+// Keeps a draft out of her addenda, or includes it again.
+export mutation set_kept_back(staff: Staff, edit db: State, reference: Text, is_kept_back: Bool) {
+  claim db.differs_only_privately(old db)
+
+  saved = access.draft(db, staff, reference)
+  db.drafts.put(reference, Private(office, DraftItem { ..saved, is_kept_back }))
 }
 
 export mutation discard(staff: Staff, edit db: State, seen: Seen<NewItem>) {

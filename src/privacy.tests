@@ -33,6 +33,7 @@ fn probe(outsiders: [TestClient], asked: QueryId = QueryId { bidder_id: "nobody"
   details = TenderDetails { title: "School", client: "Council", queries_close: Moment.epoch() }
   drafts =
     ["F1", "F2", "F30.1"].map(reference => bill.describe(reference, Item { details: brickwork }))
+  unmeasured = NewItem { item: drafts[2], total: 0, is_kept_back: false }
   adopted = Line { id: 2, published: her_rows()[2], working: none }
   declined = Decision { verdict: :declined, note: "See A-101." }
   nothing = Pending { number: 1, corrections: [], replies: [] }
@@ -43,7 +44,8 @@ fn probe(outsiders: [TestClient], asked: QueryId = QueryId { bidder_id: "nobody"
       outsider.post_call(Server.deciding.reopen(asked, Seen.of(declined))),
       outsider.post_call(Server.drafting.add("F30.1", brickwork)),
       outsider.post_call(Server.drafting.reword("F30.1", Edit.of(brickwork, brickwork))),
-      outsider.post_call(Server.drafting.discard(Seen.of(NewItem { item: drafts[2], total: 0 }))),
+      outsider.post_call(Server.drafting.set_kept_back("F30.1", true)),
+      outsider.post_call(Server.drafting.discard(Seen.of(unmeasured))),
       outsider.post_call(Server.filing.file(asked, "F30.1")),
       outsider.post_call(Server.filing.unfile(asked)),
       outsider.post_call(Server.importing.add_items("F2,Masonry,Brickwork,m2")),

@@ -29,7 +29,8 @@ pub data PendingReply {
   decision: Decision,
 }
 
-// All that would go out if she published now. `number` is the next addendum's.
+// All that would go out if she published now, so no draft that's kept back. `number` is the next
+// addendum's.
 pub data Pending { number: Int, corrections: List<PendingCorrection>, replies: List<PendingReply> }
 
 export query pending(staff: Staff, db: State) -> Pending {
@@ -82,6 +83,8 @@ fn pending_correction(db: State, staff: Staff, item: BillItem) -> PendingCorrect
   claim if result is some(it) {
     it.item == item and it.corrected == her_total(db, staff, item.reference)
   }
+
+  if access.is_kept_back(db, staff, item.reference) { return none }
 
   measured = access.measurements(db, staff, item.reference)
   corrected = Billed.of(measured.working_total()) else panic("a negative total is never saved")
@@ -178,7 +181,9 @@ pub fn release(edit db: State, staff: Staff, going_out: Pending, now: Moment) {
   settle_takeoffs(edit db, staff)
   send_replies(edit db, staff, going_out.replies, now)
   db.decisions.clear()
-  db.drafts.clear()
+  for reference in db.drafts.all().keys() {
+    if not access.is_kept_back(db, staff, reference) { db.drafts.remove(reference) }
+  }
 }
 
 fn add_addendum(edit db: State, staff: Staff, corrections: [PendingCorrection], now: Moment) {
@@ -196,11 +201,11 @@ fn add_addendum(edit db: State, staff: Staff, corrections: [PendingCorrection], 
     }
 
     item = db.items.get(reference)
-      else Item { details: access.draft(db, staff, reference), added_by: number }
+      else Item { details: access.draft(db, staff, reference).details, added_by: number }
 
     // Only a draft is pending while her total is the same as its quantity.
     if corrected == item.quantity {
-      fail calls.invalid("{reference} comes to zero. Measure it or discard it first.")
+      fail calls.invalid("{reference} comes to zero. Measure it, keep it back or discard it first.")
     }
 
     db.corrections.insert((reference, number), Correction {
@@ -228,6 +233,7 @@ fn settle_takeoffs(edit db: State, staff: Staff) {
 
     invariant every done in references[..index] { is_settled(old db, db, staff, done) }
 
+    if access.is_kept_back(db, staff, reference) { continue }
     measured = access.measurements(db, staff, reference)
     settled = measured.settled()
     if settled != measured { db.takeoffs.put(reference, Private(office, settled)) }

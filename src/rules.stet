@@ -59,6 +59,16 @@ fn adds_by_addendum(before: State, after: State) -> Bool {
   })
 }
 
+fn leaves_out_kept_back(before: State, after: State) -> Bool {
+  after.items.all_changes(before.items, (reference, old_item, _) => {
+    old_item is not none or not is_kept_back(before, reference)
+  })
+}
+
+fn is_kept_back(db: State, reference: Str) -> Bool {
+  db.drafts.get(reference) is some(draft) and contents(draft).is_kept_back
+}
+
 fn keeps_drafts_apart(before: State, after: State) -> Bool {
   after.drafts.all_changes(before.drafts, (reference, _, draft) => {
     draft is none or not after.items.has(reference)
@@ -191,7 +201,9 @@ fn publishes_together(before: State, after: State) -> Bool {
   })
 
   if sends_no_reply and is_unchanged(before.addenda, after.addenda) { return true }
-  after.decisions.size() == 0 and after.drafts.size() == 0 and has_no_corrections_left(after)
+  after.decisions.size() == 0
+    and after.drafts.all().keys().all(reference => is_kept_back(after, reference))
+    and has_no_corrections_left(after)
 }
 
 fn has_no_corrections_left(db: State) -> Bool {

@@ -28,8 +28,8 @@ pub data Item {
   added_by: Int? = none,
 }
 
-// A new item that she hasn't published.
-pub data DraftItem { details: ItemDetails }
+// A new item that she hasn't published. While it `is_kept_back`, addenda go out without it.
+pub data DraftItem { details: ItemDetails, is_kept_back: Bool = false }
 
 pub type Verdict = accepted | declined
 
@@ -223,6 +223,12 @@ pub State is saved_state.Stored {
       adds_by_addendum(before, after),
     )
     proved require kept_adding
+
+    kept_out = tx.keeps_rule(
+      "a draft never joins the bill while it's kept back",
+      leaves_out_kept_back(before, after),
+    )
+    proved require kept_out
 
     kept_raising = tx.keeps_rule(
       "a query is raised in time, in its bidder's own name",

@@ -32,8 +32,8 @@ fn remeasure_wall(edit db: State, length: Dimension) {
   db.takeoffs.put("F1", Private(office, edited))
 }
 
-fn put_draft(edit db: State, reference: Str = "F2") {
-  db.drafts.put(reference, Private(office, DraftItem { details: walls }))
+fn put_draft(edit db: State, reference: Str = "F2", is_kept_back: Bool = false) {
+  db.drafts.put(reference, Private(office, DraftItem { details: walls, is_kept_back }))
 }
 
 // The bill has been issued with 100 m² of walls, and queries close in an hour. Ash has sent one.
@@ -118,6 +118,25 @@ test "an item joins the issued bill only by an addendum, from zero" {
     details: walls,
     added_by: each(none, some(1)),
   })) == rule
+}
+
+test "a draft never joins the bill while it's kept back, and an addendum can go out without it" {
+  is_kept_back = each(true, false)
+  var before = issued()
+  put_draft(edit before, is_kept_back: is_kept_back)
+  broken = broken_rule("eve", db => {
+    add_item(edit db, porch)
+    db.drafts.remove("F2")
+  }, before: before)
+
+  expect broken
+    == if is_kept_back { "a draft never joins the bill while it's kept back" } else { none }
+  expect is_allowed("eve", db => correct(edit db, 1, 90, 90), before: before) == is_kept_back
+  expect not is_allowed(
+    "ash",
+    db => put_draft(edit db, is_kept_back: not is_kept_back),
+    before: before,
+  )
 }
 
 test "a draft has its own reference and no published rows, and takes its rows with it" {

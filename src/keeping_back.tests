@@ -1,0 +1,178 @@
+// Publishing without the drafts that she has kept back.
+import calls { Seen }
+import server/scenarios { TestClient, anonymous, checkpoint, kill, last_as_reply, start, wait }
+import ../share/inputs { ItemDetails }
+import ./accepting { two_walls }
+import ./account { joined }
+import ./deciding { adopting_at, undoing_at }
+import ./download { downloaded }
+import ./drafting {
+  addenda_lines, discarding, draft_trays, issued_without_trays, rewording, run_of, trays,
+}
+import ./filing { file_under }
+import ./main { play }
+import ./measuring { quantities, remeasure }
+import ./people { invited }
+import ./publishing { publication }
+import ./reports { reporting }
+import ./review { review_of }
+import ./bill
+
+with scenarios
+
+// She has corrected F10.1 to 63 m², and drafted F30.1 with 10 m so far. Returns Eve and Ash.
+fn half_measured() -> (TestClient, TestClient) {
+  eve = issued_without_trays()
+  remeasure(eve, "F10.1", two_walls(north: 11))
+  draft_trays(eve, rows: [run_of("North wall", 10)])
+  (eve, joined("ash"))
+}
+
+pub fn keep_back(eve: TestClient, reference: Str = "F30.1") {
+  eve.send(Server.drafting.set_kept_back(reference, true))
+}
+
+pub fn include(eve: TestClient, reference: Str = "F30.1") {
+  eve.send(Server.drafting.set_kept_back(reference, false))
+}
+
+fn draft_lines(eve: TestClient) -> List<Text> {
+  eve.send(Server.drafting.new_items()).filter(it => it.item.added_by is none).map(it => {
+    "{it.item.reference} {it.total} {if it.is_kept_back { "kept back" } else { "included" }}"
+  })
+}
+
+test "a draft stays kept back through addenda and a restart" {
+  play(() => {
+    (eve, ash) = half_measured()
+    keep_back(eve)
+    since = checkpoint()
+    eve.send(publication(eve))
+    wait(1m)
+    expect addenda_lines() == ["1: F10.1 60.00 to 63.00"]
+    expect last_as_reply(since.outgoing_calls("MAIL ash@example.com")).body
+      .starts_with("Addendum 1: School")
+    expect quantities(ash) == [63, 68] and downloaded().size == 3
+    expect draft_lines(eve) == ["F30.1 10.00 kept back"]
+
+    kill()
+    start([])
+    expect draft_lines(eve) == ["F30.1 10.00 kept back"]
+    remeasure(eve, "J42.2", [run_of("Parapets", 70)])
+    eve.send(publication(eve))
+    expect addenda_lines() == ["2: J42.2 68.00 to 70.00", "1: F10.1 60.00 to 63.00"]
+    expect draft_lines(eve) == ["F30.1 10.00 kept back"]
+  })
+}
+
+test "she works on it meanwhile, and once any estimator includes it, it goes out as it then is" {
+  play(() => {
+    (eve, _) = half_measured()
+    keep_back(eve)
+    eve.send(publication(eve))
+    _ = eve.send(rewording(ItemDetails { ..trays, description: "Cavity trays, stepped" }))
+    remeasure(eve, "F30.1", [run_of("North wall", 10), run_of("South wall", 10)])
+    expect draft_lines(eve) == ["F30.1 20.00 kept back"]
+
+    include(if each(true, false) { eve } else { invited("fay", :estimator).0 })
+    eve.send(publication(eve))
+    expect addenda_lines() == ["2: F30.1 new to 20.00", "1: F10.1 60.00 to 63.00"]
+    expect anonymous().send(Server.bill.history("F30.1")).item.added_by == 2
+    expect downloaded()[2] == "F30.1|Masonry|Cavity trays, stepped|m|20.00|0.00|Addendum 2"
+    expect draft_lines(eve).is_empty()
+  })
+}
+
+test "a draft that comes to zero only stops publishing while it's included" {
+  play(() => {
+    (eve, _) = half_measured()
+    eve.send(Server.drafting.add("F30.2", trays))
+    refusal = "F30.2 comes to zero. Measure it, keep it back or discard it first."
+    expect eve.send(publication(eve)) fails e and e.message == refusal
+    keep_back(eve, reference: "F30.2")
+    eve.send(publication(eve))
+    expect addenda_lines() == ["1: F10.1 60.00 to 63.00", "1: F30.1 new to 10.00"]
+    include(eve, reference: "F30.2")
+    expect eve.send(publication(eve)) fails e and e.message == refusal
+  })
+}
+
+test "with only a draft that's kept back, no number is used and no mail is sent" {
+  play(() => {
+    (eve, _) = half_measured()
+    remeasure(eve, "F10.1", two_walls())
+    keep_back(eve)
+    since = checkpoint()
+    expect eve.send(publication(eve)) fails e and e.message == "There's nothing to publish."
+    wait(1m)
+    expect since.outgoing_calls("MAIL").is_empty()
+    include(eve)
+    eve.send(publication(eve))
+    expect addenda_lines() == ["1: F30.1 new to 10.00"]
+  })
+}
+
+// Ash reports 17 m of trays. She files that under F30.1 and adopts the link, which is 7 m.
+fn adopt_link(eve: TestClient, ash: TestClient) {
+  ash.send(reporting([run_of("South wall", 10), run_of("Link", 3.5, count: 2)]))
+  file_under(eve, "ash")
+  eve.send(adopting_at(eve, "ash", "Link"))
+}
+
+test "publishing without a draft leaves its report filed, and its adopted row can still be undone" {
+  play(() => {
+    (eve, ash) = half_measured()
+    adopt_link(eve, ash)
+    keep_back(eve)
+    as_it_was = review_of(eve, "ash")
+    eve.send(publication(eve))
+    shown = review_of(eve, "ash")
+    expect shown == as_it_was and shown.item?.reference == "F30.1" and shown.working_total == 17
+    expect shown.summary.status is :waiting and shown.summary.unsent is none
+    expect shown.findings.filter(it => it.standing is :adopted).map(it => it.effect) == [7]
+    eve.send(undoing_at(eve, "ash", "Link"))
+    expect draft_lines(eve) == ["F30.1 10.00 kept back"]
+  })
+}
+
+test "a draft that's discarded and drafted again starts as included" {
+  play(() => {
+    (eve, _) = half_measured()
+    keep_back(eve)
+    eve.send(discarding(eve, "F30.1"))
+    draft_trays(eve)
+    expect draft_lines(eve) == ["F30.1 0.00 included"]
+    expect eve.send(Server.measuring.entries("F30.1")).is_empty()
+  })
+}
+
+test "only a draft can be kept back or included, and only by an estimator" {
+  play(() => {
+    (eve, ash) = half_measured()
+    wanted = each(true, false)
+    eve.send(Server.drafting.set_kept_back("F30.1", not wanted))
+    as_it_was = draft_lines(eve)
+    expect eve.send(Server.drafting.set_kept_back("F10.1", wanted)) fails e and e.kind is :invalid
+    expect eve.send(Server.drafting.set_kept_back("F99.9", wanted)) fails e and e.kind is :not_found
+    expect ash.send(Server.drafting.set_kept_back("F30.1", wanted)) fails e and e.kind is :forbidden
+    expect draft_lines(eve) == as_it_was
+  })
+}
+
+test "she looks again if a draft is kept back or included, but not if a kept one is remeasured" {
+  play(() => {
+    (eve, _) = half_measured()
+    with_trays = publication(eve)
+    keep_back(eve)
+    expect eve.send(with_trays) fails e and e.code == "changed_elsewhere"
+
+    without_trays = publication(eve)
+    include(eve)
+    expect eve.send(without_trays) fails e and e.code == "changed_elsewhere"
+
+    keep_back(eve)
+    remeasure(eve, "F30.1", [run_of("North wall", 12)])
+    eve.send(without_trays)
+    expect addenda_lines() == ["1: F10.1 60.00 to 63.00"]
+  })
+}

@@ -32,14 +32,14 @@ fn accept_ash(eve: TestClient, filed: [Str]) {
 }
 
 // Each heading in the queue, with its bidders and any decision that she hasn't sent.
-fn queue_lines(eve: TestClient) -> List<Text> {
+pub fn queue_lines(eve: TestClient) -> List<Text> {
   eve.send(Server.review.queue()).map(group => {
     bidders = group.queries.map(it => "{it.bidder} {it.unsent?.verdict.name else "undecided"}")
     "{group.item?.reference else "unfiled"}: {bidders.join(", ")}"
   })
 }
 
-fn replies_to(bidder: TestClient) -> List<Text> {
+pub fn replies_to(bidder: TestClient) -> List<Text> {
   tab = bidder.open_tab("/queries")
   replies = tab.texts(css("article .badge, .reply p"))
   tab.close()

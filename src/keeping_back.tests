@@ -1,20 +1,22 @@
 // Publishing without the drafts that she has kept back.
 import calls { Seen }
+import test_tabs
 import server/scenarios { TestClient, anonymous, checkpoint, kill, last_as_reply, start, wait }
 import ../share/inputs { ItemDetails }
 import ./accepting { two_walls }
 import ./account { joined }
-import ./deciding { adopting_at, undoing_at }
+import ./deciding { adopting_at, decide_on, undoing_at }
 import ./download { downloaded }
 import ./drafting {
   addenda_lines, discarding, draft_trays, issued_without_trays, rewording, run_of, trays,
 }
-import ./filing { file_under }
+import ./filing { file_under, queue_lines, replies_to }
 import ./main { play }
 import ./measuring { quantities, remeasure }
 import ./people { invited }
 import ./publishing { publication }
-import ./reports { reporting }
+import ./queries { statuses }
+import ./reports { birchs_trays, reporting }
 import ./review { review_of }
 import ./bill
 
@@ -132,6 +134,64 @@ test "publishing without a draft leaves its report filed, and its adopted row ca
     expect shown.findings.filter(it => it.standing is :adopted).map(it => it.effect) == [7]
     eve.send(undoing_at(eve, "ash", "Link"))
     expect draft_lines(eve) == ["F30.1 10.00 kept back"]
+  })
+}
+
+test "an acceptance waits with its draft, but a decline goes out" with test_tabs {
+  play(() => {
+    ((eve, ash), birch) = (half_measured(), joined("birch"))
+    adopt_link(eve, ash)
+    birch.send(reporting(birchs_trays()))
+    file_under(eve, "birch")
+    decide_on(eve, "ash", :accepted, note: "Well spotted")
+    decide_on(eve, "birch", :declined, note: "Too low")
+    keep_back(eve)
+    ashs_list = ash.send(Server.queries.mine())
+    eve.send(publication(eve))
+    expect ash.send(Server.queries.mine()) == ashs_list
+    expect replies_to(birch) == ["Declined", "Too low"]
+    expect review_of(eve, "birch").item?.reference == "F30.1"
+    expect eve.send(publication(eve)) fails e and e.message == "There's nothing to publish."
+
+    kill()
+    start([])
+    include(eve)
+    eve.send(publication(eve))
+    expect replies_to(ash)
+      == ["Accepted", "This is now item F30.1 in the bill. See Addendum 2.", "Well spotted"]
+  })
+}
+
+test "an acceptance that has waited through an addendum is reopened like any other" {
+  play(() => {
+    (eve, ash) = half_measured()
+    adopt_link(eve, ash)
+    keep_back(eve)
+    decide_on(eve, "ash", :accepted)
+    eve.send(publication(eve))
+    expect queue_lines(eve) == ["F30.1: ash accepted"]
+
+    if each(true, false) {
+      eve.send(undoing_at(eve, "ash", "Link"))
+      expect queue_lines(eve) == ["F30.1: ash undecided"]
+    } else {
+      eve.send(discarding(eve, "F30.1"))
+      expect queue_lines(eve) == ["unfiled: ash undecided"]
+    }
+  })
+}
+
+test "a report that's withdrawn while its acceptance waits gets no reply" {
+  play(() => {
+    (eve, ash) = half_measured()
+    adopt_link(eve, ash)
+    decide_on(eve, "ash", :accepted)
+    keep_back(eve)
+    ash.send(Server.queries.withdraw(1))
+    eve.send(publication(eve))
+    include(eve)
+    eve.send(publication(eve))
+    expect statuses(ash) == [:withdrawn] and quantities(ash) == [63, 17, 68]
   })
 }
 

@@ -116,13 +116,20 @@ fn pending_replies(db: State, staff: Staff) -> List<PendingReply> {
   replies
 }
 
-// Returns none if the bidder has withdrawn the query since it was decided.
+// Accepting a report names its item, so that would give away a draft that's kept back.
+fn waits_for_draft(db: State, staff: Staff, key: QueryKey) -> Bool {
+  access.unsent_decision(db, staff, key)?.verdict == :accepted
+    and db.filings.get(key) is some(filing)
+    and access.is_kept_back(db, staff, filing.reference)
+}
+
+// Returns none if the bidder has withdrawn the query since it was decided, or if it has to wait.
 fn pending_reply(db: State, staff: Staff, key: QueryKey) -> PendingReply? {
   claim if succeeds { result?.decision == reply_due(db, staff, key) }
   claim if succeeds and result is some(reply) { (reply.bidder_id, reply.number) == key }
 
   sent = access.query_to_review(db, staff, key)
-  if sent.status is not :waiting { return none }
+  if sent.status is not :waiting or waits_for_draft(db, staff, key) { return none }
 
   PendingReply {
     bidder_id: key.0,
@@ -180,7 +187,10 @@ pub fn release(edit db: State, staff: Staff, going_out: Pending, now: Moment) {
 
   settle_takeoffs(edit db, staff)
   send_replies(edit db, staff, going_out.replies, now)
-  db.decisions.clear()
+  for key in db.decisions.all().keys() {
+    if not waits_for_draft(db, staff, key) { db.decisions.remove(key) }
+  }
+
   for reference in db.drafts.all().keys() {
     if not access.is_kept_back(db, staff, reference) { db.drafts.remove(reference) }
   }

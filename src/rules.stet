@@ -169,6 +169,16 @@ fn accepts_with_grounds(before: State, after: State) -> Bool {
   })
 }
 
+// An acceptance names the report's item, so it would tell of one that's still a draft.
+fn accepts_only_billed(before: State, after: State) -> Bool {
+  after.queries.all_changes(before.queries, (key, _, new_row) => {
+    sent = contents(new_row else return true)
+    :answered(answer) = sent.status else return true
+    answer.decision.verdict is :declined
+      or (after.reference_of(key, sent) is some(reference) and after.items.has(reference))
+  })
+}
+
 fn keeps_addenda(before: State, after: State) -> Bool {
   next = before.addenda.size() + 1
   only_adds_next = after.addenda.all_changes(before.addenda, (number, old_row, _) => {
@@ -201,9 +211,14 @@ fn publishes_together(before: State, after: State) -> Bool {
   })
 
   if sends_no_reply and is_unchanged(before.addenda, after.addenda) { return true }
-  after.decisions.size() == 0
+  after.decisions.all().keys().all(key => waits_for_draft(after, key))
     and after.drafts.all().keys().all(reference => is_kept_back(after, reference))
     and has_no_corrections_left(after)
+}
+
+fn waits_for_draft(db: State, key: QueryKey) -> Bool {
+  (some(decision), some(filing)) = (db.decisions.get(key), db.filings.get(key)) else return false
+  contents(decision).verdict is :accepted and is_kept_back(db, filing.reference)
 }
 
 fn has_no_corrections_left(db: State) -> Bool {

@@ -263,6 +263,11 @@ pub State is saved_state.Stored {
       accepts_with_grounds(before, after),
     )
 
+    tx.guard_rule(
+      "a bidder is only told Accepted once the item is in the bill",
+      accepts_only_billed(before, after),
+    )
+
     kept_addenda =
       tx.keeps_rule("addenda are numbered in turn, and never change", keeps_addenda(before, after))
     proved require kept_addenda

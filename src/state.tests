@@ -369,3 +369,21 @@ test "nothing is published while a correction, a draft or a decision is left beh
   expect broken_rule("eve", db => correct(edit db, 1, 90, 90), before: before) == rule
   expect is_allowed("ash", db => put_query(edit db, 1, :withdrawn), before: before)
 }
+
+test "only an acceptance waits with a draft that's kept back, and it has to" {
+  var before = issued()
+  put_report(edit before, 2)
+  put_draft(edit before, is_kept_back: true)
+  before.takeoffs.put("F2", Private(office, Takeoff {}.with_new_row(wall("Porch", 2, 2))))
+  file_under(edit before, "F2")
+  expect is_allowed("eve", db => put_report(edit db, 2, answered_with(decline)), before: before)
+  expect broken_rule("eve", db => put_report(edit db, 2, answered_with(acceptance)), before: before)
+    == "a bidder is only told Accepted once the item is in the bill"
+
+  before.decisions.put(("ash", 2), Private(office, acceptance))
+  expect is_allowed("eve", db => correct(edit db, 1, 90, 90), before: before)
+  (number, left_behind) = each((2, decline), (1, acceptance))
+  before.decisions.put(("ash", number), Private(office, left_behind))
+  expect broken_rule("eve", db => correct(edit db, 1, 90, 90), before: before)
+    == "every correction and reply goes out together"
+}

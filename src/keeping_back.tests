@@ -1,6 +1,6 @@
 // Publishing without the drafts that she has kept back.
 import calls { Seen }
-import test_tabs
+import test_tabs { BrowserTab, css }
 import server/scenarios { TestClient, anonymous, checkpoint, kill, last_as_reply, start, wait }
 import ../share/inputs { ItemDetails }
 import ./accepting { two_walls }
@@ -234,5 +234,75 @@ test "she looks again if a draft is kept back or included, but not if a kept one
     remeasure(eve, "F30.1", [run_of("North wall", 12)])
     eve.send(without_trays)
     expect addenda_lines() == ["1: F10.1 60.00 to 63.00"]
+  })
+}
+
+// ## Through the page
+
+fn beside_publish(tab: BrowserTab) -> List<Text> { tab.texts(css("nav a[href='/publish'] .badge")) }
+
+// What the list with this class shows.
+fn listed(tab: BrowserTab, class: Str) -> List<Text> {
+  tab.texts(css(".{class} :is(a, .badge, small, .measured, button)"))
+}
+
+test "she keeps a draft back and publishes, and no screen says that it will go out" with test_tabs {
+  play(() => {
+    tab = half_measured().0.open_tab("/publish")
+    expect beside_publish(tab) == ["2"] and tab.texts(css("td .reference")) == ["F10.1", "F30.1"]
+    expect listed(tab, "included") == ["F30.1 · Masonry", "Cavity trays", "10.00 m", "Keep back"]
+    expect not tab.is_visible("Kept back")
+
+    tab.click("Keep back F30.1")
+    marked: List<Text> = ["F30.1 · Masonry", "Kept back", "Cavity trays", "10.00 m"]
+    expect beside_publish(tab) == ["1"] and tab.texts(css("td .reference")) == ["F10.1"]
+    expect listed(tab, "kept-back") == marked + ["Include"] and listed(tab, "included").is_empty()
+    expect tab.texts(css(".changed-rows .measured")) == ["+3.00 m²"]
+    tab.click("Publish Addendum 1")
+    expect tab.has_text(css("dialog"), "This sends 1 correction and 0 replies")
+    tab.click("Send now")
+    expect addenda_lines() == ["1: F10.1 60.00 to 63.00"]
+
+    tab.click("Bill")
+    expect listed(tab, "drafts") == marked and tab.texts(css("td .reference")) == ["F10.1", "J42.2"]
+    expect tab.screen().contains("apart from any that you keep back")
+    tab.click("F30.1 · Masonry")
+    expect tab.texts(css("h1 .badge")) == ["Draft", "Kept back"]
+    expect not tab.screen().contains("next addendum")
+
+    tab.click("publish screen")
+    tab.click("Include F30.1")
+    tab.click("F30.1 · Masonry")
+    expect tab.texts(css("h1 .badge")) == ["Draft"] and tab.screen().contains("next addendum")
+  })
+}
+
+test "with nothing else waiting, the publish screen still lists it to include" with test_tabs {
+  play(() => {
+    tab = half_measured().0.open_tab("/publish")
+    tab.click(css(".changed-rows li:first-child button"))
+    tab.click("Keep back F30.1")
+    expect beside_publish(tab).is_empty() and not tab.is_visible("Publish Addendum 1")
+    expect tab.has_text(css(".empty"), "nothing to publish")
+    tab.click("Include F30.1")
+    expect beside_publish(tab) == ["1"] and not tab.is_visible("Kept back")
+    tab.click("Publish Addendum 1")
+    tab.click("Send now")
+    expect addenda_lines() == ["1: F30.1 new to 10.00"] and listed(tab, "included").is_empty()
+  })
+}
+
+test "the warning about a draft at zero offers keeping it back, which clears it" with test_tabs {
+  play(() => {
+    (eve, _) = half_measured()
+    eve.send(Server.drafting.add("F30.2", trays))
+    tab = eve.open_tab("/publish")
+    expect tab.texts(css(".alert")) == [
+      "F30.2 comes to zero, so you can't publish until you measure it, keep it back or discard it.",
+    ]
+    tab.click("Keep back F30.2")
+    expect tab.count(css(".alert")) == 0 and beside_publish(tab) == ["2"]
+    expect tab.texts(css(".included a")) == ["F30.1 · Masonry"]
+    expect tab.texts(css(".kept-back a")) == ["F30.2 · Masonry"]
   })
 }

@@ -3,7 +3,7 @@ import calls
 import icons { Icon }
 import router
 import widgets/dialog
-import ../../src/drafting
+import ../../src/drafting { NewItem }
 import ./figures { Measured, amount }
 import ./layout { Shell }
 import ./measurements_form { Measurements }
@@ -32,14 +32,22 @@ view DraftScreen(reference: Text) at "/drafts/{reference}" in Shell {
   <main class="flow">
     <header>
       <hgroup>
-        <h1>"{reference} · {@draft.item.section} " <DraftBadge/></h1>
+        <h1>
+          "{reference} · {@draft.item.section} " <DraftBadge/>
+          if @draft.is_kept_back { " " <KeptBackBadge/> }
+        </h1>
         <p>{@draft.item.description}</p>
       </hgroup>
       <button class="ghost" on.click={await discard()}>"Discard draft"</button>
       <button on.click={@is_editing = true}>"Edit draft"</button>
     </header>
     <Measurements item={@draft.item}>
-      "Your next addendum will add this item to the bill, with their total as its quantity."
+      if @draft.is_kept_back {
+        "This item stays out of every addendum until you include it on the "
+        <a href="/publish">"publish screen"</a> "."
+      } else {
+        "Your next addendum will add this item to the bill, with their total as its quantity."
+      }
     </Measurements>
     if @is_editing {
       <EditItemDialog item={@draft.item} is_issued={true} on.close={@is_editing = false}/>
@@ -51,6 +59,8 @@ pub view DraftBadge() {
   <span class="badge"><Icon name={icons.lock}/>"Draft"</span>
 }
 
+view KeptBackBadge() { <span class="badge warning">"Kept back"</span> }
+
 pub view DraftList() {
   live new_items = Server.drafting.new_items()
 
@@ -61,19 +71,24 @@ pub view DraftList() {
   <section class="card stack" aria-label="Drafts">
     <hgroup>
       <h2>"Drafts"</h2>
-      <p>"Only estimators see these. They join the bill when you publish."</p>
+      <p>"Only estimators see these. Publishing adds them to the bill, apart from any that you keep back."</p>
     </hgroup>
     <ul class="list drafts">
       for draft in unpublished key draft.item.reference {
-        item = draft.item
-        <li>
-          <div>
-            <a href="/drafts/{item.reference}">"{item.reference} · {item.section}"</a>
-            <small class="typed">{item.description}</small>
-          </div>
-          <Measured figure={amount(draft.total)} unit={item.unit}/>
-        </li>
+        <li><DraftSummary draft={draft}/></li>
       }
     </ul>
   </section>
+}
+
+// What a list's row says about a draft.
+pub view DraftSummary(draft: NewItem) {
+  live item = draft.item
+
+  <div>
+    <a href="/drafts/{@item.reference}">"{@item.reference} · {@item.section}"</a>
+    if draft.is_kept_back { " " <KeptBackBadge/> }
+    <small class="typed">{@item.description}</small>
+  </div>
+  <Measured figure={amount(draft.total)} unit={@item.unit}/>
 }

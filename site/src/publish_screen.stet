@@ -7,10 +7,12 @@ import ../../share/measure { Row, quantity_of }
 import ../../src/addenda { CorrectedItem }
 import ../../src/bill { BillItem }
 import ../../src/deciding
+import ../../src/drafting { NewItem }
 import ../../src/publishing { Pending, PendingCorrection, PendingReply }
 import ../../src/review { QueryId }
 import ../../src/takeoff { Line }
 import ./addenda_screen { CorrectionsTable }
+import ./draft_screen { DraftSummary }
 import ./figures { Change, working }
 import ./layout { Shell }
 import ./query_card { VerdictBadge }
@@ -19,6 +21,9 @@ import ./review_queue { address_of, not_in_bill, to_decide_in }
 view PublishScreen() at "/publish" in Shell {
   live pending = await Server.publishing.pending()
   live queue = await Server.review.queue()
+  live new_items = await Server.drafting.new_items()
+  live included = @new_items.filter(it => it.item.added_by is none and not it.is_kept_back)
+  live kept_back = @new_items.filter(it => it.is_kept_back)
   live undecided = to_decide_in(@queue).size
   live is_empty = @pending.corrections.is_empty() and @pending.replies.is_empty()
 
@@ -28,7 +33,7 @@ view PublishScreen() at "/publish" in Shell {
       <hgroup>
         <h1>"Publish"</h1>
         <p>
-          "Corrections, drafts and replies wait here, where no bidder can see them, and go out together."
+          "Corrections, drafts and replies wait here, where no bidder can see them, and go out together, apart from any draft that you keep back."
         </p>
       </hgroup>
       if not @is_empty { <PublishButton pending={@pending}/> }
@@ -47,14 +52,15 @@ view PublishScreen() at "/publish" in Shell {
       <p class="alert danger">
         <span>
           <a href="/drafts/{draft.item.reference}">{draft.item.reference}</a>
-          " comes to zero, so you can't publish until you measure it or discard it."
+          " comes to zero, so you can't publish until you measure it, keep it back or discard it."
         </span>
       </p>
     }
     if @is_empty {
       <div class="empty">
         <Icon name={icons.send}/>
-        <p>"There's nothing to publish until you adopt a row, decide a query or draft an item."</p>
+        last_way = if @kept_back.is_empty() { "draft an item" } else { "include a draft" }
+        <p>"There's nothing to publish until you adopt a row, decide a query or {last_way}."</p>
       </div>
     }
     if not @pending.corrections.is_empty() {
@@ -65,6 +71,25 @@ view PublishScreen() at "/publish" in Shell {
           items={@pending.corrections.map(it => as_published(it))}
           is_published={false}
         />
+      </section>
+    }
+    if not @included.is_empty() {
+      <section>
+        <h2>"Drafts in this addendum"</h2>
+        <ul class="list included" tabindex="-1">
+          for draft in @included key draft.item.reference { <DraftRow draft={draft}/> }
+        </ul>
+      </section>
+    }
+    if not @kept_back.is_empty() {
+      <section>
+        <hgroup>
+          <h2>"Drafts left out"</h2>
+          <p>"Each stays out of every addendum until you include it."</p>
+        </hgroup>
+        <ul class="list kept-back" tabindex="-1">
+          for draft in @kept_back key draft.item.reference { <DraftRow draft={draft}/> }
+        </ul>
       </section>
     }
     <div class="columns">
@@ -113,6 +138,21 @@ view PublishButton(pending: Pending) {
   }
 
   <button class="primary" on.click={await publish()}>{@label}</button>
+}
+
+view DraftRow(draft: NewItem) {
+  live label: Text = if draft.is_kept_back { "Include" } else { "Keep back" }
+
+  <li>
+    <DraftSummary draft={draft}/>
+    <button
+      class="small"
+      aria-label="{@label} {draft.item.reference}"
+      on.click={await Server.drafting.set_kept_back(draft.item.reference, not draft.is_kept_back)}
+    >
+      {@label}
+    </button>
+  </li>
 }
 
 view ChangedRows(corrections: List<PendingCorrection>) {

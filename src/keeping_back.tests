@@ -18,6 +18,7 @@ import ./publishing { publication }
 import ./queries { statuses }
 import ./reports { birchs_trays, reporting }
 import ./review { review_of }
+import ./review_page { press }
 import ./bill
 
 with scenarios
@@ -304,5 +305,33 @@ test "the warning about a draft at zero offers keeping it back, which clears it"
     expect tab.count(css(".alert")) == 0 and beside_publish(tab) == ["2"]
     expect tab.texts(css(".included a")) == ["F30.1 · Masonry"]
     expect tab.texts(css(".kept-back a")) == ["F30.2 · Masonry"]
+  })
+}
+
+test "the review and the publish screen tell her that an acceptance will wait" with test_tabs {
+  play(() => {
+    (eve, ash) = half_measured()
+    adopt_link(eve, ash)
+    keep_back(eve)
+    eve.send(publication(eve))
+    tab = eve.open_tab("/review")
+    expect tab.is_visible("1 to decide") and tab.is_visible("Adopted")
+    press(tab, "d")
+    expect tab.has_text(css("dialog"), "is kept back. The reply goes out when you publish.")
+    tab.click("Cancel")
+
+    press(tab, "y")
+    waits = "The reply waits until you include the draft and publish."
+    expect tab.has_text(css("dialog"), "F30.1 comes to 17.00 m, and is kept back. {waits}")
+    press(tab, "enter")
+    id = review_of(eve, "ash").summary.id
+    tab.visit("/review/{id.bidder_id}/{id.number}")
+    expect tab.is_visible(waits)
+
+    tab.visit("/publish")
+    expect tab.texts(css(".kept-back small")) == ["Cavity trays", "1 acceptance waits with it."]
+    expect beside_publish(tab).is_empty() and tab.count(css(".replies")) == 0
+    tab.click("Include F30.1")
+    expect beside_publish(tab) == ["2"] and tab.texts(css(".replies a")) == ["F30.1 · ash"]
   })
 }

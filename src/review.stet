@@ -121,6 +121,7 @@ pub data Review {
   summary: Summary,
   item: BillItem?,
   is_draft: Bool,
+  is_kept_back: Bool,
   description: Text?,
   note: Text,
   working_total: Quantity,
@@ -169,6 +170,7 @@ export query one(staff: Staff, db: State, id: QueryId) -> Review {
     summary: summarize(db, staff, id.to_key(), sent, item),
     item,
     is_draft: item is some(it) and access.is_draft(db, staff, it.reference),
+    is_kept_back: item is some(it) and access.is_kept_back(db, staff, it.reference),
     description: sent.missing()?.description,
     note: sent.note,
     working_total: measured.working_total(),

@@ -16,7 +16,7 @@ pub view DecisionBar(shown: Review, on.decide: Verdict, on.reopen, on.file, on.u
         progress="The reply has been sent."
       />
       (:waiting, some(decision)) => {
-        <Decided decision={decision} progress="The reply goes out when you publish."/>
+        <Decided decision={decision} progress={when_sent(shown, decision.verdict)}/>
         <FilingButtons shown={shown} on.file={on.file()} on.unfile={on.unfile()}/>
         <button aria-label="Reopen" on.click={on.reopen()}>
           "Reopen" <KeyCaps keys="r"/>
@@ -44,6 +44,14 @@ pub view DecisionBar(shown: Review, on.decide: Verdict, on.reopen, on.file, on.u
       }
     }
   </div>
+}
+
+fn when_sent(shown: Review, verdict: Verdict) -> Text {
+  if shown.is_kept_back and verdict is :accepted {
+    "The reply waits until you include the draft and publish."
+  } else {
+    "The reply goes out when you publish."
+  }
 }
 
 view FilingButtons(shown: Review, on.file, on.unfile) {
@@ -93,6 +101,10 @@ pub view DecisionDialog(shown: Review, verdict: Verdict, on.close, on.saved) {
 fn consequence(shown: Review, verdict: Verdict) -> Text {
   item = shown.item else return "This report isn't filed under an item."
   total = with_unit(shown.working_total, item.unit)
+  if shown.is_kept_back {
+    return "Your draft of {item.reference} comes to {total}, and is kept back. {when_sent(shown, verdict)}"
+  }
+
   if shown.is_draft {
     return "Your draft of {item.reference} comes to {total}, and goes out when you publish."
   }

@@ -81,14 +81,15 @@ pub view DraftList() {
   </section>
 }
 
-// What a list's row says about a draft.
-pub view DraftSummary(draft: NewItem) {
+// What a list's row says about a draft. `children` go below its wording.
+pub view DraftSummary(draft: NewItem, children: view()) {
   live item = draft.item
 
   <div>
     <a href="/drafts/{@item.reference}">"{@item.reference} · {@item.section}"</a>
     if draft.is_kept_back { " " <KeptBackBadge/> }
     <small class="typed">{@item.description}</small>
+    children()
   </div>
   <Measured figure={amount(draft.total)} unit={@item.unit}/>
 }

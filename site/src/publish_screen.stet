@@ -9,7 +9,7 @@ import ../../src/bill { BillItem }
 import ../../src/deciding
 import ../../src/drafting { NewItem }
 import ../../src/publishing { Pending, PendingCorrection, PendingReply }
-import ../../src/review { QueryId }
+import ../../src/review { QueriedItem, QueryId }
 import ../../src/takeoff { Line }
 import ./addenda_screen { CorrectionsTable }
 import ./draft_screen { DraftSummary }
@@ -88,7 +88,9 @@ view PublishScreen() at "/publish" in Shell {
           <p>"Each stays out of every addendum until you include it."</p>
         </hgroup>
         <ul class="list kept-back" tabindex="-1">
-          for draft in @kept_back key draft.item.reference { <DraftRow draft={draft}/> }
+          for draft in @kept_back key draft.item.reference {
+            <DraftRow draft={draft} held_replies={acceptances_on(@queue, draft.item.reference)}/>
+          }
         </ul>
       </section>
     }
@@ -140,11 +142,21 @@ view PublishButton(pending: Pending) {
   <button class="primary" on.click={await publish()}>{@label}</button>
 }
 
-view DraftRow(draft: NewItem) {
+// Counts only those that she hasn't sent.
+fn acceptances_on(queue: [QueriedItem], reference: Str) -> Int {
+  queried = queue.first_where(it => it.item?.reference == reference) else return 0
+  queried.queries.count(it => it.unsent?.verdict == :accepted)
+}
+
+view DraftRow(draft: NewItem, held_replies: Int = 0) {
   live label: Text = if draft.is_kept_back { "Include" } else { "Keep back" }
 
   <li>
-    <DraftSummary draft={draft}/>
+    <DraftSummary draft={draft}>
+      if held_replies > 0 {
+        <small>"{held_replies.with_noun("acceptance waits", "acceptances wait")} with it."</small>
+      }
+    </DraftSummary>
     <button
       class="small"
       aria-label="{@label} {draft.item.reference}"

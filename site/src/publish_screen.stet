@@ -81,6 +81,10 @@ view PublishScreen() at "/publish" in Shell {
         </ul>
       </section>
     }
+    <div class="columns">
+      if not @pending.corrections.is_empty() { <ChangedRows corrections={@pending.corrections}/> }
+      if not @pending.replies.is_empty() { <Replies replies={@pending.replies}/> }
+    </div>
     if not @kept_back.is_empty() {
       <section>
         <hgroup>
@@ -94,10 +98,6 @@ view PublishScreen() at "/publish" in Shell {
         </ul>
       </section>
     }
-    <div class="columns">
-      if not @pending.corrections.is_empty() { <ChangedRows corrections={@pending.corrections}/> }
-      if not @pending.replies.is_empty() { <Replies replies={@pending.replies}/> }
-    </div>
   </main>
 }
 

@@ -1,4 +1,4 @@
-// Drafting, filing and publishing in any order, against a plain model of the rules.
+// Drafting, filing, keeping back and publishing in any order, against a plain model of the rules.
 import random
 import server/scenarios { TestClient }
 import ../share/inputs { Reference }
@@ -19,13 +19,14 @@ import ./state { Verdict }
 with scenarios
 
 // Her only row is a porch, which nobody reports. So a report has grounds just if its item has that.
-data NewItem { is_measured: Bool = false, added_by: Int? = none }
+data NewItem { is_measured: Bool = false, is_kept_back: Bool = false, added_by: Int? = none }
 data Asked { filed: Text? = none, decision: Verdict? = none, status: Text = "waiting" }
 
 type Step =
   | draft(Reference)
   | measure(Reference, is_measured: Bool)
   | discard(Reference)
+  | keep_back(Reference, is_kept_back: Bool)
   | file(Int, Reference?)
   | decide(Int, Verdict)
   | publish
@@ -40,12 +41,16 @@ fn Asked.reopen_acceptance(edit self) {
   if @decision == :accepted { @decision = none }
 }
 
+fn Asked.gets_reply(self, kept_back: [Text]) -> Bool {
+  @decision == :declined or (@decision == :accepted and not kept_back.has(@filed else ""))
+}
+
 // Returns whether the step goes through.
 fn Model.take_step(edit self, step: Step) -> Bool {
   match step {
     :draft(reference) if not @items.has(reference) => @items[reference] = NewItem {}
     :measure(reference, is_measured) => {
-      @items[reference] = NewItem { is_measured }
+      if edit @items.get(reference) is some(item) { item.is_measured = is_measured }
       for edit asked in @reports {
         if asked.filed == reference and not is_measured { asked.reopen_acceptance() }
       }
@@ -57,6 +62,9 @@ fn Model.take_step(edit self, step: Step) -> Bool {
         asked.filed = none
         asked.reopen_acceptance()
       }
+    }
+    :keep_back(reference, is_kept_back) if @is_draft(reference) => {
+      if edit @items.get(reference) is some(item) { item.is_kept_back = is_kept_back }
     }
     :file(index, wanted) if @reports[index].status == "waiting" => {
       if wanted is some(reference) and not @items.has(reference) { return false }
@@ -78,9 +86,10 @@ fn Model.take_step(edit self, step: Step) -> Bool {
 }
 
 fn Model.publish(edit self) -> Bool {
-  drafts = @items.keys().filter(reference => @is_draft(reference))
-  if @items.any((_, item) => not item.is_measured) { return false }
-  if drafts.is_empty() and @reports.all(asked => asked.decision is none) { return false }
+  kept = @items.keys().filter(reference => @items.get(reference)?.is_kept_back == true)
+  drafts = @items.keys().filter(reference => @is_draft(reference) and not kept.has(reference))
+  if @items.any((_, item) => not item.is_measured and not item.is_kept_back) { return false }
+  if drafts.is_empty() and not @reports.any(asked => asked.gets_reply(kept)) { return false }
 
   if not drafts.is_empty() { @addenda += 1 }
   for reference in drafts {
@@ -88,7 +97,8 @@ fn Model.publish(edit self) -> Bool {
   }
 
   for edit asked in @reports {
-    verdict = asked.decision.take() else continue
+    if not asked.gets_reply(kept) { continue }
+    verdict = asked.decision.take() else never
     named = if verdict is :accepted { asked.filed } else { none }
     asked.status = reply_line(verdict, named, @items.get(named else "")?.added_by)
   }
@@ -103,13 +113,14 @@ fn reply_line(verdict: Verdict, reference: Text?, addendum: Int?) -> Text {
 fn drawn_step(edit rng: random.Rng, model: Model) -> Step {
   references: List<Reference> = ["F30.1", "F30.2", "F30.3"]
   (reference, index) = (references[rng.below(3)], rng.below(model.reports.size))
-  match rng.below(12) {
+  match rng.below(14) {
     0..=2 if model.is_draft(reference) => :measure(reference, rng.chance(0.8))
     3 if model.is_draft(reference) => :discard(reference)
     0..=3 => :draft(reference)
     4..=6 => :file(index, reference)
     7 => :file(index, none)
     8..=9 => :decide(index, if rng.chance(0.8) { :accepted } else { :declined })
+    10..=11 => :keep_back(reference, rng.chance(0.7))
     else => :publish
   }
 }
@@ -120,6 +131,8 @@ fn send_step(eve: TestClient, ids: [QueryId], step: Step) {
     :measure(reference, is_measured) =>
       remeasure(eve, reference, List.filled(if is_measured { 1 } else { 0 }, run_of("Porch", 2)))
     :discard(reference) => eve.send(discarding(eve, reference))
+    :keep_back(reference, is_kept_back) =>
+      eve.send(Server.drafting.set_kept_back(reference, is_kept_back))
     :file(index, some(reference)) => eve.send(Server.filing.file(ids[index], reference))
     :file(index, none) => eve.send(Server.filing.unfile(ids[index]))
     :decide(index, verdict) => eve.send(Server.deciding.decide(ids[index], verdict, "Thanks"))
@@ -147,6 +160,20 @@ fn as_saved(eve: TestClient, id: QueryId) -> Asked {
   Asked { filed: shown.item?.reference, decision: shown.summary.unsent?.verdict, status }
 }
 
+fn items_as_saved(eve: TestClient) -> Map<Text, NewItem> {
+  Map.of(
+    eve.send(Server.drafting.new_items()),
+    it => (
+      it.item.reference,
+      NewItem {
+        is_measured: it.total > 0,
+        is_kept_back: it.is_kept_back,
+        added_by: it.item.added_by,
+      },
+    ),
+  )
+}
+
 test "whatever she does, reports go where the rules say, and only publishing shows" (seed: u32) {
   set_time_limit(5m)
   var rng = random.new(seed)
@@ -155,11 +182,12 @@ test "whatever she does, reports go where the rules say, and only publishing sho
     for _ in 0..3 { ash.send(reporting(ashs_trays())) }
     ids = eve.send(Server.review.queue())[0].queries.map(it => it.id)
     var model = Model { reports: List.filled(3, Asked {}) }
-    for _ in 0..40 {
+    for _ in 0..50 {
       (step, seen_before) = (drawn_step(edit rng, model), all_seen_by(ash))
       is_allowed = model.take_step(step)
       expect goes_through(eve, ids, step) == is_allowed
       expect ids.map(id => as_saved(eve, id)) == model.reports
+      expect items_as_saved(eve) == model.items
       expect (all_seen_by(ash) != seen_before) == (is_allowed and step is :publish)
     }
 
@@ -190,5 +218,18 @@ test "a draft that's discarded as it's published either goes out whole or not at
     expect addenda_lines().size == if worked[0] { 1 } else { 0 }
     expect eve.send(Server.drafting.new_items()).map(it => it.total).sum()
       == if worked[0] { 27 } else { 0 }
+  })
+}
+
+test "a draft that's kept back as it's published either goes out or stays, and she's told which" {
+  play(() => {
+    eve = issued_without_trays()
+    draft_trays(eve, rows: tray_rows())
+    both = [publication(eve), Server.drafting.set_kept_back("F30.1", true)]
+    worked = racing(2, index => eve.post_call(both[index])).map(reply => reply.status() == 200)
+    expect worked[0] != worked[1]
+    added_by = if worked[0] { some(1) } else { none }
+    expect items_as_saved(eve).values()
+      == [NewItem { is_measured: true, is_kept_back: worked[1], added_by }]
   })
 }

@@ -35,7 +35,7 @@ pub fn keep_back(eve: TestClient, reference: Str = "F30.1") {
   eve.send(Server.drafting.set_kept_back(reference, true))
 }
 
-pub fn include(eve: TestClient, reference: Str = "F30.1") {
+fn include(eve: TestClient, reference: Str = "F30.1") {
   eve.send(Server.drafting.set_kept_back(reference, false))
 }
 

@@ -5,6 +5,7 @@ import server/scenarios { TestClient, anonymous, checkpoint, last_as_reply, wait
 import server/two_worlds
 import ../share/inputs { TenderDetails }
 import ../share/measure { wall }
+import ./accepting { two_walls }
 import ./account { joined, mailed_code, signed_in }
 import ./addenda
 import ./bill
@@ -12,6 +13,7 @@ import ./deciding { adopting, adopting_at, decide_on }
 import ./drafting { NewItem, discarding, draft_trays, issued_without_trays, tray_rows, trays }
 import ./filing { file_under }
 import ./importing
+import ./keeping_back { keep_back }
 import ./main { play }
 import ./measuring { her_rows, issued, remeasure }
 import ./people { invited }
@@ -203,6 +205,26 @@ test "a new item doesn't tell whether anyone reported it" {
     probe([cedar, anonymous()])
     eve.send(publication(eve))
     change_password(cedar)
+  })
+}
+
+test "publishing doesn't tell of a draft that's kept back, even to those whom she has accepted" {
+  set_time_limit(5m)
+  two_worlds.run(play, worlds => {
+    (eve, ash, birch) = reported()
+    ashs_report = review_of(eve, "ash").summary.id
+    remeasure(eve, "F10.1", two_walls(north: 11))
+    _ = worlds.secretly(owner: eve, outsiders: [ash, birch, anonymous()], () => {
+      work_through_reports(eve, () => {})
+      keep_back(eve)
+      eve.post_call(Server.drafting.one("F30.1"))
+    })
+
+    eve.send(publication(eve))
+    probe([ash, birch, anonymous()], asked: ashs_report)
+    expect ash.send(raising("F30.1", ashs_trays())) fails _
+    ash.send(Server.queries.withdraw(1))
+    for bidder in [ash, birch] { change_password(bidder) }
   })
 }
 

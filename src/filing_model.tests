@@ -174,6 +174,15 @@ fn items_as_saved(eve: TestClient) -> Map<Text, NewItem> {
   )
 }
 
+// Random steps seldom get this far, so half of the runs begin with these.
+const holding_an_acceptance: List<Step> = [
+  :draft("F30.1"),
+  :measure("F30.1", true),
+  :file(0, "F30.1"),
+  :decide(0, :accepted),
+  :keep_back("F30.1", true),
+]
+
 test "whatever she does, reports go where the rules say, and only publishing shows" (seed: u32) {
   set_time_limit(5m)
   var rng = random.new(seed)
@@ -182,8 +191,10 @@ test "whatever she does, reports go where the rules say, and only publishing sho
     for _ in 0..3 { ash.send(reporting(ashs_trays())) }
     ids = eve.send(Server.review.queue())[0].queries.map(it => it.id)
     var model = Model { reports: List.filled(3, Asked {}) }
-    for _ in 0..50 {
-      (step, seen_before) = (drawn_step(edit rng, model), all_seen_by(ash))
+    opening: List<Step> = if each(true, false) { holding_an_acceptance } else { [] }
+    for turn in 0..50 {
+      step = opening.get(turn) else drawn_step(edit rng, model)
+      seen_before = all_seen_by(ash)
       is_allowed = model.take_step(step)
       expect goes_through(eve, ids, step) == is_allowed
       expect ids.map(id => as_saved(eve, id)) == model.reports

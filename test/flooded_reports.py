@@ -1,7 +1,8 @@
 #!/usr/bin/env python3
 """Buries one honest report under the largest junk reports, and has the estimator add its item.
 
-She also files junk under that item, until it's more than one request has the memory to hold.
+She also files junk under that item, until it's more than one request has the memory to hold, and
+keeps the item back from one round of replies.
 """
 from served import issued, joined, running_server, send_report
 
@@ -34,7 +35,18 @@ def review_and_publish(eve):
     eve.call("deciding/decide", id=ids[0], verdict="accepted", note="")
     file_all(eve, ids[101:])
     eve.call("filing/unfile", id=ids[-1])
-    eve.call("publishing/publish", seen=eve.call("publishing/pending"))
+
+    eve.call("drafting/set_kept_back", reference="F2", is_kept_back=True)
+    for query_id in ids[1:11]:
+        eve.call("deciding/decide", id=query_id, verdict="declined", note="Junk")
+    pending = eve.call("publishing/pending")
+    assert pending["corrections"] == [] and len(pending["replies"]) == 10
+    eve.call("publishing/publish", seen=pending)
+
+    eve.call("drafting/set_kept_back", reference="F2", is_kept_back=False)
+    pending = eve.call("publishing/pending")
+    assert [reply["decision"]["verdict"] for reply in pending["replies"]] == ["accepted"]
+    eve.call("publishing/publish", seen=pending)
     assert [(new["item"]["added_by"], new["total"]) for new in eve.call("drafting/new_items")] == [(1, 33)]
 
 

@@ -69,7 +69,9 @@ pub fn item_to_manage(db: State, staff: Staff, reference: Str) -> Item {
 pub fn is_draft(db: State, _: Staff, reference: Str) -> Bool { db.drafts.has(reference) }
 
 pub fn is_kept_back(db: State, staff: Staff, reference: Str) -> Bool {
-  db.drafts.get(reference) is some(stored) and open_as_estimator(staff, stored).is_kept_back
+  not db.items.has(reference)
+    and db.drafts.get(reference) is some(stored)
+    and open_as_estimator(staff, stored).is_kept_back
 }
 
 // Whether it's a draft, or an item that an addendum added.

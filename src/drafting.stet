@@ -54,6 +54,7 @@ export mutation reword(
   change: Edit<ItemDetails>,
 ) -> ItemDetails {
   claim db.differs_only_privately(old db)
+  claim access.is_kept_back(db, staff, reference) == access.is_kept_back(old db, staff, reference)
 
   saved = access.draft(db, staff, reference)
   details = change.over(saved.details)
@@ -73,6 +74,7 @@ fn is_in_use(db: State, staff: Staff, reference: Str) -> Bool {
 // Keeps a draft out of her addenda, or includes it again.
 export mutation set_kept_back(staff: Staff, edit db: State, reference: Text, is_kept_back: Bool) {
   claim db.differs_only_privately(old db)
+  claim if succeeds { access.is_kept_back(db, staff, reference) == is_kept_back }
 
   saved = access.draft(db, staff, reference)
   db.drafts.put(reference, Private(office, DraftItem { ..saved, is_kept_back }))

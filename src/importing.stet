@@ -37,6 +37,7 @@ pub spec fn only_adds_drafts(before: State, after: State) -> Bool {
   after.items.has_same_origin(before.items) and every reference: Text {
     identical(after.items.row(reference), before.items.row(reference))
       or (before.items.row(reference) is none
+        and before.drafts.row(reference) is none
         and after.items.row(reference) is some(added)
         and added.quantity == added.original)
   }

@@ -96,9 +96,15 @@ pub fn draft_tells_nothing(db: State, other: State, user: User?, reference: Text
   proof_only(identical(bills.0, bills.1) and identical(one, two) and identical(sheets.0, sheets.1))
 }
 
-// If her totals and the wording of her drafts are the same, publishing saves the same addendum and
-// the same bill, whoever asked or reported, whatever she decided and whichever rows are behind
-// those totals.
+// Whether it's unknown, or a draft that's kept back.
+spec fn stays_out(db: State, staff: Staff, reference: Text) -> Bool {
+  publishing.is_kept_back(db, staff, reference)
+    or (db.items.row(reference) is none and db.drafts.row(reference) is none)
+}
+
+// If her totals and the wording of her included drafts are the same, publishing saves the same
+// addendum and the same bill, whoever asked or reported, whatever she decided or kept back, and
+// whichever rows are behind those totals.
 pub fn publishing_tells_nothing(
   edit db: State,
   edit other: State,
@@ -107,15 +113,13 @@ pub fn publishing_tells_nothing(
   seen: Seen<Pending>,
   other_seen: Seen<Pending>,
 ) -> ProofOnly<Bool> {
-  spec has_same_totals = every reference: Text {
-    her_total(old db, staff, reference) == her_total(old other, staff, reference)
+  spec has_same_work = every reference: Text {
+    (stays_out(old db, staff, reference) and stays_out(old other, staff, reference))
+      or (her_total(old db, staff, reference) == her_total(old other, staff, reference)
+        and identical((old db).drafts.row(reference), (old other).drafts.row(reference)))
   }
 
-  spec has_same_drafts = every reference: Text {
-    identical((old db).drafts.row(reference), (old other).drafts.row(reference))
-  }
-
-  claim if succeeds and has_same_totals and has_same_drafts { result }
+  claim if succeeds and has_same_work { result }
 
   other = with_secrets_of(db, other)
   publishing.publish_as_claimed(staff, edit db, edit tx, seen)

@@ -78,8 +78,9 @@ fn items_and_drafts(db: State, staff: Staff) -> List<BillItem> {
 
 fn pending_correction(db: State, staff: Staff, item: BillItem) -> PendingCorrection? {
   claim (result is none)
-    == (item.quantity == her_total(db, staff, item.reference)
-      and db.drafts.row(item.reference) is none)
+    == (is_kept_back(db, staff, item.reference)
+      or (item.quantity == her_total(db, staff, item.reference)
+        and db.drafts.row(item.reference) is none))
   claim if result is some(it) {
     it.item == item and it.corrected == her_total(db, staff, item.reference)
   }
@@ -181,19 +182,22 @@ fn check_grounds(db: State, staff: Staff, replies: [PendingReply]) {
 // This, `publish` and `add_addendum` have no claims, since the proofs of the rules have to follow
 // their edits one by one, and a claim would hide those. `publish_as_claimed` has them instead.
 pub fn release(edit db: State, staff: Staff, going_out: Pending, now: Moment) {
+  spec before = db
+  spec is_all_due = are_due(db, staff, going_out.corrections)
+  prove if is_all_due {
+    going_out.corrections.is_empty() or is_due(db, staff, going_out.corrections[0].item.reference)
+  }
+
   if not going_out.corrections.is_empty() {
     add_addendum(edit db, staff, going_out.corrections, now)
   }
 
+  prove if is_all_due { has_published(before, db, staff, now) }
+
   settle_takeoffs(edit db, staff)
   send_replies(edit db, staff, going_out.replies, now)
-  for key in db.decisions.all().keys() {
-    if not waits_for_draft(db, staff, key) { db.decisions.remove(key) }
-  }
-
-  for reference in db.drafts.all().keys() {
-    if not access.is_kept_back(db, staff, reference) { db.drafts.remove(reference) }
-  }
+  clear_decisions(edit db, staff)
+  clear_drafts(edit db, staff)
 }
 
 fn add_addendum(edit db: State, staff: Staff, corrections: [PendingCorrection], now: Moment) {
@@ -208,6 +212,10 @@ fn add_addendum(edit db: State, staff: Staff, corrections: [PendingCorrection], 
     invariant every other: Text {
       is_left_alone(before, db, other)
         or any it in corrections[..index] { it.item.reference == other }
+    }
+
+    invariant every key: (Text, Int) {
+      key.1 == number or db.corrections.row(key) == before.corrections.row(key)
     }
 
     item = db.items.get(reference)
@@ -241,6 +249,10 @@ fn settle_takeoffs(edit db: State, staff: Staff) {
         and (db.takeoffs.row(other) is none) == ((old db).takeoffs.row(other) is none)
     }
 
+    invariant every other: Text {
+      if is_kept_back(old db, staff, other) { is_settled(old db, db, staff, other) }
+    }
+
     invariant every done in references[..index] { is_settled(old db, db, staff, done) }
 
     if access.is_kept_back(db, staff, reference) { continue }
@@ -248,6 +260,49 @@ fn settle_takeoffs(edit db: State, staff: Staff) {
     settled = measured.settled()
     if settled != measured { db.takeoffs.put(reference, Private(office, settled)) }
   }
+}
+
+fn clear_decisions(edit db: State, staff: Staff) {
+  claim identical(db, State { ..old db, decisions: db.decisions })
+  claim db.decisions.has_same_origin(old db.decisions)
+  claim every key: QueryKey {
+    if is_held(old db, staff, key) {
+      identical(db.decisions.row(key), (old db).decisions.row(key))
+    } else {
+      db.decisions.row(key) is none
+    }
+  }
+
+  keys = db.decisions.all().keys()
+  prove every key: QueryKey { db.decisions.row(key) is none or keys.has(key) }
+  for index, key in keys {
+    invariant db.decisions.has_same_origin(old db.decisions)
+    invariant every other: QueryKey {
+      identical(db.decisions.row(other), (old db).decisions.row(other))
+        or (db.decisions.row(other) is none and not is_held(old db, staff, other))
+    }
+
+    invariant every done in keys[..index] {
+      is_held(old db, staff, done) or db.decisions.row(done) is none
+    }
+
+    if not waits_for_draft(db, staff, key) { db.decisions.remove(key) }
+  }
+}
+
+fn clear_drafts(edit db: State, staff: Staff) {
+  claim identical(db, State { ..old db, drafts: db.drafts })
+  claim db.drafts.has_same_origin(old db.drafts)
+  claim every reference: Text {
+    if is_kept_back(old db, staff, reference) {
+      identical(db.drafts.row(reference), (old db).drafts.row(reference))
+    } else {
+      db.drafts.row(reference) is none
+    }
+  }
+
+  published = db.drafts.all().keys().filter(it => not access.is_kept_back(db, staff, it))
+  for reference in published { db.drafts.remove(reference) }
 }
 
 fn send_replies(edit db: State, staff: Staff, replies: [PendingReply], now: Moment) {

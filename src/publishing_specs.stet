@@ -5,6 +5,30 @@ pub fn publish_as_claimed(staff: Staff, edit db: State, edit tx: Tx, seen: Seen<
   claim if succeeds { has_published(old db, db, staff, tx.now) }
   claim if succeeds { has_replied(old db, db, staff) }
 
+  // What she has kept back is just as she left it.
+  claim if succeeds {
+    every reference: Text { stays_if_kept_back(old db, db, staff, reference) }
+  }
+
+  claim identical(db.filings, old db.filings)
+  claim if succeeds {
+    every key: QueryKey {
+      if is_held(old db, staff, key) {
+        identical(db.decisions.row(key), (old db).decisions.row(key))
+      }
+    }
+  }
+
+  // No bidder is told Accepted about what is still a draft.
+  claim if succeeds {
+    every key: QueryKey {
+      if db.filings.row(key) is some(filing) and db.drafts.row(filing.reference) is not none {
+        reply_sent(db, staff, key)?.verdict != :accepted
+          or identical(db.queries.row(key), (old db).queries.row(key))
+      }
+    }
+  }
+
   // Nobody is told Accepted without grounds, whatever decisions were saved.
   claim if succeeds {
     every key: QueryKey {
@@ -24,12 +48,26 @@ pub fn publish_as_claimed(staff: Staff, edit db: State, edit tx: Tx, seen: Seen<
   publish(staff, edit db, edit tx, seen)
 }
 
+pub spec fn is_kept_back(db: State, staff: Staff, reference: Str) -> Bool {
+  stored = db.drafts.row(reference) else return false
+  db.items.row(reference) is none and access.open_as_estimator(staff, stored).is_kept_back
+}
+
+spec fn stays_if_kept_back(before: State, after: State, staff: Staff, reference: Str) -> Bool {
+  if not is_kept_back(before, staff, reference) { return true }
+  after.items.row(reference) is none
+    and identical(after.drafts.row(reference), before.drafts.row(reference))
+    and identical(after.takeoffs.row(reference), before.takeoffs.row(reference))
+}
+
 spec fn is_due(db: State, staff: Staff, reference: Str) -> Bool {
+  if is_kept_back(db, staff, reference) { return false }
   db.drafts.row(reference) is not none
     or (db.items.row(reference) is some(item) and item.quantity != her_total(db, staff, reference))
 }
 
-// Whether these take just the drafts, and the items that differ from her totals, to those totals.
+// Whether these take just the included drafts, and the items that differ from her totals, to those
+// totals.
 pub spec fn are_due(db: State, staff: Staff, corrections: [PendingCorrection]) -> Bool {
   (every it in corrections {
     is_due(db, staff, it.item.reference) and it.corrected == her_total(db, staff, it.item.reference)
@@ -98,14 +136,26 @@ spec fn is_left_alone(before: State, after: State, reference: Text) -> Bool {
 }
 
 spec fn is_settled(before: State, after: State, staff: Staff, reference: Str) -> Bool {
+  if is_kept_back(before, staff, reference) {
+    return identical(after.takeoffs.row(reference), before.takeoffs.row(reference))
+  }
+
   total = her_total(before, staff, reference)
   (after.takeoffs.row(reference) is none) == (before.takeoffs.row(reference) is none)
     and her_total(after, staff, reference) == total
     and published_in(access.measurements(after, staff, reference).lines) == total
 }
 
-// The decision that she has made about a query, if that's still waiting.
+// Whether she has accepted a report whose draft is kept back.
+spec fn is_held(db: State, staff: Staff, key: QueryKey) -> Bool {
+  (some(decision), some(filing)) = (db.decisions.row(key), db.filings.row(key)) else return false
+  access.open_as_estimator(staff, decision).verdict is :accepted
+    and is_kept_back(db, staff, filing.reference)
+}
+
+// The decision that she has made about a query, if that's still waiting and isn't held.
 spec fn reply_due(db: State, staff: Staff, key: QueryKey) -> Decision? {
+  if is_held(db, staff, key) { return none }
   if access.open_as_estimator(staff, try db.queries.row(key)).status is not :waiting { return none }
   access.open_as_estimator(staff, try db.decisions.row(key))
 }
@@ -132,7 +182,7 @@ pub spec fn are_decided(db: State, staff: Staff, replies: [PendingReply]) -> Boo
     }
 }
 
-// Whether each query that she had decided got that decision, and no other query was touched.
+// Whether each query with a reply due got that decision, and no other query was touched.
 pub spec fn has_replied(before: State, after: State, staff: Staff) -> Bool {
   every key: QueryKey {
     if reply_due(before, staff, key) is some(decision) {

@@ -30,6 +30,7 @@ fn prepare(edit db: State, staff: Staff, now: Moment) {
   // The proofs of the rules go by these, since there are too many edits here to follow.
   claim if succeeds { old db.tender is none and db.is_issued() }
   claim identical(db.addenda, old db.addenda) and identical(db.corrections, old db.corrections)
+  claim identical(db.drafts, old db.drafts)
   claim if succeeds { importing.only_adds_drafts(old db, db) }
   claim if succeeds { state.stays_backed(old db, db) }
   claim if succeeds { only_adds_waiting(staff, old db, db) }

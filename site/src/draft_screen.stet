@@ -71,7 +71,9 @@ pub view DraftList() {
   <section class="card stack" aria-label="Drafts">
     <hgroup>
       <h2>"Drafts"</h2>
-      <p>"Only estimators see these. Publishing adds them to the bill, apart from any that you keep back."</p>
+      <p>
+        "Only estimators see these. Publishing adds them to the bill, apart from any that you keep back."
+      </p>
     </hgroup>
     <ul class="list drafts">
       for draft in unpublished key draft.item.reference {

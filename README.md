@@ -12,11 +12,13 @@ On the review screen, J and K move, A adopts a row, U undoes that, Y accepts the
 
 A report of a missing item comes first there, under "Not in the bill". F files it under a new item, which you can draft on the spot, or moves it to another, and X unfiles it. You can also draft an item from the bill, where your drafts are listed until you publish them.
 
+If a draft isn't ready, press "Keep back" beside it on the publish screen, and addenda go out without it until you press "Include". If you've accepted a report that's filed under it, that reply waits too.
+
 Admins give out roles, and can demote or disable each other. Estimators can invite and disable bidders. Disabling one sets their undecided queries aside, until they're enabled again.
 
 One bidder's queries may have 10,000 rows in all, and 50 of those queries may be reports. But anyone can join and nothing is ever deleted, so someone with many addresses can still fill a server.
 
-Publishing sends back the rows that you checked, and a request may be 2 MB. So one addendum holds about 13,000 new or changed rows with ordinary names.
+Publishing sends back the rows that you checked, and a request may be 2 MB. So one addendum holds about 13,000 new or changed rows with ordinary names. Those of a draft that's kept back don't count.
 
 ## When two rows name the same place
 
@@ -47,18 +49,20 @@ Run `stet prove`, and `stet test --scripts`. Some of the page's tests need Chrom
 - A new correction's "before" is the quantity that it replaces, and its "after" is the bill's new one.
 - An issued bill keeps its items, their wording and their original quantities.
 - An item only joins the issued bill in the next addendum, with an original quantity of zero, and is marked with that addendum's number.
+- A draft never joins the bill while it's kept back.
 - Addenda are numbered in turn, and a published one never changes.
-- No addendum or reply goes out while a correction, a draft or a decision is left waiting.
-- Only an estimator changes the tender, the bill, the measurements, the drafts, where reports are filed, the decisions or the addenda.
+- No addendum or reply goes out while a correction, a draft or a decision is left waiting, apart from the drafts that are kept back and the acceptances of their reports.
+- Only an estimator changes the tender, the bill, the measurements, the drafts, which of those are kept back, where reports are filed, the decisions or the addenda.
 - A query, which includes a report, is raised before the deadline and in its bidder's own name, unless an estimator adds it as she starts the tender, which only the sample job does.
 - A query's working never changes. Only its bidder can withdraw it, only an estimator can answer it, and either is final.
 
 **Proved about secrets** (src/privacy.stet). The secrets are the estimator's measurements, drafts and unsent decisions, where she has filed reports, other bidders' queries and reports, people's names, and who is disabled. A refusal counts as an answer, but a panic doesn't.
 - No secret makes any difference to the bill, an item, the addenda, the download, whether queries are open, or a bidder's list of their own queries.
 - Nor does one make any difference to the answer when a bidder raises a query, sends a report or withdraws either, or to what that saves.
-- Once the bill is issued, adopting, undoing, deciding, reopening and editing her rows change only secrets (src/deciding.stet and measuring.stet). So do drafting, rewording, discarding, filing and unfiling, and the last two leave her rows alone (src/drafting.stet and filing.stet).
+- Once the bill is issued, adopting, undoing, deciding, reopening and editing her rows change only secrets (src/deciding.stet and measuring.stet). So do drafting, rewording, keeping back, including, discarding, filing and unfiling, and the last two leave her rows alone (src/drafting.stet and filing.stet).
 - Until it's issued, the bill, an item and the download are the same whatever she has put in it, to all but an estimator.
-- Given her totals, her drafts' wording and the time, publishing saves the same addendum and the same bill, whoever asked or reported, and whatever she decided.
+- Given her totals, her included drafts' wording and the time, publishing saves the same addendum and the same bill, whoever asked or reported, and whatever she decided or kept back.
+- Publishing never accepts a report whose item is still a draft afterwards (src/publishing_specs.stet).
 
 **Proved about the figures:**
 - A row's quantity is the product of its count and dimensions, to the nearest hundredth.
@@ -67,17 +71,19 @@ Run `stet prove`, and `stet test --scripts`. Some of the page's tests need Chrom
 - However rows are matched, the review is sent each of her rows and each of the bidder's just once, with their totals. Each effect is the difference between the two rows beside it, and those that haven't been adopted add up to the gap between the totals (src/review.stet).
 - Adopting a row moves her total by just the effect shown, and undoing an adopted one moves it back by the effect that's shown then. Undoing restores her total, unless the review marked the row as having an unpublished change (src/adoption.stet). That the page then asks before adopting is only tested.
 - Accepting an undecided query goes through just when its review shows a row as Adopted, or her total has moved from the challenged quantity in the bidder's direction, and a report also has to be filed (src/adoption.stet). Publishing sends no acceptance for which neither is so, since it checks each one first. When one is reopened is only tested, against a plain model (src/accepting.tests and filing_model.tests).
-- Publishing corrects just the items that differ from her totals, to those totals. It adds every draft, with her wording and at her total, and doesn't go through if one comes to zero. Each waiting query that she has decided gets that decision, and no other is touched. Mail is started just when there's an addendum, from its number and the job's title (src/publishing_specs.stet).
+- Publishing corrects just the items that differ from her totals, to those totals. It adds every included draft, with her wording and at her total, and doesn't go through if one comes to zero. Each waiting query that she has decided gets that decision, unless it's an acceptance that waits for its draft, and no other is touched. Mail is started just when there's an addendum, from its number and the job's title (src/publishing_specs.stet).
+- Publishing leaves a draft that's kept back just as it was: still kept back, with its wording, her rows, the reports that are filed under it and their unsent acceptances. Rewording a draft doesn't change whether it's kept back (src/drafting.stet).
 - Two rows of the same quantity get "Agrees" if their locations are read as the same place, and otherwise "Same quantity, different name".
 - "Counted this twice" comes with another row on that side whose location is read as the same place, and if it's hers, she still has it. A match with another bidder's missing row needs the same place too (src/comparison.stet).
 - A row that's shown as missing on her side is only tied to a row that she has added or removed if their locations are read as the same place (src/review.stet).
 
-**Checked on every save, but not proved:** no quantity is negative, a query has at least one row, a decline has a reason, only an estimator sets someone else's name, a change to the list of disabled accounts matches the account, and a report is only filed under a new item of its own unit. The limits on a bidder's rows and reports, and the grounds for an "Accepted" are checked this way too, for any mutation that's added later.
+**Checked on every save, but not proved:** no quantity is negative, a query has at least one row, a decline has a reason, only an estimator sets someone else's name, a change to the list of disabled accounts matches the account, a report is only filed under a new item of its own unit, and nobody is told "Accepted" until the item is in the bill. The limits on a bidder's rows and reports, and the grounds for an "Accepted" are checked this way too, for any mutation that's added later.
 
 **Only tested:**
 - That a bidder can't use the estimator's queries, and that accounts and the refusals of her mutations give away no secret and no email address. src/privacy.tests compares every route in two worlds, so it also covers one that has no proof yet.
 - Who is mailed and what the mail says, and which addendum and item an accepted reply names.
 - Which reports are in the queue under which item, what moving, unfiling and discarding do to a decision, and when a draft's unit may change.
+- That a new draft starts as included, that only a draft can be kept back, and that one that's kept back doesn't stop publishing by coming to zero.
 - That the form for a draft starts with none of a bidder's words. Nothing stops her from typing them.
 - That locations are read as described above, that the review is sent the explanation and the repeated row that are proved, and whose names follow "Also found by". Tests draw places, and write each in many ways.
 - Which rows are matched, and how they're ranked and otherwise explained, including that a real double count is called one. Matching is a guess, so the screen always shows both rows' names.
@@ -85,9 +91,9 @@ Run `stet prove`, and `stet test --scripts`. Some of the page's tests need Chrom
 - That the download has the bill's figures, keeps references as they are, and marks formulas.
 - Everything on the page, including that it shows the figures that it's sent, whose address it shows, and which queries it sets aside.
 - That she can still review and publish when junk floods an item or the queue (test/flooded_item.py and flooded_reports.py).
-- Races, lost replies, crashes and restarts. `stet test --thorough` tries each of six races in about 180 orders, and src/races.tests checks mixed calls against a plain model.
+- Races, lost replies, crashes and restarts. `stet test --thorough` tries each of seven races in about 180 orders, and src/races.tests checks mixed calls against a plain model.
 
-Three things were only tried by hand, on an earlier release's data: that its queries are read as they were saved, that a start finds the accounts that it disabled, and the message that refuses to publish an acceptance that it saved without grounds.
+Four things were only tried by hand, on an earlier release's data: that its queries are read as they were saved, that its drafts are included, that a start finds the accounts that it disabled, and the message that refuses to publish an acceptance that it saved without grounds.
 
 Nothing checks what the estimator writes in a private reply, or hides how long the server takes to answer.
 

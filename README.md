@@ -40,7 +40,7 @@ Anyone can download the bill as a CSV file. A reference that begins with a lette
 
 ## What's proved and what's tested
 
-Run `stet prove`, and `stet test --scripts`. Some of the page's tests need Chromium. The proofs trust Stet's store and its sign-in, and end at what the server's queries and mutations return and save. They say what a call does if it goes through. That a valid one does go through is only tested.
+Run `stet prove`, and `stet test --scripts`. Some of the page's tests need Chromium. The proofs trust Stet's store and its sign-in, and end at what the server's queries and mutations return and save. They say what a call does if it goes through. That a valid one does go through is only tested. REVIEWS.md has the known bugs.
 
 **Proved for every mutation,** and checked again as each one is saved (src/rules.stet). The first three are also checked on the saved data when a release that changes them starts.
 - Each published quantity is the original plus its addenda.
@@ -51,9 +51,9 @@ Run `stet prove`, and `stet test --scripts`. Some of the page's tests need Chrom
 - An item only joins the issued bill in the next addendum, with an original quantity of zero, and is marked with that addendum's number.
 - A draft never joins the bill while it's kept back.
 - Addenda are numbered in turn, and a published one never changes.
-- No addendum or reply goes out while a correction, a draft or a decision is left waiting, apart from the drafts that are kept back and the acceptances of their reports.
+- Every correction, draft and decided reply goes out together. Only the drafts that are kept back, and the acceptances of their reports, stay behind.
 - Only an estimator changes the tender, the bill, the measurements, the drafts, which of those are kept back, where reports are filed, the decisions or the addenda.
-- A query, which includes a report, is raised before the deadline and in its bidder's own name, unless an estimator adds it as she starts the tender, which only the sample job does.
+- A query or a report is sent before the deadline, and in its bidder's own name. The exception is one that an estimator adds as she starts the tender, which only the sample job does.
 - A query's working never changes. Only its bidder can withdraw it, only an estimator can answer it, and either is final.
 
 **Proved about secrets** (src/privacy.stet). The secrets are the estimator's measurements, drafts and unsent decisions, where she has filed reports, other bidders' queries and reports, people's names, and who is disabled. A refusal counts as an answer, but a panic doesn't.
@@ -61,32 +61,43 @@ Run `stet prove`, and `stet test --scripts`. Some of the page's tests need Chrom
 - Nor does one make any difference to the answer when a bidder raises a query, sends a report or withdraws either, or to what that saves.
 - Once the bill is issued, adopting, undoing, deciding, reopening and editing her rows change only secrets (src/deciding.stet and measuring.stet). So do drafting, rewording, keeping back, including, discarding, filing and unfiling, and the last two leave her rows alone (src/drafting.stet and filing.stet).
 - Until it's issued, the bill, an item and the download are the same whatever she has put in it, to all but an estimator.
-- Given her totals, her included drafts' wording and the time, publishing saves the same addendum and the same bill, whoever asked or reported, and whatever she decided or kept back.
-- Publishing never accepts a report whose item is still a draft afterwards (src/publishing_specs.stet).
+- What publishing puts in the addendum and the bill depends only on her totals, her included drafts' wording and the time. Who asked, and what she decided or kept back, make no difference.
+- Publishing never tells a bidder "Accepted" while their report's item stays a draft (src/publishing_specs.stet). That a decline doesn't name the draft is only tested.
 
-**Proved about the figures:**
+**Proved about rows and queries:**
 - A row's quantity is the product of its count and dimensions, to the nearest hundredth.
 - A query is saved with the rows and the note that were sent, and the quantity that the bill then had. It's only saved if its bidder's queries then have at most 10,000 rows in all (src/queries.stet).
 - So is a report, with its description and unit, and against a quantity of zero. It's only saved if its rows come to more than zero, and its bidder had sent fewer than 50.
-- However rows are matched, the review is sent each of her rows and each of the bidder's just once, with their totals. Each effect is the difference between the two rows beside it, and those that haven't been adopted add up to the gap between the totals (src/review.stet).
-- Adopting a row moves her total by just the effect shown, and undoing an adopted one moves it back by the effect that's shown then. Undoing restores her total, unless the review marked the row as having an unpublished change (src/adoption.stet). That the page then asks before adopting is only tested.
-- Accepting an undecided query goes through just when its review shows a row as Adopted, or her total has moved from the challenged quantity in the bidder's direction, and a report also has to be filed (src/adoption.stet). Publishing sends no acceptance for which neither is so, since it checks each one first. When one is reopened is only tested, against a plain model (src/accepting.tests and filing_model.tests).
-- Publishing corrects just the items that differ from her totals, to those totals. It adds every included draft, with her wording and at her total, and doesn't go through if one comes to zero. Each waiting query that she has decided gets that decision, unless it's an acceptance that waits for its draft, and no other is touched. Mail is started just when there's an addendum, from its number and the job's title (src/publishing_specs.stet).
-- Publishing leaves a draft that's kept back just as it was: still kept back, with its wording, her rows, the reports that are filed under it and their unsent acceptances. Rewording a draft doesn't change whether it's kept back (src/drafting.stet).
-- Two rows of the same quantity get "Agrees" if their locations are read as the same place, and otherwise "Same quantity, different name".
-- "Counted this twice" comes with another row on that side whose location is read as the same place, and if it's hers, she still has it. A match with another bidder's missing row needs the same place too (src/comparison.stet).
-- A row that's shown as missing on her side is only tied to a row that she has added or removed if their locations are read as the same place (src/review.stet).
 
-**Checked on every save, but not proved:** no quantity is negative, a query has at least one row, a decline has a reason, only an estimator sets someone else's name, a change to the list of disabled accounts matches the account, a report is only filed under a new item of its own unit, and nobody is told "Accepted" until the item is in the bill. The limits on a bidder's rows and reports, and the grounds for an "Accepted" are checked this way too, for any mutation that's added later.
+**Proved about the review** (src/review.stet, adoption.stet and comparison.stet). "Adopted" here is only what the screen shows, and nothing proves that she adopted the row. It also shows where a change that she typed herself, and hasn't published, agrees with the bidder. The review then shows her row as it was last published, which on a draft is "No row", and Undo goes back to that. Bugs 2 and 3 in REVIEWS.md are cases of this.
+- However rows are matched, the review is sent each of her rows and each of the bidder's just once, with their totals.
+- Each effect is the difference between the two rows beside it. Those that don't show as Adopted add up to the gap between the totals.
+- Adopting a row moves her total by just the effect shown, and undoing an adopted one moves it back by the effect that's shown then.
+- Adopting a row and then undoing it restores her total, unless the row already had a change that she hadn't published. That the page then asks before adopting is only tested.
+- She can accept an undecided query just when a row shows as Adopted, or her total has moved from the challenged quantity in the bidder's direction. A report also has to be filed. Publishing checks each acceptance again before it sends it.
+- Two rows that are shown side by side with the same quantity get "Agrees" if they're read as the same place, and otherwise "Same quantity, different name".
+- A row is only "counted twice" if another on the same side is read as the same place. If that one is hers, she still has it.
+- A row that she's missing only matches another bidder's if the two are read as the same place. It only shows as Adopted if she now has a row for that place.
+
+**Proved about publishing** (src/publishing_specs.stet):
+- It corrects just the items that differ from her totals, to those totals.
+- It adds every included draft, with her wording and at her total, and doesn't go through if one comes to zero.
+- Each waiting query that she has decided gets that decision, unless it's an acceptance that waits for its draft. No other query is touched.
+- It starts the mail just when there's an addendum, and gives it the addendum's number and the job's title.
+- A draft that's kept back stays just as it was: still kept back, with its wording, her rows, its reports and their unsent acceptances. Rewording a draft doesn't change whether it's kept back (src/drafting.stet).
+
+**Checked on every save, but not proved:** no quantity is negative, a query has at least one row, a decline has a reason, only an estimator sets someone else's name, a change to the list of disabled accounts matches the account, a report is only filed under a new item of its own unit, and nobody is told "Accepted" until the item is in the bill. The limits on a bidder's rows and reports, and the grounds for an "Accepted", are checked this way too, for any mutation that's added later.
 
 **Only tested:**
 - That a bidder can't use the estimator's queries, and that accounts and the refusals of her mutations give away no secret and no email address. src/privacy.tests compares every route in two worlds, so it also covers one that has no proof yet.
+- That pasted cells are read correctly, and that her rows are saved as she typed or pasted them. The proofs start from the rows that were saved. Pasting loses lines that have ditto marks (bug 1 in REVIEWS.md).
+- When an acceptance is reopened, which is tested against a plain model (src/accepting.tests and filing_model.tests).
 - Who is mailed and what the mail says, and which addendum and item an accepted reply names.
 - Which reports are in the queue under which item, what moving, unfiling and discarding do to a decision, and when a draft's unit may change.
 - That a new draft starts as included, that only a draft can be kept back, and that one that's kept back doesn't stop publishing by coming to zero.
 - That the form for a draft starts with none of a bidder's words. Nothing stops her from typing them.
 - That locations are read as described above, that the review is sent the explanation and the repeated row that are proved, and whose names follow "Also found by". Tests draw places, and write each in many ways.
-- Which rows are matched, and how they're ranked and otherwise explained, including that a real double count is called one. Matching is a guess, so the screen always shows both rows' names.
+- Which rows are matched, and how they're ranked and otherwise explained, including that a real double count is called one. Her own on a draft is missed (bug 3). Matching is a guess, so the screen always shows both rows' names.
 - That the bill, an item, the addenda and a bidder's list are sent the figures that were saved, and mark the new items. The proofs about secrets would pass if they were sent nothing.
 - That the download has the bill's figures, keeps references as they are, and marks formulas.
 - Everything on the page, including that it shows the figures that it's sent, whose address it shows, and which queries it sets aside.

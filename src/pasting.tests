@@ -1,6 +1,7 @@
 // Cells that are pasted into "Paste items", or into a form of rows, arrive whole or not at all.
+import random
 import test_tabs { css }
-import server/scenarios { TestClient }
+import server/scenarios { TestClient, wait }
 import ./account { joined }
 import ./drafting { issued_without_trays }
 import ./main { play }
@@ -77,5 +78,104 @@ test "a quoted cell may have two lines, but may not take in a tab" {
     expect quantities(eve) == [0, 10, 20]
     expect eve.send(Server.bill.whole())?.items.map(item => item.description)
       == ["Brickwork", description.replace("\"", ""), `Pipe 6"`]
+  })
+}
+
+// ## Any sheet
+
+// A cell as it's pasted, and what it means. One that has to be refused means nothing.
+data Cell { written: Text, meant: Text? }
+
+fn drawn_cell(edit rng: random.Rng, separator: Str) -> Cell {
+  sound = [
+    Cell { written: "Yard", meant: "Yard" },
+    Cell { written: `4" pipe`, meant: `4" pipe` },
+    Cell { written: `Pipe 6"`, meant: `Pipe 6"` },
+    Cell { written: `"Pipe, 6"""`, meant: `Pipe, 6"` },
+    Cell { written: `"""A"" pipe"`, meant: `"A" pipe` },
+    Cell { written: "\"Clay,\npipe\"", meant: "Clay,\npipe" },
+    Cell { written: "\"\nClay pipe\n\"", meant: "Clay pipe" },
+  ]
+  if rng.chance(0.9) { return rng.choice(sound) else never }
+
+  var faulty: List<Text> = [`"`, `" `, ` "`, `""""`, `" "" "`, "”", "“"]
+  if separator == "\t" { faulty.extend([`"Clay`, "\"Clay\tpipe\""]) }
+  Cell { written: rng.choice(faulty) else never, meant: none }
+}
+
+// Each of its lines has `width` cells of text.
+fn drawn_sheet(edit rng: random.Rng, width: Int, separator: Str) -> List<List<Cell>> {
+  List.filled_by(
+    rng.between(1, 4),
+    _ => List.filled_by(width, _ => drawn_cell(edit rng, separator)),
+  )
+}
+
+// How the refusal has to begin, if there's one.
+fn refusal_of(sheet: [List<Cell>]) -> Text? {
+  "Line {try sheet.find_where(cells => cells.any(it => it.meant is none)) + 1}: "
+}
+
+fn drawn_line_end(edit rng: random.Rng) -> Str { rng.choice(["\n", "\r\n", "\r"]) else never }
+
+test "every pasted item arrives as it was meant, or the first faulty line is named" (seed: u32) {
+  set_time_limit(2m)
+  var rng = random.new(seed)
+  play(() => {
+    eve = drafted()
+    for round in 0..20 {
+      separator = if rng.chance(0.5) { "\t" } else { "," }
+      sheet = drawn_sheet(edit rng, 4, separator)
+      lines = List.filled_by(sheet.size, index => {
+        [section, description, drawing, location] = sheet[index].map(it => it.written) else never
+        ["R{round}.{index}", section, description, "m", drawing, location, "1", "10"].join(
+          separator
+        )
+      })
+
+      (text, before) = (lines.join(drawn_line_end(edit rng)), quantities(eve))
+      if refusal_of(sheet) is some(refusal) {
+        expect add_items(eve, text) fails e and e.message.starts_with(refusal)
+        expect quantities(eve) == before
+        continue
+      }
+
+      add_items(eve, text)
+      added = (eve.send(Server.bill.whole()) else never).items[before.size..].list()
+      expect added.size == sheet.size and added.all(item => item.quantity == 10)
+      for index, item in added {
+        row = eve.send(Server.measuring.entries(item.reference))[0].row
+        arrived: List<Text?> = [item.section, item.description, row.drawing, row.location]
+        expect arrived == sheet[index].map(it => it.meant)
+      }
+    }
+  })
+}
+
+test "every row that's pasted into a form arrives, or the first faulty line is named" (seed: u32)
+    with test_tabs {
+  set_time_limit(2m)
+  var rng = random.new(seed)
+  play(() => {
+    tab = issued_without_trays().open_tab("/items/J42.2")
+    var shown: List<Text> = ["68.00"]
+    for _ in 0..8 {
+      // The last cell is a remark, in a column that isn't read.
+      sheet = drawn_sheet(edit rng, 3, "\t")
+      lines = sheet.map(cells => {
+        [drawing, location, remark] = cells.map(it => it.written) else never
+        [drawing, location, "1", "10", "", "", "", remark, "Checked"].join("\t")
+      })
+
+      tab.paste("Drawing 1", lines.join(drawn_line_end(edit rng)))
+      if refusal_of(sheet) is some(refusal) {
+        expect tab.texts(css(".toast")).any(it => it.contains("Nothing was pasted. {refusal}"))
+        wait(20s)
+      } else {
+        shown.extend(sheet.map(_ => "10.00"))
+      }
+
+      expect tab.texts(css(".row-quantity")) == shown
+    }
   })
 }

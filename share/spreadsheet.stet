@@ -1,4 +1,5 @@
 // Reads rows of measurements from a spreadsheet's cells, which are in the same order as the form's.
+import unicode
 import ./measure { Count, Dimension, Drawing, Location, Metres, Row }
 
 pub data Unreadable { reason: Text }
@@ -7,6 +8,50 @@ pub data Unreadable { reason: Text }
 pub fn Unreadable.at_line(self, index: Int) -> Unreadable {
   Unreadable { reason: "Line {index + 1}: {@reason}" }
 }
+
+// Some programs end a line with just a carriage return.
+pub fn with_line_feeds(text: Str) -> Text { text.replace("\r\n", "\n").replace("\r", "\n") }
+
+// A quotation mark at the start of a cell quotes all that comes before the next one, so a ditto or a
+// stray mark would swallow other cells and lines. Call this before splitting `text` into cells.
+pub fn check_quotes(text: Str, separator: u8) {
+  var rest = with_line_feeds(text).bytes[..], index = 0
+  while not rest.is_empty() {
+    quoted = quoted_part(rest)
+    after = rest[quoted.size..]
+    end = quoted.size + (after.find_where(byte => byte == separator or byte == '\n') else after.size)
+    check_cell(rest[..end].utf8_lossy(), separator) catch problem { fail problem.at_line(index) }
+    if rest.get(end) == '\n' { index += 1 }
+    rest = rest[min(end + 1, rest.size)..]
+  }
+}
+
+// Returns as much of `text` as a mark at its start would quote, with the marks.
+fn quoted_part(text: [u8]) -> [u8] {
+  var end = 0
+
+  // A doubled mark is like one quotation straight after another.
+  while text.get(end) == '"' { end += 2 + (text[end + 1..].find('"') else return text) }
+  text[..end]
+}
+
+fn check_cell(written: Str, separator: u8) {
+  inside = written.strip_prefix("\"")?.strip_suffix("\"")
+
+  // A mark that ends its line may open a cell that begins with a line break.
+  is_one_cell = inside is some(text) and not text.is_blank() and not text.has(separator)
+  is_ditto = (is_mark(written.cut(separator).0.cut('\n').0) and not is_one_cell)
+    or (inside is some(text) and is_mark(text.replace("\"\"", "\"")))
+  if is_ditto {
+    fail Unreadable { reason: "A cell is just a quotation mark. Write out what it stands for." }
+  }
+
+  if written.has('\t') {
+    fail Unreadable { reason: "A cell begins with a quotation mark that isn't closed before a tab." }
+  }
+}
+
+fn is_mark(text: Str) -> Bool { unicode.trim(text) is "\"" | "“" | "”" }
 
 // A spreadsheet may leave off the blank cells at the end of a line.
 pub fn cell(cells: [Text], column: Int) -> Text { cells.get(column)?.trim() else "" }

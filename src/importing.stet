@@ -67,6 +67,7 @@ const item_columns = 4
 
 fn read_items(text: Str) -> List<Imported> {
   separator: csv.Separator = if text.has('\t') { '\t' } else { ',' }
+  spreadsheet.check_quotes(text, separator)
   repaired = csv.repair(text, separator, leniency: csv.Leniency { quotes: :allow_bare })
   var reader = csv.reader_with_blank_lines(repaired, separator)
   lines = reader.read_all() catch problem {

@@ -81,6 +81,28 @@ test "a quoted cell may have two lines, but may not take in a tab" {
   })
 }
 
+test "a first item whose unit is written “unit” is refused, but real headings are skipped" {
+  play(() => {
+    eve = drafted()
+    basin: Text = "N10.2|Fittings|Basin|nr|A-201|WC|3"
+    expect add_items(eve, pasted(["N10.1|Fittings|Sink|unit|A-201|Kitchen|2", basin])) fails e
+      and e.message == "Line 1: The unit should be nr, m, m2 or m3."
+    expect quantities(eve) == [0]
+    add_items(eve, pasted(["Ref|Section|Description|Unit|Drawing|Location|Count", basin]))
+    expect quantities(eve) == [0, 3]
+  })
+}
+
+test "a first row whose location is “Location” is pasted with the rest" with test_tabs {
+  play(() => {
+    tab = issued_without_trays().open_tab("/items/J42.2")
+    tab.click("Remove row 1")
+    tab.click("Add a row")
+    tab.paste("Drawing 1", pasted(["A-201|Location|1|100", "A-201|Porch|1|1"]))
+    expect tab.texts(css("output")) == ["Total 101.00 m"]
+  })
+}
+
 // ## Any sheet
 
 // A cell as it's pasted, and what it means. One that has to be refused means nothing.

@@ -12,14 +12,15 @@ pub fn Unreadable.at_line(self, index: Int) -> Unreadable {
 // Some programs end a line with just a carriage return.
 pub fn with_line_feeds(text: Str) -> Text { text.replace("\r\n", "\n").replace("\r", "\n") }
 
-// A quotation mark at the start of a cell quotes all that comes before the next one, so a ditto or a
-// stray mark would swallow other cells and lines. Call this before splitting `text` into cells.
+// A quotation mark at the start of a cell quotes all that comes before the next one, so a ditto or
+// a stray mark would swallow other cells and lines. Call this before splitting `text` into cells.
 pub fn check_quotes(text: Str, separator: u8) {
   var rest = with_line_feeds(text).bytes[..], index = 0
   while not rest.is_empty() {
     quoted = quoted_part(rest)
     after = rest[quoted.size..]
-    end = quoted.size + (after.find_where(byte => byte == separator or byte == '\n') else after.size)
+    end = quoted.size
+      + (after.find_where(byte => byte == separator or byte == '\n') else after.size)
     check_cell(rest[..end].utf8_lossy(), separator) catch problem { fail problem.at_line(index) }
     if rest.get(end) == '\n' { index += 1 }
     rest = rest[min(end + 1, rest.size)..]
@@ -47,7 +48,9 @@ fn check_cell(written: Str, separator: u8) {
   }
 
   if written.has('\t') {
-    fail Unreadable { reason: "A cell begins with a quotation mark that isn't closed before a tab." }
+    fail Unreadable {
+      reason: "A cell begins with a quotation mark that isn't closed before a tab.",
+    }
   }
 }
 

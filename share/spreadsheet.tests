@@ -17,3 +17,22 @@ test "a cell that can't be read is reported with its line" {
   expect read_text("A-1,Hall,1,2,,3,6.00") fails e and e.reason.contains("Deduct column")
   expect read_text(each(",Hall", "A-1")) fails _
 }
+
+// Lines that look like headings, with a digit in any one cell or in none.
+pub fn near_headings(headings: [Text]) -> List<List<Text>> {
+  [headings.list()] + List.filled_by(headings.size, at => {
+    List.filled_by(headings.size, column => if column == at { "2" } else { headings[column] })
+  })
+}
+
+pub fn has_digit(cells: [Text]) -> Bool { cells.join("").bytes.any(byte => byte.is_digit()) }
+
+fn outcome(lines: [List<Text>]) -> Text {
+  "{(read_rows(lines) catch problem { return problem.reason.cut(':').1 else never }).size} rows"
+}
+
+test "a first line with a digit in any cell is read just as it would be further down" {
+  for cells in near_headings(["Drawing", "LOCATION", "", "", "", "", "", "Notes"]) {
+    expect outcome([cells]) == if has_digit(cells) { outcome([[], cells]) } else { "0 rows" }
+  }
+}

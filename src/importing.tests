@@ -1,5 +1,6 @@
 import test_tabs { css }
 import server/scenarios
+import ../share/spreadsheet { has_digit, near_headings }
 import ./account { joined }
 import ./main { play }
 import ./measuring { issued, quantities }
@@ -47,6 +48,17 @@ test "one bad line means that nothing is added" {
 test "cells that are split by tabs may have commas and inch marks in them" {
   items = read_items("R1\tDrains\t4\" pipe, bedded, jointed\tm\tC-1\tYard\t1\t12")
   expect items[0].details.description == "4\" pipe, bedded, jointed"
+}
+
+fn outcome(text: Str) -> Text {
+  "{(read_items(text) catch problem { return problem.reason.cut(':').1 else never }).size} items"
+}
+
+test "a first line with a digit in any cell is read just as it would be further down" {
+  for cells in near_headings(["Ref", "Section", "Description", "UNIT", "Drawing", "Location", ""]) {
+    line = cells.join("\t")
+    expect outcome(line) == if has_digit(cells) { outcome("\n{line}") } else { "0 items" }
+  }
 }
 
 test "nothing can be imported into an issued bill, or by a bidder" {

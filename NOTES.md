@@ -50,6 +50,7 @@ The rules:
 - Each row is rounded to two places, with halves going up, and a total is the sum of the rounded rows.
 - A set of measurements has at most 300 rows, and its deductions can't come to more than the rest.
 - Wherever cells are pasted, the whole paste is refused if a cell is just a quotation mark, straight or curly, or a quoted cell would take in a tab. The refusal names the first such line, counted as a spreadsheet's rows are. An inch mark and a quoted cell of two lines are fine.
+- A paste's first line is skipped as headings only if it has no digit, and has "Unit" in that column for items, or "Location" for rows.
 - An item's quantity comes from the estimator's measurements, so the bill can't be issued until every item has some.
 - A query on an item measures the whole of it, and is refused if it comes to the bill's own quantity. A bidder has at most one waiting on each item, and revises it by withdrawing it and sending another, up to 20 in all. A filed report counts towards neither limit.
 - A report has a description of up to 500 characters, a unit, rows that come to more than zero, and an optional note. A bidder may have several waiting, and send 50 in all, withdrawn and answered ones included. Their list shows their own description.

@@ -61,11 +61,17 @@ pub fn cell(cells: [Text], column: Int) -> Text { cells.get(column)?.trim() else
 
 pub fn is_blank(cells: [Text]) -> Bool { cells.all(text => text.is_blank()) }
 
+// Whether a first line is headings, going by one column's. A line with a figure in it never is.
+pub fn is_headings(cells: [Text], column: Int, heading: Str) -> Bool {
+  cell(cells, column).lower_ascii() == heading
+    and not cells.any(text => text.bytes.any(byte => byte.is_digit()))
+}
+
 // Blank lines and a line of headings are skipped.
 pub fn read_rows(lines: [List<Text>]) -> List<Row> {
   var rows = List<Row>()
   for index, cells in lines {
-    if is_blank(cells) or (index == 0 and cell(cells, 1).lower_ascii() == "location") { continue }
+    if is_blank(cells) or (index == 0 and is_headings(cells, 1, "location")) { continue }
     rows.push(read_row(cells) catch problem { fail problem.at_line(index) })
   }
 

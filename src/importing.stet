@@ -76,7 +76,7 @@ fn read_items(text: Str) -> List<Imported> {
 
   var items = List<Imported>()
   for index, cells in lines {
-    is_headings = index == 0 and cell(cells, 3).lower_ascii() == "unit"
+    is_headings = index == 0 and spreadsheet.is_headings(cells, 3, "unit")
     if is_headings or spreadsheet.is_blank(cells) { continue }
     read_line(edit items, cells) catch problem { fail problem.at_line(index) }
   }

@@ -1,0 +1,92 @@
+// A change that hasn't been saved comes back on its own row, and never on another.
+import test_tabs { css }
+import server/scenarios { TestClient }
+import ../share/measure { Row, wall }
+import ./accepting { on_a201, two_walls }
+import ./drafting { addenda_lines }
+import ./importing
+import ./main { play }
+import ./measuring { issued }
+import ./preparing { drafted }
+import ./publishing { publication }
+import ./queries { querying, raising }
+
+with scenarios
+
+fn with_link_and_porch() -> List<Row> {
+  two_walls() + [on_a201(wall("Link", 7, 3)), on_a201(wall("Porch", 2, 3))]
+}
+
+test "an unsaved change to a row that she undid doesn't land on the next that she adopts"
+    with test_tabs {
+  play(() => {
+    (eve, _) = (issued(rows: two_walls()), querying("ash", rows: with_link_and_porch()))
+    tab = eve.open_tab("/review")
+    tab.click("Adopt Link")
+    tab.click("Edit your rows")
+    tab.type("Count 3", "2")
+    tab.back()
+    tab.click("Undo Link")
+    tab.click("Adopt Porch")
+    tab.click("Edit your rows")
+    expect tab.value("Location 3") == "Porch" and tab.value("Count 3") == "1"
+
+    tab.type("Length 1", "11")
+    tab.click("Save measurements")
+    eve.send(publication(eve))
+    expect addenda_lines() == ["1: F1 60.00 to 69.00"]
+  })
+}
+
+fn paste_walls(eve: TestClient, second: Str) {
+  first = "F10.1,Masonry,Brickwork,m2,A-201,North wall,1,10,,3"
+  eve.send(Server.importing.add_items("{first}\n,,,,A-201,{second},,3"))
+}
+
+test "an unsaved change to an item that she removed doesn't land on the one that she pastes again"
+    with test_tabs {
+  play(() => {
+    eve = drafted()
+    paste_walls(eve, "South wall,1,10")
+    tab = eve.open_tab("/items/F10.1")
+    tab.type("Count 2", "2")
+    tab.click("Remove item")
+    tab.click("Remove")
+    paste_walls(eve, "East wall,1,6")
+    tab.visit("/items/F10.1")
+    expect tab.value("Location 2") == "East wall" and tab.value("Count 2") == "1"
+    expect tab.texts(css("output")) == ["Total 48.00 m²"]
+  })
+}
+
+test "an unsaved change to a row that's still there comes back" with test_tabs {
+  play(() => {
+    (eve, _) = (issued(rows: two_walls()), querying("ash", rows: with_link_and_porch()))
+    tab = eve.open_tab("/review")
+    tab.click("Adopt Link")
+    tab.click("Edit your rows")
+    tab.type("Length 1", "11")
+    tab.back()
+    tab.click("Undo Link")
+    tab.click("Adopt Porch")
+    tab.click("Edit your rows")
+    expect tab.texts(css(".row-quantity")) == ["33.00", "30.00", "6.00"]
+  })
+}
+
+// A bidder's form starts from their last query, and numbers its rows afresh each time.
+test "a bidder's unsaved change doesn't land on the rows of a later query" with test_tabs {
+  play(() => {
+    (_, ash) = (issued(rows: two_walls()), querying("ash", rows: with_link_and_porch()[..3].list()))
+    ash.send(Server.queries.withdraw(1))
+    tab = ash.open_tab("/items/F1")
+    tab.type("Count 3", "2")
+    tab.click("Bill")
+    ash.send(raising("F1", two_walls() + with_link_and_porch()[3..]))
+    ash.send(Server.queries.withdraw(2))
+    tab.visit("/items/F1")
+    expect tab.texts(css(".row-quantity")) == ["30.00", "30.00", "6.00"]
+    tab.click("Continue here")
+    expect tab.value("Location 3") == "Link" and tab.value("Count 3") == "2"
+  })
+}

@@ -1,15 +1,20 @@
 // A change that hasn't been saved comes back on its own row, and never on another.
+import calls { Edit, Seen }
+import random
 import test_tabs { css }
-import server/scenarios { TestClient }
-import ../share/measure { Row, wall }
+import server/scenarios { TestClient, kill, start }
+import ../share/measure { Location, Row, wall }
 import ./accepting { on_a201, two_walls }
+import ./deciding
 import ./drafting { addenda_lines }
 import ./importing
 import ./main { play }
-import ./measuring { issued }
-import ./preparing { drafted }
+import ./measuring { issue, issued }
+import ./preparing { brickwork, drafted }
 import ./publishing { publication }
 import ./queries { querying, raising }
+import ./review { review_of }
+import ./bill
 
 with scenarios
 
@@ -89,4 +94,52 @@ test "a bidder's unsaved change doesn't land on the rows of a later query" with 
     tab.click("Continue here")
     expect tab.value("Location 3") == "Link" and tab.value("Count 3") == "2"
   })
+}
+
+// A form finds a change's row by its id. So whatever makes a row, its id has to be a new one.
+test "however her rows come and go, an id only ever stands for one of them" (seed: u32) {
+  set_time_limit(2m)
+  var rng = random.new(seed), places = Map<Int, Text>()
+  play(() => {
+    eve = drafted()
+    for step in 0..24 {
+      if step < 3 {
+        item = eve.send(Server.bill.whole())?.items.first() else never
+        eve.send(Server.preparing.remove_item(Seen.of(item)))
+        lines = List.filled_by(
+          rng.between(1, 3),
+          bay => "F1,Masonry,Brickwork,m2,A-1,Bay {step}.{bay},1,1,1",
+        )
+        eve.send(Server.importing.add_items(lines.join("\n")))
+      } else if step == 3 {
+        issue(eve)
+        _ = querying("ash", rows: with_link_and_porch())
+      } else {
+        change_rows(eve, edit rng)
+      }
+
+      for entry in eve.send(Server.measuring.entries("F1")) {
+        expect places.get_or_insert(entry.id, entry.row.location) == entry.row.location
+      }
+    }
+  })
+}
+
+fn change_rows(eve: TestClient, edit rng: random.Rng) {
+  (shown, saved) = (review_of(eve, "ash"), eve.send(Server.measuring.entries("F1")))
+  finding = rng.choice(shown.findings) else never
+  match rng.below(8) {
+    0 => {
+      kill()
+      start([])
+    }
+    1 => _ =
+      eve.send(Server.measuring.save("F1", Edit.of(saved, saved.filter(_ => rng.chance(0.5)))))
+    2 if shown.working_total != shown.item?.quantity => eve.send(publication(eve))
+    else => if finding.standing is :adopted and finding.pair.line is some(line) {
+      eve.send(Server.deciding.undo("F1", Seen.of(line)))
+    } else {
+      eve.send(Server.deciding.adopt(shown.summary.id, Seen.of(finding.pair)))
+    }
+  }
 }

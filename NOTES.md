@@ -39,6 +39,7 @@ The rules:
 22. A draft never joins the bill while it's kept back.
 23. Publishing without a draft leaves its wording and her rows as they were, and its reports filed under it.
 24. A paste never loses a row or an item without saying so. README.md gives the few that can't be noticed.
+25. A change that she hasn't saved never lands on another row.
 
 ## Other rules that a user would notice
 
@@ -51,6 +52,7 @@ The rules:
 - A set of measurements has at most 300 rows, and its deductions can't come to more than the rest.
 - Wherever cells are pasted, the whole paste is refused if a cell is just a quotation mark, straight or curly, or a quoted cell would take in a tab. The refusal names the first such line, counted as a spreadsheet's rows are. An inch mark and a quoted cell of two lines are fine.
 - A paste's first line is skipped as headings only if it has no digit, and has "Unit" in that column for items, or "Location" for rows.
+- Unsaved changes come back in her form if their rows are all still there. If one has gone, they're only listed, for her to copy or discard. A row that's adopted or pasted again is a new one for this.
 - An item's quantity comes from the estimator's measurements, so the bill can't be issued until every item has some.
 - A query on an item measures the whole of it, and is refused if it comes to the bill's own quantity. A bidder has at most one waiting on each item, and revises it by withdrawing it and sending another, up to 20 in all. A filed report counts towards neither limit.
 - A report has a description of up to 500 characters, a unit, rows that come to more than zero, and an optional note. A bidder may have several waiting, and send 50 in all, withdrawn and answered ones included. Their list shows their own description.

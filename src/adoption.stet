@@ -1,7 +1,7 @@
 // Proves that the review's Adopt, Undo and Accept do just what the screen showed. These make the
 // calls that the page does. Nothing calls this code.
 import calls { Seen }
-import server/backend { Staff }
+import server/backend { Staff, Tx }
 import ../share/inputs { Note }
 import ../share/measure { quantity_of }
 import ./access
@@ -10,14 +10,20 @@ import ./review { Finding, QueryId, Summary }
 import ./state { State }
 import ./takeoff { Line }
 
-pub fn adopting_adds_the_effect(staff: Staff, edit db: State, id: QueryId, rank: Int) -> Bool {
+pub fn adopting_adds_the_effect(
+  staff: Staff,
+  edit db: State,
+  edit tx: Tx,
+  id: QueryId,
+  rank: Int,
+) -> Bool {
   claim if succeeds { result }
 
   shown = review.one(staff, db, id)
   finding = shown.findings.get(rank) else return true
   if finding.standing is not :differs { return true }
 
-  deciding.adopt(staff, edit db, id, Seen.of(finding.pair))
+  deciding.adopt(staff, edit db, edit tx, id, Seen.of(finding.pair))
   review.one(staff, db, id).working_total == shown.working_total + finding.effect
 }
 
@@ -38,6 +44,7 @@ pub fn undoing_takes_off_the_effect(staff: Staff, edit db: State, id: QueryId, r
 pub fn undoing_restores_the_total(
   staff: Staff,
   edit db: State,
+  edit tx: Tx,
   id: QueryId,
   rank: Int,
   changed: Line,
@@ -49,14 +56,14 @@ pub fn undoing_restores_the_total(
   if not db.is_issued() or has_changed { return true }
 
   item = shown.item else {
-    deciding.adopt(staff, edit db, id, Seen.of(pair))
+    deciding.adopt(staff, edit db, edit tx, id, Seen.of(pair))
     return false  // Nothing can be adopted from a report that isn't filed.
   }
 
   // `undo` refuses a line that she doesn't have, so this leaves the one that adopting made.
   if access.measurements(db, staff, item.reference).lines.has(changed) { return true }
 
-  deciding.adopt(staff, edit db, id, Seen.of(pair))
+  deciding.adopt(staff, edit db, edit tx, id, Seen.of(pair))
   deciding.undo(staff, edit db, item.reference, Seen.of(changed))
   prove changed.published == pair.line?.published
     and quantity_of(changed.working) == quantity_of(pair.theirs)

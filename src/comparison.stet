@@ -274,8 +274,9 @@ table differing(count: Bool, length: Bool, width: Bool, depth: Bool) -> Str {
 }
 
 // Returns her take-off with the bidder's side of `pair` in it. A row that she already has keeps her
-// own name for it, so that it matches other bidders' rows as it did before.
-pub fn adopt(measured: Takeoff, pair: Pair) -> Takeoff {
+// own name for it, so that it matches other bidders' rows as it did before. Any other gets
+// `new_id`.
+pub fn adopt(measured: Takeoff, pair: Pair, new_id: Int) -> Takeoff {
   require pair.is_from(measured.lines)
   claim working_in(result.lines) == working_in(measured.lines) + pair.gap()
   claim published_in(result.lines) == published_in(measured.lines)
@@ -287,7 +288,7 @@ pub fn adopt(measured: Takeoff, pair: Pair) -> Takeoff {
         and quantity_of(line.working) == quantity_of(pair.theirs))
   }
 
-  line = pair.line else return measured.with_new_row(pair.theirs else return measured)
+  line = pair.line else return measured.with_new_row(new_id, pair.theirs else return measured)
   named = line.identity()
   measured.with_working_row(line, pair.theirs.map(row => Row {
     ..row,

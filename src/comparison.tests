@@ -8,6 +8,10 @@ fn report(measured: Takeoff, theirs: [Row]) -> List<Text> {
   pairs.map(pair => "{pair.effect()} {explain(pair, pairs).text} ({pair.standing().name})")
 }
 
+pub fn adopted(measured: Takeoff, pair: Pair) -> Takeoff {
+  adopt(measured, pair, (measured.lines.map(line => line.id).max() else 0) + 1)
+}
+
 test "differences are ranked by size, whichever way they go" {
   ours = [
     wall("North", 14, 3), wall("South", 10, 3), wall("South", 10, 3), opening("W1", 2, 1),
@@ -118,7 +122,7 @@ test "a row in the same place is only a double count if it's measured the same w
 test "a window that they have twice is a double count once she has adopted it" {
   theirs = wall_with_windows(["W4", "Window W4"])
   hers = takeoff_of(wall_with_windows([]))
-  expect report(adopt(hers, ranked(hers, theirs)[0]), theirs)[..2]
+  expect report(adopted(hers, ranked(hers, theirs)[0]), theirs)[..2]
     == ["-3.00 You never deducted this (adopted)", "-3.00 They counted this twice (differs)"]
 }
 
@@ -132,7 +136,7 @@ test "once she has removed a double count, a bidder who cites its drawing agrees
   on_plan = wall("East wall", 10, 3)
   on_elevation = Row { ..on_plan, drawing: "A-203" }
   hers = takeoff_of([on_plan, on_elevation])
-  corrected = adopt(hers, ranked(hers, [on_plan])[0])
+  corrected = adopted(hers, ranked(hers, [on_plan])[0])
   expect report(corrected, [on_elevation])
     == ["-30.00 You counted this twice (adopted)", "0.00 Agrees (agrees)"]
 }
@@ -165,7 +169,7 @@ test "a mismatch names what differs" {
 
 test "a row that's adopted from one bidder counts as adopted for another who found it too" {
   before = takeoff_of([wall("North", 10, 3)])
-  after = adopt(before, ranked(before, [wall("North", 10, 3), opening("Window W2", 2, 1.5)])[0])
+  after = adopted(before, ranked(before, [wall("North", 10, 3), opening("Window W2", 2, 1.5)])[0])
   expect after.working_total() == 27 and after.published_total() == 30
   expect report(after, [opening("W2", 1.5, 2), wall("N", 10, 3)])
     == ["-3.00 You never deducted this (adopted)", "0.00 Agrees (agrees)"]
@@ -174,7 +178,7 @@ test "a row that's adopted from one bidder counts as adopted for another who fou
 test "adopting one size doesn't pull another of the bidder's rows onto that line" {
   before = takeoff_of([wall("North wall", 1, 3), wall("North wall", 1, 3)])
   theirs = [wall("North wall", 2.5, 3), wall("Wall", 2.5, 3, count: 2)]
-  expect report(adopt(before, ranked(before, theirs)[0]), theirs)
+  expect report(adopted(before, ranked(before, theirs)[0]), theirs)
     == ["12.00 The counts and sizes differ (adopted)", "4.50 The lengths differ (differs)"]
 }
 
@@ -187,7 +191,7 @@ test "adopting a row that the bidder has twice doesn't unsettle the other pairs"
 fn adopt_each(take measured: Takeoff, theirs: [Row]) -> Takeoff {
   for _ in 0..ranked(measured, theirs).size {
     pairs = ranked(measured, theirs)
-    measured = adopt(measured, pairs.first_where(pair => pair.standing() is :differs) else break)
+    measured = adopted(measured, pairs.first_where(pair => pair.standing() is :differs) else break)
   }
 
   measured
@@ -209,7 +213,7 @@ test "adopting a pair moves her total by its gap, and by nothing else" (
 ) {
   measured = takeoff_of(drawn_rows(ours))
   for pair in ranked(measured, drawn_rows(theirs)) {
-    after = adopt(measured, pair)
+    after = adopted(measured, pair)
     expect after.working_total() == measured.working_total() + pair.gap()
     expect after.published_total() == measured.published_total()
   }

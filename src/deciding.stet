@@ -1,6 +1,6 @@
 // What the estimator does about a query. None of it reaches a bidder until she publishes.
 import calls { Seen }
-import server/backend { Staff }
+import server/backend { Staff, Tx }
 import server/private_rows { Private }
 import ../share/inputs { Note }
 import ../share/measure { quantity_of }
@@ -25,7 +25,7 @@ const unfiled = "File this report under a new item first."
 const row_changed = "That row has changed since you saw it. Have another look."
 
 // `seen` comes from the browser, so it only picks out one of the pairs that are there now.
-export mutation adopt(staff: Staff, edit db: State, id: QueryId, seen: Seen<Pair>) {
+export mutation adopt(staff: Staff, edit db: State, edit tx: Tx, id: QueryId, seen: Seen<Pair>) {
   claim if (old db).is_issued() { db.differs_only_privately(old db) }
   claim identical(db.queries, old db.queries)
   claim if succeeds { state.stays_backed(old db, db) }
@@ -39,7 +39,8 @@ export mutation adopt(staff: Staff, edit db: State, id: QueryId, seen: Seen<Pair
   measured = access.measurements(db, staff, reference)
   pair = comparison.ranked(measured, sent.rows).first_where(it => it == seen.value)
     else fail calls.invalid(row_changed)
-  measuring.store_takeoff(edit db, staff, reference, comparison.adopt(measured, pair))
+  adopted = comparison.adopt(measured, pair, measuring.new_row_id(edit tx))
+  measuring.store_takeoff(edit db, staff, reference, adopted)
 }
 
 // Puts a row back as it was published.

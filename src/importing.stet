@@ -1,7 +1,7 @@
 // The estimator brings a whole bill, with its measurements, from a spreadsheet.
 import calls
 import csv
-import server/backend { Staff }
+import server/backend { Staff, Tx }
 import ../share/inputs { Description, ItemDetails, Reference, Title }
 import ../share/measure { Row, Unit }
 import ../share/spreadsheet { Unreadable, cell }
@@ -11,7 +11,7 @@ import ./state { Item, State }
 import ./takeoff { Line, Takeoff }
 
 // Adds every item in `text` to the draft, or none of them.
-export mutation add_items(staff: Staff, edit db: State, text: Text) {
+export mutation add_items(staff: Staff, edit db: State, edit tx: Tx, text: Text) {
   claim identical(db, State {
     ..old db,
     items: db.items,
@@ -29,7 +29,7 @@ export mutation add_items(staff: Staff, edit db: State, text: Text) {
   for item in items {
     invariant not db.is_issued() and state.stays_backed(old db, db)
 
-    add_item(edit db, staff, item)
+    add_item(edit db, staff, item, measuring.new_row_id(edit tx))
   }
 }
 
@@ -45,7 +45,7 @@ pub spec fn only_adds_drafts(before: State, after: State) -> Bool {
 
 data Imported { reference: Reference, details: ItemDetails, rows: List<Row> = [] }
 
-fn add_item(edit db: State, staff: Staff, item: Imported) {
+fn add_item(edit db: State, staff: Staff, item: Imported, first_id: Int) {
   proved require not db.is_issued()
 
   Imported { reference, details, rows } = item
@@ -58,7 +58,7 @@ fn add_item(edit db: State, staff: Staff, item: Imported) {
   }
 
   db.items.insert(reference, Item { details })
-  lines = List.filled_by(rows.size, id => Line { id, working: rows[id] })
+  lines = List.filled_by(rows.size, index => Line { id: first_id + index, working: rows[index] })
   measuring.store_takeoff(edit db, staff, reference, Takeoff { lines })
 }
 

@@ -53,7 +53,7 @@ test "a name that only adds numbers is still paired" {
 }
 
 test "a row that she has just added doesn't take a partner by a guess" {
-  ours = takeoff_of([wall("East wall", 11, 3)]).with_new_row(wall("East gable", 10, 3))
+  ours = takeoff_of([wall("East wall", 11, 3)]).with_new_row(1, wall("East gable", 10, 3))
   expect partners(ours.lines, [wall("East gable wall", 10, 3)]) == [some(0), none]
 }
 

@@ -1,6 +1,6 @@
 // The estimator reads and edits her own measurements.
 import calls { Edit }
-import server/backend { Staff }
+import server/backend { Staff, Tx }
 import server/private_rows { Private }
 import ../share/inputs { Billed, Entry }
 import ../share/measure { Quantity }
@@ -31,6 +31,12 @@ export mutation save(
 
   store_takeoff(edit db, staff, reference, saved.edited(typed))
   typed
+}
+
+// A form puts an unsaved change back by its row's id, so a new row mustn't have one that any row
+// had before. Like the page's, these are random, and are small enough for a browser's numbers.
+pub fn new_row_id(edit tx: Tx) -> Int {
+  tx.new_id()[20..].parse_digits(16) else panic("an id ends in random hex digits")
 }
 
 pub spec fn her_total(db: State, staff: Staff, reference: Str) -> Quantity {

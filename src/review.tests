@@ -197,7 +197,7 @@ test "whatever she adopts or removes, the review never takes two places for one"
     measured = if rng.chance(0.3) and pair.line is some(line) {
       measured.with_working_row(line, none)
     } else {
-      comparison.adopt(measured, pair)
+      comparison.adopted(measured, pair)
     }
   }
 }

@@ -21,12 +21,12 @@ const queries_csv: Str = embed "sample_job/queries.csv"
 const day = 24h
 
 export mutation load(staff: Staff, edit db: State, edit tx: Tx) {
-  prepare(edit db, staff, tx.now)
+  prepare(edit db, edit tx, staff)
   publishing.release(edit db, staff, publishing.pending(staff, db), tx.now - day * 5)
 }
 
 // Issues the bill, adds the queries and accepts the first.
-fn prepare(edit db: State, staff: Staff, now: Moment) {
+fn prepare(edit db: State, edit tx: Tx, staff: Staff) {
   // The proofs of the rules go by these, since there are too many edits here to follow.
   claim if succeeds { old db.tender is none and db.is_issued() }
   claim identical(db.addenda, old db.addenda) and identical(db.corrections, old db.corrections)
@@ -35,6 +35,7 @@ fn prepare(edit db: State, staff: Staff, now: Moment) {
   claim if succeeds { state.stays_backed(old db, db) }
   claim if succeeds { only_adds_waiting(staff, old db, db) }
 
+  now: Moment = tx.now
   details = TenderDetails {
     title: "Alder Lane Primary School extension",
     client: "Wendle Borough Council",
@@ -42,11 +43,11 @@ fn prepare(edit db: State, staff: Staff, now: Moment) {
   }
 
   preparing.start(staff, edit db, details)
-  importing.add_items(staff, edit db, bill_csv)
+  importing.add_items(staff, edit db, edit tx, bill_csv)
   db.tender = Tender { details, issued_at: now - day * 7 }
 
   ids = add_queries(edit db, staff, read_queries(db, now - day * 6) + [missing_trays(now - 5h)])
-  accept(edit db, staff, ids[0])
+  accept(edit db, edit tx, staff, ids[0])
 }
 
 spec fn only_adds_waiting(staff: Staff, before: State, after: State) -> Bool {
@@ -129,10 +130,10 @@ fn add_queries(edit db: State, staff: Staff, samples: [SampleQuery]) -> List<Que
   ids
 }
 
-fn accept(edit db: State, staff: Staff, id: QueryId) {
+fn accept(edit db: State, edit tx: Tx, staff: Staff, id: QueryId) {
   sent = access.query_to_review(db, staff, id.to_key())
   measured = access.measurements_for(db, staff, id.to_key(), sent)
   largest = comparison.ranked(measured, sent.rows)[0]
-  deciding.adopt(staff, edit db, id, calls.Seen.of(largest))
+  deciding.adopt(staff, edit db, edit tx, id, calls.Seen.of(largest))
   deciding.decide(staff, edit db, id, :accepted, "Thank you. The link had been left out.")
 }

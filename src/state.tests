@@ -144,7 +144,7 @@ test "a draft has its own reference and no published rows, and takes its rows wi
     == "no draft has an item's reference"
 
   rule = "each quantity in the bill is the total of her published rows"
-  unpublished = Takeoff {}.with_new_row(wall("Porch", 10, 2))
+  unpublished = Takeoff {}.with_new_row(0, wall("Porch", 10, 2))
   var before = issued()
   put_draft(edit before)
   expect broken_rule(
@@ -356,7 +356,7 @@ test "nothing is published while a correction, a draft or a decision is left beh
   match each(Unsent.all) {
     :correction => {
       before.items.put("F2", Item { details: walls })
-      before.takeoffs.put("F2", Private(office, Takeoff {}.with_new_row(wall("Porch", 2, 2))))
+      before.takeoffs.put("F2", Private(office, Takeoff {}.with_new_row(0, wall("Porch", 2, 2))))
     }
     :draft => put_draft(edit before)
     :decision => {
@@ -374,7 +374,7 @@ test "only an acceptance waits with a draft that's kept back, and it has to" {
   var before = issued()
   put_report(edit before, 2)
   put_draft(edit before, is_kept_back: true)
-  before.takeoffs.put("F2", Private(office, Takeoff {}.with_new_row(wall("Porch", 2, 2))))
+  before.takeoffs.put("F2", Private(office, Takeoff {}.with_new_row(0, wall("Porch", 2, 2))))
   file_under(edit before, "F2")
   expect is_allowed("eve", db => put_report(edit db, 2, answered_with(decline)), before: before)
   expect broken_rule("eve", db => put_report(edit db, 2, answered_with(acceptance)), before: before)

@@ -66,13 +66,10 @@ pub fn Takeoff.edited(self, entries: [Entry]) -> Takeoff {
   Takeoff { lines }
 }
 
-pub fn Takeoff.with_new_row(self, row: Row) -> Takeoff {
+pub fn Takeoff.with_new_row(self, id: Int, row: Row) -> Takeoff {
   claim published_in(result.lines) == published_in(@lines)
   claim working_in(result.lines) == working_in(@lines) + row.quantity()
 
-  ids = Set.of(@lines.map(line => line.id))
-  var id = 0
-  while ids.has(id) { id += 1 }
   Takeoff { lines: @lines + [Line { id, working: row }] }
 }
 

@@ -1,11 +1,16 @@
+import random { Rng }
 import test_tabs { BrowserTab, css }
 import server/scenarios { wait }
+import ../share/inputs { Entry }
+import ../share/measure { Dimension, Location, Row, wall }
 import ./accepting { two_walls }
+import ./comparison
 import ./deciding { decide_on }
 import ./main { play }
 import ./measuring { issued }
 import ./queries { querying }
 import ./review_page { totals }
+import ./takeoff { Takeoff, entries_of, takeoff_of }
 
 with scenarios
 
@@ -52,4 +57,99 @@ test "rows that she removes and pastes back are reviewed as if she had edited th
     tab.click("Undo North wall")
     expect totals(tab) == "60.00 | 60.00 | 66.00 | +6.00"
   })
+}
+
+// ## Any rows
+
+// Most of these are alike enough to be paired on a guess, so ties are common.
+const locations: List<Location> = ["East wall A", "East wall B", "East wall", "Hall", "Hall store"]
+
+fn drawn_row(edit rng: Rng, location: Location) -> Row {
+  lengths: List<Dimension> = [5, 10, 12]
+  Row {
+    ..wall(location, lengths[rng.below(3)], 3),
+    drawing: if rng.chance(0.8) { "A-101" } else { "A-102" },
+    is_deduction: rng.chance(0.1),
+  }
+}
+
+// These often have several rows for one place.
+fn drawn_rows(edit rng: Rng) -> List<Row> {
+  List.filled_by(rng.between(1, 6), _ => drawn_row(edit rng, locations[rng.below(5)]))
+}
+
+// All that the review shows, and what Undo would put back.
+fn reviewed(measured: Takeoff, theirs: [Row]) -> List<(Text, Row?, Row?, Row?)> {
+  pairs = comparison.ranked(measured, theirs)
+  pairs.map(pair => {
+    shown: Text = "{pair.effect()} {comparison.explain(pair, pairs).text} {pair.standing().name}"
+    (shown, pair.line?.published, pair.line?.working, pair.theirs)
+  })
+}
+
+test "a row that's entered for the place of a removed one is that row, edited" (seed: u32) {
+  var rng = random.new(seed)
+  published = takeoff_of(locations.map(location => drawn_row(edit rng, location)))
+
+  // She may already have resized or renamed a row.
+  before = published.edited(published.entries().map(entry => match rng.below(4) {
+    0 => Entry { ..entry, row: drawn_row(edit rng, entry.row.location) }
+    1 => Entry { ..entry, row: drawn_row(edit rng, "Gable {entry.id}") }
+    else => entry
+  }))
+
+  var in_place = List<Entry>(), kept = List<Entry>(), pasted = List<Entry>()
+  for entry in before.entries() {
+    if rng.chance(0.4) {
+      in_place.push(entry)
+      kept.push(entry)
+    } else {
+      row = drawn_row(edit rng, "{entry.row.location.upper_ascii().replace("EAST", "E")}")
+      in_place.push(Entry { ..entry, row })
+      pasted.push(Entry { id: 100 + rng.below(100) * 10 + entry.id, row })
+    }
+  }
+
+  rng.shuffle(edit pasted)
+  theirs = drawn_rows(edit rng)
+  for first_save in [before.entries(), copy kept, before.entries() + pasted] {
+    after = before.edited(first_save).edited(kept + pasted)
+    expect reviewed(after, theirs) == reviewed(before.edited(in_place), theirs)
+    expect after.entries() == kept + pasted
+  }
+}
+
+test "entering the same rows again, in any order and any number of saves, changes none" (
+  seed: u32,
+) {
+  var rng = random.new(seed)
+  rows = drawn_rows(edit rng)
+
+  // She has also made one real change.
+  porch = Entry { id: 99, row: wall("Porch", 2, 3) }
+  var form = entries_of(rows) + [porch], measured = takeoff_of(rows)
+  var steps = entries_of(rows).flat_map(entry => [(true, entry), (false, entry)])
+  rng.shuffle(edit steps)
+  for (is_removal, entry) in steps {
+    if is_removal {
+      form.retain(it => it.id != entry.id)
+    } else {
+      form.push(Entry { ..entry, id: entry.id + 100 })
+    }
+
+    if rng.chance(0.5) { measured = measured.edited(form) }
+  }
+
+  changed = measured.edited(form).lines.filter(line => line.published != line.working)
+  expect changed.map(line => line.id) == [porch.id]
+}
+
+test "typing the same rows over each other makes nothing show as Adopted" (seed: u32) {
+  var rng = random.new(seed), rows = drawn_rows(edit rng)
+  published = takeoff_of(rows)
+  rng.shuffle(edit rows)
+  retyped = published.edited(entries_of(rows))
+  for theirs in [rows, drawn_rows(edit rng)] {
+    expect not comparison.has_adopted(comparison.ranked(retyped, theirs))
+  }
 }

@@ -40,6 +40,7 @@ The rules:
 23. Publishing without a draft leaves its wording and her rows as they were, and its reports filed under it.
 24. A paste never loses a row or an item without saying so. README.md gives the few that can't be noticed.
 25. A change that she hasn't saved never lands on another row.
+26. Entering the same rows again never makes anything show as Adopted.
 
 ## Other rules that a user would notice
 
@@ -63,6 +64,7 @@ The rules:
 - While a bidder is disabled, their undecided waiting queries go with the answered and withdrawn ones in the queue, marked "Disabled bidder", and don't count as ones to decide. She can still open and decide them. Enabling the bidder brings them back, and rows that she has adopted stay.
 - The estimator may move the closing time either way. Reviewing, withdrawing and publishing go on after it.
 - Adopting a row changes the estimator's measurements, and not the query. It stays adopted if the query is then declined or withdrawn, until she undoes it, which puts the row back as it was last published. So she's asked before adopting replaces a change that she hasn't published.
+- A row that she enters for the same place as one that she has removed since she last published is that row, edited, whichever she does first and however many saves it takes. Of several, it's the one that it's most like. A row that's just as it was published always counts as that one, even if she has since changed it. Her form keeps the order that she gave it.
 - A query may be accepted just when one of its differences shows as Adopted, or her total has moved from the quantity that it challenged in the direction that it asked for, whether by her own remeasuring or an earlier addendum. A row only shows as Adopted until she next publishes, unless its draft is kept back. So if two corrections cancel and she publishes having accepted only one, the other can only be declined.
 - An unsent acceptance is reopened when a change to her rows leaves neither so, or takes away the last of its Adopted differences. Any other stands, with its note.
 - If an earlier release saved an unsent acceptance for which neither is so, publishing is refused, with that query's bidder and item, until she reopens it.

@@ -101,7 +101,7 @@ pub fn ranked(measured: Takeoff, theirs: [Row]) -> List<Pair> {
   // These are quicker to prove before the sort than after it.
   prove pairs.sum(pair => pair.gap()) == measure.total(theirs) - measured.working_total()
   prove has_just(pairs, measured.lines, theirs)
-  pairs.sorted_by(pair => (-pair.effect().abs(), not pair.is_named_apart(), pair.id()))
+  pairs.sorted_by(pair => (-pair.effect().abs(), not pair.is_named_apart(), pair.position else -1))
 }
 
 // Ranking reads each row's name again, so this is quicker where the order doesn't matter.

@@ -2,7 +2,7 @@ import random { Rng }
 import test_tabs { BrowserTab, css }
 import server/scenarios { wait }
 import ../share/inputs { Entry }
-import ../share/measure { Dimension, Location, Row, wall }
+import ../share/measure { Dimension, Location, Row, opening, wall }
 import ./accepting { two_walls }
 import ./comparison
 import ./deciding { decide_on }
@@ -57,6 +57,29 @@ test "rows that she removes and pastes back are reviewed as if she had edited th
     tab.click("Undo North wall")
     expect totals(tab) == "60.00 | 60.00 | 66.00 | +6.00"
   })
+}
+
+test "of several removed rows for one place, an entered row is the one that it's most like" {
+  ground = wall("North wall", 10, 3)
+  first = Row { ..wall("North wall", 8, 3), drawing: "A-102" }
+  window = opening("North wall", 2, 1)
+  pasted = [opening("N wall", 3, 1), Row { ..first, length: 9 }, wall("North wall", 11, 3)]
+  after = takeoff_of([ground, first, window])
+    .edited([])
+    .edited(entries_of(pasted).map(entry => Entry { ..entry, id: entry.id + 100 }))
+
+  expect after.lines.map(line => line.id) == [102, 101, 100]
+}
+
+test "saving other rows doesn't join two that she adopted for one place" {
+  theirs = [wall("South wall", 10, 3), opening("North wall", 2, 1)]
+  var measured = takeoff_of(two_walls())
+  for rank in 0..2 {
+    measured = comparison.adopted(measured, comparison.ranked(measured, theirs)[rank])
+  }
+
+  after = measured.edited(measured.entries() + [Entry { id: 99, row: wall("Porch", 1, 1) }])
+  expect reviewed(after, theirs)[..2] == reviewed(measured, theirs)[..2]
 }
 
 // ## Any rows

@@ -1,10 +1,12 @@
 // The estimator's own measurements of one item, which her trade calls a take-off.
 import ../share/inputs { Entry }
 import ../share/measure { Quantity, Row, quantity_of }
+import ./reentry
 
 // `published` is the row behind the quantity in the bill, and `working` is that row as she has it
 // now. A row that she has added has no `published`, and one that she has removed has no `working`.
-pub data Line { id: Int, published: Row? = none, working: Row? = none }
+// If she had changed a row before she removed it, `removed` is how it then was.
+pub data Line { id: Int, published: Row? = none, working: Row? = none, removed: Row? = none }
   where published is not none or working is not none
 
 // The row that this line is known by. That's the published one unless she has renamed it, since
@@ -21,7 +23,19 @@ pub fn Line.identity(self) -> Row {
 
 pub fn Line.is_added_or_removed(self) -> Bool { @published is none or @working is none }
 
-pub data Takeoff { lines: List<Line> = [] }
+// Its row as she last had it.
+pub fn Line.latest(self) -> read Row { @working else @removed else @published else never }
+
+// Returns none if nothing is left of it.
+fn Line.with_working(self, working: Row?) -> Line? {
+  if working is not none { return Line { ..self, working, removed: none } }
+  removed = if @latest() == try @published { none } else { some(@latest()) }
+  Line { ..self, working, removed }
+}
+
+// Ties in the review go by the order of `lines`, so a row that she enters again keeps its old place
+// there until she publishes. `form_order` has the ids as she last saved them.
+pub data Takeoff { lines: List<Line> = [], form_order: List<Int> = [] }
 
 pub fn Takeoff.published_total(self) -> Quantity { @lines.sum(line => quantity_of(line.published)) }
 pub fn Takeoff.working_total(self) -> Quantity { @lines.sum(line => quantity_of(line.working)) }
@@ -33,44 +47,76 @@ pub spec fn published_in(lines: [Line]) -> Quantity {
 
 pub spec fn working_in(lines: [Line]) -> Quantity { lines.sum(line => quantity_of(line.working)) }
 
-pub fn Takeoff.working_rows(self) -> List<Row> { @lines.filter_map(line => line.working) }
+// A line that's been added since she last saved her form comes at its end.
+fn Takeoff.lines_as_in_form(self) -> List<Line> {
+  positions = Map.of(List.filled_by(@form_order.size, at => at), at => (@form_order[at], at))
+  @lines.sorted_by(line => positions.get(line.id) else @form_order.size)
+}
 
 pub fn Takeoff.entries(self) -> List<Entry> {
-  @lines.filter_map(line => Entry { id: line.id, row: try line.working })
+  @lines_as_in_form().filter_map(line => Entry { id: line.id, row: try line.working })
 }
+
+pub fn Takeoff.working_rows(self) -> List<Row> { @entries().map(entry => entry.row) }
 
 // Returns this take-off with `entries` as its working rows.
 pub fn Takeoff.edited(self, entries: [Entry]) -> Takeoff {
   claim published_in(result.lines) == published_in(@lines)
   claim working_in(result.lines) == entries.sum(entry => entry.row.quantity())
 
-  // A line is taken out of `left_out` as it's used, so no published row is lost or repeated.
-  var left_out = copy @lines, lines = List<Line>()
-  for index, entry in entries {
-    invariant published_in(lines) + published_in(left_out) == published_in(@lines)
-    invariant working_in(lines) == entries[..index].sum(done => done.row.quantity())
-
-    position = left_out.find_where(line => line.id == entry.id)
-    published = if position is some(at) { left_out.remove(at).published } else { none }
-    lines.push(Line { id: entry.id, published, working: entry.row })
+  edited = Takeoff {
+    lines: carry_on(@lines, entries, reentry.successors(@lines, entries)),
+    form_order: entries.map(entry => entry.id),
   }
 
-  spec kept = lines
-  for index, line in left_out {
-    invariant published_in(lines) == published_in(kept) + published_in(left_out[..index])
-    invariant working_in(lines) == working_in(kept)
+  // She may have typed the same rows over each other.
+  if edited.has_published_rows() { edited.settled() } else { edited }
+}
 
-    if line.published is not none { lines.push(Line { ..line, working: none }) }
+// This doesn't trust `successors`. An entry is taken out of `unplaced` as it's used, so it can't be
+// used twice or left out.
+fn carry_on(before: [Line], entries: [Entry], successors: [Int?]) -> List<Line> {
+  claim published_in(result) == published_in(before)
+  claim working_in(result) == entries.sum(entry => entry.row.quantity())
+
+  var unplaced: List<Entry?> = entries.map(entry => some(copy entry)), lines = List<Line>()
+  for index, line in before {
+    invariant published_in(lines) == published_in(before[..index])
+    invariant working_in(lines) + unplaced.sum(entry => quantity_of(entry?.row))
+      == entries.sum(entry => entry.row.quantity())
+
+    entry = if successors[index] is some(at) { unplaced[at].take() } else { none }
+    if line.with_working(entry?.row) is some(kept) {
+      lines.push(Line { ..kept, id: entry?.id else line.id })
+    }
   }
 
-  Takeoff { lines }
+  spec carried = lines
+  for index, left in unplaced {
+    invariant published_in(lines) == published_in(carried)
+    invariant working_in(lines)
+      == working_in(carried) + unplaced[..index].sum(entry => quantity_of(entry?.row))
+
+    if left is some(entry) { lines.push(Line { id: entry.id, working: entry.row }) }
+  }
+
+  lines
+}
+
+// Whether her working rows are just her published ones, in any order.
+fn Takeoff.has_published_rows(self) -> Bool {
+  has_each = @lines.all(line => [line.published, line.working].all(row => {
+    row is none or @lines.count(it => it.working == row) == @lines.count(it => it.published == row)
+  }))
+
+  has_each and @working_total() == @published_total()
 }
 
 pub fn Takeoff.with_new_row(self, id: Int, row: Row) -> Takeoff {
   claim published_in(result.lines) == published_in(@lines)
   claim working_in(result.lines) == working_in(@lines) + row.quantity()
 
-  Takeoff { lines: @lines + [Line { id, working: row }] }
+  Takeoff { ..self, lines: @lines + [Line { id, working: row }] }
 }
 
 // Sets or removes the working row of one of its lines.
@@ -79,17 +125,14 @@ pub fn Takeoff.with_working_row(self, line: Line, working: Row?) -> Takeoff {
   claim published_in(result.lines) == published_in(@lines)
   claim working_in(result.lines)
     == working_in(@lines) - quantity_of(line.working) + quantity_of(working)
-  claim every other in result.lines { @lines.has(other) or other == Line { ..line, working } }
+  claim every other in result.lines {
+    @lines.has(other) or (other.published, other.working) == (line.published, working)
+  }
 
   at = @lines.find(line) else never
   var lines = copy @lines
-  if line.published is none and working is none {
-    lines.remove(at)
-  } else {
-    lines[at] = Line { ..line, working }
-  }
-
-  Takeoff { lines }
+  if line.with_working(working) is some(kept) { lines[at] = kept } else { lines.remove(at) }
+  Takeoff { ..self, lines }
 }
 
 // Returns this take-off as it is once its working rows are behind the bill.
@@ -99,7 +142,7 @@ pub fn Takeoff.settled(self) -> Takeoff {
   claim every line in result.lines { line.published == line.working }
 
   var lines = List<Line>()
-  for line in @lines {
+  for line in @lines_as_in_form() {
     if line.working is not none { lines.push(Line { ..line, published: line.working }) }
   }
 

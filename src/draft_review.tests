@@ -1,9 +1,10 @@
 // A draft's typed rows are reviewed as published ones are, and only what she adopts can be undone.
-import calls { Edit }
+import calls { Edit, Seen }
+import random { Rng }
 import test_tabs { css }
 import server/scenarios { TestClient, kill, start }
 import ../share/inputs { Entry }
-import ../share/measure { Row }
+import ../share/measure { Dimension, Location, Row }
 import ./account { joined }
 import ./deciding { adopting_at, decide_on, undoing_at }
 import ./drafting { draft_trays, issued_without_trays, run_of }
@@ -103,5 +104,85 @@ test "the publish screen lists a draft's typed rows, and only has Undo for what 
       == ["+10.00 m", "+10.00 m", "+2.00 m", "+7.00 m"]
     for place in ["Link", "North wall"] { tab.click("Undo {place}") }
     expect rows(eve) == typed_walls() and tab.count(css(".changed-rows button")) == 0
+  })
+}
+
+// ## Against a plain model
+
+const places: List<Location> = ["East wall", "North wall", "South wall"]
+
+// The length that she last typed for one place, and the one that she has now. None is no row.
+data Lengths { typed: Dimension?, now: Dimension? }
+
+fn drawn_length(edit rng: Rng) -> Dimension? {
+  lengths: List<Dimension?> = [none, 10, 12]
+  lengths[rng.below(3)]
+}
+
+fn runs(lengths: [Dimension?]) -> List<Row> {
+  List
+    .filled_by(places.size, at => lengths[at].map(it => run_of(places[at], it)))
+    .filter_map(it => it)
+}
+
+// Saves her form with this row for the place, typed where the old one stood or pasted at the end.
+fn enter(eve: TestClient, place: Location, length: Dimension?, new_id: Int, is_pasted: Bool) {
+  saved = eve.send(Server.measuring.entries("F30.1"))
+  var form = copy saved
+  at = form.find_where(entry => entry.row.location == place) else form.size
+  old_id = if at < form.size { some(form.remove(at).id) } else { none }
+  if length.map(it => run_of(place, it)) is some(row) {
+    if is_pasted {
+      form.push(Entry { id: new_id, row })
+    } else {
+      form.insert(at, Entry { id: old_id else new_id, row })
+    }
+  }
+
+  _ = eve.send(Server.measuring.save("F30.1", Edit.of(saved, form)))
+}
+
+test "on a draft, just what she adopts shows as Adopted, and Undo goes back to what she typed" (
+  seed: u32,
+) {
+  set_time_limit(2m)
+  var rng = random.new(seed)
+  play(() => {
+    var model = places.map(_ => drawn_length(edit rng)).map(it => Lengths { typed: it, now: it })
+    bidders = ["ash", "birch"]
+    reports: List<List<Dimension?>> = [
+      [12, drawn_length(edit rng), none],
+      [drawn_length(edit rng), 10, drawn_length(edit rng)],
+    ]
+    eve = filed(runs(model.map(it => it.typed)), runs(reports[0]))
+    joined("birch").send(reporting(runs(reports[1])))
+    file_under(eve, "birch")
+
+    for step in 0..20 {
+      (who, at) = (rng.below(2), rng.below(places.size))
+      (shown, theirs) = (review_of(eve, bidders[who]), reports[who][at])
+      finding = shown.findings.first_where(it => {
+        (it.ours?.location else it.pair.theirs?.location else "") == places[at]
+      })
+
+      edit hers = model[at]
+      is_adopted = hers.now != hers.typed and hers.now == theirs
+      expect (finding?.standing == :adopted) == is_adopted
+      expect finding?.ours?.length == if is_adopted { hers.typed } else { hers.now }
+
+      if rng.chance(0.4) {
+        length = drawn_length(edit rng)
+        enter(eve, places[at], length, 100 + step, rng.chance(0.5))
+        if length != hers.now { hers = Lengths { typed: length, now: length } }
+      } else if is_adopted {
+        eve.send(Server.deciding.undo("F30.1", Seen.of(finding?.pair.line else never)))
+        hers.now = hers.typed
+      } else if hers.now != theirs {
+        eve.send(Server.deciding.adopt(shown.summary.id, Seen.of(finding?.pair else never)))
+        hers.now = theirs
+      }
+
+      expect rows(eve).sorted_by(row => row.location) == runs(model.map(it => it.now))
+    }
   })
 }

@@ -65,7 +65,7 @@ pub fn undoing_restores_the_total(
 
   deciding.adopt(staff, edit db, edit tx, id, Seen.of(pair))
   deciding.undo(staff, edit db, item.reference, Seen.of(changed))
-  prove changed.published == pair.line?.published
+  prove changed.baseline == pair.line?.baseline
     and quantity_of(changed.working) == quantity_of(pair.theirs)
   review.one(staff, db, id).working_total == shown.working_total
 }

@@ -8,7 +8,7 @@ import ./takeoff { Line, Takeoff, published_in, working_in }
 // where the bidder's row is in their query.
 pub data Pair { line: Line?, theirs: Row?, position: Int? }
 
-fn Pair.published(self) -> Row? { (try @line).published }
+fn Pair.baseline(self) -> Row? { (try @line).baseline }
 fn Pair.working(self) -> Row? { (try @line).working }
 
 pub fn Pair.is_from(self, lines: [Line]) -> Bool {
@@ -23,12 +23,12 @@ pub type Standing = differs | adopted | agrees
 
 pub fn Pair.standing(self) -> Standing {
   if @gap() != 0 { return :differs }
-  if quantity_of(@published()) == quantity_of(@theirs) { :agrees } else { :adopted }
+  if quantity_of(@baseline()) == quantity_of(@theirs) { :agrees } else { :adopted }
 }
 
 // Her side of the comparison. An adopted pair still shows what she had, and so keeps its rank.
 pub fn Pair.ours(self) -> Row? {
-  if @standing() is :adopted { @published() } else { @working() }
+  if @standing() is :adopted { @baseline() } else { @working() }
 }
 
 pub fn Pair.effect(self) -> Quantity { quantity_of(@theirs) - quantity_of(@ours()) }
@@ -284,7 +284,7 @@ pub fn adopt(measured: Takeoff, pair: Pair, new_id: Int) -> Takeoff {
   // The line that it changes or adds remembers what was published, which is what undoing needs.
   claim every line in result.lines {
     measured.lines.has(line)
-      or (line.published == pair.line?.published
+      or (line.baseline == pair.line?.baseline
         and quantity_of(line.working) == quantity_of(pair.theirs))
   }
 

@@ -52,12 +52,12 @@ export mutation undo(staff: Staff, edit db: State, reference: Text, seen: Seen<L
     her_total(db, staff, reference)
       == her_total(old db, staff, reference)
         - quantity_of(seen.value.working)
-        + quantity_of(seen.value.published)
+        + quantity_of(seen.value.baseline)
   }
 
   measured = access.measurements(db, staff, reference)
   line = measured.lines.first_where(it => it == seen.value) else fail calls.invalid(row_changed)
-  restored = measured.with_working_row(line, line.published)
+  restored = measured.with_working_row(line, line.baseline)
   measuring.store_takeoff(edit db, staff, reference, restored)
 }
 

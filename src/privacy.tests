@@ -36,7 +36,7 @@ fn probe(outsiders: [TestClient], asked: QueryId = QueryId { bidder_id: "nobody"
   drafts =
     ["F1", "F2", "F30.1"].map(reference => bill.describe(reference, Item { details: brickwork }))
   unmeasured = NewItem { item: drafts[2], total: 0, is_kept_back: false }
-  adopted = Line { id: 2, published: her_rows()[2], working: none }
+  adopted = Line { id: 2, baseline: her_rows()[2], working: none }
   declined = Decision { verdict: :declined, note: "See A-101." }
   nothing = Pending { number: 1, corrections: [], replies: [] }
   rows = entries_of(her_rows())

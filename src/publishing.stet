@@ -92,7 +92,7 @@ fn pending_correction(db: State, staff: Staff, item: BillItem) -> PendingCorrect
   is_new = access.is_draft(db, staff, item.reference)
   if corrected == item.quantity and not is_new { return none }
 
-  changes = measured.lines.filter(line => line.published != line.working)
+  changes = measured.lines.filter(line => line.baseline != line.working)
   PendingCorrection { item, corrected, changes, is_new }
 }
 

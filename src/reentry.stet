@@ -32,7 +32,7 @@ pub fn successors(lines: [Line], entries: [Entry]) -> List<Int?> {
   var linking = Linking {
     saved: lines.map(line => Saved {
       line,
-      places: [line.published, line.working, line.removed].filter_map(
+      places: [line.baseline, line.working, line.removed].filter_map(
         row => PlaceName((try row).location)
       ),
     }),
@@ -68,14 +68,14 @@ fn Linking.link(edit self, reason: Reason) -> Bool {
 fn Linking.holds(self, reason: Reason, at: Int, entered: Entered) -> Bool {
   (line, row) = (@saved[at].line, entered.row)
   is_pasted_back = entered.own is none and line.working == row
-  if line.published is none {
+  if line.baseline is none {
     return (reason is :added and entered.own == at) or (reason is :added_again and is_pasted_back)
   }
 
   match reason {
-    :unchanged => entered.own == at and line.published == row
+    :unchanged => entered.own == at and line.baseline == row
     :pasted_back => is_pasted_back
-    :as_published => line.published == row and not @has_published_line(entered)
+    :as_published => line.baseline == row and not @has_published_line(entered)
     :edited => entered.own == at
     :same_quantity => @replaces(at, entered) and row.quantity() == line.latest().quantity()
     :same_drawing => @replaces(at, entered)
@@ -89,7 +89,7 @@ fn Linking.holds(self, reason: Reason, at: Int, entered: Entered) -> Bool {
 // Such a row can't go to another line, which would leave two lines with its id.
 fn Linking.has_published_line(self, entered: Entered) -> Bool {
   own = @saved[entered.own else return false]
-  own.line.published is not none and own.successor is none
+  own.line.baseline is not none and own.successor is none
 }
 
 // This save has to have entered the row or removed the line. Otherwise she may have adopted both,

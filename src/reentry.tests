@@ -106,7 +106,7 @@ fn reviewed(measured: Takeoff, theirs: [Row]) -> List<(Text, Row?, Row?, Row?)> 
   pairs = comparison.ranked(measured, theirs)
   pairs.map(pair => {
     shown: Text = "{pair.effect()} {comparison.explain(pair, pairs).text} {pair.standing().name}"
-    (shown, pair.line?.published, pair.line?.working, pair.theirs)
+    (shown, pair.line?.baseline, pair.line?.working, pair.theirs)
   })
 }
 
@@ -163,7 +163,7 @@ test "entering the same rows again, in any order and any number of saves, change
     if rng.chance(0.5) { measured = measured.edited(form) }
   }
 
-  changed = measured.edited(form).lines.filter(line => line.published != line.working)
+  changed = measured.edited(form).lines.filter(line => line.baseline != line.working)
   expect changed.map(line => line.id) == [porch.id]
 }
 

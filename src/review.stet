@@ -105,14 +105,14 @@ pub spec fn Finding.is_as_shown(self) -> Bool {
   @effect == quantity_of(@pair.theirs) - quantity_of(@ours) and match @standing {
     :differs => @effect != 0 and @ours == @pair.line?.working
     :adopted => @effect != 0
-      and @ours == @pair.line?.published
+      and @ours == @pair.line?.baseline
       and quantity_of(@pair.line?.working) == quantity_of(@pair.theirs)
     :agrees => @effect == 0
   }
 }
 
 pub spec fn Finding.warns_of_change(self) -> Bool {
-  @has_changed == (@pair.line?.published != @pair.line?.working)
+  @has_changed == (@pair.line?.baseline != @pair.line?.working)
 }
 
 // A report has the bidder's `description`. Until it's filed it has no `item`, and each of its rows
@@ -217,6 +217,6 @@ fn Finding.new(pair: Pair, pairs: [Pair], rivals: [Rival]) -> Finding {
     standing,
     is_named_apart: pair.is_named_apart(),
     seconded_by: seconders.map(rival => rival.name),
-    has_changed: pair.line?.published != pair.line?.working,
+    has_changed: pair.line?.baseline != pair.line?.working,
   }
 }

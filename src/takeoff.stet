@@ -1,35 +1,38 @@
 // The estimator's own measurements of one item, which her trade calls a take-off.
+import server/store
 import ../share/inputs { Entry }
 import ../share/measure { Quantity, Row, quantity_of }
 import ./reentry
 
-// `published` is the row behind the quantity in the bill, and `working` is that row as she has it
-// now. A row that she has added has no `published`, and one that she has removed has no `working`.
+// `baseline` is the published row, which Undo goes back to, and `working` is that row as she has it
+// now. A row that she has added has no `baseline`, and one that she has removed has no `working`.
 // If she had changed a row before she removed it, `removed` is how it then was.
-pub data Line { id: Int, published: Row? = none, working: Row? = none, removed: Row? = none }
-  where published is not none or working is not none
+pub data Line { id: Int, baseline: Row? = none, working: Row? = none, removed: Row? = none }
+  where baseline is not none or working is not none
 
-// The row that this line is known by. That's the published one unless she has renamed it, since
+pub Line is store.Row { baseline as "published" }
+
+// The row that this line is known by. That's the baseline unless she has renamed it, since
 // pairs would reshuffle under her if adopting a size could change what a line matches.
 pub fn Line.identity(self) -> Row {
-  published = @published else return copy (@working else never)
-  working = @working else return published
-  if (working.drawing, working.location) == (published.drawing, published.location) {
-    published
+  baseline = @baseline else return copy (@working else never)
+  working = @working else return baseline
+  if (working.drawing, working.location) == (baseline.drawing, baseline.location) {
+    baseline
   } else {
     working
   }
 }
 
-pub fn Line.is_added_or_removed(self) -> Bool { @published is none or @working is none }
+pub fn Line.is_added_or_removed(self) -> Bool { @baseline is none or @working is none }
 
 // Its row as she last had it.
-pub fn Line.latest(self) -> read Row { @working else @removed else @published else never }
+pub fn Line.latest(self) -> read Row { @working else @removed else @baseline else never }
 
 // Returns none if nothing is left of it.
 fn Line.with_working(self, working: Row?) -> Line? {
   if working is not none { return Line { ..self, working, removed: none } }
-  removed = if @latest() == try @published { none } else { some(@latest()) }
+  removed = if @latest() == try @baseline { none } else { some(@latest()) }
   Line { ..self, working, removed }
 }
 
@@ -37,12 +40,12 @@ fn Line.with_working(self, working: Row?) -> Line? {
 // there until she publishes. `form_order` has the ids as she last saved them.
 pub data Takeoff { lines: List<Line> = [], form_order: List<Int> = [] }
 
-pub fn Takeoff.published_total(self) -> Quantity { @lines.sum(line => quantity_of(line.published)) }
+pub fn Takeoff.published_total(self) -> Quantity { @lines.sum(line => quantity_of(line.baseline)) }
 pub fn Takeoff.working_total(self) -> Quantity { @lines.sum(line => quantity_of(line.working)) }
 
 // Claims use these in place of the two above, since a spec function's sum can't overflow.
 pub spec fn published_in(lines: [Line]) -> Quantity {
-  lines.sum(line => quantity_of(line.published))
+  lines.sum(line => quantity_of(line.baseline))
 }
 
 pub spec fn working_in(lines: [Line]) -> Quantity { lines.sum(line => quantity_of(line.working)) }
@@ -105,8 +108,8 @@ fn carry_on(before: [Line], entries: [Entry], successors: [Int?]) -> List<Line> 
 
 // Whether her working rows are just her published ones, in any order.
 fn Takeoff.has_published_rows(self) -> Bool {
-  has_each = @lines.all(line => [line.published, line.working].all(row => {
-    row is none or @lines.count(it => it.working == row) == @lines.count(it => it.published == row)
+  has_each = @lines.all(line => [line.baseline, line.working].all(row => {
+    row is none or @lines.count(it => it.working == row) == @lines.count(it => it.baseline == row)
   }))
 
   has_each and @working_total() == @published_total()
@@ -126,7 +129,7 @@ pub fn Takeoff.with_working_row(self, line: Line, working: Row?) -> Takeoff {
   claim working_in(result.lines)
     == working_in(@lines) - quantity_of(line.working) + quantity_of(working)
   claim every other in result.lines {
-    @lines.has(other) or (other.published, other.working) == (line.published, working)
+    @lines.has(other) or (other.baseline, other.working) == (line.baseline, working)
   }
 
   at = @lines.find(line) else never
@@ -139,11 +142,11 @@ pub fn Takeoff.with_working_row(self, line: Line, working: Row?) -> Takeoff {
 pub fn Takeoff.settled(self) -> Takeoff {
   claim published_in(result.lines) == working_in(@lines)
   claim working_in(result.lines) == working_in(@lines)
-  claim every line in result.lines { line.published == line.working }
+  claim every line in result.lines { line.baseline == line.working }
 
   var lines = List<Line>()
   for line in @lines_as_in_form() {
-    if line.working is not none { lines.push(Line { ..line, published: line.working }) }
+    if line.working is not none { lines.push(Line { ..line, baseline: line.working }) }
   }
 
   Takeoff { lines }

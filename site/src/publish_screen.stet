@@ -182,14 +182,14 @@ view ChangedRows(corrections: List<PendingCorrection>) {
 
 view ChangedRow(item: BillItem, line: Line) {
   live decision = calls.deciding_on(line)
-  live place = line.working?.location else line.published?.location else ""
+  live place = line.working?.location else line.baseline?.location else ""
 
   <li>
     <div>
       "{item.reference} · {@place}"
-      <small>"{written(line.published)} → {written(line.working)}"</small>
+      <small>"{written(line.baseline)} → {written(line.working)}"</small>
     </div>
-    <Change by={quantity_of(line.working) - quantity_of(line.published)} unit={item.unit}/>
+    <Change by={quantity_of(line.working) - quantity_of(line.baseline)} unit={item.unit}/>
     <button
       class="small ghost"
       aria-label="Undo {@place}"

@@ -2,7 +2,7 @@
 
 ## Open questions
 
-- **Should an acceptance wait while its report's draft is kept back?** It does, with its note, and goes out with the addendum that adds the item. The ticket doesn't say, but sending it sooner would tell that bidder of the item before the others, against rules 5 and 7. So they see "Waiting" for as long as the draft is kept back. A decline names no item, and goes out when she next publishes.
+- **On a draft, should an adopted row stay Adopted if she removes it and pastes it back?** In one save it does, as that row edited with no change of quantity, so her acceptance stands and Undo still takes the row out. If she saves in between, the removal changed its quantity, so what she pastes counts as typed.
 
 ## Rules that always hold
 
@@ -41,6 +41,7 @@ The rules:
 24. A paste never loses a row or an item without saying so. README.md gives the few that can't be noticed.
 25. A change that she hasn't saved never lands on another row.
 26. Entering the same rows again never makes anything show as Adopted.
+27. Undo never deletes a row that she typed on a draft.
 
 ## Other rules that a user would notice
 
@@ -63,7 +64,7 @@ The rules:
 - "Also found by" only looks at the first 30 other bidders to have joined who have a query waiting on the item, or a waiting report filed under it. It names each once, however many they have. A bidder who is disabled is neither named nor counted, even if she has decided their query.
 - While a bidder is disabled, their undecided waiting queries go with the answered and withdrawn ones in the queue, marked "Disabled bidder", and don't count as ones to decide. She can still open and decide them. Enabling the bidder brings them back, and rows that she has adopted stay.
 - The estimator may move the closing time either way. Reviewing, withdrawing and publishing go on after it.
-- Adopting a row changes the estimator's measurements, and not the query. It stays adopted if the query is then declined or withdrawn, until she undoes it, which puts the row back as it was last published. So she's asked before adopting replaces a change that she hasn't published.
+- Adopting a row changes the estimator's measurements, and not the query. It stays adopted if the query is then declined or withdrawn, until she undoes it, which puts the row back as it was last published, or on a draft as she typed it. So she's asked before adopting replaces a change that Undo wouldn't bring back.
 - A row that she enters for the same place as one that she has removed since she last published is that row, edited, whichever she does first and however many saves it takes. Of several, it's the one that it's most like. A row that's just as it was published always counts as that one, even if she has since changed it. Her form keeps the order that she gave it.
 - A query may be accepted just when one of its differences shows as Adopted, or her total has moved from the quantity that it challenged in the direction that it asked for, whether by her own remeasuring or an earlier addendum. A row only shows as Adopted until she next publishes, unless its draft is kept back. So if two corrections cancel and she publishes having accepted only one, the other can only be declined.
 - An unsent acceptance is reopened when a change to her rows leaves neither so, or takes away the last of its Adopted differences. Any other stands, with its note.
@@ -74,7 +75,10 @@ The rules:
 - Every reply waits until the estimator publishes, even a decline, since otherwise silence would tell a bidder that a correction was on its way.
 - Once the bill is issued, she can draft a new item, with or without a report. She types its wording herself: a form that's opened from a report starts with only its unit.
 - Until a draft is published, she can reword or discard it. Its reference can't change, and nor can its unit while it has rows or reports, even withdrawn or declined ones. Discarding it removes its rows.
+- On a draft, the rows that she typed or pasted are reviewed as they would be once published, and only what she adopts shows as Adopted. Undo goes back to what she typed, or to no row if she'd typed none. The publish screen lists her typed rows and then what she adopted, and only has Undo for that.
+- An adopted row on a draft stays Adopted as she saves, unless she changes its quantity or removes it, or it was a row that she didn't have and she renames it to another place. It then counts as typed, as do all the rows of a draft that an earlier release saved.
 - A new draft is included. On the publish screen she can keep it back, and it then stays out of every addendum until an estimator includes it, however she changes it meanwhile. It's marked "Kept back" there, in her list of drafts and on its own screen.
+- An acceptance waits while its report's draft is kept back, with its note, and goes out with the addendum that adds the item. A decline goes out when she next publishes.
 - A draft that's kept back doesn't count in the number beside "Publish", and nor do the acceptances that wait with it. If there's nothing else, there's nothing to publish.
 - Reports that aren't filed come first in the queue, under "Not in the bill", and count as queries to decide. She can decline one there, but can't adopt from it or accept it.
 - A filed report sits with its item's other queries, and is reviewed as one that challenged 0.00. In the queue, drafts go among the bill's items, in order of reference.

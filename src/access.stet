@@ -154,6 +154,11 @@ pub fn own_query(db: State, user: User, number: Int) -> Query {
 }
 
 pub fn measurements(db: State, staff: Staff, reference: Str) -> Takeoff {
+  saved = saved_measurements(db, staff, reference)
+  if is_draft(db, staff, reference) { saved.for_draft() } else { saved }
+}
+
+pub fn saved_measurements(db: State, staff: Staff, reference: Str) -> Takeoff {
   stored = db.takeoffs.get(reference) else return Takeoff {}
   open_as_estimator(staff, stored)
 }

@@ -40,7 +40,7 @@ pub fn undoing_takes_off_the_effect(staff: Staff, edit db: State, id: QueryId, r
   review.one(staff, db, id).working_total == shown.working_total - finding.effect
 }
 
-// Undoing puts a row back as it was published. The page asks first if that would lose a change.
+// Undoing puts a row back to its baseline. The page asks first if that would lose a change.
 pub fn undoing_restores_the_total(
   staff: Staff,
   edit db: State,

@@ -18,7 +18,7 @@ pub fn Pair.is_from(self, lines: [Line]) -> Bool {
 // How much adopting the bidder's side would add to her total.
 pub fn Pair.gap(self) -> Quantity { quantity_of(@theirs) - quantity_of(@working()) }
 
-// A pair is `adopted` if it only agrees because of a change that she hasn't published.
+// A pair is `adopted` if it only agrees because her row differs from its baseline.
 pub type Standing = differs | adopted | agrees
 
 pub fn Pair.standing(self) -> Standing {
@@ -168,7 +168,7 @@ fn pair_up(lines: [Line], theirs: [Row], partners: [Int?]) -> List<Pair> {
   pairs
 }
 
-// A guess won't do for a row that she has added or removed since she last published.
+// A guess won't do for a row that she has added or removed.
 fn may_pair(line: Line, theirs: Row?) -> Bool {
   row = theirs else return false
   not line.is_added_or_removed() or PlaceName(line.identity().location) == PlaceName(row.location)
@@ -241,7 +241,7 @@ fn repeated_row(row: Row, lone: Pair, pairs: [Pair], same_side: fn(Pair) -> Row?
   same_side(found)
 }
 
-// An adopted pair shows her published row, which she may have turned into another place since.
+// An adopted pair shows her baseline, which she may have turned into another place since.
 fn Pair.ours_still_in_place(self) -> Row? {
   (shown, kept) = (try @ours(), try @working())
   if shown == kept or PlaceName(shown.location) == PlaceName(kept.location) { shown } else { none }
@@ -279,9 +279,9 @@ table differing(count: Bool, length: Bool, width: Bool, depth: Bool) -> Str {
 pub fn adopt(measured: Takeoff, pair: Pair, new_id: Int) -> Takeoff {
   require pair.is_from(measured.lines)
   claim working_in(result.lines) == working_in(measured.lines) + pair.gap()
-  claim published_in(result.lines) == published_in(measured.lines)
+  claim published_in(result) == published_in(measured)
 
-  // The line that it changes or adds remembers what was published, which is what undoing needs.
+  // The line that it changes or adds keeps its baseline, which is what undoing needs.
   claim every line in result.lines {
     measured.lines.has(line)
       or (line.baseline == pair.line?.baseline

@@ -43,7 +43,7 @@ export mutation adopt(staff: Staff, edit db: State, edit tx: Tx, id: QueryId, se
   measuring.store_takeoff(edit db, staff, reference, adopted)
 }
 
-// Puts a row back as it was published.
+// Puts a row back as it was published, or on a draft as she typed it.
 export mutation undo(staff: Staff, edit db: State, reference: Text, seen: Seen<Line>) {
   claim if (old db).is_issued() { db.differs_only_privately(old db) }
   claim identical(db.queries, old db.queries)

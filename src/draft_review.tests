@@ -3,14 +3,15 @@ import calls { Edit, Seen }
 import random { Rng }
 import test_tabs { css }
 import server/scenarios { TestClient, kill, start }
-import ../share/inputs { Entry }
+import ../share/inputs { Entry, ItemDetails }
 import ../share/measure { Dimension, Location, Row }
 import ./account { joined }
-import ./deciding { adopting_at, decide_on, undoing_at }
-import ./drafting { draft_trays, issued_without_trays, run_of }
+import ./deciding { adopting, adopting_at, decide_on, undoing_at }
+import ./drafting { draft_trays, issued_without_trays, rewording, run_of, trays }
 import ./filing { file_under }
 import ./main { play }
 import ./measuring
+import ./publishing { publication }
 import ./reports { reporting }
 import ./review { review_of }
 import ./review_page { totals }
@@ -104,6 +105,51 @@ test "the publish screen lists a draft's typed rows, and only has Undo for what 
       == ["+10.00 m", "+10.00 m", "+2.00 m", "+7.00 m"]
     for place in ["Link", "North wall"] { tab.click("Undo {place}") }
     expect rows(eve) == typed_walls() and tab.count(css(".changed-rows button")) == 0
+  })
+}
+
+test "an adopted row counts as typed once she changes its quantity, or makes it another place" {
+  play(() => {
+    eve = filed([], [run_of("Link", 7)])
+    eve.send(adopting_at(eve, "ash", "Link"))
+    link = Row { ..run_of("The link", 3.5, count: 2), drawing: "A-202" }
+    for row in [copy link, each(run_of("Link", 8), run_of("Porch", 7))] {
+      expect findings(eve) == ["7.00 You never measured this (adopted)"]
+      retype(eve, row)
+    }
+
+    retype(eve, link)
+    expect findings(eve) == ["0.00 Agrees (agrees)"]
+  })
+}
+
+// Types this over her only row.
+fn retype(eve: TestClient, row: Row) {
+  saved = eve.send(Server.measuring.entries("F30.1"))
+  _ = eve.send(Server.measuring.save("F30.1", Edit.of(saved, [Entry { ..saved[0], row }])))
+}
+
+test "once a draft is in the bill, Undo goes back to the published row" {
+  play(() => {
+    eve = filed(typed_walls(), reported_walls())
+    eve.send(adopting_at(eve, "ash", "Link"))
+    eve.send(publication(eve))
+    enter(eve, "North wall", 11, 9, false)
+    eve.send(adopting_at(eve, "ash", "North wall"))
+    expect findings(eve).count(it => it.ends_with("(adopted)")) == 1
+    eve.send(undoing_at(eve, "ash", "North wall"))
+    expect rows(eve) == typed_walls() + [run_of("Link", 7)]
+  })
+}
+
+test "a draft's unit can change once adopting has removed its last row" {
+  play(() => {
+    eve = filed([run_of("Porch", 20)], [run_of("Link", 7)])
+    eve.send(adopting(eve, "ash", 0))
+    eve.send(Server.filing.unfile(review_of(eve, "ash").summary.id))
+    _ = eve.send(rewording(ItemDetails { ..trays, unit: :nr }))
+    pending = eve.send(Server.publishing.pending()).corrections[0]
+    expect pending.typed.is_empty() and pending.changes.is_empty()
   })
 }
 

@@ -58,8 +58,16 @@ export mutation reword(
 
   saved = access.draft(db, staff, reference)
   details = change.over(saved.details)
-  if details.unit != saved.details.unit and is_in_use(db, staff, reference) {
-    fail calls.invalid("The unit can't change while this draft has rows or reports.", field: "unit")
+  if details.unit != saved.details.unit {
+    if is_in_use(db, staff, reference) {
+      fail calls.invalid(
+        "The unit can't change while this draft has rows or reports.",
+        field: "unit",
+      )
+    }
+
+    // Undo mustn't bring back a row in the old unit.
+    db.takeoffs.remove(reference)
   }
 
   db.drafts.put(reference, Private(office, DraftItem { ..saved, details }))
@@ -67,7 +75,7 @@ export mutation reword(
 }
 
 fn is_in_use(db: State, staff: Staff, reference: Str) -> Bool {
-  not access.measurements(db, staff, reference).lines.is_empty()
+  not access.measurements(db, staff, reference).working_rows().is_empty()
     or not access.reports_under(db, staff, reference).is_empty()
 }
 

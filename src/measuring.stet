@@ -40,7 +40,7 @@ pub fn new_row_id(edit tx: Tx) -> Int {
 }
 
 pub spec fn her_total(db: State, staff: Staff, reference: Str) -> Quantity {
-  working_in(access.measurements(db, staff, reference).lines)
+  working_in(access.saved_measurements(db, staff, reference).lines)
 }
 
 // Every change to her working rows is saved by this. An unissued bill follows them at once, but an
@@ -48,7 +48,7 @@ pub spec fn her_total(db: State, staff: Staff, reference: Str) -> Quantity {
 pub fn store_takeoff(edit db: State, staff: Staff, reference: Str, measured: Takeoff) {
   // Only an addendum changes what's behind an issued quantity.
   proved require if db.is_issued() {
-    published_in(measured.lines) == published_in(access.measurements(db, staff, reference).lines)
+    published_in(measured) == published_in(access.measurements(db, staff, reference))
   }
 
   claim if succeeds { state.stays_backed(old db, db) }
@@ -57,7 +57,7 @@ pub fn store_takeoff(edit db: State, staff: Staff, reference: Str, measured: Tak
   }
 
   claim if succeeds and (old db).is_issued() {
-    identical(access.measurements(db, staff, reference), measured)
+    identical(access.saved_measurements(db, staff, reference), measured)
   }
 
   claim identical(db, State {

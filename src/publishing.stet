@@ -6,7 +6,7 @@ import calls { Seen }
 import server/backend { Staff, Tx }
 import server/private_rows { Private }
 import ../share/inputs { Billed }
-import ../share/measure { Quantity }
+import ../share/measure { Quantity, Row }
 import ./accepting
 import ./access
 import ./account
@@ -17,8 +17,14 @@ import ./state { Addendum, Answer, Correction, Decision, Item, Query, QueryKey, 
 import ./takeoff { Line, published_in }
 
 // `changes` are the rows behind the correction, which stay private. A draft `is_new`, and goes out
-// as a correction from zero.
-pub data PendingCorrection { item: BillItem, corrected: Billed, changes: List<Line>, is_new: Bool }
+// as a correction from zero. It starts with the rows that she `typed`, and its changes are adopted.
+pub data PendingCorrection {
+  item: BillItem,
+  corrected: Billed,
+  typed: List<Row>,
+  changes: List<Line>,
+  is_new: Bool,
+}
 
 // A report that she declined without filing it has no `reference`.
 pub data PendingReply {
@@ -93,7 +99,8 @@ fn pending_correction(db: State, staff: Staff, item: BillItem) -> PendingCorrect
   if corrected == item.quantity and not is_new { return none }
 
   changes = measured.lines.filter(line => line.baseline != line.working)
-  PendingCorrection { item, corrected, changes, is_new }
+  typed: List<Row> = if is_new { measured.lines.filter_map(line => line.baseline) } else { [] }
+  PendingCorrection { item, corrected, typed, changes, is_new }
 }
 
 fn pending_replies(db: State, staff: Staff) -> List<PendingReply> {

@@ -143,7 +143,7 @@ spec fn is_settled(before: State, after: State, staff: Staff, reference: Str) ->
   total = her_total(before, staff, reference)
   (after.takeoffs.row(reference) is none) == (before.takeoffs.row(reference) is none)
     and her_total(after, staff, reference) == total
-    and published_in(access.measurements(after, staff, reference).lines) == total
+    and published_in(access.saved_measurements(after, staff, reference)) == total
 }
 
 // Whether she has accepted a report whose draft is kept back.

@@ -4,13 +4,13 @@
 import ../share/inputs { Entry }
 import ../share/measure { Row }
 import ./places { PlaceName }
-import ./takeoff { Line }
+import ./takeoff { Line, Takeoff }
 
 // Why a row would go on with a line. The better reasons come first.
 type Reason =
-  | unchanged
+  | own_line
   | pasted_back
-  | as_published
+  | as_baseline
   | edited
   | same_quantity
   | same_drawing
@@ -25,11 +25,13 @@ data Saved { line: Line, places: List<PlaceName>, successor: Int? = none }
 // `own` is the position of the line that has its id.
 data Entered { row: Row, place: PlaceName, own: Int?, is_taken: Bool = false }
 
-data Linking { saved: List<Saved>, entered: List<Entered> }
+data Linking { saved: List<Saved>, entered: List<Entered>, is_draft: Bool }
 
-// For each of `lines`, returns the position of its row in `entries`.
-pub fn successors(lines: [Line], entries: [Entry]) -> List<Int?> {
+// For each of her lines, returns the position of its row in `entries`.
+pub fn successors(measured: Takeoff, entries: [Entry]) -> List<Int?> {
+  Takeoff { lines, is_draft, .. } = measured
   var linking = Linking {
+    is_draft,
     saved: lines.map(line => Saved {
       line,
       places: [line.baseline, line.working, line.removed].filter_map(
@@ -68,14 +70,17 @@ fn Linking.link(edit self, reason: Reason) -> Bool {
 fn Linking.holds(self, reason: Reason, at: Int, entered: Entered) -> Bool {
   (line, row) = (@saved[at].line, entered.row)
   is_pasted_back = entered.own is none and line.working == row
-  if line.baseline is none {
+
+  // A row that she has added to an item in the bill had better stand for one that she has removed.
+  if line.baseline is none and not @is_draft {
     return (reason is :added and entered.own == at) or (reason is :added_again and is_pasted_back)
   }
 
   match reason {
-    :unchanged => entered.own == at and line.baseline == row
+    // On a draft, no row leaves its line, since that could change what she has adopted.
+    :own_line => entered.own == at and (line.baseline == row or @is_draft)
     :pasted_back => is_pasted_back
-    :as_published => line.baseline == row and not @has_published_line(entered)
+    :as_baseline => line.baseline == row and not @has_own_baseline(entered)
     :edited => entered.own == at
     :same_quantity => @replaces(at, entered) and row.quantity() == line.latest().quantity()
     :same_drawing => @replaces(at, entered)
@@ -87,7 +92,7 @@ fn Linking.holds(self, reason: Reason, at: Int, entered: Entered) -> Bool {
 }
 
 // Such a row can't go to another line, which would leave two lines with its id.
-fn Linking.has_published_line(self, entered: Entered) -> Bool {
+fn Linking.has_own_baseline(self, entered: Entered) -> Bool {
   own = @saved[entered.own else return false]
   own.line.baseline is not none and own.successor is none
 }

@@ -81,7 +81,7 @@ export query emails(_: Staff, bidder_ids: List<Text>) -> Map<Text, Text> {
 }
 
 // A double count has the row that it `repeats`. `seconded_by` names the other bidders whose waiting
-// queries have the same difference. If she `has_changed` her row since it was published, adopting
+// queries have the same difference. If she `has_changed` her row from its baseline, adopting
 // would replace that change for good.
 pub data Finding {
   key id: Text,

@@ -277,7 +277,7 @@ fn is_measured(db: State, reference: Str) -> Bool {
 pub spec fn is_backed(db: State, reference: Str) -> Bool {
   quantity = db.items.row(reference)?.quantity
   stored = db.takeoffs.row(reference) else return (quantity else 0) == 0
-  published = published_in(contents(stored).lines)
+  published = published_in(contents(stored))
   billed = quantity else return db.drafts.row(reference) is not none and published == 0
   billed == published
 }

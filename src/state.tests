@@ -157,6 +157,11 @@ test "a draft has its own reference and no published rows, and takes its rows wi
     db => db.takeoffs.put("F2", Private(office, unpublished)),
     before: before,
   )
+  expect is_allowed(
+    "eve",
+    db => db.takeoffs.put("F2", Private(office, unpublished.for_draft())),
+    before: before,
+  )
   before.takeoffs.put("F2", Private(office, unpublished))
   expect broken_rule("eve", db => db.drafts.remove("F2"), before: before) == rule
 }

@@ -2,11 +2,13 @@
 import server/store
 import ../share/inputs { Entry }
 import ../share/measure { Quantity, Row, quantity_of }
+import ./places { PlaceName }
 import ./reentry
 
-// `baseline` is the published row, which Undo goes back to, and `working` is that row as she has it
-// now. A row that she has added has no `baseline`, and one that she has removed has no `working`.
-// If she had changed a row before she removed it, `removed` is how it then was.
+// `baseline` is the row that Undo goes back to: the published one, or on a draft the one that she
+// typed. `working` is that row as she has it now. A row that she has added has no `baseline`, and
+// one that she has removed has no `working`. If she had changed it first, `removed` is how it then
+// was.
 pub data Line { id: Int, baseline: Row? = none, working: Row? = none, removed: Row? = none }
   where baseline is not none or working is not none
 
@@ -36,17 +38,32 @@ fn Line.with_working(self, working: Row?) -> Line? {
   Line { ..self, working, removed }
 }
 
+// On a draft, a row that she saves is its own baseline, unless it's still the one that she adopted.
+fn Line.with_typed(self, working: Row?) -> Line? {
+  is_renamed = working is some(row) and PlaceName(row.location) != PlaceName(@latest().location)
+  is_still_adopted = @baseline != @working
+    and working?.quantity() == @working?.quantity()
+    and not (@baseline is none and is_renamed)
+  if is_still_adopted { return @with_working(working) }
+  Line { id: @id, baseline: try working, working, removed: none }
+}
+
 // Ties in the review go by the order of `lines`, so a row that she enters again keeps its old place
 // there until she publishes. `form_order` has the ids as she last saved them.
-pub data Takeoff { lines: List<Line> = [], form_order: List<Int> = [] }
+pub data Takeoff { lines: List<Line> = [], form_order: List<Int> = [], is_draft: Bool = false }
 
-pub fn Takeoff.published_total(self) -> Quantity { @lines.sum(line => quantity_of(line.baseline)) }
+pub fn Takeoff.published_total(self) -> Quantity {
+  if @is_draft { 0 } else { @lines.sum(line => quantity_of(line.baseline)) }
+}
+
 pub fn Takeoff.working_total(self) -> Quantity { @lines.sum(line => quantity_of(line.working)) }
 
 // Claims use these in place of the two above, since a spec function's sum can't overflow.
-pub spec fn published_in(lines: [Line]) -> Quantity {
-  lines.sum(line => quantity_of(line.baseline))
+pub spec fn published_in(measured: Takeoff) -> Quantity {
+  if measured.is_draft { 0 } else { baseline_in(measured.lines) }
 }
+
+spec fn baseline_in(lines: [Line]) -> Quantity { lines.sum(line => quantity_of(line.baseline)) }
 
 pub spec fn working_in(lines: [Line]) -> Quantity { lines.sum(line => quantity_of(line.working)) }
 
@@ -64,43 +81,44 @@ pub fn Takeoff.working_rows(self) -> List<Row> { @entries().map(entry => entry.r
 
 // Returns this take-off with `entries` as its working rows.
 pub fn Takeoff.edited(self, entries: [Entry]) -> Takeoff {
-  claim published_in(result.lines) == published_in(@lines)
+  claim published_in(result) == published_in(self)
   claim working_in(result.lines) == entries.sum(entry => entry.row.quantity())
 
   edited = Takeoff {
-    lines: carry_on(@lines, entries, reentry.successors(@lines, entries)),
+    ..self,
+    lines: @carried_on(entries, reentry.successors(self, entries)),
     form_order: entries.map(entry => entry.id),
   }
 
   // She may have typed the same rows over each other.
-  if edited.has_published_rows() { edited.settled() } else { edited }
+  if not @is_draft and edited.has_published_rows() { edited.settled() } else { edited }
 }
 
 // This doesn't trust `successors`. An entry is taken out of `unplaced` as it's used, so it can't be
 // used twice or left out.
-fn carry_on(before: [Line], entries: [Entry], successors: [Int?]) -> List<Line> {
-  claim published_in(result) == published_in(before)
+fn Takeoff.carried_on(self, entries: [Entry], successors: [Int?]) -> List<Line> {
+  claim @is_draft or baseline_in(result) == baseline_in(@lines)
   claim working_in(result) == entries.sum(entry => entry.row.quantity())
 
   var unplaced: List<Entry?> = entries.map(entry => some(copy entry)), lines = List<Line>()
-  for index, line in before {
-    invariant published_in(lines) == published_in(before[..index])
+  for index, line in @lines {
+    invariant @is_draft or baseline_in(lines) == baseline_in(@lines[..index])
     invariant working_in(lines) + unplaced.sum(entry => quantity_of(entry?.row))
       == entries.sum(entry => entry.row.quantity())
 
     entry = if successors[index] is some(at) { unplaced[at].take() } else { none }
-    if line.with_working(entry?.row) is some(kept) {
-      lines.push(Line { ..kept, id: entry?.id else line.id })
-    }
+    next = if @is_draft { line.with_typed(entry?.row) } else { line.with_working(entry?.row) }
+    if next is some(kept) { lines.push(Line { ..kept, id: entry?.id else line.id }) }
   }
 
   spec carried = lines
   for index, left in unplaced {
-    invariant published_in(lines) == published_in(carried)
+    invariant @is_draft or baseline_in(lines) == baseline_in(carried)
     invariant working_in(lines)
       == working_in(carried) + unplaced[..index].sum(entry => quantity_of(entry?.row))
 
-    if left is some(entry) { lines.push(Line { id: entry.id, working: entry.row }) }
+    Entry { id, row } = left else continue
+    lines.push(Line { id, baseline: if @is_draft { row } else { none }, working: row })
   }
 
   lines
@@ -116,7 +134,7 @@ fn Takeoff.has_published_rows(self) -> Bool {
 }
 
 pub fn Takeoff.with_new_row(self, id: Int, row: Row) -> Takeoff {
-  claim published_in(result.lines) == published_in(@lines)
+  claim published_in(result) == published_in(self)
   claim working_in(result.lines) == working_in(@lines) + row.quantity()
 
   Takeoff { ..self, lines: @lines + [Line { id, working: row }] }
@@ -125,7 +143,7 @@ pub fn Takeoff.with_new_row(self, id: Int, row: Row) -> Takeoff {
 // Sets or removes the working row of one of its lines.
 pub fn Takeoff.with_working_row(self, line: Line, working: Row?) -> Takeoff {
   require @lines.has(line)
-  claim published_in(result.lines) == published_in(@lines)
+  claim published_in(result) == published_in(self)
   claim working_in(result.lines)
     == working_in(@lines) - quantity_of(line.working) + quantity_of(working)
   claim every other in result.lines {
@@ -140,7 +158,7 @@ pub fn Takeoff.with_working_row(self, line: Line, working: Row?) -> Takeoff {
 
 // Returns this take-off as it is once its working rows are behind the bill.
 pub fn Takeoff.settled(self) -> Takeoff {
-  claim published_in(result.lines) == working_in(@lines)
+  claim published_in(result) == working_in(@lines)
   claim working_in(result.lines) == working_in(@lines)
   claim every line in result.lines { line.baseline == line.working }
 
@@ -150,4 +168,10 @@ pub fn Takeoff.settled(self) -> Takeoff {
   }
 
   Takeoff { lines }
+}
+
+// Returns this take-off as a draft's. An earlier release didn't save which rows were typed, so in
+// one of its take-offs they all count as that.
+pub fn Takeoff.for_draft(take self) -> Takeoff {
+  if @is_draft { self } else { Takeoff { ..@settled(), is_draft: true } }
 }

@@ -21,3 +21,13 @@ test "a row that's added and removed again leaves no trace" {
   added = before.edited(entries_of([wall("North", 10, 3), opening("W1", 2, 1)]))
   expect added.edited(before.entries()) == before
 }
+
+test "all the rows of a draft that an earlier release saved count as typed" {
+  north = wall("North", 10, 3)
+  draft = Takeoff { lines: [Line { id: 0, working: north }] }.for_draft()
+  expect draft.lines == [Line { id: 0, baseline: north, working: north }]
+  expect draft.published_total() == 0
+
+  adopted = draft.with_new_row(1, wall("Link", 7, 3))
+  expect adopted.for_draft() == adopted
+}

@@ -172,6 +172,9 @@ view ChangedRows(corrections: List<PendingCorrection>) {
     <h2>"The rows behind it, which stay private"</h2>
     <ul class="list changed-rows" tabindex="-1">
       for correction in corrections key correction.item.reference {
+        for index, row in correction.typed key index {
+          <li><RowChange item={correction.item} before={none} after={row}/></li>
+        }
         for line in correction.changes key line.id {
           <ChangedRow item={correction.item} line={line}/>
         }
@@ -185,11 +188,7 @@ view ChangedRow(item: BillItem, line: Line) {
   live place = line.working?.location else line.baseline?.location else ""
 
   <li>
-    <div>
-      "{item.reference} · {@place}"
-      <small>"{written(line.baseline)} → {written(line.working)}"</small>
-    </div>
-    <Change by={quantity_of(line.working) - quantity_of(line.baseline)} unit={item.unit}/>
+    <RowChange item={item} before={line.baseline} after={line.working}/>
     <button
       class="small ghost"
       aria-label="Undo {@place}"
@@ -198,6 +197,14 @@ view ChangedRow(item: BillItem, line: Line) {
       "Undo"
     </button>
   </li>
+}
+
+view RowChange(item: BillItem, before: Row?, after: Row?) {
+  <div>
+    "{item.reference} · {after?.location else before?.location else ""}"
+    <small>"{written(before)} → {written(after)}"</small>
+  </div>
+  <Change by={quantity_of(after) - quantity_of(before)} unit={item.unit}/>
 }
 
 fn written(row: Row?) -> Text { row.map(it => working(it)) else "No row" }

@@ -155,7 +155,7 @@ pub fn own_query(db: State, user: User, number: Int) -> Query {
 
 pub fn measurements(db: State, staff: Staff, reference: Str) -> Takeoff {
   saved = saved_measurements(db, staff, reference)
-  if is_draft(db, staff, reference) { saved.for_draft() } else { saved }
+  if db.items.has(reference) or not db.drafts.has(reference) { saved } else { saved.for_draft() }
 }
 
 pub fn saved_measurements(db: State, staff: Staff, reference: Str) -> Takeoff {

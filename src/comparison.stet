@@ -279,7 +279,7 @@ table differing(count: Bool, length: Bool, width: Bool, depth: Bool) -> Str {
 pub fn adopt(measured: Takeoff, pair: Pair, new_id: Int) -> Takeoff {
   require pair.is_from(measured.lines)
   claim working_in(result.lines) == working_in(measured.lines) + pair.gap()
-  claim published_in(result) == published_in(measured)
+  claim published_in(result) == published_in(measured) and result.is_draft == measured.is_draft
 
   // The line that it changes or adds keeps its baseline, which is what undoing needs.
   claim every line in result.lines {

@@ -7,7 +7,7 @@ import ../share/measure { Quantity }
 import ./accepting
 import ./access
 import ./state { Item, State, office }
-import ./takeoff { Takeoff, published_in, working_in }
+import ./takeoff { Takeoff, only_keeps_changes, published_in, working_in }
 
 export query entries(staff: Staff, db: State, reference: Text) -> List<Entry> {
   _ = access.item_to_manage(db, staff, reference)
@@ -22,6 +22,14 @@ export mutation save(
 ) -> List<Entry> {
   claim if succeeds { state.stays_backed(old db, db) }
   claim if (old db).is_issued() { db.differs_only_privately(old db) }
+
+  // Saving a draft's rows makes none of them Adopted.
+  claim if succeeds and (old db).is_issued() and not (old db).items.has(reference) {
+    only_keeps_changes(
+      access.measurements(old db, staff, reference).lines,
+      access.measurements(db, staff, reference).lines,
+    )
+  }
 
   saved = access.measurements(db, staff, reference)
   typed = change.over(saved.entries())
@@ -77,7 +85,7 @@ pub fn store_takeoff(edit db: State, staff: Staff, reference: Str, measured: Tak
   if db.is_issued() {
     before = access.measurements(db, staff, reference)
     db.takeoffs.put(reference, Private(office, measured))
-    prove state.is_backed(db, reference) == state.is_backed(old db, reference)
+    prove state.is_backed(db, reference) or not state.is_backed(old db, reference)
     prove state.stays_backed(old db, db)
     reopen_lapsed(edit db, staff, reference, before, measured)
   } else {

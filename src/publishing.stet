@@ -14,7 +14,7 @@ import ./addendum_mail
 import ./bill { BillItem }
 import ./measuring { her_total }
 import ./state { Addendum, Answer, Correction, Decision, Item, Query, QueryKey, State, office }
-import ./takeoff { Line, published_in }
+import ./takeoff { Line, published_in, working_in }
 
 // `changes` are the rows behind the correction, which stay private. A draft `is_new`, and goes out
 // as a correction from zero. It starts with the rows that she `typed`, and its changes are adopted.
@@ -94,6 +94,7 @@ fn pending_correction(db: State, staff: Staff, item: BillItem) -> PendingCorrect
   if access.is_kept_back(db, staff, item.reference) { return none }
 
   measured = access.measurements(db, staff, item.reference)
+  prove working_in(measured.lines) == her_total(db, staff, item.reference)
   corrected = Billed.of(measured.working_total()) else panic("a negative total is never saved")
   is_new = access.is_draft(db, staff, item.reference)
   if corrected == item.quantity and not is_new { return none }

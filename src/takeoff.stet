@@ -84,6 +84,10 @@ pub fn Takeoff.edited(self, entries: [Entry]) -> Takeoff {
   claim published_in(result) == published_in(self)
   claim working_in(result.lines) == entries.sum(entry => entry.row.quantity())
 
+  // A line only shows as Adopted, or has anything to undo, if it differs from its baseline. So on a
+  // draft, nothing that she types does.
+  claim if @is_draft { result.is_draft and only_keeps_changes(@lines, result.lines) }
+
   edited = Takeoff {
     ..self,
     lines: @carried_on(entries, reentry.successors(self, entries)),
@@ -94,10 +98,22 @@ pub fn Takeoff.edited(self, entries: [Entry]) -> Takeoff {
   if not @is_draft and edited.has_published_rows() { edited.settled() } else { edited }
 }
 
+// Whether each line that differs from its baseline already did, and at the same quantity.
+pub spec fn only_keeps_changes(before: [Line], after: [Line]) -> Bool {
+  every line in after {
+    line.baseline == line.working or any was in before {
+      was.baseline != was.working
+        and was.baseline == line.baseline
+        and quantity_of(was.working) == quantity_of(line.working)
+    }
+  }
+}
+
 // This doesn't trust `successors`. An entry is taken out of `unplaced` as it's used, so it can't be
 // used twice or left out.
 fn Takeoff.carried_on(self, entries: [Entry], successors: [Int?]) -> List<Line> {
   claim @is_draft or baseline_in(result) == baseline_in(@lines)
+  claim if @is_draft { only_keeps_changes(@lines, result) }
   claim working_in(result) == entries.sum(entry => entry.row.quantity())
 
   var unplaced: List<Entry?> = entries.map(entry => some(copy entry)), lines = List<Line>()
@@ -126,6 +142,8 @@ fn Takeoff.carried_on(self, entries: [Entry], successors: [Int?]) -> List<Line> 
 
 // Whether her working rows are just her published ones, in any order.
 fn Takeoff.has_published_rows(self) -> Bool {
+  claim if result { working_in(@lines) == published_in(self) }
+
   has_each = @lines.all(line => [line.baseline, line.working].all(row => {
     row is none or @lines.count(it => it.working == row) == @lines.count(it => it.baseline == row)
   }))
@@ -158,7 +176,7 @@ pub fn Takeoff.with_working_row(self, line: Line, working: Row?) -> Takeoff {
 
 // Returns this take-off as it is once its working rows are behind the bill.
 pub fn Takeoff.settled(self) -> Takeoff {
-  claim published_in(result) == working_in(@lines)
+  claim not result.is_draft and baseline_in(result.lines) == working_in(@lines)
   claim working_in(result.lines) == working_in(@lines)
   claim every line in result.lines { line.baseline == line.working }
 
@@ -173,5 +191,8 @@ pub fn Takeoff.settled(self) -> Takeoff {
 // Returns this take-off as a draft's. An earlier release didn't save which rows were typed, so in
 // one of its take-offs they all count as that.
 pub fn Takeoff.for_draft(take self) -> Takeoff {
+  claim result.is_draft and working_in(result.lines) == working_in(old @lines)
+  claim if old @is_draft { identical(result, old self) }
+
   if @is_draft { self } else { Takeoff { ..@settled(), is_draft: true } }
 }

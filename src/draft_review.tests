@@ -103,6 +103,7 @@ test "the publish screen lists a draft's typed rows, and only has Undo for what 
     ]
     expect tab.texts(css(".changed-rows .measured"))
       == ["+10.00 m", "+10.00 m", "+2.00 m", "+7.00 m"]
+    expect tab.texts(css(".changed-rows .badge")) == ["Typed", "Typed"]
     for place in ["Link", "North wall"] { tab.click("Undo {place}") }
     expect rows(eve) == typed_walls() and tab.count(css(".changed-rows button")) == 0
   })

@@ -173,7 +173,10 @@ view ChangedRows(corrections: List<PendingCorrection>) {
     <ul class="list changed-rows" tabindex="-1">
       for correction in corrections key correction.item.reference {
         for index, row in correction.typed key index {
-          <li><RowChange item={correction.item} before={none} after={row}/></li>
+          <li>
+            <RowChange item={correction.item} before={none} after={row}/>
+            <span class="badge">"Typed"</span>
+          </li>
         }
         for line in correction.changes key line.id {
           <ChangedRow item={correction.item} line={line}/>

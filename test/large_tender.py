@@ -19,6 +19,13 @@ def issue_bill():
     return issued(lines)
 
 
+def paste_again(estimator):
+    """Replaces all of her rows with the same on another drawing, so that only their place links them."""
+    was = estimator.call("measuring/entries", reference="F1")
+    now = [{"id": number, "row": entry["row"] | {"drawing": "A-2"}} for number, entry in enumerate(was)]
+    estimator.call("measuring/save", reference="F1", change={"was": was, "now": now})
+
+
 def review_and_publish(estimator):
     query_id = estimator.call("review/queue")[0]["queries"][0]["id"]
     findings = estimator.call("review/one", id=query_id)["findings"]
@@ -47,4 +54,5 @@ with running_server():
     row = {"drawing": "A-1", "location": PLACE, "length": 11, "depth": 3}
     for number in range(10):
         send_query(joined(f"bidder{number}"), "F1", [row] * ROWS)
+    paste_again(eve)
     review_and_publish(eve)

@@ -18,7 +18,22 @@ Admins give out roles, and can demote or disable each other. Estimators can invi
 
 One bidder's queries may have 10,000 rows in all, and 50 of those queries may be reports. But anyone can join and nothing is ever deleted, so someone with many addresses can still fill a server.
 
-Publishing sends back the rows that you checked, and a request may be 2 MB. So one addendum holds about 13,000 new or changed rows with ordinary names. Those of a draft that's kept back don't count.
+Publishing sends back the rows that you checked, and a request may be 2 MB. So one addendum holds about 13,000 new or changed rows with ordinary names. Those of a draft that's kept back don't count. Issuing has the same limit, so a bill of 4,000 items with long descriptions can be pasted in parts, but not issued.
+
+The bill's screen numbers its sections in order, so a new item in a new section can renumber the later ones, and the addendum doesn't say so.
+
+## Pasting
+
+Write out ditto marks first, since a paste that has one is refused. These limits are left:
+- With commas between the cells, a stray mark at the start of a cell, as in `"Clay pipe`, can't be told from a real quoted cell if a later cell ends in one, as `Pipe 6"` does. All that's between them becomes one cell, and **the lines in it are lost.** With tabs that's refused, unless the stray mark is in a line's last cell and the other is in the next line's first.
+- With commas, a quoted cell that begins with a comma is refused as a ditto. So is one that begins with a line break and has a comma in it.
+- A first line with no digit anywhere is skipped as headings if its unit is "Unit", or in a form if its location is "Location".
+- A count that's blank or "-" means 1, even for a counted item. Columns after Deduct aren't read.
+- A form only splits cells at tabs. Any other text goes into the field, as if it were typed.
+
+## Rows that you haven't saved
+
+They're kept in the browser, and come back in the form. If a row that you changed has gone since, all of that form's changes are listed for you to copy instead. They stay in the browser's storage after you sign out, where the next person at that device could read them. They also outlast a discarded draft, and come back if you draft that reference again.
 
 ## When two rows name the same place
 
@@ -32,7 +47,11 @@ So "Classroom 1 window W1" is "W01, class 1", but "Room 1.2" isn't "Room 2.1", a
 
 **Names can't always settle it.** One place under two names, such as "East wall" and "East gable wall", or "WC" and "W.C.", is taken for two, and gets "never measured" or "never deducted". Two places whose names differ only in what's ignored are taken for one, such as "Block A room B" and "Block B room A", or "Level -1" and "Level 1". So is "North wall" on two floors' plans, since the drawing is ignored: check the row that a double count is shown to repeat before you remove it.
 
-Rows that name the same place are set side by side first. The rest are paired by a looser guess, so read both names before you adopt a row. If such a pair agrees in quantity, it says "Same quantity, different name". But a row that she has added or removed since she last published is only set beside one that names the same place.
+Rows that name the same place are set side by side first. The rest are paired by a looser guess, so read both names before you adopt a row. If such a pair agrees in quantity, it says "Same quantity, different name". But a row that she has added or removed since she last published, or on a draft by adopting, is only set beside one that names the same place.
+
+So renaming a row that she was missing and has adopted, as from "Link" to "Link roof", stops it showing as Adopted. If it was the query's last, her acceptance is reopened and its note is lost, with no warning. On an item in the bill the review then offers the bidder's row again, and adopting that counts it twice.
+
+A bidder's double count is only called one once she has one of the two rows. Until then both say "You never measured this".
 
 ## The download
 
@@ -40,7 +59,7 @@ Anyone can download the bill as a CSV file. A reference that begins with a lette
 
 ## What's proved and what's tested
 
-Run `stet prove`, and `stet test --scripts`. Some of the page's tests need Chromium. The proofs trust Stet's store and its sign-in, and end at what the server's queries and mutations return and save. They say what a call does if it goes through. That a valid one does go through is only tested. REVIEWS.md has the known bugs.
+Run `stet prove`, and `stet test --scripts`. Some of the page's tests need Chromium. The proofs trust Stet's store and its sign-in, and end at what the server's queries and mutations return and save. They say what a call does if it goes through. That a valid one does go through is only tested.
 
 **Proved for every mutation,** and checked again as each one is saved (src/rules.stet). The first three are also checked on the saved data when a release that changes them starts.
 - Each published quantity is the original plus its addenda.
@@ -69,11 +88,12 @@ Run `stet prove`, and `stet test --scripts`. Some of the page's tests need Chrom
 - A query is saved with the rows and the note that were sent, and the quantity that the bill then had. It's only saved if its bidder's queries then have at most 10,000 rows in all (src/queries.stet).
 - So is a report, with its description and unit, and against a quantity of zero. It's only saved if its rows come to more than zero, and its bidder had sent fewer than 50.
 
-**Proved about the review** (src/review.stet, adoption.stet and comparison.stet). "Adopted" here is only what the screen shows, and nothing proves that she adopted the row. It also shows where a change that she typed herself, and hasn't published, agrees with the bidder. The review then shows her row as it was last published, which on a draft is "No row", and Undo goes back to that. Bugs 2 and 3 in REVIEWS.md are cases of this.
+**Proved about the review** (src/review.stet, adoption.stet and comparison.stet). "Adopted" here is what the screen shows. On an item in the bill, it also shows where a change that she typed herself, and hasn't published, agrees with the bidder. The review then shows her row as it was last published, and Undo goes back to that.
 - However rows are matched, the review is sent each of her rows and each of the bidder's just once, with their totals.
 - Each effect is the difference between the two rows beside it. Those that don't show as Adopted add up to the gap between the totals.
 - Adopting a row moves her total by just the effect shown, and undoing an adopted one moves it back by the effect that's shown then.
-- Adopting a row and then undoing it restores her total, unless the row already had a change that she hadn't published. That the page then asks before adopting is only tested.
+- Adopting a row and then undoing it restores her total, unless the row already had a change to undo. That the page then asks before adopting is only tested.
+- When she saves a draft's rows, each is left with nothing to undo, and so can't show as Adopted, unless it keeps a change that a row already had, at the same quantity (src/measuring.stet). That an adopted row does stay Adopted is only tested.
 - She can accept an undecided query just when a row shows as Adopted, or her total has moved from the challenged quantity in the bidder's direction. A report also has to be filed. Publishing checks each acceptance again before it sends it.
 - Two rows that are shown side by side with the same quantity get "Agrees" if they're read as the same place, and otherwise "Same quantity, different name".
 - A row is only "counted twice" if another on the same side is read as the same place. If that one is hers, she still has it.
@@ -90,28 +110,33 @@ Run `stet prove`, and `stet test --scripts`. Some of the page's tests need Chrom
 
 **Only tested:**
 - That a bidder can't use the estimator's queries, and that accounts and the refusals of her mutations give away no secret and no email address. src/privacy.tests compares every route in two worlds, so it also covers one that has no proof yet.
-- That pasted cells are read correctly, and that her rows are saved as she typed or pasted them. The proofs start from the rows that were saved. Pasting loses lines that have ditto marks (bug 1 in REVIEWS.md).
+- That pasted cells are read correctly, and that her rows are saved as she typed or pasted them. The proofs start from the rows that were saved. Tests draw whole sheets (src/pasting.tests).
+- That an unsaved change never lands on another row, which relies on each row having a random id (src/unsaved.tests).
+- That a row that's entered again is reviewed as the removed one, edited, and that the same rows never show as Adopted (src/reentry.tests).
+- That Undo on a draft goes back to what she typed, which is tested against a plain model (src/draft_review.tests).
 - When an acceptance is reopened, which is tested against a plain model (src/accepting.tests and filing_model.tests).
 - Who is mailed and what the mail says, and which addendum and item an accepted reply names.
 - Which reports are in the queue under which item, what moving, unfiling and discarding do to a decision, and when a draft's unit may change.
 - That a new draft starts as included, that only a draft can be kept back, and that one that's kept back doesn't stop publishing by coming to zero.
 - That the form for a draft starts with none of a bidder's words. Nothing stops her from typing them.
 - That locations are read as described above, that the review is sent the explanation and the repeated row that are proved, and whose names follow "Also found by". Tests draw places, and write each in many ways.
-- Which rows are matched, and how they're ranked and otherwise explained, including that a real double count is called one. Her own on a draft is missed (bug 3). Matching is a guess, so the screen always shows both rows' names.
+- Which rows are matched, and how they're ranked and otherwise explained, including that a real double count is called one. Matching is a guess, so the screen always shows both rows' names.
 - That the bill, an item, the addenda and a bidder's list are sent the figures that were saved, and mark the new items. The proofs about secrets would pass if they were sent nothing.
 - That the download has the bill's figures, keeps references as they are, and marks formulas.
 - Everything on the page, including that it shows the figures that it's sent, whose address it shows, and which queries it sets aside.
 - That she can still review and publish when junk floods an item or the queue (test/flooded_item.py and flooded_reports.py).
 - Races, lost replies, crashes and restarts. `stet test --thorough` tries each of seven races in about 180 orders, and src/races.tests checks mixed calls against a plain model.
 
-Four things were only tried by hand, on an earlier release's data: that its queries are read as they were saved, that its drafts are included, that a start finds the accounts that it disabled, and the message that refuses to publish an acceptance that it saved without grounds.
+Four things were only tried by hand, on an earlier release's data: that its queries are read as they were saved, that its drafts are included and their rows count as typed, that a start finds the accounts that it disabled, and the message that refuses to publish an acceptance that it saved without grounds.
+
+If she removed a row and entered it again under an earlier release, and hasn't published since, it still shows as two rows, which may say Adopted. Saving that item's rows joins them if they're identical. If they aren't, she has to remove the row and enter it once more.
 
 Nothing checks what the estimator writes in a private reply, or hides how long the server takes to answer.
 
 ## Finding your way
 
 - src/state.stet has the saved data, and src/access.stet says who may see it.
-- src/places.stet, matching.stet and comparison.stet explain a gap, and src/accepting.stet says when a query may be accepted. src/drafting.stet has the new items, and src/filing.stet puts reports under them. Most other files in src/ export what a screen calls.
+- src/places.stet, matching.stet and comparison.stet explain a gap, and src/accepting.stet says when a query may be accepted. src/takeoff.stet has her rows, and src/reentry.stet finds those that she has entered again. src/drafting.stet has the new items, and src/filing.stet puts reports under them. Most other files in src/ export what a screen calls.
 - share/ has the arithmetic that the page and the server both use, and site/ is the page.
 
 The page uses Stet's look, data table, dialogs, toasts, tabs, shortcuts and combobox. It leaves out these parts:

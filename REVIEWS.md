@@ -1,5 +1,7 @@
 # Reviews
 
+All five bugs below have been fixed. The owner wants no change for the ten questions, and README.md or NOTES.md gives each limit.
+
 ## 2027-01-08, at 07a98d4
 
 I ran the built server, by its calls and in Chromium, and found three bugs. None is in keeping a draft back.

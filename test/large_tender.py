@@ -38,7 +38,8 @@ def review_and_publish(estimator):
         estimator.call("deciding/decide", id=query["id"], verdict="accepted", note="")
     estimator.call("deciding/adopt", id=query_id, seen=findings[1]["pair"])
     line = findings[1]["pair"]["line"]
-    estimator.call("deciding/undo", reference="F1", seen=line | {"working": findings[1]["pair"]["theirs"]})
+    adopted = findings[1]["pair"]["theirs"] | {"drawing": line["working"]["drawing"]}
+    estimator.call("deciding/undo", reference="F1", seen=line | {"working": adopted})
     assert len(estimator.call("publishing/pending")["replies"]) == 10
 
     estimator.call("publishing/publish", seen=estimator.call("publishing/pending"))

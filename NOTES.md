@@ -2,7 +2,7 @@
 
 ## Open questions
 
-- **On a draft, should an adopted row stay Adopted if she removes it and pastes it back?** In one save it does, as that row edited with no change of quantity, so her acceptance stands and Undo still takes the row out. If she saves in between, the removal changed its quantity, so what she pastes counts as typed.
+There are none.
 
 ## Rules that always hold
 
@@ -76,7 +76,7 @@ The rules:
 - Once the bill is issued, she can draft a new item, with or without a report. She types its wording herself: a form that's opened from a report starts with only its unit.
 - Until a draft is published, she can reword or discard it. Its reference can't change, and nor can its unit while it has rows or reports, even withdrawn or declined ones. Discarding it removes its rows.
 - On a draft, the rows that she typed or pasted are reviewed as they would be once published, and only what she adopts shows as Adopted. Undo goes back to what she typed, or to no row if she'd typed none. The publish screen lists her typed rows and then what she adopted, and only has Undo for that.
-- An adopted row on a draft stays Adopted as she saves, unless she changes its quantity or removes it, or it was a row that she didn't have and she renames it to another place. It then counts as typed, as do all the rows of a draft that an earlier release saved.
+- An adopted row on a draft stays Adopted as she saves, unless she changes its quantity or removes it, or it was a row that she didn't have and she renames it to another place. It then counts as typed, as do all the rows of a draft that an earlier release saved. One that she removes and pastes back in one save stays Adopted, but after two saves it counts as typed.
 - A new draft is included. On the publish screen she can keep it back, and it then stays out of every addendum until an estimator includes it, however she changes it meanwhile. It's marked "Kept back" there, in her list of drafts and on its own screen.
 - An acceptance waits while its report's draft is kept back, with its note, and goes out with the addendum that adds the item. A decline goes out when she next publishes.
 - A draft that's kept back doesn't count in the number beside "Publish", and nor do the acceptances that wait with it. If there's nothing else, there's nothing to publish.

@@ -1,11 +1,4 @@
-// Other tests build their rows with these two.
-pub fn wall(location: Location, length: Dimension, depth: Dimension, count: Count = 1) -> Row {
-  Row { drawing: "A-101", location, count, length, depth }
-}
-
-pub fn opening(location: Location, length: Dimension, depth: Dimension, count: Count = 1) -> Row {
-  Row { ..wall(location, length, depth, count), is_deduction: true }
-}
+import ../src/testing/rows { opening, wall }
 
 test "a row multiplies its count by whichever dimensions it has" {
   doors = Row { drawing: "A-1", location: "Hall", count: 4 }

@@ -1,4 +1,4 @@
-import ./measure { opening, wall }
+import ../src/testing/rows { opening, wall }
 
 fn read_text(text: Str) -> List<Row> {
   read_rows(text.lines().map(line => line.split(',').list().map(piece => Text(piece))))

@@ -1,6 +1,6 @@
 import random
 import server/scenarios { TestClient }
-import ../share/measure { Dimension, Quantity, Row, wall }
+import ../share/measure { Dimension, Quantity, Row }
 import ./deciding { adopting_at, decide_on, undoing_at }
 import ./main { play }
 import ./measuring { issued, quantities, remeasure }
@@ -8,15 +8,9 @@ import ./publishing { publication }
 import ./queries { querying, raising, statuses }
 import ./review { review_of }
 import ./state { Decision }
+import ./testing/rows { two_walls }
 
 with scenarios
-
-pub fn on_a201(row: Row) -> Row { Row { ..row, drawing: "A-201" } }
-
-// Both are 3 m high, so these come to 60 m² unless a length is given.
-pub fn two_walls(north: Dimension = 10, south: Dimension = 10) -> List<Row> {
-  [on_a201(wall("North wall", north, 3)), on_a201(wall("South wall", south, 3))]
-}
 
 // The decision that she has made about the bidder's query, and not yet sent.
 fn unsent(eve: TestClient, bidder: Str) -> Decision? { review_of(eve, bidder).summary.unsent }

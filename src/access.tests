@@ -1,15 +1,15 @@
 import server/access_test { Customer }
 import server/scenarios
 import ../share/inputs { ItemDetails, Reference, Working }
-import ../share/measure { Row, Unit, wall }
+import ../share/measure { Row, Unit }
 import ./account { joined, signed_in }
-import ./drafting { trays }
 import ./main { play }
 import ./measuring { issued }
 import ./people { invited }
-import ./queries { their_rows }
-import ./reports { ashs_trays, reporting }
-import ./takeoff { entries_of }
+import ./reports { reporting }
+import ./queries
+import ./drafting
+import ./testing/rows { ashs_trays, entries_of, their_rows, trays, wall }
 
 // This fails if a bidder can see or change what's another's, or use what's only for estimators. It
 // finds each export by itself. It lets a `:shared` route send anything, so privacy.tests has more.

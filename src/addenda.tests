@@ -1,9 +1,9 @@
 import test_tabs { css, open_tab }
 import server/scenarios { TestClient, kill, start, wait }
-import ../share/measure { wall }
 import ./main { play }
 import ./measuring { issued, remeasure }
 import ./publishing { publication }
+import ./testing/rows { wall }
 
 with scenarios
 

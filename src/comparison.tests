@@ -1,15 +1,11 @@
 import random
-import ../share/measure { Dimension, Location, opening, wall }
-import ./places { alike_places, written }
-import ./takeoff { entries_of, takeoff_of }
+import ../share/measure { Dimension, Location }
+import ./testing/made_up_places { alike_places, written }
+import ./testing/rows { adopted, entries_of, opening, takeoff_of, wall, wall_with_windows }
 
 fn report(measured: Takeoff, theirs: [Row]) -> List<Text> {
   pairs = ranked(measured, theirs)
   pairs.map(pair => "{pair.effect()} {explain(pair, pairs).text} ({pair.standing().name})")
-}
-
-pub fn adopted(measured: Takeoff, pair: Pair) -> Takeoff {
-  adopt(measured, pair, (measured.lines.map(line => line.id).max() else 0) + 1)
 }
 
 test "differences are ranked by size, whichever way they go" {
@@ -34,12 +30,6 @@ test "a repeat is told from another wall of the same size" {
   expect report(takeoff_of([north]), [north, north])[0] == "30.00 They counted this twice (differs)"
   expect report(takeoff_of([north]), [north, wall("South", 10, 3)])[0]
     == "30.00 You never measured this (differs)"
-}
-
-// A wall of 60 m², less 3 m² for a window at each of these locations.
-pub fn wall_with_windows(locations: [Location]) -> List<Row> {
-  rows = [wall("North wall", 20, 3)] + locations.map(location => opening(location, 2, 1.5))
-  rows.map(row => Row { ..row, drawing: "A-201" })
 }
 
 // The differences when only she has the second window, and then when only the bidder does.

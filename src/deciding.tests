@@ -1,9 +1,9 @@
 import server/scenarios { TestClient }
-import ../share/measure { wall }
 import ./main { play, racing }
-import ./measuring { her_rows, issued, quantities, remeasure }
+import ./measuring { issued, quantities, remeasure }
 import ./queries { querying }
 import ./review { review_of }
+import ./testing/rows { her_rows, wall }
 
 with scenarios
 

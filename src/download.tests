@@ -3,11 +3,12 @@ import ../share/inputs { ItemDetails, TenderDetails, Title }
 import ./account { signed_in }
 import ./addenda { publish_twice }
 import ./main { play }
-import ./measuring { her_rows, issue, issued, remeasure }
-import ./preparing { brickwork, drafted }
+import ./measuring { issue, issued, remeasure }
+import ./preparing { drafted }
 import ./sample
 import ./state { Item, Tender }
 import ./importing
+import ./testing/rows { brickwork, her_rows }
 
 with scenarios
 

@@ -7,7 +7,7 @@ import ../share/inputs { Entry, ItemDetails }
 import ../share/measure { Dimension, Location, Row }
 import ./account { joined }
 import ./deciding { adopting, adopting_at, decide_on, undoing_at }
-import ./drafting { draft_trays, issued_without_trays, rewording, run_of, trays }
+import ./drafting { draft_trays, issued_without_trays, rewording }
 import ./filing { file_under }
 import ./main { play }
 import ./measuring
@@ -15,6 +15,7 @@ import ./publishing { publication }
 import ./reports { reporting }
 import ./review { review_of }
 import ./review_page { totals }
+import ./testing/rows { run_of, trays }
 
 with scenarios
 

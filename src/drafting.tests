@@ -1,28 +1,17 @@
 import test_tabs { BrowserTab, css, open_tab }
 import server/scenarios { TestClient, anonymous, checkpoint, kill, last_as_reply, start, wait }
 import ../share/measure { Count, Dimension, Location, Row }
-import ./accepting { two_walls }
 import ./account { joined }
 import ./addenda
 import ./download { downloaded }
 import ./importing
 import ./main { play, racing }
 import ./measuring { issue, quantities, remeasure }
-import ./preparing { brickwork, drafted }
+import ./preparing { drafted }
 import ./publishing { publication }
+import ./testing/rows { brickwork, run_of, tray_rows, trays, two_walls }
 
 with scenarios
-
-pub const trays = ItemDetails { section: "Masonry", description: "Cavity trays", unit: :m }
-
-pub fn run_of(location: Location, length: Dimension, count: Count = 1) -> Row {
-  Row { drawing: "A-201", location, count, length }
-}
-
-// These come to 27 m.
-pub fn tray_rows() -> List<Row> {
-  [run_of("North wall", 10), run_of("South wall", 10), run_of("Link", 3.5, count: 2)]
-}
 
 // Issues a bill that has F10.1 at 60 m² and J42.2 at 68 m. Returns its estimator.
 pub fn issued_without_trays() -> TestClient {

@@ -1,20 +1,18 @@
 import test_tabs { css, role }
 import server/scenarios { TestClient, anonymous, kill, start, wait }
 import ../share/inputs { ItemDetails }
-import ./accepting { two_walls }
 import ./account { joined }
 import ./deciding { adopting_at, decide_on, undoing_at }
 import ./download { downloaded }
-import ./drafting {
-  addenda_lines, discarding, draft_trays, rewording, run_of, tray_rows, trays, type_trays,
-}
+import ./drafting { addenda_lines, discarding, draft_trays, rewording, type_trays }
 import ./main { play }
 import ./measuring { quantities, remeasure }
 import ./publishing { publication }
 import ./queries { raising, statuses }
-import ./reports { ashs_trays, birchs_trays, reported, reporting }
+import ./reports { reported, reporting }
 import ./review { differences, review_of }
 import ./review_page { press, totals }
+import ./testing/rows { ashs_trays, birchs_trays, run_of, tray_rows, trays, two_walls }
 
 with scenarios
 

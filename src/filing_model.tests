@@ -4,17 +4,16 @@ import server/scenarios { TestClient }
 import ../share/inputs { Reference }
 import ./account { joined }
 import ./deciding
-import ./drafting {
-  addenda_lines, discarding, draft_trays, issued_without_trays, run_of, tray_rows, trays,
-}
+import ./drafting { addenda_lines, discarding, draft_trays, issued_without_trays }
 import ./filing
 import ./main { play, racing }
 import ./measuring { remeasure }
 import ./privacy { all_seen_by }
 import ./publishing { publication }
-import ./reports { ashs_trays, reported, reporting }
+import ./reports { reported, reporting }
 import ./review { QueryId, review_of }
 import ./state { Verdict }
+import ./testing/rows { ashs_trays, run_of, tray_rows, trays }
 
 with scenarios
 

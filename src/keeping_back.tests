@@ -3,23 +3,21 @@ import calls { Seen }
 import test_tabs { BrowserTab, css }
 import server/scenarios { TestClient, anonymous, checkpoint, kill, last_as_reply, start, wait }
 import ../share/inputs { ItemDetails }
-import ./accepting { two_walls }
 import ./account { joined }
 import ./deciding { adopting_at, decide_on, undoing_at }
 import ./download { downloaded }
-import ./drafting {
-  addenda_lines, discarding, draft_trays, issued_without_trays, rewording, run_of, trays,
-}
+import ./drafting { addenda_lines, discarding, draft_trays, issued_without_trays, rewording }
 import ./filing { file_under, queue_lines, replies_to }
 import ./main { play }
 import ./measuring { quantities, remeasure }
 import ./people { invited }
 import ./publishing { publication }
 import ./queries { statuses }
-import ./reports { birchs_trays, reporting }
+import ./reports { reporting }
 import ./review { review_of }
 import ./review_page { press }
 import ./bill
+import ./testing/rows { birchs_trays, run_of, trays, two_walls }
 
 with scenarios
 

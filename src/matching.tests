@@ -1,7 +1,7 @@
 import random
-import ../share/measure { Location, opening, wall }
-import ./places { MadeUp, alike_places, written }
-import ./takeoff { takeoff_of }
+import ../share/measure { Location }
+import ./testing/made_up_places { MadeUp, alike_places, written }
+import ./testing/rows { opening, takeoff_of, wall }
 
 fn are_paired(ours: Row, theirs: Row) -> Bool {
   partners(takeoff_of([ours]).lines, [theirs]) == [some(0)]

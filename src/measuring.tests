@@ -1,22 +1,14 @@
 import test_tabs { BrowserTab, css, open_tab }
 import server/scenarios { TestClient, anonymous, wait }
 import ../share/inputs { ItemDetails }
-import ../share/measure { Quantity, Row, opening, wall }
+import ../share/measure { Quantity, Row }
 import ./account { joined }
 import ./bill
 import ./main { play }
-import ./preparing { brickwork, drafted }
-import ./takeoff { entries_of }
+import ./preparing { drafted }
+import ./testing/rows { brickwork, entries_of, her_rows, opening, wall }
 
 with scenarios
-
-// These come to 100 m². The south wall is there twice, and window W2 isn't deducted.
-pub fn her_rows() -> List<Row> {
-  [
-    wall("North wall", 14, 3), wall("South wall", 10, 3), wall("South wall", 10, 3),
-    opening("Window W1", 2, 1),
-  ]
-}
 
 pub fn remeasure(eve: TestClient, reference: Str, rows: [Row]) {
   saved = eve.send(Server.measuring.entries(reference))

@@ -2,10 +2,9 @@ import test_tabs { css, open_tab }
 import server/scenarios { TestClient, anonymous }
 import ./account { joined, signed_in }
 import ./main { play }
+import ./testing/rows { brickwork }
 
 with scenarios
-
-pub const brickwork = ItemDetails { section: "Masonry", description: "Brickwork", unit: :m2 }
 
 // Starts a tender whose queries close in a week, with one item, F1. Returns its estimator.
 pub fn drafted() -> TestClient {

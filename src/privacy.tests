@@ -4,28 +4,30 @@ import calls { Edit, Seen }
 import server/scenarios { TestClient, anonymous, checkpoint, last_as_reply, wait }
 import server/two_worlds
 import ../share/inputs { TenderDetails }
-import ../share/measure { wall }
-import ./accepting { two_walls }
 import ./account { joined, mailed_code, signed_in }
 import ./addenda
 import ./bill
 import ./deciding { adopting, adopting_at, decide_on }
-import ./drafting { NewItem, discarding, draft_trays, issued_without_trays, tray_rows, trays }
+import ./drafting { NewItem, discarding, draft_trays, issued_without_trays }
 import ./filing { file_under }
 import ./importing
 import ./keeping_back { keep_back }
 import ./main { play }
-import ./measuring { her_rows, issued, remeasure }
+import ./measuring { issued, remeasure }
 import ./people { invited }
-import ./preparing { brickwork, drafted }
+import ./preparing { drafted }
 import ./publishing { Pending, publication }
-import ./queries { querying, raising, their_rows }
-import ./reports { ashs_trays, birchs_trays, reported, reporting }
+import ./queries { querying, raising }
+import ./reports { reported, reporting }
 import ./reset
 import ./review { QueryId, review_of }
 import ./sample
 import ./state { Decision, Item }
-import ./takeoff { Line, entries_of }
+import ./takeoff { Line }
+import ./testing/rows {
+  ashs_trays, birchs_trays, brickwork, entries_of, her_rows, their_rows, tray_rows, trays,
+  two_walls, wall,
+}
 
 with scenarios
 

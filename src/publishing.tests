@@ -1,13 +1,12 @@
 import test_tabs { css }
 import server/scenarios { TestClient, anonymous, move_clock, wait }
-import ../share/measure { wall }
-import ./accepting { two_walls }
 import ./deciding { adopting, adopting_at, decide_on }
 import ./main { play, racing }
 import ./measuring { issued, quantities, remeasure }
 import ./people { invited }
 import ./queries { querying, raising, statuses }
 import ./review { review_of }
+import ./testing/rows { two_walls, wall }
 
 with scenarios
 

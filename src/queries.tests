@@ -1,25 +1,15 @@
 import test_tabs { css }
 import server/scenarios { TestClient, anonymous, kill, start, wait }
-import ../share/measure { opening, wall }
 import ./account { joined }
 import ./main { play, racing }
 import ./measuring { issued, type_row }
 import ./preparing { drafted }
 import ./publishing { publication }
-import ./takeoff { entries_of }
 import ./review
 import ./deciding
+import ./testing/rows { entries_of, opening, their_rows, wall }
 
 with scenarios
-
-// These come to 68.50 m². Against hers, the north wall is longer, the south wall is there once, and
-// window W2 is deducted.
-pub fn their_rows() -> List<Row> {
-  [
-    wall("N wall", 14.5, 3), wall("S wall", 10, 3), opening("W1", 2, 1),
-    opening("Window W2", 2, 1.5),
-  ]
-}
 
 pub fn raising(reference: Str, rows: [Row]) -> calls.ExportCall<()> {
   Server.queries.raise(reference, Working { entries: entries_of(rows) })

@@ -5,7 +5,6 @@ import concurrency_check { Call, Timing }
 import random
 import tasks
 import server/scenarios { TestClient, anonymous }
-import ../share/measure { wall }
 import ./account { joined }
 import ./comparison { Pair }
 import ./deciding
@@ -16,6 +15,7 @@ import ./queries { querying, raising, statuses }
 import ./review { QueryId, review_of }
 import ./state { Verdict }
 import ./takeoff { Line }
+import ./testing/rows { wall }
 
 with scenarios
 

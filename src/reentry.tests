@@ -2,15 +2,15 @@ import random { Rng }
 import test_tabs { BrowserTab, css }
 import server/scenarios { wait }
 import ../share/inputs { Entry }
-import ../share/measure { Dimension, Location, Row, opening, wall }
-import ./accepting { two_walls }
+import ../share/measure { Dimension, Location, Row }
 import ./comparison
 import ./deciding { decide_on }
 import ./main { play }
 import ./measuring { issued }
 import ./queries { querying }
 import ./review_page { totals }
-import ./takeoff { Takeoff, entries_of, takeoff_of }
+import ./takeoff { Takeoff }
+import ./testing/rows { adopted, entries_of, opening, takeoff_of, two_walls, wall }
 
 with scenarios
 
@@ -75,7 +75,7 @@ test "saving other rows doesn't join two that she adopted for one place" {
   theirs = [wall("South wall", 10, 3), opening("North wall", 2, 1)]
   var measured = takeoff_of(two_walls())
   for rank in 0..2 {
-    measured = comparison.adopted(measured, comparison.ranked(measured, theirs)[rank])
+    measured = adopted(measured, comparison.ranked(measured, theirs)[rank])
   }
 
   after = measured.edited(measured.entries() + [Entry { id: 99, row: wall("Porch", 1, 1) }])

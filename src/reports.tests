@@ -4,17 +4,16 @@ import tasks
 import test_tabs { BrowserTab, css, open_tab }
 import server/scenarios { TestClient, anonymous, becomes_true, wait }
 import ../share/inputs { Description, MissingItem, Report, Working }
-import ../share/measure { Row, Unit, wall }
-import ./accepting { two_walls }
+import ../share/measure { Row, Unit }
 import ./account { joined }
 import ./deciding { adopting, decide_on }
-import ./drafting { addenda_lines, issued_without_trays, run_of, type_runs }
+import ./drafting { addenda_lines, issued_without_trays, type_runs }
 import ./main { play }
 import ./preparing { drafted }
 import ./publishing { publication }
 import ./queries { raising, statuses }
 import ./review { set_disabled }
-import ./takeoff { entries_of }
+import ./testing/rows { ashs_trays, birchs_trays, entries_of, run_of, two_walls, wall }
 
 with scenarios
 
@@ -26,9 +25,6 @@ pub fn reporting(
   working = Working { entries: entries_of(rows), note: "See the sections." }
   Server.queries.report(Report { missing: MissingItem { description, unit }, working })
 }
-
-pub fn ashs_trays() -> List<Row> { [run_of("North wall", 10), run_of("South wall", 10)] }
-pub fn birchs_trays() -> List<Row> { [run_of("North wall", 10), run_of("Link", 3.5, count: 2)] }
 
 // Issues a bill with no cavity trays, which Ash and Birch both report. Returns Eve, Ash and Birch.
 pub fn reported() -> (TestClient, TestClient, TestClient) {

@@ -1,22 +1,17 @@
 import random
 import server/scenarios { TestClient, kill, start }
-import ../share/measure { Location, opening, wall }
-import ./comparison { wall_with_windows }
+import ../share/measure { Location }
 import ./deciding { adopting, decide_on }
 import ./main { play }
 import ./measuring { issue, issued, remeasure }
 import ./people { id_of }
-import ./places { MadeUp, alike_places, written }
 import ./preparing { drafted }
 import ./queries { querying, raising }
-import ./takeoff { Takeoff, takeoff_of }
+import ./takeoff { Takeoff }
+import ./testing/made_up_places { MadeUp, alike_places, written }
+import ./testing/rows { adopted, birchs_rows, opening, takeoff_of, wall, wall_with_windows }
 
 with scenarios
-
-// These come to 69 m². They have the south wall once, as Ash's do, but W2 is smaller.
-pub fn birchs_rows() -> List<Row> {
-  [wall("North wall", 14, 3), wall("South wall", 10, 3), opening("W1", 2, 1), opening("W2", 1, 1)]
-}
 
 // Returns the review of the bidder's first query in the queue.
 pub fn review_of(eve: TestClient, bidder: Str) -> Review {
@@ -197,7 +192,7 @@ test "whatever she adopts or removes, the review never takes two places for one"
     measured = if rng.chance(0.3) and pair.line is some(line) {
       measured.with_working_row(line, none)
     } else {
-      comparison.adopted(measured, pair)
+      adopted(measured, pair)
     }
   }
 }

@@ -1,17 +1,18 @@
 // The review screen, as the estimator uses it.
 import test_tabs { BrowserTab, css, role }
 import server/scenarios { TestClient, becomes_true, wait }
-import ../share/measure { Row, opening, wall }
-import ./accepting { on_a201, two_walls }
+import ../share/measure { Row }
 import ./account { joined, signed_in }
-import ./comparison { wall_with_windows }
 import ./deciding { adopting, decide_on }
 import ./main { play }
-import ./measuring { her_rows, issued, remeasure }
+import ./measuring { issued, remeasure }
 import ./publishing { publication }
 import ./queries { querying, raising }
-import ./review { birchs_rows, review_of, set_disabled, two_windows_found }
+import ./review { review_of, set_disabled, two_windows_found }
 import ./sample
+import ./testing/rows {
+  birchs_rows, her_rows, on_a201, opening, two_walls, wall, wall_with_windows,
+}
 
 with scenarios, test_tabs
 

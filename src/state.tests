@@ -1,7 +1,7 @@
 // These tests break each rule on purpose. The mutations never do, so nothing else would notice if a
 // rule were weakened or removed.
-import ../share/measure { Dimension, Metres, wall }
-import ./takeoff { entries_of, takeoff_of }
+import ../share/measure { Dimension, Metres }
+import ./testing/rows { entries_of, takeoff_of, wall }
 
 const walls = ItemDetails { section: "Masonry", description: "Walls", unit: :m2 }
 const acceptance = Decision { verdict: :accepted, note: "" }

@@ -1,11 +1,4 @@
-import ../share/measure { opening, wall }
-
-// Numbers the rows from 0.
-pub fn entries_of(rows: [Row]) -> List<Entry> {
-  List.filled_by(rows.size, id => Entry { id, row: rows[id] })
-}
-
-pub fn takeoff_of(rows: [Row]) -> Takeoff { Takeoff {}.edited(entries_of(rows)).settled() }
+import ./testing/rows { entries_of, opening, takeoff_of, wall }
 
 test "editing changes the working rows, and remembers the published ones until it's settled" {
   before = takeoff_of([wall("North", 10, 3), wall("South", 8, 3)])

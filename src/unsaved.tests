@@ -3,18 +3,18 @@ import calls { Edit, Seen }
 import random
 import test_tabs { css }
 import server/scenarios { TestClient, kill, start }
-import ../share/measure { Location, Row, wall }
-import ./accepting { on_a201, two_walls }
+import ../share/measure { Location, Row }
 import ./deciding
 import ./drafting { addenda_lines }
 import ./importing
 import ./main { play }
 import ./measuring { issue, issued }
-import ./preparing { brickwork, drafted }
+import ./preparing { drafted }
 import ./publishing { publication }
 import ./queries { querying, raising }
 import ./review { review_of }
 import ./bill
+import ./testing/rows { on_a201, two_walls, wall }
 
 with scenarios
 

@@ -1,7 +1,7 @@
 // Makes up places and ways to write them, so that a test knows which locations name the same place
 // without reading them.
 import random { Rng }
-import ../share/measure { Location }
+import ../../share/measure { Location }
 
 // A word, with the numbers that follow it.
 pub type Term = (Text, List<Int>)

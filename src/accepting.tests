@@ -1,14 +1,13 @@
 import random
 import server/scenarios { TestClient }
-import ../share/measure { Dimension, Quantity, Row }
-import ./deciding { adopting_at, decide_on, undoing_at }
+import ../share/measure { Dimension, Row }
+import ./deciding
 import ./main { play }
-import ./measuring { issued, quantities, remeasure }
-import ./publishing { publication }
-import ./queries { querying, raising, statuses }
-import ./review { review_of }
 import ./state { Decision }
+import ./testing/actions { adopting_at, decide_on, publication, remeasure, undoing_at }
+import ./testing/readings { quantities, review_of, statuses }
 import ./testing/rows { two_walls }
+import ./testing/setups { issued, querying }
 
 with scenarios
 

@@ -3,13 +3,13 @@ import server/scenarios
 import ../share/inputs { ItemDetails, Reference, Working }
 import ../share/measure { Row, Unit }
 import ./account { joined, signed_in }
-import ./main { play }
-import ./measuring { issued }
-import ./people { invited }
-import ./reports { reporting }
-import ./queries
 import ./drafting
+import ./main { play }
+import ./people { invited }
+import ./queries
+import ./testing/actions { reporting }
 import ./testing/rows { ashs_trays, entries_of, their_rows, trays, wall }
+import ./testing/setups { issued }
 
 // This fails if a bidder can see or change what's another's, or use what's only for estimators. It
 // finds each export by itself. It lets a `:shared` route send anything, so privacy.tests has more.

@@ -1,20 +1,9 @@
 import test_tabs { css, open_tab }
-import server/scenarios { TestClient, kill, start, wait }
+import server/scenarios { kill, start, wait }
 import ./main { play }
-import ./measuring { issued, remeasure }
-import ./publishing { publication }
-import ./testing/rows { wall }
+import ./testing/setups { issued, publish_twice }
 
 with scenarios
-
-// F1 goes from 100 to 70 and then to 75, and the first addendum also takes F2 from 20 to 22.50.
-pub fn publish_twice(eve: TestClient) {
-  remeasure(eve, "F1", [wall("Walls", 35, 2)])
-  remeasure(eve, "F2", [wall("Partition", 9, 2.5)])
-  eve.send(publication(eve))
-  remeasure(eve, "F1", [wall("Walls", 25, 3)])
-  eve.send(publication(eve))
-}
 
 test "a visitor's open page shows each addendum as it's published" with test_tabs {
   play(() => {

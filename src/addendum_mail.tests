@@ -1,11 +1,10 @@
 import server/scenarios { checkpoint, last_as_reply, wait }
 import ./account { joined }
-import ./deciding { adopting, decide_on }
 import ./main { play }
-import ./measuring { issued }
 import ./people { invited }
-import ./publishing { publication }
-import ./queries { querying, statuses }
+import ./testing/actions { adopting, decide_on, publication }
+import ./testing/readings { statuses }
+import ./testing/setups { issued, querying }
 
 test "each bidder gets the same mail about an addendum, and none before it" with scenarios {
   play(() => {

@@ -3,8 +3,7 @@ import server/scenarios { wait }
 import ./account { join_by_form }
 import ./importing
 import ./main { play }
-import ./measuring { issued }
-import ./preparing { drafted }
+import ./testing/setups { drafted, issued }
 
 with scenarios
 

@@ -1,40 +1,12 @@
-import server/scenarios { TestClient }
+import server/scenarios
 import ./main { play, racing }
-import ./measuring { issued, quantities, remeasure }
-import ./queries { querying }
-import ./review { review_of }
+import ./queries
+import ./testing/actions { adopting, decide_on, remeasure, undoing }
+import ./testing/readings { quantities, review_of }
 import ./testing/rows { her_rows, wall }
+import ./testing/setups { issued, querying }
 
 with scenarios
-
-// The call that adopts one finding from a bidder's query, as it's ranked now.
-pub fn adopting(eve: TestClient, bidder: Str, rank: Int) -> calls.ExportCall<()> {
-  shown = review_of(eve, bidder)
-  Server.deciding.adopt(shown.summary.id, Seen.of(shown.findings[rank].pair))
-}
-
-fn undoing(eve: TestClient, bidder: Str, rank: Int) -> calls.ExportCall<()> {
-  shown = review_of(eve, bidder)
-  line = shown.findings[rank].pair.line else panic("she has no such row")
-  Server.deciding.undo(shown.item?.reference else never, Seen.of(line))
-}
-
-fn rank_of(eve: TestClient, bidder: Str, location: Str) -> Int {
-  review_of(eve, bidder).findings.find_where(it => it.pair.theirs?.location == location)
-    else panic("they have no such row")
-}
-
-pub fn adopting_at(eve: TestClient, bidder: Str, location: Str) -> calls.ExportCall<()> {
-  adopting(eve, bidder, rank_of(eve, bidder, location))
-}
-
-pub fn undoing_at(eve: TestClient, bidder: Str, location: Str) -> calls.ExportCall<()> {
-  undoing(eve, bidder, rank_of(eve, bidder, location))
-}
-
-pub fn decide_on(eve: TestClient, bidder: Str, verdict: Verdict, note: Note = "") {
-  eve.send(Server.deciding.decide(review_of(eve, bidder).summary.id, verdict, note))
-}
 
 test "rows are adopted and undone one at a time, and the bill stays as it was" {
   play(() => {

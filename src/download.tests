@@ -1,20 +1,16 @@
-import server/scenarios { anonymous }
+import server/scenarios
 import ../share/inputs { ItemDetails, TenderDetails, Title }
 import ./account { signed_in }
-import ./addenda { publish_twice }
+import ./importing
 import ./main { play }
-import ./measuring { issue, issued, remeasure }
-import ./preparing { drafted }
 import ./sample
 import ./state { Item, Tender }
-import ./importing
+import ./testing/actions { issue, remeasure }
+import ./testing/readings { downloaded }
 import ./testing/rows { brickwork, her_rows }
+import ./testing/setups { drafted, issued, publish_twice }
 
 with scenarios
-
-pub fn downloaded() -> List<Text> {
-  csv.rows(anonymous().get("/bill.csv").body, ',').map(cells => cells.join("|"))
-}
 
 test "anyone can download the bill, with its addenda included" {
   play(() => {

@@ -6,16 +6,19 @@ import server/scenarios { TestClient, kill, start }
 import ../share/inputs { Entry, ItemDetails }
 import ../share/measure { Dimension, Location, Row }
 import ./account { joined }
-import ./deciding { adopting, adopting_at, decide_on, undoing_at }
-import ./drafting { draft_trays, issued_without_trays, rewording }
-import ./filing { file_under }
+import ./deciding
+import ./filing
 import ./main { play }
 import ./measuring
-import ./publishing { publication }
-import ./reports { reporting }
-import ./review { review_of }
-import ./review_page { totals }
+import ./publishing
+import ./testing/actions {
+  adopting, adopting_at, decide_on, draft_trays, file_under, publication, reporting, rewording,
+  undoing_at,
+}
+import ./testing/readings { review_of }
 import ./testing/rows { run_of, trays }
+import ./testing/screens { totals }
+import ./testing/setups { issued_without_trays }
 
 with scenarios
 

@@ -1,50 +1,17 @@
-import test_tabs { BrowserTab, css, open_tab }
-import server/scenarios { TestClient, anonymous, checkpoint, kill, last_as_reply, start, wait }
-import ../share/measure { Count, Dimension, Location, Row }
+import test_tabs { css, open_tab }
+import server/scenarios { anonymous, checkpoint, kill, last_as_reply, start, wait }
+import ../share/measure { Row }
 import ./account { joined }
-import ./addenda
-import ./download { downloaded }
-import ./importing
 import ./main { play, racing }
-import ./measuring { issue, quantities, remeasure }
-import ./preparing { drafted }
-import ./publishing { publication }
+import ./measuring
+import ./publishing
+import ./testing/actions { discarding, draft_trays, publication, remeasure, rewording }
+import ./testing/readings { addenda_lines, downloaded, quantities }
 import ./testing/rows { brickwork, run_of, tray_rows, trays, two_walls }
+import ./testing/screens { type_runs, type_trays }
+import ./testing/setups { drafted, issued_without_trays }
 
 with scenarios
-
-// Issues a bill that has F10.1 at 60 m² and J42.2 at 68 m. Returns its estimator.
-pub fn issued_without_trays() -> TestClient {
-  eve = drafted()
-  eve.send(Server.preparing.remove_item(Seen.of(bill.describe("F1", Item { details: brickwork }))))
-  eve.send(Server.preparing.add_item("F10.1", brickwork))
-  remeasure(eve, "F10.1", two_walls())
-  eve.send(Server.importing.add_items("J42.2,Roofing,Coping,m,A-201,Parapets,2,34"))
-  issue(eve)
-  eve
-}
-
-// Drafts F30.1, with these rows.
-pub fn draft_trays(eve: TestClient, rows: List<Row> = []) {
-  eve.send(Server.drafting.add("F30.1", trays))
-  if not rows.is_empty() { remeasure(eve, "F30.1", rows) }
-}
-
-pub fn discarding(eve: TestClient, reference: Str) -> calls.ExportCall<()> {
-  Server.drafting.discard(Seen.of(eve.send(Server.drafting.one(reference))))
-}
-
-pub fn rewording(details: ItemDetails) -> calls.ExportCall<ItemDetails> {
-  Server.drafting.reword("F30.1", Edit.of(trays, details))
-}
-
-// A line for each item in each addendum, as a visitor gets them.
-pub fn addenda_lines() -> List<Text> {
-  anonymous().send(Server.addenda.list()).flat_map(addendum => addendum.items.map(it => {
-    was: Text = if it.is_new { "new" } else { "{it.before}" }
-    "{addendum.number}: {it.reference} {was} to {it.after}"
-  }))
-}
 
 test "a draft alone uses a number, joins the bill from zero and sends the usual mail" {
   play(() => {
@@ -159,25 +126,6 @@ test "a published new item keeps its wording, and is corrected like any other, e
 }
 
 // ## Through the page
-
-// Fills in the form for a new draft.
-pub fn type_trays(tab: BrowserTab) {
-  tab.type("Reference", "F30.1")
-  tab.type("Section", "Masonry")
-  tab.type("What's measured", "Cavity trays")
-}
-
-pub fn type_runs(tab: BrowserTab, rows: [Row]) {
-  for index, row in rows {
-    number = index + 1
-    if not tab.is_visible("Location {number}") { tab.click("Add a row") }
-    tab.type("Drawing {number}", row.drawing)
-    tab.type("Location {number}", row.location)
-    tab.type("Count {number}", "{row.count}")
-    tab.type("Length {number}", "{row.dimensions()[0]}")
-    if row.is_deduction { tab.click("Deduct {number}") }
-  }
-}
 
 test "she drafts an item, measures it and publishes it, and only then does a visitor see it"
     with test_tabs {

@@ -2,24 +2,23 @@ import test_tabs { css, role }
 import server/scenarios { TestClient, anonymous, kill, start, wait }
 import ../share/inputs { ItemDetails }
 import ./account { joined }
-import ./deciding { adopting_at, decide_on, undoing_at }
-import ./download { downloaded }
-import ./drafting { addenda_lines, discarding, draft_trays, rewording, type_trays }
+import ./drafting
 import ./main { play }
-import ./measuring { quantities, remeasure }
-import ./publishing { publication }
-import ./queries { raising, statuses }
-import ./reports { reported, reporting }
-import ./review { differences, review_of }
-import ./review_page { press, totals }
+import ./measuring
+import ./publishing
+import ./queries
+import ./testing/actions {
+  adopting_at, decide_on, discarding, draft_trays, file_under, publication, raising, remeasure,
+  reporting, rewording, undoing_at,
+}
+import ./testing/readings {
+  addenda_lines, differences, downloaded, quantities, queue_lines, review_of, statuses,
+}
 import ./testing/rows { ashs_trays, birchs_trays, run_of, tray_rows, trays, two_walls }
+import ./testing/screens { press, replies_to, totals, type_trays }
+import ./testing/setups { reported }
 
 with scenarios
-
-// Files the bidder's first report in the queue.
-pub fn file_under(eve: TestClient, bidder: Str, reference: Str = "F30.1") {
-  eve.send(Server.filing.file(review_of(eve, bidder).summary.id, reference))
-}
 
 // Drafts F30.1, files these bidders' reports under it, adopts both of Ash's rows and accepts him.
 fn accept_ash(eve: TestClient, filed: [Str]) {
@@ -27,21 +26,6 @@ fn accept_ash(eve: TestClient, filed: [Str]) {
   for bidder in filed { file_under(eve, bidder) }
   for wall in ["North wall", "South wall"] { eve.send(adopting_at(eve, "ash", wall)) }
   decide_on(eve, "ash", :accepted)
-}
-
-// Each heading in the queue, with its bidders and any decision that she hasn't sent.
-pub fn queue_lines(eve: TestClient) -> List<Text> {
-  eve.send(Server.review.queue()).map(group => {
-    bidders = group.queries.map(it => "{it.bidder} {it.unsent?.verdict.name else "undecided"}")
-    "{group.item?.reference else "unfiled"}: {bidders.join(", ")}"
-  })
-}
-
-pub fn replies_to(bidder: TestClient) -> List<Text> {
-  tab = bidder.open_tab("/queries")
-  replies = tab.texts(css("article .badge, .reply p"))
-  tab.close()
-  replies
 }
 
 test "two reports become one new item, and each reply names it" with test_tabs {

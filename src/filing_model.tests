@@ -4,16 +4,15 @@ import server/scenarios { TestClient }
 import ../share/inputs { Reference }
 import ./account { joined }
 import ./deciding
-import ./drafting { addenda_lines, discarding, draft_trays, issued_without_trays }
+import ./drafting
 import ./filing
 import ./main { play, racing }
-import ./measuring { remeasure }
-import ./privacy { all_seen_by }
-import ./publishing { publication }
-import ./reports { reported, reporting }
-import ./review { QueryId, review_of }
+import ./review { QueryId }
 import ./state { Verdict }
+import ./testing/actions { discarding, draft_trays, keep_back, publication, remeasure, reporting }
+import ./testing/readings { addenda_lines, all_seen_by, review_of }
 import ./testing/rows { ashs_trays, run_of, tray_rows, trays }
+import ./testing/setups { issued_without_trays, reported }
 
 with scenarios
 

@@ -3,8 +3,8 @@ import server/scenarios
 import ../share/spreadsheet { has_digit, near_headings }
 import ./account { joined }
 import ./main { play }
-import ./measuring { issued, quantities }
-import ./preparing { drafted }
+import ./testing/readings { quantities }
+import ./testing/setups { drafted, issued }
 
 with scenarios
 

@@ -1,23 +1,25 @@
 // Publishing without the drafts that she has kept back.
-import calls { Seen }
+import calls
 import test_tabs { BrowserTab, css }
 import server/scenarios { TestClient, anonymous, checkpoint, kill, last_as_reply, start, wait }
 import ../share/inputs { ItemDetails }
 import ./account { joined }
-import ./deciding { adopting_at, decide_on, undoing_at }
-import ./download { downloaded }
-import ./drafting { addenda_lines, discarding, draft_trays, issued_without_trays, rewording }
-import ./filing { file_under, queue_lines, replies_to }
-import ./main { play }
-import ./measuring { quantities, remeasure }
-import ./people { invited }
-import ./publishing { publication }
-import ./queries { statuses }
-import ./reports { reporting }
-import ./review { review_of }
-import ./review_page { press }
 import ./bill
+import ./drafting
+import ./main { play }
+import ./measuring
+import ./people { invited }
+import ./queries
+import ./testing/actions {
+  adopting_at, decide_on, discarding, draft_trays, file_under, include, keep_back, publication,
+  remeasure, reporting, rewording, undoing_at,
+}
+import ./testing/readings {
+  addenda_lines, downloaded, quantities, queue_lines, review_of, statuses,
+}
 import ./testing/rows { birchs_trays, run_of, trays, two_walls }
+import ./testing/screens { press, replies_to }
+import ./testing/setups { issued_without_trays }
 
 with scenarios
 
@@ -27,14 +29,6 @@ fn half_measured() -> (TestClient, TestClient) {
   remeasure(eve, "F10.1", two_walls(north: 11))
   draft_trays(eve, rows: [run_of("North wall", 10)])
   (eve, joined("ash"))
-}
-
-pub fn keep_back(eve: TestClient, reference: Str = "F30.1") {
-  eve.send(Server.drafting.set_kept_back(reference, true))
-}
-
-fn include(eve: TestClient, reference: Str = "F30.1") {
-  eve.send(Server.drafting.set_kept_back(reference, false))
 }
 
 fn draft_lines(eve: TestClient) -> List<Text> {

@@ -1,4 +1,4 @@
-// Scenes run the real main on a simulated network, disk and clock. items.tests has examples.
+// Scenes run the real main on a simulated network, disk and clock. The helpers are in src/testing.
 import tasks
 import server/scenarios { Reply, wait }
 import ./account { joined }  // so that stet eval has it

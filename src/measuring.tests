@@ -1,38 +1,17 @@
-import test_tabs { BrowserTab, css, open_tab }
-import server/scenarios { TestClient, anonymous, wait }
+import test_tabs { css, open_tab }
+import server/scenarios { anonymous, wait }
 import ../share/inputs { ItemDetails }
-import ../share/measure { Quantity, Row }
 import ./account { joined }
 import ./bill
 import ./main { play }
-import ./preparing { drafted }
+import ./preparing
+import ./testing/actions { issue, remeasure }
+import ./testing/readings { quantities }
 import ./testing/rows { brickwork, entries_of, her_rows, opening, wall }
+import ./testing/screens { type_row }
+import ./testing/setups { drafted, issued }
 
 with scenarios
-
-pub fn remeasure(eve: TestClient, reference: Str, rows: [Row]) {
-  saved = eve.send(Server.measuring.entries(reference))
-  _ = eve.send(Server.measuring.save(reference, Edit.of(saved, entries_of(rows))))
-}
-
-pub fn issue(eve: TestClient) {
-  shown = eve.send(Server.bill.whole()) else panic("she can read her draft")
-  eve.send(Server.preparing.issue(calls.Seen.of(shown.items)))
-}
-
-// Issues a bill in which F1 has these rows, and F2 is 20 m². Returns its estimator.
-pub fn issued(rows: List<Row> = her_rows()) -> TestClient {
-  eve = drafted()
-  eve.send(Server.preparing.add_item("F2", ItemDetails { ..brickwork, description: "Blockwork" }))
-  remeasure(eve, "F1", rows)
-  remeasure(eve, "F2", [wall("Partition", 8, 2.5)])
-  issue(eve)
-  eve
-}
-
-pub fn quantities(reader: TestClient) -> List<Quantity> {
-  reader.send(Server.bill.whole())?.items.map(item => item.quantity) else []
-}
 
 test "a draft follows her measurements, but an issued bill doesn't" {
   play(() => {
@@ -107,13 +86,6 @@ test "nobody else can read or edit her measurements" {
 }
 
 // ## Through the page
-
-pub fn type_row(tab: BrowserTab, number: Int, location: Str, length: Str, depth: Str) {
-  tab.type("Drawing {number}", "A-101")
-  tab.type("Location {number}", location)
-  tab.type("Length {number}", length)
-  tab.type("Depth {number}", depth)
-}
 
 test "she measures an item and issues the bill, which a visitor then sees" with test_tabs {
   play(() => {

@@ -3,12 +3,12 @@ import random
 import test_tabs { css }
 import server/scenarios { TestClient, wait }
 import ./account { joined }
-import ./drafting { issued_without_trays }
-import ./main { play }
-import ./measuring { quantities }
-import ./preparing { drafted }
-import ./importing
 import ./bill
+import ./importing
+import ./main { play }
+import ./measuring
+import ./testing/readings { quantities }
+import ./testing/setups { drafted, issued_without_trays }
 
 with scenarios
 

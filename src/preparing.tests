@@ -1,19 +1,11 @@
 import test_tabs { css, open_tab }
-import server/scenarios { TestClient, anonymous }
+import server/scenarios { anonymous }
 import ./account { joined, signed_in }
 import ./main { play }
 import ./testing/rows { brickwork }
+import ./testing/setups { drafted }
 
 with scenarios
-
-// Starts a tender whose queries close in a week, with one item, F1. Returns its estimator.
-pub fn drafted() -> TestClient {
-  eve = signed_in("admin")
-  details = TenderDetails { title: "School", client: "Council", queries_close: Clock.now() + 168h }
-  eve.send(Server.preparing.start(details))
-  eve.send(Server.preparing.add_item("F1", brickwork))
-  eve
-}
 
 test "the estimator starts a tender, and edits its details" with test_tabs {
   play(() => {

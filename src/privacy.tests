@@ -5,29 +5,30 @@ import server/scenarios { TestClient, anonymous, checkpoint, last_as_reply, wait
 import server/two_worlds
 import ../share/inputs { TenderDetails }
 import ./account { joined, mailed_code, signed_in }
-import ./addenda
 import ./bill
-import ./deciding { adopting, adopting_at, decide_on }
-import ./drafting { NewItem, discarding, draft_trays, issued_without_trays }
-import ./filing { file_under }
+import ./deciding
+import ./drafting { NewItem }
+import ./filing
 import ./importing
-import ./keeping_back { keep_back }
 import ./main { play }
-import ./measuring { issued, remeasure }
 import ./people { invited }
-import ./preparing { drafted }
-import ./publishing { Pending, publication }
-import ./queries { querying, raising }
-import ./reports { reported, reporting }
+import ./preparing
+import ./publishing { Pending }
 import ./reset
-import ./review { QueryId, review_of }
+import ./review { QueryId }
 import ./sample
 import ./state { Decision, Item }
 import ./takeoff { Line }
+import ./testing/actions {
+  adopting, adopting_at, decide_on, discarding, draft_trays, file_under, keep_back, publication,
+  raising, remeasure, reporting,
+}
+import ./testing/readings { all_seen_by, review_of }
 import ./testing/rows {
   ashs_trays, birchs_trays, brickwork, entries_of, her_rows, their_rows, tray_rows, trays,
   two_walls, wall,
 }
+import ./testing/setups { drafted, issued, issued_without_trays, querying, reported }
 
 with scenarios
 
@@ -245,16 +246,6 @@ test "only estimators can tell what a bidder's email address is" {
 }
 
 // ## In one world
-
-// The bill, the download, the addenda and their own queries, as this person is sent them.
-pub fn all_seen_by(reader: TestClient) -> List<Text> {
-  [
-    reader.post_call(Server.bill.whole()),
-    reader.get("/bill.csv"),
-    reader.post_call(Server.addenda.list()),
-    reader.post_call(Server.queries.mine()),
-  ].map(reply => reply.body)
-}
 
 fn answers_about(reader: TestClient, reference: Str) -> List<Text> {
   [

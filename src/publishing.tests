@@ -1,19 +1,14 @@
 import test_tabs { css }
 import server/scenarios { TestClient, anonymous, move_clock, wait }
-import ./deciding { adopting, adopting_at, decide_on }
 import ./main { play, racing }
-import ./measuring { issued, quantities, remeasure }
 import ./people { invited }
-import ./queries { querying, raising, statuses }
-import ./review { review_of }
+import ./queries
+import ./testing/actions { adopting, adopting_at, decide_on, publication, raising, remeasure }
+import ./testing/readings { quantities, review_of, statuses }
 import ./testing/rows { two_walls, wall }
+import ./testing/setups { issued, querying }
 
 with scenarios
-
-// The call that publishes what's pending now.
-pub fn publication(eve: TestClient) -> calls.ExportCall<()> {
-  Server.publishing.publish(Seen.of(eve.send(Server.publishing.pending())))
-}
 
 fn answer_to(bidder: TestClient) -> Answer? {
   if statuses(bidder)[0] is :answered(answer) { answer } else { none }

@@ -1,30 +1,16 @@
 import test_tabs { css }
-import server/scenarios { TestClient, anonymous, kill, start, wait }
+import server/scenarios { anonymous, kill, start, wait }
 import ./account { joined }
-import ./main { play, racing }
-import ./measuring { issued, type_row }
-import ./preparing { drafted }
-import ./publishing { publication }
-import ./review
 import ./deciding
-import ./testing/rows { entries_of, opening, their_rows, wall }
+import ./main { play, racing }
+import ./review
+import ./testing/actions { publication, raising }
+import ./testing/readings { statuses }
+import ./testing/rows { opening, their_rows, wall }
+import ./testing/screens { type_row }
+import ./testing/setups { drafted, issued, querying }
 
 with scenarios
-
-pub fn raising(reference: Str, rows: [Row]) -> calls.ExportCall<()> {
-  Server.queries.raise(reference, Working { entries: entries_of(rows) })
-}
-
-// Returns a new bidder who has queried F1.
-pub fn querying(name: Str, rows: List<Row> = their_rows()) -> TestClient {
-  bidder = joined(name)
-  bidder.send(raising("F1", rows))
-  bidder
-}
-
-pub fn statuses(bidder: TestClient) -> List<Status> {
-  bidder.send(Server.queries.mine()).map(own => own.status)
-}
 
 test "each bidder sees and withdraws only their own queries, numbered from 1" {
   play(() => {

@@ -9,13 +9,15 @@ import ./account { joined }
 import ./comparison { Pair }
 import ./deciding
 import ./main { play }
-import ./measuring { issued, quantities }
 import ./publishing { Pending }
-import ./queries { querying, raising, statuses }
-import ./review { QueryId, review_of }
+import ./queries
+import ./review { QueryId }
 import ./state { Verdict }
 import ./takeoff { Line }
+import ./testing/actions { raising }
+import ./testing/readings { quantities, review_of, statuses }
 import ./testing/rows { wall }
+import ./testing/setups { issued, querying }
 
 with scenarios
 

@@ -4,13 +4,12 @@ import server/scenarios { wait }
 import ../share/inputs { Entry }
 import ../share/measure { Dimension, Location, Row }
 import ./comparison
-import ./deciding { decide_on }
 import ./main { play }
-import ./measuring { issued }
-import ./queries { querying }
-import ./review_page { totals }
 import ./takeoff { Takeoff }
+import ./testing/actions { decide_on }
 import ./testing/rows { adopted, entries_of, opening, takeoff_of, two_walls, wall }
+import ./testing/screens { totals }
+import ./testing/setups { issued, querying }
 
 with scenarios
 

@@ -3,36 +3,17 @@ import calls
 import tasks
 import test_tabs { BrowserTab, css, open_tab }
 import server/scenarios { TestClient, anonymous, becomes_true, wait }
-import ../share/inputs { Description, MissingItem, Report, Working }
-import ../share/measure { Row, Unit }
+import ../share/measure { Row }
 import ./account { joined }
-import ./deciding { adopting, decide_on }
-import ./drafting { addenda_lines, issued_without_trays, type_runs }
 import ./main { play }
-import ./preparing { drafted }
-import ./publishing { publication }
-import ./queries { raising, statuses }
-import ./review { set_disabled }
-import ./testing/rows { ashs_trays, birchs_trays, entries_of, run_of, two_walls, wall }
+import ./queries
+import ./testing/actions { adopting, decide_on, publication, raising, reporting, set_disabled }
+import ./testing/readings { addenda_lines, statuses }
+import ./testing/rows { ashs_trays, birchs_trays, run_of, two_walls, wall }
+import ./testing/screens { type_runs }
+import ./testing/setups { drafted, issued_without_trays, reported }
 
 with scenarios
-
-pub fn reporting(
-  rows: [Row],
-  description: Description = "Trays missing",
-  unit: Unit = :m,
-) -> calls.ExportCall<()> {
-  working = Working { entries: entries_of(rows), note: "See the sections." }
-  Server.queries.report(Report { missing: MissingItem { description, unit }, working })
-}
-
-// Issues a bill with no cavity trays, which Ash and Birch both report. Returns Eve, Ash and Birch.
-pub fn reported() -> (TestClient, TestClient, TestClient) {
-  (eve, ash, birch) = (issued_without_trays(), joined("ash"), joined("birch"))
-  ash.send(reporting(ashs_trays(), description: "No cavity trays, says Ash Ltd"))
-  birch.send(reporting(birchs_trays()))
-  (eve, ash, birch)
-}
 
 test "reports are numbered with a bidder's other queries, and several can wait" {
   play(() => {

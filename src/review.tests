@@ -1,24 +1,17 @@
 import random
-import server/scenarios { TestClient, kill, start }
-import ../share/measure { Location }
-import ./deciding { adopting, decide_on }
+import server/scenarios { kill, start }
+import ../share/measure
 import ./main { play }
-import ./measuring { issue, issued, remeasure }
-import ./people { id_of }
-import ./preparing { drafted }
-import ./queries { querying, raising }
+import ./measuring
+import ./queries
 import ./takeoff { Takeoff }
+import ./testing/actions { adopting, decide_on, raising, set_disabled }
 import ./testing/made_up_places { MadeUp, alike_places, written }
+import ./testing/readings { differences, review_of }
 import ./testing/rows { adopted, birchs_rows, opening, takeoff_of, wall, wall_with_windows }
+import ./testing/setups { issued, querying, two_windows_found }
 
 with scenarios
-
-// Returns the review of the bidder's first query in the queue.
-pub fn review_of(eve: TestClient, bidder: Str) -> Review {
-  summaries = eve.send(Server.review.queue()).flat_map(it => it.queries)
-  summary = summaries.first_where(it => it.bidder == bidder) else panic("they haven't asked")
-  eve.send(Server.review.one(summary.id))
-}
 
 test "queries on the same item sit together" {
   play(() => {
@@ -45,10 +38,6 @@ test "a difference is seconded only by a waiting query that has the same one" {
   })
 }
 
-pub fn set_disabled(eve: TestClient, name: Str, is_disabled: Bool) {
-  eve.send(Server.people.set_disabled(id_of(eve, name), is_disabled))
-}
-
 test "a disabled bidder seconds nothing, and leaves their place among the thirty to another" {
   set_time_limit(2m)
   play(() => {
@@ -73,23 +62,6 @@ test "a bidder stays disabled through a restart, and the row that she adopted fr
     shown = review_of(eve, "ash")
     expect shown.summary.is_bidder_disabled and shown.working_total == 70
   })
-}
-
-// She has only the wall, and Ash and Birch each deduct a window from it. Returns the estimator.
-pub fn two_windows_found(ashs: Location, birchs: Location) -> TestClient {
-  eve = drafted()
-  remeasure(eve, "F1", wall_with_windows([]))
-  issue(eve)
-  _ = querying("ash", rows: wall_with_windows([ashs]))
-  _ = querying("birch", rows: wall_with_windows([birchs]))
-  eve
-}
-
-// Each difference, with the bidders who also found it in brackets.
-pub fn differences(shown: Review) -> List<Text> {
-  shown.findings
-    .filter(it => it.standing is not :agrees)
-    .map(it => "{it.effect} {it.explanation} [{it.seconded_by.join(", ")}]")
 }
 
 test "bidders who find different windows don't second each other, even once one is adopted" {

@@ -1,23 +1,23 @@
 // The review screen, as the estimator uses it.
-import test_tabs { BrowserTab, css, role }
+import test_tabs { css, role }
 import server/scenarios { TestClient, becomes_true, wait }
 import ../share/measure { Row }
 import ./account { joined, signed_in }
-import ./deciding { adopting, decide_on }
+import ./deciding
 import ./main { play }
-import ./measuring { issued, remeasure }
-import ./publishing { publication }
-import ./queries { querying, raising }
-import ./review { review_of, set_disabled, two_windows_found }
+import ./measuring
+import ./queries
+import ./review
 import ./sample
+import ./testing/actions { adopting, decide_on, publication, raising, remeasure, set_disabled }
+import ./testing/readings { review_of }
 import ./testing/rows {
   birchs_rows, her_rows, on_a201, opening, two_walls, wall, wall_with_windows,
 }
+import ./testing/screens { press, totals }
+import ./testing/setups { issued, querying, two_windows_found }
 
 with scenarios, test_tabs
-
-// The quantity in the bill, her total, the bidder's total and the gap that's left.
-pub fn totals(tab: BrowserTab) -> Text { tab.texts(css("dd")).join(" | ").replace(" m²", "") }
 
 test "the first query opens with both sets of rows, and the largest difference on top" {
   play(() => {
@@ -221,10 +221,6 @@ test "the sample's bidders have no address" {
     tab.visit("/publish")
     expect tab.texts(css(".replies small")) == ["See S-100."]
   })
-}
-
-pub fn press(tab: BrowserTab, keys: Str) {
-  for key in keys.words() { tab.press(key) }
 }
 
 test "she works through the queue from the keyboard" {

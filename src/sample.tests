@@ -1,11 +1,11 @@
 import test_tabs { css }
-import server/scenarios { TestClient, anonymous }
+import server/scenarios { anonymous }
 import ./account { joined, signed_in }
-import ./main { play }
-import ./preparing { drafted }
-import ./review { differences, review_of }
 import ./bill
 import ./drafting
+import ./main { play }
+import ./testing/readings { differences, review_of }
+import ./testing/setups { drafted }
 
 with scenarios
 

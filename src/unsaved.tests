@@ -4,17 +4,17 @@ import random
 import test_tabs { css }
 import server/scenarios { TestClient, kill, start }
 import ../share/measure { Location, Row }
+import ./bill
 import ./deciding
-import ./drafting { addenda_lines }
 import ./importing
 import ./main { play }
-import ./measuring { issue, issued }
-import ./preparing { drafted }
-import ./publishing { publication }
-import ./queries { querying, raising }
-import ./review { review_of }
-import ./bill
+import ./measuring
+import ./preparing
+import ./queries
+import ./testing/actions { issue, publication, raising }
+import ./testing/readings { addenda_lines, review_of }
 import ./testing/rows { on_a201, two_walls, wall }
+import ./testing/setups { drafted, issued, querying }
 
 with scenarios
 

@@ -8,7 +8,7 @@ import ./main { play }
 import ./people { invited }
 import ./queries
 import ./testing/actions { reporting }
-import ./testing/rows { ashs_trays, entries_of, their_rows, trays, wall }
+import ./testing/rows { entries_of, their_rows, trays, two_runs, wall }
 import ./testing/setups { issued }
 
 // This fails if a bidder can see or change what's another's, or use what's only for estimators. It
@@ -59,7 +59,7 @@ fn set_up_users(name: Str) -> Customer {
     (invited("clerk-{name}", :estimator), invited("left-{name}", :estimator))
   working = Working { entries: entries_of(their_rows()), note: "From {name}" }
   bidder.send(Server.queries.raise("F1", working))
-  bidder.send(reporting(ashs_trays(), description: "No trays, says {name}"))
+  bidder.send(reporting(two_runs(), description: "No trays, says {name}"))
   bidder.send(reporting(their_rows(), unit: :m2))
   bidder.send(reporting([Row { ..wall("Footing", 4, 1), width: 0.6 }], unit: :m3))
   for unit in Unit.all {

@@ -1,7 +1,8 @@
 import test_tabs { css, open_tab }
 import server/scenarios { kill, start, wait }
 import ./main { play }
-import ./testing/setups { issued, publish_twice }
+import ./testing/actions { publish_twice }
+import ./testing/setups { issued }
 
 with scenarios
 

@@ -1,12 +1,8 @@
 import random
 import ../share/measure { Dimension, Location }
 import ./testing/made_up_places { alike_places, written }
+import ./testing/readings { compared }
 import ./testing/rows { adopted, entries_of, opening, takeoff_of, wall, wall_with_windows }
-
-fn report(measured: Takeoff, theirs: [Row]) -> List<Text> {
-  pairs = ranked(measured, theirs)
-  pairs.map(pair => "{pair.effect()} {explain(pair, pairs).text} ({pair.standing().name})")
-}
 
 test "differences are ranked by size, whichever way they go" {
   ours = [
@@ -14,7 +10,7 @@ test "differences are ranked by size, whichever way they go" {
     wall("Porch", 2, 2),
   ]
   theirs = [opening("W2", 2, 1.5), wall("N", 14.5, 3), wall("S", 10, 3), wall("Gable", 5, 2)]
-  expect report(takeoff_of(ours), theirs) == [
+  expect compared(takeoff_of(ours), theirs) == [
     "-30.00 You counted this twice (differs)",
     "10.00 You never measured this (differs)",
     "-4.00 They never measured this (differs)",
@@ -27,15 +23,16 @@ test "differences are ranked by size, whichever way they go" {
 
 test "a repeat is told from another wall of the same size" {
   north = wall("North", 10, 3)
-  expect report(takeoff_of([north]), [north, north])[0] == "30.00 They counted this twice (differs)"
-  expect report(takeoff_of([north]), [north, wall("South", 10, 3)])[0]
+  expect compared(takeoff_of([north]), [north, north])[0]
+    == "30.00 They counted this twice (differs)"
+  expect compared(takeoff_of([north]), [north, wall("South", 10, 3)])[0]
     == "30.00 You never measured this (differs)"
 }
 
 // The differences when only she has the second window, and then when only the bidder does.
-fn reports_of_second(first: Location, second: Location) -> List<Text> {
+fn differences_of_second(first: Location, second: Location) -> List<Text> {
   (one, both) = (wall_with_windows([first]), wall_with_windows([first, second]))
-  (report(takeoff_of(both), one) + report(takeoff_of(one), both)).filter(
+  (compared(takeoff_of(both), one) + compared(takeoff_of(one), both)).filter(
     line => line != "0.00 Agrees (agrees)"
   )
 }
@@ -53,19 +50,19 @@ test "a window of the same size in another place isn't a double count" {
     ("Level 1 window", "Level 1½ window"),
   )
 
-  expect reports_of_second(first, second)
+  expect differences_of_second(first, second)
     == ["3.00 They never deducted this (differs)", "-3.00 You never deducted this (differs)"]
 }
 
 test "she isn't told that they never deducted a window that they name as she does" {
   hers = takeoff_of([opening("Hall window", 2, 1.5), opening("Hall store window", 1, 1)])
-  expect report(hers, [opening("Hall window", 1, 1)])
+  expect compared(hers, [opening("Hall window", 1, 1)])
     == ["2.00 The sizes differ (differs)", "1.00 They never deducted this (differs)"]
 }
 
 test "her window doesn't agree with the one in the next classroom" {
   hers = takeoff_of(wall_with_windows(["Classroom 1 window W1"]))
-  expect report(hers, wall_with_windows(["Classroom 2 window W1"])) == [
+  expect compared(hers, wall_with_windows(["Classroom 2 window W1"])) == [
     "3.00 They never deducted this (differs)",
     "-3.00 You never deducted this (differs)",
     "0.00 Agrees (agrees)",
@@ -77,7 +74,7 @@ test "rows of the same size agree just when they name the same place" (seed: u32
   places = alike_places(edit rng)
   hers = takeoff_of(wall_with_windows([written(edit rng, places[0])]))
   for place in places {
-    lines = report(hers, wall_with_windows([written(edit rng, place)]))
+    lines = compared(hers, wall_with_windows([written(edit rng, place)]))
     expect lines.count(line => line.contains("Agrees")) == if place == places[0] { 2 } else { 1 }
     expect lines.last() == "0.00 Agrees (agrees)"
   }
@@ -97,29 +94,29 @@ test "the same window under another spelling is a double count" {
     ("Head’s office window", "Heads office window"),
   )
 
-  expect reports_of_second(first, second)
+  expect differences_of_second(first, second)
     == ["3.00 You counted this twice (differs)", "-3.00 They counted this twice (differs)"]
 }
 
 test "a row in the same place is only a double count if it's measured the same way" {
   north = wall("North", 10, 3)
-  expect report(takeoff_of([north]), [north, wall("N", 3, 10)])[0]
+  expect compared(takeoff_of([north]), [north, wall("N", 3, 10)])[0]
     == "30.00 They counted this twice (differs)"
-  expect report(takeoff_of([north]), [north, wall("N", 15, 2)])[0]
+  expect compared(takeoff_of([north]), [north, wall("N", 15, 2)])[0]
     == "30.00 You never measured this (differs)"
 }
 
 test "a window that they have twice is a double count once she has adopted it" {
   theirs = wall_with_windows(["W4", "Window W4"])
   hers = takeoff_of(wall_with_windows([]))
-  expect report(adopted(hers, ranked(hers, theirs)[0]), theirs)[..2]
+  expect compared(adopted(hers, ranked(hers, theirs)[0]), theirs)[..2]
     == ["-3.00 You never deducted this (adopted)", "-3.00 They counted this twice (differs)"]
 }
 
 test "a wall that she had twice is no longer a double count once she has renamed one" {
   (south, porch) = (wall("South wall", 10, 3), wall("Porch", 4, 3))
   hers = takeoff_of([south, south]).edited(entries_of([south, porch]))
-  expect report(hers, [porch])[0] == "-30.00 They never measured this (differs)"
+  expect compared(hers, [porch])[0] == "-30.00 They never measured this (differs)"
 }
 
 test "once she has removed a double count, a bidder who cites its drawing agrees with her" {
@@ -127,7 +124,7 @@ test "once she has removed a double count, a bidder who cites its drawing agrees
   on_elevation = Row { ..on_plan, drawing: "A-203" }
   hers = takeoff_of([on_plan, on_elevation])
   corrected = adopted(hers, ranked(hers, [on_plan])[0])
-  expect report(corrected, [on_elevation])
+  expect compared(corrected, [on_elevation])
     == ["-30.00 You counted this twice (adopted)", "0.00 Agrees (agrees)"]
 }
 
@@ -135,8 +132,8 @@ test "a second window is a double count just when it's in the same place" (seed:
   var rng = random.new(seed)
   places = alike_places(edit rng)
   for place in places {
-    reports = reports_of_second(written(edit rng, places[0]), written(edit rng, place))
-    expect reports
+    lines = differences_of_second(written(edit rng, places[0]), written(edit rng, place))
+    expect lines
       == if place == places[0] {
         ["3.00 You counted this twice (differs)", "-3.00 They counted this twice (differs)"]
       } else {
@@ -161,14 +158,14 @@ test "a row that's adopted from one bidder counts as adopted for another who fou
   before = takeoff_of([wall("North", 10, 3)])
   after = adopted(before, ranked(before, [wall("North", 10, 3), opening("Window W2", 2, 1.5)])[0])
   expect after.working_total() == 27 and after.published_total() == 30
-  expect report(after, [opening("W2", 1.5, 2), wall("N", 10, 3)])
+  expect compared(after, [opening("W2", 1.5, 2), wall("N", 10, 3)])
     == ["-3.00 You never deducted this (adopted)", "0.00 Agrees (agrees)"]
 }
 
 test "adopting one size doesn't pull another of the bidder's rows onto that line" {
   before = takeoff_of([wall("North wall", 1, 3), wall("North wall", 1, 3)])
   theirs = [wall("North wall", 2.5, 3), wall("Wall", 2.5, 3, count: 2)]
-  expect report(adopted(before, ranked(before, theirs)[0]), theirs)
+  expect compared(adopted(before, ranked(before, theirs)[0]), theirs)
     == ["12.00 The counts and sizes differ (adopted)", "4.50 The lengths differ (differs)"]
 }
 

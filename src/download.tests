@@ -5,10 +5,10 @@ import ./importing
 import ./main { play }
 import ./sample
 import ./state { Item, Tender }
-import ./testing/actions { issue, remeasure }
+import ./testing/actions { issue, publish_twice, remeasure }
 import ./testing/readings { downloaded }
 import ./testing/rows { brickwork, her_rows }
-import ./testing/setups { drafted, issued, publish_twice }
+import ./testing/setups { drafted, issued }
 
 with scenarios
 

@@ -1,5 +1,5 @@
 // A draft's typed rows are reviewed as published ones are, and only what she adopts can be undone.
-import calls { Edit, Seen }
+import calls { Seen }
 import random { Rng }
 import test_tabs { css }
 import server/scenarios { TestClient, kill, start }
@@ -9,14 +9,13 @@ import ./account { joined }
 import ./deciding
 import ./filing
 import ./main { play }
-import ./measuring
 import ./publishing
 import ./testing/actions {
-  adopting, adopting_at, decide_on, draft_trays, file_under, publication, reporting, rewording,
-  undoing_at,
+  adopting, adopting_at, decide_on, draft_trays, file_under, publication, remeasure, reporting,
+  rewording, save_form, undoing_at,
 }
-import ./testing/readings { review_of }
-import ./testing/rows { run_of, trays }
+import ./testing/readings { findings, review_of, saved_rows }
+import ./testing/rows { run_of, trays, two_runs }
 import ./testing/screens { totals }
 import ./testing/setups { issued_without_trays }
 
@@ -29,14 +28,6 @@ fn filed(typed: List<Row>, reported: List<Row>) -> TestClient {
   joined("ash").send(reporting(reported))
   file_under(eve, "ash")
   eve
-}
-
-fn findings(eve: TestClient) -> List<Text> {
-  review_of(eve, "ash").findings.map(it => "{it.effect} {it.explanation} ({it.standing.name})")
-}
-
-fn rows(eve: TestClient) -> List<Row> {
-  eve.send(Server.measuring.entries("F30.1")).map(entry => entry.row)
 }
 
 test "a wall that she typed twice on a draft is a double count" with test_tabs {
@@ -54,16 +45,12 @@ test "a wall that she typed twice on a draft is a double count" with test_tabs {
   })
 }
 
-fn typed_walls() -> List<Row> { [run_of("North wall", 10), run_of("South wall", 10)] }
-
-fn reported_walls() -> List<Row> {
-  [run_of("North wall", 12), run_of("South wall", 10), run_of("Link", 7)]
-}
+fn reported_walls() -> List<Row> { two_runs(north: 12) + [run_of("Link", 7)] }
 
 test "what she adopts into a draft outlasts a save and a restart, and is undone to what she typed" {
   play(() => {
-    eve = filed(typed_walls(), reported_walls())
-    expect findings(eve) == [
+    eve = filed(two_runs(), reported_walls())
+    expect findings(review_of(eve, "ash")) == [
       "7.00 You never measured this (differs)",
       "2.00 The lengths differ (differs)",
       "0.00 Agrees (agrees)",
@@ -71,14 +58,12 @@ test "what she adopts into a draft outlasts a save and a restart, and is undone 
     for place in ["Link", "North wall"] { eve.send(adopting_at(eve, "ash", place)) }
     expect review_of(eve, "ash").working_total == 29
 
-    (saved, porch) = (eve.send(Server.measuring.entries("F30.1")), run_of("Porch", 2))
-    _ = eve.send(
-      Server.measuring.save("F30.1", Edit.of(saved, saved + [Entry { id: 9, row: porch }]))
-    )
+    porch = run_of("Porch", 2)
+    save_form(eve, "F30.1", form => form + [Entry { id: 9, row: porch }])
     kill()
     start([])
     expect review_of(eve, "ash").working_total == 31
-      and findings(eve) == [
+      and findings(review_of(eve, "ash")) == [
         "7.00 You never measured this (adopted)",
         "-2.00 They never measured this (differs)",
         "2.00 The lengths differ (adopted)",
@@ -86,7 +71,8 @@ test "what she adopts into a draft outlasts a save and a restart, and is undone 
       ]
 
     for place in ["Link", "North wall"] { eve.send(undoing_at(eve, "ash", place)) }
-    expect review_of(eve, "ash").working_total == 22 and rows(eve) == typed_walls() + [porch]
+    expect review_of(eve, "ash").working_total == 22
+      and saved_rows(eve, "F30.1") == two_runs() + [porch]
     decide_on(eve, "ash", :accepted)
   })
 }
@@ -94,7 +80,7 @@ test "what she adopts into a draft outlasts a save and a restart, and is undone 
 test "the publish screen lists a draft's typed rows, and only has Undo for what she adopted"
     with test_tabs {
   play(() => {
-    eve = filed(typed_walls(), reported_walls())
+    eve = filed(two_runs(), reported_walls())
     for place in ["Link", "North wall"] { eve.send(adopting_at(eve, "ash", place)) }
     tab = eve.open_tab("/publish")
     expect tab.texts(css(".changed-rows small, .changed-rows button")) == [
@@ -109,7 +95,7 @@ test "the publish screen lists a draft's typed rows, and only has Undo for what 
       == ["+10.00 m", "+10.00 m", "+2.00 m", "+7.00 m"]
     expect tab.texts(css(".changed-rows .badge")) == ["Typed", "Typed"]
     for place in ["Link", "North wall"] { tab.click("Undo {place}") }
-    expect rows(eve) == typed_walls() and tab.count(css(".changed-rows button")) == 0
+    expect saved_rows(eve, "F30.1") == two_runs() and tab.count(css(".changed-rows button")) == 0
   })
 }
 
@@ -119,31 +105,25 @@ test "an adopted row counts as typed once she changes its quantity, or makes it 
     eve.send(adopting_at(eve, "ash", "Link"))
     link = Row { ..run_of("The link", 3.5, count: 2), drawing: "A-202" }
     for row in [copy link, each(run_of("Link", 8), run_of("Porch", 7))] {
-      expect findings(eve) == ["7.00 You never measured this (adopted)"]
-      retype(eve, row)
+      expect findings(review_of(eve, "ash")) == ["7.00 You never measured this (adopted)"]
+      remeasure(eve, "F30.1", [row])
     }
 
-    retype(eve, link)
-    expect findings(eve) == ["0.00 Agrees (agrees)"]
+    remeasure(eve, "F30.1", [link])
+    expect findings(review_of(eve, "ash")) == ["0.00 Agrees (agrees)"]
   })
-}
-
-// Types this over her only row.
-fn retype(eve: TestClient, row: Row) {
-  saved = eve.send(Server.measuring.entries("F30.1"))
-  _ = eve.send(Server.measuring.save("F30.1", Edit.of(saved, [Entry { ..saved[0], row }])))
 }
 
 test "once a draft is in the bill, Undo goes back to the published row" {
   play(() => {
-    eve = filed(typed_walls(), reported_walls())
+    eve = filed(two_runs(), reported_walls())
     eve.send(adopting_at(eve, "ash", "Link"))
     eve.send(publication(eve))
-    enter(eve, "North wall", 11, 9, false)
+    remeasure(eve, "F30.1", two_runs(north: 11) + [run_of("Link", 7)])
     eve.send(adopting_at(eve, "ash", "North wall"))
-    expect findings(eve).count(it => it.ends_with("(adopted)")) == 1
+    expect findings(review_of(eve, "ash")).count(it => it.ends_with("(adopted)")) == 1
     eve.send(undoing_at(eve, "ash", "North wall"))
-    expect rows(eve) == typed_walls() + [run_of("Link", 7)]
+    expect saved_rows(eve, "F30.1") == two_runs() + [run_of("Link", 7)]
   })
 }
 
@@ -176,21 +156,24 @@ fn runs(lengths: [Dimension?]) -> List<Row> {
     .filter_map(it => it)
 }
 
-// Saves her form with this row for the place, typed where the old one stood or pasted at the end.
-fn enter(eve: TestClient, place: Location, length: Dimension?, new_id: Int, is_pasted: Bool) {
-  saved = eve.send(Server.measuring.entries("F30.1"))
-  var form = copy saved
+// The form with this row for the place, typed where the old one stood or pasted at the end.
+fn with_run(
+  take form: List<Entry>,
+  place: Location,
+  length: Dimension?,
+  new_id: Int,
+  is_pasted: Bool,
+) -> List<Entry> {
   at = form.find_where(entry => entry.row.location == place) else form.size
   old_id = if at < form.size { some(form.remove(at).id) } else { none }
-  if length.map(it => run_of(place, it)) is some(row) {
-    if is_pasted {
-      form.push(Entry { id: new_id, row })
-    } else {
-      form.insert(at, Entry { id: old_id else new_id, row })
-    }
+  row = length.map(it => run_of(place, it)) else return form
+  if is_pasted {
+    form.push(Entry { id: new_id, row })
+  } else {
+    form.insert(at, Entry { id: old_id else new_id, row })
   }
 
-  _ = eve.send(Server.measuring.save("F30.1", Edit.of(saved, form)))
+  form
 }
 
 test "on a draft, just what she adopts shows as Adopted, and Undo goes back to what she typed" (
@@ -222,8 +205,8 @@ test "on a draft, just what she adopts shows as Adopted, and Undo goes back to w
       expect finding?.ours?.length == if is_adopted { hers.typed } else { hers.now }
 
       if rng.chance(0.4) {
-        length = drawn_length(edit rng)
-        enter(eve, places[at], length, 100 + step, rng.chance(0.5))
+        (length, is_pasted) = (drawn_length(edit rng), rng.chance(0.5))
+        save_form(eve, "F30.1", form => with_run(form, places[at], length, 100 + step, is_pasted))
         if length != hers.now { hers = Lengths { typed: length, now: length } }
       } else if is_adopted {
         eve.send(Server.deciding.undo("F30.1", Seen.of(finding?.pair.line else never)))
@@ -233,7 +216,8 @@ test "on a draft, just what she adopts shows as Adopted, and Undo goes back to w
         hers.now = theirs
       }
 
-      expect rows(eve).sorted_by(row => row.location) == runs(model.map(it => it.now))
+      expect saved_rows(eve, "F30.1").sorted_by(row => row.location)
+        == runs(model.map(it => it.now))
     }
   })
 }

@@ -8,7 +8,7 @@ import ./publishing
 import ./testing/actions { discarding, draft_trays, publication, remeasure, rewording }
 import ./testing/readings { addenda_lines, downloaded, quantities }
 import ./testing/rows { brickwork, run_of, tray_rows, trays, two_walls }
-import ./testing/screens { type_runs, type_trays }
+import ./testing/screens { type_rows, type_trays }
 import ./testing/setups { drafted, issued_without_trays }
 
 with scenarios
@@ -135,7 +135,7 @@ test "she drafts an item, measures it and publishes it, and only then does a vis
     type_trays(tab)
     tab.type("Measured in", "m")
     tab.click("Save the draft")
-    type_runs(tab, tray_rows())
+    type_rows(tab, tray_rows())
     tab.click("Save measurements")
     tab.click("Bill")
     wait(3s)

@@ -12,9 +12,9 @@ import ./testing/actions {
   reporting, rewording, undoing_at,
 }
 import ./testing/readings {
-  addenda_lines, differences, downloaded, quantities, queue_lines, review_of, statuses,
+  addenda_lines, downloaded, findings, quantities, queue_lines, review_of, statuses,
 }
-import ./testing/rows { ashs_trays, birchs_trays, run_of, tray_rows, trays, two_walls }
+import ./testing/rows { birchs_trays, run_of, tray_rows, trays, two_runs, two_walls }
 import ./testing/screens { press, replies_to, totals, type_trays }
 import ./testing/setups { reported }
 
@@ -34,8 +34,10 @@ test "two reports become one new item, and each reply names it" with test_tabs {
     expect queue_lines(eve) == ["unfiled: ash undecided, birch undecided"]
     draft_trays(eve)
     for bidder in ["ash", "birch"] { file_under(eve, bidder) }
-    expect differences(review_of(eve, "ash"))
-      == ["10.00 You never measured this [birch]", "10.00 You never measured this []"]
+    expect findings(review_of(eve, "ash")) == [
+      "10.00 You never measured this (differs) with birch",
+      "10.00 You never measured this (differs)",
+    ]
 
     for wall in ["North wall", "South wall"] { eve.send(adopting_at(eve, "ash", wall)) }
     shown = review_of(eve, "birch")
@@ -86,7 +88,7 @@ test "only a report that's waiting can be filed or unfiled" {
     (eve, _, birch) = reported()
     accept_ash(eve, ["ash", "birch"])
     birch.send(Server.queries.withdraw(1))
-    joined("cedar").send(raising("J42.2", ashs_trays()))
+    joined("cedar").send(raising("J42.2", two_runs()))
     eve.send(publication(eve))
     for (bidder, why) in [("ash", "answered"), ("birch", "withdrawn"), ("cedar", "Only a report")] {
       expect file_under(eve, bidder) fails e and e.message.contains(why)
@@ -190,8 +192,8 @@ test "a bidder with several reports on an item is one of the thirty, and seconds
   set_time_limit(5m)
   play(() => {
     (eve, ash, birch) = reported()
-    ash.send(reporting(ashs_trays()))
-    birch.send(reporting(ashs_trays()))
+    ash.send(reporting(two_runs()))
+    birch.send(reporting(two_runs()))
     names = List.filled_by(30, number => "rival{number}")
     for name in names {
       rival = joined(name)
@@ -215,11 +217,11 @@ test "filed reports use up none of their bidder's twenty queries on the item" {
     file_under(eve, "ash")
     eve.send(publication(eve))
     for number in 2..=21 {
-      ash.send(raising("F30.1", ashs_trays()))
+      ash.send(raising("F30.1", two_runs()))
       ash.send(Server.queries.withdraw(number))
     }
 
-    expect ash.send(raising("F30.1", ashs_trays())) fails e and e.message.contains("20 times")
+    expect ash.send(raising("F30.1", two_runs())) fails e and e.message.contains("20 times")
   })
 }
 

@@ -11,7 +11,7 @@ import ./review { QueryId }
 import ./state { Verdict }
 import ./testing/actions { discarding, draft_trays, keep_back, publication, remeasure, reporting }
 import ./testing/readings { addenda_lines, all_seen_by, review_of }
-import ./testing/rows { ashs_trays, run_of, tray_rows, trays }
+import ./testing/rows { run_of, tray_rows, trays, two_runs }
 import ./testing/setups { issued_without_trays, reported }
 
 with scenarios
@@ -186,7 +186,7 @@ test "whatever she does, reports go where the rules say, and only publishing sho
   var rng = random.new(seed)
   play(() => {
     (eve, ash) = (issued_without_trays(), joined("ash"))
-    for _ in 0..3 { ash.send(reporting(ashs_trays())) }
+    for _ in 0..3 { ash.send(reporting(two_runs())) }
     ids = eve.send(Server.review.queue())[0].queries.map(it => it.id)
     var model = Model { reports: List.filled(3, Asked {}) }
     opening: List<Step> = if each(true, false) { holding_an_acceptance } else { [] }

@@ -11,13 +11,13 @@ import ./measuring
 import ./people { invited }
 import ./queries
 import ./testing/actions {
-  adopting_at, decide_on, discarding, draft_trays, file_under, include, keep_back, publication,
-  remeasure, reporting, rewording, undoing_at,
+  adopting_at, decide_on, discarding, draft_trays, enter_again, file_under, include, keep_back,
+  publication, remeasure, reporting, rewording, undoing_at,
 }
 import ./testing/readings {
   addenda_lines, downloaded, quantities, queue_lines, review_of, statuses,
 }
-import ./testing/rows { birchs_trays, run_of, trays, two_walls }
+import ./testing/rows { birchs_trays, run_of, trays, two_runs, two_walls }
 import ./testing/screens { press, replies_to }
 import ./testing/setups { issued_without_trays }
 
@@ -53,7 +53,7 @@ test "a draft stays kept back through addenda and a restart" {
     kill()
     start([])
     expect draft_lines(eve) == ["F30.1 10.00 kept back"]
-    remeasure(eve, "J42.2", [run_of("Parapets", 70)])
+    enter_again(eve, "J42.2", [run_of("Parapets", 70)])
     eve.send(publication(eve))
     expect addenda_lines() == ["2: J42.2 68.00 to 70.00", "1: F10.1 60.00 to 63.00"]
     expect draft_lines(eve) == ["F30.1 10.00 kept back"]
@@ -66,7 +66,7 @@ test "she works on it meanwhile, and once any estimator includes it, it goes out
     keep_back(eve)
     eve.send(publication(eve))
     _ = eve.send(rewording(ItemDetails { ..trays, description: "Cavity trays, stepped" }))
-    remeasure(eve, "F30.1", [run_of("North wall", 10), run_of("South wall", 10)])
+    remeasure(eve, "F30.1", two_runs())
     expect draft_lines(eve) == ["F30.1 20.00 kept back"]
 
     include(if each(true, false) { eve } else { invited("fay", :estimator).0 })

@@ -90,13 +90,10 @@ test "nobody else can read or edit her measurements" {
 test "she measures an item and issues the bill, which a visitor then sees" with test_tabs {
   play(() => {
     (tab, visitor) = (drafted().open_tab("/items/F1"), open_tab("/", browser: "visitor"))
-    tab.click("Add a row")
-    type_row(tab, 1, "Long walls", "250.5", "3")
-    tab.type("Count 1", "2")
+    type_row(tab, 1, wall("Long walls", 250.5, 3, count: 2))
     tab.press_in("Depth 1", "enter")
     expect tab.is_focused("Location 2") and tab.value("Drawing 2") == "A-101"
-    type_row(tab, 2, "Door", "0.9", "2.1")
-    tab.click("Deduct 2")
+    type_row(tab, 2, opening("Door", 0.9, 2.1))
     expect tab.texts(css(".row-quantity")) == ["1,503.00", "−1.89"]
     expect tab.texts(css("output")) == ["Total 1,501.11 m²"]
 

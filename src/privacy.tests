@@ -25,8 +25,8 @@ import ./testing/actions {
 }
 import ./testing/readings { all_seen_by, review_of }
 import ./testing/rows {
-  ashs_trays, birchs_trays, brickwork, entries_of, her_rows, their_rows, tray_rows, trays,
-  two_walls, wall,
+  birchs_trays, brickwork, entries_of, her_rows, their_rows, tray_rows, trays, two_runs, two_walls,
+  wall,
 }
 import ./testing/setups { drafted, issued, issued_without_trays, querying, reported }
 
@@ -179,8 +179,8 @@ test "nobody can tell that she has drafted, filed or discarded, even those who r
     })
 
     probe([ash, birch, anonymous()], asked: ashs_report)
-    expect ash.send(raising("F30.1", ashs_trays())) fails _
-    ash.send(reporting(ashs_trays()))
+    expect ash.send(raising("F30.1", two_runs())) fails _
+    ash.send(reporting(two_runs()))
     ash.send(Server.queries.withdraw(1))
     for bidder in [ash, birch] { change_password(bidder) }
   })
@@ -195,7 +195,7 @@ test "a new item doesn't tell whether anyone reported it" {
       owner: eve,
       outsiders: [cedar, anonymous()],
       () => {
-        ash.send(reporting(ashs_trays(), description: "No cavity trays, says Ash Ltd"))
+        ash.send(reporting(two_runs(), description: "No cavity trays, says Ash Ltd"))
         birch.send(reporting(birchs_trays()))
         work_through_reports(eve, () => {})
         eve.post_call(Server.publishing.pending())
@@ -225,7 +225,7 @@ test "publishing doesn't tell of a draft that's kept back, even to those whom sh
 
     eve.send(publication(eve))
     probe([ash, birch, anonymous()], asked: ashs_report)
-    expect ash.send(raising("F30.1", ashs_trays())) fails _
+    expect ash.send(raising("F30.1", two_runs())) fails _
     ash.send(Server.queries.withdraw(1))
     for bidder in [ash, birch] { change_password(bidder) }
   })
@@ -251,7 +251,7 @@ fn answers_about(reader: TestClient, reference: Str) -> List<Text> {
   [
     reader.post_call(Server.bill.history(reference)),
     reader.post_call(Server.drafting.one(reference)),
-    reader.post_call(raising(reference, ashs_trays())),
+    reader.post_call(raising(reference, two_runs())),
   ].map(reply => "{reply.status()} {reply.body}")
 }
 
@@ -273,7 +273,7 @@ test "the mail about a new item is the same, whether or not anyone reported it" 
   play(() => {
     (eve, ash, birch) = (issued_without_trays(), joined("ash"), joined("birch"))
     if each(true, false) {
-      ash.send(reporting(ashs_trays()))
+      ash.send(reporting(two_runs()))
       birch.send(reporting(birchs_trays()))
       work_through_reports(eve, () => {})
     } else {

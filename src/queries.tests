@@ -7,7 +7,7 @@ import ./review
 import ./testing/actions { publication, raising }
 import ./testing/readings { statuses }
 import ./testing/rows { opening, their_rows, wall }
-import ./testing/screens { type_row }
+import ./testing/screens { type_row, type_rows }
 import ./testing/setups { drafted, issued, querying }
 
 with scenarios
@@ -139,10 +139,7 @@ test "a bidder picks an item and sends their working once, whatever the network 
     (_, ash) = (issued(), joined("ash"))
     tab = ash.open_tab("/")
     tab.click("F2")
-    type_row(tab, 1, "Partition", "9", "2.5")
-    tab.click("Add a row")
-    type_row(tab, 2, "Door", "0.926", "2")
-    tab.click("Deduct 2")
+    type_rows(tab, [wall("Partition", 9, 2.5), opening("Door", 0.926, 2)])
     expect tab.is_visible("That's 0.65 m² more than the bill.")
 
     tab.set_network(each(:ok, :lost_reply(1)))
@@ -186,7 +183,7 @@ test "half-typed working survives a reload, and the form goes at the deadline" w
     (_, ash) = (issued(), joined("ash"))
     wait(167h + 59m)
     tab = ash.open_tab("/items/F2")
-    type_row(tab, 1, "Partition", "9", "2.5")
+    type_row(tab, 1, wall("Partition", 9, 2.5))
     wait(5s)
     tab.reload()
     expect tab.value("Location 1") == "Partition"

@@ -7,6 +7,7 @@ import ./comparison
 import ./main { play }
 import ./takeoff { Takeoff }
 import ./testing/actions { decide_on }
+import ./testing/readings { compared }
 import ./testing/rows { adopted, entries_of, opening, takeoff_of, two_walls, wall }
 import ./testing/screens { totals }
 import ./testing/setups { issued, querying }
@@ -102,10 +103,9 @@ fn drawn_rows(edit rng: Rng) -> List<Row> {
 
 // All that the review shows, and what Undo would put back.
 fn reviewed(measured: Takeoff, theirs: [Row]) -> List<(Text, Row?, Row?, Row?)> {
-  pairs = comparison.ranked(measured, theirs)
-  pairs.map(pair => {
-    shown: Text = "{pair.effect()} {comparison.explain(pair, pairs).text} {pair.standing().name}"
-    (shown, pair.line?.baseline, pair.line?.working, pair.theirs)
+  (lines, pairs) = (compared(measured, theirs), comparison.ranked(measured, theirs))
+  List.filled_by(pairs.size, at => {
+    (lines[at], pairs[at].line?.baseline, pairs[at].line?.working, pairs[at].theirs)
   })
 }
 

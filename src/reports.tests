@@ -9,8 +9,8 @@ import ./main { play }
 import ./queries
 import ./testing/actions { adopting, decide_on, publication, raising, reporting, set_disabled }
 import ./testing/readings { addenda_lines, statuses }
-import ./testing/rows { ashs_trays, birchs_trays, run_of, two_walls, wall }
-import ./testing/screens { type_runs }
+import ./testing/rows { birchs_trays, run_of, two_runs, two_walls, wall }
+import ./testing/screens { type_rows }
 import ./testing/setups { drafted, issued_without_trays, reported }
 
 with scenarios
@@ -29,7 +29,7 @@ test "reports are numbered with a bidder's other queries, and several can wait" 
 
 test "only a bidder can report, and only once the bill is issued" {
   play(() => {
-    (eve, ash, sending) = (drafted(), joined("ash"), reporting(ashs_trays()))
+    (eve, ash, sending) = (drafted(), joined("ash"), reporting(two_runs()))
     expect ash.send(sending) fails e and e.kind is :not_found
     expect eve.send(sending) fails e and e.kind is :forbidden
     expect anonymous().send(sending) fails e and e.kind is :signed_out
@@ -92,7 +92,7 @@ test "reports come first in the queue, as they were sent, unless their bidder is
     (eve, ash, birch) = (issued_without_trays(), joined("ash"), joined("birch"))
     ash.send(raising("F10.1", two_walls(north: 11)))
     birch.send(reporting(birchs_trays().reversed()))
-    ash.send(reporting(ashs_trays(), description: "No trays"))
+    ash.send(reporting(two_runs(), description: "No trays"))
     tab = eve.open_tab("/review")
     expect tab.texts(css(".queue :is(h2, h3, a)")) == [
       "3 to decide",
@@ -123,7 +123,7 @@ fn begin_report(bidder: TestClient, rows: [Row]) -> BrowserTab {
   tab.click("Report a missing item")
   tab.type("What's missing", "Trays missing")
   tab.type("Measured in", "m")
-  type_runs(tab, rows)
+  type_rows(tab, rows)
   tab
 }
 
@@ -169,7 +169,7 @@ test "a report that's refused says why, and the form keeps what was typed" with 
       :blank => tab.type("What's missing", " ")
       :too_long => tab.type("What's missing", "x".repeat(501))
       :two_dimensions => tab.type("Depth 1", "3")
-      :nothing_left => type_runs(tab, [north, Row { ..north, is_deduction: true }])
+      :nothing_left => type_rows(tab, [north, Row { ..north, is_deduction: true }])
       :too_late => wait(2m)
     }
 

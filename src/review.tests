@@ -2,12 +2,11 @@ import random
 import server/scenarios { kill, start }
 import ../share/measure
 import ./main { play }
-import ./measuring
 import ./queries
 import ./takeoff { Takeoff }
 import ./testing/actions { adopting, decide_on, raising, set_disabled }
 import ./testing/made_up_places { MadeUp, alike_places, written }
-import ./testing/readings { differences, review_of }
+import ./testing/readings { findings, review_of, saved_rows }
 import ./testing/rows { adopted, birchs_rows, opening, takeoff_of, wall, wall_with_windows }
 import ./testing/setups { issued, querying, two_windows_found }
 
@@ -64,15 +63,23 @@ test "a bidder stays disabled through a restart, and the row that she adopted fr
   })
 }
 
+const wall_agrees: Text = "0.00 Agrees (agrees)"
+
 test "bidders who find different windows don't second each other, even once one is adopted" {
   play(() => {
     eve = two_windows_found("Classroom 1 window W1", "Classroom 2 window W1")
-    expect differences(review_of(eve, "ash")) == ["-3.00 You never deducted this []"]
-    expect differences(review_of(eve, "birch")) == ["-3.00 You never deducted this []"]
+    expect findings(review_of(eve, "ash"))
+      == ["-3.00 You never deducted this (differs)", wall_agrees]
+    expect findings(review_of(eve, "birch"))
+      == ["-3.00 You never deducted this (differs)", wall_agrees]
     eve.send(adopting(eve, "ash", 0))
-    expect differences(review_of(eve, "ash")) == ["-3.00 You never deducted this []"]
-    expect differences(review_of(eve, "birch"))
-      == ["3.00 They never deducted this []", "-3.00 You never deducted this []"]
+    expect findings(review_of(eve, "ash"))
+      == ["-3.00 You never deducted this (adopted)", wall_agrees]
+    expect findings(review_of(eve, "birch")) == [
+      "3.00 They never deducted this (differs)",
+      "-3.00 You never deducted this (differs)",
+      wall_agrees,
+    ]
   })
 }
 
@@ -85,19 +92,22 @@ test "once she has adopted one bidder's window, she can still adopt another's" {
     missing = review_of(eve, "birch").findings.find_where(it => it.effect == -3) else never
     expect review_of(eve, "birch").findings[missing].standing is :differs
     eve.send(adopting(eve, "birch", missing))
-    expect eve.send(Server.measuring.entries("F1")).map(entry => entry.row)
-      == wall_with_windows([ashs, birchs])
+    expect saved_rows(eve, "F1") == wall_with_windows([ashs, birchs])
   })
 }
 
 test "bidders who find the same window second each other, before and after it's adopted" {
   play(() => {
     eve = two_windows_found("Window W4", "W04")
-    expect differences(review_of(eve, "ash")) == ["-3.00 You never deducted this [birch]"]
-    expect differences(review_of(eve, "birch")) == ["-3.00 You never deducted this [ash]"]
+    expect findings(review_of(eve, "ash"))
+      == ["-3.00 You never deducted this (differs) with birch", wall_agrees]
+    expect findings(review_of(eve, "birch"))
+      == ["-3.00 You never deducted this (differs) with ash", wall_agrees]
     eve.send(adopting(eve, "ash", 0))
-    expect differences(review_of(eve, "ash")) == ["-3.00 You never deducted this [birch]"]
-    expect differences(review_of(eve, "birch")) == ["-3.00 You never deducted this [ash]"]
+    expect findings(review_of(eve, "ash"))
+      == ["-3.00 You never deducted this (adopted) with birch", wall_agrees]
+    expect findings(review_of(eve, "birch"))
+      == ["-3.00 You never deducted this (adopted) with ash", wall_agrees]
   })
 }
 
@@ -135,9 +145,9 @@ test "whatever she adopts or removes, the review never takes two places for one"
   (ashs, birchs) = (sides[1], sides[2])
   var measured = takeoff_of(sides[0])
   for _ in 0..6 {
-    findings = findings_of(measured, ashs, birchs)
-    hers = findings.filter_map(it => it.ours)
-    for finding in findings {
+    found = findings_of(measured, ashs, birchs)
+    hers = found.filter_map(it => it.ours)
+    for finding in found {
       row = finding.ours else finding.pair.theirs else continue
       place = meanings[row.location]
       expect (finding.repeats is not none) == finding.explanation.contains("twice")
@@ -157,7 +167,7 @@ test "whatever she adopts or removes, the review never takes two places for one"
       }
     }
 
-    expect findings.filter(it => it.standing is :differs).sum(it => it.effect)
+    expect found.filter(it => it.standing is :differs).sum(it => it.effect)
       == measure.total(ashs) - measured.working_total()
 
     pair = rng.choice(comparison.ranked(measured, sides[rng.between(1, 2)])) else never

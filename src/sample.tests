@@ -4,7 +4,7 @@ import ./account { joined, signed_in }
 import ./bill
 import ./drafting
 import ./main { play }
-import ./testing/readings { differences, review_of }
+import ./testing/readings { findings, review_of }
 import ./testing/setups { drafted }
 
 with scenarios
@@ -19,12 +19,11 @@ test "the sample job has a first addendum, and queries that are worth reviewing"
 
     flooring = anonymous().send(Server.bill.history("M50.1")).item
     expect flooring.original == 208.07 and flooring.quantity == 222.47
-    found = review_of(eve, "Hartley & Webb").findings.map(it => "{it.effect} {it.explanation}")
-    expect found[..4] == [
-      "-31.68 You counted this twice",
-      "-7.56 You never deducted this",
-      "3.60 The depths differ",
-      "0.00 Agrees",
+    expect findings(review_of(eve, "Hartley & Webb"))[..4] == [
+      "-31.68 You counted this twice (differs) with Marlow Construction",
+      "-7.56 You never deducted this (differs) with Marlow Construction",
+      "3.60 The depths differ (differs)",
+      "0.00 Agrees (agrees)",
     ]
   })
 }
@@ -33,18 +32,18 @@ test "the sample's double counts are found, and its brickwork queries second eac
   play(() => {
     eve = signed_in("admin")
     eve.send(Server.sample.load())
-    expect differences(review_of(eve, "Hartley & Webb"))[..2] == [
-      "-31.68 You counted this twice [Marlow Construction]",
-      "-7.56 You never deducted this [Marlow Construction]",
+    expect findings(review_of(eve, "Hartley & Webb"))[..2] == [
+      "-31.68 You counted this twice (differs) with Marlow Construction",
+      "-7.56 You never deducted this (differs) with Marlow Construction",
     ]
-    expect differences(review_of(eve, "Marlow Construction"))[..2] == [
-      "-31.68 You counted this twice [Hartley & Webb]",
-      "-7.56 You never deducted this [Hartley & Webb]",
+    expect findings(review_of(eve, "Marlow Construction"))[..2] == [
+      "-31.68 You counted this twice (differs) with Hartley & Webb",
+      "-7.56 You never deducted this (differs) with Hartley & Webb",
     ]
 
     roofing = eve.send(Server.review.queue()).filter(it => it.item?.reference == "J42.1")[0]
-    expect differences(eve.send(Server.review.one(roofing.queries[0].id)))[0]
-      == "18.00 They counted this twice []"
+    expect findings(eve.send(Server.review.one(roofing.queries[0].id)))[0]
+      == "18.00 They counted this twice (differs)"
   })
 }
 

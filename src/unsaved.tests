@@ -11,7 +11,7 @@ import ./main { play }
 import ./measuring
 import ./preparing
 import ./queries
-import ./testing/actions { issue, publication, raising }
+import ./testing/actions { issue, publication, raising, save_form }
 import ./testing/readings { addenda_lines, review_of }
 import ./testing/rows { on_a201, two_walls, wall }
 import ./testing/setups { drafted, issued, querying }
@@ -126,15 +126,14 @@ test "however her rows come and go, an id only ever stands for one of them" (see
 }
 
 fn change_rows(eve: TestClient, edit rng: random.Rng) {
-  (shown, saved) = (review_of(eve, "ash"), eve.send(Server.measuring.entries("F1")))
+  shown = review_of(eve, "ash")
   finding = rng.choice(shown.findings) else never
   match rng.below(8) {
     0 => {
       kill()
       start([])
     }
-    1 => _ =
-      eve.send(Server.measuring.save("F1", Edit.of(saved, saved.filter(_ => rng.chance(0.5)))))
+    1 => save_form(eve, "F1", form => form.filter(_ => rng.chance(0.5)))
     2 if shown.working_total != shown.item?.quantity => eve.send(publication(eve))
     else => if finding.standing is :adopted and finding.pair.line is some(line) {
       eve.send(Server.deciding.undo("F1", Seen.of(line)))

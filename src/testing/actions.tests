@@ -1,7 +1,7 @@
 // What people do in a scene. A name that ends in "ing" returns the call, for the test to send.
 import calls { Edit, Seen }
 import server/scenarios { TestClient }
-import ../../share/inputs { Description, ItemDetails, MissingItem, Note, Report, Working }
+import ../../share/inputs { Description, Entry, ItemDetails, MissingItem, Note, Report, Working }
 import ../../share/measure { Row, Unit }
 import ../bill
 import ../deciding
@@ -14,7 +14,7 @@ import ../publishing
 import ../queries
 import ../state { Verdict }
 import ./readings { review_of }
-import ./rows { entries_of, trays }
+import ./rows { entries_of, trays, wall }
 
 // ## A bidder
 
@@ -33,9 +33,32 @@ pub fn reporting(
 
 // ## Her bill and her rows
 
-pub fn remeasure(eve: TestClient, reference: Str, rows: [Row]) {
+// `change` is given the entries that her form starts with, and returns those to save.
+pub fn save_form(eve: TestClient, reference: Str, change: fn(List<Entry>) -> List<Entry>) {
   saved = eve.send(Server.measuring.entries(reference))
-  _ = eve.send(Server.measuring.save(reference, Edit.of(saved, entries_of(rows))))
+  _ = eve.send(Server.measuring.save(reference, Edit.of(saved, change(saved))))
+}
+
+// Types `rows` over hers from the top, which edits those in place. It removes any that are left,
+// or adds more.
+pub fn remeasure(eve: TestClient, reference: Str, rows: [Row]) {
+  save_form(eve, reference, saved => {
+    ids = saved.map(entry => entry.id) + ids_after(saved, rows.size)
+    List.filled_by(rows.size, at => Entry { id: ids[at], row: rows[at] })
+  })
+}
+
+// Removes all of her rows and enters these as new ones, in one save.
+pub fn enter_again(eve: TestClient, reference: Str, rows: [Row]) {
+  save_form(eve, reference, saved => {
+    ids = ids_after(saved, rows.size)
+    List.filled_by(rows.size, at => Entry { id: ids[at], row: rows[at] })
+  })
+}
+
+fn ids_after(saved: [Entry], count: Int) -> List<Int> {
+  first = saved.map(entry => entry.id + 1).max() else 0
+  List.filled_by(count, at => first + at)
 }
 
 pub fn issue(eve: TestClient) {
@@ -110,4 +133,13 @@ pub fn include(eve: TestClient, reference: Str = "F30.1") {
 // The call that publishes what's pending now.
 pub fn publication(eve: TestClient) -> calls.ExportCall<()> {
   Server.publishing.publish(Seen.of(eve.send(Server.publishing.pending())))
+}
+
+// F1 goes from 100 to 70 and then to 75, and the first addendum also takes F2 from 20 to 22.50.
+pub fn publish_twice(eve: TestClient) {
+  remeasure(eve, "F1", [wall("Walls", 35, 2)])
+  remeasure(eve, "F2", [wall("Partition", 9, 2.5)])
+  eve.send(publication(eve))
+  remeasure(eve, "F1", [wall("Walls", 25, 3)])
+  eve.send(publication(eve))
 }

@@ -1,12 +1,15 @@
 // What people are sent, in forms that a test can compare.
 import csv
 import server/scenarios { TestClient, anonymous }
-import ../../share/measure { Quantity }
+import ../../share/measure { Quantity, Row }
 import ../addenda
 import ../bill
+import ../comparison { Standing }
+import ../measuring
 import ../queries
 import ../review { Review }
 import ../state { Status }
+import ../takeoff { Takeoff }
 
 // ## Anyone
 
@@ -44,6 +47,11 @@ pub fn all_seen_by(reader: TestClient) -> List<Text> {
 
 // ## The estimator
 
+// In the order that her form has them.
+pub fn saved_rows(eve: TestClient, reference: Str) -> List<Row> {
+  eve.send(Server.measuring.entries(reference)).map(entry => entry.row)
+}
+
 // Each heading in the queue, with its bidders and any decision that she hasn't sent.
 pub fn queue_lines(eve: TestClient) -> List<Text> {
   eve.send(Server.review.queue()).map(group => {
@@ -59,9 +67,19 @@ pub fn review_of(eve: TestClient, bidder: Str) -> Review {
   eve.send(Server.review.one(summary.id))
 }
 
-// Each difference, with the bidders who also found it in brackets.
-pub fn differences(shown: Review) -> List<Text> {
-  shown.findings
-    .filter(it => it.standing is not :agrees)
-    .map(it => "{it.effect} {it.explanation} [{it.seconded_by.join(", ")}]")
+// A line for each row of the review.
+pub fn findings(shown: Review) -> List<Text> {
+  shown.findings.map(it => written_out(it.effect, it.explanation, it.standing, it.seconded_by))
+}
+
+// The same lines with no server, and so no other bidders.
+pub fn compared(measured: Takeoff, theirs: [Row]) -> List<Text> {
+  pairs = comparison.ranked(measured, theirs)
+  pairs.map(it => written_out(it.effect(), comparison.explain(it, pairs).text, it.standing(), []))
+}
+
+// Such as "-3.00 You never deducted this (adopted) with birch", if Birch also found it.
+fn written_out(effect: Quantity, cause: Str, standing: Standing, seconded_by: [Text]) -> Text {
+  line: Text = "{effect} {cause} ({standing.name})"
+  if seconded_by.is_empty() { line } else { "{line} with {seconded_by.join(", ")}" }
 }

@@ -59,13 +59,15 @@ pub fn run_of(location: Location, length: Dimension, count: Count = 1) -> Row {
   Row { drawing: "A-201", location, count, length }
 }
 
-// These come to 27 m.
-pub fn tray_rows() -> List<Row> {
-  [run_of("North wall", 10), run_of("South wall", 10), run_of("Link", 3.5, count: 2)]
+// These come to 20 m unless a length is given.
+pub fn two_runs(north: Dimension = 10) -> List<Row> {
+  [run_of("North wall", north), run_of("South wall", 10)]
 }
 
-pub fn ashs_trays() -> List<Row> { [run_of("North wall", 10), run_of("South wall", 10)] }
+// These come to 27 m.
+pub fn tray_rows() -> List<Row> { two_runs() + [run_of("Link", 3.5, count: 2)] }
 
+// These come to 17 m.
 pub fn birchs_trays() -> List<Row> { [run_of("North wall", 10), run_of("Link", 3.5, count: 2)] }
 
 // ## Take-offs

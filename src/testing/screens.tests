@@ -7,23 +7,21 @@ pub fn press(tab: BrowserTab, keys: Str) {
   for key in keys.words() { tab.press(key) }
 }
 
-pub fn type_row(tab: BrowserTab, number: Int, location: Str, length: Str, depth: Str) {
-  tab.type("Drawing {number}", "A-101")
-  tab.type("Location {number}", location)
-  tab.type("Length {number}", length)
-  tab.type("Depth {number}", depth)
+// This leaves a count of 1, and any dimension that the row doesn't have, as the form has them.
+pub fn type_row(tab: BrowserTab, number: Int, row: Row) {
+  if not tab.is_visible("Location {number}") { tab.click("Add a row") }
+  tab.type("Drawing {number}", row.drawing)
+  tab.type("Location {number}", row.location)
+  if row.count != 1 { tab.type("Count {number}", "{row.count}") }
+  for (label, size) in [("Length", row.length), ("Width", row.width), ("Depth", row.depth)] {
+    if size is some(metres) { tab.type("{label} {number}", "{F64(metres)}") }
+  }
+
+  if row.is_deduction { tab.click("Deduct {number}") }
 }
 
-pub fn type_runs(tab: BrowserTab, rows: [Row]) {
-  for index, row in rows {
-    number = index + 1
-    if not tab.is_visible("Location {number}") { tab.click("Add a row") }
-    tab.type("Drawing {number}", row.drawing)
-    tab.type("Location {number}", row.location)
-    tab.type("Count {number}", "{row.count}")
-    tab.type("Length {number}", "{row.dimensions()[0]}")
-    if row.is_deduction { tab.click("Deduct {number}") }
-  }
+pub fn type_rows(tab: BrowserTab, rows: [Row]) {
+  for index, row in rows { type_row(tab, index + 1, row) }
 }
 
 // Fills in the form for a new draft.

@@ -1,23 +1,26 @@
 // The tenders that scenes start from. Eve is the estimator, and Ash and Birch are bidders.
-import calls { Seen }
 import server/scenarios { TestClient }
 import ../../share/inputs { ItemDetails, TenderDetails }
 import ../../share/measure { Location, Row }
 import ../account { joined, signed_in }
-import ../bill
 import ../importing
 import ../preparing
-import ../state { Item }
-import ./actions { issue, publication, raising, remeasure, reporting }
+import ./actions { issue, raising, remeasure, reporting }
 import ./rows {
-  ashs_trays, birchs_trays, brickwork, her_rows, their_rows, two_walls, wall, wall_with_windows,
+  birchs_trays, brickwork, her_rows, their_rows, two_runs, two_walls, wall, wall_with_windows,
 }
 
-// Starts a tender whose queries close in a week, with one item, F1. Returns its estimator.
-pub fn drafted() -> TestClient {
+// Starts a tender whose queries close in a week. Returns its estimator.
+fn started() -> TestClient {
   eve = signed_in("admin")
   details = TenderDetails { title: "School", client: "Council", queries_close: Clock.now() + 168h }
   eve.send(Server.preparing.start(details))
+  eve
+}
+
+// The bill has one item, F1, which isn't measured. Returns its estimator.
+pub fn drafted() -> TestClient {
+  eve = started()
   eve.send(Server.preparing.add_item("F1", brickwork))
   eve
 }
@@ -39,15 +42,6 @@ pub fn querying(name: Str, rows: List<Row> = their_rows()) -> TestClient {
   bidder
 }
 
-// F1 goes from 100 to 70 and then to 75, and the first addendum also takes F2 from 20 to 22.50.
-pub fn publish_twice(eve: TestClient) {
-  remeasure(eve, "F1", [wall("Walls", 35, 2)])
-  remeasure(eve, "F2", [wall("Partition", 9, 2.5)])
-  eve.send(publication(eve))
-  remeasure(eve, "F1", [wall("Walls", 25, 3)])
-  eve.send(publication(eve))
-}
-
 // She has only the wall, and Ash and Birch each deduct a window from it. Returns the estimator.
 pub fn two_windows_found(ashs: Location, birchs: Location) -> TestClient {
   eve = drafted()
@@ -60,8 +54,7 @@ pub fn two_windows_found(ashs: Location, birchs: Location) -> TestClient {
 
 // Issues a bill that has F10.1 at 60 m² and J42.2 at 68 m. Returns its estimator.
 pub fn issued_without_trays() -> TestClient {
-  eve = drafted()
-  eve.send(Server.preparing.remove_item(Seen.of(bill.describe("F1", Item { details: brickwork }))))
+  eve = started()
   eve.send(Server.preparing.add_item("F10.1", brickwork))
   remeasure(eve, "F10.1", two_walls())
   eve.send(Server.importing.add_items("J42.2,Roofing,Coping,m,A-201,Parapets,2,34"))
@@ -72,7 +65,7 @@ pub fn issued_without_trays() -> TestClient {
 // Issues a bill with no cavity trays, which Ash and Birch both report. Returns Eve, Ash and Birch.
 pub fn reported() -> (TestClient, TestClient, TestClient) {
   (eve, ash, birch) = (issued_without_trays(), joined("ash"), joined("birch"))
-  ash.send(reporting(ashs_trays(), description: "No cavity trays, says Ash Ltd"))
+  ash.send(reporting(two_runs(), description: "No cavity trays, says Ash Ltd"))
   birch.send(reporting(birchs_trays()))
   (eve, ash, birch)
 }

@@ -5,7 +5,7 @@ import ./deciding
 import ./main { play }
 import ./state { Decision }
 import ./testing/actions { adopting_at, decide_on, publication, remeasure, undoing_at }
-import ./testing/readings { quantities, review_of, statuses }
+import ./testing/readings { addenda_lines, findings, quantities, review_of, statuses }
 import ./testing/rows { two_walls }
 import ./testing/setups { issued, querying }
 
@@ -35,6 +35,22 @@ test "two bidders whose corrections cancel can both be accepted" {
     expect review_of(eve, "ash").working_total == 60
     expect unsent(eve, "ash") == Decision { verdict: :accepted, note: "Well spotted" }
     decide_on(eve, "birch", :accepted)
+  })
+}
+
+test "if she publishes with only one of those accepted, the other can no longer be" {
+  play(() => {
+    eve = issued(rows: two_walls())
+    _ = (querying("ash", rows: two_walls(north: 11)), querying("birch", rows: two_walls(south: 9)))
+    eve.send(adopting_at(eve, "ash", "North wall"))
+    eve.send(adopting_at(eve, "birch", "South wall"))
+    decide_on(eve, "ash", :accepted)
+    eve.send(publication(eve))
+    expect addenda_lines().is_empty()
+    expect findings(review_of(eve, "birch"))
+      == ["-3.00 The lengths differ (differs)", "0.00 Agrees (agrees)"]
+    expect decide_on(eve, "birch", :accepted) fails e
+      and e.message.contains("hasn't moved their way")
   })
 }
 

@@ -114,6 +114,29 @@ test "an adopted row counts as typed once she changes its quantity, or makes it 
   })
 }
 
+test "an adopted row that's pasted back stays Adopted in one save, and counts as typed after two" {
+  play(() => {
+    (north, link) = (run_of("North wall", 10), run_of("Link", 7))
+    eve = filed([north], [north, link])
+    eve.send(adopting_at(eve, "ash", "Link"))
+    decide_on(eve, "ash", :accepted, note: "Thanks")
+
+    saves_between = each(false, true)
+    if saves_between { remeasure(eve, "F30.1", [north]) }
+    save_form(eve, "F30.1", form => [form[0], Entry { id: 9, row: link }])
+    shown = review_of(eve, "ash")
+    expect shown.working_total == 17
+    if saves_between {
+      expect findings(shown) == ["0.00 Agrees (agrees)", "0.00 Agrees (agrees)"]
+      expect shown.summary.unsent is none
+      decide_on(eve, "ash", :accepted)
+    } else {
+      expect findings(shown) == ["7.00 You never measured this (adopted)", "0.00 Agrees (agrees)"]
+      expect shown.summary.unsent?.note == "Thanks"
+    }
+  })
+}
+
 test "once a draft is in the bill, Undo goes back to the published row" {
   play(() => {
     eve = filed(two_runs(), reported_walls())

@@ -1,4 +1,4 @@
-import test_tabs { css, open_tab }
+import test_tabs { BrowserTab, css, open_tab }
 import server/scenarios { anonymous, checkpoint, kill, last_as_reply, start, wait }
 import ../share/measure { Row }
 import ./account { joined }
@@ -7,7 +7,7 @@ import ./measuring
 import ./publishing
 import ./testing/actions { discarding, draft_trays, publication, remeasure, rewording }
 import ./testing/readings { addenda_lines, downloaded, quantities }
-import ./testing/rows { brickwork, run_of, tray_rows, trays, two_walls }
+import ./testing/rows { brickwork, run_of, tray_rows, trays, two_runs, two_walls }
 import ./testing/screens { type_rows, type_trays }
 import ./testing/setups { drafted, issued_without_trays }
 
@@ -178,5 +178,20 @@ test "the publish screen leads her to a draft with no rows, which she rewords an
     tab.click("Discard draft")
     tab.click("Discard")
     expect tab.address() == "/" and eve.send(Server.drafting.new_items()).is_empty()
+  })
+}
+
+test "a new item in a new section renumbers the later ones" with test_tabs {
+  play(() => {
+    (eve, tab) = (issued_without_trays(), open_tab("/"))
+
+    // Each ends with its number of items.
+    headings = css("tbody tr:not(:has(.reference))")
+    expect tab.texts(headings) == ["01 Masonry 1", "02 Roofing 1"]
+    eve.send(Server.drafting.add("G20.1", ItemDetails { ..trays, section: "Carpentry" }))
+    remeasure(eve, "G20.1", two_runs())
+    eve.send(publication(eve))
+    wait(3s)
+    expect tab.texts(headings) == ["01 Masonry 1", "02 Carpentry 1", "03 Roofing 1"]
   })
 }

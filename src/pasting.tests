@@ -7,7 +7,7 @@ import ./bill
 import ./importing
 import ./main { play }
 import ./measuring
-import ./testing/readings { quantities }
+import ./testing/readings { quantities, saved_rows }
 import ./testing/setups { drafted, issued_without_trays }
 
 with scenarios
@@ -100,6 +100,45 @@ test "a first row whose location is “Location” is pasted with the rest" with
     tab.click("Add a row")
     tab.paste("Drawing 1", pasted(["A-201|Location|1|100", "A-201|Porch|1|1"]))
     expect tab.texts(css("output")) == ["Total 101.00 m"]
+  })
+}
+
+test "a cell that goes on after its closing mark is refused for items, but kept in a form"
+    with test_tabs {
+  play(() => {
+    eve = drafted()
+    expect add_items(eve, pasted([`R10.1|Drainage|Pipe|m|A-201|"Osma" run|1|10`])) fails e
+      and e.message == "Line 1 has a quotation mark that can't be read."
+
+    add_items(eve, "R10.1,Drainage,Pipe,m")
+    tab = eve.open_tab("/items/R10.1")
+    tab.click("Add a row")
+    tab.paste("Drawing 1", pasted([`A-201|"Osma" run|1|10`]))
+    expect tab.value("Location 1") == `"Osma" run` and tab.texts(css(".row-quantity")) == ["10.00"]
+  })
+}
+
+test "a count that's blank or a dash is 1, and a negative one is a deduction" {
+  play(() => {
+    eve = drafted()
+    add_items(eve, pasted([
+      "N10.2|Fittings|Basin|nr|A-201|WC|3",
+      "||||A-201|Store|-",
+      "||||A-201|Hall|",
+      "||||A-201|Lobby|-2",
+    ]))
+    expect quantities(eve) == [0, 3]
+    expect saved_rows(eve, "N10.2").map(row => (Int(row.count), row.is_deduction))
+      == [(3, false), (1, false), (1, false), (2, true)]
+  })
+}
+
+test "a form doesn't split cells at commas, so that text goes into the field" with test_tabs {
+  play(() => {
+    tab = drafted().open_tab("/items/F1")
+    tab.click("Add a row")
+    tab.paste("Location 1", "A-201,Link,1,10")
+    expect tab.value("Location 1") == "A-201,Link,1,10" and not tab.is_visible("Location 2")
   })
 }
 

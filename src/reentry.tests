@@ -6,9 +6,11 @@ import ../share/measure { Dimension, Location, Row }
 import ./comparison
 import ./main { play }
 import ./takeoff { Takeoff }
-import ./testing/actions { decide_on }
-import ./testing/readings { compared }
-import ./testing/rows { adopted, entries_of, opening, takeoff_of, two_walls, wall }
+import ./testing/actions { adopting_at, decide_on, enter_again, remeasure }
+import ./testing/readings { compared, findings, review_of, saved_rows }
+import ./testing/rows {
+  adopted, entries_of, opening, takeoff_of, two_walls, two_walls_and_link, wall,
+}
 import ./testing/screens { totals }
 import ./testing/setups { issued, querying }
 
@@ -56,6 +58,49 @@ test "rows that she removes and pastes back are reviewed as if she had edited th
     expect totals(tab) == "60.00 | 66.00 | 66.00 | 0.00"
     tab.click("Undo North wall")
     expect totals(tab) == "60.00 | 60.00 | 66.00 | +6.00"
+  })
+}
+
+test "an adopted row stays Adopted when all are pasted back, but not once it names another place" {
+  play(() => {
+    (eve, _) = (issued(rows: two_walls()), querying("ash", rows: two_walls_and_link()))
+    eve.send(adopting_at(eve, "ash", "Link"))
+    decide_on(eve, "ash", :accepted, note: "Thanks")
+
+    var pasted = two_walls_and_link().reversed()
+    enter_again(eve, "F1", pasted)
+    expect saved_rows(eve, "F1") == pasted
+    expect findings(review_of(eve, "ash"))[0] == "21.00 You never measured this (adopted)"
+    expect review_of(eve, "ash").summary.unsent?.note == "Thanks"
+
+    pasted[0].location = "Link roof"
+    remeasure(eve, "F1", pasted)
+    shown = review_of(eve, "ash")
+    expect shown.working_total == 81 and shown.summary.unsent is none
+    expect findings(shown) == [
+      "-21.00 They never measured this (differs)",
+      "21.00 You never measured this (differs)",
+      "0.00 Agrees (agrees)",
+      "0.00 Agrees (agrees)",
+    ]
+  })
+}
+
+test "a row that's just as it was published counts as that one, even if she has changed that"
+    with test_tabs {
+  play(() => {
+    (eve, _) = (issued(rows: two_walls()), querying("ash", rows: two_walls(north: 12)))
+    changed = two_walls(north: 11)
+    remeasure(eve, "F1", changed)
+    remeasure(eve, "F1", changed + [two_walls()[0]])
+    expect review_of(eve, "ash").working_total == 93
+    expect findings(review_of(eve, "ash")) == [
+      "-33.00 They never measured this (differs)",
+      "6.00 The lengths differ (differs)",
+      "0.00 Agrees (agrees)",
+    ]
+    expect eve.open_tab("/publish").texts(css(".changed-rows small"))
+      == ["No row → 1 × 11.00 × 3.00"]
   })
 }
 

@@ -13,14 +13,12 @@ import ./preparing
 import ./queries
 import ./testing/actions { issue, publication, raising, save_form }
 import ./testing/readings { addenda_lines, review_of }
-import ./testing/rows { on_a201, two_walls, wall }
+import ./testing/rows { on_a201, two_walls, two_walls_and_link, wall }
 import ./testing/setups { drafted, issued, querying }
 
 with scenarios
 
-fn with_link_and_porch() -> List<Row> {
-  two_walls() + [on_a201(wall("Link", 7, 3)), on_a201(wall("Porch", 2, 3))]
-}
+fn with_link_and_porch() -> List<Row> { two_walls_and_link() + [on_a201(wall("Porch", 2, 3))] }
 
 test "an unsaved change to a row that she undid doesn't land on the next that she adopts"
     with test_tabs {
@@ -79,10 +77,27 @@ test "an unsaved change to a row that's still there comes back" with test_tabs {
   })
 }
 
+test "if a row that she changed has gone, all of her unsaved changes are only listed"
+    with test_tabs {
+  play(() => {
+    (eve, _) = (issued(rows: two_walls()), querying("ash", rows: two_walls_and_link()))
+    tab = eve.open_tab("/review")
+    tab.click("Adopt Link")
+    tab.click("Edit your rows")
+    tab.type("Length 1", "11")
+    tab.type("Count 3", "2")
+    tab.back()
+    tab.click("Undo Link")
+    tab.click("Edit your rows")
+    expect tab.texts(css(".row-quantity")) == ["30.00", "30.00"]
+    expect tab.screen().contains("These couldn't be put back:\nLength 1\n11\nCount 3\n2\n")
+  })
+}
+
 // A bidder's form starts from their last query, and numbers its rows afresh each time.
 test "a bidder's unsaved change doesn't land on the rows of a later query" with test_tabs {
   play(() => {
-    (_, ash) = (issued(rows: two_walls()), querying("ash", rows: with_link_and_porch()[..3].list()))
+    (_, ash) = (issued(rows: two_walls()), querying("ash", rows: two_walls_and_link()))
     ash.send(Server.queries.withdraw(1))
     tab = ash.open_tab("/items/F1")
     tab.type("Count 3", "2")

@@ -23,6 +23,9 @@ pub fn two_walls(north: Dimension = 10, south: Dimension = 10) -> List<Row> {
   [on_a201(wall("North wall", north, 3)), on_a201(wall("South wall", south, 3))]
 }
 
+// These come to 81 m².
+pub fn two_walls_and_link() -> List<Row> { two_walls() + [on_a201(wall("Link", 7, 3))] }
+
 // A wall of 60 m², less 3 m² for a window at each of these locations.
 pub fn wall_with_windows(locations: [Location]) -> List<Row> {
   rows = [wall("North wall", 20, 3)] + locations.map(location => opening(location, 2, 1.5))

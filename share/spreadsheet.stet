@@ -1,80 +1,79 @@
-// Reads rows of measurements from a spreadsheet's cells, which are in the same order as the form's.
-import unicode
-import ./measure { Count, Dimension, Drawing, Location, Metres, Row }
+// Reads items, or rows of measurements, from the cells of a spreadsheet.
+import ./inputs { Description, ItemDetails, Reference, Title }
+import ./measure { Count, Dimension, Drawing, Location, Metres, Row, Unit }
+import ./splitting { Unreadable }
 
-pub data Unreadable { reason: Text }
+// A first line is told from data by the `word` in one of its columns.
+data Heading { column: Int, word: Str }
 
-// Says which line of the spreadsheet is at fault. `index` counts from 0.
-pub fn Unreadable.at_line(self, index: Int) -> Unreadable {
-  Unreadable { reason: "Line {index + 1}: {@reason}" }
-}
-
-// Some programs end a line with just a carriage return.
-pub fn with_line_feeds(text: Str) -> Text { text.replace("\r\n", "\n").replace("\r", "\n") }
-
-// A quotation mark at the start of a cell quotes all that comes before the next one, so a ditto or
-// a stray mark would swallow other cells and lines. Call this before splitting `text` into cells.
-pub fn check_quotes(text: Str, separator: u8) {
-  var rest = with_line_feeds(text).bytes[..], index = 0
-  while not rest.is_empty() {
-    quoted = quoted_part(rest)
-    after = rest[quoted.size..]
-    end = quoted.size
-      + (after.find_where(byte => byte == separator or byte == '\n') else after.size)
-    check_cell(rest[..end].utf8_lossy(), separator) catch problem { fail problem.at_line(index) }
-    if rest.get(end) == '\n' { index += 1 }
-    rest = rest[min(end + 1, rest.size)..]
+// Calls `read_line` on each line that isn't blank or headings, and names any that it refuses.
+fn read_lines(lines: [List<Text>], heading: Heading, read_line: fn([Text]) fails Unreadable) {
+  for index, cells in lines {
+    if is_blank(cells) or (index == 0 and is_headings(cells, heading)) { continue }
+    read_line(cells) catch problem { fail problem.at_line(index) }
   }
 }
 
-// Returns as much of `text` as a mark at its start would quote, with the marks.
-fn quoted_part(text: [u8]) -> [u8] {
-  var end = 0
-
-  // A doubled mark is like one quotation straight after another.
-  while text.get(end) == '"' { end += 2 + (text[end + 1..].find('"') else return text) }
-  text[..end]
-}
-
-fn check_cell(written: Str, separator: u8) {
-  inside = written.strip_prefix("\"")?.strip_suffix("\"")
-
-  // A mark that ends its line may open a cell that begins with a line break.
-  is_one_cell = inside is some(text) and not text.is_blank() and not text.has(separator)
-  is_ditto = (is_mark(written.cut(separator).0.cut('\n').0) and not is_one_cell)
-    or (inside is some(text) and is_mark(text.replace("\"\"", "\"")))
-  if is_ditto {
-    fail Unreadable { reason: "A cell is just a quotation mark. Write out what it stands for." }
-  }
-
-  if written.has('\t') {
-    fail Unreadable {
-      reason: "A cell begins with a quotation mark that isn't closed before a tab.",
-    }
-  }
-}
-
-fn is_mark(text: Str) -> Bool { unicode.trim(text) is "\"" | "“" | "”" }
-
-// A spreadsheet may leave off the blank cells at the end of a line.
-pub fn cell(cells: [Text], column: Int) -> Text { cells.get(column)?.trim() else "" }
-
-pub fn is_blank(cells: [Text]) -> Bool { cells.all(text => text.is_blank()) }
-
-// Whether a first line is headings, going by one column's. A line with a figure in it never is.
-pub fn is_headings(cells: [Text], column: Int, heading: Str) -> Bool {
-  cell(cells, column).lower_ascii() == heading
+// A line with a figure in it is never headings.
+fn is_headings(cells: [Text], heading: Heading) -> Bool {
+  cell(cells, heading.column).lower_ascii() == heading.word
     and not cells.any(text => text.bytes.any(byte => byte.is_digit()))
 }
 
-// Blank lines and a line of headings are skipped.
-pub fn read_rows(lines: [List<Text>]) -> List<Row> {
-  var rows = List<Row>()
-  for index, cells in lines {
-    if is_blank(cells) or (index == 0 and is_headings(cells, 1, "location")) { continue }
-    rows.push(read_row(cells) catch problem { fail problem.at_line(index) })
+fn is_blank(cells: [Text]) -> Bool { cells.all(text => text.is_blank()) }
+
+// A spreadsheet may leave off the blank cells at the end of a line.
+fn cell(cells: [Text], column: Int) -> Text { cells.get(column)?.trim() else "" }
+
+// ## Items
+// A line has four cells about its item, and then a row of measurements.
+
+const item_columns = 4
+
+pub data PastedItem { reference: Reference, details: ItemDetails, rows: List<Row> = [] }
+
+pub fn read_items(text: Str) -> List<PastedItem> {
+  var items = List<PastedItem>()
+  heading = Heading { column: 3, word: "unit" }
+  read_lines(splitting.cells_of_items(text), heading, cells => read_item_line(edit items, cells))
+  items
+}
+
+// A line goes on with the item above if it leaves the item's cells blank, or repeats them.
+fn read_item_line(edit items: List<PastedItem>, cells: [Text]) {
+  split = min(item_columns, cells.size)
+  if items.is_empty() or not is_blank(cells[..split]) {
+    item = read_item(cells)
+    is_repeated = items.last() is some(above)
+      and above.reference == item.reference
+      and above.details == item.details
+    if not is_repeated { items.push(item) }
   }
 
+  if not is_blank(cells[split..]) { items[items.size - 1].rows.push(read_row(cells[split..])) }
+}
+
+fn read_item(cells: [Text]) -> PastedItem {
+  reference = Reference.of(cell(cells, 0).upper_ascii())
+    else fail Unreadable { reason: "A reference has up to 12 letters, digits, dots or dashes." }
+  section = Title.of(cell(cells, 1))
+    else fail Unreadable { reason: "Name the section, in up to 100 characters." }
+  description = Description.of(cell(cells, 2))
+    else fail Unreadable { reason: "Describe the item, in up to 500 characters." }
+  typed_unit = cell(cells, 3).lower_ascii()
+  unit = Unit.all.first_where(it => typed_unit == it.name or typed_unit == it.symbol)
+    else fail Unreadable { reason: "The unit should be nr, m, m2 or m3." }
+
+  PastedItem { reference, details: ItemDetails { section, description, unit } }
+}
+
+// ## Rows
+// A row's cells are in the same order as the form's fields.
+
+pub fn read_rows(text: Str) -> List<Row> {
+  var rows = List<Row>()
+  heading = Heading { column: 1, word: "location" }
+  read_lines(splitting.cells_of_rows(text), heading, cells => rows.push(read_row(cells)))
   rows
 }
 

@@ -1,4 +1,4 @@
-import test_tabs { BrowserTab, css, open_tab }
+import test_tabs { css, open_tab }
 import server/scenarios { anonymous, checkpoint, kill, last_as_reply, start, wait }
 import ../share/measure { Row }
 import ./account { joined }

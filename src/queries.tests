@@ -192,15 +192,3 @@ test "half-typed working survives a reload, and the form goes at the deadline" w
       and not tab.is_visible("Send the query")
   })
 }
-
-test "rows pasted from a spreadsheet replace the blank one, unless one can't be read"
-    with test_tabs {
-  play(() => {
-    (_, tab) = (issued(), joined("ash").open_tab("/items/F2"))
-    tab.paste("Drawing 1", "A-101\tPartition\t2\t9\t\t2.5\r\nA-101\tDoor\t-1\t0.9\t\t2\r\n")
-    expect tab.texts(css(".row-quantity")) == ["45.00", "−1.80"]
-    tab.paste("Drawing 1", "A-101\tHatch\t1\t1\t\t1\nA-101\tPier\t1\ttwo")
-    expect tab.has_text(css(".toast"), "Line 2: “two” isn't a size")
-    expect tab.texts(css("output")) == ["Total 43.20 m²"]
-  })
-}

@@ -1,8 +1,6 @@
 // The sheet of rows that a bidder and the estimator both fill in.
-import csv
 import editing { Draft }
 import icons { Icon }
-import extra/data_table/clipboard_text
 import widgets/toasts
 import ../../share/inputs { Entry }
 import ../../share/measure { Quantity, Row, Unit }
@@ -24,15 +22,6 @@ fn is_begun(row: Draft<Row>) -> Bool {
   [row.location.text(), row.length.text(), row.width.text(), row.depth.text()].any(
     text => not text.is_blank()
   )
-}
-
-fn read_pasted(text: Str) -> List<Row> {
-  spreadsheet.check_quotes(text, '\t')
-
-  // Without this, one inch mark would stop every quoted cell from being read as one.
-  leniency = csv.Leniency { quotes: :allow_stray }
-  repaired = csv.repair(spreadsheet.with_line_feeds(text), '\t', leniency: leniency)
-  spreadsheet.read_rows(clipboard_text.read(repaired))
 }
 
 // Ids are random, so that rows which two estimators add at once aren't taken for the same one.
@@ -57,7 +46,7 @@ pub view RowEditor(edit entries: Draft<List<Entry>>, unit: Unit) {
     if not event.text.has('\t') { return }
 
     event.prevent_default()
-    rows = read_pasted(event.text) catch problem {
+    rows = spreadsheet.read_rows(event.text) catch problem {
       toasts.show("Nothing was pasted. {problem.reason}", kind: :error, duration: 15s)
       return
     }

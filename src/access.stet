@@ -11,7 +11,7 @@ pub fn is_estimator(user: User) -> Bool { user.role >= Role.estimator.rank() }
 
 // ## The bill
 
-// Until the bill is issued, it's the estimator's private draft.
+// Until the bill is issued, only an estimator may read it.
 pub fn may_read_bill(db: State, user: User?) -> Bool {
   db.is_issued() or (user is some(known) and is_estimator(known))
 }

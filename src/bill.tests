@@ -3,7 +3,7 @@ import server/scenarios { wait }
 import ./account { join_by_form }
 import ./importing
 import ./main { play }
-import ./testing/setups { drafted, issued }
+import ./testing/setups { issued, unissued }
 
 with scenarios
 
@@ -36,7 +36,7 @@ test "the bill says when queries close, and the estimator can reopen them" with 
 test "the end of a long bill can be reached by scrolling, and any item by searching"
     with test_tabs {
   play(() => {
-    eve = drafted()
+    eve = unissued()
     lines = List.filled_by(200, number => "G{number},Roof,Deck {number},m2")
     eve.send(Server.importing.add_items(lines.join("\n")))
     tab = eve.open_tab("/")

@@ -8,7 +8,7 @@ import ./state { Item, Tender }
 import ./testing/actions { issue, publish_twice, remeasure }
 import ./testing/readings { downloaded }
 import ./testing/rows { brickwork, her_rows }
-import ./testing/setups { drafted, issued }
+import ./testing/setups { issued, unissued }
 
 with scenarios
 
@@ -34,7 +34,7 @@ test "the sample's concrete items come down under their own references" {
 
 test "a reference that begins with a digit is still marked, and so is a formula" {
   play(() => {
-    eve = drafted()
+    eve = unissued()
     eve.send(Server.importing.add_items("""
       E20,Concrete,=1+1,nr,A-1,Hall,2
       3.1,007,Gates,nr,A-1,Hall,3
@@ -52,9 +52,9 @@ test "a reference that begins with a digit is still marked, and so is a formula"
   })
 }
 
-test "a draft's items aren't in the download" {
+test "an unissued bill's items aren't in the download" {
   play(() => {
-    _ = drafted()
+    _ = unissued()
     expect downloaded().size == 1
   })
 }

@@ -9,7 +9,7 @@ import ./testing/actions { discarding, draft_trays, publication, remeasure, rewo
 import ./testing/readings { addenda_lines, downloaded, quantities }
 import ./testing/rows { brickwork, run_of, tray_rows, trays, two_runs, two_walls }
 import ./testing/screens { type_rows, type_trays }
-import ./testing/setups { drafted, issued_without_trays }
+import ./testing/setups { issued_without_trays, unissued }
 
 with scenarios
 
@@ -38,7 +38,7 @@ test "a draft alone uses a number, joins the bill from zero and sends the usual 
 test "a draft needs an issued bill, and a reference of its own" {
   play(() => {
     if each(true, false) {
-      expect draft_trays(drafted()) fails e and e.message.starts_with("Until the bill is issued")
+      expect draft_trays(unissued()) fails e and e.message.starts_with("Until the bill is issued")
       return
     }
 

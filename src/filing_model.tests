@@ -173,7 +173,7 @@ fn items_as_saved(eve: TestClient) -> Map<Text, NewItem> {
 }
 
 // Random steps seldom get this far, so half of the runs begin with these.
-const holding_an_acceptance: List<Step> = [
+const until_an_acceptance_waits: List<Step> = [
   :draft("F30.1"),
   :measure("F30.1", true),
   :file(0, "F30.1"),
@@ -189,7 +189,7 @@ test "whatever she does, reports go where the rules say, and only publishing sho
     for _ in 0..3 { ash.send(reporting(two_runs())) }
     ids = eve.send(Server.review.queue())[0].queries.map(it => it.id)
     var model = Model { reports: List.filled(3, Asked {}) }
-    opening: List<Step> = if each(true, false) { holding_an_acceptance } else { [] }
+    opening: List<Step> = if each(true, false) { until_an_acceptance_waits } else { [] }
     for turn in 0..50 {
       step = opening.get(turn) else drawn_step(edit rng, model)
       seen_before = all_seen_by(ash)

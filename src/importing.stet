@@ -8,7 +8,7 @@ import ./measuring
 import ./state { Item, State }
 import ./takeoff { Line, Takeoff }
 
-// Adds every item in `text` to the draft, or none of them.
+// Adds every item in `text` to the unissued bill, or none of them.
 export mutation add_items(staff: Staff, edit db: State, edit tx: Tx, text: Text) {
   claim identical(db, State {
     ..old db,
@@ -18,7 +18,7 @@ export mutation add_items(staff: Staff, edit db: State, edit tx: Tx, text: Text)
   })
 
   claim if succeeds {
-    only_adds_drafts(old db, db) and state.stays_backed(old db, db)
+    only_adds_originals(old db, db) and state.stays_backed(old db, db)
   }
 
   _ = access.unissued_tender(db, staff)
@@ -31,7 +31,8 @@ export mutation add_items(staff: Staff, edit db: State, edit tx: Tx, text: Text)
   }
 }
 
-pub spec fn only_adds_drafts(before: State, after: State) -> Bool {
+// Whether the only change to the items is to add some, each at its original quantity.
+pub spec fn only_adds_originals(before: State, after: State) -> Bool {
   after.items.has_same_origin(before.items) and every reference: Text {
     identical(after.items.row(reference), before.items.row(reference))
       or (before.items.row(reference) is none

@@ -89,10 +89,10 @@ pub fn store_takeoff(edit db: State, staff: Staff, reference: Str, measured: Tak
     prove state.stays_backed(old db, db)
     reopen_lapsed(edit db, staff, reference, before, measured)
   } else {
-    draft = access.unissued_item(db, staff, reference)
+    unissued = access.unissued_item(db, staff, reference)
     total = Billed.of(measured.working_total()) else panic("a negative total was refused above")
     db.takeoffs.put(reference, Private(office, measured.settled()))
-    db.items.put(reference, Item { ..draft, original: total, quantity: total })
+    db.items.put(reference, Item { ..unissued, original: total, quantity: total })
     prove state.is_backed(db, reference)
     prove state.stays_backed(old db, db)
   }

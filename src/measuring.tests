@@ -9,11 +9,11 @@ import ./testing/actions { issue, remeasure }
 import ./testing/readings { quantities }
 import ./testing/rows { brickwork, entries_of, her_rows, opening, wall }
 import ./testing/screens { type_row }
-import ./testing/setups { drafted, issued }
+import ./testing/setups { issued, unissued }
 
 with scenarios
 
-test "a draft follows her measurements, but an issued bill doesn't" {
+test "an unissued bill follows her measurements, but an issued one doesn't" {
   play(() => {
     eve = issued()
     expect quantities(anonymous()) == [100, 20]
@@ -24,7 +24,7 @@ test "a draft follows her measurements, but an issued bill doesn't" {
 
 test "a bill isn't issued while an item lacks suitable measurements, or after its deadline" {
   play(() => {
-    eve = drafted()
+    eve = unissued()
     expect issue(eve) fails e and e.message == "F1 has no measurements yet."
     remeasure(eve, "F1", her_rows())
     by_volume = ItemDetails { ..brickwork, unit: :m3 }
@@ -52,7 +52,7 @@ test "an issued bill's items can't be added to, reworded or removed" {
 
 test "a removed item takes its measurements with it" {
   play(() => {
-    eve = drafted()
+    eve = unissued()
     remeasure(eve, "F1", her_rows())
     seen = bill.describe("F1", Item { details: brickwork, original: 100, quantity: 100 })
     eve.send(Server.preparing.remove_item(calls.Seen.of(seen)))
@@ -89,7 +89,7 @@ test "nobody else can read or edit her measurements" {
 
 test "she measures an item and issues the bill, which a visitor then sees" with test_tabs {
   play(() => {
-    (tab, visitor) = (drafted().open_tab("/items/F1"), open_tab("/", browser: "visitor"))
+    (tab, visitor) = (unissued().open_tab("/items/F1"), open_tab("/", browser: "visitor"))
     type_row(tab, 1, wall("Long walls", 250.5, 3, count: 2))
     tab.press_in("Depth 1", "enter")
     expect tab.is_focused("Location 2") and tab.value("Drawing 2") == "A-101"
@@ -118,9 +118,9 @@ test "a mistake in a row is explained, and what was typed stays" with test_tabs 
   })
 }
 
-test "she rewords a draft's item, and then removes it" with test_tabs {
+test "she rewords an unissued bill's item, and then removes it" with test_tabs {
   play(() => {
-    tab = drafted().open_tab("/items/F1")
+    tab = unissued().open_tab("/items/F1")
     tab.click("Edit item")
     tab.type("What's measured", "Stonework")
     tab.click("Save")

@@ -12,7 +12,7 @@ import ./main { play }
 import ./measuring
 import ./testing/readings { quantities, saved_rows }
 import ./testing/rows { opening, wall }
-import ./testing/setups { drafted, issued, issued_without_trays }
+import ./testing/setups { issued, issued_without_trays, unissued }
 
 with scenarios
 
@@ -34,7 +34,7 @@ const two_items = """
 
 test "she pastes a bill, and each quantity comes from its rows" with test_tabs {
   play(() => {
-    tab = drafted().open_tab("/")
+    tab = unissued().open_tab("/")
     tab.click("Paste items")
     tab.type("Your spreadsheet's cells", two_items)
     tab.click("Add them")
@@ -45,7 +45,7 @@ test "she pastes a bill, and each quantity comes from its rows" with test_tabs {
 
 test "one bad line means that nothing is added" {
   play(() => {
-    eve = drafted()
+    eve = unissued()
     for (line, refusal) in [
       ("M1,Paint,Walls,kg", "Line 7: The unit should be nr, m, m2 or m3."),
       ("F1,Paint,Walls,m2", "Two items can't both be F1."),
@@ -70,7 +70,7 @@ test "nothing can be imported into an issued bill, or by a bidder" {
 
 test "a count that's blank or a dash is 1, and a negative one is a deduction" {
   play(() => {
-    eve = drafted()
+    eve = unissued()
     add_items(eve, pasted([
       "N10.2|Fittings|Basin|nr|A-201|WC|3",
       "||||A-201|Store|-",
@@ -115,7 +115,7 @@ test "a cell that can't be read is reported with its line" {
 
 test "a form doesn't split cells at commas, so that text goes into the field" with test_tabs {
   play(() => {
-    tab = drafted().open_tab("/items/F1")
+    tab = unissued().open_tab("/items/F1")
     tab.click("Add a row")
     tab.paste("Location 1", "A-201,Link,1,10")
     expect tab.value("Location 1") == "A-201,Link,1,10" and not tab.is_visible("Location 2")
@@ -126,7 +126,7 @@ test "a form doesn't split cells at commas, so that text goes into the field" wi
 
 test "a first item whose unit is written “unit” is refused, but real headings are skipped" {
   play(() => {
-    eve = drafted()
+    eve = unissued()
     basin: Text = "N10.2|Fittings|Basin|nr|A-201|WC|3"
     expect add_items(eve, pasted(["N10.1|Fittings|Sink|unit|A-201|Kitchen|2", basin])) fails e
       and e.message == "Line 1: The unit should be nr, m, m2 or m3."
@@ -197,7 +197,7 @@ fn coping(mark: Str) -> List<Text> {
 
 test "items with ditto marks are refused, naming the first line that has one" {
   play(() => {
-    eve = drafted()
+    eve = unissued()
     under_section: List<Text> = [
       "F10.1|Masonry|Brickwork|m|A-201|North wall|1|10",
       `F10.2|"|Blockwork|m|A-201|South wall|1|20`,
@@ -238,7 +238,7 @@ fn pipes(description: Str) -> Text {
 
 test "a quoted cell may have two lines, but may not take in a tab" {
   play(() => {
-    eve = drafted()
+    eve = unissued()
     expect add_items(eve, pipes(`"Clay pipe`)) fails e and e.message.starts_with("Line 1: ")
 
     description = each("Clay pipe", "\"Clay pipe,\nin trench\"")
@@ -252,7 +252,7 @@ test "a quoted cell may have two lines, but may not take in a tab" {
 test "a cell that goes on after its closing mark is refused for items, but kept in a form"
     with test_tabs {
   play(() => {
-    eve = drafted()
+    eve = unissued()
     expect add_items(eve, pasted([`R10.1|Drainage|Pipe|m|A-201|"Osma" run|1|10`])) fails e
       and e.message == "Line 1 has a quotation mark that can't be read."
 
@@ -305,7 +305,7 @@ test "every pasted item arrives as it was meant, or the first faulty line is nam
   set_time_limit(2m)
   var rng = random.new(seed)
   play(() => {
-    eve = drafted()
+    eve = unissued()
     for round in 0..20 {
       separator = if rng.chance(0.5) { "\t" } else { "," }
       sheet = drawn_sheet(edit rng, 4, separator)

@@ -1,4 +1,4 @@
-// The estimator sets up the tender, drafts its bill and issues it.
+// The estimator sets up the tender, prepares its bill and issues it.
 import calls { Edit, Seen }
 import server/backend { Staff, Tx }
 import ../share/inputs { ItemDetails, Reference, TenderDetails }
@@ -53,16 +53,16 @@ export mutation remove_item(staff: Staff, edit db: State, seen: Seen<BillItem>) 
 
 // Makes the bill public, and fixes its original quantities for good.
 export mutation issue(staff: Staff, edit db: State, edit tx: Tx, seen: Seen<List<BillItem>>) {
-  draft = access.unissued_tender(db, staff)
+  tender = access.unissued_tender(db, staff)
   items = bill.in_order(access.items_to_manage(db, staff))
   seen.check_unchanged(items)
   if items.is_empty() { fail calls.invalid("Add an item before you issue the bill.") }
   for item in items { check_measured(db, staff, item) }
-  if draft.details.queries_close <= tx.now {
+  if tender.details.queries_close <= tx.now {
     fail calls.invalid("The deadline for queries has already passed. Choose a later one first.")
   }
 
-  db.tender = Tender { ..draft, issued_at: tx.now }
+  db.tender = Tender { ..tender, issued_at: tx.now }
 }
 
 // An item's unit may have been changed since it was measured.

@@ -3,7 +3,7 @@ import server/scenarios { anonymous }
 import ./account { joined, signed_in }
 import ./main { play }
 import ./testing/rows { brickwork }
-import ./testing/setups { drafted }
+import ./testing/setups { unissued }
 
 with scenarios
 
@@ -24,7 +24,7 @@ test "the estimator starts a tender, and edits its details" with test_tabs {
 
 test "items are listed in the order of their references, which can't repeat" with test_tabs {
   play(() => {
-    tab = drafted().open_tab("/")
+    tab = unissued().open_tab("/")
     for reference in ["F10", "F2", "F1"] {
       tab.click("Add an item")
       tab.type("Reference", reference)
@@ -39,9 +39,10 @@ test "items are listed in the order of their references, which can't repeat" wit
   })
 }
 
-test "a draft is hidden from everyone else, and only an estimator can edit it" with test_tabs {
+test "an unissued bill is hidden from everyone else, and only an estimator can edit it"
+    with test_tabs {
   play(() => {
-    (_, ash) = (drafted(), joined("ash"))
+    (_, ash) = (unissued(), joined("ash"))
     expect ash.send(Server.bill.whole()) is none and anonymous().send(Server.bill.whole()) is none
     expect ash.send(Server.preparing.add_item("F2", brickwork)) fails e and e.kind is :forbidden
     expect open_tab("/").is_visible("Nothing is out to tender yet")
@@ -51,14 +52,14 @@ test "a draft is hidden from everyone else, and only an estimator can edit it" w
 test "a second tender can't replace the first" {
   play(() => {
     other = TenderDetails { title: "Depot", client: "Council", queries_close: Clock.now() }
-    expect drafted().send(Server.preparing.start(other)) fails e
+    expect unissued().send(Server.preparing.start(other)) fails e
       and e.message == "A tender has already been started."
   })
 }
 
 test "an item isn't removed from a screen that's out of date" {
   play(() => {
-    eve = drafted()
+    eve = unissued()
     seen = bill.describe("F1", Item { details: brickwork })
     _ = eve.send(Server.preparing.edit_item("F1", Edit.of(brickwork, ItemDetails {
       ..brickwork,

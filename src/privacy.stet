@@ -80,14 +80,18 @@ pub fn deadline_tells_nothing(db: State, other: State, now: Now) -> ProofOnly<Bo
 }
 
 // To an outsider, any two unissued bills look the same.
-pub fn draft_tells_nothing(db: State, other: State, user: User?, reference: Text) -> ProofOnly<Bool>
-    fails nothing {
+pub fn unissued_bill_tells_nothing(
+  db: State,
+  other: State,
+  user: User?,
+  reference: Text,
+) -> ProofOnly<Bool> fails nothing {
   claim result
 
   // These don't call access.stet, or a mistake there would change the claim along with the code.
-  are_drafts = db.tender?.issued_at is none and other.tender?.issued_at is none
+  are_unissued = db.tender?.issued_at is none and other.tender?.issued_at is none
   is_outsider = (user?.role else Role.bidder.rank()) < Role.estimator.rank()
-  if not (are_drafts and is_outsider) { return proof_only(true) }
+  if not (are_unissued and is_outsider) { return proof_only(true) }
 
   bills = (outcome(() => bill.whole(user, db)), outcome(() => bill.whole(user, other)))
   one = outcome(() => bill.history(user, db, reference))

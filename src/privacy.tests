@@ -28,7 +28,7 @@ import ./testing/rows {
   birchs_trays, brickwork, entries_of, her_rows, their_rows, tray_rows, trays, two_runs, two_walls,
   wall,
 }
-import ./testing/setups { drafted, issued, issued_without_trays, querying, reported }
+import ./testing/setups { issued, issued_without_trays, querying, reported, unissued }
 
 with scenarios
 
@@ -36,9 +36,9 @@ with scenarios
 // the scenes, so a refusal that depended on it would differ. `asked` is a query to guess about.
 fn probe(outsiders: [TestClient], asked: QueryId = QueryId { bidder_id: "nobody", number: 1 }) {
   details = TenderDetails { title: "School", client: "Council", queries_close: Moment.epoch() }
-  drafts =
+  guessed =
     ["F1", "F2", "F30.1"].map(reference => bill.describe(reference, Item { details: brickwork }))
-  unmeasured = NewItem { item: drafts[2], total: 0, is_kept_back: false }
+  unmeasured = NewItem { item: guessed[2], total: 0, is_kept_back: false }
   adopted = Line { id: 2, baseline: her_rows()[2], working: none }
   declined = Decision { verdict: :declined, note: "See A-101." }
   nothing = Pending { number: 1, corrections: [], replies: [] }
@@ -58,8 +58,8 @@ fn probe(outsiders: [TestClient], asked: QueryId = QueryId { bidder_id: "nobody"
       outsider.post_call(Server.preparing.edit_tender(Edit.of(details, details))),
       outsider.post_call(Server.preparing.add_item("F2", brickwork)),
       outsider.post_call(Server.preparing.edit_item("F2", Edit.of(brickwork, brickwork))),
-      outsider.post_call(Server.preparing.remove_item(Seen.of(drafts[1]))),
-      outsider.post_call(Server.preparing.issue(Seen.of(drafts[..2]))),
+      outsider.post_call(Server.preparing.remove_item(Seen.of(guessed[1]))),
+      outsider.post_call(Server.preparing.issue(Seen.of(guessed[..2]))),
       outsider.post_call(Server.publishing.publish(Seen.of(nothing))),
       outsider.post_call(Server.sample.load()),
     ]
@@ -129,10 +129,10 @@ test "an addendum doesn't tell whether anyone asked, or which rows are behind it
   })
 }
 
-test "nobody else can tell what's in a draft" {
+test "nobody else can tell what's in an unissued bill" {
   set_time_limit(5m)
   two_worlds.run(play, worlds => {
-    (eve, ash) = (drafted(), joined("ash"))
+    (eve, ash) = (unissued(), joined("ash"))
     adding = Server.preparing.add_item("F2", brickwork)
     _ = worlds.secretly(owner: eve, outsiders: [ash, anonymous()], () => eve.post_call(adding))
     expect ash.send(raising("F2", their_rows())) fails _

@@ -8,7 +8,7 @@ import ./testing/actions { publication, raising }
 import ./testing/readings { statuses }
 import ./testing/rows { opening, their_rows, wall }
 import ./testing/screens { type_row, type_rows }
-import ./testing/setups { drafted, issued, querying }
+import ./testing/setups { issued, querying, unissued }
 
 with scenarios
 
@@ -47,9 +47,9 @@ test "neither a visitor nor an estimator can raise a query" {
   })
 }
 
-test "a draft's items can't be read or queried" {
+test "an unissued bill's items can't be read or queried" {
   play(() => {
-    (_, ash) = (drafted(), joined("ash"))
+    (_, ash) = (unissued(), joined("ash"))
     expect ash.send(Server.bill.history("F1")) fails e and e.kind is :not_found
     expect ash.send(raising("F1", their_rows())) fails e and e.kind is :not_found
   })

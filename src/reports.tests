@@ -11,7 +11,7 @@ import ./testing/actions { adopting, decide_on, publication, raising, reporting,
 import ./testing/readings { addenda_lines, statuses }
 import ./testing/rows { birchs_trays, run_of, two_runs, two_walls, wall }
 import ./testing/screens { type_rows }
-import ./testing/setups { drafted, issued_without_trays, reported }
+import ./testing/setups { issued_without_trays, reported, unissued }
 
 with scenarios
 
@@ -29,7 +29,7 @@ test "reports are numbered with a bidder's other queries, and several can wait" 
 
 test "only a bidder can report, and only once the bill is issued" {
   play(() => {
-    (eve, ash, sending) = (drafted(), joined("ash"), reporting(two_runs()))
+    (eve, ash, sending) = (unissued(), joined("ash"), reporting(two_runs()))
     expect ash.send(sending) fails e and e.kind is :not_found
     expect eve.send(sending) fails e and e.kind is :forbidden
     expect anonymous().send(sending) fails e and e.kind is :signed_out

@@ -31,7 +31,7 @@ fn prepare(edit db: State, edit tx: Tx, staff: Staff) {
   claim if succeeds { old db.tender is none and db.is_issued() }
   claim identical(db.addenda, old db.addenda) and identical(db.corrections, old db.corrections)
   claim identical(db.drafts, old db.drafts)
-  claim if succeeds { importing.only_adds_drafts(old db, db) }
+  claim if succeeds { importing.only_adds_originals(old db, db) }
   claim if succeeds { state.stays_backed(old db, db) }
   claim if succeeds { only_adds_waiting(staff, old db, db) }
 

@@ -5,7 +5,7 @@ import ./bill
 import ./drafting
 import ./main { play }
 import ./testing/readings { findings, review_of }
-import ./testing/setups { drafted }
+import ./testing/setups { unissued }
 
 with scenarios
 
@@ -60,7 +60,7 @@ test "the sample has one waiting report, and no draft" {
 test "the sample can't be loaded by a bidder, or over a real job" {
   play(() => {
     expect joined("ash").send(Server.sample.load()) fails e and e.kind is :forbidden
-    expect drafted().send(Server.sample.load()) fails e
+    expect unissued().send(Server.sample.load()) fails e
       and e.message.contains("already been started")
   })
 }

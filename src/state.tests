@@ -305,12 +305,13 @@ test "each quantity in the bill is the total of her published rows" {
     remeasure_wall(edit db, 45)
   }) == rule
 
-  // A draft follows the rule too.
-  var draft = issued()
-  draft.tender = none
+  // An unissued bill follows the rule too.
+  var unissued = issued()
+  unissued.tender = none
   unmeasured = Item { details: walls, original: 20, quantity: 20 }
-  expect broken_rule("eve", db => db.items.put(each("F1", "F2"), unmeasured), before: draft) == rule
-  expect broken_rule("eve", db => db.items.remove("F1"), before: draft) == rule
+  expect broken_rule("eve", db => db.items.put(each("F1", "F2"), unmeasured), before: unissued)
+    == rule
+  expect broken_rule("eve", db => db.items.remove("F1"), before: unissued) == rule
 }
 
 test "addenda are numbered in turn, and never change" {

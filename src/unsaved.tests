@@ -14,7 +14,7 @@ import ./queries
 import ./testing/actions { issue, publication, raising, save_form }
 import ./testing/readings { addenda_lines, review_of }
 import ./testing/rows { on_a201, two_walls, two_walls_and_link, wall }
-import ./testing/setups { drafted, issued, querying }
+import ./testing/setups { issued, querying, unissued }
 
 with scenarios
 
@@ -49,7 +49,7 @@ fn paste_walls(eve: TestClient, second: Str) {
 test "an unsaved change to an item that she removed doesn't land on the one that she pastes again"
     with test_tabs {
   play(() => {
-    eve = drafted()
+    eve = unissued()
     paste_walls(eve, "South wall,1,10")
     tab = eve.open_tab("/items/F10.1")
     tab.type("Count 2", "2")
@@ -116,7 +116,7 @@ test "however her rows come and go, an id only ever stands for one of them" (see
   set_time_limit(2m)
   var rng = random.new(seed), places = Map<Int, Text>()
   play(() => {
-    eve = drafted()
+    eve = unissued()
     for step in 0..24 {
       if step < 3 {
         item = eve.send(Server.bill.whole())?.items.first() else never

@@ -88,7 +88,7 @@ view Welcome() {
   </div>
 }
 
-type OpenDialog = details | new_item | pasting | drafting
+type OpenDialog = details | adding | pasting | drafting
 
 view EstimatorButtons(tender: Bill) {
   live decision = calls.deciding_on(tender.items)
@@ -104,7 +104,7 @@ view EstimatorButtons(tender: Bill) {
   <button class="ghost" on.click={@open = :details}>"Edit details"</button>
   if tender.issued_at is none {
     <button class="ghost" on.click={@open = :pasting}>"Paste items"</button>
-    <button on.click={@open = :new_item}><Icon name={icons.plus}/>"Add an item"</button>
+    <button on.click={@open = :adding}><Icon name={icons.plus}/>"Add an item"</button>
     <button class="primary" on.click={await issue()}>"Issue the bill"</button>
   } else {
     <button on.click={@open = :drafting}><Icon name={icons.plus}/>"Draft a new item"</button>
@@ -118,7 +118,7 @@ view EstimatorButtons(tender: Bill) {
         on.close={@open = none}
         on.saved={router.push("/drafts/{value}")}
       />
-      :new_item => <AddItemDialog
+      :adding => <AddItemDialog
         section={tender.items.last()?.section else ""}
         on.close={@open = none}
       />

@@ -27,7 +27,7 @@ view ItemScreen(reference: Text) at "/items/{reference}" in Shell {
         <p>{@item.description}</p>
       </hgroup>
       if @item.added_by is some(number) { <AddedBadge addendum={number}/> }
-      if not @history.is_issued { <DraftButtons item={@item}/> }
+      if not @history.is_issued { <UnissuedItemButtons item={@item}/> }
     </header>
     <dl class="stats ledger">
       if not @history.adjustments.is_empty() {
@@ -73,7 +73,7 @@ view ItemScreen(reference: Text) at "/items/{reference}" in Shell {
   </main>
 }
 
-view DraftButtons(item: BillItem) {
+view UnissuedItemButtons(item: BillItem) {
   live decision = calls.deciding_on(item)
   var is_editing = false
 

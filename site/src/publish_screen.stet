@@ -93,7 +93,10 @@ view PublishScreen() at "/publish" in Shell {
         </hgroup>
         <ul class="list kept-back" tabindex="-1">
           for draft in @kept_back key draft.item.reference {
-            <DraftRow draft={draft} held_replies={acceptances_on(@queue, draft.item.reference)}/>
+            <DraftRow
+              draft={draft}
+              waiting_acceptances={acceptances_on(@queue, draft.item.reference)}
+            />
           }
         </ul>
       </section>
@@ -148,13 +151,15 @@ fn acceptances_on(queue: [QueriedItem], reference: Str) -> Int {
   queried.queries.count(it => it.unsent?.verdict == :accepted)
 }
 
-view DraftRow(draft: NewItem, held_replies: Int = 0) {
+view DraftRow(draft: NewItem, waiting_acceptances: Int = 0) {
   live label: Text = if draft.is_kept_back { "Include" } else { "Keep back" }
 
   <li>
     <DraftSummary draft={draft}>
-      if held_replies > 0 {
-        <small>"{held_replies.with_noun("acceptance waits", "acceptances wait")} with it."</small>
+      if waiting_acceptances > 0 {
+        <small>
+          "{waiting_acceptances.with_noun("acceptance waits", "acceptances wait")} with it."
+        </small>
       }
     </DraftSummary>
     <button

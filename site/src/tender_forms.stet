@@ -58,7 +58,7 @@ pub view AddItemDialog(section: Str, on.close) {
       }
     >
       <h2>"New item"</h2>
-      <NewItemFields section={section} unit={:m2}/>
+      <BlankItemFields section={section} unit={:m2}/>
       <footer>
         <button type="button" on.click={on.close()}>"Cancel"</button>
         <button class="primary">"Add"</button>
@@ -81,7 +81,7 @@ pub view DraftItemDialog(unit: Unit, on.close, on.saved: Text) {
       <p class="muted">
         "Only estimators see it until you publish, and then everyone reads your wording."
       </p>
-      <NewItemFields section="" unit={unit}/>
+      <BlankItemFields section="" unit={unit}/>
       <footer>
         <button type="button" on.click={on.close()}>"Cancel"</button>
         <button class="primary">"Save the draft"</button>
@@ -90,7 +90,7 @@ pub view DraftItemDialog(unit: Unit, on.close, on.saved: Text) {
   </dialog.Dialog>
 }
 
-view NewItemFields(section: Str, unit: Unit) {
+view BlankItemFields(section: Str, unit: Unit) {
   <Field label="Reference" name="reference" placeholder="F10.1" required autofocus/>
   <Field label="Section" name="section" value={section} required/>
   <label>"What's measured" <textarea name="description" required></textarea></label>
@@ -124,7 +124,7 @@ pub view PasteItemsDialog(on.close) {
   </dialog.Dialog>
 }
 
-// Once the bill `is_issued`, the item is a draft of a new one.
+// Once the bill `is_issued`, the only items that she can edit are drafts.
 pub view EditItemDialog(item: BillItem, is_issued: Bool, on.close) {
   var draft =
     Draft.of(ItemDetails { section: item.section, description: item.description, unit: item.unit })

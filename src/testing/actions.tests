@@ -62,7 +62,7 @@ fn ids_after(saved: [Entry], count: Int) -> List<Int> {
 }
 
 pub fn issue(eve: TestClient) {
-  shown = eve.send(Server.bill.whole()) else panic("she can read her draft")
+  shown = eve.send(Server.bill.whole()) else panic("she can read her unissued bill")
   eve.send(Server.preparing.issue(calls.Seen.of(shown.items)))
 }
 

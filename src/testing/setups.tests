@@ -19,7 +19,7 @@ fn started() -> TestClient {
 }
 
 // The bill has one item, F1, which isn't measured. Returns its estimator.
-pub fn drafted() -> TestClient {
+pub fn unissued() -> TestClient {
   eve = started()
   eve.send(Server.preparing.add_item("F1", brickwork))
   eve
@@ -27,7 +27,7 @@ pub fn drafted() -> TestClient {
 
 // Issues a bill in which F1 has these rows, and F2 is 20 m². Returns its estimator.
 pub fn issued(rows: List<Row> = her_rows()) -> TestClient {
-  eve = drafted()
+  eve = unissued()
   eve.send(Server.preparing.add_item("F2", ItemDetails { ..brickwork, description: "Blockwork" }))
   remeasure(eve, "F1", rows)
   remeasure(eve, "F2", [wall("Partition", 8, 2.5)])
@@ -44,7 +44,7 @@ pub fn querying(name: Str, rows: List<Row> = their_rows()) -> TestClient {
 
 // She has only the wall, and Ash and Birch each deduct a window from it. Returns the estimator.
 pub fn two_windows_found(ashs: Location, birchs: Location) -> TestClient {
-  eve = drafted()
+  eve = unissued()
   remeasure(eve, "F1", wall_with_windows([]))
   issue(eve)
   _ = querying("ash", rows: wall_with_windows([ashs]))

@@ -88,9 +88,15 @@ pub fn Takeoff.edited(self, entries: [Entry]) -> Takeoff {
   // draft, nothing that she types does.
   claim if @is_draft { result.is_draft and only_keeps_changes(@lines, result.lines) }
 
+  successors = if @is_draft {
+    reentry.successors_on_draft(@lines, entries)
+  } else {
+    reentry.successors(@lines, entries)
+  }
+
   edited = Takeoff {
     ..self,
-    lines: @carried_on(entries, reentry.successors(self, entries)),
+    lines: @carried_on(entries, successors),
     form_order: entries.map(entry => entry.id),
   }
 

@@ -66,7 +66,10 @@ pub fn item_to_manage(db: State, staff: Staff, reference: Str) -> Item {
   db.items.get(reference) else Item { details: draft(db, staff, reference).details }
 }
 
-pub fn is_draft(db: State, _: Staff, reference: Str) -> Bool { db.drafts.has(reference) }
+// While it's being published, a draft is in both tables for a moment.
+pub fn is_draft(db: State, _: Staff, reference: Str) -> Bool {
+  db.drafts.has(reference) and not db.items.has(reference)
+}
 
 pub fn is_kept_back(db: State, staff: Staff, reference: Str) -> Bool {
   not db.items.has(reference)
@@ -154,13 +157,8 @@ pub fn own_query(db: State, user: User, number: Int) -> Query {
 }
 
 pub fn measurements(db: State, staff: Staff, reference: Str) -> Takeoff {
-  saved = saved_measurements(db, staff, reference)
-  if db.items.has(reference) or not db.drafts.has(reference) { saved } else { saved.for_draft() }
-}
-
-pub fn saved_measurements(db: State, staff: Staff, reference: Str) -> Takeoff {
   stored = db.takeoffs.get(reference) else return Takeoff {}
-  open_as_estimator(staff, stored)
+  open_as_estimator(staff, stored).opened(is_draft: is_draft(db, staff, reference))
 }
 
 // Her rows that a query is set against. A report has none until it's filed.

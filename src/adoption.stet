@@ -64,10 +64,6 @@ pub fn undoing_restores_the_total(
   if access.measurements(db, staff, item.reference).lines.has(changed) { return true }
 
   deciding.adopt(staff, edit db, edit tx, id, Seen.of(pair))
-  prove identical(
-    access.measurements(db, staff, item.reference),
-    access.saved_measurements(db, staff, item.reference),
-  )
   deciding.undo(staff, edit db, item.reference, Seen.of(changed))
   prove changed.baseline == pair.line?.baseline
     and quantity_of(changed.working) == quantity_of(pair.theirs)

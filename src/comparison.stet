@@ -2,7 +2,7 @@
 import ../share/measure { Dimension, Quantity, Row, quantity_of }
 import ./matching
 import ./places { PlaceName }
-import ./takeoff { Line, Takeoff, published_in, working_in }
+import ./takeoff { Line, Takeoff, baseline_in, working_in }
 
 // One of her lines and the bidder's row for the same thing. Either may be missing. `position` is
 // where the bidder's row is in their query.
@@ -279,7 +279,7 @@ table differing(count: Bool, length: Bool, width: Bool, depth: Bool) -> Str {
 pub fn adopt(measured: Takeoff, pair: Pair, new_id: Int) -> Takeoff {
   require pair.is_from(measured.lines)
   claim working_in(result.lines) == working_in(measured.lines) + pair.gap()
-  claim published_in(result) == published_in(measured) and result.is_draft == measured.is_draft
+  claim baseline_in(result.lines) == baseline_in(measured.lines)
 
   // The line that it changes or adds keeps its baseline, which is what undoing needs.
   claim every line in result.lines {

@@ -157,7 +157,7 @@ test "a mismatch names what differs" {
 test "a row that's adopted from one bidder counts as adopted for another who found it too" {
   before = takeoff_of([wall("North", 10, 3)])
   after = adopted(before, ranked(before, [wall("North", 10, 3), opening("Window W2", 2, 1.5)])[0])
-  expect after.working_total() == 27 and after.published_total() == 30
+  expect after.working_total() == 27 and after.baseline_total() == 30
   expect compared(after, [opening("W2", 1.5, 2), wall("N", 10, 3)])
     == ["-3.00 You never deducted this (adopted)", "0.00 Agrees (agrees)"]
 }
@@ -202,7 +202,7 @@ test "adopting a pair moves her total by its gap, and by nothing else" (
   for pair in ranked(measured, drawn_rows(theirs)) {
     after = adopted(measured, pair)
     expect after.working_total() == measured.working_total() + pair.gap()
-    expect after.published_total() == measured.published_total()
+    expect after.baseline_total() == measured.baseline_total()
   }
 }
 

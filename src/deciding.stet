@@ -26,7 +26,7 @@ const row_changed = "That row has changed since you saw it. Have another look."
 
 // `seen` comes from the browser, so it only picks out one of the pairs that are there now.
 export mutation adopt(staff: Staff, edit db: State, edit tx: Tx, id: QueryId, seen: Seen<Pair>) {
-  claim if (old db).is_issued() { db.differs_only_privately(old db) }
+  claim db.differs_only_privately(old db)
   claim identical(db.queries, old db.queries)
   claim if succeeds { state.stays_backed(old db, db) }
   claim if succeeds {
@@ -40,12 +40,12 @@ export mutation adopt(staff: Staff, edit db: State, edit tx: Tx, id: QueryId, se
   pair = comparison.ranked(measured, sent.rows).first_where(it => it == seen.value)
     else fail calls.invalid(row_changed)
   adopted = comparison.adopt(measured, pair, measuring.new_row_id(edit tx))
-  measuring.store_takeoff(edit db, staff, reference, adopted)
+  measuring.store_changes(edit db, staff, reference, adopted)
 }
 
 // Puts a row back as it was published, or on a draft as she typed it.
 export mutation undo(staff: Staff, edit db: State, reference: Text, seen: Seen<Line>) {
-  claim if (old db).is_issued() { db.differs_only_privately(old db) }
+  claim db.differs_only_privately(old db)
   claim identical(db.queries, old db.queries)
   claim if succeeds { state.stays_backed(old db, db) }
   claim if succeeds {
@@ -58,7 +58,7 @@ export mutation undo(staff: Staff, edit db: State, reference: Text, seen: Seen<L
   measured = access.measurements(db, staff, reference)
   line = measured.lines.first_where(it => it == seen.value) else fail calls.invalid(row_changed)
   restored = measured.with_working_row(line, line.baseline)
-  measuring.store_takeoff(edit db, staff, reference, restored)
+  measuring.store_changes(edit db, staff, reference, restored)
 }
 
 export mutation decide(staff: Staff, edit db: State, id: QueryId, verdict: Verdict, note: Note) {

@@ -56,5 +56,5 @@ fn add_item(edit db: State, staff: Staff, item: PastedItem, first_id: Int) {
 
   db.items.insert(reference, Item { details })
   lines = List.filled_by(rows.size, index => Line { id: first_id + index, working: rows[index] })
-  measuring.store_takeoff(edit db, staff, reference, Takeoff { lines })
+  measuring.store_original(edit db, staff, reference, Takeoff { lines })
 }

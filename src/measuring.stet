@@ -6,8 +6,9 @@ import ../share/inputs { Billed, Entry }
 import ../share/measure { Quantity }
 import ./accepting
 import ./access
+import ./saved_takeoff { SavedTakeoff }
 import ./state { Item, State, office }
-import ./takeoff { Takeoff, only_keeps_changes, published_in, working_in }
+import ./takeoff { Takeoff, baseline_in, only_keeps_changes, working_in }
 
 export query entries(staff: Staff, db: State, reference: Text) -> List<Entry> {
   _ = access.item_to_manage(db, staff, reference)
@@ -37,7 +38,14 @@ export mutation save(
     fail calls.invalid("Two of those rows have the same id. Reload the page and try again.")
   }
 
-  store_takeoff(edit db, staff, reference, saved.edited(typed))
+  if not db.is_issued() {
+    store_original(edit db, staff, reference, saved.edited(typed))
+  } else if access.is_draft(db, staff, reference) {
+    store_changes(edit db, staff, reference, saved.retyped(typed))
+  } else {
+    store_changes(edit db, staff, reference, saved.edited(typed))
+  }
+
   typed
 }
 
@@ -48,54 +56,58 @@ pub fn new_row_id(edit tx: Tx) -> Int {
 }
 
 pub spec fn her_total(db: State, staff: Staff, reference: Str) -> Quantity {
-  working_in(access.saved_measurements(db, staff, reference).lines)
+  stored = db.takeoffs.row(reference) else return 0
+  working_in(access.open_as_estimator(staff, stored).lines)
 }
 
-// Every change to her working rows is saved by this. An unissued bill follows them at once, but an
-// issued one waits for an addendum.
-pub fn store_takeoff(edit db: State, staff: Staff, reference: Str, measured: Takeoff) {
-  // Only an addendum changes what's behind an issued quantity.
-  proved require if db.is_issued() {
-    published_in(measured) == published_in(access.measurements(db, staff, reference))
-  }
+// Saves her rows for an item of the unissued bill, whose quantity follows them at once.
+pub fn store_original(edit db: State, staff: Staff, reference: Str, measured: Takeoff) {
+  proved require not db.is_issued()
 
   claim if succeeds { state.stays_backed(old db, db) }
   claim if succeeds {
     her_total(db, staff, reference) == working_in(measured.lines)
   }
 
-  claim if succeeds and (old db).is_issued() {
-    identical(access.saved_measurements(db, staff, reference), measured)
+  claim identical(db, State { ..old db, items: db.items, takeoffs: db.takeoffs })
+
+  check_rows(db, staff, reference, measured)
+  item = access.unissued_item(db, staff, reference)
+  total = Billed.of(measured.working_total()) else panic("a negative total was refused above")
+  db.takeoffs.put(reference, Private(office, SavedTakeoff(measured.settled())))
+  db.items.put(reference, Item { ..item, original: total, quantity: total })
+  prove state.is_backed(db, reference)
+}
+
+// Saves changes to her rows that wait for an addendum.
+pub fn store_changes(edit db: State, staff: Staff, reference: Str, measured: Takeoff) {
+  // Only an addendum changes what's behind a quantity in the bill.
+  proved require access.is_draft(db, staff, reference)
+    or baseline_in(measured.lines) == baseline_in(access.measurements(db, staff, reference).lines)
+
+  claim if succeeds { state.stays_backed(old db, db) }
+  claim if succeeds {
+    her_total(db, staff, reference) == working_in(measured.lines)
   }
 
-  claim identical(db, State {
-    ..old db,
-    items: db.items,
-    takeoffs: db.takeoffs,
-    decisions: db.decisions,
-  })
-
-  claim if (old db).is_issued() { identical(db.items, old db.items) }
-
-  item = access.item_to_manage(db, staff, reference)
-  if measure.problem(measured.working_rows(), item.details.unit) is some(reason) {
-    fail calls.invalid(reason)
+  claim if succeeds {
+    identical(access.measurements(db, staff, reference), measured)
   }
 
-  if db.is_issued() {
-    before = access.measurements(db, staff, reference)
-    db.takeoffs.put(reference, Private(office, measured))
-    prove state.is_backed(db, reference) or not state.is_backed(old db, reference)
-    prove state.stays_backed(old db, db)
-    reopen_lapsed(edit db, staff, reference, before, measured)
-  } else {
-    unissued = access.unissued_item(db, staff, reference)
-    total = Billed.of(measured.working_total()) else panic("a negative total was refused above")
-    db.takeoffs.put(reference, Private(office, measured.settled()))
-    db.items.put(reference, Item { ..unissued, original: total, quantity: total })
-    prove state.is_backed(db, reference)
-    prove state.stays_backed(old db, db)
-  }
+  claim identical(db, State { ..old db, takeoffs: db.takeoffs, decisions: db.decisions })
+
+  check_rows(db, staff, reference, measured)
+  before = access.measurements(db, staff, reference)
+  saved = SavedTakeoff(measured, is_draft: access.is_draft(db, staff, reference))
+  db.takeoffs.put(reference, Private(office, saved))
+  prove state.is_backed(db, reference) or not state.is_backed(old db, reference)
+  prove state.stays_backed(old db, db)
+  reopen_lapsed(edit db, staff, reference, before, measured)
+}
+
+fn check_rows(db: State, staff: Staff, reference: Str, measured: Takeoff) {
+  unit = access.item_to_manage(db, staff, reference).details.unit
+  if measure.problem(measured.working_rows(), unit) is some(reason) { fail calls.invalid(reason) }
 }
 
 // A bidder mustn't be told that their query was accepted if its correction has been undone.

@@ -13,8 +13,9 @@ import ./account
 import ./addendum_mail
 import ./bill { BillItem }
 import ./measuring { her_total }
+import ./saved_takeoff { SavedTakeoff }
 import ./state { Addendum, Answer, Correction, Decision, Item, Query, QueryKey, State, office }
-import ./takeoff { Line, published_in, working_in }
+import ./takeoff { Line, baseline_in, working_in }
 
 // `changes` are the rows behind the correction, which stay private. A draft `is_new`, and goes out
 // as a correction from zero. It starts with the rows that she `typed`, and its changes are adopted.
@@ -96,7 +97,7 @@ fn pending_correction(db: State, staff: Staff, item: BillItem) -> PendingCorrect
   measured = access.measurements(db, staff, item.reference)
   prove working_in(measured.lines) == her_total(db, staff, item.reference)
   corrected = Billed.of(measured.working_total()) else panic("a negative total is never saved")
-  is_new = access.is_draft(db, staff, item.reference)
+  is_new = db.drafts.has(item.reference)
   if corrected == item.quantity and not is_new { return none }
 
   changes = measured.lines.filter(line => line.baseline != line.working)
@@ -264,9 +265,13 @@ fn settle_takeoffs(edit db: State, staff: Staff) {
     invariant every done in references[..index] { is_settled(old db, db, staff, done) }
 
     if access.is_kept_back(db, staff, reference) { continue }
-    measured = access.measurements(db, staff, reference)
+    saved = access.open_as_estimator(staff, db.takeoffs.get(reference) else never)
+    was_typed = saved.has_typed_baselines
+    measured = saved.opened()
     settled = measured.settled()
-    if settled != measured { db.takeoffs.put(reference, Private(office, settled)) }
+    if was_typed or settled != measured {
+      db.takeoffs.put(reference, Private(office, SavedTakeoff(settled)))
+    }
   }
 }
 

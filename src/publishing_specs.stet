@@ -140,10 +140,12 @@ spec fn is_settled(before: State, after: State, staff: Staff, reference: Str) ->
     return identical(after.takeoffs.row(reference), before.takeoffs.row(reference))
   }
 
-  total = her_total(before, staff, reference)
-  (after.takeoffs.row(reference) is none) == (before.takeoffs.row(reference) is none)
-    and her_total(after, staff, reference) == total
-    and published_in(access.saved_measurements(after, staff, reference)) == total
+  stored = after.takeoffs.row(reference) else return before.takeoffs.row(reference) is none
+  (saved, total) = (access.open_as_estimator(staff, stored), her_total(before, staff, reference))
+  before.takeoffs.row(reference) is not none
+    and not saved.has_typed_baselines
+    and working_in(saved.lines) == total
+    and baseline_in(saved.lines) == total
 }
 
 // Whether she has accepted a report whose draft is kept back.

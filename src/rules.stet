@@ -164,7 +164,7 @@ fn accepts_with_grounds(before: State, after: State) -> Bool {
     reference = before.reference_of(key, sent) else return false
     accepting.has_grounds(
       sent,
-      before.takeoffs.get(reference).map(it => contents(it)) else Takeoff {},
+      before.takeoffs.get(reference).map(it => contents(it).opened()) else Takeoff {},
     )
   })
 }
@@ -226,7 +226,7 @@ fn has_no_corrections_left(db: State) -> Bool {
 
   db.items.all().to_list().all(((reference, item)) => {
     stored = db.takeoffs.get(reference) else return item.quantity == 0
-    item.quantity == contents(stored).working_total()
+    item.quantity == contents(stored).opened().working_total()
   })
 }
 
@@ -265,11 +265,11 @@ fn is_measured(db: State, reference: Str) -> Bool {
 
   quantity = db.items.get(reference)?.quantity
   stored = db.takeoffs.get(reference) else return (quantity else 0) == 0
-  published = contents(stored).published_total()
+  saved = contents(stored)
   if quantity is some(billed) {
-    billed == published
+    billed == saved.published_total() and not saved.has_typed_baselines
   } else {
-    db.drafts.has(reference) and published == 0
+    db.drafts.has(reference) and saved.published_total() == 0
   }
 }
 
@@ -279,7 +279,7 @@ pub spec fn is_backed(db: State, reference: Str) -> Bool {
   stored = db.takeoffs.row(reference) else return (quantity else 0) == 0
   published = published_in(contents(stored))
   billed = quantity else return db.drafts.row(reference) is not none and published == 0
-  billed == published
+  billed == published and not contents(stored).has_typed_baselines
 }
 
 pub spec fn stays_backed(before: State, after: State) -> Bool {

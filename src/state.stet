@@ -11,7 +11,8 @@ import ../share/inputs { Billed, ItemDetails, MissingItem, Note, TenderDetails }
 import ../share/measure { Row }
 import ./accepting
 import ./roles { Role }
-import ./takeoff { Takeoff, published_in, working_in }
+import ./saved_takeoff { SavedTakeoff, published_in }
+import ./takeoff { Takeoff, working_in }
 
 // A form shows the message that follows each `where`.
 pub type UserName = Text
@@ -129,10 +130,10 @@ pub const office = "office"
 pub type State {
   pub names: store.Table<Text, UserName> = store.Table(),  // by user id
   pub tender: Tender? = none,
-  pub items: store.Table<Text, Item> = store.Table(),                     // by reference
-  pub addenda: store.Table<Int, Addendum> = store.Table(),                // by number
-  pub corrections: store.Table<(Text, Int), Correction> = store.Table(),  // by item and addendum
-  pub takeoffs: store.Table<Text, Private<Takeoff>> = store.Table(),      // by reference
+  pub items: store.Table<Text, Item> = store.Table(),                      // by reference
+  pub addenda: store.Table<Int, Addendum> = store.Table(),                 // by number
+  pub corrections: store.Table<(Text, Int), Correction> = store.Table(),   // by item and addendum
+  pub takeoffs: store.Table<Text, Private<SavedTakeoff>> = store.Table(),  // by reference
   pub queries: store.Table<QueryKey, Private<Query>, store.InMemory, QueryIndexes> = store.Table(),
 
   // A decision waits here, apart from its query, until the estimator publishes.

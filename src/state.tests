@@ -21,15 +21,19 @@ fn put_query(edit db: State, number: Int, status: Status = :waiting, length: Dim
   db.queries.put(("ash", number), Private("ash", sent))
 }
 
+fn put_rows(edit db: State, reference: Str, measured: Takeoff, is_draft: Bool = false) {
+  db.takeoffs.put(reference, Private(office, SavedTakeoff(measured, is_draft: is_draft)))
+}
+
 // Makes this wall, which is 2 m high, the published row behind F1.
 fn measure_wall(edit db: State, length: Dimension) {
-  db.takeoffs.put("F1", Private(office, takeoff_of([wall("North", length, 2)])))
+  put_rows(edit db, "F1", takeoff_of([wall("North", length, 2)]))
 }
 
 // Edits her working row, and leaves the published one at 100 m².
 fn remeasure_wall(edit db: State, length: Dimension) {
   edited = takeoff_of([wall("North", 50, 2)]).edited(entries_of([wall("North", length, 2)]))
-  db.takeoffs.put("F1", Private(office, edited))
+  put_rows(edit db, "F1", edited)
 }
 
 fn put_draft(edit db: State, reference: Str = "F2", is_kept_back: Bool = false) {
@@ -100,7 +104,7 @@ fn add_item(edit db: State, item: Item) {
   db.addenda.put(1, Addendum { published_at: Moment.epoch() })
   db.corrections.put(("F2", 1), Correction { reference: "F2", before: item.original, after: 20 })
   db.items.put("F2", item)
-  db.takeoffs.put("F2", Private(office, takeoff_of([wall("Porch", 10, 2)])))
+  put_rows(edit db, "F2", takeoff_of([wall("Porch", 10, 2)]))
 }
 
 const porch = Item { details: walls, quantity: 20, added_by: 1 }
@@ -147,22 +151,15 @@ test "a draft has its own reference and no published rows, and takes its rows wi
   unpublished = Takeoff {}.with_new_row(0, wall("Porch", 10, 2))
   var before = issued()
   put_draft(edit before)
-  expect broken_rule(
-    "eve",
-    db => db.takeoffs.put("F2", Private(office, unpublished.settled())),
-    before: before,
-  ) == rule
+  expect broken_rule("eve", db => put_rows(edit db, "F2", unpublished.settled()), before: before)
+    == rule
+  expect is_allowed("eve", db => put_rows(edit db, "F2", unpublished), before: before)
   expect is_allowed(
     "eve",
-    db => db.takeoffs.put("F2", Private(office, unpublished)),
+    db => put_rows(edit db, "F2", unpublished.settled(), is_draft: true),
     before: before,
   )
-  expect is_allowed(
-    "eve",
-    db => db.takeoffs.put("F2", Private(office, unpublished.for_draft())),
-    before: before,
-  )
-  before.takeoffs.put("F2", Private(office, unpublished))
+  put_rows(edit before, "F2", unpublished)
   expect broken_rule("eve", db => db.drafts.remove("F2"), before: before) == rule
 }
 
@@ -305,6 +302,13 @@ test "each quantity in the bill is the total of her published rows" {
     remeasure_wall(edit db, 45)
   }) == rule
 
+  // Rows that were saved for a draft back no item, even one that comes to zero.
+  var emptied = issued()
+  emptied.items.put("F2", Item { details: walls })
+  typed = takeoff_of([wall("Porch", 10, 2)])
+  expect broken_rule("eve", db => put_rows(edit db, "F2", typed, is_draft: true), before: emptied)
+    == rule
+
   // An unissued bill follows the rule too.
   var unissued = issued()
   unissued.tender = none
@@ -362,7 +366,7 @@ test "nothing is published while a correction, a draft or a decision is left beh
   match each(Unsent.all) {
     :correction => {
       before.items.put("F2", Item { details: walls })
-      before.takeoffs.put("F2", Private(office, Takeoff {}.with_new_row(0, wall("Porch", 2, 2))))
+      put_rows(edit before, "F2", Takeoff {}.with_new_row(0, wall("Porch", 2, 2)))
     }
     :draft => put_draft(edit before)
     :decision => {
@@ -380,7 +384,7 @@ test "only an acceptance waits with a draft that's kept back, and it has to" {
   var before = issued()
   put_report(edit before, 2)
   put_draft(edit before, is_kept_back: true)
-  before.takeoffs.put("F2", Private(office, Takeoff {}.with_new_row(0, wall("Porch", 2, 2))))
+  put_rows(edit before, "F2", Takeoff {}.with_new_row(0, wall("Porch", 2, 2)))
   file_under(edit before, "F2")
   expect is_allowed("eve", db => put_report(edit db, 2, answered_with(decline)), before: before)
   expect broken_rule("eve", db => put_report(edit db, 2, answered_with(acceptance)), before: before)

@@ -38,33 +38,15 @@ fn Line.with_working(self, working: Row?) -> Line? {
   Line { ..self, working, removed }
 }
 
-// On a draft, a row that she saves is its own baseline, unless it's still the one that she adopted.
-fn Line.with_typed(self, working: Row?) -> Line? {
-  is_renamed = working is some(row) and PlaceName(row.location) != PlaceName(@latest().location)
-  is_still_adopted = @baseline != @working
-    and working?.quantity() == @working?.quantity()
-    and not (@baseline is none and is_renamed)
-  if is_still_adopted { return @with_working(working) }
-  Line { id: @id, baseline: try working, working, removed: none }
-}
-
 // Ties in the review go by the order of `lines`, so a row that she enters again keeps its old place
 // there until she publishes. `form_order` has the ids as she last saved them.
-pub data Takeoff { lines: List<Line> = [], form_order: List<Int> = [], is_draft: Bool = false }
+pub data Takeoff { lines: List<Line> = [], form_order: List<Int> = [] }
 
-pub fn Takeoff.published_total(self) -> Quantity {
-  if @is_draft { 0 } else { @lines.sum(line => quantity_of(line.baseline)) }
-}
-
+pub fn Takeoff.baseline_total(self) -> Quantity { @lines.sum(line => quantity_of(line.baseline)) }
 pub fn Takeoff.working_total(self) -> Quantity { @lines.sum(line => quantity_of(line.working)) }
 
 // Claims use these in place of the two above, since a spec function's sum can't overflow.
-pub spec fn published_in(measured: Takeoff) -> Quantity {
-  if measured.is_draft { 0 } else { baseline_in(measured.lines) }
-}
-
-spec fn baseline_in(lines: [Line]) -> Quantity { lines.sum(line => quantity_of(line.baseline)) }
-
+pub spec fn baseline_in(lines: [Line]) -> Quantity { lines.sum(line => quantity_of(line.baseline)) }
 pub spec fn working_in(lines: [Line]) -> Quantity { lines.sum(line => quantity_of(line.working)) }
 
 // A line that's been added since she last saved her form comes at its end.
@@ -79,86 +61,8 @@ pub fn Takeoff.entries(self) -> List<Entry> {
 
 pub fn Takeoff.working_rows(self) -> List<Row> { @entries().map(entry => entry.row) }
 
-// Returns this take-off with `entries` as its working rows.
-pub fn Takeoff.edited(self, entries: [Entry]) -> Takeoff {
-  claim published_in(result) == published_in(self)
-  claim working_in(result.lines) == entries.sum(entry => entry.row.quantity())
-
-  // A line only shows as Adopted, or has anything to undo, if it differs from its baseline. So on a
-  // draft, nothing that she types does.
-  claim if @is_draft { result.is_draft and only_keeps_changes(@lines, result.lines) }
-
-  successors = if @is_draft {
-    reentry.successors_on_draft(@lines, entries)
-  } else {
-    reentry.successors(@lines, entries)
-  }
-
-  edited = Takeoff {
-    ..self,
-    lines: @carried_on(entries, successors),
-    form_order: entries.map(entry => entry.id),
-  }
-
-  // She may have typed the same rows over each other.
-  if not @is_draft and edited.has_published_rows() { edited.settled() } else { edited }
-}
-
-// Whether each line that differs from its baseline already did, and at the same quantity.
-pub spec fn only_keeps_changes(before: [Line], after: [Line]) -> Bool {
-  every line in after {
-    line.baseline == line.working or any was in before {
-      was.baseline != was.working
-        and was.baseline == line.baseline
-        and quantity_of(was.working) == quantity_of(line.working)
-    }
-  }
-}
-
-// This doesn't trust `successors`. An entry is taken out of `unplaced` as it's used, so it can't be
-// used twice or left out.
-fn Takeoff.carried_on(self, entries: [Entry], successors: [Int?]) -> List<Line> {
-  claim @is_draft or baseline_in(result) == baseline_in(@lines)
-  claim if @is_draft { only_keeps_changes(@lines, result) }
-  claim working_in(result) == entries.sum(entry => entry.row.quantity())
-
-  var unplaced: List<Entry?> = entries.map(entry => some(copy entry)), lines = List<Line>()
-  for index, line in @lines {
-    invariant @is_draft or baseline_in(lines) == baseline_in(@lines[..index])
-    invariant working_in(lines) + unplaced.sum(entry => quantity_of(entry?.row))
-      == entries.sum(entry => entry.row.quantity())
-
-    entry = if successors[index] is some(at) { unplaced[at].take() } else { none }
-    next = if @is_draft { line.with_typed(entry?.row) } else { line.with_working(entry?.row) }
-    if next is some(kept) { lines.push(Line { ..kept, id: entry?.id else line.id }) }
-  }
-
-  spec carried = lines
-  for index, left in unplaced {
-    invariant @is_draft or baseline_in(lines) == baseline_in(carried)
-    invariant working_in(lines)
-      == working_in(carried) + unplaced[..index].sum(entry => quantity_of(entry?.row))
-
-    Entry { id, row } = left else continue
-    lines.push(Line { id, baseline: if @is_draft { row } else { none }, working: row })
-  }
-
-  lines
-}
-
-// Whether her working rows are just her published ones, in any order.
-fn Takeoff.has_published_rows(self) -> Bool {
-  claim if result { working_in(@lines) == published_in(self) }
-
-  has_each = @lines.all(line => [line.baseline, line.working].all(row => {
-    row is none or @lines.count(it => it.working == row) == @lines.count(it => it.baseline == row)
-  }))
-
-  has_each and @working_total() == @published_total()
-}
-
 pub fn Takeoff.with_new_row(self, id: Int, row: Row) -> Takeoff {
-  claim published_in(result) == published_in(self)
+  claim baseline_in(result.lines) == baseline_in(@lines)
   claim working_in(result.lines) == working_in(@lines) + row.quantity()
 
   Takeoff { ..self, lines: @lines + [Line { id, working: row }] }
@@ -167,7 +71,7 @@ pub fn Takeoff.with_new_row(self, id: Int, row: Row) -> Takeoff {
 // Sets or removes the working row of one of its lines.
 pub fn Takeoff.with_working_row(self, line: Line, working: Row?) -> Takeoff {
   require @lines.has(line)
-  claim published_in(result) == published_in(self)
+  claim baseline_in(result.lines) == baseline_in(@lines)
   claim working_in(result.lines)
     == working_in(@lines) - quantity_of(line.working) + quantity_of(working)
   claim every other in result.lines {
@@ -180,9 +84,9 @@ pub fn Takeoff.with_working_row(self, line: Line, working: Row?) -> Takeoff {
   Takeoff { ..self, lines }
 }
 
-// Returns this take-off as it is once its working rows are behind the bill.
+// Returns this take-off with each working row as its own baseline, which leaves nothing to undo.
 pub fn Takeoff.settled(self) -> Takeoff {
-  claim not result.is_draft and baseline_in(result.lines) == working_in(@lines)
+  claim baseline_in(result.lines) == working_in(@lines)
   claim working_in(result.lines) == working_in(@lines)
   claim every line in result.lines { line.baseline == line.working }
 
@@ -194,11 +98,110 @@ pub fn Takeoff.settled(self) -> Takeoff {
   Takeoff { lines }
 }
 
-// Returns this take-off as a draft's. An earlier release didn't save which rows were typed, so in
-// one of its take-offs they all count as that.
-pub fn Takeoff.for_draft(take self) -> Takeoff {
-  claim result.is_draft and working_in(result.lines) == working_in(old @lines)
-  claim if old @is_draft { identical(result, old self) }
+// ## Saving her form
 
-  if @is_draft { self } else { Takeoff { ..@settled(), is_draft: true } }
+// One of her lines, and the form's entry that goes on with it. An entry that she has added has no
+// line, and a line that she has removed has no entry.
+data Link { line: Line?, entry: Entry? }
+
+// This doesn't trust `successors`. An entry is taken out of `unplaced` as it's used, so it can't be
+// used twice or left out.
+fn link_up(lines: [Line], entries: [Entry], successors: [Int?]) -> List<Link> {
+  claim result.sum(link => quantity_of(link.line?.baseline)) == baseline_in(lines)
+  claim entered_in(result) == entries.sum(entry => entry.row.quantity())
+  claim every link in result {
+    if link.line is some(line) { lines.has(line) }
+  }
+
+  var unplaced: List<Entry?> = entries.map(entry => some(copy entry)), links = List<Link>()
+  for index, line in lines {
+    invariant links.sum(link => quantity_of(link.line?.baseline)) == baseline_in(lines[..index])
+    invariant entered_in(links) + unplaced.sum(entry => quantity_of(entry?.row))
+      == entries.sum(entry => entry.row.quantity())
+
+    entry = if successors[index] is some(at) { unplaced[at].take() } else { none }
+    links.push(Link { line, entry })
+  }
+
+  links + unplaced.filter(entry => entry is not none).map(entry => Link { line: none, entry })
+}
+
+spec fn entered_in(links: [Link]) -> Quantity { links.sum(link => quantity_of(link.entry?.row)) }
+
+// Returns the take-off of an item in the bill, with `entries` as its working rows.
+pub fn Takeoff.edited(self, entries: [Entry]) -> Takeoff {
+  claim baseline_in(result.lines) == baseline_in(@lines)
+  claim working_in(result.lines) == entries.sum(entry => entry.row.quantity())
+
+  links = link_up(@lines, entries, reentry.successors(@lines, entries))
+  edited = Takeoff {
+    lines: links.filter_map(link => link.keeping_baseline()),
+    form_order: entries.map(entry => entry.id),
+  }
+
+  // She may have typed the same rows over each other.
+  if edited.has_just_baselines() { edited.settled() } else { edited }
+}
+
+// Returns none if nothing is left of the line.
+fn Link.keeping_baseline(self) -> Line? {
+  Entry { id, row } = @entry else return (try @line).with_working(none)
+  Line { id, baseline: @line?.baseline, working: row }
+}
+
+// Whether her working rows are just her baselines, in any order.
+fn Takeoff.has_just_baselines(self) -> Bool {
+  claim if result { working_in(@lines) == baseline_in(@lines) }
+
+  has_each = @lines.all(line => [line.baseline, line.working].all(row => {
+    row is none or @lines.count(it => it.working == row) == @lines.count(it => it.baseline == row)
+  }))
+
+  has_each and @working_total() == @baseline_total()
+}
+
+// Returns the take-off of a draft, with `entries` as its working rows. Each becomes its own
+// baseline, unless it's still a row that she adopted.
+pub fn Takeoff.retyped(self, entries: [Entry]) -> Takeoff {
+  claim working_in(result.lines) == entries.sum(entry => entry.row.quantity())
+
+  // A line only shows as Adopted, or has anything to undo, if it differs from its baseline. So
+  // nothing that she types does.
+  claim only_keeps_changes(@lines, result.lines)
+
+  links = link_up(@lines, entries, reentry.successors_on_draft(@lines, entries))
+  Takeoff {
+    lines: links.filter_map(link => {
+      if link.is_still_adopted() { link.keeping_baseline() } else { link.as_typed() }
+    }),
+    form_order: entries.map(entry => entry.id),
+  }
+}
+
+// Whether the line has an adopted change that this save leaves at the same quantity. A row that she
+// was missing has to keep its place too.
+fn Link.is_still_adopted(self) -> Bool {
+  (some(line), working) = (@line, @entry?.row) else return false
+  if line.baseline == line.working or working?.quantity() != line.working?.quantity() {
+    return false
+  }
+
+  is_renamed = working is some(row) and PlaceName(row.location) != PlaceName(line.latest().location)
+  line.baseline is not none or not is_renamed
+}
+
+fn Link.as_typed(self) -> Line? {
+  Entry { id, row } = try @entry
+  Line { id, baseline: row, working: row }
+}
+
+// Whether each line that differs from its baseline already did, and at the same quantity.
+pub spec fn only_keeps_changes(before: [Line], after: [Line]) -> Bool {
+  every line in after {
+    line.baseline == line.working or any was in before {
+      was.baseline != was.working
+        and was.baseline == line.baseline
+        and quantity_of(was.working) == quantity_of(line.working)
+    }
+  }
 }

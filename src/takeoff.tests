@@ -5,22 +5,12 @@ test "editing changes the working rows, and remembers the published ones until i
   entries = [Entry { id: 7, row: opening("W1", 2, 1) }, Entry { id: 1, row: wall("South", 9, 3) }]
   after = before.edited(entries)
   expect after.entries() == entries
-  expect after.published_total() == 54 and after.working_total() == 25
-  expect after.settled().published_total() == 25 and after.settled().lines.size == 2
+  expect after.baseline_total() == 54 and after.working_total() == 25
+  expect after.settled().baseline_total() == 25 and after.settled().lines.size == 2
 }
 
 test "a row that's added and removed again leaves no trace" {
   before = takeoff_of([wall("North", 10, 3)])
   added = before.edited(entries_of([wall("North", 10, 3), opening("W1", 2, 1)]))
   expect added.edited(before.entries()) == before
-}
-
-test "all the rows of a draft that an earlier release saved count as typed" {
-  north = wall("North", 10, 3)
-  draft = Takeoff { lines: [Line { id: 0, working: north }] }.for_draft()
-  expect draft.lines == [Line { id: 0, baseline: north, working: north }]
-  expect draft.published_total() == 0
-
-  adopted = draft.with_new_row(1, wall("Link", 7, 3))
-  expect adopted.for_draft() == adopted
 }

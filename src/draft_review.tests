@@ -156,8 +156,7 @@ test "a draft's unit can change once adopting has removed its last row" {
     eve.send(adopting(eve, "ash", 0))
     eve.send(Server.filing.unfile(review_of(eve, "ash").summary.id))
     _ = eve.send(rewording(ItemDetails { ..trays, unit: :nr }))
-    pending = eve.send(Server.publishing.pending()).corrections[0]
-    expect pending.typed.is_empty() and pending.changes.is_empty()
+    expect eve.send(Server.publishing.pending()).corrections[0].source == :draft([], [])
   })
 }
 

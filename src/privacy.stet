@@ -8,7 +8,8 @@ import ./addenda
 import ./bill
 import ./download
 import ./measuring { her_total }
-import ./publishing { Pending }
+import ./pending { Pending }
+import ./publishing_specs
 import ./queries
 import ./roles { Role }
 import ./state { State }
@@ -102,7 +103,7 @@ pub fn unissued_bill_tells_nothing(
 
 // Whether it's unknown, or a draft that's kept back.
 spec fn stays_out(db: State, staff: Staff, reference: Text) -> Bool {
-  publishing.is_kept_back(db, staff, reference)
+  publishing_specs.is_kept_back(db, staff, reference)
     or (db.items.row(reference) is none and db.drafts.row(reference) is none)
 }
 
@@ -126,8 +127,8 @@ pub fn publishing_tells_nothing(
   claim if succeeds and has_same_work { result }
 
   other = with_secrets_of(db, other)
-  publishing.publish_as_claimed(staff, edit db, edit tx, seen)
-  publishing.publish_as_claimed(staff, edit other, edit tx, other_seen)
+  publishing_specs.publish_as_claimed(staff, edit db, edit tx, seen)
+  publishing_specs.publish_as_claimed(staff, edit other, edit tx, other_seen)
   proof_only(
     db.tender == other.tender
       and (every number: Int { db.addenda.row(number) == other.addenda.row(number) })

@@ -11,9 +11,10 @@ import ./drafting { NewItem }
 import ./filing
 import ./importing
 import ./main { play }
+import ./pending { Pending }
 import ./people { invited }
 import ./preparing
-import ./publishing { Pending }
+import ./publishing
 import ./reset
 import ./review { QueryId }
 import ./sample

@@ -3,6 +3,7 @@ import server/scenarios { TestClient, anonymous, move_clock, wait }
 import ./main { play, racing }
 import ./people { invited }
 import ./queries
+import ./state { Answer }
 import ./testing/actions { adopting, adopting_at, decide_on, publication, raising, remeasure }
 import ./testing/readings { quantities, review_of, statuses }
 import ./testing/rows { two_walls, wall }

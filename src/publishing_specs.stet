@@ -1,5 +1,17 @@
 // What publishing is proved to do. None of this runs.
-part of publishing
+import calls { Seen }
+import server/backend { Staff, Tx }
+import server/private_rows { Private }
+import ../share/measure { Quantity }
+import ./accepting
+import ./access
+import ./addendum_mail
+import ./bill
+import ./measuring { her_total }
+import ./pending { Pending, PendingCorrection, PendingReply }
+import ./publishing
+import ./state { Addendum, Correction, Decision, Item, Query, QueryKey, State }
+import ./takeoff { baseline_in, working_in }
 
 pub fn publish_as_claimed(staff: Staff, edit db: State, edit tx: Tx, seen: Seen<Pending>) {
   claim if succeeds { has_published(old db, db, staff, tx.now) }
@@ -13,7 +25,7 @@ pub fn publish_as_claimed(staff: Staff, edit db: State, edit tx: Tx, seen: Seen<
   claim identical(db.filings, old db.filings)
   claim if succeeds {
     every key: QueryKey {
-      if is_held(old db, staff, key) {
+      if waits_for_draft(old db, staff, key) {
         identical(db.decisions.row(key), (old db).decisions.row(key))
       }
     }
@@ -45,7 +57,7 @@ pub fn publish_as_claimed(staff: Staff, edit db: State, edit tx: Tx, seen: Seen<
     job_title == (old db).tender?.details.title and number == old db.addenda.size() + 1
   }
 
-  publish(staff, edit db, edit tx, seen)
+  publishing.publish(staff, edit db, edit tx, seen)
 }
 
 pub spec fn is_kept_back(db: State, staff: Staff, reference: Str) -> Bool {
@@ -60,7 +72,7 @@ spec fn stays_if_kept_back(before: State, after: State, staff: Staff, reference:
     and identical(after.takeoffs.row(reference), before.takeoffs.row(reference))
 }
 
-spec fn is_due(db: State, staff: Staff, reference: Str) -> Bool {
+pub spec fn is_due(db: State, staff: Staff, reference: Str) -> Bool {
   if is_kept_back(db, staff, reference) { return false }
   db.drafts.row(reference) is not none
     or (db.items.row(reference) is some(item) and item.quantity != her_total(db, staff, reference))
@@ -135,7 +147,7 @@ spec fn is_left_alone(before: State, after: State, reference: Text) -> Bool {
     and identical(after.corrections.row(key), before.corrections.row(key))
 }
 
-spec fn is_settled(before: State, after: State, staff: Staff, reference: Str) -> Bool {
+pub spec fn is_settled(before: State, after: State, staff: Staff, reference: Str) -> Bool {
   if is_kept_back(before, staff, reference) {
     return identical(after.takeoffs.row(reference), before.takeoffs.row(reference))
   }
@@ -149,15 +161,15 @@ spec fn is_settled(before: State, after: State, staff: Staff, reference: Str) ->
 }
 
 // Whether she has accepted a report whose draft is kept back.
-spec fn is_held(db: State, staff: Staff, key: QueryKey) -> Bool {
+pub spec fn waits_for_draft(db: State, staff: Staff, key: QueryKey) -> Bool {
   (some(decision), some(filing)) = (db.decisions.row(key), db.filings.row(key)) else return false
   access.open_as_estimator(staff, decision).verdict is :accepted
     and is_kept_back(db, staff, filing.reference)
 }
 
-// The decision that she has made about a query, if that's still waiting and isn't held.
-spec fn reply_due(db: State, staff: Staff, key: QueryKey) -> Decision? {
-  if is_held(db, staff, key) { return none }
+// The decision that she has made about a query, if that's unanswered and needn't wait for a draft.
+pub spec fn reply_due(db: State, staff: Staff, key: QueryKey) -> Decision? {
+  if waits_for_draft(db, staff, key) { return none }
   if access.open_as_estimator(staff, try db.queries.row(key)).status is not :waiting { return none }
   access.open_as_estimator(staff, try db.decisions.row(key))
 }
@@ -195,7 +207,7 @@ pub spec fn has_replied(before: State, after: State, staff: Staff) -> Bool {
   }
 }
 
-spec fn has_sent(before: State, after: State, staff: Staff, replies: [PendingReply]) -> Bool {
+pub spec fn has_sent(before: State, after: State, staff: Staff, replies: [PendingReply]) -> Bool {
   (every it in replies {
     reply_sent(after, staff, (it.bidder_id, it.number)) == it.decision
   })
@@ -205,7 +217,7 @@ spec fn has_sent(before: State, after: State, staff: Staff, replies: [PendingRep
     }
 }
 
-spec fn only_answers(staff: Staff, before: State, after: State) -> Bool {
+pub spec fn only_answers(staff: Staff, before: State, after: State) -> Bool {
   after.queries.has_same_origin(before.queries) and every key: QueryKey {
     identical(after.queries.row(key), before.queries.row(key))
       or gains_answer(staff, before.queries.row(key), after.queries.row(key))
@@ -218,4 +230,91 @@ spec fn gains_answer(staff: Staff, old_row: Private<Query>?, new_row: Private<Qu
   now.owner == was.owner
     and answered.status is :answered(_)
     and Query { ..answered, status: :waiting } == access.open_as_estimator(staff, was)
+}
+
+// ## Steps of the proofs
+
+// The list that she manages has just the items and the drafts, each item at its quantity.
+pub proof fn all_are_listed(db: State, staff: Staff) {
+  spec managed = access.items_to_manage(db, staff)
+  spec items = bill.in_order(managed)
+  claim every it in items {
+    db.drafts.row(it.reference) is not none or db.items.row(it.reference)?.quantity == it.quantity
+  }
+
+  claim every reference: Text {
+    if db.items.row(reference) is not none or db.drafts.row(reference) is not none {
+      any it in items { it.reference == reference }
+    }
+  }
+
+  prove every (reference, item) in managed {
+    db.drafts.row(reference) is not none or db.items.row(reference) == item
+  }
+
+  prove every reference: Text {
+    if db.items.row(reference) is some(item) { managed.has((reference, item)) }
+  }
+
+  prove every reference: Text {
+    if db.drafts.row(reference) is not none {
+      any it in managed { it.0 == reference }
+    }
+  }
+
+  prove every (reference, item) in managed { items.has(bill.describe(reference, item)) }
+}
+
+// Each of the rest says what a loop has achieved, once it has been through `done`.
+
+pub spec fn are_decided_among(
+  db: State,
+  staff: Staff,
+  replies: [PendingReply],
+  done: [QueryKey],
+) -> Bool {
+  (every it in replies {
+    reply_due(db, staff, (it.bidder_id, it.number)) == it.decision
+  })
+    and every key in done {
+      reply_due(db, staff, key) is none or any it in replies { (it.bidder_id, it.number) == key }
+    }
+}
+
+pub spec fn has_corrected(
+  before: State,
+  after: State,
+  staff: Staff,
+  done: [PendingCorrection],
+) -> Bool {
+  (every it in done {
+    is_corrected(before, after, staff, it.item.reference, it.corrected)
+  })
+    and (every other: Text {
+      is_left_alone(before, after, other) or any it in done { it.item.reference == other }
+    })
+    and every key: (Text, Int) {
+      key.1 == before.addenda.size() + 1
+        or after.corrections.row(key) == before.corrections.row(key)
+    }
+}
+
+pub spec fn has_settled(before: State, after: State, staff: Staff, done: [Text]) -> Bool {
+  after.takeoffs.has_same_origin(before.takeoffs)
+    and (every other: Text {
+      identical(after.takeoffs.row(other), before.takeoffs.row(other))
+        or is_settled(before, after, staff, other)
+    })
+    and every reference in done { is_settled(before, after, staff, reference) }
+}
+
+pub spec fn has_cleared(before: State, after: State, staff: Staff, done: [QueryKey]) -> Bool {
+  after.decisions.has_same_origin(before.decisions)
+    and (every other: QueryKey {
+      identical(after.decisions.row(other), before.decisions.row(other))
+        or (after.decisions.row(other) is none and not waits_for_draft(before, staff, other))
+    })
+    and every key in done {
+      waits_for_draft(before, staff, key) or after.decisions.row(key) is none
+    }
 }

@@ -9,7 +9,8 @@ import ./account { joined }
 import ./comparison { Pair }
 import ./deciding
 import ./main { play }
-import ./publishing { Pending }
+import ./pending { Pending }
+import ./publishing
 import ./queries
 import ./review { QueryId }
 import ./state { Verdict }

@@ -13,6 +13,7 @@ import ./importing
 import ./measuring
 import ./preparing
 import ./publishing
+import ./releasing
 import ./review { QueryId }
 import ./state { Query, QueryKey, State, Tender }
 
@@ -22,7 +23,7 @@ const day = 24h
 
 export mutation load(staff: Staff, edit db: State, edit tx: Tx) {
   prepare(edit db, edit tx, staff)
-  publishing.release(edit db, staff, publishing.pending(staff, db), tx.now - day * 5)
+  releasing.release(edit db, staff, publishing.pending(staff, db), tx.now - day * 5)
 }
 
 // Issues the bill, adds the queries and accepts the first.

@@ -61,6 +61,11 @@ pub fn Takeoff.entries(self) -> List<Entry> {
 
 pub fn Takeoff.working_rows(self) -> List<Row> { @entries().map(entry => entry.row) }
 
+// The lines that have something to undo.
+pub fn Takeoff.changed_lines(self) -> List<Line> {
+  @lines.filter(line => line.baseline != line.working)
+}
+
 pub fn Takeoff.with_new_row(self, id: Int, row: Row) -> Takeoff {
   claim baseline_in(result.lines) == baseline_in(@lines)
   claim working_in(result.lines) == working_in(@lines) + row.quantity()

@@ -8,7 +8,8 @@ import ../../src/addenda { CorrectedItem }
 import ../../src/bill { BillItem }
 import ../../src/deciding
 import ../../src/drafting { NewItem }
-import ../../src/publishing { Pending, PendingCorrection, PendingReply }
+import ../../src/pending { Pending, PendingCorrection, PendingReply, Source }
+import ../../src/publishing
 import ../../src/review { QueriedItem, QueryId }
 import ../../src/takeoff { Line }
 import ./addenda_screen { CorrectionsTable }
@@ -47,8 +48,8 @@ view PublishScreen() at "/publish" in Shell {
         </span>
       </p>
     }
-    for draft in @pending.corrections key draft.item.reference {
-      if not draft.is_new or draft.corrected != 0 { continue }
+    for draft in @included key draft.item.reference {
+      if draft.total != 0 { continue }
       <p class="alert danger">
         <span>
           <a href="/drafts/{draft.item.reference}">{draft.item.reference}</a>
@@ -105,7 +106,7 @@ view PublishScreen() at "/publish" in Shell {
 }
 
 fn as_published(correction: PendingCorrection) -> CorrectedItem {
-  PendingCorrection { item, corrected, is_new, .. } = correction
+  PendingCorrection { item, corrected, source } = correction
   BillItem { reference, section, description, unit, quantity, .. } = item
   CorrectedItem {
     reference,
@@ -114,12 +115,12 @@ fn as_published(correction: PendingCorrection) -> CorrectedItem {
     unit,
     before: quantity,
     after: corrected,
-    is_new,
+    is_new: source is :draft(_, _),
   }
 }
 
 fn contents_of(pending: Pending) -> Text {
-  added = pending.corrections.count(it => it.is_new)
+  added = pending.corrections.count(it => it.source is :draft(_, _))
   corrections = (pending.corrections.size - added).with_noun("correction", "corrections")
   rest: Text = "{corrections} and {pending.replies.size.with_noun("reply", "replies")}"
   if added == 0 { rest } else { "{added.with_noun("new item", "new items")}, {rest}" }
@@ -177,18 +178,25 @@ view ChangedRows(corrections: List<PendingCorrection>) {
     <h2>"The rows behind it, which stay private"</h2>
     <ul class="list changed-rows" tabindex="-1">
       for correction in corrections key correction.item.reference {
-        for index, row in correction.typed key index {
-          <li>
-            <RowChange item={correction.item} before={none} after={row}/>
-            <span class="badge">"Typed"</span>
-          </li>
-        }
-        for line in correction.changes key line.id {
-          <ChangedRow item={correction.item} line={line}/>
-        }
+        <RowsBehind item={correction.item} source={correction.source}/>
       }
     </ul>
   </section>
+}
+
+view RowsBehind(item: BillItem, source: Source) {
+  match source {
+    :bill_item(changes) => for line in changes key line.id { <ChangedRow item={item} line={line}/> }
+    :draft(typed, adopted) => {
+      for index, row in typed key index {
+        <li>
+          <RowChange item={item} before={none} after={row}/>
+          <span class="badge">"Typed"</span>
+        </li>
+      }
+      for line in adopted key line.id { <ChangedRow item={item} line={line}/> }
+    }
+  }
 }
 
 view ChangedRow(item: BillItem, line: Line) {

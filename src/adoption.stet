@@ -35,7 +35,7 @@ pub fn undoing_takes_off_the_effect(staff: Staff, edit db: State, id: QueryId, r
   if finding.standing is not :adopted { return true }
 
   line = finding.pair.line else return false
-  item = shown.item else return false
+  item = shown.item() else return false
   deciding.undo(staff, edit db, item.reference, Seen.of(line))
   review.one(staff, db, id).working_total == shown.working_total - finding.effect
 }
@@ -55,7 +55,7 @@ pub fn undoing_restores_the_total(
   Finding { pair, has_changed, .. } = shown.findings.get(rank) else return true
   if not db.is_issued() or has_changed { return true }
 
-  item = shown.item else {
+  item = shown.item() else {
     deciding.adopt(staff, edit db, edit tx, id, Seen.of(pair))
     return false  // Nothing can be adopted from a report that isn't filed.
   }
@@ -82,7 +82,7 @@ pub fn accepting_follows_the_screen(staff: Staff, edit db: State, id: QueryId, n
   has_grounds = shown.findings.any(finding => finding.standing is :adopted)
     or (challenged < total and challenged < shown.working_total)
     or (challenged > total and challenged > shown.working_total)
-  is_deserved = has_grounds and shown.item is not none
+  is_deserved = has_grounds and shown.item() is not none
   deciding.decide(staff, edit db, id, :accepted, note) catch _ { return not is_deserved }
   is_deserved
 }

@@ -10,14 +10,27 @@ import ./bill { BillItem }
 import ./filing
 import ./state { DraftItem, Item, State, office }
 
-// A draft, or an item that an addendum has added. `total` is what her rows come to now.
-pub data NewItem { item: BillItem, total: Quantity, is_kept_back: Bool }
+// An item is in the bill, or else is a draft, which she has included or kept back.
+pub table Stage | is_draft: Bool {
+  in_bill       | false
+  included      | true
+  kept_back     | true
+}
+
+pub fn stage_of(db: State, staff: Staff, reference: Str) -> Stage {
+  if not access.is_draft(db, staff, reference) { return :in_bill }
+  if access.is_kept_back(db, staff, reference) { :kept_back } else { :included }
+}
+
+// A new item is one that the bill was issued without: a draft, or one that an addendum has added.
+// `total` is what her rows come to now.
+pub data NewItem { item: BillItem, total: Quantity, stage: Stage }
 
 fn with_total(db: State, staff: Staff, item: BillItem) -> NewItem {
   NewItem {
     item,
     total: access.measurements(db, staff, item.reference).working_total(),
-    is_kept_back: access.is_kept_back(db, staff, item.reference),
+    stage: stage_of(db, staff, item.reference),
   }
 }
 

@@ -112,7 +112,7 @@ test "discarding a draft unfiles its reports, reopens an acceptance and leaves a
     expect eve.send(Server.publishing.pending()).number == 1
     draft_trays(eve)
     expect eve.send(Server.measuring.entries("F30.1")).is_empty()
-    expect review_of(eve, "ash").item is none
+    expect review_of(eve, "ash").item() is none
   })
 }
 

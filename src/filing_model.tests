@@ -155,7 +155,7 @@ fn as_saved(eve: TestClient, id: QueryId) -> Asked {
     "waiting"
   }
 
-  Asked { filed: shown.item?.reference, decision: shown.summary.unsent?.verdict, status }
+  Asked { filed: shown.item()?.reference, decision: shown.summary.unsent?.verdict, status }
 }
 
 fn items_as_saved(eve: TestClient) -> Map<Text, NewItem> {
@@ -165,7 +165,7 @@ fn items_as_saved(eve: TestClient) -> Map<Text, NewItem> {
       it.item.reference,
       NewItem {
         is_measured: it.total > 0,
-        is_kept_back: it.is_kept_back,
+        is_kept_back: it.stage is :kept_back,
         added_by: it.item.added_by,
       },
     ),
@@ -213,7 +213,7 @@ test "a report that's filed as its draft is discarded ends up unfiled" {
     both = [Server.filing.file(review_of(eve, "ash").summary.id, "F30.1"), discarding(eve, "F30.1")]
     replies = racing(2, index => eve.post_call(both[index]))
     expect replies[0].status() is 200 | 404 and replies[1].status() == 200
-    expect review_of(eve, "ash").item is none
+    expect review_of(eve, "ash").item() is none
   })
 }
 

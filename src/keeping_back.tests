@@ -32,8 +32,8 @@ fn half_measured() -> (TestClient, TestClient) {
 }
 
 fn draft_lines(eve: TestClient) -> List<Text> {
-  eve.send(Server.drafting.new_items()).filter(it => it.item.added_by is none).map(it => {
-    "{it.item.reference} {it.total} {if it.is_kept_back { "kept back" } else { "included" }}"
+  eve.send(Server.drafting.new_items()).filter(it => it.stage.is_draft).map(it => {
+    "{it.item.reference} {it.total} {if it.stage is :kept_back { "kept back" } else { "included" }}"
   })
 }
 
@@ -122,7 +122,7 @@ test "publishing without a draft leaves its report filed, and its adopted row ca
     as_it_was = review_of(eve, "ash")
     eve.send(publication(eve))
     shown = review_of(eve, "ash")
-    expect shown == as_it_was and shown.item?.reference == "F30.1" and shown.working_total == 17
+    expect shown == as_it_was and shown.item()?.reference == "F30.1" and shown.working_total == 17
     expect shown.summary.status is :waiting and shown.summary.unsent is none
     expect shown.findings.filter(it => it.standing is :adopted).map(it => it.effect) == [7]
     eve.send(undoing_at(eve, "ash", "Link"))
@@ -143,7 +143,7 @@ test "an acceptance waits with its draft, but a decline goes out" with test_tabs
     eve.send(publication(eve))
     expect ash.send(Server.queries.mine()) == ashs_list
     expect replies_to(birch) == ["Declined", "Too low"]
-    expect review_of(eve, "birch").item?.reference == "F30.1"
+    expect review_of(eve, "birch").item()?.reference == "F30.1"
     expect eve.send(publication(eve)) fails e and e.message == "There's nothing to publish."
 
     kill()

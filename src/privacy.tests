@@ -39,7 +39,7 @@ fn probe(outsiders: [TestClient], asked: QueryId = QueryId { bidder_id: "nobody"
   details = TenderDetails { title: "School", client: "Council", queries_close: Moment.epoch() }
   guessed =
     ["F1", "F2", "F30.1"].map(reference => bill.describe(reference, Item { details: brickwork }))
-  unmeasured = NewItem { item: guessed[2], total: 0, is_kept_back: false }
+  unmeasured = NewItem { item: guessed[2], total: 0, stage: :included }
   adopted = Line { id: 2, baseline: her_rows()[2], working: none }
   declined = Decision { verdict: :declined, note: "See A-101." }
   nothing = Pending { number: 1, corrections: [], replies: [] }

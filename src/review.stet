@@ -5,6 +5,7 @@ import ./access
 import ./account
 import ./bill { BillItem }
 import ./comparison { Pair, Proposal, Standing }
+import ./drafting { Stage }
 import ./state { Decision, Query, QueryKey, State, Status, database }
 import ./takeoff { working_in }
 
@@ -115,17 +116,24 @@ pub spec fn Finding.warns_of_change(self) -> Bool {
   @has_changed == (@pair.line?.baseline != @pair.line?.working)
 }
 
-// A report has the bidder's `description`. Until it's filed it has no `item`, and each of its rows
-// is a finding.
+// A report has the bidder's `description` of what's missing.
+pub type Kind = on_item | report(description: Text)
+
+// What a query is reviewed against. Only a report can be unfiled, and each of its rows is then a
+// finding.
+pub type Against = unfiled | item(item: BillItem, stage: Stage)
+
 pub data Review {
   summary: Summary,
-  item: BillItem?,
-  is_draft: Bool,
-  is_kept_back: Bool,
-  description: Text?,
+  kind: Kind,
+  against: Against,
   note: Text,
   working_total: Quantity,
   findings: List<Finding>,
+}
+
+pub fn Review.item(self) -> BillItem? {
+  if @against is :item(item, _) { item } else { none }
 }
 
 export query one(staff: Staff, db: State, id: QueryId) -> Review {
@@ -136,8 +144,8 @@ export query one(staff: Staff, db: State, id: QueryId) -> Review {
     comparison.has_just(result.findings.map(finding => finding.pair), hers.lines, saved.rows)
       and result.summary.total == measure.total(saved.rows)
       and result.working_total == working_in(hers.lines)
-      and result.item?.reference == db.reference_of(id.to_key(), saved)
-      and if result.item is some(item) {
+      and result.item()?.reference == db.reference_of(id.to_key(), saved)
+      and if result.item() is some(item) {
         item.quantity == (db.items.row(item.reference)?.quantity else 0)
       }
   }
@@ -168,10 +176,11 @@ export query one(staff: Staff, db: State, id: QueryId) -> Review {
   rivals: List<Rival> = if item is some(it) { rivals_of(db, staff, id, it.reference) } else { [] }
   Review {
     summary: summarize(db, staff, id.to_key(), sent, item),
-    item,
-    is_draft: item is some(it) and access.is_draft(db, staff, it.reference),
-    is_kept_back: item is some(it) and access.is_kept_back(db, staff, it.reference),
-    description: sent.missing()?.description,
+    kind: if sent.subject is :missing(missing) { :report(missing.description) } else { :on_item },
+    against: match item {
+      some(it) => :item(it, drafting.stage_of(db, staff, it.reference))
+      none => :unfiled
+    },
     note: sent.note,
     working_total: measured.working_total(),
     findings: pairs.map(pair => Finding(pair, pairs, rivals)),

@@ -149,7 +149,7 @@ fn change_rows(eve: TestClient, edit rng: random.Rng) {
       start([])
     }
     1 => save_form(eve, "F1", form => form.filter(_ => rng.chance(0.5)))
-    2 if shown.working_total != shown.item?.quantity => eve.send(publication(eve))
+    2 if shown.working_total != shown.item()?.quantity => eve.send(publication(eve))
     else => if finding.standing is :adopted and finding.pair.line is some(line) {
       eve.send(Server.deciding.undo("F1", Seen.of(line)))
     } else {

@@ -25,7 +25,7 @@ pub view DecisionBar(shown: Review, on.decide: Verdict, on.reopen, on.file, on.u
       (:waiting, none) => {
         <button class="ghost wide-only key-hints" aria-label="All shortcuts" on.click={on.help()}>
           <KeyCaps keys="j"/><KeyCaps keys="k"/><span>"move"</span>
-          if shown.item is not none {
+          if shown.against is not :unfiled {
             <KeyCaps keys="a"/><span>"adopt"</span>
             <KeyCaps keys="u"/><span>"undo"</span>
           }
@@ -36,7 +36,7 @@ pub view DecisionBar(shown: Review, on.decide: Verdict, on.reopen, on.file, on.u
         <button aria-label="Decline" on.click={on.decide(:declined)}>
           "Decline" <KeyCaps keys="d"/>
         </button>
-        if shown.item is not none {
+        if shown.against is not :unfiled {
           <button class="primary" aria-label="Accept" on.click={on.decide(:accepted)}>
             "Accept" <KeyCaps keys="y"/>
           </button>
@@ -47,7 +47,7 @@ pub view DecisionBar(shown: Review, on.decide: Verdict, on.reopen, on.file, on.u
 }
 
 fn when_sent(shown: Review, verdict: Verdict) -> Text {
-  if shown.is_kept_back and verdict is :accepted {
+  if shown.against is :item(_, :kept_back) and verdict is :accepted {
     "The reply waits until you include the draft and publish."
   } else {
     "The reply goes out when you publish."
@@ -55,11 +55,11 @@ fn when_sent(shown: Review, verdict: Verdict) -> Text {
 }
 
 view FilingButtons(shown: Review, on.file, on.unfile) {
-  if shown.item is none {
+  if shown.against is :unfiled {
     <button class="primary" aria-label="File" on.click={on.file()}>
       "File" <KeyCaps keys="f"/>
     </button>
-  } else if shown.description is not none {
+  } else if shown.kind is :report(_) {
     <button class="ghost" aria-label="Move" on.click={on.file()}>"Move" <KeyCaps keys="f"/></button>
     <button class="ghost" aria-label="Unfile" on.click={on.unfile()}>
       "Unfile" <KeyCaps keys="x"/>
@@ -99,20 +99,15 @@ pub view DecisionDialog(shown: Review, verdict: Verdict, on.close, on.saved) {
 }
 
 fn consequence(shown: Review, verdict: Verdict) -> Text {
-  item = shown.item else return "This report isn't filed under an item."
+  :item(item, stage) = shown.against else return "This report isn't filed under an item."
   total = with_unit(shown.working_total, item.unit)
-  if shown.is_kept_back {
-    return "Your draft of {item.reference} comes to {total}, and is kept back. {when_sent(shown, verdict)}"
-  }
-
-  if shown.is_draft {
-    return "Your draft of {item.reference} comes to {total}, and goes out when you publish."
-  }
-
-  if shown.working_total == item.quantity { return "The bill stays at {total}." }
-
-  match verdict {
-    :accepted => "The next addendum will correct the quantity to {total}."
-    :declined => "Your changes to this item stand, so it will still be corrected to {total}."
+  match (stage, verdict) {
+    (:kept_back, _) => "Your draft of {item.reference} comes to {total}, and is kept back. {when_sent(shown, verdict)}"
+    (:included, _) =>
+      "Your draft of {item.reference} comes to {total}, and goes out when you publish."
+    (:in_bill, _) if shown.working_total == item.quantity => "The bill stays at {total}."
+    (:in_bill, :accepted) => "The next addendum will correct the quantity to {total}."
+    (:in_bill, :declined) =>
+      "Your changes to this item stand, so it will still be corrected to {total}."
   }
 }

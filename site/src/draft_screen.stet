@@ -34,7 +34,7 @@ view DraftScreen(reference: Text) at "/drafts/{reference}" in Shell {
       <hgroup>
         <h1>
           "{reference} · {@draft.item.section} " <DraftBadge/>
-          if @draft.is_kept_back { " " <KeptBackBadge/> }
+          if @draft.stage is :kept_back { " " <KeptBackBadge/> }
         </h1>
         <p>{@draft.item.description}</p>
       </hgroup>
@@ -42,7 +42,7 @@ view DraftScreen(reference: Text) at "/drafts/{reference}" in Shell {
       <button on.click={@is_editing = true}>"Edit draft"</button>
     </header>
     <Measurements item={@draft.item}>
-      if @draft.is_kept_back {
+      if @draft.stage is :kept_back {
         "This item stays out of every addendum until you include it on the "
         <a href="/publish">"publish screen"</a> "."
       } else {
@@ -64,9 +64,9 @@ view KeptBackBadge() { <span class="badge warning">"Kept back"</span> }
 pub view DraftList() {
   live new_items = Server.drafting.new_items()
 
-  unpublished = (@new_items else return).filter(it => it.item.added_by is none)
+  drafts = (@new_items else return).filter(it => it.stage.is_draft)
 
-  if unpublished.is_empty() { return }
+  if drafts.is_empty() { return }
 
   <section class="card stack" aria-label="Drafts">
     <hgroup>
@@ -76,7 +76,7 @@ pub view DraftList() {
       </p>
     </hgroup>
     <ul class="list drafts">
-      for draft in unpublished key draft.item.reference {
+      for draft in drafts key draft.item.reference {
         <li><DraftSummary draft={draft}/></li>
       }
     </ul>
@@ -89,7 +89,7 @@ pub view DraftSummary(draft: NewItem, children: view()) {
 
   <div>
     <a href="/drafts/{@item.reference}">"{@item.reference} · {@item.section}"</a>
-    if draft.is_kept_back { " " <KeptBackBadge/> }
+    if draft.stage is :kept_back { " " <KeptBackBadge/> }
     <small class="typed">{@item.description}</small>
     children()
   </div>

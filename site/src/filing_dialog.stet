@@ -8,16 +8,20 @@ import ../../src/review { Review }
 import ./draft_screen { DraftBadge }
 import ./tender_forms { DraftItemDialog }
 
-type Choice = existing(BillItem) | another
+type Choice = existing(item: BillItem, is_draft: Bool) | another
 
 fn choices_for(shown: Review, new_items: [NewItem], typed: Str) -> List<Choice> {
-  fitting = new_items.map(it => it.item).filter(item => {
-    item.unit == shown.summary.unit
-      and item.reference != shown.item?.reference
-      and text_search.contains("{item.reference} {item.description}", typed)
+  fitting = new_items.filter(it => {
+    it.item.unit == shown.summary.unit
+      and not is_filed_under(shown, it.item)
+      and text_search.contains("{it.item.reference} {it.item.description}", typed)
   })
 
-  fitting.map(item => Choice.existing(item)) + [Choice.another]
+  fitting.map(it => Choice.existing(it.item, it.stage.is_draft)) + [Choice.another]
+}
+
+fn is_filed_under(shown: Review, item: BillItem) -> Bool {
+  shown.against is :item(current, _) and current.reference == item.reference
 }
 
 // `on.choose` gets the item's reference.
@@ -48,7 +52,7 @@ pub view FilingDialog(shown: Review, on.close, on.choose: Text) {
         options={@choices}
         on.input={@typed = value}
         on.pick={
-          if value is :existing(item) { on.choose(item.reference) } else { @is_drafting = true }
+          if value is :existing(item, _) { on.choose(item.reference) } else { @is_drafting = true }
         }
       >
         view row(choice) { <ChoiceLabel choice={choice}/> }
@@ -60,9 +64,9 @@ pub view FilingDialog(shown: Review, on.close, on.choose: Text) {
 
 view ChoiceLabel(choice: Choice) {
   match choice {
-    :existing(item) => <span class="typed">
+    :existing(item, is_draft) => <span class="typed">
       <span class="reference">{item.reference}</span> " {item.description} "
-      if item.added_by is none { <DraftBadge/> }
+      if is_draft { <DraftBadge/> }
     </span>
     :another => "Draft a new item…"
   }

@@ -23,8 +23,8 @@ view PublishScreen() at "/publish" in Shell {
   live pending = await Server.publishing.pending()
   live queue = await Server.review.queue()
   live new_items = await Server.drafting.new_items()
-  live included = @new_items.filter(it => it.item.added_by is none and not it.is_kept_back)
-  live kept_back = @new_items.filter(it => it.is_kept_back)
+  live included = @new_items.filter(it => it.stage is :included)
+  live kept_back = @new_items.filter(it => it.stage is :kept_back)
   live undecided = to_decide_in(@queue).size
   live is_empty = @pending.corrections.is_empty() and @pending.replies.is_empty()
 
@@ -153,7 +153,8 @@ fn acceptances_on(queue: [QueriedItem], reference: Str) -> Int {
 }
 
 view DraftRow(draft: NewItem, waiting_acceptances: Int = 0) {
-  live label: Text = if draft.is_kept_back { "Include" } else { "Keep back" }
+  live is_kept_back = draft.stage is :kept_back
+  live label: Text = if @is_kept_back { "Include" } else { "Keep back" }
 
   <li>
     <DraftSummary draft={draft}>
@@ -166,7 +167,7 @@ view DraftRow(draft: NewItem, waiting_acceptances: Int = 0) {
     <button
       class="small"
       aria-label="{@label} {draft.item.reference}"
-      on.click={await Server.drafting.set_kept_back(draft.item.reference, not draft.is_kept_back)}
+      on.click={await Server.drafting.set_kept_back(draft.item.reference, not @is_kept_back)}
     >
       {@label}
     </button>

@@ -19,9 +19,8 @@ pub view ItemHeading(item: BillItem, is_draft: Bool) {
 }
 
 // There's a tab for each waiting query on this item that isn't set aside.
-pub view BidderTabs(queue: List<QueriedItem>, shown: Review) {
-  live on_item =
-    queue.first_where(it => it.item?.reference == shown.item?.reference)?.queries else []
+pub view BidderTabs(queue: List<QueriedItem>, shown: Review, item: BillItem) {
+  live on_item = queue.first_where(it => it.item?.reference == item.reference)?.queries else []
   live listed = @on_item.filter(summary => is_active(summary) or summary.id == shown.summary.id)
 
   <tabs.Tabs
@@ -70,18 +69,24 @@ pub view Sender(shown: Review, email: Text?) {
     if email is some(address) { " · " <bdi>{address}</bdi> }
     if shown.summary.is_bidder_disabled { " " <DisabledBadge/> }
   </p>
-  if shown.description is some(description) {
+  if shown.kind is :report(description) {
     <p class="typed reported"><span class="muted">"Reported as missing: "</span> {description}</p>
   }
   <p class="typed">
     if not shown.note.is_blank() { "“{shown.note}” " }
     <small class="muted">
       "Sent {locale.date_time(shown.summary.sent_at)}"
-      if shown.description is none and shown.summary.challenged != shown.item?.quantity {
+      if is_overtaken(shown) {
         ", when the bill had {with_unit(shown.summary.challenged, shown.summary.unit)}"
       }
     </small>
   </p>
+}
+
+// Whether an addendum has moved the quantity that was challenged. A report challenges none.
+fn is_overtaken(shown: Review) -> Bool {
+  (:on_item, :item(item, _)) = (shown.kind, shown.against) else return false
+  item.quantity != shown.summary.challenged
 }
 
 view Total(label: Str, quantity: Quantity, unit: Unit) {

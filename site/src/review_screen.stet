@@ -8,7 +8,7 @@ import widgets/tabs
 import widgets/toasts
 import ../../src/deciding
 import ../../src/filing
-import ../../src/review { Finding, QueryId, Summary }
+import ../../src/review { Against, Finding, QueryId, Summary }
 import ../../src/state { Verdict }
 import ./decision_bar { DecisionBar, DecisionDialog }
 import ./draft_screen { address_of_item }
@@ -50,6 +50,10 @@ fn open(wanted: Summary?) {
   if wanted is some(summary) { router.push(address_of(summary.id)) }
 }
 
+fn name_of(against: Against) -> Text {
+  if against is :item(item, _) { item.reference } else { "a report" }
+}
+
 fn confirm_replacing(finding: Finding) -> Bool {
   change: Text = if finding.ours is some(row) {
     "You have {row.location} as {working(row)}, which you haven't published."
@@ -71,6 +75,7 @@ view ReviewScreen(bidder_id: Text, number: Int) at "/review/{bidder_id}/{number}
   live emails = await Server.review.emails([bidder_id])
   live active = active_in(@queue)
   live unsent = calls.deciding_on(@shown.summary.unsent)
+  live is_unfiled = @shown.against is :unfiled
   var proposed: Verdict? = none
   var is_filing = false
   var shows_help = false
@@ -97,7 +102,7 @@ view ReviewScreen(bidder_id: Text, number: Int) at "/review/{bidder_id}/{number}
   action undo(finding: Finding) {
     skip if running for finding
 
-    (some(item), some(line)) = (@shown.item, finding.pair.line) else return
+    (:item(item, _), some(line)) = (@shown.against, finding.pair.line) else return
 
     // allow(unchecked-edit): As above.
     await Server.deciding.undo(item.reference, Seen.of(line))
@@ -130,35 +135,35 @@ view ReviewScreen(bidder_id: Text, number: Int) at "/review/{bidder_id}/{number}
 
   fn perform(shortcut: Shortcut) {
     summary = @shown.summary
-    finding = if is_waiting(summary) and @shown.item is not none {
+    finding = if is_waiting(summary) and not @is_unfiled {
       @shown.findings.get(@rank)
     } else {
       none
     }
 
-    may_file = is_waiting(summary) and @shown.description is not none
+    may_file = is_waiting(summary) and @shown.kind is :report(_)
     match shortcut {
       :next_row => move_to(@rank + 1)
       :previous_row => move_to(@rank - 1)
       :adopt => if finding is some(it) and it.standing is :differs { adopt(it) }
       :undo => if finding is some(it) and it.standing is :adopted { undo(it) }
-      :accept if is_undecided(summary) and @shown.item is none =>
+      :accept if is_undecided(summary) and @is_unfiled =>
         toasts.show("File this report under a new item first.")
       :accept => if is_undecided(summary) { @proposed = :accepted }
       :decline => if is_undecided(summary) { @proposed = :declined }
       :reopen => if summary.unsent is not none { reopen() }
       :file => if may_file { @is_filing = true }
-      :unfile => if may_file and @shown.item is not none { unfile() }
+      :unfile => if may_file and not @is_unfiled { unfile() }
       :next_query => open(following(@active, summary.id).first())
       :previous_query => open(following(@active, summary.id).last())
-      :edit_rows => if @shown.item is some(item) {
-        router.push(address_of_item(item.reference, @shown.is_draft))
+      :edit_rows => if @shown.against is :item(item, stage) {
+        router.push(address_of_item(item.reference, stage.is_draft))
       }
       :help => @shows_help = true
     }
   }
 
-  <title>"Review {@shown.item?.reference else "a report"}"</title>
+  <title>"Review {name_of(@shown.against)}"</title>
   <main
     class="review"
     tabindex="-1"
@@ -169,9 +174,9 @@ view ReviewScreen(bidder_id: Text, number: Int) at "/review/{bidder_id}/{number}
   >
     <Queue queue={@queue} current={@shown.summary}/>
     <div class="workspace">
-      if @shown.item is some(item) {
-        <ItemHeading item={item} is_draft={@shown.is_draft}/>
-        <BidderTabs queue={@queue} shown={@shown}/>
+      if @shown.against is :item(item, stage) {
+        <ItemHeading item={item} is_draft={stage.is_draft}/>
+        <BidderTabs queue={@queue} shown={@shown} item={item}/>
         <tabs.Panel id="bidders" class="stack comparison">
           <Totals shown={@shown} item={item}/>
           <Sender shown={@shown} email={@emails.get(bidder_id)}/>

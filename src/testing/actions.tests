@@ -77,7 +77,7 @@ pub fn adopting(eve: TestClient, bidder: Str, rank: Int) -> calls.ExportCall<()>
 pub fn undoing(eve: TestClient, bidder: Str, rank: Int) -> calls.ExportCall<()> {
   shown = review_of(eve, bidder)
   line = shown.findings[rank].pair.line else panic("she has no such row")
-  Server.deciding.undo(shown.item?.reference else never, Seen.of(line))
+  Server.deciding.undo(shown.item()?.reference else never, Seen.of(line))
 }
 
 fn rank_of(eve: TestClient, bidder: Str, location: Str) -> Int {

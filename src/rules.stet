@@ -224,7 +224,13 @@ fn waits_for_draft(db: State, key: QueryKey) -> Bool {
 fn has_no_corrections_left(db: State) -> Bool {
   claim result == every reference: Text { is_up_to_date(db, reference) }
 
-  db.items.all().to_list().all(((reference, item)) => {
+  items = db.items.all().to_list()
+  prove every (reference, item) in items { db.items.row(reference) == item }
+  prove every reference: Text {
+    if db.items.row(reference) is some(item) { items.has((reference, item)) }
+  }
+
+  items.all(((reference, item)) => {
     stored = db.takeoffs.get(reference) else return item.quantity == 0
     item.quantity == contents(stored).opened().working_total()
   })

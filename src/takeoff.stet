@@ -112,7 +112,7 @@ data Link { line: Line?, entry: Entry? }
 // This doesn't trust `successors`. An entry is taken out of `unplaced` as it's used, so it can't be
 // used twice or left out.
 fn link_up(lines: [Line], entries: [Entry], successors: [Int?]) -> List<Link> {
-  claim result.sum(link => quantity_of(link.line?.baseline)) == baseline_in(lines)
+  claim baseline_behind(result) == baseline_in(lines)
   claim entered_in(result) == entries.sum(entry => entry.row.quantity())
   claim every link in result {
     if link.line is some(line) { lines.has(line) }
@@ -120,7 +120,7 @@ fn link_up(lines: [Line], entries: [Entry], successors: [Int?]) -> List<Link> {
 
   var unplaced: List<Entry?> = entries.map(entry => some(copy entry)), links = List<Link>()
   for index, line in lines {
-    invariant links.sum(link => quantity_of(link.line?.baseline)) == baseline_in(lines[..index])
+    invariant baseline_behind(links) == baseline_in(lines[..index])
     invariant entered_in(links) + unplaced.sum(entry => quantity_of(entry?.row))
       == entries.sum(entry => entry.row.quantity())
 
@@ -131,6 +131,10 @@ fn link_up(lines: [Line], entries: [Entry], successors: [Int?]) -> List<Link> {
   links + unplaced.filter(entry => entry is not none).map(entry => Link { line: none, entry })
 }
 
+spec fn baseline_behind(links: [Link]) -> Quantity {
+  links.sum(link => quantity_of(link.line?.baseline))
+}
+
 spec fn entered_in(links: [Link]) -> Quantity { links.sum(link => quantity_of(link.entry?.row)) }
 
 // Returns the take-off of an item in the bill, with `entries` as its working rows.
@@ -139,12 +143,16 @@ pub fn Takeoff.edited(self, entries: [Entry]) -> Takeoff {
   claim working_in(result.lines) == entries.sum(entry => entry.row.quantity())
 
   links = link_up(@lines, entries, reentry.successors(@lines, entries))
-  edited = Takeoff {
-    lines: links.filter_map(link => link.keeping_baseline()),
-    form_order: entries.map(entry => entry.id),
+  var lines = List<Line>()
+  for index, link in links {
+    invariant baseline_in(lines) == baseline_behind(links[..index])
+    invariant working_in(lines) == entered_in(links[..index])
+
+    if link.keeping_baseline() is some(line) { lines.push(line) }
   }
 
   // She may have typed the same rows over each other.
+  edited = Takeoff { lines, form_order: entries.map(entry => entry.id) }
   if edited.has_just_baselines() { edited.settled() } else { edited }
 }
 
@@ -175,12 +183,15 @@ pub fn Takeoff.retyped(self, entries: [Entry]) -> Takeoff {
   claim only_keeps_changes(@lines, result.lines)
 
   links = link_up(@lines, entries, reentry.successors_on_draft(@lines, entries))
-  Takeoff {
-    lines: links.filter_map(link => {
-      if link.is_still_adopted() { link.keeping_baseline() } else { link.as_typed() }
-    }),
-    form_order: entries.map(entry => entry.id),
+  var lines = List<Line>()
+  for index, link in links {
+    invariant working_in(lines) == entered_in(links[..index])
+
+    next = if link.is_still_adopted() { link.keeping_baseline() } else { link.as_typed() }
+    if next is some(line) { lines.push(line) }
   }
+
+  Takeoff { lines, form_order: entries.map(entry => entry.id) }
 }
 
 // Whether the line has an adopted change that this save leaves at the same quantity. A row that she

@@ -101,7 +101,6 @@ pub fn store_changes(edit db: State, staff: Staff, reference: Str, measured: Tak
   saved = SavedTakeoff(measured, is_draft: access.is_draft(db, staff, reference))
   db.takeoffs.put(reference, Private(office, saved))
   prove state.is_backed(db, reference) or not state.is_backed(old db, reference)
-  prove state.stays_backed(old db, db)
   reopen_lapsed(edit db, staff, reference, before, measured)
 }
 

@@ -64,7 +64,6 @@ pub fn replies_due(db: State, staff: Staff) -> List<PendingReply> {
   claim if succeeds { specs.are_decided(db, staff, result) }
 
   keys = db.decisions.all().keys()
-  prove every key: QueryKey { specs.reply_due(db, staff, key) is none or keys.has(key) }
   var replies = List<PendingReply>()
   for index, key in keys {
     invariant specs.are_decided_among(db, staff, replies, keys[..index])

@@ -248,21 +248,11 @@ pub proof fn all_are_listed(db: State, staff: Staff) {
     }
   }
 
-  prove every (reference, item) in managed {
-    db.drafts.row(reference) is not none or db.items.row(reference) == item
-  }
-
-  prove every reference: Text {
-    if db.items.row(reference) is some(item) { managed.has((reference, item)) }
-  }
-
   prove every reference: Text {
     if db.drafts.row(reference) is not none {
       any it in managed { it.0 == reference }
     }
   }
-
-  prove every (reference, item) in managed { items.has(bill.describe(reference, item)) }
 }
 
 // Each of the rest says what a loop has achieved, once it has been through `done`.

@@ -82,7 +82,6 @@ fn send_replies(edit db: State, staff: Staff, replies: [PendingReply], now: Mome
   claim if succeeds { specs.has_sent(old db, db, staff, replies) }
 
   for index, reply in replies {
-    invariant specs.only_answers(staff, old db, db)
     invariant specs.has_sent(old db, db, staff, replies[..index])
 
     send_reply(edit db, staff, reply, now)
@@ -126,7 +125,6 @@ fn clear_decisions(edit db: State, staff: Staff) {
   }
 
   keys = db.decisions.all().keys()
-  prove every key: QueryKey { db.decisions.row(key) is none or keys.has(key) }
   for index, key in keys {
     invariant specs.has_cleared(old db, db, staff, keys[..index])
 

@@ -128,7 +128,16 @@ fn link_up(lines: [Line], entries: [Entry], successors: [Int?]) -> List<Link> {
     links.push(Link { line, entry })
   }
 
-  links + unplaced.filter(entry => entry is not none).map(entry => Link { line: none, entry })
+  spec placed = links
+  for index, entry in unplaced {
+    invariant baseline_behind(links) == baseline_behind(placed)
+    invariant entered_in(links)
+      == entered_in(placed) + unplaced[..index].sum(done => quantity_of(done?.row))
+
+    if entry is not none { links.push(Link { line: none, entry }) }
+  }
+
+  links
 }
 
 spec fn baseline_behind(links: [Link]) -> Quantity {

@@ -1,7 +1,7 @@
 // How a take-off is saved. Only the code that reads, stores or checks `State.takeoffs` needs this.
 import server/store
 import ../share/measure { Quantity, quantity_of }
-import ./takeoff { Line, Takeoff, baseline_in }
+import ./takeoff { Line, Takeoff, baseline_in, working_in }
 
 // `has_typed_baselines` says how the lines were written, and never decides what's a draft. The
 // store's rules go by it, and `opened` tells by it that an earlier release saved a draft.
@@ -20,6 +20,11 @@ pub fn SavedTakeoff.new(take measured: Takeoff, is_draft: Bool = false) -> Saved
 
 // An earlier release gave a draft's lines no baselines, so all of its rows count as typed.
 pub fn SavedTakeoff.opened(take self, is_draft: Bool = false) -> Takeoff {
+  claim working_in(result.lines) == working_in(old @lines)
+  claim if old @has_typed_baselines or not is_draft {
+    identical(result, Takeoff { lines: old @lines, form_order: old @form_order })
+  }
+
   SavedTakeoff { lines, form_order, has_typed_baselines } = take self
   measured = Takeoff { lines, form_order }
   if is_draft and not has_typed_baselines { measured.settled() } else { measured }

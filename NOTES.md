@@ -6,85 +6,58 @@ There are none.
 
 ## Rules that always hold
 
-Who may see and do what:
+A report of a missing item is a query, so every rule about queries covers it.
 
-- **Anyone**, signed in or not, may read the bill and its addenda once the bill has been issued.
-- **A bidder** may also raise queries, read their own, and withdraw one that hasn't been answered. A report of a missing item is a query, so every rule about queries covers it.
-- **An estimator** prepares and issues the bill, keeps the measurements, drafts new items, keeps them back, reads, files and decides every query, and publishes. She can't raise a query.
-- **An admin** is an estimator who also gives out roles.
-
-The rules:
-
-1. Each published quantity is the original plus its addenda, and is never below zero.
-2. An item joins the issued bill only by a numbered addendum, starts from zero, and never leaves. No item's wording or original quantity changes once it's in the issued bill.
+1. Each quantity in the bill is the original plus its addenda, is the total of her published rows, and is never below zero. A correction shows the quantity that it replaced and the new one.
+2. An item joins the issued bill only by an addendum, from zero, and never leaves. Its wording and its original quantity never change.
 3. Addenda are numbered 1, 2, 3 with no gaps, and one that's published never changes.
-4. Only an estimator changes the tender, the bill, the measurements, the drafts, which of those are kept back, where reports are filed, the decisions or the addenda.
-5. Only an estimator ever sees the estimator's measurements or drafts. To anyone else, a draft's reference is like any unknown one.
-6. A bidder sees only their own queries, and can't tell whether anyone else has asked.
-7. Nobody learns of a correction early. Until the estimator publishes, nothing that she adopts, decides, drafts, files, keeps back, includes or discards changes what a bidder sees or may do. Nor does publishing tell anyone of a draft that's kept back.
-8. An addendum never reveals who asked, or whether anyone did. Nothing public shows a bidder's words, or whether anyone reported a new item.
-9. Every query shows its working, and nobody can alter that working once it's sent.
-10. Nobody raises or withdraws a query in another's name, or raises one after queries have closed. The sample job's made-up bidders are the one exception.
-11. A query is never declined without a reason, and an answer that's been sent never changes.
-12. The differences that are left on the review screen add up to exactly the gap between the bidder's total and the estimator's.
-13. The review never says that something was counted twice, or that another bidder found the same missing row, unless the two rows name the same place. README.md says when they do. A row that's shown as missing on her side counts as missing even once she has adopted it.
-14. A reference that begins with a letter is the same in the download as in the bill, and no cell of the download runs as a formula.
-15. Each quantity in the bill is the total of the estimator's published rows, and a correction shows the quantity that it replaced and the new one.
-16. Adopting a row moves the estimator's total by just the effect shown.
-17. A row that she was missing only shows as adopted if she now has one that names the same place.
-18. No bidder is told "Accepted" unless she had adopted one of their differences, or the quantity has moved their way.
-19. No bidder ever learns another's name or email address.
-20. No two items or drafts have the same reference.
-21. A report is only ever filed under a new item of its own unit, whether that's a draft or has been published.
-22. A draft never joins the bill while it's kept back.
-23. Publishing without a draft leaves its wording and her rows as they were, and its reports filed under it.
-24. A paste never loses a row or an item without saying so. README.md gives the few that can't be noticed.
-25. A change that she hasn't saved never lands on another row.
-26. Entering the same rows again never makes anything show as Adopted.
-27. Undo never deletes a row that she typed on a draft.
+4. Only an estimator changes the tender, the bill, her rows, the drafts, the filing, the decisions or the addenda. She can't raise a query.
+5. Nobody else learns a secret. Only an estimator sees the unissued bill, her rows or her drafts, and to anyone else a draft's reference is like any unknown one. Until she publishes, nothing that she does about a correction changes what a bidder sees or may do. No bidder can tell whether another has asked, or learn their words, name or address, even from an addendum.
+6. Every query shows its working, which never changes. Nobody raises or withdraws one in another's name, or raises one after queries close, apart from the sample job's made-up bidders.
+7. A decline always has a reason, and an answer that's been sent never changes. No bidder is told "Accepted" unless she had adopted one of their differences, or the quantity has moved their way.
+8. The differences that are left in a review add up to exactly the gap, and adopting one moves her total by just the effect shown.
+9. Only rows that name the same place are called a double count, or the same missing row as another bidder's, even once it's adopted. A row that she was missing only shows as Adopted if she now has one for that place.
+10. No two items or drafts have the same reference, and a report is only filed under a new item of its own unit.
+11. Publishing leaves a draft that's kept back as it was, with her rows and its reports. It doesn't join the bill, and nobody can tell that it's there.
+12. Her rows aren't lost or misplaced. A paste never loses a row or an item without saying so, beyond README.md's limits. An unsaved change never lands on another row, and Undo never deletes a row that she typed on a draft.
+13. Entering the same rows again never makes anything show as Adopted.
+14. A reference that begins with a letter is the same in the download as in the bill, and no cell there runs as a formula.
 
 ## Other rules that a user would notice
 
-- A server holds one tender. Another job needs another data folder.
-- Anyone with a confirmed email address may join as a bidder.
-- Names needn't be unique, so estimators see a bidder's email address on the open query in the review, and beside each reply on the publish screen. The sample's bidders have none.
-- Dimensions are in metres, to the millimetre, and under 1,000 m, which catches one that's typed in millimetres. A count is from 1 to 9,999.
-- A row has as many dimensions as its unit: none for nr, one for m, any two for m² and three for m³.
-- Each row is rounded to two places, with halves going up, and a total is the sum of the rounded rows.
-- A set of measurements has at most 300 rows, and its deductions can't come to more than the rest.
-- Wherever cells are pasted, the whole paste is refused if a cell is just a quotation mark, straight or curly, or a quoted cell would take in a tab. The refusal names the first such line, counted as a spreadsheet's rows are. An inch mark and a quoted cell of two lines are fine.
-- A paste's first line is skipped as headings only if it has no digit, and has "Unit" in that column for items, or "Location" for rows.
-- Unsaved changes come back in her form if their rows are all still there. If one has gone, they're only listed, for her to copy or discard. A row that's adopted or pasted again is a new one for this.
-- An item's quantity comes from the estimator's measurements, so the bill can't be issued until every item has some.
-- A query on an item measures the whole of it, and is refused if it comes to the bill's own quantity. A bidder has at most one waiting on each item, and revises it by withdrawing it and sending another, up to 20 in all. A filed report counts towards neither limit.
-- A report has a description of up to 500 characters, a unit, rows that come to more than zero, and an optional note. A bidder may have several waiting, and send 50 in all, withdrawn and answered ones included. Their list shows their own description.
-- All the queries that one bidder has ever sent, withdrawn and answered ones included, may have 10,000 rows in all. One that would pass that is refused, and those already saved stay. Nothing is ever deleted.
-- Pairing is a guess. Two rows that agree in quantity but don't name the same place say "Same quantity, different name". They come after the differences and before the rows that agree, and have nothing to adopt.
-- A row that's "counted twice" shows the location and drawing of the row that it repeats.
-- "Also found by" only looks at the first 30 other bidders to have joined who have a query waiting on the item, or a waiting report filed under it. It names each once, however many they have. A bidder who is disabled is neither named nor counted, even if she has decided their query.
-- While a bidder is disabled, their undecided waiting queries go with the answered and withdrawn ones in the queue, marked "Disabled bidder", and don't count as ones to decide. She can still open and decide them. Enabling the bidder brings them back, and rows that she has adopted stay.
-- The estimator may move the closing time either way. Reviewing, withdrawing and publishing go on after it.
-- Adopting a row changes the estimator's measurements, and not the query. It stays adopted if the query is then declined or withdrawn, until she undoes it, which puts the row back as it was last published, or on a draft as she typed it. So she's asked before adopting replaces a change that Undo wouldn't bring back.
-- A row that she enters for the same place as one that she has removed since she last published is that row, edited, whichever she does first and however many saves it takes. Of several, it's the one that it's most like. A row that's just as it was published always counts as that one, even if she has since changed it. Her form keeps the order that she gave it.
-- A query may be accepted just when one of its differences shows as Adopted, or her total has moved from the quantity that it challenged in the direction that it asked for, whether by her own remeasuring or an earlier addendum. A row only shows as Adopted until she next publishes, unless its draft is kept back. So if two corrections cancel and she publishes having accepted only one, the other can only be declined.
-- An unsent acceptance is reopened when a change to her rows leaves neither so, or takes away the last of its Adopted differences. Any other stands, with its note.
-- If an earlier release saved an unsent acceptance for which neither is so, publishing is refused, with that query's bidder and item, until she reopens it.
-- An accepted reply names the latest addendum to have corrected the item since the query was sent. If there's none, it says that the quantity in the bill was left as it was.
-- An accepted report's reply names its item, and the latest addendum to have added or corrected that, even one from before the report. A declined one's has only her reason.
-- The estimator can also correct a quantity by editing her own rows, with no query.
-- Every reply waits until the estimator publishes, even a decline, since otherwise silence would tell a bidder that a correction was on its way.
-- Once the bill is issued, she can draft a new item, with or without a report. She types its wording herself: a form that's opened from a report starts with only its unit.
-- Until a draft is published, she can reword or discard it. Its reference can't change, and nor can its unit while it has rows or reports, even withdrawn or declined ones. Discarding it removes its rows.
-- On a draft, the rows that she typed or pasted are reviewed as they would be once published, and only what she adopts shows as Adopted. Undo goes back to what she typed, or to no row if she'd typed none. The publish screen lists her typed rows and then what she adopted, and only has Undo for that.
-- An adopted row on a draft stays Adopted as she saves, unless she changes its quantity or removes it, or it was a row that she didn't have and she renames it to another place. It then counts as typed, as do all the rows of a draft that an earlier release saved. One that she removes and pastes back in one save stays Adopted, but after two saves it counts as typed.
-- A new draft is included. On the publish screen she can keep it back, and it then stays out of every addendum until an estimator includes it, however she changes it meanwhile. It's marked "Kept back" there, in her list of drafts and on its own screen.
-- An acceptance waits while its report's draft is kept back, with its note, and goes out with the addendum that adds the item. A decline goes out when she next publishes.
-- A draft that's kept back doesn't count in the number beside "Publish", and nor do the acceptances that wait with it. If there's nothing else, there's nothing to publish.
-- Reports that aren't filed come first in the queue, under "Not in the bill", and count as queries to decide. She can decline one there, but can't adopt from it or accept it.
-- A filed report sits with its item's other queries, and is reviewed as one that challenged 0.00. In the queue, drafts go among the bill's items, in order of reference.
-- While a report is waiting, she can move it or unfile it, which leaves her rows alone. Discarding a draft unfiles its reports. Each of these reopens an unsent acceptance, and leaves a decline standing.
-- An addendum gives no explanation, since that could give away a bidder or the estimator's measurements. She can explain in her private reply.
-- An addendum corrects quantities, and can take one down to zero. It also adds items, each marked "New item" with its section and wording, but never rewords one.
-- A new item is marked "Added by Addendum N" in the bill for good, and its original quantity is 0.00. Like any other item it goes in order of reference, which on the bill's screen is within its section.
-- Publishing sends every correction, every included draft and every decided reply together, apart from the acceptances that wait with a draft. It's refused, naming the draft, while an included one comes to zero. With only replies, those go out and no addendum number is used.
-- Every bidder who isn't disabled is mailed the same link to each new addendum. Replies aren't mailed.
+### People
+- Anyone with a confirmed email address may join as a bidder. Estimators invite and disable bidders. An admin is an estimator who also gives out roles, and can demote or disable another.
+- Names needn't be unique, so estimators see a bidder's address in the review and beside each reply on the publish screen.
+- A disabled bidder's undecided queries are set aside until they're enabled, but she can still open and decide them. Rows that she adopted stay.
+
+### Rows
+- Dimensions are in metres, to the millimetre, and under 1,000. A count is from 1 to 9,999. A row has no dimensions for nr, one for m, any two for m² and three for m³.
+- Each row is rounded to two places, with halves going up, and a total adds the rounded rows. A set has at most 300 rows, and can't come to less than zero.
+- The bill can't be issued until every item has rows. After that she can also correct a quantity by editing them, with no query.
+- A paste is refused whole if a cell is just a quotation mark, straight or curly, or a quoted cell would take in a tab. The refusal names the first such line, counted as a spreadsheet's rows are. An inch mark and a quoted cell of two lines are fine.
+- A row that she enters for the place of one that she has removed since she last published is that row, edited, in either order and any number of saves. Of several, it's the one that it's most like, and a row that's just as it was published always counts as that one. Her form keeps her order. For unsaved changes, a row that's adopted or pasted again is a new one.
+
+### Queries
+- A query measures the whole item, and is refused if it comes to the bill's quantity. A bidder has at most one waiting on an item, and may withdraw it until it's answered and send another, up to 20 in all. Filed reports don't count towards those.
+- A report has a description of up to 500 characters, a unit and an optional note, and a bidder may have several waiting. Withdrawn and answered queries count towards the limits on size in README.md.
+- She may move the closing time either way. Reviewing, withdrawing and publishing go on after it.
+
+### Reviewing
+- Rows that name the same place are paired first, and a row that she has added or removed since she last published, or on a draft by adopting, is only paired that way. A guessed pair of equal quantity says "Same quantity, different name", comes after the differences, and has nothing to adopt.
+- A double count shows the row that it repeats. "Also found by" looks at the first 30 other bidders to have joined who are waiting on the item and aren't disabled, and names each once.
+- Adopting changes her rows, and stands even if the query is declined or withdrawn. Undo puts a row back as it was last published, or on a draft as she typed it, so she's asked before adopting replaces a change that Undo wouldn't bring back. The publish screen has Undo for each change, but not for a draft's typed rows.
+- On an item in the bill, any unpublished change of hers that agrees with the bidder shows as Adopted. On a draft, only what she adopts does, and her typed rows are reviewed as published ones are. Either lasts until she next publishes, unless the draft is kept back.
+- An adopted row on a draft counts as typed once she changes its quantity, removes it, or renames one that she was missing to another place. If she removes it and pastes it back in one save it stays Adopted, but after two saves it counts as typed.
+- Her total has moved a bidder's way if it's on their side of the quantity that they challenged, even by an earlier addendum. An unsent acceptance is reopened when a change to her rows leaves it no grounds, or takes away its last Adopted difference.
+
+### Drafts and reports
+- She types a draft's wording herself, so a form that's opened from a report starts with only its unit. She can reword a draft, or discard it with its rows. Its reference can't change, and nor can its unit while it has rows or any reports.
+- An unfiled report counts as a query to decide, and she can only decline or file it. A filed one sits with its item's queries, as one that challenged 0.00.
+- She can move or unfile a waiting report, which leaves her rows alone, and discarding a draft unfiles its reports. Each of these reopens an unsent acceptance, and leaves a decline standing.
+- A new draft is included, and one that's kept back stays so, and is marked so, however she changes it. Its reports' acceptances wait for it, but declines go out. Neither it nor they count in the number beside "Publish".
+
+### Publishing
+- Every reply waits until she publishes, even a decline, since silence would otherwise tell of a correction. If there are only replies, no addendum number is used.
+- An addendum gives no explanation, and can take a quantity down to zero. An item that it adds is marked "New item" there, and "Added by Addendum N" in the bill for good. Items and drafts go in order of reference.
+- An accepted reply names the latest addendum to have corrected the item since the query was sent, or else says that the quantity was left as it was. An accepted report's names its item and that item's latest addendum. A decline has only her reason.
+- Every bidder who isn't disabled is mailed the same link to each addendum. Replies aren't mailed.

@@ -1,5 +1,4 @@
 // Publishing without the drafts that she has kept back.
-import calls
 import test_tabs { BrowserTab, css }
 import server/scenarios { TestClient, anonymous, checkpoint, kill, last_as_reply, start, wait }
 import ../share/inputs { ItemDetails }

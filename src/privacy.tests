@@ -5,7 +5,6 @@ import server/scenarios { TestClient, anonymous, checkpoint, last_as_reply, wait
 import server/two_worlds
 import ../share/inputs { TenderDetails }
 import ./account { joined, mailed_code, signed_in }
-import ./bill
 import ./deciding
 import ./drafting { NewItem }
 import ./filing

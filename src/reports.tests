@@ -1,5 +1,4 @@
 // Reports of missing items, until they're filed.
-import calls
 import tasks
 import test_tabs { BrowserTab, css, open_tab }
 import server/scenarios { TestClient, anonymous, becomes_true, wait }

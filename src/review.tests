@@ -1,6 +1,5 @@
 import random
 import server/scenarios { kill, start }
-import ../share/measure
 import ./main { play }
 import ./queries
 import ./takeoff { Takeoff }
